@@ -1,0 +1,22 @@
+// The scanning standard, which is all that the camera and the receiver agree on in advance.
+
+// A disc's turn is divided into one line for each hole, and each line into this many steps.
+pub const steps_per_line = 128
+
+// Each line begins with this many steps of sync pulse. The first line of a picture is black there
+// instead, and that missing pulse marks the picture's start.
+pub const sync_steps = 8
+
+// Time passes in ticks. A disc at exactly its rated speed moves one step in each.
+pub const ticks_per_line = steps_per_line
+
+// The signal's levels. A sync pulse is blacker than black, so no picture can imitate one.
+pub const sync_level: u8 = 0
+pub const black_level: u8 = 63
+pub const white_level: u8 = 255
+
+// With fewer than three holes, there's no ordinary gap between pulses to tell the long one from.
+pub const min_holes = 3
+pub const max_holes = 1000
+
+pub type HoleCount = Int where min_holes <= it <= max_holes
