@@ -19,6 +19,7 @@ pub type Layout = spiral(Spiral) | listed(Holes)
 pub data Plan { diameter_mm: Length, spindle_mm: Length, hole_mm: Length, holes: Layout }
 
 pub Plan is Json
+pub Layout is Json { tag = :untagged }
 
 // Holes are numbered from 1 here, as they are on the template.
 pub type Flaw =
