@@ -20,3 +20,13 @@ pub const min_holes = 3
 pub const max_holes = 1000
 
 pub type HoleCount = Int where min_holes <= it <= max_holes
+
+// Angles are integers, in which a line has this length. Speeds are such angles per tick.
+pub const line_length = 1 << 24
+pub const step_length = line_length / steps_per_line
+pub const rated_speed = step_length
+
+// The power sent to a motor, given as the speed that a perfect motor would reach with it.
+pub const max_drive = 2 * rated_speed
+
+pub type Drive = Int where 0 <= it <= max_drive

@@ -1,0 +1,59 @@
+// Where a spinning disc has got to, and what the sensor beside its timing ring sees.
+must not panic
+
+import ./standard { HoleCount, line_length, rated_speed, step_length, steps_per_line, sync_steps }
+
+// At this speed a timing hole passes in a single tick. No motor can reach it.
+pub type Speed = Int where 0 <= it <= sync_steps * rated_speed
+
+pub type Step = Int where 0 <= it < steps_per_line
+pub type AngleInLine = Int where 0 <= it < line_length
+
+pub type Rotor {
+  pub readonly holes: HoleCount,
+  pub readonly line: Size,
+  pub readonly angle_in_line: AngleInLine,
+} where line < holes
+
+pub fn Rotor.new(holes: HoleCount, angle: Int = 0) -> Rotor {
+  Rotor {
+    holes,
+    line: angle.floor_div(line_length).floor_mod(holes),
+    angle_in_line: angle.floor_mod(line_length),
+  }
+}
+
+pub fn Rotor.angle(self) -> Int { @line * line_length + @angle_in_line }
+pub fn Rotor.turn_length(self) -> Int { @holes * line_length }
+pub fn Rotor.step(self) -> Step { @angle_in_line / step_length }
+pub fn Rotor.is_at_timing_hole(self) -> Bool { @step() < sync_steps and @line != 0 }
+
+// Moves on by one tick, and returns whether that finished a line.
+pub fn Rotor.advance(edit self, speed: Speed) -> Bool {
+  // The disc moves by exactly its speed, and starts again after a whole turn.
+  spec reached = old @angle() + speed
+  claim @angle() == if reached < @turn_length() { reached } else { reached - @turn_length() }
+
+  moved = @angle_in_line + speed
+  if moved < line_length {
+    @angle_in_line = moved
+    return false
+  }
+
+  @angle_in_line = moved - line_length
+  @line = if @line + 1 == @holes { 0 } else { @line + 1 }
+  true
+}
+
+test "the sensor sees a timing hole at the start of every line but the first" {
+  var rotor = Rotor(3), lit_ticks = List<Int>()
+  for tick in 0..3 * 128 {
+    if rotor.is_at_timing_hole() { lit_ticks.push(tick) }
+    expect rotor.advance(rated_speed) == (tick % 128 == 127)
+  }
+
+  expect lit_ticks == List.filled_by(8, i => 128 + i) + List.filled_by(8, i => 256 + i)
+  expect rotor == Rotor(3)
+}
+
+expect Rotor(4, angle: -1).angle() == 4 * line_length - 1
