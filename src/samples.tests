@@ -1,5 +1,6 @@
 // Parts that several modules' tests build on.
 import ./disc { Disc, Hole, Plan, Spiral }
+import ./stage { Pose, Silhouette, Waypoint }
 import ./standard { HoleCount }
 
 // A spiral from 130 mm in to 100 mm, whose lines just meet.
@@ -23,4 +24,9 @@ pub fn listed_disc(places: [(F64, F64)]) -> Disc {
 // Its holes are neither evenly spaced nor in order of radius.
 pub fn uneven_disc() -> Disc {
   listed_disc([(355.0, 90.0), (100.0, 70.0), (180.0, 80.0), (262.0, 60.0)])
+}
+
+// A silhouette that stands in the middle of the picture, and is as tall as it.
+pub fn still(pose: Pose) -> Silhouette {
+  Silhouette { poses: [pose], height: 1.0, route: [Waypoint { x: 0.5, y: 0.5 }] }
 }
