@@ -1,9 +1,24 @@
 // The kit file, which is everything that the kit maker supplies. The types of its parts have the
 // ranges of their numbers, so each is checked as it's read.
 import json { Json }
-import ./disc { Plan }
+import ./disc { Degrees, Plan }
+import ./motor { Faults, Seconds }
+import ./stage { Silhouette }
 
-pub data Kit { disc: Plan }
+pub type PictureRate = F64 where 0.1 <= it <= 1000.0
+
+// A time when the wire from the camera is dead.
+pub data Dropout { from_seconds: Seconds, for_seconds: Seconds }
+
+pub data Kit {
+  disc: Plan,
+  pictures_per_second: PictureRate = 12.5,
+  camera_motor: Faults = Faults {},
+  receiver_motor: Faults = Faults {},
+  camera_start_degrees: Degrees = 0.0,
+  dropouts: List<Dropout> = [],
+  silhouettes: List<Silhouette> = [],
+}
 
 Kit is Json
 

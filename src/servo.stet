@@ -3,9 +3,9 @@
 import ./standard { Drive, HoleCount, max_drive, rated_speed }
 
 // Each loop is a few times slower than the measurement or the loop inside it, so that none rings.
-const speed_response_lines = 12.0
-const trim_response_lines = 48.0
-const angle_response_lines = 48.0
+const speed_response_lines = 5.0
+const trim_response_lines = 24.0
+const angle_response_lines = 24.0
 
 // The roll slows down steadily, and takes this many pictures to cover half a turn.
 const pull_in_pictures = 36.0

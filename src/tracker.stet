@@ -9,7 +9,7 @@ import ./standard { HoleCount, line_length, max_holes }
 const longest_gap = line_length
 
 // The speed is averaged over about this many pulses, since each is only timed to the nearest tick.
-const smoothing = 8
+const smoothing = 4
 
 // Gaps are judged by how far the disc would have gone at its usual speed.
 const shortest_ordinary_gap = line_length * 3 / 4

@@ -1,0 +1,116 @@
+import ./motor { Drag, Faults }
+import ./samples { spiral_plan, still }
+
+// A small set whose motors disagree, wobble and jitter. It shows ten pictures a second.
+fn rough_kit(holes: Int = 8) -> Kit {
+  Kit {
+    disc: spiral_plan(holes),
+    pictures_per_second: 10.0,
+    camera_motor: Faults { error_percent: 3.0, wobble_percent: 0.2, jitter_percent: 1.0 },
+    receiver_motor: Faults { error_percent: -8.0, wobble_percent: 1.0, jitter_percent: 1.0 },
+  }
+}
+
+fn Television.run(edit self, until: Seconds) -> List<LockChange> {
+  var changes = List<LockChange>()
+  while @next_frame(until) is some(frame) { changes.extend(frame.lock_changes) }
+  changes
+}
+
+test "it locks once and for all, from any start" {
+  var set = Television(Kit { ..rough_kit(), camera_start_degrees: 30.0 * F64(each(0..12)) })
+  expect set.run(10.0).map(change => change.is_locked) == [true]
+  expect set.lines_behind().abs() < 1.0 / 16.0
+}
+
+test "it locks with few holes or many, light discs or heavy, and weak motors or strong" {
+  var kit = rough_kit(each(3, 24))
+  kit.receiver_motor = Faults { error_percent: each(-30.0, 30.0), lag_seconds: each(0.0, 0.1, 2.0) }
+  var set = Television(kit)
+  _ = set.run(20.0)
+  expect set.is_locked() and set.run(23.0).is_empty()
+}
+
+test "a motor that can't keep up never gets a lock" {
+  var set = Television(Kit { ..rough_kit(), receiver_motor: Faults { error_percent: -50.0 } })
+  expect set.run(15.0).is_empty()
+}
+
+test "a finger on either disc, or a dead wire, ends the lock until the servo wins it back" {
+  var kit = rough_kit()
+  drag = Drag { from_seconds: 8.0, for_seconds: 1.0, percent: 100.0 }
+  match each("camera", "receiver", "wire") {
+    "camera" => kit.camera_motor.drags = [drag]
+    "receiver" => kit.receiver_motor.drags = [drag]
+    else => kit.dropouts = [Dropout { from_seconds: 8.0, for_seconds: 1.0 }]
+  }
+
+  var set = Television(kit)
+  changes = set.run(20.0)
+  expect changes.map(change => change.is_locked) == [true, false, true]
+  expect 8.0 < changes[1].seconds < 8.1 and changes[2].seconds > 9.5
+}
+
+test "a locked set shows the silhouette the right way up" {
+  var set = Television(Kit { ..rough_kit(), silhouettes: [still(["..##", "...."])] })
+  _ = set.run(8.0)
+  (right, left) = (set.last_turn[0].light, set.last_turn[7].light)
+  expect [left[100], right[100], left[30], right[30]] == [192, 0, 192, 192]
+}
+
+type Part = camera | receiver | wire
+data Mishap { part: Part, start: u8, length: u8, strength: u8 }
+type Mishaps = List<Mishap> where it.size <= 4
+
+fn kit_with(mishaps: Mishaps) -> Kit {
+  var kit = rough_kit()
+  for mishap in mishaps {
+    (from_seconds, for_seconds) = (7.0 + F64(mishap.start) / 83.0, F64(mishap.length) / 400.0)
+    drag = Drag { from_seconds, for_seconds, percent: F64(mishap.strength) * 100.0 / 255.0 }
+    match mishap.part {
+      :camera => kit.camera_motor.drags.push(drag)
+      :receiver => kit.receiver_motor.drags.push(drag)
+      :wire => kit.dropouts.push(Dropout { from_seconds, for_seconds })
+    }
+  }
+
+  kit
+}
+
+// This judges the receiver by the discs' true angles, which it can't see.
+test "whatever goes wrong, the lock is honest" (mishaps: Mishaps) {
+  var set = Television(kit_with(mishaps)), good_lines = 0
+  while set.seconds() < 12.0 {
+    (was_locked, line) = (set.is_locked(), set.camera_rotor.line)
+    if set.step() {
+      expect set.last_turn.map(seen => seen.hole) == [0, 1, 2, 3, 4, 5, 6, 7]
+    }
+
+    // The tolerance is 8 steps, and each disc's pulses can be timed about a step late.
+    steps_apart = set.lines_behind().abs() * 128.0
+    good_lines = if steps_apart > 10.0 {
+      0
+    } else {
+      good_lines + Int(set.camera_rotor.line != line)
+    }
+
+    if set.is_locked() and not was_locked { expect good_lines >= 5 * 8 }
+
+    // A slip can grow unseen until the next pulse, but never this far.
+    if set.is_locked() { expect steps_apart < 32.0 }
+  }
+}
+
+test "what's on the stage makes no difference to the steering" {
+  var bright = Television(rough_kit())
+  var dark = Television(Kit { ..rough_kit(), silhouettes: [still(["####"])] })
+  expect bright.run(7.0) == dark.run(7.0) and bright.lines_behind() == dark.lines_behind()
+}
+
+test "with the wire cut, nothing about the camera reaches the receiver" {
+  kit = Kit { ..rough_kit(), dropouts: [Dropout { from_seconds: 0.0, for_seconds: 9.0 }] }
+  other = Kit { ..kit, camera_motor: Faults { error_percent: -9.0 }, camera_start_degrees: 77.0 }
+  var first = Television(kit), second = Television(other)
+  expect first.run(5.0).is_empty() and second.run(5.0).is_empty()
+  expect first.turns == second.turns and first.raster.rotor == second.raster.rotor
+}
