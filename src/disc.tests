@@ -34,6 +34,11 @@ test "only the hole whose line it is can be in the window, and never during sync
   }
 }
 
+test "a step can be found again from its angle" {
+  (disc, hole, step) = (uneven_disc(), each(0..4), each(0, 50, 127))
+  expect disc.step_at(hole, disc.angle_at(hole, step)) == step
+}
+
 test "evenly spaced holes show all of a line but its sync pulse" {
   disc = spiral_disc(32)
   expect disc.window().spans(disc.angle_at(each(0, 31), each(8, 127)))
