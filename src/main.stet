@@ -5,11 +5,21 @@ import json
 import system
 import ./disc { Disc, Flaw }
 import ./kit
+import ./motor { Seconds }
+import ./report
+import ./television { Television }
 import ./template
 
 // Simulates a spinning disc television set, from a kit file.
 type Command =
+  // run flat out, and print the lock's changes and the last picture
+  | run(kit: cli.File, RunOptions)
   | template(kit: cli.File, TemplateOptions)  // draw the discs' drilling template, as SVG
+
+data RunOptions {
+  seconds: Seconds = 15.0,  // how long the set is on for
+  turns: Bool,              // print a line for each turn of the receiver's disc
+}
 
 data TemplateOptions {
   out: cli.File?,  // save it here instead of printing it
@@ -24,14 +34,27 @@ fn check_output(kit_file: cli.File, out: cli.File?) {
   if out is some(file) and io.is_same_file(kit_file.path(), file.path()) { fail OutputIsKit {} }
 }
 
+fn read_kit(file: cli.File) -> kit.Kit { kit.parse(io.read(file.path())) }
+
+fn run(kit_file: cli.File, options: RunOptions) {
+  var set = Television(read_kit(kit_file))
+  while set.next_frame(options.seconds) is some(frame) {
+    for change in frame.lock_changes { Console.print(report.lock_change(change)) }
+    if options.turns and frame.completed_turn { Console.print(report.turn(set)) }
+  }
+
+  Console.print(report.ending(set))
+}
+
 fn write_template(kit_file: cli.File, options: TemplateOptions) {
-  svg = template.draw(Disc(kit.parse(io.read(kit_file.path())).disc))
+  svg = template.draw(Disc(read_kit(kit_file).disc))
   check_output(kit_file, options.out)
   io.save_or_print(options.out?.path(), add => add(svg))
 }
 
 fn perform(command: Command) {
   match command {
+    :run(kit_file, options) => run(kit_file, options)
     :template(kit_file, options) => write_template(kit_file, options)
   }
 }

@@ -6,12 +6,21 @@ const small_kit = `
     "disc": {
       "diameter_mm": 200, "spindle_mm": 8, "hole_mm": 6,
       "holes": {"count": 8, "first_radius_mm": 90, "last_radius_mm": 48}
-    }
+    },
+    "camera_motor": {"error_percent": 1},
+    "receiver_motor": {"drags": [{"from_seconds": 4, "for_seconds": 0.1, "percent": 50}]},
+    "dropouts": [{"from_seconds": 4, "for_seconds": 0.5}],
+    "silhouettes": [{"poses": [["#.", "##"]], "height": 0.5, "route": [{"x": 0.5, "y": 0.5}]}]
   }
   `
 
 fn with_tool(scene: fn()) {
   scenarios.run(main, autostart: false, files: [("kit.json", small_kit)], scene)
+}
+
+// What each timed line says, without its time.
+fn news(output: Str) -> List<Text> {
+  output.lines().filter_map(line => line.cut_text(" s  ").1).map(line => "{line}")
 }
 
 // Returns what the tool says about the small kit, with one part of it spoiled.
@@ -20,6 +29,28 @@ fn complaint(good: Str, bad: Str) -> Text {
   outcome = run_command("template bad.json")
   expect outcome.exit_code == 1 and outcome.stdout == ""
   outcome.stderr.trim_prefix("televisor: bad kit: ").trim()
+}
+
+test "a run prints the lock's changes, and then the last picture" with scenarios {
+  with_tool(() => {
+    outcome = run_command("run kit.json --seconds 8")
+    expect outcome.exit_code == 0
+      and outcome.stdout.contains("....-")
+      and outcome.stdout.contains("####")
+
+    // The camera makes 101 turns, and the receiver misses two as it spins up.
+    expect news(outcome.stdout) == ["locked", "lock lost", "locked", "99 turns, locked"]
+  })
+}
+
+test "--turns lists each completed turn" with scenarios {
+  with_tool(() => {
+    lines = news(run_command("run kit.json --seconds 0.5 --turns").stdout)
+    expect lines.map(line => line.cut(',').0)
+      == ["turn 1: 8 lines", "turn 2: 8 lines", "turn 3: 8 lines", "turn 4: 8 lines", "4 turns"]
+    expect news(run_command("run kit.json --seconds 0 --turns").stdout) == ["0 turns, searching"]
+    expect run_command("run kit.json --seconds {each("-1", "nan", "inf")}").exit_code == 2
+  })
 }
 
 test "the template is printed or saved" with scenarios {

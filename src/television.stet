@@ -6,7 +6,7 @@ import ./motor { Motor, Seconds }
 import ./raster { Line, Raster }
 import ./receiver { Receiver }
 import ./rotor { Rotor }
-import ./standard { black_level, line_length, rated_speed, ticks_per_line }
+import ./standard { black_level, line_length, rated_speed, steps_per_line, ticks_per_line }
 
 // A stretch of time that the viewer takes in as one picture. It ends when the receiver's disc
 // completes a turn, or sooner if that disc is very slow or the time is up.
@@ -62,6 +62,24 @@ pub fn Television.lines_behind(self) -> F64 {
   turn = @camera_rotor.turn_length()
   behind = (@camera_rotor.angle() - @raster.rotor.angle() + turn / 2).floor_mod(turn) - turn / 2
   F64(behind) / F64(line_length)
+}
+
+// The light that lingers in the viewer's eye, for each step of a turn. It lasts a little over one
+// picture's time and then fades, so a slow disc shows only a band of lines.
+pub fn Television.afterimage(self) -> List<u8> {
+  picture_ticks = @disc.holes.size * ticks_per_line
+  (gone_after, fade_ticks) = (picture_ticks * 3, picture_ticks * 3 / 2)
+  var light = List.filled(@disc.holes.size * steps_per_line, u8(0))
+  for hole in 0..@disc.holes.size {
+    line = @raster.lines.get(hole) else @last_turn.get(hole) else continue
+    ticks_left = line.finished_tick + gone_after - @tick
+    strength = (ticks_left * 256 / fade_ticks).clamp(0, 256)
+    for step, lamp in line.light {
+      light[hole * steps_per_line + step] = u8(Int(lamp) * strength / 256)
+    }
+  }
+
+  light
 }
 
 // Runs to the end of the next frame. Returns none once the set has been on for `until` seconds.

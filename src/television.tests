@@ -58,6 +58,18 @@ test "a locked set shows the silhouette the right way up" {
   expect [left[100], right[100], left[30], right[30]] == [192, 0, 192, 192]
 }
 
+test "the viewer sees a completed turn whole, and nothing once the disc has stopped" {
+  var kit = Kit { ..rough_kit(), silhouettes: [still(["..##", "...."])] }
+  kit.receiver_motor.lag_seconds = 0.05
+  kit.receiver_motor.drags = [Drag { from_seconds: 6.0, for_seconds: 9.0, percent: 100.0 }]
+  var set = Television(kit)
+  _ = set.run(5.0)
+  expect set.next_frame(6.0)?.completed_turn == true
+  expect set.afterimage() == set.last_turn.flat_map(line => copy line.light[..])
+  _ = set.run(8.0)
+  expect set.afterimage() == List.filled(8 * 128, u8(0))
+}
+
 type Part = camera | receiver | wire
 data Mishap { part: Part, start: u8, length: u8, strength: u8 }
 type Mishaps = List<Mishap> where it.size <= 4
