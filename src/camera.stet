@@ -1,40 +1,51 @@
 // The camera: a photocell behind a disc, which turns the stage into a signal.
-import ./disc { Disc, Point, polar }
+import ./disc { Disc, polar }
 import ./rotor { Rotor }
-import ./stage { Silhouette, Stage, ray_count }
+import ./stage { Run, Silhouette, Stage, ray_count, run_steps }
 import ./standard { black_level, steps_per_line, sync_level, white_level }
 
-const level_per_ray = Int(white_level - black_level) / ray_count
+const level_per_ray: u8 = (white_level - black_level) / ray_count
+
+// Where one hole goes during its line. Working this out once keeps trigonometry out of the ticks.
+type HolePath { runs: List<Run>, is_in_window: List<Bool> }
 
 pub type Camera {
   stage: Stage,
   hole_mm: F64,
-  // Where the scanning hole is at each step of a turn, or none while the mask hides it. Working
-  // these out once keeps trigonometry out of the ticks.
-  hole_paths: List<Point?>,
+  hole_paths: List<HolePath>,
+  light: [u8; steps_per_line] = [0; steps_per_line],  // at each step of the current line
 }
 
 pub fn Camera.new(disc: Disc, silhouettes: [Silhouette]) -> Camera {
   window = disc.window()
-  var hole_paths = List<Point?>()
-  for index, hole in disc.holes {
-    for step in 0..steps_per_line {
-      angle = disc.angle_at(index, step)
-      hole_paths.push(if window.spans(angle) { polar(hole.radius_mm, angle) } else { none })
+  hole_paths = List.filled_by(disc.holes.size, hole => {
+    angles = List.filled_by(steps_per_line, step => disc.angle_at(hole, step))
+    centers = angles.map(angle => polar(disc.holes[hole].radius_mm, angle))
+    HolePath {
+      runs: centers.chunks(run_steps).map(run => Run(run, disc.hole_mm)),
+      is_in_window: angles.map(angle => window.spans(angle)),
     }
-  }
+  })
 
   Camera { stage: Stage(silhouettes, window.bounds()), hole_mm: disc.hole_mm, hole_paths }
 }
 
-pub fn Camera.move_silhouettes(edit self, now: F64) { @stage.move_to(now) }
+// The silhouettes hold still while a hole crosses the window, so its whole line is traced at once.
+pub fn Camera.begin_line(edit self, hole: Int, now: F64) {
+  @stage.move_to(now)
+  path = @hole_paths[hole]
+  for index, run in path.runs {
+    for offset, rays in @stage.clear_rays(run, @hole_mm) {
+      step = index * run_steps + offset
+      @light[step] = if path.is_in_window[step] { rays * level_per_ray } else { 0 }
+    }
+  }
+}
 
-// The signal that it sends while its disc is at this place.
+// The signal that it sends while its disc is at this place in the current line.
 pub inline fn Camera.signal(self, rotor: Rotor) -> u8 {
   // Only a timing hole makes a sync pulse, however dark the stage is.
   claim if rotor.is_at_timing_hole() { result == sync_level } else { result >= black_level }
 
-  if rotor.is_at_timing_hole() { return sync_level }
-  center = @hole_paths[rotor.line * steps_per_line + rotor.step()] else return black_level
-  black_level + u8(level_per_ray * @stage.clear_rays(center, @hole_mm))
+  if rotor.is_at_timing_hole() { sync_level } else { black_level + @light[rotor.step()] }
 }

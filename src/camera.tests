@@ -1,21 +1,15 @@
-import ./samples { spiral_disc, still, uneven_disc }
+import ./samples { signal_of_turn, spiral_disc, still, uneven_disc }
 import ./stage { Waypoint, ray_x, ray_y }
-import ./standard { step_length }
-
-fn one_turn(camera: Camera, disc: Disc) -> List<u8> {
-  holes = disc.holes.size
-  List.filled_by(holes * 128, step => camera.signal(Rotor(holes, step * step_length)))
-}
 
 test "an empty stage gives white lines, with a sync pulse before all but the first" {
   disc = spiral_disc(3)
   (black, sync, white) = (List.filled(8, u8(63)), List.filled(8, u8(0)), List.filled(120, u8(255)))
-  expect one_turn(Camera(disc, []), disc) == black + white + sync + white + sync + white
+  expect signal_of_turn(disc, []) == black + white + sync + white + sync + white
 }
 
 test "lines go up the picture, starting from the right" {
   disc = spiral_disc(32)
-  signal = one_turn(Camera(disc, [still(["..##", "...."])]), disc)
+  signal = signal_of_turn(disc, [still(["..##", "...."])])
   expect [signal[30], signal[100], signal[31 * 128 + 100]] == [255, 63, 255]
 }
 
@@ -60,6 +54,6 @@ fn Cutout.silhouette(self) -> Silhouette {
 test "the precomputed paths give the plain version's signal" (cutouts: Cutouts, is_even: Bool) {
   disc = if is_even { spiral_disc(12) } else { uneven_disc() }
   silhouettes = cutouts.map(cutout => cutout.silhouette())
-  expect one_turn(Camera(disc, silhouettes), disc)
+  expect signal_of_turn(disc, silhouettes)
     == List.filled_by(disc.holes.size * 128, step => plain_signal(disc, silhouettes, step))
 }

@@ -1,7 +1,9 @@
 // Parts that several modules' tests build on.
+import ./camera { Camera }
 import ./disc { Disc, Hole, Plan, Spiral }
+import ./rotor { Rotor }
 import ./stage { Pose, Silhouette, Waypoint }
-import ./standard { HoleCount }
+import ./standard { HoleCount, step_length }
 
 // A spiral from 130 mm in to 100 mm, whose lines just meet.
 pub fn spiral_plan(count: HoleCount) -> Plan {
@@ -29,4 +31,13 @@ pub fn uneven_disc() -> Disc {
 // A silhouette that stands in the middle of the picture, and is as tall as it.
 pub fn still(pose: Pose) -> Silhouette {
   Silhouette { poses: [pose], height: 1.0, route: [Waypoint { x: 0.5, y: 0.5 }] }
+}
+
+// What a camera sends at each step of one turn.
+pub fn signal_of_turn(disc: Disc, silhouettes: [Silhouette]) -> List<u8> {
+  var camera = Camera(disc, silhouettes)
+  List.filled_by(disc.holes.size * 128, step => {
+    if step % 128 == 0 { camera.begin_line(step / 128, now: 0.0) }
+    camera.signal(Rotor(disc.holes.size, step * step_length))
+  })
 }

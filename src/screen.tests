@@ -1,16 +1,10 @@
-import ./camera { Camera }
-import ./rotor { Rotor }
-import ./samples { listed_disc, spiral_disc, still }
-import ./standard { step_length }
+import ./samples { listed_disc, signal_of_turn, spiral_disc, still }
 
 // What the lamp would show in one turn, if the receiver's disc were this far behind the camera's.
 fn picture_of_f(disc: Disc, steps_behind: Int) -> List<Text> {
-  camera = Camera(disc, [still([".....", ".###.", ".#...", ".##..", ".#...", "....."])])
-  holes = disc.holes.size
-  light = List.filled_by(holes * 128, step => {
-    camera.signal(Rotor(holes, (step + steps_behind) * step_length)).saturating_sub(black_level)
-  })
-
+  signal = signal_of_turn(disc, [still([".....", ".###.", ".#...", ".##..", ".#...", "....."])])
+  delayed = signal[steps_behind..] + signal[..steps_behind]
+  light = delayed.map(level => level.saturating_sub(black_level))
   text = Screen(disc, 32, 32, pixel_height: 2.0).draw_text(light)
   text.lines().filter(row => not row.is_empty()).map(row => "{row}")
 }

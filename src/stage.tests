@@ -15,16 +15,18 @@ test "a silhouette follows its route and its poses, and starts again" {
   expect [0.4, 0.5, 1.0, 1.5].map(now => walker.pose_at(now)) == [0, 1, 2, 0]
 }
 
+fn Stage.rays_at(self, center: Point) -> u8 { @clear_rays(Run([center; run_steps], 1.0), 1.0)[0] }
+
 test "an edge across the middle of a hole stops half of its light" {
   stage = Stage([still(["#.", ".."])], frame)
-  expect [105.0, 110.0, 115.0].map(x => stage.clear_rays(Point { x, y: -5.0 }, 1.0)) == [0, 4, 8]
-  expect [-20.0, -10.0, 5.0].map(y => stage.clear_rays(Point { x: 105.0, y }, 1.0)) == [8, 4, 8]
+  expect [105.0, 110.0, 115.0].map(x => stage.rays_at(Point { x, y: -5.0 })) == [0, 4, 8]
+  expect [-20.0, -10.0, 5.0].map(y => stage.rays_at(Point { x: 105.0, y })) == [8, 4, 8]
 }
 
 test "silhouettes that overlap don't stop a ray twice" {
   edge = Point { x: 110.0, y: -5.0 }
-  expect Stage([still(["#.", ".."]), still(["#.", ".."])], frame).clear_rays(edge, 1.0) == 4
-  expect Stage([still(["#.", ".."]), still([".#", ".."])], frame).clear_rays(edge, 1.0) == 0
+  expect Stage([still(["#.", ".."]), still(["#.", ".."])], frame).rays_at(edge) == 4
+  expect Stage([still(["#.", ".."]), still([".#", ".."])], frame).rays_at(edge) == 0
 }
 
 test "bad poses and routes are refused" {

@@ -38,12 +38,15 @@ pub fn Television.new(kit: Kit) -> Television {
   camera_start = (kit.camera_start_degrees / 360.0 * F64(holes * line_length)).to_int()
     else panic("the start is within a turn")
 
+  camera_rotor = Rotor(holes, camera_start)
+  var camera = Camera(disc, kit.silhouettes)
+  camera.begin_line(camera_rotor.line, now: 0.0)
   var camera_motor = Motor(kit.camera_motor, 1.0 / lines_per_second, seed: 1)
   camera_motor.warm_up()
   Television {
     disc,
-    camera: Camera(disc, kit.silhouettes),
-    camera_rotor: Rotor(holes, camera_start),
+    camera,
+    camera_rotor,
     camera_motor,
     dropouts: kit.dropouts,
     receiver: Receiver(holes, kit.receiver_motor.lag_seconds * lines_per_second),
@@ -110,17 +113,19 @@ inline fn Television.step(edit self) -> Bool {
   lamp = signal.saturating_sub(black_level)  // A sync pulse leaves it dark.
 
   @tick += 1
-  _ = @camera_rotor.advance(@camera_motor.speed)
+  if @camera_rotor.advance(@camera_motor.speed) {
+    @camera.begin_line(@camera_rotor.line, @seconds())
+  }
+
   @last_turn = @raster.sweep(@receiver_motor.speed, lamp, @tick) else return false
   @turns += 1
   true
 }
 
-// Motors and silhouettes hardly change in a line's time, so they're only updated that often.
+// Motors hardly change in a line's time, so they're only updated that often.
 fn Television.update_slow_parts(edit self) {
   now = @seconds()
   @camera_motor.update(rated_speed, now)
   @receiver_motor.update(@receiver.drive, now)
-  @camera.move_silhouettes(now)
   @is_wire_dead = @dropouts.any(dropout => 0.0 <= now - dropout.from_seconds < dropout.for_seconds)
 }

@@ -1,5 +1,6 @@
 import ./motor { Drag, Faults }
 import ./samples { spiral_plan, still }
+import ./stage { Silhouette, Waypoint }
 
 // A small set whose motors disagree, wobble and jitter. It shows ten pictures a second.
 fn rough_kit(holes: Int = 8) -> Kit {
@@ -56,6 +57,19 @@ test "a locked set shows the silhouette the right way up" {
   _ = set.run(8.0)
   (right, left) = (set.last_turn[0].light, set.last_turn[7].light)
   expect [left[100], right[100], left[30], right[30]] == [192, 0, 192, 192]
+}
+
+test "a moving silhouette moves on the screen" {
+  route = [Waypoint { x: 0.0, y: 0.5 }, Waypoint { seconds: 5.0, x: 1.0, y: 0.5 }]
+  bar = Silhouette { poses: [["#", "#", "#", "#", "#"]], height: 0.6, route }
+  var set = Television(Kit { ..rough_kit(), silhouettes: [bar] })
+  dark_lines = [6.75, 9.5].map(seconds => {
+    _ = set.run(seconds)
+    set.last_turn.filter(line => line.light[68] == 0).map(line => line.hole)
+  })
+
+  // The bar is 11.4 mm wide. Its center is 105.6 mm from the spindle, and later 128.1 mm.
+  expect dark_lines == [[5, 6], [0, 1]]
 }
 
 test "the viewer sees a completed turn whole, and nothing once the disc has stopped" {
