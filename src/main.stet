@@ -4,6 +4,7 @@ import io
 import json
 import system
 import ./disc { Disc, Flaw }
+import ./film { Film }
 import ./kit
 import ./motor { Seconds }
 import ./report
@@ -18,6 +19,7 @@ type Command =
 
 data RunOptions {
   seconds: Seconds = 15.0,  // how long the set is on for
+  gif: cli.File?,           // save what the viewer sees, as an animated GIF
   turns: Bool,              // print a line for each turn of the receiver's disc
 }
 
@@ -38,9 +40,22 @@ fn read_kit(file: cli.File) -> kit.Kit { kit.parse(io.read(file.path())) }
 
 fn run(kit_file: cli.File, options: RunOptions) {
   var set = Television(read_kit(kit_file))
+  check_output(kit_file, options.gif)
+  gif = options.gif else return run_and_report(edit set, options, _ => {})
+
+  var film = Film(set)
+  io.save_with(gif.path(), add => {
+    add(film.beginning())
+    run_and_report(edit set, options, now => add(film.shoot(now)))
+    add(film.ending(set))
+  })
+}
+
+fn run_and_report<E>(edit set: Television, options: RunOptions, on_frame: fn(Television) fails E) {
   while set.next_frame(options.seconds) is some(frame) {
     for change in frame.lock_changes { Console.print(report.lock_change(change)) }
     if options.turns and frame.completed_turn { Console.print(report.turn(set)) }
+    on_frame(set)
   }
 
   Console.print(report.ending(set))

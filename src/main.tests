@@ -1,5 +1,7 @@
 // These tests run the real main on a simulated machine.
-import server/scenarios { CommandResult, check_all_or_nothing, read_file, run_command, write_file }
+import server/scenarios {
+  CommandResult, check_all_or_nothing, read_file, read_file_bytes, run_command, write_file,
+}
 
 const small_kit = `
   {
@@ -53,6 +55,15 @@ test "--turns lists each completed turn" with scenarios {
   })
 }
 
+test "--gif saves a film, and changes nothing that's printed" with scenarios {
+  with_tool(() => {
+    expect run_command("run kit.json --seconds 0.3 --gif seen.gif")
+      == run_command("run kit.json --seconds 0.3")
+    saved = read_file_bytes("seen.gif") else panic("there's no film")
+    expect saved.starts_with("GIF89a") and saved.ends_with([0, 0x3b])
+  })
+}
+
 test "the template is printed or saved" with scenarios {
   with_tool(() => {
     printed = run_command("template kit.json")
@@ -81,6 +92,7 @@ test "a missing kit is reported, and a kit is never overwritten" with scenarios 
       == CommandResult { exit_code: 2, stderr: "televisor: \"x\": no such file or folder\n" }
     expect run_command("template kit.json -o ./kit.json")
       == CommandResult { exit_code: 2, stderr: "televisor: the output would overwrite the kit\n" }
+    expect run_command("run kit.json --gif kit.json").exit_code == 2
     expect read_file("kit.json") == small_kit
   })
 }
