@@ -3,7 +3,7 @@
   "disc": {
     "diameter_mm": 280,
     "spindle_mm": 8,
-    "hole_mm": 0.9,
+    "hole_mm": 0.8,
     "holes": {"count": 32, "first_radius_mm": 134, "last_radius_mm": 109}
   },
   "camera_motor": {"error_percent": 1.5, "wobble_percent": 0.2, "wobble_hz": 0.7, "jitter_percent": 1},

@@ -64,7 +64,9 @@ fn taps_at(disc: Disc, by_radius: [Int], radius: F64, angle: F64, pixel_mm: F64)
     steps[side] = hole * steps_per_line + disc.step_at(hole, angle)
 
     // A round hole gives less light toward its path's edges, which is what makes the lines show.
-    off_center = (radius - disc.holes[hole].radius_mm).abs() * 2.0 / (disc.hole_mm + pixel_mm)
+    // Measuring from the pixel's nearest side keeps that from speckling a coarse screen.
+    distance = max((radius - disc.holes[hole].radius_mm).abs() - pixel_mm / 2.0, 0.0)
+    off_center = distance / (disc.hole_mm / 2.0)
     if off_center < 1.0 { shares[side] = (1.0 - off_center * off_center).sqrt() }
   }
 
@@ -90,7 +92,7 @@ pub fn Screen.draw_text(self, light: [u8]) -> Text {
   for row in @draw(light).chunks(@width) {
     var line = ""
     for shade in row { line.push_char(ink(shade)) }
-    text.add("{line.trim_end()}\n")
+    if not line.is_blank() { text.add("{line.trim_end()}\n") }
   }
 
   text

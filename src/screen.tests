@@ -6,24 +6,24 @@ fn picture_of_f(disc: Disc, steps_behind: Int) -> List<Text> {
   delayed = signal[steps_behind..] + signal[..steps_behind]
   light = delayed.map(level => level.saturating_sub(black_level))
   text = Screen(disc, 32, 32, pixel_height: 2.0).draw_text(light)
-  text.lines().filter(row => not row.is_empty()).map(row => "{row}")
+  text.lines().map(row => "{row}")
 }
 
 test "discs in step show the silhouette as it was drawn" {
   expect picture_of_f(spiral_disc(24), steps_behind: 0) == [
     "                 .............",
-    " -............................",
+    " .............................",
     "  ......+##############+......",
     "  ......+##############+......",
     "  ......-%####***%****%-......",
-    "  ......+%###*................-",
-    "  ......-%###*................-",
-    "  ......-%########+...........-",
-    "  ......+%########+...........-",
+    "  ......+%###*.................",
+    "  ......-%##%+.................",
+    "  ......-%########+............",
+    "  ......+%########+............",
     "  ......-%###*++++-...........",
+    "  ......+####+................",
     "  ......+####*................",
-    "  ......+####*................",
-    " -............................",
+    " .............................",
     "                 .............",
   ]
 }
@@ -31,18 +31,18 @@ test "discs in step show the silhouette as it was drawn" {
 test "half a line out, the picture has rolled halfway around" {
   expect picture_of_f(spiral_disc(24), steps_behind: 64) == [
     "                 #%-..........",
-    " -......-*########%+..........",
+    " .......-*#########+..........",
     "  ......-+#####%***-..........",
     "  .......-%###*...............",
     "  ........*####-..............",
-    "  ........---.................-",
-    "  ............................-",
-    "  ............................-",
-    "  .......+--..................-",
-    "  ......-%############%-......",
+    "  ........---..................",
+    "  .............................",
+    "  .............................",
+    "  .......---...................",
+    "  .......%############%+......",
     "  ......+##############+......",
-    "  .....-*####+--***%###-......",
-    " -.....-%####+................",
+    "  .....-*####+--***%###+......",
+    " ......-%####+................",
     "                 .............",
   ]
 }
@@ -53,12 +53,12 @@ test "uneven holes in another order show the same silhouette" {
     "         .....................",
     "  .......+%##########*+.......",
     "  .......+*##########*-.......",
-    "  .......+*##%+...............",
-    "  .......+*##%+...............-",
-    "  .......+*#######-...........-",
-    "  .......+*#######............",
+    "  .......+%##%+...............",
+    "  .......+*##%+................",
+    "  .......+*#######-............",
+    "  .......+%#######............",
     "  .......+*###+...............",
-    "  .......+%###-...............",
+    "  .......+%###+...............",
     "         .....................",
     "                       .......",
   ]
