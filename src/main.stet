@@ -6,6 +6,7 @@ import system
 import ./disc { Disc, Flaw }
 import ./film { Film }
 import ./kit
+import ./live
 import ./motor { Seconds }
 import ./report
 import ./television { Television }
@@ -13,9 +14,13 @@ import ./template
 
 // Simulates a spinning disc television set, from a kit file.
 type Command =
-  // run flat out, and print the lock's changes and the last picture
-  | run(kit: cli.File, RunOptions)
+  | run(kit: cli.File, RunOptions)            // run at full speed, and print the last picture
+  | watch(kit: cli.File, WatchOptions)        // play in the terminal, in real time
   | template(kit: cli.File, TemplateOptions)  // draw the discs' drilling template, as SVG
+
+data WatchOptions {
+  seconds: Seconds = 15.0,  // how long the set is on for
+}
 
 data RunOptions {
   seconds: Seconds = 15.0,  // how long the set is on for
@@ -61,6 +66,11 @@ fn run_and_report<E>(edit set: Television, options: RunOptions, on_frame: fn(Tel
   Console.print(report.ending(set))
 }
 
+fn watch(kit_file: cli.File, options: WatchOptions) {
+  var set = Television(read_kit(kit_file))
+  live.play(edit set, options.seconds)
+}
+
 fn write_template(kit_file: cli.File, options: TemplateOptions) {
   svg = template.draw(Disc(read_kit(kit_file).disc))
   check_output(kit_file, options.out)
@@ -70,6 +80,7 @@ fn write_template(kit_file: cli.File, options: TemplateOptions) {
 fn perform(command: Command) {
   match command {
     :run(kit_file, options) => run(kit_file, options)
+    :watch(kit_file, options) => watch(kit_file, options)
     :template(kit_file, options) => write_template(kit_file, options)
   }
 }

@@ -64,6 +64,18 @@ test "--gif saves a film, and changes nothing that's printed" with scenarios {
   })
 }
 
+test "watch redraws the picture in real time" with scenarios {
+  with_tool(() => {
+    start = Clock.monotonic()
+    outcome = run_command("watch kit.json --seconds 2")
+    expect outcome.exit_code == 0 and 2s <= Clock.monotonic() - start < 2.1s
+
+    frames = outcome.stdout.split_text("\u{1b}[H").list()
+    expect frames.size > 20 and frames[1].contains("searching")
+    expect frames[frames.size - 1].contains("2.00 s  23 turns, locked")
+  })
+}
+
 test "the template is printed or saved" with scenarios {
   with_tool(() => {
     printed = run_command("template kit.json")
