@@ -18,17 +18,25 @@ expect_text() {
   grep -qF -- "$2" "$1" || { echo "expected '$2' in $1, but got: $(cat "$1")"; exit 1; }
 }
 
-cat > kit.json <<'KIT'
-{
-  "disc": {
-    "diameter_mm": 200, "spindle_mm": 8, "hole_mm": 1,
-    "holes": {"count": 24, "first_radius_mm": 90, "last_radius_mm": 67}
-  }
-}
-KIT
+examples=$(dirname "$0")/../examples
 
-expect_exit 0 "$PROGRAM" template kit.json -o disc.svg
-expect_text disc.svg 'Drill 24 picture holes'
+# Each example locks, is knocked out of step once, and locks again.
+printf 'locked\nlock lost\nlocked\n' > expected
+for kit in harbor walker; do
+  expect_exit 0 "$PROGRAM" run "$examples/$kit.json" --gif "$kit.gif"
+  sed -n 's/.* s  lock/lock/p' out | diff expected -
+  expect_text "$kit.gif" GIF89a
+done
+
+expect_exit 0 "$PROGRAM" watch "$examples/harbor.json" --seconds 0.2
+expect_text out searching
+
+expect_exit 0 "$PROGRAM" template "$examples/walker.json" -o disc.svg
+expect_text disc.svg 'Drill 30 picture holes'
+
+echo '{}' > empty.json
+expect_exit 1 "$PROGRAM" run empty.json
+expect_text err 'bad kit'
 
 expect_exit 2 "$PROGRAM" template missing
 expect_text err 'no such file or folder'

@@ -1,0 +1,17 @@
+#!/bin/sh
+# Checks that the built program, $PROGRAM, runs faster than real time, even while it films.
+set -eu
+
+expect_faster_than_real_time() {
+  timeout 30 "$PROGRAM" run "$1" --seconds 30 --gif film.gif > out \
+    || { echo "$1 failed, or took longer than the 30 seconds that it simulates"; exit 1; }
+  tail -n 1 out | grep -q 'locked$' || { echo "$1 didn't end up locked"; exit 1; }
+}
+
+harbor=$(dirname "$0")/../examples/harbor.json
+expect_faster_than_real_time "$harbor"
+
+# The same scene, with the most holes that a disc may have.
+sed 's/"count": 32/"count": 1000/; s/"hole_mm": 0.8/"hole_mm": 0.025/' "$harbor" > largest.json
+grep -q '"count": 1000' largest.json
+expect_faster_than_real_time largest.json
