@@ -48,6 +48,8 @@ pub fn Receiver.new(holes: HoleCount, motor_lag_lines: F64) -> Receiver {
 }
 
 pub inline fn Receiver.step(edit self, signal: u8, sensor_is_lit: Bool) uses nothing {
+  // No signal, however garbled, can crash it, and it needs no heap.
+  claim never panics
   claim never allocates
 
   picture_began = @camera_disc.listen(signal < sync_threshold)
