@@ -15,4 +15,23 @@
 4. Each completed turn has exactly one line for each hole, however fast or slowly the disc turns.
 5. With reasonable motors, the rolling picture comes to rest the right way up, from any start.
 6. The template puts every hole where the kit says, and a disc that can't be drilled is refused.
-7. The set runs faster than real time.
+7. A set of any size that a toy could have runs faster than real time.
+
+## Other rules
+- The camera is already at speed when the receiver is switched on, at rest and at its zero mark.
+- Lines run from bottom to top. The first hole's is on the right, if the spiral runs inward.
+- A hole may be up to a quarter of a line from its evenly spaced angle. The window shrinks to suit,
+  so that two holes are never in it together.
+- A disc is refused if two holes touch, if their paths overlap by more than half a hole, if a hole
+  reaches the rim, or if the timing holes don't fit between the spindle and the window.
+- The receiver only learns from pulses, so it can take two and a half lines to notice a dead wire or
+  a sudden stall, and a sudden slip goes unseen until the next pulse.
+- Without a signal, the lamp is dark and the receiver holds the camera's last known speed.
+- The servo can at most double its motor's drive, and has no brake. A set whose motor is too weak, or
+  wobbles too fast for its line rate, doesn't hold a lock. That's a result, so the run exits with 0.
+- A line lingers in the viewer's eye for one and a half pictures, and has faded after three.
+- The offset that `--turns` prints is the discs' true one, which the receiver isn't told.
+- Jitter has a fixed seed, so a kit always gives the same run.
+- `watch` and `--gif` show at most 50 frames a second, and drop the rest. `watch` draws in plain
+  characters unless the terminal has at least 256 colors.
+- An output file is saved whole or not at all, and never over the kit.
