@@ -1,6 +1,5 @@
 // The viewer's side of the window, as pixels. Which holes pass each pixel, and at which step, is
 // worked out once, so drawing a pixel takes two lookups.
-import arrays
 import ./disc { Disc }
 import ./standard { black_level, steps_per_line, white_level }
 
@@ -58,10 +57,10 @@ fn from_middle(pixel: Int, count: Int) -> F64 { F64(2 * pixel + 1 - count) / 2.0
 // Finds the paths on each side of a pixel in the window.
 fn taps_at(disc: Disc, by_radius: [Int], radius: F64, angle: F64, pixel_mm: F64) -> [Tap; 2] {
   first_outside = by_radius.partition_point(hole => disc.holes[hole].radius_mm < radius)
-  var steps = [0, 0], shares = [0.0, 0.0]
+  var taps = [Tap {}; 2], shares = [0.0, 0.0]
   for side in 0..2 {
     hole = by_radius.get(first_outside - side) else continue
-    steps[side] = hole * steps_per_line + disc.step_at(hole, angle)
+    taps[side].step = u32(hole * steps_per_line + disc.step_at(hole, angle))
 
     // A round hole gives less light toward its path's edges, which is what makes the lines show.
     // Measuring from the pixel's nearest side keeps that from speckling a coarse screen.
@@ -71,10 +70,11 @@ fn taps_at(disc: Disc, by_radius: [Int], radius: F64, angle: F64, pixel_mm: F64)
   }
 
   scale = F64(full_weight) / max(shares[0] + shares[1], 1.0)
-  arrays.map([0, 1], side => Tap {
-    step: u32(steps[side]),
-    weight: u8((shares[side] * scale).to_int_clamped(0, full_weight)),
-  })
+  for side in 0..2 {
+    taps[side].weight = u8((shares[side] * scale).to_int_clamped(0, full_weight))
+  }
+
+  taps
 }
 
 // Takes the light at each step of a turn, and returns each pixel's shade, row by row.
