@@ -1,5 +1,6 @@
 // Films what the viewer sees, as a GIF that plays in real time.
 import ./gif
+import ./lzw { Band, Compressor, band_size, pictures_at_once }
 import ./palette
 import ./screen { Screen }
 import ./television { Television }
@@ -14,7 +15,33 @@ const shortest_hundredths = 2
 const indicator_radius = 5
 const indicator_inset = 10
 
-pub type Film { screen: Screen, hundredths_filmed: Int = 0 }
+// What the viewer saw at one moment, and how long the film shows it for.
+pub type Shot { light: List<u8>, is_locked: Bool, hundredths: u16 }
+
+fn Shot.new(set: Television, hundredths: u16) -> Shot {
+  Shot { light: set.afterimage(), is_locked: set.is_locked(), hundredths }
+}
+
+// Decides which frames are filmed.
+pub type Shutter { hundredths_filmed: Int = 0 }
+
+pub fn Shutter.new() -> Shutter { Shutter {} }
+
+// A shot for the time since the last one. There's none if that was only a moment ago.
+pub fn Shutter.shoot(edit self, set: Television) -> Shot? {
+  now = (set.seconds() * 100.0).round().to_int() else panic("a run's length has a range")
+  hundredths = now - @hundredths_filmed
+  if hundredths < shortest_hundredths { return none }
+  @hundredths_filmed = now
+  Shot(set, u16(hundredths))
+}
+
+// A GIF needs at least one frame, however short the run was.
+pub fn Shutter.last_shot(self, set: Television) -> Shot? {
+  if @hundredths_filmed > 0 { none } else { Shot(set, shortest_hundredths) }
+}
+
+pub type Film { screen: Screen }
 
 pub fn Film.new(set: Television) -> Film {
   side = max(usual_side, fewest_pixels_per_line * set.disc.holes.size)
@@ -25,36 +52,46 @@ pub fn Film.beginning(self) -> List<u8> {
   gif.header(u16(@screen.width), u16(@screen.height), palette.colors)
 }
 
-// The bytes for the time since the last shot. There are none if that was only a moment ago.
-pub fn Film.shoot(edit self, set: Television) -> List<u8> {
-  now = (set.seconds() * 100.0).round().to_int() else panic("a run's length has a range")
-  hundredths = now - @hundredths_filmed
-  if hundredths < shortest_hundredths { return [] }
-  @hundredths_filmed = now
-  @frame(set, u16(hundredths))
+// Turns a few shots into the GIF's frames.
+pub fn Film.develop(self, shots: [Shot], edit compressor: Compressor) -> List<u8> {
+  require 1 <= shots.size <= pictures_at_once
+
+  pictures = shots.map(shot => @screen.draw(shot.light))
+  var band: Band = [[0; band_size]; pictures_at_once], frames = List<u8>()
+  for start in 0..pictures[0].size by band_size {
+    size = min(band_size, pictures[0].size - start)
+    for picture, pixels in pictures {
+      for at in 0..size { band[picture][at] = pixels[start + at] }
+    }
+
+    @draw_indicators(shots, start, edit band)
+    compressor.add(band, size)
+  }
+
+  compressor.finish((picture, compressed) => {
+    shot = shots.get(picture) else return
+    gif.add_frame(edit frames, u16(@screen.width), u16(@screen.height), compressed, shot.hundredths)
+  })
+
+  frames
 }
 
-// A GIF needs at least one frame, however short the run was.
-pub fn Film.ending(self, set: Television) -> List<u8> {
-  if @hundredths_filmed > 0 { return gif.trailer }
-  @frame(set, shortest_hundredths) + gif.trailer
-}
-
-fn Film.frame(self, set: Television, hundredths: u16) -> List<u8> {
-  gif.frame(u16(@screen.width), u16(@screen.height), @picture(set), hundredths)
-}
-
-fn Film.picture(self, set: Television) -> List<u8> {
-  var pixels = @screen.draw(set.afterimage())
-  shade = if set.is_locked() { palette.locked_shade } else { palette.searching_shade }
+// Draws the part of each shot's indicator that's in the band which starts at this pixel.
+fn Film.draw_indicators(self, shots: [Shot], start: Int, edit band: Band) {
+  last_pixel = @screen.width * @screen.height - 1 - start
   for up in 0..min(2 * indicator_inset, @screen.height) {
-    for back in 0..min(2 * indicator_inset, @screen.width) {
+    row_end = last_pixel - up * @screen.width
+    backs = min(2 * indicator_inset, @screen.width)
+    for back in max(row_end - (band_size - 1), 0)..min(backs, row_end + 1) {
       (x, y) = (back - indicator_inset, up - indicator_inset)
-      if x * x + y * y < indicator_radius * indicator_radius {
-        pixels[pixels.size - 1 - up * @screen.width - back] = shade
+      if x * x + y * y >= indicator_radius * indicator_radius { continue }
+      for picture, shot in shots {
+        band[picture][row_end - back] = if shot.is_locked {
+          palette.locked_shade
+        } else {
+          palette.searching_shade
+        }
       }
     }
   }
-
-  pixels
 }

@@ -1,20 +1,32 @@
 import ./kit { Kit }
+import ./plain_lzw
 import ./samples { spiral_plan }
+
+// Films the set as it is now, and reads the frame's pixels back.
+fn Film.picture(self, set: Television) -> List<u8> {
+  var compressor = Compressor()
+  frame = @develop([Shot(set, 2)], edit compressor)
+  plain_lzw.expand(frame[19..frame.size - 1].chunks(256).map(block => copy block[1..]).flatten())
+}
 
 test "a film lasts as long as the run, and has no frame that's too short to play" {
   var set = Television(Kit { disc: spiral_plan(8), pictures_per_second: each(0.1, 7.0, 300.0) })
-  var film = Film { screen: Screen(set.disc, 8, 8) }, delays = List<u16>()
+  film = Film { screen: Screen(set.disc, 8, 8) }
+  var shutter = Shutter(), compressor = Compressor(), delays = List<u16>()
   while set.next_frame(2.0) is not none {
-    if film.shoot(set).le16(4) is some(delay) { delays.push(delay) }
+    shot = shutter.shoot(set) else continue
+    if film.develop([shot], edit compressor).le16(4) is some(delay) { delays.push(delay) }
   }
 
   expect delays.sum() == 200 and delays.all(delay => delay >= 2)
-  expect film.ending(set) == [0x3b]
+  expect shutter.last_shot(set) is none
 }
 
 test "a film of no time still has a frame" {
   set = Television(Kit { disc: spiral_plan(8) })
-  expect Film(set).ending(set).starts_with([0x21, 0xf9])
+  var compressor = Compressor()
+  shot = Shutter().last_shot(set) else panic("there's no shot")
+  expect Film(set).develop([shot], edit compressor).starts_with([0x21, 0xf9])
 }
 
 test "the indicator shows the lock" {

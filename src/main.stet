@@ -4,9 +4,11 @@ import io
 import json
 import system
 import ./disc { Disc, Flaw }
-import ./film { Film }
+import ./film { Film, Shot, Shutter }
+import ./gif
 import ./kit
 import ./live
+import ./lzw { Compressor, pictures_at_once }
 import ./motor { Seconds }
 import ./report
 import ./television { Television }
@@ -46,13 +48,22 @@ fn read_kit(file: cli.File) -> kit.Kit { kit.parse(io.read(file.path())) }
 fn run(kit_file: cli.File, options: RunOptions) {
   var set = Television(read_kit(kit_file))
   check_output(kit_file, options.gif)
-  gif = options.gif else return run_and_report(edit set, options, _ => {})
+  out = options.gif else return run_and_report(edit set, options, _ => {})
 
-  var film = Film(set)
-  io.save_with(gif.path(), add => {
+  film = Film(set)
+  var shutter = Shutter(), shots = List<Shot>(), compressor = Compressor()
+  io.save_with(out.path(), add => {
     add(film.beginning())
-    run_and_report(edit set, options, now => add(film.shoot(now)))
-    add(film.ending(set))
+    run_and_report(edit set, options, now => {
+      shots.push(shutter.shoot(now) else return)
+      if shots.size == pictures_at_once {
+        add(film.develop(replace(edit shots, []), edit compressor))
+      }
+    })
+
+    if shutter.last_shot(set) is some(shot) { shots.push(shot) }
+    if not shots.is_empty() { add(film.develop(shots, edit compressor)) }
+    add(gif.trailer)
   })
 }
 
