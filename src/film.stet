@@ -56,18 +56,12 @@ pub fn Film.beginning(self) -> List<u8> {
 pub fn Film.develop(self, shots: [Shot], edit compressor: Compressor) -> List<u8> {
   require 1 <= shots.size <= pictures_at_once
 
-  pictures = shots.map(shot => @screen.draw(shot.light))
-  var band: Band = [[0; band_size]; pictures_at_once], frames = List<u8>()
-  for start in 0..pictures[0].size by band_size {
-    size = min(band_size, pictures[0].size - start)
-    for picture, pixels in pictures {
-      for at in 0..size { band[picture][at] = pixels[start + at] }
-    }
-
+  @screen.draw_bands(shots.map(shot => shot.light), (edit band, start, size) => {
     @draw_indicators(shots, start, edit band)
     compressor.add(band, size)
-  }
+  })
 
+  var frames = List<u8>()
   compressor.finish((picture, compressed) => {
     shot = shots.get(picture) else return
     gif.add_frame(edit frames, u16(@screen.width), u16(@screen.height), compressed, shot.hundredths)

@@ -1,7 +1,11 @@
 // The viewer's side of the window, as pixels. Which holes pass each pixel, and at which step, is
-// worked out once, so drawing a pixel takes two lookups.
-import ./disc { Disc }
-import ./standard { black_level, steps_per_line, white_level }
+// worked out once, and laid out so that vectors can draw 32 pixels together.
+import parallel
+import cpu/simd
+import cpu/simd512
+import ./disc { Bounds, Disc, Window }
+import ./lzw { Band, BandSize, band_size, color_count, pictures_at_once }
+import ./standard { steps_per_line }
 
 // Shade 0 is the mask around the window. Inside it, shades run from an unlit lamp to a full one.
 pub const mask_shade: u8 = 0
@@ -12,7 +16,8 @@ pub const brightest_shade: u8 = 29
 const margin = 0.05
 
 const full_weight = 255
-const full_light = full_weight * Int(white_level - black_level)
+
+const fewest_bands_for_threads = 8
 
 // One step of one hole's path, and how much of its light falls on a pixel.
 type Tap { step: u32 = 0, weight: u8 = 0 }
@@ -20,10 +25,18 @@ type Tap { step: u32 = 0, weight: u8 = 0 }
 // A Disc's paths overlap by half at most, so no point is on more than two.
 type Pixel { unlit_shade: u8 = mask_shade, taps: [Tap; 2] = [Tap {}; 2] }
 
-pub type Screen { pub readonly width: Int, pub readonly height: Int, pixels: List<Pixel> }
+// Where the pixels are on the disc's plane.
+type Grid {
+  width: Int,
+  height: Int,
+  pixel_mm: F64,
+  pixel_height: F64,
+  window: Window,
+  frame: Bounds,
+  by_radius: List<Int>,
+}
 
-// The largest screen that fits. `pixel_height` is 1 for square pixels, and 2 for characters.
-pub fn Screen.new(disc: Disc, max_width: Int, max_height: Int, pixel_height: F64 = 1.0) -> Screen {
+fn Grid.new(disc: Disc, max_width: Int, max_height: Int, pixel_height: F64) -> Grid {
   require max_width >= 1, max_height >= 1
 
   window = disc.window()
@@ -36,20 +49,89 @@ pub fn Screen.new(disc: Disc, max_width: Int, max_height: Int, pixel_height: F64
 
   by_radius =
     List.filled_by(disc.holes.size, hole => hole).sorted_by(hole => disc.holes[hole].radius_mm)
-  pixels = List.filled_by(width * height, index => {
-    x = frame.left + frame.width / 2.0 + from_middle(index % width, width) * pixel_mm
-    y = frame.top
-      + frame.height / 2.0
-      + from_middle(index / width, height) * pixel_mm * pixel_height
-    (radius, angle) = (x.hypot(y), (-y).atan2(x))
-    if not (window.inner_mm <= radius <= window.outer_mm and window.spans(angle)) {
-      return Pixel {}
+  Grid { width, height, pixel_mm, pixel_height, window, frame, by_radius }
+}
+
+inline fn Grid.pixel(self, disc: Disc, index: Int) -> Pixel {
+  x = @frame.left + @frame.width / 2.0 + from_middle(index % @width, @width) * @pixel_mm
+  y = @frame.top
+    + @frame.height / 2.0
+    + from_middle(index / @width, @height) * @pixel_mm * @pixel_height
+  (radius, angle) = (x.hypot(y), (-y).atan2(x))
+  if not (@window.inner_mm <= radius <= @window.outer_mm and @window.spans(angle)) {
+    return Pixel {}
+  }
+
+  Pixel { unlit_shade: darkest_shade, taps: taps_at(disc, @by_radius, radius, angle, @pixel_mm) }
+}
+
+const block_size = 32
+
+// One tap of each pixel in a block. Neighbors mostly share a step, so the steps are listed apart,
+// and each pixel has an offset into that list, from `first_step`.
+type Taps { first_step: u16, offsets: [u8; block_size], weights: [u8; block_size] }
+
+// Pixels in a row, of which at least one is in the window. Each one's unlit shade is kept in the
+// spare bits of its first offset.
+type Block { first_pixel: u16, sides: [Taps; 2] }
+
+// How to draw one band of pixels.
+type BandPlan { size: BandSize, turn_steps: Int, steps: List<u32>, blocks: List<Block> }
+  where every step in steps { step < turn_steps }
+
+fn BandPlan.new(grid: Grid, disc: Disc, first_pixel: Int) -> BandPlan {
+  size = min(band_size, grid.width * grid.height - first_pixel)
+  var steps: List<u32> = [0], blocks = List<Block>(), pixels = [Pixel {}; block_size], at = 0
+  while at < size {
+    pixels[0] = grid.pixel(disc, first_pixel + at)
+    if pixels[0].unlit_shade == mask_shade {
+      at += 1
+      continue
     }
 
-    Pixel { unlit_shade: darkest_shade, taps: taps_at(disc, by_radius, radius, angle, pixel_mm) }
-  })
+    // A block mustn't pass the band's end, so the last one may overlap the one before it.
+    start = min(at, band_size - block_size)
+    for k in Int(start == at)..block_size { pixels[k] = grid.pixel(disc, first_pixel + start + k) }
+    var sides = [Taps(pixels, 0, edit steps), Taps(pixels, 1, edit steps)]
+    for k, pixel in pixels { sides[0].offsets[k] += pixel.unlit_shade * block_size }
+    blocks.push(Block { first_pixel: u16(start), sides })
+    at += block_size
+  }
 
-  Screen { width, height, pixels }
+  steps.grow_to(steps.size.round_up(block_size), 0)
+  steps.shrink_to_fit()
+  blocks.shrink_to_fit()
+  BandPlan { size, turn_steps: disc.holes.size * steps_per_line, steps, blocks }
+}
+
+fn Taps.new(pixels: [Pixel; block_size], side: Int, edit steps: List<u32>) -> Taps {
+  var first_step: Int? = none, offsets = [u8(0); block_size], weights = [u8(0); block_size]
+  for k, pixel in pixels {
+    tap = pixel.taps[side]
+    if tap.weight == 0 { continue }
+    if steps.last() != tap.step { steps.push(tap.step) }
+    first = first_step else steps.size - 1
+    (first_step, offsets[k], weights[k]) = (first, u8(steps.size - 1 - first), tap.weight)
+  }
+
+  Taps { first_step: u16(first_step else 0), offsets, weights }
+}
+
+pub type Screen { pub readonly width: Int, pub readonly height: Int, bands: List<BandPlan> }
+
+// The largest screen that fits. `pixel_height` is 1 for square pixels, and 2 for characters.
+pub fn Screen.new(disc: Disc, max_width: Int, max_height: Int, pixel_height: F64 = 1.0) -> Screen {
+  require max_width >= 1, max_height >= 1
+
+  grid = Grid(disc, max_width, max_height, pixel_height)
+  count = (grid.width * grid.height).ceil_div(band_size)
+  bands = if count < fewest_bands_for_threads {
+    List.filled_by(count, band => BandPlan(grid, disc, band * band_size))
+  } else {
+    parallel.filled_by(count, band => BandPlan(grid, disc, band * band_size))
+  }
+
+  Screen { width: grid.width, height: grid.height, bands }
 }
 
 fn from_middle(pixel: Int, count: Int) -> F64 { F64(2 * pixel + 1 - count) / 2.0 }
@@ -77,14 +159,99 @@ fn taps_at(disc: Disc, by_radius: [Int], radius: F64, angle: F64, pixel_mm: F64)
   taps
 }
 
+// Rounds the weighted light on a pixel, from 0 to 255 * 192, to a shade from 0 to 28. That's
+// `(total * 7 / 8 + 765) / 1530`, worked out in 16 bits.
+inline fn glow(total: u16) -> u16 {
+  seven_eighths = total / 8 * 7 + total % 8 * 7 / 8
+  (seven_eighths + 765) / 1530
+}
+
+// The light at each of a band's steps, in each picture.
+type Lit = [[u8; 2 * band_size + 4 * block_size]; pictures_at_once]
+
+simd fn BandPlan.look_up(self, lights: [u32], edit lit: Lit) {
+  require @turn_steps <= lights.size
+
+  simd512.enable()
+  simd.enable_gathers()
+  for at in 0..@steps.size by 16 {
+    steps = @steps[at..at + 16]
+    var found = [u32(0); 16]
+    for k in 0..16 { found[k] = lights[Int(steps[k])] }
+    for picture in 0..pictures_at_once {
+      edit out = lit[picture][at..at + 16]
+      for k in 0..16 { out[k] = u8.wrap(found[k] >> (8 * picture)) }
+    }
+  }
+}
+
+inline fn Taps.weigh(self, lit: [u8]) -> [u16; block_size] {
+  source = lit[@first_step..Int(@first_step) + block_size]
+  var near = [u8(0); block_size], picked = [u8(0); block_size], weighed = [u16(0); block_size]
+  for k in 0..block_size { near[k] = source[k] }
+  for k in 0..block_size { picked[k] = near[Int(@offsets[k] % block_size)] }
+  for k in 0..block_size { weighed[k] = u16(picked[k]) * u16(@weights[k]) }
+  weighed
+}
+
+simd fn BandPlan.draw(self, lit: Lit, edit band: Band) {
+  simd512.enable()
+  for edit pixels in band { pixels.fill(mask_shade) }
+  var used_bits = [u8(0); block_size]
+  for block in @blocks {
+    for picture in 0..pictures_at_once {
+      (a, b) = (block.sides[0].weigh(lit[picture]), block.sides[1].weigh(lit[picture]))
+      var shades = [u8(0); block_size]
+      for k in 0..block_size {
+        shades[k] = u8(glow(a[k] + b[k])) + block.sides[0].offsets[k] / block_size
+      }
+
+      edit out = band[picture][block.first_pixel..Int(block.first_pixel) + block_size]
+      for k in 0..block_size { out[k] = shades[k] % color_count }
+      for k in 0..block_size { used_bits[k] |= shades[k] }
+    }
+  }
+
+  // A guard on each shade would keep the loop above out of vectors.
+  if used_bits.any(bits => bits >= color_count) { panic("a lamp has a limit, and so has its glow") }
+}
+
+// Takes the light at each step of a turn, for each of a few pictures. Passes on their shades row by
+// row, in bands, each with the number of its first pixel and its size.
+pub fn Screen.draw_bands(self, lights: [List<u8>], on_band: fn(edit Band, Int, BandSize)) {
+  require 1 <= lights.size <= pictures_at_once
+
+  merged = merge(lights)
+  var lit: Lit = [[0; 2 * band_size + 4 * block_size]; pictures_at_once]
+  var band: Band = [[mask_shade; band_size]; pictures_at_once]
+  for index, plan in @bands {
+    plan.look_up(merged, edit lit)
+    plan.draw(lit, edit band)
+    on_band(edit band, index * band_size, plan.size)
+  }
+}
+
+// Gives each picture a byte of each number, so that one lookup serves them all.
+simd fn merge(lights: [List<u8>]) -> List<u32> {
+  require 1 <= lights.size <= pictures_at_once
+
+  var merged = List.filled(lights[0].size, u32(0))
+  for picture, whole in lights {
+    light = whole[..merged.size]
+    for step in 0..light.size { merged[step] |= u32(light[step]) << (8 * picture) }
+  }
+
+  merged
+}
+
 // Takes the light at each step of a turn, and returns each pixel's shade, row by row.
 pub fn Screen.draw(self, light: [u8]) -> List<u8> {
-  @pixels.map(pixel => {
-    [a, b] = pixel.taps
-    total = Int(light[a.step]) * Int(a.weight) + Int(light[b.step]) * Int(b.weight)
-    shade = (total * Int(brightest_shade - darkest_shade) + full_light / 2) / full_light
-    pixel.unlit_shade + u8(shade)
+  var shades = List<u8>()
+  @draw_bands([copy light], (edit band, _, size) => {
+    for shade in band[0][..size] { shades.push(shade) }
   })
+
+  shades
 }
 
 pub fn Screen.draw_text(self, light: [u8]) -> Text {

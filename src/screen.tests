@@ -1,4 +1,7 @@
-import ./samples { listed_disc, signal_of_turn, spiral_disc, still }
+import random
+import sim
+import ./samples { listed_disc, signal_of_turn, spiral_disc, still, uneven_disc }
+import ./standard { black_level }
 
 // What the lamp would show in one turn, if the receiver's disc were this far behind the camera's.
 fn picture_of_f(disc: Disc, steps_behind: Int) -> List<Text> {
@@ -76,4 +79,40 @@ test "a screen fits its space, and uses only its own shades" (width: u8, height:
   expect screen.width <= width / 4 + 1 and screen.height <= height / 4 + 1
   shades = screen.draw(List.filled(200 * 128, lamp.saturating_sub(black_level)))
   expect shades.size == screen.width * screen.height and shades.all(shade => shade <= 29)
+}
+
+fn plain_glow(total: Int) -> Int { (total * 28 + 255 * 192 / 2) / (255 * 192) }
+
+test "every amount of light gets the plain version's shade" {
+  for total in 0..=255 * 192 { expect glow(u16(total)) == plain_glow(total) }
+}
+
+// The plain version draws one picture, a pixel at a time.
+fn plain_draw(pixels: [Pixel], light: [u8]) -> List<u8> {
+  pixels.map(pixel => {
+    [a, b] = pixel.taps
+    total = Int(light[a.step]) * Int(a.weight) + Int(light[b.step]) * Int(b.weight)
+    pixel.unlit_shade + u8(plain_glow(total))
+  })
+}
+
+test "bands have the plain version's pixels" (width: u8, height: u8, seed: u32) {
+  disc =
+    sim.one_of([spiral_disc(3), spiral_disc(32), spiral_disc(120), shuffled_disc(), uneven_disc()])
+  var rng = random.new(seed)
+  lights = List.filled_by(1 + Sim.below(4), _ => {
+    List.filled_by(disc.holes.size * 128, _ => u8(rng.below(193)))
+  })
+
+  var drawn = lights.map(_ => List<u8>())
+  Screen(disc, Int(width) + 1, Int(height) + 1).draw_bands(lights, (edit band, start, size) => {
+    expect start == drawn[0].size
+    for picture in 0..lights.size {
+      for shade in band[picture][..size] { drawn[picture].push(shade) }
+    }
+  })
+
+  grid = Grid(disc, Int(width) + 1, Int(height) + 1, 1.0)
+  pixels = List.filled_by(grid.width * grid.height, index => grid.pixel(disc, index))
+  expect drawn == lights.map(light => plain_draw(pixels, light))
 }
