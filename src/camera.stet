@@ -1,51 +1,69 @@
 // The camera: a photocell behind a disc, which turns the stage into a signal.
+import cpu/simd512
 import ./disc { Disc, polar }
-import ./rotor { Rotor }
-import ./stage { Run, Silhouette, Stage, ray_count, run_steps }
-import ./standard { black_level, steps_per_line, sync_level, white_level }
+import ./rays { HolePath, Shadow, Span, ray_count }
+import ./stage { Figure, Silhouette }
+import ./standard { black_level, steps_per_line, sync_level, sync_steps, white_level }
 
 const level_per_ray: u8 = (white_level - black_level) / ray_count
 
-// Where one hole goes during its line. Working this out once keeps trigonometry out of the ticks.
-type HolePath { runs: List<Run>, is_in_window: List<Bool> }
+// Where one hole goes during its line, and the shadow of everything that never moves, including the
+// mask. Working these out once keeps trigonometry out of the lines.
+type Scan { path: HolePath, fixed_shadow: Shadow }
 
-pub type Camera {
-  stage: Stage,
-  hole_mm: F64,
-  hole_paths: List<HolePath>,
-  light: [u8; steps_per_line] = [0; steps_per_line],  // at each step of the current line
-}
+pub type Camera { scans: List<Scan>, moving: List<Figure> }
 
 pub fn Camera.new(disc: Disc, silhouettes: [Silhouette]) -> Camera {
   window = disc.window()
-  hole_paths = List.filled_by(disc.holes.size, hole => {
-    angles = List.filled_by(steps_per_line, step => disc.angle_at(hole, step))
-    centers = angles.map(angle => polar(disc.holes[hole].radius_mm, angle))
-    HolePath {
-      runs: centers.chunks(run_steps).map(run => Run(run, disc.hole_mm)),
-      is_in_window: angles.map(angle => window.spans(angle)),
+  var figures = silhouettes.map(silhouette => Figure(silhouette, window.bounds(), disc.hole_mm))
+  scans = List.filled_by(disc.holes.size, hole => {
+    var fixed_shadow: Shadow = [u8.max_value(); steps_per_line], first = steps_per_line, last = 0
+    for step in 0..steps_per_line {
+      if not window.spans(disc.angle_at(hole, step)) { continue }
+      (fixed_shadow[step], first, last) = (0, min(first, step), step)
     }
+
+    // Behind the mask a hole might be going down, so its path waits at the window's edge.
+    path = HolePath(
+      step => polar(disc.holes[hole].radius_mm, disc.angle_at(hole, step.clamp(first, last)))
+    )
+    for figure in figures {
+      if figure.is_still() { figure.block(0.0, path, edit fixed_shadow) }
+    }
+
+    Scan { path, fixed_shadow }
   })
 
-  Camera { stage: Stage(silhouettes, window.bounds()), hole_mm: disc.hole_mm, hole_paths }
+  figures.retain(figure => not figure.is_still())
+  Camera { scans, moving: figures }
 }
 
-// The silhouettes hold still while a hole crosses the window, so its whole line is traced at once.
-pub fn Camera.begin_line(edit self, hole: Int, now: F64) {
-  @stage.move_to(now)
-  path = @hole_paths[hole]
-  for index, run in path.runs {
-    for offset, rays in @stage.clear_rays(run, @hole_mm) {
-      step = index * run_steps + offset
-      @light[step] = if path.is_in_window[step] { rays * level_per_ray } else { 0 }
-    }
-  }
+// Where each moving silhouette can be between two times. Most lines are far from most of them.
+pub type Reaches { spans: List<Span> }
+
+pub fn Camera.reaches(self, first: F64, last: F64) -> Reaches {
+  Reaches { spans: @moving.map(figure => figure.reach(first, last)) }
 }
 
-// The signal that it sends while its disc is at this place in the current line.
-pub inline fn Camera.signal(self, rotor: Rotor) -> u8 {
+// The signal at each step of a line that begins at `now`, which has to be a time that `reaches`
+// covers. The silhouettes hold still while a hole crosses the window.
+pub simd fn Camera.scan(self, hole: Size, now: F64, reaches: Reaches) -> [u8; steps_per_line] {
   // Only a timing hole makes a sync pulse, however dark the stage is.
-  claim if rotor.is_at_timing_hole() { result == sync_level } else { result >= black_level }
+  tested claim every step, level in result {
+    if step < sync_steps and hole != 0 { level == sync_level } else { level >= black_level }
+  }
 
-  if rotor.is_at_timing_hole() { sync_level } else { black_level + @light[rotor.step()] }
+  simd512.enable()
+  scan = @scans[hole]
+  var shadow = scan.fixed_shadow, signal = [black_level; steps_per_line]
+  for index, figure in @moving {
+    if scan.path.enters(reaches.spans[index]) { figure.block(now, scan.path, edit shadow) }
+  }
+
+  for step in 0..steps_per_line {
+    signal[step] = black_level + u8(ray_count - shadow[step].count_ones()) * level_per_ray
+  }
+
+  if hole != 0 { signal[..sync_steps].fill(sync_level) }
+  signal
 }

@@ -1,5 +1,12 @@
-import ./samples { signal_of_turn, spiral_disc, still, uneven_disc }
-import ./stage { Waypoint, ray_x, ray_y }
+import sim
+import ./plain_camera
+import ./rotor { Rotor }
+import ./standard { step_length }
+import ./samples {
+  any_between, any_plan, any_silhouettes, signal_of_turn, spiral_disc, still, uneven_disc,
+}
+import ./rays { ray_x, ray_y }
+import ./stage { Waypoint }
 
 test "an empty stage gives white lines, with a sync pulse before all but the first" {
   disc = spiral_disc(3)
@@ -56,4 +63,21 @@ test "the precomputed paths give the plain version's signal" (cutouts: Cutouts, 
   silhouettes = cutouts.map(cutout => cutout.silhouette())
   expect signal_of_turn(disc, silhouettes)
     == List.filled_by(disc.holes.size * 128, step => plain_signal(disc, silhouettes, step))
+}
+
+test "skipping what's out of reach leaves the plain camera's signal" (_run: u8) {
+  (disc, silhouettes) = (Disc(any_plan()), any_silhouettes())
+  first = any_between(0.0, sim.one_of([4.0, 1e9]))
+  last = first + sim.one_of([0.0, 0.08, 0.5, 3.4])
+  camera = Camera(disc, silhouettes)
+  reaches = camera.reaches(first, last)
+  var plain = plain_camera.Camera(disc, silhouettes)
+  for hole in 0..disc.holes.size {
+    for now in [first, min(any_between(first, last), last), last] {
+      plain.begin_line(hole, now)
+      for step, level in camera.scan(hole, now, reaches) {
+        expect level == plain.signal(Rotor(disc.holes.size, (hole * 128 + step) * step_length))
+      }
+    }
+  }
 }

@@ -1,9 +1,9 @@
 // Parts that several modules' tests build on.
+import sim
 import ./camera { Camera }
 import ./disc { Disc, Hole, Plan, Spiral }
-import ./rotor { Rotor }
 import ./stage { Pose, Silhouette, Waypoint }
-import ./standard { HoleCount, step_length }
+import ./standard { HoleCount }
 
 // A spiral from 130 mm in to 100 mm, whose lines just meet.
 pub fn spiral_plan(count: HoleCount) -> Plan {
@@ -35,9 +35,53 @@ pub fn still(pose: Pose) -> Silhouette {
 
 // What a camera sends at each step of one turn.
 pub fn signal_of_turn(disc: Disc, silhouettes: [Silhouette]) -> List<u8> {
-  var camera = Camera(disc, silhouettes)
-  List.filled_by(disc.holes.size * 128, step => {
-    if step % 128 == 0 { camera.begin_line(step / 128, now: 0.0) }
-    camera.signal(Rotor(disc.holes.size, step * step_length))
+  camera = Camera(disc, silhouettes)
+  var signal = List<u8>()
+  for hole in 0..disc.holes.size {
+    signal.extend(camera.scan(hole, 0.0, camera.reaches(0.0, 0.0)))
+  }
+
+  signal
+}
+
+// A generated number from `low` to `high`. It's often a round one, which makes ties.
+pub fn any_between(low: F64, high: F64) -> F64 {
+  parts = sim.one_of([4, 1009])
+  low + (high - low) * F64(Sim.below(parts + 1)) / F64(parts)
+}
+
+// A generated disc, which may have holes that are as early or as late as they can be.
+pub fn any_plan() -> Plan {
+  count = sim.one_of([3, 4, 8, 13])
+  if Sim.below(2) == 0 { return spiral_plan(count) }
+  holes = List.filled_by(count, hole => Hole {
+    degrees: (F64(hole) + any_between(-0.25, 0.25)) * 360.0 / F64(count),
+    radius_mm: 130.0 - 3.0 * F64(hole * 5 % count),
+  })
+
+  Plan { ..spiral_plan(count), hole_mm: sim.one_of([0.001, 3.0, 6.0]), holes: :listed(holes) }
+}
+
+fn any_pose() -> Pose {
+  (columns, rows, sparseness) =
+    (sim.one_of([1, 3, 12]), sim.one_of([1, 4, 11, 30, 31]), 1 + Sim.below(4))
+  List.filled_by(rows, _ => {
+    List.filled_by(columns, _ => if Sim.below(sparseness) == 0 { "#" } else { "." }).join("")
+  })
+}
+
+pub fn any_silhouettes() -> List<Silhouette> {
+  List.filled_by(Sim.below(4), _ => {
+    (pace, far) = (sim.one_of([0.003, 0.25, 1.7]), sim.one_of([0.0, 0.0, 0.0, 0.5, 0.5, 9e5]))
+    Silhouette {
+      poses: List.filled_by(1 + Sim.below(2), _ => any_pose()),
+      poses_per_second: sim.one_of([0.0, 4.0, 333.0, 1e9]),
+      height: sim.one_of([0.1, 0.33, 0.5, 0.8, 1.0, 2.5, 1e-6, 1e6]),
+      route: List.filled_by(1 + Sim.below(4), leg => Waypoint {
+        seconds: F64(leg) * pace,
+        x: any_between(-far, 1.0 + far),
+        y: any_between(-far, 1.0 + far),
+      }),
+    }
   })
 }

@@ -2,6 +2,7 @@
 import json { Json }
 import ./disc { Bounds, Point }
 import ./motor { Hertz, Seconds }
+import ./rays { Bitmap, HolePath, Shadow, Span }
 
 pub type Row = Text
   where it.size > 0 and it.bytes.all(c => c is '#' | '.'), "must be made of # and ."
@@ -31,11 +32,29 @@ fn is_in_order(route: [Waypoint]) -> Bool {
   route.size > 0 and route[0].seconds == 0.0
 }
 
+// The same as `floor_mod`, but quicker. If the count of laps is right, `mul_add` is exact.
+inline fn remainder(now: F64, lap: F64) -> F64 {
+  left = (-(now / lap).floor()).mul_add(lap, now)
+  if 0.0 <= left < lap { left } else { now.floor_mod(lap) }
+}
+
+// How far it is into a lap of its route, and which waypoint comes next.
+inline fn Silhouette.progress(self, now: F64) -> (F64, Int) {
+  time = remainder(now, @route[@route.size - 1].seconds)
+  (time, @route.partition_point(waypoint => waypoint.seconds <= time))
+}
+
+// If this is true, it passes no waypoint between these times.
+fn Silhouette.goes_straight(self, first: F64, last: F64) -> Bool {
+  if @route.size == 1 { return true }
+  ((start, first_leg), (end, last_leg)) = (@progress(first), @progress(last))
+  first_leg == last_leg and start <= end and last - first < @route[@route.size - 1].seconds / 2.0
+}
+
 // It goes straight from each waypoint to the next, and starts again after the last.
 pub fn Silhouette.center_at(self, now: F64) -> (F64, F64) {
   if @route.size == 1 { return (@route[0].x, @route[0].y) }
-  time = now.floor_mod(@route[@route.size - 1].seconds)
-  next = @route.partition_point(waypoint => waypoint.seconds <= time)
+  (time, next) = @progress(now)
   (from, to) = (@route[next - 1], @route[next])
   along = (time - from.seconds) / (to.seconds - from.seconds)
   (from.x + (to.x - from.x) * along, from.y + (to.y - from.y) * along)
@@ -46,115 +65,35 @@ pub fn Silhouette.pose_at(self, now: F64) -> Int {
     else panic("the time and the rate are finite")
 }
 
-// A hole has width, so an edge that crosses it gives a gray. Its light is traced as these rays,
-// given in hole diameters from its center. No two share a row or a column.
-pub const ray_count = 8
-pub const ray_x = [-0.42, -0.30, -0.18, -0.06, 0.06, 0.18, 0.30, 0.42]
-pub const ray_y = [0.06, -0.30, 0.30, -0.06, -0.42, 0.42, -0.18, 0.18]
+// A silhouette on the disc's plane.
+pub type Figure { silhouette: Silhouette, bitmaps: List<Bitmap>, frame: Bounds, hole_mm: F64 }
 
-// A pose with a clear border one cell wide, which stands for everything outside it.
-type Bitmap { columns: Int, rows: Int, cells: List<u8> }
-
-fn Bitmap.new(pose: Pose) -> Bitmap {
-  (columns, rows) = (pose[0].size + 2, pose.size + 2)
-  var cells = List.filled(columns * rows, u8(0))
-  for y, row in pose {
-    for x, cell in row.bytes { cells[(y + 1) * columns + x + 1] = u8(cell == '#') }
-  }
-
-  Bitmap { columns, rows, cells }
+pub fn Figure.new(silhouette: Silhouette, frame: Bounds, hole_mm: F64) -> Figure {
+  bitmaps = silhouette.poses.map(pose => Bitmap(pose, silhouette.height * frame.height))
+  Figure { silhouette, bitmaps, frame, hole_mm }
 }
 
-// A silhouette, and where its current bitmap is on the disc's plane.
-type Figure {
-  silhouette: Silhouette,
-  bitmaps: List<Bitmap>,
-  pose: Int = 0,
-  top_left: Point = Point { x: 0.0, y: 0.0 },
-  bottom_right: Point = Point { x: 0.0, y: 0.0 },
-  cells_per_mm: F64 = 0.0,
-}
+pub fn Figure.is_still(self) -> Bool { @silhouette.route.size == 1 and @bitmaps.size == 1 }
 
-fn Figure.move_to(edit self, now: F64, frame: Bounds) {
-  @pose = @silhouette.pose_at(now)
-  (columns, rows) = (@bitmaps[@pose].columns, @bitmaps[@pose].rows)
+fn Figure.center_at(self, now: F64) -> Point {
   (x, y) = @silhouette.center_at(now)
-  @cells_per_mm = F64(rows - 2) / (@silhouette.height * frame.height)
-  center = Point { x: frame.left + x * frame.width, y: frame.top + y * frame.height }
-  (across, down) = (F64(columns) / 2.0 / @cells_per_mm, F64(rows) / 2.0 / @cells_per_mm)
-  @top_left = Point { x: center.x - across, y: center.y - down }
-  @bottom_right = Point { x: center.x + across, y: center.y + down }
+  Point { x: @frame.left + x * @frame.width, y: @frame.top + y * @frame.height }
 }
 
-// A hole's path is traced in runs of this many steps, side by side.
-pub const run_steps = 8
+// Adds the shadow that it casts on a path at this time.
+pub fn Figure.block(self, now: F64, path: HolePath, edit shadow: Shadow) {
+  pose = if @bitmaps.size == 1 { 0 } else { @silhouette.pose_at(now) }
+  @bitmaps[pose].block(@center_at(now), path, @hole_mm, edit shadow)
+}
 
-// Where a hole's center is at each step of a run, and a box around everything that it uncovers.
-pub type Run { x: [F64; run_steps], y: [F64; run_steps], top_left: Point, bottom_right: Point }
-
-pub fn Run.new(centers: [Point], hole_mm: F64) -> Run {
-  require centers.size == run_steps
-
-  var x = [0.0; run_steps], y = [0.0; run_steps], low = centers[0], high = centers[0]
-  for step, center in centers {
-    (x[step], y[step]) = (center.x, center.y)
-    low = Point { x: min(low.x, center.x), y: min(low.y, center.y) }
-    high = Point { x: max(high.x, center.x), y: max(high.y, center.y) }
+// Between these times, it casts no shadow on a hole whose center is outside the result.
+pub fn Figure.reach(self, first: F64, last: F64) -> Span {
+  if not @silhouette.goes_straight(first, last) {
+    return Span { left: -F64.infinity(), right: F64.infinity() }
   }
 
-  reach = hole_mm / 2.0
-  top_left = Point { x: low.x - reach, y: low.y - reach }
-  Run { x, y, top_left, bottom_right: Point { x: high.x + reach, y: high.y + reach } }
-}
-
-fn Figure.misses(self, run: Run) -> Bool {
-  run.bottom_right.x < @top_left.x
-    or run.top_left.x > @bottom_right.x
-    or run.bottom_right.y < @top_left.y
-    or run.top_left.y > @bottom_right.y
-}
-
-// For each step, sets a bit for each ray that this figure stops.
-inline fn Figure.block(self, run: Run, hole_mm: F64, edit blocked: [u32; run_steps]) {
-  bitmap = @bitmaps[@pose]
-  (last_column, last_row) = (F64(bitmap.columns - 1), F64(bitmap.rows - 1))
-  for ray in 0..ray_count {
-    (left, top) = (@top_left.x - ray_x[ray] * hole_mm, @top_left.y - ray_y[ray] * hole_mm)
-    var cells = [i32(0); run_steps]
-    for step in 0..run_steps {
-      column = ((run.x[step] - left) * @cells_per_mm).clamp(0.0, last_column).floor()
-      row = ((run.y[step] - top) * @cells_per_mm).clamp(0.0, last_row).floor()
-      cells[step] = i32((row * F64(bitmap.columns) + column).to_int_clamped(0, i32.max_value()))
-    }
-
-    for step in 0..run_steps { blocked[step] |= u32(bitmap.cells[cells[step]]) << ray }
-  }
-}
-
-pub type Stage { figures: List<Figure>, frame: Bounds }
-
-pub fn Stage.new(silhouettes: [Silhouette], frame: Bounds) -> Stage {
-  figures = silhouettes.map(silhouette => Figure {
-    silhouette,
-    bitmaps: silhouette.poses.map(pose => Bitmap(pose)),
-  })
-
-  var stage = Stage { figures, frame }
-  stage.move_to(0.0)
-  stage
-}
-
-pub fn Stage.move_to(edit self, now: F64) {
-  for edit figure in @figures { figure.move_to(now, @frame) }
-}
-
-// How many rays get through the hole at each step of a run.
-pub simd fn Stage.clear_rays(self, run: Run, hole_mm: F64) -> [u8; run_steps] {
-  var blocked = [u32(0); run_steps], clear = [u8(0); run_steps]
-  for figure in @figures {
-    if not figure.misses(run) { figure.block(run, hole_mm, edit blocked) }
-  }
-
-  for step in 0..run_steps { clear[step] = u8(ray_count - blocked[step].count_ones()) }
-  clear
+  (start, end) = (@center_at(first).x, @center_at(last).x)
+  var margin = 0.0
+  for bitmap in @bitmaps { margin = max(margin, bitmap.half_size.x) }
+  Span { left: min(start, end) - margin - @hole_mm, right: max(start, end) + margin + @hole_mm }
 }

@@ -1,5 +1,7 @@
 import json
+import ./rays { ray_count }
 import ./samples { still }
+import ./standard { steps_per_line }
 
 const frame = Bounds { left: 100.0, top: -10.0, width: 20.0, height: 20.0 }
 
@@ -15,7 +17,25 @@ test "a silhouette follows its route and its poses, and starts again" {
   expect [0.4, 0.5, 1.0, 1.5].map(now => walker.pose_at(now)) == [0, 1, 2, 0]
 }
 
-fn Stage.rays_at(self, center: Point) -> u8 { @clear_rays(Run([center; run_steps], 1.0), 1.0)[0] }
+test "the time into a lap is exact, even at its very end" (laps: u32, part: u8) {
+  lap = each(4.2, 0.1, 3.0, 1e-300, 5e-324, 1e9)
+  whole = F64(laps) * lap
+  for now in [whole, whole * (1.0 - F64.epsilon()), whole + F64(part) / 77.0] {
+    expect remainder(now, lap) == now.floor_mod(lap)
+  }
+}
+
+type Stage { figures: List<Figure> }
+
+fn Stage.new(silhouettes: [Silhouette], bounds: Bounds) -> Stage {
+  Stage { figures: silhouettes.map(silhouette => Figure(silhouette, bounds, hole_mm: 1.0)) }
+}
+
+fn Stage.rays_at(self, center: Point) -> Int {
+  var shadow: Shadow = [0; steps_per_line]
+  for figure in @figures { figure.block(0.0, HolePath(_ => center), edit shadow) }
+  ray_count - shadow[0].count_ones()
+}
 
 test "an edge across the middle of a hole stops half of its light" {
   stage = Stage([still(["#.", ".."])], frame)

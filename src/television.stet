@@ -18,6 +18,7 @@ pub type Television {
   pub readonly disc: Disc,
   camera: Camera,
   camera_rotor: Rotor,
+  camera_line: [u8; steps_per_line],
   camera_motor: Motor,
   dropouts: List<Dropout>,
   is_wire_dead: Bool = false,
@@ -39,14 +40,15 @@ pub fn Television.new(kit: Kit) -> Television {
     else panic("the start is within a turn")
 
   camera_rotor = Rotor(holes, camera_start)
-  var camera = Camera(disc, kit.silhouettes)
-  camera.begin_line(camera_rotor.line, now: 0.0)
+  camera = Camera(disc, kit.silhouettes)
+  camera_line = camera.scan(camera_rotor.line, 0.0, camera.reaches(0.0, 0.0))
   var camera_motor = Motor(kit.camera_motor, 1.0 / lines_per_second, seed: 1)
   camera_motor.warm_up()
   Television {
     disc,
     camera,
     camera_rotor,
+    camera_line,
     camera_motor,
     dropouts: kit.dropouts,
     receiver: Receiver(holes, kit.receiver_motor.lag_seconds * lines_per_second),
@@ -108,13 +110,14 @@ pub fn Television.next_frame(edit self, until: Seconds) -> Frame? {
 inline fn Television.step(edit self) -> Bool {
   if @tick % ticks_per_line == 0 { @update_slow_parts() }
 
-  signal = if @is_wire_dead { black_level } else { @camera.signal(@camera_rotor) }
+  signal = if @is_wire_dead { black_level } else { @camera_line[@camera_rotor.step()] }
   @receiver.step(signal, @raster.rotor.is_at_timing_hole())
   lamp = signal.saturating_sub(black_level)  // A sync pulse leaves it dark.
 
   @tick += 1
   if @camera_rotor.advance(@camera_motor.speed) {
-    @camera.begin_line(@camera_rotor.line, @seconds())
+    now = @seconds()
+    @camera_line = @camera.scan(@camera_rotor.line, now, @camera.reaches(now, now))
   }
 
   @last_turn = @raster.sweep(@receiver_motor.speed, lamp, @tick) else return false
