@@ -45,6 +45,9 @@ pub fn Lock.is_claimed(self) -> Bool {
   @starts > pictures_needed
 }
 
+// If this is false, nothing but the start of a picture can change it.
+pub fn Lock.is_counting(self) -> Bool { @starts > 0 }
+
 spec fn starts_since_slip(history: [Observation]) -> Int {
   claim result >= 0
   claim every tick, seen in history {

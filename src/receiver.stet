@@ -1,18 +1,20 @@
-// The receiver's electronics. All that they ever learn comes through `step`: the signal, and the
-// sensor on their own disc. They can't see the camera, the motors or either disc's true angle.
+// The receiver's electronics. All that they ever learn comes through `step`: the pulses in the
+// signal, and those from the sensor on their own disc. They can't see the camera, the motors or
+// either disc's true angle.
 must not panic
 
+import hint
 import ./lock { Lock, Observation }
+import ./pulses { Pulses }
 import ./servo { Servo }
-import ./standard { Drive, HoleCount, black_level, line_length, rated_speed, ticks_per_line }
+import ./standard { Drive, HoleCount, Tick, Ticks, line_length, rated_speed, ticks_per_line }
 import ./tracker { MeasuredSpeed, Tracker }
 
 // The discs line up while they're no further apart than this.
 const tolerance = line_length / 16
 
-const sync_threshold = black_level / 2
-
-type TickInLine = Int where 0 <= it < ticks_per_line
+// When the lock changed during a beat. That's too short a time to lose it and then win it back.
+pub data LockChanges { won: Tick? = none, lost: Tick? = none }
 
 pub type Receiver {
   holes: HoleCount,
@@ -21,7 +23,6 @@ pub type Receiver {
   servo: Servo,
   lock: Lock,
   camera_speed: MeasuredSpeed = rated_speed,  // It coasts at this while the signal is lost.
-  tick_in_line: TickInLine = 0,
   pub readonly drive: Drive = 0,
 }
   // Whenever it claims a lock, both trains of pulses are in count, and agree on the angle.
@@ -47,28 +48,103 @@ pub fn Receiver.new(holes: HoleCount, motor_lag_lines: F64) -> Receiver {
   }
 }
 
-pub inline fn Receiver.step(edit self, signal: u8, sensor_is_lit: Bool) uses nothing {
+pub fn Receiver.is_locked(self) -> Bool { @lock.is_claimed() }
+
+// Takes one beat.
+pub inline fn Receiver.step(edit self, signal: Pulses, sensor: Pulses) -> LockChanges uses nothing {
   // No signal, however garbled, can crash it, and it needs no heap.
   claim never panics
   claim never allocates
 
-  picture_began = @camera_disc.listen(signal < sync_threshold)
-  _ = @own_disc.listen(sensor_is_lit)
+  (camera_before, own_before) = (@camera_disc, @own_disc)
+  camera = @camera_disc.follow(signal)
+  own = @own_disc.follow(sensor)
   behind = angle_behind(@camera_disc, @own_disc, @holes)
-  is_lined_up = behind is some(angle) and angle.abs() <= tolerance
-  @lock.observe(Observation { is_lined_up, picture_began })
-
-  @tick_in_line = (@tick_in_line + 1) % ticks_per_line
-  if @tick_in_line != 0 { return }
   if @camera_disc.angle() is not none { @camera_speed = @camera_disc.speed() }
-  @drive = @servo.steer(
-    camera_speed: F64(@camera_speed) / F64(rated_speed),
-    own_speed: F64(@own_disc.speed()) / F64(rated_speed),
-    lines_behind: F64(behind else 0) / F64(line_length),  // With no angles, it only matches speed.
-  )
+
+  // With no angles, it only matches speed.
+  @drive = @servo.steer(@camera_speed, @own_disc.speed(), behind else 0)
+
+  // The lock can only change if a picture begins, or if the discs part while it's counting.
+  drift = (@camera_disc.pace() - @own_disc.pace()).abs() * ticks_per_line
+  stayed_in_line =
+    behind is some(angle) and angle.abs() + drift + camera.wander + own.wander <= tolerance
+  if stayed_in_line and @lock.is_claimed() { return LockChanges {} }
+  if not camera.picture_began and (stayed_in_line or not @lock.is_counting()) {
+    return LockChanges {}
+  }
+
+  hint.cold_path()
+  var replay = Replay {
+    holes: @holes,
+    camera_disc: camera_before,
+    own_disc: own_before,
+    lock: @lock,
+  }
+
+  replay.run(signal, sensor)
+  (@camera_disc, @own_disc, @lock) = (replay.camera_disc, replay.own_disc, replay.lock)
+  replay.changes
 }
 
-pub fn Receiver.is_locked(self) -> Bool { @lock.is_claimed() }
+// Goes through a beat again, to show the lock each tick that could matter to it.
+type Replay {
+  holes: HoleCount,
+  camera_disc: Tracker,
+  own_disc: Tracker,
+  lock: Lock,
+  changes: LockChanges = LockChanges {},
+}
+
+fn Replay.run(edit self, signal: Pulses, sensor: Pulses) {
+  hint.no_inline()
+  var done: Ticks = 0
+  while done < ticks_per_line {
+    (in_signal, in_sensor) = (signal.next_from(done), sensor.next_from(done))
+    next = min(in_signal, in_sensor)
+    if next > done and @skip(next - done) {
+      done = next
+    } else {
+      @take_tick(done, in_signal == done, in_sensor == done)
+      done += 1
+    }
+  }
+}
+
+// Takes ticks that have no pulse all at once, unless the lock would change during them. The discs
+// drift steadily, so if they're in line before and after, they are all along.
+inline fn Replay.skip(edit self, ticks: Ticks) -> Bool {
+  var camera_disc = @camera_disc, own_disc = @own_disc
+  camera_disc.wait(ticks)
+  own_disc.wait(ticks)
+  if @lock.is_counting() and not is_in_line(camera_disc, own_disc, @holes) { return false }
+  (@camera_disc, @own_disc) = (camera_disc, own_disc)
+  true
+}
+
+inline fn Replay.take_tick(edit self, tick: Tick, signal_pulses: Bool, sensor_pulses: Bool) {
+  var picture_began = false
+  if signal_pulses {
+    picture_began = @camera_disc.hear().picture_began
+  } else {
+    @camera_disc.wait(1)
+  }
+
+  if sensor_pulses { _ = @own_disc.hear() } else { @own_disc.wait(1) }
+
+  was_claimed = @lock.is_claimed()
+  @lock.observe(Observation {
+    is_lined_up: is_in_line(@camera_disc, @own_disc, @holes),
+    picture_began,
+  })
+
+  if @lock.is_claimed() and not was_claimed { @changes.won = tick }
+  if was_claimed and not @lock.is_claimed() { @changes.lost = tick }
+}
+
+inline fn is_in_line(camera_disc: Tracker, own_disc: Tracker, holes: HoleCount) -> Bool {
+  angle_behind(camera_disc, own_disc, holes) is some(angle) and angle.abs() <= tolerance
+}
 
 // How far our disc is behind the camera's, by the shorter way around.
 inline fn angle_behind(camera_disc: Tracker, own_disc: Tracker, holes: HoleCount) -> Int? {

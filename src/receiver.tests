@@ -1,8 +1,30 @@
+import random
+import sim
+import ./plain_receiver
 import ./rotor { Rotor }
 import ./standard { step_length }
 
+// Collects a beat's pulses, a tick at a time.
+data Wire { pulses: Pulses = Pulses(), was_on: Bool = true }
+
+fn Wire.carry(edit self, tick: Tick, is_on: Bool) {
+  if is_on and not @was_on { @pulses.add(tick) }
+  @was_on = is_on
+}
+
+fn LockChanges.is_locked_after(self, tick: Tick, was_locked: Bool) -> Bool {
+  (was_locked or (@won else 128) <= tick) and tick < (@lost else 128)
+}
+
 // Two discs of 8 holes, which the tests turn by hand. A picture takes 1,024 ticks.
-data Bench { receiver: Receiver, camera: Rotor, own: Rotor }
+data Bench {
+  receiver: Receiver,
+  camera: Rotor,
+  own: Rotor,
+  signal: Wire = Wire {},
+  sensor: Wire = Wire {},
+  tick: Tick = 0,
+}
 
 fn Bench.new(steps_behind: Int) -> Bench {
   Bench {
@@ -12,6 +34,21 @@ fn Bench.new(steps_behind: Int) -> Bench {
   }
 }
 
+// Returns whether there's a lock after this tick, by trying the beat so far on a copy.
+fn Bench.take_tick(edit self, is_sync: Bool, sensor_is_lit: Bool) -> Bool {
+  @signal.carry(@tick, is_sync)
+  @sensor.carry(@tick, sensor_is_lit)
+  var trial = @receiver
+  changes = trial.step(@signal.pulses, @sensor.pulses)
+  is_locked = changes.is_locked_after(@tick, @receiver.is_locked())
+  @tick = (@tick + 1) % 128
+  if @tick == 0 {
+    (@receiver, @signal.pulses, @sensor.pulses) = (trial, Pulses(), Pulses())
+  }
+
+  is_locked
+}
+
 type Fault = nothing | no_signal | stuck_in_sync | no_sensor | stalled
 
 // Returns how many of the ticks ended with a lock.
@@ -19,8 +56,7 @@ fn Bench.run(edit self, ticks: Int, fault: Fault = :nothing) -> Int {
   var locked_ticks = 0
   for _ in 0..ticks {
     is_sync = fault == :stuck_in_sync or (@camera.is_at_timing_hole() and fault != :no_signal)
-    @receiver.step(if is_sync { 0 } else { 63 }, @own.is_at_timing_hole() and fault != :no_sensor)
-    locked_ticks += Int(@receiver.is_locked())
+    locked_ticks += Int(@take_tick(is_sync, @own.is_at_timing_hole() and fault != :no_sensor))
     _ = @camera.advance(rated_speed)
     if fault != :stalled { _ = @own.advance(rated_speed) }
   }
@@ -49,4 +85,36 @@ test "any fault ends the lock within two and a half lines, and it has to be earn
   expect bench.run(1024 - 320, fault) == 0
   expect bench.run(5 * 1024) == 0
   expect bench.run(3 * 1024) > 0
+}
+
+test "at the edge of the tolerance, each tick's lock is the plain receiver's" (seed: u32) {
+  (holes, period) = (sim.one_of([3, 5]), sim.one_of([20, 50, 127, 128, 200, 400]))
+  (offset, rarity) = (Sim.below(period / 16 + 2), sim.one_of([1, 10, 40]))
+  var rng = random.new(seed), levels = List.filled(2, List.filled(80 * period, false))
+  for side in 0..2 {
+    for line in 1..79 {
+      if line % holes == 0 or rng.below(150) == 0 { continue }
+      stray = if rng.below(rarity) == 0 { rng.below(period / 30 + 2) } else { 0 }
+      levels[side][line * period + stray + offset * Int(side == seed % 2)] = true
+    }
+  }
+
+  var receiver = Receiver(holes, 50.0), plain = plain_receiver.Receiver(holes, 50.0)
+  for beat in 0..80 * period / 128 {
+    var pulses = [Pulses(); 2], expected = List<Bool>()
+    for tick in 0..128 {
+      at = beat * 128 + tick
+      for side in 0..2 {
+        if levels[side][at] { pulses[side].add(tick) }
+      }
+
+      plain.step(if levels[0][at] { 0 } else { 63 }, levels[1][at])
+      expected.push(plain.is_locked())
+    }
+
+    was_locked = receiver.is_locked()
+    changes = receiver.step(pulses[0], pulses[1])
+    expect List.filled_by(128, tick => changes.is_locked_after(tick, was_locked)) == expected
+    expect receiver.drive == plain.drive and receiver.is_locked() == plain.is_locked()
+  }
 }

@@ -28,6 +28,10 @@ pub fn Rotor.turn_length(self) -> Int { @holes * line_length }
 pub fn Rotor.step(self) -> Step { @angle_in_line / step_length }
 pub fn Rotor.is_at_timing_hole(self) -> Bool { @step() < sync_steps and @line != 0 }
 
+pub fn Rotor.line_after(self, line: Size) -> Size {
+  if line + 1 < @holes { line + 1 } else { 0 }
+}
+
 // Moves on by one tick, and returns whether that finished a line.
 pub fn Rotor.advance(edit self, speed: Speed) -> Bool {
   // The disc moves by exactly its speed, and starts again after a whole turn.

@@ -1,6 +1,6 @@
 // The motor servo. An outer loop chooses how fast to gain on the camera, and an inner one finds the
-// drive that gives that speed. Times and angles are in lines, and the rated speed is 1.
-import ./standard { Drive, HoleCount, max_drive, rated_speed }
+// drive that gives that speed. Times are in lines, and angles and speeds in the standard's units.
+import ./standard { Drive, HoleCount, line_length, max_drive, rated_speed, ticks_per_line }
 
 // Each loop is a few times slower than the measurement or the loop inside it, so that none rings.
 const speed_response_lines = 5.0
@@ -10,12 +10,10 @@ const angle_response_lines = 24.0
 // The roll slows down steadily, and takes this many pictures to cover half a turn.
 const pull_in_pictures = 36.0
 
-const full_drive = F64(max_drive) / F64(rated_speed)
-
 pub type Servo {
   speed_gain: F64,
   trim_gain: F64,
-  braking: F64,     // how much the roll slows down in each line
+  braking: F64,     // how much the roll slows down in each tick
   trim: F64 = 0.0,  // the extra drive that this motor has turned out to need
 }
 
@@ -26,36 +24,39 @@ pub fn Servo.new(holes: HoleCount, lag_lines: F64) -> Servo {
   Servo {
     speed_gain: lag_lines / speed_response_lines,
     trim_gain: max(lag_lines / trim_response_lines, 1.0) / speed_response_lines,
-    braking: 1.0 / lines_to_brake,
+    braking: F64(rated_speed) / lines_to_brake / F64(ticks_per_line),
   }
 }
 
 // Call this once in each line's time.
-pub fn Servo.steer(edit self, camera_speed: F64, own_speed: F64, lines_behind: F64) -> Drive {
-  shortfall = camera_speed + @closing_speed(lines_behind) - own_speed
-  drive = 1.0 + @trim + @speed_gain * shortfall
+pub inline fn Servo.steer(edit self, camera_speed: Int, own_speed: Int, behind: Int) -> Drive {
+  shortfall = F64(camera_speed) + @closing_speed(F64(behind)) - F64(own_speed)
+  drive = F64(rated_speed) + @trim + @speed_gain * shortfall
 
   // Trimming while the motor is flat out, as it is when it starts, would overshoot afterward.
-  has_room = if shortfall > 0.0 { drive < full_drive } else { drive > 0.0 }
+  has_room = if shortfall > 0.0 { drive < F64(max_drive) } else { drive > 0.0 }
   if has_room { @trim += @trim_gain * shortfall }
 
-  (drive * F64(rated_speed)).to_int_clamped(0, max_drive)  // The power supply has limits.
+  drive.to_int_clamped(0, max_drive)  // The power supply has limits.
 }
 
-fn Servo.closing_speed(self, lines_behind: F64) -> F64 {
-  distance = lines_behind.abs()
-  min(distance / angle_response_lines, (2.0 * @braking * distance).sqrt()).copysign(lines_behind)
+inline fn Servo.closing_speed(self, behind: F64) -> F64 {
+  distance = behind.abs()
+  easing = distance / (angle_response_lines * F64(ticks_per_line))
+  stoppable = (2.0 * @braking * distance).sqrt()
+  (if easing < stoppable { easing } else { stoppable }).copysign(behind)
 }
 
 test "it drives harder when it's slow or behind, and eases off when it's fast or ahead" {
-  (own_speed, lines_behind, sign) =
-    each((1.0, 0.0, 0), (0.99, 0.0, 1), (1.01, 0.0, -1), (1.0, 0.5, 1), (1.0, -0.5, -1))
+  (percent, half_lines, sign) =
+    each((100, 0, 0), (99, 0, 1), (101, 0, -1), (100, 1, 1), (100, -1, -1))
   var servo = Servo(32, lag_lines: 200.0)
-  expect (servo.steer(1.0, own_speed, lines_behind) - rated_speed).sign() == sign
+  drive = servo.steer(rated_speed, rated_speed * percent / 100, half_lines * line_length / 2)
+  expect (drive - rated_speed).sign() == sign
 }
 
 test "a long stall leaves no wind-up behind" {
   var servo = Servo(32, lag_lines: 200.0)
-  for _ in 0..1000 { expect servo.steer(1.0, 0.0, 0.0) == max_drive }
-  expect servo.steer(1.0, 1.0, 0.0) == rated_speed
+  for _ in 0..1000 { expect servo.steer(rated_speed, 0, 0) == max_drive }
+  expect servo.steer(rated_speed, rated_speed, 0) == rated_speed
 }

@@ -10,6 +10,10 @@ pub const sync_steps = 8
 // Time passes in ticks. A disc at exactly its rated speed moves one step in each.
 pub const ticks_per_line = steps_per_line
 
+// A beat is the time that a line takes at that speed. Motors only change speed between beats.
+pub type Tick = Int where 0 <= it < ticks_per_line
+pub type Ticks = Int where 0 <= it <= ticks_per_line
+
 // The signal's levels. A sync pulse is blacker than black, so no picture can imitate one.
 pub const sync_level: u8 = 0
 pub const black_level: u8 = 63

@@ -4,8 +4,9 @@ import ./disc { Disc }
 import ./kit { Dropout, Kit }
 import ./motor { Motor, Seconds }
 import ./raster { Line, Raster }
-import ./receiver { Receiver }
+import ./receiver { LockChanges, Receiver }
 import ./rotor { Rotor }
+import ./sensor { Sensor }
 import ./standard { black_level, line_length, rated_speed, steps_per_line, ticks_per_line }
 
 // A stretch of time that the viewer takes in as one picture. It ends when the receiver's disc
@@ -22,7 +23,12 @@ pub type Television {
   camera_motor: Motor,
   dropouts: List<Dropout>,
   is_wire_dead: Bool = false,
-  receiver: Receiver,
+  camera_sensor: Sensor = Sensor(),
+  own_sensor: Sensor = Sensor(),
+  receiver: Receiver,  // It's already at the end of this beat.
+  changes: LockChanges = LockChanges {},
+  has_lock: Bool = false,
+  drive: Int = 0,
   receiver_motor: Motor,
   raster: Raster,
   pub readonly last_turn: List<Line> = [],
@@ -59,8 +65,8 @@ pub fn Television.new(kit: Kit) -> Television {
 }
 
 pub fn Television.seconds(self) -> F64 { F64(@tick) / @ticks_per_second }
-pub fn Television.is_locked(self) -> Bool { @receiver.is_locked() }
-pub fn Television.drive_percent(self) -> F64 { 100.0 * F64(@receiver.drive) / F64(rated_speed) }
+pub fn Television.is_locked(self) -> Bool { @has_lock }
+pub fn Television.drive_percent(self) -> F64 { 100.0 * F64(@drive) / F64(rated_speed) }
 
 // How far the receiver's disc really is behind the camera's. The receiver isn't told this.
 pub fn Television.lines_behind(self) -> F64 {
@@ -111,10 +117,12 @@ inline fn Television.step(edit self) -> Bool {
   if @tick % ticks_per_line == 0 { @update_slow_parts() }
 
   signal = if @is_wire_dead { black_level } else { @camera_line[@camera_rotor.step()] }
-  @receiver.step(signal, @raster.rotor.is_at_timing_hole())
+  if @changes.won == @tick % ticks_per_line { @has_lock = true }
+  if @changes.lost == @tick % ticks_per_line { @has_lock = false }
   lamp = signal.saturating_sub(black_level)  // A sync pulse leaves it dark.
 
   @tick += 1
+  if @tick % ticks_per_line == 0 { @drive = @receiver.drive }
   if @camera_rotor.advance(@camera_motor.speed) {
     now = @seconds()
     @camera_line = @camera.scan(@camera_rotor.line, now, @camera.reaches(now, now))
@@ -131,4 +139,11 @@ fn Television.update_slow_parts(edit self) {
   @camera_motor.update(rated_speed, now)
   @receiver_motor.update(@receiver.drive, now)
   @is_wire_dead = @dropouts.any(dropout => 0.0 <= now - dropout.from_seconds < dropout.for_seconds)
+  signal = if @is_wire_dead {
+    @camera_sensor.miss()
+  } else {
+    @camera_sensor.watch(@camera_rotor, @camera_motor.speed)
+  }
+
+  @changes = @receiver.step(signal, @own_sensor.watch(@raster.rotor, @receiver_motor.speed))
 }

@@ -3,7 +3,9 @@
 // for the signal's sync pulses, and one for its own sensor.
 must not panic
 
-import ./standard { HoleCount, line_length, max_holes }
+import hint
+import ./pulses { Pulses }
+import ./standard { HoleCount, Ticks, line_length, max_holes, ticks_per_line }
 
 // A disc that takes this many ticks over a line is too slow to measure, and counts as stopped.
 const longest_gap = line_length
@@ -30,38 +32,91 @@ pub type Tracker {
 
 pub fn Tracker.new(holes: HoleCount) -> Tracker { Tracker { holes } }
 
-// Takes one tick's input. Returns true at the first pulse of a picture, just after the missing one.
-pub inline fn Tracker.listen(edit self, is_in_pulse: Bool) -> Bool {
-  pulse_began = is_in_pulse and not @was_in_pulse
-  @was_in_pulse = is_in_pulse
+// How the tracked angle moved during a beat.
+pub data Course {
+  picture_began: Bool = false,
+
+  // At no tick was the angle farther than this from a steady run, at `pace`, to where it ended.
+  wander: Wander = 0,
+}
+
+// This much stands for any more, and for an angle that was unknown.
+pub const wild = line_length
+
+pub type Wander = Int where 0 <= it <= wild
+
+// Takes ticks at which no pulse begins.
+pub inline fn Tracker.wait(edit self, ticks: Ticks) {
+  @gap = min(@gap + ticks, longest_gap)
+  if @gap * @average_speed > longest_double_gap {
+    hint.cold_path()
+    @line = none
+  }
+}
+
+// Takes a tick at which a pulse begins. A picture begins at the one just after the missing pulse.
+pub inline fn Tracker.hear(edit self) -> Course {
   gap = min(@gap + 1, longest_gap)
   distance = gap * @average_speed
-  if not pulse_began {
-    @gap = gap
-    if distance > longest_double_gap { @line = none }
-    return false
-  }
-
   @gap = 0
-  is_after_last_line = @line == @holes - 1
   if shortest_ordinary_gap <= distance <= longest_ordinary_gap {
-    @line = if @line is some(line) and line + 1 < @holes { line + 1 } else { none }
-    @average_speed += (line_length / gap - @average_speed) / smoothing
-    return false
+    change = (line_length / gap - @average_speed) / smoothing
+    @average_speed += change
+    if @line is some(line) and line + 1 < @holes {
+      @line = line + 1
+      return Course { wander: wander_of(distance - line_length, change) }
+    }
+
+    @line = none
+    return Course { wander: wild }
   }
 
+  is_after_last_line = @line == @holes - 1
   is_double_gap = longest_ordinary_gap < distance <= longest_double_gap
   if is_double_gap and (is_after_last_line or @line is none) {
+    change = (2 * line_length / gap - @average_speed) * 2 / smoothing
+    @average_speed += change
     @line = 1
-    @average_speed += (2 * line_length / gap - @average_speed) * 2 / smoothing
-    return true
+    wander = if is_after_last_line { wander_of(distance - 2 * line_length, change) } else { wild }
+    return Course { picture_began: true, wander }
   }
 
   // This pulse fits neither the speed nor the count, so start afresh from it.
   @line = none
   @average_speed = line_length / gap
-  false
+  Course { wander: wild }
 }
+
+// A pulse makes the angle jump, and changes its speed for up to a whole beat.
+inline fn wander_of(jump: Int, change: Int) -> Wander {
+  require -line_length <= jump <= line_length, -line_length <= change <= line_length
+
+  min(jump.abs() + change.abs() * ticks_per_line, wild)
+}
+
+// Takes a whole beat.
+pub inline fn Tracker.follow(edit self, pulses: Pulses) -> Course {
+  if pulses.only() is some(tick) {
+    @wait(tick)
+    heard = @hear()
+    @wait(ticks_per_line - 1 - tick)
+    return heard
+  }
+
+  var course = Course {}, done: Ticks = 0
+  loop {
+    next = pulses.next_from(done)
+    @wait(next - done)
+    if next == ticks_per_line { return course }
+    heard = @hear()
+    course.picture_began |= heard.picture_began
+    course.wander = min(course.wander + heard.wander, wild)
+    done = next + 1
+  }
+}
+
+// How far `angle` moves in a tick without a pulse.
+pub fn Tracker.pace(self) -> MeasuredSpeed { @average_speed }
 
 // How far the disc is past the start of a picture, or none if we've lost count. During the first
 // line, which has no pulse, it runs on past a whole turn.

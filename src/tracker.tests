@@ -1,10 +1,24 @@
 import ./rotor { Rotor }
 import ./standard { rated_speed, step_length }
 
+// Feeds a tracker a tick at a time. A pulse that began before the first tick can't be timed.
+data Listener { tracker: Tracker, was_in_pulse: Bool = true }
+
+fn Listener.new(holes: HoleCount) -> Listener { Listener { tracker: Tracker(holes) } }
+fn Listener.angle(self) -> Int? { @tracker.angle() }
+fn Listener.speed(self) -> Int { @tracker.speed() }
+
+fn Listener.listen(edit self, is_in_pulse: Bool) -> Bool {
+  was_in_pulse = replace(edit @was_in_pulse, is_in_pulse)
+  if is_in_pulse and not was_in_pulse { return @tracker.hear().picture_began }
+  @tracker.wait(1)
+  false
+}
+
 // Plays lines to a tracker of four holes, where | has a pulse and _ doesn't. Returns what it makes
 // of each: S for a picture's first pulse, or else the line that it's in, or ? if it has lost count.
 fn follow(lines: Str) -> Text {
-  var tracker = Tracker(4), heard = ""
+  var tracker = Listener(4), heard = ""
   for line in lines.bytes {
     var started = false
     for tick in 0..100 { started |= tracker.listen(line == '|' and 1 <= tick < 7) }
@@ -39,7 +53,7 @@ test "a pulse where the gap should be shows that the count was wrong" {
 type CruisingSpeed = Int where rated_speed / 2 <= it <= rated_speed * 3 / 2
 
 test "it knows a steady disc's angle to within three steps" (speed: CruisingSpeed, start: u32) {
-  var rotor = Rotor(8, start), tracker = Tracker(8)
+  var rotor = Rotor(8, start), tracker = Listener(8)
   turn = rotor.turn_length()
   for tick in 0..5 * turn / speed {
     _ = tracker.listen(rotor.is_at_timing_hole())
@@ -54,7 +68,7 @@ test "it knows a steady disc's angle to within three steps" (speed: CruisingSpee
 }
 
 test "the speed falls away when the disc stops" {
-  var tracker = Tracker(4)
+  var tracker = Listener(4)
   for tick in 0..1000 { _ = tracker.listen(tick % 128 < 8) }
   expect tracker.speed() == rated_speed
   for _ in 0..3200 { _ = tracker.listen(false) }
