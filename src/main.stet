@@ -70,7 +70,7 @@ fn run(kit_file: cli.File, options: RunOptions) {
 fn run_and_report<E>(edit set: Television, options: RunOptions, on_frame: fn(Television) fails E) {
   while set.next_frame(options.seconds) is some(frame) {
     for change in frame.lock_changes { Console.print(report.lock_change(change)) }
-    if options.turns and frame.completed_turn { Console.print(report.turn(set)) }
+    if options.turns and frame.completed_turn { Console.print(report.turn(set.viewer)) }
     on_frame(set)
   }
 

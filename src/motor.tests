@@ -1,9 +1,13 @@
 // The speed after each hundredth of a second from rest, as a fraction of the rated speed.
 fn speeds(faults: Faults, drive: Drive = rated_speed) -> List<F64> {
-  var motor = Motor(faults, interval: 0.01, seed: 1)
+  var motor = Motor(faults, interval: 0.01), unsteadiness = Unsteadiness(faults, seed: 1)
+  var pulls = List.filled(400, 0.0)
+  times = List.filled_by(400, update => F64(update) / 100.0)
+  unsteadiness.pull_at(times, edit pulls)
   List.filled_by(400, update => {
-    motor.update(drive, now: F64(update) / 100.0)
-    (F64(motor.speed) / F64(rated_speed)).round_to(3)
+    drags = motor.drags_near(times[update..update + 1])
+    speed = motor.update(drive, pulls[update], drags, () => times[update])
+    (F64(speed) / F64(rated_speed)).round_to(3)
   })
 }
 

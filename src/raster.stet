@@ -1,9 +1,8 @@
 // The receiver's disc, which spreads the lamp's light into lines. It knows nothing of the signal,
 // so when it's out of step with the camera, the picture rolls.
-must not panic
-
 import ./rotor { Rotor, Speed }
-import ./standard { HoleCount, steps_per_line }
+import ./standard { Ticks, line_length, step_length, steps_per_line, sync_steps }
+import ./strip { Strip, item_length }
 
 // The light that came through one hole at each step across the window.
 pub data Line { hole: Size, finished_tick: Int, light: [u8; steps_per_line] }
@@ -11,31 +10,68 @@ pub data Line { hole: Size, finished_tick: Int, light: [u8; steps_per_line] }
 pub type Raster {
   pub readonly rotor: Rotor,
   pub readonly lines: List<Line> = [],  // those of this turn that are finished
-  light: [u8; steps_per_line] = [0; steps_per_line],
+  light: Strip = strip.dark,
 }
   claim @lines.size == @rotor.line
   claim every index, line in @lines { line.hole == index }
 
-pub fn Raster.new(holes: HoleCount) -> Raster { Raster { rotor: Rotor(holes) } }
+// A disc that has been dark until it got here.
+pub fn Raster.new(rotor: Rotor) -> Raster {
+  lines =
+    List.filled_by(rotor.line, hole => Line { hole, finished_tick: 0, light: [0; steps_per_line] })
+  Raster { rotor, lines }
+}
 
-// Turns the disc for one tick in front of the lamp. If that completes a turn, returns its lines.
-pub inline fn Raster.sweep(edit self, speed: Speed, lamp: u8, tick: Int) -> List<Line>? {
+pub fn Raster.into_lines(take self) -> List<Line> { @lines }
+
+// Turns the disc in front of the lamp for `count` ticks of the beat that starts at `beat_tick`,
+// which must all start in one line. `lamps` has the brightness at each tick of the beat. If that
+// completes a turn, returns its lines.
+pub inline fn Raster.sweep(
+  edit self,
+  speed: Speed,
+  lamps: Strip,
+  beat_tick: Int,
+  first: Ticks,
+  count: Ticks,
+) -> List<Line>? {
+  require @rotor.angle_in_line + speed * count < line_length + speed
+
   // No turn is skipped or made up.
-  claim (result is not none) == (old @rotor.angle() + speed >= @rotor.turn_length())
+  claim (result is not none) == (old @rotor.angle() + speed * count >= @rotor.turn_length())
 
   // Each completed turn has exactly one line for each hole.
   claim if result is some(turn) {
     turn.size == old @rotor.holes and every index, line in turn { line.hole == index }
   }
 
-  (hole, from) = (@rotor.line, @rotor.step())
-  if not @rotor.advance(speed) {
-    for step in from..@rotor.step() { @light[step] = lamp }
-    return none
-  }
+  hole = @rotor.line
+  spread(@rotor.angle_in_line, speed, lamps, first, count, edit @light)
+  if not @rotor.advance(speed, count) { return none }
 
-  @light[from..].fill(lamp)
-  @lines.push(Line { hole, finished_tick: tick, light: @light })
-  @light[..@rotor.step()].fill(lamp)
+  var line = Line { hole, finished_tick: beat_tick + first + count, light: [0; steps_per_line] }
+  line.light.copy_from(@light[..steps_per_line])
+  @lines.push(line)
+
+  // The last tick may have gone a few steps into the next line.
+  for step in 0..sync_steps { @light[step] = @light[steps_per_line + step] }
   if @rotor.line == 0 { replace(edit @lines, []) } else { none }
+}
+
+// Gives each step that a hole leaves the brightness of the tick in which it left. Such a time is a
+// fraction over the speed, so rounding it up by less than 2^-20 can't take it into the next tick.
+inline fn spread(
+  angle: Int,
+  speed: Speed,
+  lamps: Strip,
+  first: Ticks,
+  count: Ticks,
+  edit light: Strip,
+) {
+  (from, to) = (angle / step_length, (angle + speed * count) / step_length)
+  if from == to { return }
+  left = step_length - 1 - angle % step_length
+  start = first * item_length + (left * item_length).ceil_div(speed)
+  stride = (step_length * item_length).ceil_div(speed)
+  strip.resample(lamps, start, stride, edit light, from, to - from)
 }

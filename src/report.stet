@@ -1,6 +1,7 @@
 // The text that a run prints.
 import ./screen { Screen }
-import ./television { LockChange, Television }
+import ./television { Television }
+import ./viewer { LockChange, Viewer }
 
 const picture_columns = 72
 const picture_rows = 32
@@ -12,16 +13,16 @@ pub fn lock_change(change: LockChange) -> Text {
 }
 
 // Describes the turn that has just been completed.
-pub fn turn(set: Television) -> Text {
-  behind = set.lines_behind()
+pub fn turn(viewer: Viewer) -> Text {
+  behind = viewer.lines_behind()
   offset = "{behind.abs().to_fixed(2)} lines {if behind < 0.0 { "ahead" } else { "behind" }}"
-  drive = "drive {set.drive_percent().to_fixed(0)}%"
-  timed(set.seconds(), "turn {set.turns}: {set.last_turn.size} lines, {offset}, {drive}")
+  drive = "drive {viewer.drive_percent().to_fixed(0)}%"
+  timed(viewer.seconds(), "turn {viewer.turns}: {viewer.holes} lines, {offset}, {drive}")
 }
 
 pub fn status(set: Television) -> Text {
   state = if set.is_locked() { "locked" } else { "searching" }
-  timed(set.seconds(), "{set.turns.with_noun("turn", "turns")}, {state}")
+  timed(set.seconds(), "{set.viewer.turns.with_noun("turn", "turns")}, {state}")
 }
 
 pub fn ending(set: Television) -> Text {

@@ -1,7 +1,9 @@
 // Where a spinning disc has got to, and what the sensor beside its timing ring sees.
 must not panic
 
-import ./standard { HoleCount, line_length, rated_speed, step_length, steps_per_line, sync_steps }
+import ./standard {
+  HoleCount, Ticks, line_length, rated_speed, step_length, steps_per_line, sync_steps,
+}
 
 // At this speed a timing hole passes in a single tick. No motor can reach it.
 pub type Speed = Int where 0 <= it <= sync_steps * rated_speed
@@ -32,21 +34,42 @@ pub fn Rotor.line_after(self, line: Size) -> Size {
   if line + 1 < @holes { line + 1 } else { 0 }
 }
 
-// Moves on by one tick, and returns whether that finished a line.
-pub fn Rotor.advance(edit self, speed: Speed) -> Bool {
+// Moves on, and returns whether that finished a line.
+pub inline fn Rotor.advance(edit self, speed: Speed, ticks: Ticks = 1) -> Bool {
   // The disc moves by exactly its speed, and starts again after a whole turn.
-  spec reached = old @angle() + speed
-  claim @angle() == if reached < @turn_length() { reached } else { reached - @turn_length() }
+  spec reached = old @angle_in_line + speed * ticks
+  claim @angle_in_line == reached % line_length
+  claim @line == (old @line + reached / line_length) % @holes
 
-  moved = @angle_in_line + speed
-  if moved < line_length {
-    @angle_in_line = moved
-    return false
-  }
+  moved = @angle_in_line + speed * ticks
+  line = @line + moved / line_length
+  @angle_in_line = moved % line_length
+  @line = if line < @holes { line } else { line % @holes }
+  moved >= line_length
+}
 
-  @angle_in_line = moved - line_length
-  @line = if @line + 1 == @holes { 0 } else { @line + 1 }
-  true
+// How many of these ticks start in the current line.
+pub inline fn Rotor.ticks_in_line(self, speed: Speed, ticks: Ticks) -> Ticks {
+  left = line_length - @angle_in_line
+  if speed * ticks < left { ticks } else { (left - 1) / speed + 1 }
+}
+
+// A disc's place and speed, packed small for a log.
+pub type Spin { pub readonly line: u32, angle_in_line: PackedAngle, per_tick: PackedSpeed }
+
+type PackedAngle = u32 where it < line_length
+type PackedSpeed = u32 where it <= sync_steps * rated_speed
+
+pub inline fn Spin.new(rotor: Rotor, speed: Speed) -> Spin {
+  Spin { line: u32(rotor.line), angle_in_line: u32(rotor.angle_in_line), per_tick: u32(speed) }
+}
+
+pub inline fn Spin.speed(self) -> Speed { @per_tick }
+
+pub inline fn Spin.rotor(self, holes: HoleCount) -> Rotor {
+  require @line < holes
+
+  Rotor { holes, line: @line, angle_in_line: @angle_in_line }
 }
 
 test "the sensor sees a timing hole at the start of every line but the first" {

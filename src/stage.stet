@@ -61,7 +61,7 @@ pub fn Silhouette.center_at(self, now: F64) -> (F64, F64) {
 }
 
 pub fn Silhouette.pose_at(self, now: F64) -> Int {
-  (now * @poses_per_second).floor().floor_mod(F64(@poses.size)).to_int()
+  remainder((now * @poses_per_second).floor(), F64(@poses.size)).to_int()
     else panic("the time and the rate are finite")
 }
 

@@ -1,5 +1,10 @@
+import sim
+import ./kit { Dropout }
 import ./motor { Drag, Faults }
-import ./samples { spiral_plan, still }
+import ./plain_television
+import ./raster { Line }
+import ./viewer { LockChange }
+import ./samples { any_between, any_plan, any_silhouettes, spiral_plan, still }
 import ./stage { Silhouette, Waypoint }
 
 // A small set whose motors disagree, wobble and jitter. It shows ten pictures a second.
@@ -16,6 +21,17 @@ fn Television.run(edit self, until: Seconds) -> List<LockChange> {
   var changes = List<LockChange>()
   while @next_frame(until) is some(frame) { changes.extend(frame.lock_changes) }
   changes
+}
+
+fn Television.lines_behind(self) -> F64 { @viewer.lines_behind() }
+
+// Runs one tick, and returns whether the receiver's disc completed a turn.
+fn Television.step(edit self) -> Bool { @next_frame_by(@viewer.tick + 1)?.completed_turn == true }
+
+// The last line that each hole finished.
+fn Television.last_turn(self) -> List<Line> {
+  (this_turn, last_turn) = @viewer.exposure().lines(@camera.value)
+  this_turn + last_turn[this_turn.size..]
 }
 
 test "it locks once and for all, from any start" {
@@ -55,7 +71,7 @@ test "a finger on either disc, or a dead wire, ends the lock until the servo win
 test "a locked set shows the silhouette the right way up" {
   var set = Television(Kit { ..rough_kit(), silhouettes: [still(["..##", "...."])] })
   _ = set.run(8.0)
-  (right, left) = (set.last_turn[0].light, set.last_turn[7].light)
+  (right, left) = (set.last_turn()[0].light, set.last_turn()[7].light)
   expect [left[100], right[100], left[30], right[30]] == [192, 0, 192, 192]
 }
 
@@ -65,7 +81,7 @@ test "a moving silhouette moves on the screen" {
   var set = Television(Kit { ..rough_kit(), silhouettes: [bar] })
   dark_lines = [6.75, 9.5].map(seconds => {
     _ = set.run(seconds)
-    set.last_turn.filter(line => line.light[68] == 0).map(line => line.hole)
+    set.last_turn().filter(line => line.light[68] == 0).map(line => line.hole)
   })
 
   // The bar is 11.4 mm wide. Its center is 105.6 mm from the spindle, and later 128.1 mm.
@@ -79,7 +95,7 @@ test "the viewer sees a completed turn whole, and nothing once the disc has stop
   var set = Television(kit)
   _ = set.run(5.0)
   expect set.next_frame(6.0)?.completed_turn == true
-  expect set.afterimage() == set.last_turn.flat_map(line => copy line.light[..])
+  expect set.afterimage() == set.last_turn().flat_map(line => copy line.light[..])
   _ = set.run(8.0)
   expect set.afterimage() == List.filled(8 * 128, u8(0))
 }
@@ -107,9 +123,9 @@ fn kit_with(mishaps: Mishaps) -> Kit {
 test "whatever goes wrong, the lock is honest" (mishaps: Mishaps) {
   var set = Television(kit_with(mishaps)), good_lines = 0
   while set.seconds() < 12.0 {
-    (was_locked, line) = (set.is_locked(), set.camera_rotor.line)
+    (was_locked, line) = (set.is_locked(), set.viewer.camera_rotor().line)
     if set.step() {
-      expect set.last_turn.map(seen => seen.hole) == [0, 1, 2, 3, 4, 5, 6, 7]
+      expect set.last_turn().map(seen => seen.hole) == [0, 1, 2, 3, 4, 5, 6, 7]
     }
 
     // The tolerance is 8 steps, and each disc's pulses can be timed about a step late.
@@ -117,7 +133,7 @@ test "whatever goes wrong, the lock is honest" (mishaps: Mishaps) {
     good_lines = if steps_apart > 10.0 {
       0
     } else {
-      good_lines + Int(set.camera_rotor.line != line)
+      good_lines + Int(set.viewer.camera_rotor().line != line)
     }
 
     if set.is_locked() and not was_locked { expect good_lines >= 5 * 8 }
@@ -138,5 +154,53 @@ test "with the wire cut, nothing about the camera reaches the receiver" {
   other = Kit { ..kit, camera_motor: Faults { error_percent: -9.0 }, camera_start_degrees: 77.0 }
   var first = Television(kit), second = Television(other)
   expect first.run(5.0).is_empty() and second.run(5.0).is_empty()
-  expect first.turns == second.turns and first.raster.rotor == second.raster.rotor
+  expect first.viewer.turns == second.viewer.turns
+  expect first.viewer.own_rotor() == second.viewer.own_rotor()
+}
+
+// Faults that are mild enough to lock, or else as bad as a kit may have.
+fn any_faults(seconds: F64) -> Faults {
+  worst = sim.one_of([0.0, 0.02, 0.1, 1.0])
+  Faults {
+    error_percent: worst * any_between(-90.0, 90.0),
+    wobble_percent: worst * any_between(0.0, 50.0),
+    wobble_hz: any_between(0.0, sim.one_of([20.0 / seconds, 1e9])),
+    jitter_percent: worst * any_between(0.0, 50.0),
+    lag_seconds: seconds * sim.one_of([0.0, 0.003, 0.03]),
+    drags: List.filled_by(Sim.below(3), _ => Drag {
+      from_seconds: any_between(0.0, seconds),
+      for_seconds: any_between(0.0, seconds / 3.0),
+      percent: sim.one_of([5.0, 60.0, 99.5, 100.0]),
+    }),
+  }
+}
+
+test "every frame is the plain set's" (_run: u8) {
+  (disc, pictures_per_second) = (any_plan(), sim.one_of([0.1, 12.5, 1000.0]))
+  seconds = 700.0 / pictures_per_second / F64(Disc(disc).holes.size)
+  kit = Kit {
+    disc,
+    pictures_per_second,
+    camera_motor: any_faults(seconds),
+    receiver_motor: any_faults(seconds),
+    camera_start_degrees: any_between(-360.0, 360.0),
+    dropouts: List.filled_by(Sim.below(3), _ => Dropout {
+      from_seconds: any_between(0.0, seconds),
+      for_seconds: any_between(0.0, seconds / 40.0),
+    }),
+    silhouettes: any_silhouettes(),
+  }
+
+  var set = Television(kit, sim.one_of([1, 7, 300])), plain = plain_television.Television(kit)
+  for until in [any_between(0.0, seconds), seconds] {
+    while plain.next_frame(until) is some(frame) {
+      expect set.next_frame(until) == frame
+      expect set.seconds() == plain.seconds() and set.is_locked() == plain.is_locked()
+      expect set.viewer.turns == plain.turns and set.lines_behind() == plain.lines_behind()
+      expect set.viewer.drive_percent() == plain.drive_percent()
+      expect set.afterimage() == plain.afterimage()
+    }
+
+    expect set.next_frame(until) is none
+  }
 }

@@ -1,0 +1,99 @@
+// Works out what the viewer sees, from a record of how the discs moved. The light has no effect on
+// the steering, so none of it is traced until somebody looks.
+import ./camera { Camera, Reaches }
+import ./raster { Line, Raster }
+import ./rotor { Spin }
+import ./standard { HoleCount, Ticks, black_level, step_length, steps_per_line, ticks_per_line }
+import ./strip { Strip, item_length }
+
+// The camera's end of the wire, as a beat starts.
+pub data CameraBeat { spin: Spin, is_wire_dead: Bool, line_began: Int }
+
+pub data Beat { tick: Int, camera: CameraBeat, own: Spin }
+
+// The beats that made all the light that can be seen at `tick`, in order. It may leave out those in
+// which the receiver's disc stayed within one step.
+pub data Exposure { holes: HoleCount, ticks_per_second: F64, tick: Int, beats: List<Beat> }
+
+// The lamp's brightness at each step of the camera's line that began at one tick.
+type Lamp {
+  reaches: Reaches,
+  ticks_per_second: F64,
+  line_began: Int? = none,
+  line: Strip = strip.dark,
+}
+
+// Sets the brightness at each of a beat's first `ticks`.
+inline fn Lamp.shine(
+  edit self,
+  camera: Camera,
+  beat: Beat,
+  holes: HoleCount,
+  ticks: Ticks,
+  edit out: Strip,
+) {
+  if beat.camera.is_wire_dead {
+    out = strip.dark
+    return
+  }
+
+  speed = beat.camera.spin.speed()
+  var rotor = beat.camera.spin.rotor(holes), line_began = beat.camera.line_began, done = 0
+  while done < ticks {
+    if @line_began != line_began {
+      @line_began = line_began
+      signal = camera.scan(rotor.line, F64(line_began) / @ticks_per_second, @reaches)
+
+      // A sync pulse leaves it dark.
+      for step in 0..steps_per_line { @line[step] = signal[step].saturating_sub(black_level) }
+    }
+
+    (count, scale) = (rotor.ticks_in_line(speed, ticks - done), item_length / step_length)
+    strip.resample(@line, rotor.angle_in_line * scale, speed * scale, edit out, done, count)
+    _ = rotor.advance(speed, count)
+    done += count
+    line_began = beat.tick + done
+  }
+}
+
+// The finished lines of the turn that's under way, and the lines of the one before it. Those that
+// can no longer be seen may be left dark.
+pub simd fn Exposure.lines(self, camera: Camera) -> (List<Line>, List<Line>) {
+  first = @beats.first() else return ([], [])
+  (start, end) = (F64(first.camera.line_began) / @ticks_per_second, F64(@tick) / @ticks_per_second)
+  var lamp = Lamp { reaches: camera.reaches(start, end), ticks_per_second: @ticks_per_second }
+  var raster = Raster(first.own.rotor(@holes)), last_turn = List<Line>(), lamps = strip.dark
+  for beat in @beats {
+    crept = beat.own.rotor(@holes).angle_in_line - raster.rotor.angle_in_line
+    if crept != 0 { _ = raster.sweep(crept, lamps, beat.tick, 0, 1) }
+
+    (ticks, speed) = (min(@tick - beat.tick, ticks_per_line), beat.own.speed())
+    lamp.shine(camera, beat, @holes, ticks, edit lamps)
+    var done = 0
+    while done < ticks {
+      count = raster.rotor.ticks_in_line(speed, ticks - done)
+      if raster.sweep(speed, lamps, beat.tick, done, count) is some(turn) { last_turn = turn }
+      done += count
+    }
+  }
+
+  (raster.into_lines(), last_turn)
+}
+
+// The light that lingers in the viewer's eye, for each step of a turn. It lasts a little over one
+// picture's time and then fades, so a slow disc shows only a band of lines.
+pub simd fn Exposure.afterimage(self, camera: Camera) -> List<u8> {
+  picture_ticks = @holes * ticks_per_line
+  (gone_after, fade_ticks) = (picture_ticks * 3, picture_ticks * 3 / 2)
+  (this_turn, last_turn) = @lines(camera)
+  var light = List.filled(@holes * steps_per_line, u8(0))
+  for hole in 0..@holes {
+    line = this_turn.get(hole) else last_turn.get(hole) else continue
+    ticks_left = line.finished_tick + gone_after - @tick
+    strength = u16((ticks_left * 256 / fade_ticks).clamp(0, 256))
+    edit seen = light.chunk(hole, steps_per_line)
+    for step in 0..steps_per_line { seen[step] = u8(u16(line.light[step]) * strength / 256) }
+  }
+
+  light
+}

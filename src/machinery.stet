@@ -1,0 +1,160 @@
+// The set's moving parts. Nothing goes back along the wire, so each end can run for many beats at a
+// time, and they leave a log of what they did.
+import hint
+import ./exposure { CameraBeat }
+import ./kit { Dropout, Kit }
+import ./motor { Motor, Unsteadiness, is_during, may_be_during }
+import ./pulses { Pulses }
+import ./receiver { Receiver }
+import ./rotor { Rotor, Spin }
+import ./sensor { Sensor }
+import ./standard { HoleCount, line_length, rated_speed, ticks_per_line }
+
+// The receiver's end of the wire, as a beat starts.
+pub data OwnBeat { spin: Spin, drive: u32 }
+
+// A stretch of beats. `camera` and `own` have an extra item, for where the last beat left the disc.
+// An event's tick is the number of ticks that had run once it had happened.
+pub data Logbook {
+  first_tick: Int = 0,
+
+  // These are filled in at the camera's end.
+  times: List<F64> = [],
+  camera: List<CameraBeat> = [],
+  signal: List<Pulses> = [],
+  own_pulls: List<F64> = [],
+
+  // These are filled in at the receiver's end.
+  own: List<OwnBeat> = [],
+  turn_ticks: List<Int> = [],
+  lock_ticks: List<Int> = [],  // when the lock was won or lost
+}
+
+pub fn Logbook.end_tick(self) -> Int { @first_tick + @times.size * ticks_per_line }
+
+// Everything that doesn't depend on the servo. That includes the unsteadiness of the receiver's
+// motor, which is worked out here to even out the load.
+pub type CameraEnd {
+  rotor: Rotor,
+  motor: Motor,
+  sensor: Sensor = Sensor(),
+  unsteadiness: Unsteadiness,
+  own_unsteadiness: Unsteadiness,
+  pulls: List<F64> = [],
+  dropouts: List<Dropout>,
+  ticks_per_second: F64,
+  tick: Int = 0,
+  line_began: Int = 0,
+}
+
+// The camera is already on the air.
+pub fn CameraEnd.new(kit: Kit, holes: HoleCount) -> CameraEnd {
+  lines_per_second = kit.pictures_per_second * F64(holes)
+  start = (kit.camera_start_degrees / 360.0 * F64(holes * line_length)).to_int()
+    else panic("the start is within a turn")
+
+  var motor = Motor(kit.camera_motor, 1.0 / lines_per_second)
+  motor.warm_up()
+  CameraEnd {
+    rotor: Rotor(holes, start),
+    motor,
+    unsteadiness: Unsteadiness(kit.camera_motor, seed: 1),
+    own_unsteadiness: Unsteadiness(kit.receiver_motor, seed: 2),
+    dropouts: kit.dropouts,
+    ticks_per_second: lines_per_second * F64(ticks_per_line),
+  }
+}
+
+simd fn time_beats(first_tick: Int, ticks_per_second: F64, edit times: [F64]) {
+  for beat in 0..times.size {
+    times[beat] = (F64(first_tick) + F64(beat) * F64(ticks_per_line)) / ticks_per_second
+  }
+}
+
+// Starts the log afresh, with the next beats.
+pub fn CameraEnd.run(edit self, beats: Size, edit log: Logbook) {
+  hint.no_inline()
+  log.first_tick = @tick
+  resize(edit log.times, beats, 0.0)
+  resize(edit log.own_pulls, beats, 0.0)
+  resize(edit log.signal, beats, Pulses())
+  resize(edit log.camera, beats + 1, CameraBeat {
+    spin: Spin(@rotor, 0),
+    is_wire_dead: false,
+    line_began: 0,
+  })
+
+  resize(edit @pulls, beats, 0.0)
+  time_beats(@tick, @ticks_per_second, edit log.times)
+  @unsteadiness.pull_at(log.times, edit @pulls)
+  @own_unsteadiness.pull_at(log.times, edit log.own_pulls)
+
+  (times, pulls) = (log.times[..beats], @pulls[..beats])
+  drags = @motor.drags_near(times)
+  dropouts =
+    @dropouts.filter(dropout => may_be_during(times, dropout.from_seconds, dropout.for_seconds))
+  edit camera = log.camera[..beats + 1]
+  edit signal = log.signal[..beats]
+  var rotor = @rotor, sensor = @sensor, line_began = @line_began, tick = @tick
+  for beat in 0..beats {
+    speed = @motor.update(rated_speed, pulls[beat], drags, () => times[beat])
+    is_wire_dead =
+      dropouts.any(dropout => is_during(times[beat], dropout.from_seconds, dropout.for_seconds))
+    camera[beat] = CameraBeat { spin: Spin(rotor, speed), is_wire_dead, line_began }
+    signal[beat] = if is_wire_dead { sensor.miss() } else { sensor.watch(rotor, speed) }
+    tick += ticks_per_line
+    if rotor.advance(speed, ticks_per_line) { line_began = tick - rotor.angle_in_line / speed }
+  }
+
+  camera[beats] = CameraBeat { spin: Spin(rotor, 0), is_wire_dead: false, line_began }
+  (@rotor, @sensor, @line_began, @tick) = (rotor, sensor, line_began, tick)
+}
+
+pub type ReceiverEnd { rotor: Rotor, motor: Motor, sensor: Sensor = Sensor(), receiver: Receiver }
+
+// The receiver has just been switched on.
+pub fn ReceiverEnd.new(kit: Kit, holes: HoleCount) -> ReceiverEnd {
+  lines_per_second = kit.pictures_per_second * F64(holes)
+  ReceiverEnd {
+    rotor: Rotor(holes),
+    motor: Motor(kit.receiver_motor, 1.0 / lines_per_second),
+    receiver: Receiver(holes, kit.receiver_motor.lag_seconds * lines_per_second),
+  }
+}
+
+// Completes a log that the camera's end has started.
+pub simd fn ReceiverEnd.run(edit self, edit log: Logbook) {
+  hint.no_inline()
+  beats = log.times.size
+  log.turn_ticks.clear()
+  log.lock_ticks.clear()
+  resize(edit log.own, beats + 1, OwnBeat { spin: Spin(@rotor, 0), drive: 0 })
+
+  (times, pulls, signal) = (log.times[..beats], log.own_pulls[..beats], log.signal[..beats])
+  drags = @motor.drags_near(times)
+  edit own = log.own[..beats + 1]
+  var rotor = @rotor, sensor = @sensor
+  for beat in 0..beats {
+    speed = @motor.update(@receiver.drive, pulls[beat], drags, () => times[beat])
+    own[beat] = OwnBeat { spin: Spin(rotor, speed), drive: u32(@receiver.drive) }
+    changes = @receiver.step(signal[beat], sensor.watch(rotor, speed))
+    start = beat * ticks_per_line
+    if changes.won is some(tick) { log.lock_ticks.push(log.first_tick + start + tick + 1) }
+    if changes.lost is some(tick) { log.lock_ticks.push(log.first_tick + start + tick + 1) }
+
+    left_in_turn = rotor.turn_length() - rotor.angle()
+    if left_in_turn <= speed * ticks_per_line {
+      log.turn_ticks.push(log.first_tick + start + left_in_turn.ceil_div(speed))
+    }
+
+    _ = rotor.advance(speed, ticks_per_line)
+  }
+
+  own[beats] = OwnBeat { spin: Spin(rotor, 0), drive: u32(@receiver.drive) }
+  (@rotor, @sensor) = (rotor, sensor)
+}
+
+fn resize<T: Plain>(edit items: List<T>, size: Size, filler: T) {
+  items.truncate(size)
+  items.grow_to(size, filler)
+}
