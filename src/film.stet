@@ -1,4 +1,6 @@
 // Films what the viewer sees, as a GIF that plays in real time.
+import ./camera { Camera }
+import ./exposure { Exposure }
 import ./gif
 import ./lzw { Band, Compressor, band_size, pictures_at_once }
 import ./palette
@@ -16,10 +18,10 @@ const indicator_radius = 5
 const indicator_inset = 10
 
 // What the viewer saw at one moment, and how long the film shows it for.
-pub type Shot { light: List<u8>, is_locked: Bool, hundredths: u16 }
+pub type Shot { exposure: Exposure, is_locked: Bool, hundredths: u16 }
 
 fn Shot.new(set: Television, hundredths: u16) -> Shot {
-  Shot { light: set.afterimage(), is_locked: set.is_locked(), hundredths }
+  Shot { exposure: set.viewer.exposure(), is_locked: set.is_locked(), hundredths }
 }
 
 // Decides which frames are filmed.
@@ -37,15 +39,17 @@ pub fn Shutter.shoot(edit self, set: Television) -> Shot? {
 }
 
 // A GIF needs at least one frame, however short the run was.
-pub fn Shutter.last_shot(self, set: Television) -> Shot? {
-  if @hundredths_filmed > 0 { none } else { Shot(set, shortest_hundredths) }
+pub fn Shutter.last_shot(edit self, set: Television) -> Shot? {
+  if @hundredths_filmed > 0 { return none }
+  @hundredths_filmed = shortest_hundredths
+  Shot(set, shortest_hundredths)
 }
 
-pub type Film { screen: Screen }
+pub type Film { camera: Frozen<Camera>, screen: Screen }
 
 pub fn Film.new(set: Television) -> Film {
   side = max(usual_side, fewest_pixels_per_line * set.disc.holes.size)
-  Film { screen: Screen(set.disc, side, side) }
+  Film { camera: set.camera, screen: Screen(set.disc, side, side) }
 }
 
 pub fn Film.beginning(self) -> List<u8> {
@@ -56,10 +60,13 @@ pub fn Film.beginning(self) -> List<u8> {
 pub fn Film.develop(self, shots: [Shot], edit compressor: Compressor) -> List<u8> {
   require 1 <= shots.size <= pictures_at_once
 
-  @screen.draw_bands(shots.map(shot => shot.light), (edit band, start, size) => {
-    @draw_indicators(shots, start, edit band)
-    compressor.add(band, size)
-  })
+  @screen.draw_bands(
+    shots.map(shot => shot.exposure.afterimage(@camera.value)),
+    (edit band, start, size) => {
+      @draw_indicators(shots, start, edit band)
+      compressor.add(band, size)
+    },
+  )
 
   var frames = List<u8>()
   compressor.finish((picture, compressed) => {

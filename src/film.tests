@@ -11,7 +11,7 @@ fn Film.picture(self, set: Television) -> List<u8> {
 
 test "a film lasts as long as the run, and has no frame that's too short to play" {
   var set = Television(Kit { disc: spiral_plan(8), pictures_per_second: each(0.1, 7.0, 300.0) })
-  film = Film { screen: Screen(set.disc, 8, 8) }
+  film = Film { camera: set.camera, screen: Screen(set.disc, 8, 8) }
   var shutter = Shutter(), compressor = Compressor(), delays = List<u16>()
   while set.next_frame(2.0) is not none {
     shot = shutter.shoot(set) else continue
@@ -24,8 +24,8 @@ test "a film lasts as long as the run, and has no frame that's too short to play
 
 test "a film of no time still has a frame" {
   set = Television(Kit { disc: spiral_plan(8) })
-  var compressor = Compressor()
-  shot = Shutter().last_shot(set) else panic("there's no shot")
+  var shutter = Shutter(), compressor = Compressor()
+  shot = shutter.last_shot(set) else panic("there's no shot")
   expect Film(set).develop([shot], edit compressor).starts_with([0x21, 0xf9])
 }
 

@@ -1,14 +1,15 @@
 // The command line. Only this module touches files.
 import cli
+import file_changes
 import io
 import json
 import system
+import ./darkroom { Filming }
 import ./disc { Disc, Flaw }
-import ./film { Film, Shot, Shutter }
+import ./film { Film }
 import ./gif
 import ./kit
 import ./live
-import ./lzw { Compressor, pictures_at_once }
 import ./motor { Seconds }
 import ./report
 import ./television { Television }
@@ -48,33 +49,39 @@ fn read_kit(file: cli.File) -> kit.Kit { kit.parse(io.read(file.path())) }
 fn run(kit_file: cli.File, options: RunOptions) {
   var set = Television(read_kit(kit_file))
   check_output(kit_file, options.gif)
-  out = options.gif else return run_and_report(edit set, options, _ => {})
-
-  film = Film(set)
-  var shutter = Shutter(), shots = List<Shot>(), compressor = Compressor()
-  io.save_with(out.path(), add => {
-    add(film.beginning())
-    run_and_report(edit set, options, now => {
-      shots.push(shutter.shoot(now) else return)
-      if shots.size == pictures_at_once {
-        add(film.develop(replace(edit shots, []), edit compressor))
-      }
-    })
-
-    if shutter.last_shot(set) is some(shot) { shots.push(shot) }
-    if not shots.is_empty() { add(film.develop(shots, edit compressor)) }
-    add(gif.trailer)
-  })
-}
-
-fn run_and_report<E>(edit set: Television, options: RunOptions, on_frame: fn(Television) fails E) {
-  while set.next_frame(options.seconds) is some(frame) {
-    for change in frame.lock_changes { Console.print(report.lock_change(change)) }
-    if options.turns and frame.completed_turn { Console.print(report.turn(set.viewer)) }
-    on_frame(set)
+  if options.gif is some(out) {
+    set = save_film(set, options, out.path())
+  } else {
+    while set.next_frame(options.seconds) is some(frame) {
+      var news = ""
+      report.add_news(edit news, frame, set.viewer, options.turns)
+      Stdout.write(news)
+    }
   }
 
   Console.print(report.ending(set))
+}
+
+// Returns the set as it ended.
+fn save_film(take set: Television, options: RunOptions, path: Path) -> Television {
+  film = Film(set)
+  filming = Filming { set, until: options.seconds, lists_turns: options.turns }
+  var is_open = false
+  file_changes.save_by_writer(path, (edit out) => {
+    is_open = true
+    out.add(film.beginning())
+    (out, set) = filming.record(film, out.take(), (edit writer, frames) => writer.add(frames))
+    out.add(gif.trailer)
+  }) catch e {
+    if is_open or e.reason is not :invalid { fail e }
+
+    // Only a Writer can move between cores, but it refuses /dev/null, which `save_with` accepts.
+    io.save_with(path, _ => {
+      set = filming.record(film, 0, (edit _, _) => {}).1
+    })
+  }
+
+  set
 }
 
 fn watch(kit_file: cli.File, options: WatchOptions) {

@@ -2,6 +2,8 @@
 import server/scenarios {
   CommandResult, check_all_or_nothing, read_file, read_file_bytes, run_command, write_file,
 }
+import ./film { Shutter }
+import ./lzw { Compressor }
 
 const small_kit = `
   {
@@ -13,6 +15,16 @@ const small_kit = `
     "receiver_motor": {"drags": [{"from_seconds": 4, "for_seconds": 0.1, "percent": 50}]},
     "dropouts": [{"from_seconds": 4, "for_seconds": 0.5}],
     "silhouettes": [{"poses": [["#.", "##"]], "height": 0.5, "route": [{"x": 0.5, "y": 0.5}]}]
+  }
+  `
+
+// Its film is only a few rows high, so it's quick to make.
+const wide_kit = `
+  {
+    "disc": {
+      "diameter_mm": 200, "spindle_mm": 8, "hole_mm": 1,
+      "holes": {"count": 80, "first_radius_mm": 95, "last_radius_mm": 16}
+    }
   }
   `
 
@@ -61,6 +73,22 @@ test "--gif saves a film, and changes nothing that's printed" with scenarios {
       == run_command("run kit.json --seconds 0.3")
     saved = read_file_bytes("seen.gif") else panic("there's no film")
     expect saved.starts_with("GIF89a") and saved.ends_with([0, 0x3b])
+  })
+}
+
+test "a film that several cores make has its frames and its news in order" with scenarios {
+  var set = Television(kit.parse(wide_kit)), shutter = Shutter(), compressor = Compressor()
+  film = Film(set)
+  var expected = film.beginning()
+  while set.next_frame(2.0) is not none {
+    expected.extend(film.develop([shutter.shoot(set) else continue], edit compressor))
+  }
+
+  with_tool(() => {
+    write_file("wide.json", wide_kit)
+    expect run_command("run wide.json --seconds 2 --turns --gif seen.gif")
+      == run_command("run wide.json --seconds 2 --turns")
+    expect read_file_bytes("seen.gif") == expected + gif.trailer
   })
 }
 

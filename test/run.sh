@@ -28,6 +28,16 @@ for kit in harbor walker; do
   expect_text "$kit.gif" GIF89a
 done
 
+# A run gives the same text and film on one core as on all, and its film can be thrown away.
+harbor=$examples/harbor.json
+STET_CORES=1 "$PROGRAM" run "$harbor" --seconds 20 --turns --gif one.gif > one
+expect_exit 0 "$PROGRAM" run "$harbor" --seconds 20 --turns --gif all.gif
+cmp one out
+cmp one.gif all.gif
+expect_exit 0 "$PROGRAM" run "$harbor" --seconds 20 --turns --gif /dev/null
+cmp one out
+expect_exit 2 "$PROGRAM" run "$harbor" --gif /dev/zero
+
 expect_exit 0 "$PROGRAM" watch "$examples/harbor.json" --seconds 0.2
 expect_text out searching
 
