@@ -52,11 +52,12 @@ fn run(kit_file: cli.File, options: RunOptions) {
   if options.gif is some(out) {
     set = save_film(set, options, out.path())
   } else {
-    while set.next_frame(options.seconds) is some(frame) {
-      var news = ""
-      report.add_news(edit news, frame, set.viewer, options.turns)
-      Stdout.write(news)
-    }
+    var news = ""
+    set.play(options.seconds, (frame, viewer) => {
+      news.clear()
+      report.add_news(edit news, frame, viewer, options.turns)
+      if not news.is_empty() { Stdout.write(news) }
+    })
   }
 
   Console.print(report.ending(set))

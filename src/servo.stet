@@ -30,21 +30,23 @@ pub fn Servo.new(holes: HoleCount, lag_lines: F64) -> Servo {
 
 // Call this once in each line's time.
 pub inline fn Servo.steer(edit self, camera_speed: Int, own_speed: Int, behind: Int) -> Drive {
-  shortfall = F64(camera_speed) + @closing_speed(F64(behind)) - F64(own_speed)
+  shortfall = F64(camera_speed) + @closing_speed(behind) - F64(own_speed)
   drive = F64(rated_speed) + @trim + @speed_gain * shortfall
 
   // Trimming while the motor is flat out, as it is when it starts, would overshoot afterward.
-  has_room = if shortfall > 0.0 { drive < F64(max_drive) } else { drive > 0.0 }
-  if has_room { @trim += @trim_gain * shortfall }
+  // The usual case comes first, since the shortfall's sign can't be predicted.
+  if 0.0 < drive < F64(max_drive) or (shortfall > 0.0) == (drive <= 0.0) {
+    @trim += @trim_gain * shortfall
+  }
 
   drive.to_int_clamped(0, max_drive)  // The power supply has limits.
 }
 
-inline fn Servo.closing_speed(self, behind: F64) -> F64 {
-  distance = behind.abs()
+inline fn Servo.closing_speed(self, behind: Int) -> F64 {
+  distance = F64(behind).abs()
   easing = distance / (angle_response_lines * F64(ticks_per_line))
   stoppable = (2.0 * @braking * distance).sqrt()
-  (if easing < stoppable { easing } else { stoppable }).copysign(behind)
+  (if easing < stoppable { easing } else { stoppable }) * F64(1 - 2 * Int(behind < 0))
 }
 
 test "it drives harder when it's slow or behind, and eases off when it's fast or ahead" {

@@ -1,4 +1,5 @@
 // The whole set. Its machinery runs a little ahead of the viewer, who then reads what it did.
+import parallel
 import ./camera { Camera }
 import ./disc { Disc }
 import ./kit { Kit }
@@ -8,6 +9,9 @@ import ./standard { ticks_per_line }
 import ./viewer { Frame, Viewer }
 
 const usual_beats_per_log = 2048
+
+// A shorter run would be over by the time that threads had started.
+const fewest_logs_for_threads = 8
 
 pub type Television {
   pub readonly disc: Disc,
@@ -55,4 +59,34 @@ fn Television.next_frame_by(edit self, last_tick: Int) -> Frame? {
     @receiver_end.run(edit log)
     @viewer.open(log)
   }
+}
+
+// Shows the viewer each frame that `next_frame` would give. The two ends of the wire run on cores
+// of their own, with the camera's one log ahead.
+pub inline fn Television.play(edit self, until: Seconds, on_frame: nonblocking fn(Frame, Viewer)) {
+  last_tick = @tick_at(until)
+  logs = (last_tick - @viewer.logged_ticks() - 1) / (@beats_per_log * ticks_per_line)
+  if logs >= fewest_logs_for_threads {
+    var ahead = Logbook {}
+    beats = @beats_per_log
+    edit viewer = @viewer
+    edit camera_end = @camera_end
+    edit receiver_end = @receiver_end
+    camera_end.run(beats, edit ahead)
+    for left in reverse 0..logs {
+      (started, _) = parallel.both_complete(
+        () => {
+          while viewer.next_frame(last_tick) is some(frame) { on_frame(frame, viewer) }
+          var log = viewer.close()
+          if left > 0 { camera_end.run(beats, edit log) }
+          log
+        },
+        () => receiver_end.run(edit ahead),
+      )
+
+      viewer.open(replace(edit ahead, started))
+    }
+  }
+
+  while @next_frame_by(last_tick) is some(frame) { on_frame(frame, @viewer) }
 }

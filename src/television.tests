@@ -204,3 +204,16 @@ test "every frame is the plain set's" (_run: u8) {
     expect set.next_frame(until) is none
   }
 }
+
+test "playing on several cores gives the same frames, and leaves the set able to go on" {
+  kit = kit_with([Mishap { part: :receiver, start: 0, length: 200, strength: 200 }])
+  (until, beats) = (each(0.0, 0.5, 9.0, 9.001), each(1, 16, 50))
+  var set = Television(kit, beats), stepped = Television(kit), played = List<(Frame, F64)>()
+  set.play(until, (frame, viewer) => played.push((frame, viewer.lines_behind())))
+  for (frame, behind) in played {
+    expect stepped.next_frame(until) == frame and stepped.lines_behind() == behind
+  }
+
+  expect stepped.next_frame(until) is none and set.afterimage() == stepped.afterimage()
+  expect set.run(13.0) == stepped.run(13.0) and set.lines_behind() == stepped.lines_behind()
+}

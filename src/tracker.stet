@@ -96,13 +96,34 @@ inline fn wander_of(jump: Int, change: Int) -> Wander {
 
 // Takes a whole beat.
 pub inline fn Tracker.follow(edit self, pulses: Pulses) -> Course {
-  if pulses.only() is some(tick) {
-    @wait(tick)
-    heard = @hear()
-    @wait(ticks_per_line - 1 - tick)
-    return heard
+  // Most beats have one pulse, which comes when it should.
+  if pulses.only() is some(tick) and @line is some(line) and line + 1 < @holes {
+    (gap, after) = (@gap + tick + 1, ticks_per_line - 1 - tick)
+    jump = (gap * @average_speed - line_length).abs()
+    if jump <= line_length - shortest_ordinary_gap and gap < usual_speeds.size {
+      change = (usual_speeds[gap] - @average_speed) / smoothing
+      if after * (@average_speed + change) <= longest_double_gap {
+        (@gap, @line) = (after, line + 1)
+        @average_speed += change
+        return Course { wander: wander_of(jump, change) }
+      }
+    }
   }
 
+  @follow_any(pulses)
+}
+
+// The speed that each of the usual gaps stands for, to save a division.
+const usual_speeds: [MeasuredSpeed; 256] = speeds_by_gap()
+
+fn speeds_by_gap() -> [MeasuredSpeed; 256] {
+  var speeds: [MeasuredSpeed; 256] = [line_length; 256]
+  for gap in 1..256 { speeds[gap] = line_length / gap }
+  speeds
+}
+
+fn Tracker.follow_any(edit self, pulses: Pulses) -> Course {
+  hint.no_inline()
   var course = Course {}, done: Ticks = 0
   loop {
     next = pulses.next_from(done)

@@ -58,6 +58,8 @@ pub fn Viewer.open(edit self, take log: Logbook) {
   (@log, @turns_read, @lock_changes_read) = (log, 0, 0)
 }
 
+pub fn Viewer.logged_ticks(self) -> Int { @log.end_tick() }
+
 fn Viewer.beat(self) -> Int { (@tick - @log.first_tick) / ticks_per_line }
 
 pub fn Viewer.seconds(self) -> F64 { F64(@tick) / @ticks_per_second }
