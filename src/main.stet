@@ -38,6 +38,8 @@ data TemplateOptions {
 Command is cli.Cli
 TemplateOptions is cli.Cli { out as "-o --out" }
 
+const news_per_write = 4096
+
 type OutputIsKit {}
 
 fn check_output(kit_file: cli.File, out: cli.File?) {
@@ -54,10 +56,14 @@ fn run(kit_file: cli.File, options: RunOptions) {
   } else {
     var news = ""
     set.play(options.seconds, (frame, viewer) => {
-      news.clear()
       report.add_news(edit news, frame, viewer, options.turns)
-      if not news.is_empty() { Stdout.write(news) }
+      if news.size >= news_per_write or not frame.lock_changes.is_empty() {
+        Stdout.write(news)
+        news.clear()
+      }
     })
+
+    Stdout.write(news)
   }
 
   Console.print(report.ending(set))

@@ -67,6 +67,23 @@ test "--turns lists each completed turn" with scenarios {
   })
 }
 
+test "a turn's line has its time, its offset and the drive" with scenarios {
+  var set = Television(kit.parse(small_kit)), expected = List<Text>()
+  while set.next_frame(5.0) is some(frame) {
+    if not frame.completed_turn { continue }
+    behind = set.viewer.lines_behind()
+    offset = "{behind.abs().to_fixed(2)} lines {if behind < 0.0 { "ahead" } else { "behind" }}"
+    (time, drive) = (set.seconds().to_fixed(2).pad_start(7), set.viewer.drive_percent().to_fixed(0))
+    expected.push("{time} s  turn {set.viewer.turns}: 8 lines, {offset}, drive {drive}%")
+  }
+
+  with_tool(() => {
+    printed = run_command("run kit.json --seconds 5 --turns").stdout
+    expect printed.lines().filter(line => line.ends_with("%") and line.contains("drive")).join("\n")
+      == expected.join("\n")
+  })
+}
+
 test "--gif saves a film, and changes nothing that's printed" with scenarios {
   with_tool(() => {
     expect run_command("run kit.json --seconds 0.3 --gif seen.gif")

@@ -6,29 +6,57 @@ import ./viewer { Frame, LockChange, Viewer }
 const picture_columns = 72
 const picture_rows = 32
 
-fn timed(seconds: F64, news: Str) -> Text { "{seconds.to_fixed(2).pad_start(7)} s  {news}" }
+// Rounds as `to_fixed(2)` does. The product may round up to a tie, but `mul_add` has the exact
+// sign.
+inline fn to_hundredths(number: F64) -> Size {
+  guess = (number * 100.0 + 0.5).to_int(0, 1 << 50) else panic("times and offsets have ranges")
+  guess - Int(number.mul_add(100.0, 0.5 - F64(guess)) < 0.0)
+}
 
-fn lock_change(change: LockChange) -> Text {
-  timed(change.seconds, if change.is_locked { "locked" } else { "lock lost" })
+inline fn add_hundredths(edit text: Text, hundredths: Size) {
+  text.add_int(hundredths / 100)
+  text.push('.')
+  text.push('0' + u8(hundredths / 10 % 10))
+  text.push('0' + u8(hundredths % 10))
+}
+
+// Starts a line, with the time in seven columns.
+fn add_time(edit text: Text, seconds: F64) {
+  hundredths = to_hundredths(seconds)
+  for wider in [1000, 10_000, 100_000] {
+    if hundredths < wider { text.push(' ') }
+  }
+
+  add_hundredths(edit text, hundredths)
+  text.add(" s  ")
 }
 
 // Describes the turn that has just been completed.
-fn turn(viewer: Viewer) -> Text {
+fn add_turn(edit text: Text, viewer: Viewer) {
   behind = viewer.lines_behind()
-  offset = "{behind.abs().to_fixed(2)} lines {if behind < 0.0 { "ahead" } else { "behind" }}"
-  drive = "drive {viewer.drive_percent().to_fixed(0)}%"
-  timed(viewer.seconds(), "turn {viewer.turns}: {viewer.holes} lines, {offset}, {drive}")
+  drive = viewer.drive_percent().round().to_int() else panic("a drive has a range")
+  add_time(edit text, viewer.seconds())
+  text.add("turn {viewer.turns}: {viewer.holes} lines, ")
+  add_hundredths(edit text, to_hundredths(behind.abs()))
+  text.add(if behind < 0.0 { " lines ahead" } else { " lines behind" })
+  text.add(", drive {drive}%\n")
 }
 
 // Adds the lines that a run prints for the frame that has just ended.
 pub fn add_news(edit news: Text, frame: Frame, viewer: Viewer, lists_turns: Bool) {
-  for change in frame.lock_changes { news.add("{lock_change(change)}\n") }
-  if lists_turns and frame.completed_turn { news.add("{turn(viewer)}\n") }
+  for change in frame.lock_changes {
+    add_time(edit news, change.seconds)
+    news.add(if change.is_locked { "locked\n" } else { "lock lost\n" })
+  }
+
+  if lists_turns and frame.completed_turn { add_turn(edit news, viewer) }
 }
 
 pub fn status(set: Television) -> Text {
   state = if set.is_locked() { "locked" } else { "searching" }
-  timed(set.seconds(), "{set.viewer.turns.with_noun("turn", "turns")}, {state}")
+  var text = ""
+  add_time(edit text, set.seconds())
+  text + "{set.viewer.turns.with_noun("turn", "turns")}, {state}"
 }
 
 pub fn ending(set: Television) -> Text {
