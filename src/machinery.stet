@@ -72,7 +72,7 @@ simd fn time_beats(first_tick: Int, ticks_per_second: F64, edit times: [F64]) {
 }
 
 // Starts the log afresh, with the next beats.
-pub fn CameraEnd.run(edit self, beats: Size, edit log: Logbook) {
+pub simd fn CameraEnd.run(edit self, beats: Size, edit log: Logbook) {
   hint.no_inline()
   log.first_tick = @tick
   resize(edit log.times, beats, 0.0)

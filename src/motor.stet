@@ -3,7 +3,7 @@ import json { Json }
 import math { tau }
 import random
 import cpu/simd512
-import ./rotor { Speed }
+import ./rotor { Speed, max_speed }
 import ./standard { Drive, rated_speed }
 
 pub type Seconds = F64 where 0.0 <= it <= 1e9
@@ -102,5 +102,6 @@ pub inline fn Motor.update(
   }
 
   @exact_speed += (target - @exact_speed) * @catch_up
-  (@exact_speed + nearly_half).to_int() else panic("the ranges of a motor's faults bound its speed")
+  (@exact_speed + nearly_half).to_int(0, max_speed)
+    else panic("the ranges of a motor's faults bound its speed")
 }

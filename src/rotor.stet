@@ -2,11 +2,13 @@
 must not panic
 
 import ./standard {
-  HoleCount, Ticks, line_length, rated_speed, step_length, steps_per_line, sync_steps,
+  HoleCount, Ticks, line_bits, line_length, rated_speed, step_length, steps_per_line, sync_steps,
 }
 
 // At this speed a timing hole passes in a single tick. No motor can reach it.
-pub type Speed = Int where 0 <= it <= sync_steps * rated_speed
+pub const max_speed = sync_steps * rated_speed
+
+pub type Speed = Int where 0 <= it <= max_speed
 
 pub type Step = Int where 0 <= it < steps_per_line
 pub type AngleInLine = Int where 0 <= it < line_length
@@ -42,8 +44,8 @@ pub inline fn Rotor.advance(edit self, speed: Speed, ticks: Ticks = 1) -> Bool {
   claim @line == (old @line + reached / line_length) % @holes
 
   moved = @angle_in_line + speed * ticks
-  line = @line + moved / line_length
-  @angle_in_line = moved % line_length
+  line = @line + (moved >> line_bits)
+  @angle_in_line = moved & (line_length - 1)
   @line = if line < @holes { line } else { line % @holes }
   moved >= line_length
 }
@@ -58,7 +60,7 @@ pub inline fn Rotor.ticks_in_line(self, speed: Speed, ticks: Ticks) -> Ticks {
 pub type Spin { pub readonly line: u32, angle_in_line: PackedAngle, per_tick: PackedSpeed }
 
 type PackedAngle = u32 where it < line_length
-type PackedSpeed = u32 where it <= sync_steps * rated_speed
+type PackedSpeed = u32 where it <= max_speed
 
 pub inline fn Spin.new(rotor: Rotor, speed: Speed) -> Spin {
   Spin { line: u32(rotor.line), angle_in_line: u32(rotor.angle_in_line), per_tick: u32(speed) }

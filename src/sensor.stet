@@ -4,6 +4,7 @@ import ./pulses { Pulses }
 import ./rotor { Rotor, Speed }
 import ./standard { line_length, step_length, sync_steps, ticks_per_line }
 
+const hole_length = sync_steps * step_length
 const last_tick = ticks_per_line - 1
 
 pub type Sensor {
@@ -18,21 +19,20 @@ pub inline fn Sensor.watch(edit self, rotor: Rotor, speed: Speed) -> Pulses {
   var pulses = Pulses(), line = rotor.line
   (angle, last_speed) = (rotor.angle_in_line, replace(edit @last_speed, speed))
   end = angle + last_tick * speed
-  starts_lit = (angle < sync_steps * step_length) & (line != 0) & (not @was_lit)
-  if end / line_length == 1 and not starts_lit {
-    line = rotor.line_after(line)
-    if line != 0 {
-      pulses = Pulses.one(ticks_to_cover(line_length - angle, speed, last_speed))
-    }
-  } else {
-    if starts_lit { pulses.add(0) }
-    for passed in 1..end / line_length + 1 {
-      line = rotor.line_after(line)
-      if line != 0 { pulses.add((passed * line_length - angle - 1) / speed + 1) }
-    }
+  starts_lit = angle < hole_length and not @was_lit and line != 0
+  if line_length <= end < 2 * line_length and not starts_lit and line + 1 < rotor.holes {
+    @was_lit = end < line_length + hole_length
+    return Pulses.one(ticks_to_cover(line_length - angle, speed, last_speed))
   }
 
-  @was_lit = (end % line_length < sync_steps * step_length) & (line != 0)
+  hint.cold_path()
+  if starts_lit { pulses.add(0) }
+  for passed in 1..end / line_length + 1 {
+    line = rotor.line_after(line)
+    if line != 0 { pulses.add((passed * line_length - angle - 1) / speed + 1) }
+  }
+
+  @was_lit = end % line_length < hole_length and line != 0
   pulses
 }
 

@@ -1,5 +1,6 @@
 // The motor servo. An outer loop chooses how fast to gain on the camera, and an inner one finds the
 // drive that gives that speed. Times are in lines, and angles and speeds in the standard's units.
+import hint
 import ./standard { Drive, HoleCount, line_length, max_drive, rated_speed, ticks_per_line }
 
 // Each loop is a few times slower than the measurement or the loop inside it, so that none rings.
@@ -33,13 +34,17 @@ pub inline fn Servo.steer(edit self, camera_speed: Int, own_speed: Int, behind: 
   shortfall = F64(camera_speed) + @closing_speed(behind) - F64(own_speed)
   drive = F64(rated_speed) + @trim + @speed_gain * shortfall
 
-  // Trimming while the motor is flat out, as it is when it starts, would overshoot afterward.
-  // The usual case comes first, since the shortfall's sign can't be predicted.
-  if 0.0 < drive < F64(max_drive) or (shortfall > 0.0) == (drive <= 0.0) {
+  if 0.0 < drive < F64(max_drive) {
     @trim += @trim_gain * shortfall
+    return drive.to_int(0, max_drive) else 0
   }
 
-  drive.to_int_clamped(0, max_drive)  // The power supply has limits.
+  // The power supply has limits. Trimming while the motor is flat out, as it is when it starts,
+  // would overshoot afterward.
+  hint.cold_path()
+  is_off = drive <= 0.0
+  if (shortfall > 0.0) == is_off { @trim += @trim_gain * shortfall }
+  if is_off { 0 } else { max_drive }
 }
 
 inline fn Servo.closing_speed(self, behind: Int) -> F64 {

@@ -26,7 +26,8 @@ pub const max_holes = 1000
 pub type HoleCount = Int where min_holes <= it <= max_holes
 
 // Angles are integers, in which a line has this length. Speeds are such angles per tick.
-pub const line_length = 1 << 24
+pub const line_bits = 24
+pub const line_length = 1 << line_bits
 pub const step_length = line_length / steps_per_line
 pub const rated_speed = step_length
 

@@ -110,6 +110,7 @@ pub inline fn Tracker.follow(edit self, pulses: Pulses) -> Course {
     }
   }
 
+  hint.cold_path()
   @follow_any(pulses)
 }
 
