@@ -69,6 +69,7 @@ type Coder {
   phrase: Phrase = 0,
   next_code: NextCode = first_free_code,
   repeats: List<List<Code>> = [],  // for each shade, the codes for 2, 3 and more of it in a row
+  repeat_lengths: [u16; code_limit] = [0; code_limit],  // for such a code, its place there from 1
   writer: CodeWriter = CodeWriter {},
 }
 
@@ -113,22 +114,28 @@ inline fn Coder.add(edit self, shade: Shade) -> Bool {
   false
 }
 
-// Adds many pixels of one shade. A phrase that starts among them skips to the longest known repeat.
+// Adds many pixels of one shade. A phrase that has only that shade skips to the longest one known.
 inline fn Coder.add_run(edit self, shade: Shade, count: BandSize) {
   var left: Int = count
-  while left > 0 and @phrase != shade {
-    _ = @add(shade)
-    left -= 1
-  }
-
   while left > 0 {
-    known = min(@repeats[shade].size, left)
-    if known > 0 { @phrase = @repeats[shade][known - 1] }
+    length = Int(@repeat_lengths[@phrase])
+    if @phrase != shade and @repeats[shade].get(length - 1) != u16(@phrase) {
+      left -= 1
+      while @add(shade) and left > 0 { left -= 1 }
+      continue
+    }
+
+    known = min(@repeats[shade].size - length, left)
+    if known > 0 { @phrase = @repeats[shade][length + known - 1] }
     left -= known
     while left > 0 {
       left -= 1
-      if not @add(shade) { break }
-      @repeats[shade].push(u16(@phrase))
+      was_known = @add(shade)
+      if @next_code == first_free_code { break }
+      code = if was_known { @phrase } else { @next_code - 1 }
+      @repeats[shade].push(u16(code))
+      @repeat_lengths[code] = u16(@repeats[shade].size)
+      if not was_known { break }
     }
   }
 }
@@ -142,7 +149,7 @@ inline fn Coder.add_with_room(edit self, shade: Shade, edit phrase: Phrase, edit
   next_code += Int(u64(phrase) < color_count)
 }
 
-type Coders = [Coder; pictures_at_once]
+type Coders = List<Coder> where it.size == pictures_at_once
 
 // Adds as many of these pixels as are sure to fit every dictionary, and returns where it stopped.
 fn add_side_by_side(edit coders: Coders, band: Band, from: BandSize, to: BandSize) -> BandSize {
@@ -216,6 +223,10 @@ simd fn find_long_runs(repeats: PixelBits) -> PixelBits {
   starts
 }
 
+// The phrase that's under way as a run starts usually ends within this many pixels, which are
+// quicker to add side by side.
+const lead_in = 6
+
 // The first pixel in `from..to` that has this bit, or else `to`.
 inline fn find_bit(bits: PixelBits, is_set: Bool, from: BandSize, to: BandSize) -> BandSize {
   var at: Size = from
@@ -229,10 +240,10 @@ inline fn find_bit(bits: PixelBits, is_set: Bool, from: BandSize, to: BandSize) 
 }
 
 // It's large, so keep it for the next four pictures.
-pub type Compressor { coders: Box<Coders>, is_started: Bool = false }
+pub type Compressor { coders: Coders, is_started: Bool = false }
 
 pub fn Compressor.new() -> Compressor {
-  var coders = Box.of([Coder {}; pictures_at_once])
+  var coders = List.filled_by(pictures_at_once, _ => Coder {})
   for edit coder in coders {
     coder.repeats = List.filled(color_count, List<Code>())
     for shade in 0..color_count { coder.dictionary.chunk(shade, row_size).fill(u16(shade)) }
@@ -258,7 +269,7 @@ pub fn Compressor.add(edit self, band: Band, size: BandSize) {
   repeats = find_repeats(band)
   long_runs = find_long_runs(repeats)
   while at < size {
-    run_start = find_bit(long_runs, true, at, size)
+    run_start = min(find_bit(long_runs, true, at, size) + lead_in, size)
     add_pixels(edit @coders, band, at, run_start)
     if run_start == size { break }
 

@@ -162,7 +162,7 @@ fn taps_at(disc: Disc, by_radius: [Int], radius: F64, angle: F64, pixel_mm: F64)
 // Rounds the weighted light on a pixel, from 0 to 255 * 192, to a shade from 0 to 28. That's
 // `(total * 7 / 8 + 765) / 1530`, worked out in 16 bits.
 inline fn glow(total: u16) -> u16 {
-  seven_eighths = total / 8 * 7 + total % 8 * 7 / 8
+  seven_eighths = u16((u32(total) * (7 << 13)) >> 16)
   (seven_eighths + 765) / 1530
 }
 
