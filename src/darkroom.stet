@@ -31,20 +31,28 @@ fn Filming.next_reel(edit self) -> Reel? {
   if reel.shots.is_empty() and reel.news.is_empty() { none } else { reel }
 }
 
-// The compressors that no core is using.
-type Shelf { spare: List<Compressor> = [] }
+// What no core is using. Each core's heap keeps the most that it ever held, so sharing the buffers
+// takes much less memory than making new ones.
+type Shelf { compressors: List<Compressor> = [], buffers: List<List<u8>> = [] }
 
-fn Shelf.borrow(edit self) -> Compressor? { @spare.pop() }
-fn Shelf.put_back(edit self, take compressor: Compressor) { @spare.push(compressor) }
+fn Shelf.borrow(edit self) -> (Compressor?, List<u8>) {
+  (@compressors.pop(), @buffers.pop() else [])
+}
 
-locked port Compressors = Shelf { borrow, put_back }
+fn Shelf.keep_compressor(edit self, take compressor: Compressor) { @compressors.push(compressor) }
+fn Shelf.keep_buffer(edit self, take buffer: List<u8>) { @buffers.push(buffer) }
 
-fn develop(film: Film, shots: [Shot]) -> List<u8> {
-  if shots.is_empty() { return [] }
-  var compressor = Compressors.borrow() else Compressor()
-  frames = film.develop(shots, edit compressor)
-  Compressors.put_back(compressor)
-  frames
+locked port Spares = Shelf { borrow, keep_compressor, keep_buffer }
+
+data Developed { news: Text, frames: List<u8> }
+
+fn develop(film: Film, take reel: Reel) -> Developed {
+  (spare, buffer) = Spares.borrow()
+  var compressor = spare else Compressor(), frames = buffer
+  frames.clear()
+  if not reel.shots.is_empty() { frames = film.develop(reel.shots, edit compressor, frames) }
+  Spares.keep_compressor(compressor)
+  Developed { news: reel.news, frames }
 }
 
 // Prints the run's news and writes the film's frames, both in order. Gives back `out`, and the set
@@ -55,17 +63,18 @@ pub inline fn Filming.record<W: Owned, E: Copy>(
   take out: W,
   write: concurrent fn(edit W, [u8]) fails E,
 ) -> (W, Television) {
-  with Compressors = Shelf {} {
+  with Spares = Shelf {} {
     (written, ended) = cores.fold_stream(
       self,
       Filming.next_reel,
       :in_order,
       out,
-      (take reel) => (reel.news, develop(film, reel.shots)),
+      (take reel) => develop(film, reel),
       (edit writer, take developed) => {
-        (news, frames) = developed
+        Developed { news, frames } = take developed
         if not news.is_empty() { Stdout.write(news) }
         write(edit writer, frames)
+        Spares.keep_buffer(frames)
       },
     )
 

@@ -56,8 +56,13 @@ pub fn Film.beginning(self) -> List<u8> {
   gif.header(u16(@screen.width), u16(@screen.height), palette.colors)
 }
 
-// Turns a few shots into the GIF's frames.
-pub fn Film.develop(self, shots: [Shot], edit compressor: Compressor) -> List<u8> {
+// Turns a few shots into the GIF's frames, which it adds to `frames`.
+pub fn Film.develop(
+  self,
+  shots: [Shot],
+  edit compressor: Compressor,
+  take frames: List<u8> = [],
+) -> List<u8> {
   require 1 <= shots.size <= pictures_at_once
 
   @screen.draw_bands(
@@ -68,9 +73,9 @@ pub fn Film.develop(self, shots: [Shot], edit compressor: Compressor) -> List<u8
     },
   )
 
-  var frames = List<u8>()
   compressor.finish((picture, compressed) => {
     shot = shots.get(picture) else return
+    if picture == 0 { frames.reserve(compressed.size * shots.size * 9 / 8) }
     gif.add_frame(edit frames, u16(@screen.width), u16(@screen.height), compressed, shot.hundredths)
   })
 

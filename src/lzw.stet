@@ -31,6 +31,10 @@ const slot_count = color_count * row_size
 
 type Slot = u32 where it < slot_count
 
+// The phrase that each slot leads to. In an empty slot, that's a new one: the shade by itself.
+type Dictionary = [Code; slot_count]
+type Dictionaries = [Dictionary; pictures_at_once]
+
 // Packs codes, lowest bit first.
 type CodeWriter { bytes: List<u8> = [], bits: Size = 0 }
 
@@ -63,8 +67,6 @@ fn CodeWriter.put(edit self, codes: [Slot], width: Int) {
 // Compresses one picture. The phrase in each slot that it fills is also the next code to write, so
 // the codes are only written once the dictionary is full, or the picture ends.
 type Coder {
-  // The phrase that each slot leads to. In an empty slot, that's a new one: the shade by itself.
-  dictionary: [Code; slot_count] = [0; slot_count],
   slots: [Slot; code_limit] = [0; code_limit],  // where each code was defined
   phrase: Phrase = 0,
   next_code: NextCode = first_free_code,
@@ -74,9 +76,9 @@ type Coder {
 }
 
 // Writes the codes that are waiting and then the current phrase's, and empties the dictionary.
-simd fn Coder.flush(edit self) {
+simd fn Coder.flush(edit self, edit dictionary: Dictionary) {
   end = @next_code
-  for code in first_free_code..end { @dictionary[@slots[code]] = u16(@slots[code] / row_size) }
+  for code in first_free_code..end { dictionary[@slots[code]] = u16(@slots[code] / row_size) }
   for edit slot in @slots[first_free_code..end] { slot %= row_size }
 
   var from: NextCode = first_free_code
@@ -93,20 +95,20 @@ simd fn Coder.flush(edit self) {
 }
 
 // Returns whether the pixel made the phrase longer, instead of starting a new one.
-inline fn Coder.add(edit self, shade: Shade) -> Bool {
+inline fn Coder.add(edit self, edit dictionary: Dictionary, shade: Shade) -> Bool {
   slot = Int(shade) * row_size + @phrase
-  if @dictionary[slot] >= color_count {
-    @phrase = @dictionary[slot]
+  if dictionary[slot] >= color_count {
+    @phrase = dictionary[slot]
     return true
   }
 
   if @next_code < code_limit {
-    @dictionary[slot] = u16(@next_code)
+    dictionary[slot] = u16(@next_code)
     @slots[@next_code] = u32(slot)
     @next_code += 1
   } else {
     hint.cold_path()
-    @flush()
+    @flush(edit dictionary)
     @writer.put([clear_code], code_width(code_limit))
   }
 
@@ -115,13 +117,13 @@ inline fn Coder.add(edit self, shade: Shade) -> Bool {
 }
 
 // Adds many pixels of one shade. A phrase that has only that shade skips to the longest one known.
-inline fn Coder.add_run(edit self, shade: Shade, count: BandSize) {
+inline fn Coder.add_run(edit self, edit dictionary: Dictionary, shade: Shade, count: BandSize) {
   var left: Int = count
   while left > 0 {
     length = Int(@repeat_lengths[@phrase])
     if @phrase != shade and @repeats[shade].get(length - 1) != u16(@phrase) {
       left -= 1
-      while @add(shade) and left > 0 { left -= 1 }
+      while @add(edit dictionary, shade) and left > 0 { left -= 1 }
       continue
     }
 
@@ -130,7 +132,7 @@ inline fn Coder.add_run(edit self, shade: Shade, count: BandSize) {
     left -= known
     while left > 0 {
       left -= 1
-      was_known = @add(shade)
+      was_known = @add(edit dictionary, shade)
       if @next_code == first_free_code { break }
       code = if was_known { @phrase } else { @next_code - 1 }
       @repeats[shade].push(u16(code))
@@ -141,18 +143,30 @@ inline fn Coder.add_run(edit self, shade: Shade, count: BandSize) {
 }
 
 // Like `add`, but with no branch, and with its state in the caller's registers.
-inline fn Coder.add_with_room(edit self, shade: Shade, edit phrase: Phrase, edit next_code: Int) {
+inline fn Coder.add_with_room(
+  edit self,
+  edit dictionary: Dictionary,
+  shade: Shade,
+  edit phrase: Phrase,
+  edit next_code: Int,
+) {
   slot = Int(shade) * row_size + phrase
-  phrase = @dictionary[slot]
+  phrase = dictionary[slot]
   @slots[next_code] = u32(slot)
-  @dictionary[slot] = u16(if phrase < color_count { next_code } else { phrase })
+  dictionary[slot] = u16(if phrase < color_count { next_code } else { phrase })
   next_code += Int(u64(phrase) < color_count)
 }
 
 type Coders = List<Coder> where it.size == pictures_at_once
 
 // Adds as many of these pixels as are sure to fit every dictionary, and returns where it stopped.
-fn add_side_by_side(edit coders: Coders, band: Band, from: BandSize, to: BandSize) -> BandSize {
+fn add_side_by_side(
+  edit coders: Coders,
+  edit dictionaries: Dictionaries,
+  band: Band,
+  from: BandSize,
+  to: BandSize,
+) -> BandSize {
   hint.no_inline()
   var phrase_a: Phrase = coders[0].phrase, next_a: Int = coders[0].next_code
   var phrase_b: Phrase = coders[1].phrase, next_b: Int = coders[1].next_code
@@ -166,10 +180,10 @@ fn add_side_by_side(edit coders: Coders, band: Band, from: BandSize, to: BandSiz
     invariant first_free_code <= next_c <= code_limit - (end - at)
     invariant first_free_code <= next_d <= code_limit - (end - at)
 
-    coders[0].add_with_room(band[0][at], edit phrase_a, edit next_a)
-    coders[1].add_with_room(band[1][at], edit phrase_b, edit next_b)
-    coders[2].add_with_room(band[2][at], edit phrase_c, edit next_c)
-    coders[3].add_with_room(band[3][at], edit phrase_d, edit next_d)
+    coders[0].add_with_room(edit dictionaries[0], band[0][at], edit phrase_a, edit next_a)
+    coders[1].add_with_room(edit dictionaries[1], band[1][at], edit phrase_b, edit next_b)
+    coders[2].add_with_room(edit dictionaries[2], band[2][at], edit phrase_c, edit next_c)
+    coders[3].add_with_room(edit dictionaries[3], band[3][at], edit phrase_d, edit next_d)
   }
 
   (coders[0].phrase, coders[0].next_code) = (phrase_a, next_a)
@@ -179,11 +193,20 @@ fn add_side_by_side(edit coders: Coders, band: Band, from: BandSize, to: BandSiz
   end
 }
 
-fn add_pixels(edit coders: Coders, band: Band, from: BandSize, to: BandSize) {
-  var at = add_side_by_side(edit coders, band, from, to)
+fn add_pixels(
+  edit coders: Coders,
+  edit dictionaries: Dictionaries,
+  band: Band,
+  from: BandSize,
+  to: BandSize,
+) {
+  var at = add_side_by_side(edit coders, edit dictionaries, band, from, to)
   while at < to {
-    for picture in 0..pictures_at_once { _ = coders[picture].add(band[picture][at]) }
-    at = add_side_by_side(edit coders, band, at + 1, to)
+    for picture in 0..pictures_at_once {
+      _ = coders[picture].add(edit dictionaries[picture], band[picture][at])
+    }
+
+    at = add_side_by_side(edit coders, edit dictionaries, band, at + 1, to)
   }
 }
 
@@ -240,16 +263,16 @@ inline fn find_bit(bits: PixelBits, is_set: Bool, from: BandSize, to: BandSize) 
 }
 
 // It's large, so keep it for the next four pictures.
-pub type Compressor { coders: Coders, is_started: Bool = false }
+pub type Compressor { coders: Coders, dictionaries: Box<Dictionaries>, is_started: Bool = false }
 
 pub fn Compressor.new() -> Compressor {
-  var coders = List.filled_by(pictures_at_once, _ => Coder {})
-  for edit coder in coders {
-    coder.repeats = List.filled(color_count, List<Code>())
-    for shade in 0..color_count { coder.dictionary.chunk(shade, row_size).fill(u16(shade)) }
+  coders = List.filled(pictures_at_once, Coder { repeats: List.filled(color_count, List<Code>()) })
+  var dictionaries: Box<Dictionaries> = Box.of([[0; slot_count]; pictures_at_once])
+  for edit dictionary in dictionaries {
+    for shade in 0..color_count { dictionary.chunk(shade, row_size).fill(u16(shade)) }
   }
 
-  Compressor { coders }
+  Compressor { coders, dictionaries }
 }
 
 // Adds the first `size` pixels of a band.
@@ -270,12 +293,16 @@ pub fn Compressor.add(edit self, band: Band, size: BandSize) {
   long_runs = find_long_runs(repeats)
   while at < size {
     run_start = min(find_bit(long_runs, true, at, size) + lead_in, size)
-    add_pixels(edit @coders, band, at, run_start)
+    add_pixels(edit @coders, edit @dictionaries, band, at, run_start)
     if run_start == size { break }
 
     at = find_bit(repeats, false, run_start, size)
     for picture in 0..pictures_at_once {
-      @coders[picture].add_run(band[picture][run_start], at - run_start)
+      @coders[picture].add_run(
+        edit @dictionaries[picture],
+        band[picture][run_start],
+        at - run_start,
+      )
     }
   }
 }
@@ -287,7 +314,7 @@ pub fn Compressor.finish(edit self, on_picture: fn(Int, [u8])) {
 
     // The reader can't tell that the last phrase defined no code, and widens as if it had.
     last_width = code_width(min(coder.next_code + 1, code_limit))
-    coder.flush()
+    coder.flush(edit @dictionaries[picture])
     coder.writer.put([end_code], last_width)
     on_picture(picture, coder.writer.bytes[..coder.writer.bits.ceil_div(8)])
     coder.writer.bytes.clear()

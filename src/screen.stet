@@ -235,6 +235,7 @@ pub fn Screen.draw_bands(self, lights: [List<u8>], on_band: fn(edit Band, Int, B
 simd fn merge(lights: [List<u8>]) -> List<u32> {
   require 1 <= lights.size <= pictures_at_once
 
+  simd512.enable()
   var merged = List.filled(lights[0].size, u32(0))
   for picture, whole in lights {
     light = whole[..merged.size]
