@@ -6,7 +6,7 @@ import ./kit { Dropout, Kit }
 import ./motor { Motor, Unsteadiness, is_during, may_be_during }
 import ./pulses { Pulses }
 import ./receiver { Receiver }
-import ./rotor { Rotor, Spin }
+import ./rotor { Rotor, Speed, Spin }
 import ./sensor { Sensor }
 import ./standard { HoleCount, line_length, rated_speed, ticks_per_line }
 
@@ -138,20 +138,31 @@ pub simd fn ReceiverEnd.run(edit self, edit log: Logbook) {
     speed = @motor.update(@receiver.drive, pulls[beat], drags, () => times[beat])
     own[beat] = OwnBeat { spin: Spin(rotor, speed), drive: u32(@receiver.drive) }
     changes = @receiver.step(signal[beat], sensor.watch(rotor, speed))
-    start = beat * ticks_per_line
-    if changes.won is some(tick) { log.lock_ticks.push(log.first_tick + start + tick + 1) }
-    if changes.lost is some(tick) { log.lock_ticks.push(log.first_tick + start + tick + 1) }
-
-    left_in_turn = rotor.turn_length() - rotor.angle()
-    if left_in_turn <= speed * ticks_per_line {
-      log.turn_ticks.push(log.first_tick + start + left_in_turn.ceil_div(speed))
-    }
-
+    start = log.first_tick + beat * ticks_per_line
+    if changes.won is some(tick) { log.lock_ticks.push(start + tick + 1) }
+    if changes.lost is some(tick) { log.lock_ticks.push(start + tick + 1) }
+    add_turns(edit log.turn_ticks, rotor, speed, start)
     _ = rotor.advance(speed, ticks_per_line)
   }
 
   own[beats] = OwnBeat { spin: Spin(rotor, 0), drive: u32(@receiver.drive) }
   (@rotor, @sensor) = (rotor, sensor)
+}
+
+// Adds the end of each turn that the disc completes in the beat from `start`.
+inline fn add_turns(edit ticks: List<Int>, rotor: Rotor, speed: Speed, start: Int) {
+  // No turn is skipped or made up, even if a beat has several.
+  spec reached = rotor.angle() + speed * ticks_per_line
+  claim ticks.size - old ticks.size == reached / rotor.turn_length()
+
+  var to_go = rotor.turn_length() - rotor.angle()
+  while to_go <= speed * ticks_per_line {
+    invariant rotor.angle() + to_go == (ticks.size - old ticks.size + 1) * rotor.turn_length()
+    invariant 0 < to_go <= speed * ticks_per_line + rotor.turn_length()
+
+    ticks.push(start + to_go.ceil_div(speed))
+    to_go += rotor.turn_length()
+  }
 }
 
 fn resize<T: Plain>(edit items: List<T>, size: Size, filler: T) {

@@ -175,6 +175,21 @@ fn any_faults(seconds: F64) -> Faults {
   }
 }
 
+fn expect_plain_frames(kit: Kit, beats_per_log: Size, stops: [F64]) {
+  var set = Television(kit, beats_per_log), plain = plain_television.Television(kit)
+  for until in stops {
+    while plain.next_frame(until) is some(frame) {
+      expect set.next_frame(until) == frame
+      expect set.seconds() == plain.seconds() and set.is_locked() == plain.is_locked()
+      expect set.viewer.turns == plain.turns and set.lines_behind() == plain.lines_behind()
+      expect set.viewer.drive_percent() == plain.drive_percent()
+      expect set.afterimage() == plain.afterimage()
+    }
+
+    expect set.next_frame(until) is none
+  }
+}
+
 test "every frame is the plain set's" (_run: u8) {
   (disc, pictures_per_second) = (any_plan(), sim.one_of([0.1, 12.5, 1000.0]))
   seconds = 700.0 / pictures_per_second / F64(Disc(disc).holes.size)
@@ -191,18 +206,19 @@ test "every frame is the plain set's" (_run: u8) {
     silhouettes: any_silhouettes(),
   }
 
-  var set = Television(kit, sim.one_of([1, 7, 300])), plain = plain_television.Television(kit)
-  for until in [any_between(0.0, seconds), seconds] {
-    while plain.next_frame(until) is some(frame) {
-      expect set.next_frame(until) == frame
-      expect set.seconds() == plain.seconds() and set.is_locked() == plain.is_locked()
-      expect set.viewer.turns == plain.turns and set.lines_behind() == plain.lines_behind()
-      expect set.viewer.drive_percent() == plain.drive_percent()
-      expect set.afterimage() == plain.afterimage()
-    }
+  expect_plain_frames(kit, sim.one_of([1, 7, 300]), [any_between(0.0, seconds), seconds])
+}
 
-    expect set.next_frame(until) is none
+test "a disc that makes two turns in one beat has both of them counted" {
+  drag = Drag { from_seconds: 0.0, for_seconds: 1.0, percent: 99.0 }
+  racing = Faults { error_percent: 90.0, jitter_percent: 50.0, lag_seconds: 0.0, drags: [drag] }
+  kit = Kit {
+    disc: spiral_plan(3),
+    camera_motor: Faults { error_percent: 90.0 },
+    receiver_motor: racing,
   }
+
+  expect_plain_frames(kit, 300, [5.0])
 }
 
 test "playing on several cores gives the same frames, and leaves the set able to go on" {
