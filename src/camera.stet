@@ -49,7 +49,7 @@ pub fn Camera.reaches(self, first: F64, last: F64) -> Reaches {
 // covers. The silhouettes hold still while a hole crosses the window.
 pub simd fn Camera.scan(self, hole: Size, now: F64, reaches: Reaches) -> [u8; steps_per_line] {
   // Only a timing hole makes a sync pulse, however dark the stage is.
-  tested claim every step, level in result {
+  claim every step, level in result {
     if step < sync_steps and hole != 0 { level == sync_level } else { level >= black_level }
   }
 

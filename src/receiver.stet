@@ -95,6 +95,9 @@ type Replay {
   lock: Lock,
   changes: LockChanges = LockChanges {},
 }
+  claim if @lock.is_claimed() {
+    are_lined_up(@camera_disc.angle(), @own_disc.angle(), @holes)
+  }
 
 fn Replay.run(edit self, signal: Pulses, sensor: Pulses) {
   hint.no_inline()
