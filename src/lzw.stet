@@ -1,6 +1,5 @@
 // GIF's LZW compression, of four pictures at once. Each pixel's lookup has to wait for the one
 // before it, so one picture alone would leave the processor idle for most of the time.
-import hint
 import masks
 
 pub const color_bits = 5
@@ -107,7 +106,6 @@ inline fn Coder.add(edit self, edit dictionary: Dictionary, shade: Shade) -> Boo
     @slots[@next_code] = u32(slot)
     @next_code += 1
   } else {
-    hint.cold_path()
     @flush(edit dictionary)
     @writer.put([clear_code], code_width(code_limit))
   }
@@ -167,7 +165,6 @@ fn add_side_by_side(
   from: BandSize,
   to: BandSize,
 ) -> BandSize {
-  hint.no_inline()
   var phrase_a: Phrase = coders[0].phrase, next_a: Int = coders[0].next_code
   var phrase_b: Phrase = coders[1].phrase, next_b: Int = coders[1].next_code
   var phrase_c: Phrase = coders[2].phrase, next_c: Int = coders[2].next_code

@@ -1,6 +1,5 @@
 // The set's moving parts. Nothing goes back along the wire, so each end can run for many beats at a
 // time, and they leave a log of what they did.
-import hint
 import ./exposure { CameraBeat }
 import ./kit { Dropout, Kit }
 import ./motor { Motor, Unsteadiness, is_during, may_be_during }
@@ -73,7 +72,6 @@ simd fn time_beats(first_tick: Int, ticks_per_second: F64, edit times: [F64]) {
 
 // Starts the log afresh, with the next beats.
 pub simd fn CameraEnd.run(edit self, beats: Size, edit log: Logbook) {
-  hint.no_inline()
   log.first_tick = @tick
   resize(edit log.times, beats, 0.0)
   resize(edit log.own_pulls, beats, 0.0)
@@ -124,7 +122,6 @@ pub fn ReceiverEnd.new(kit: Kit, holes: HoleCount) -> ReceiverEnd {
 
 // Completes a log that the camera's end has started.
 pub simd fn ReceiverEnd.run(edit self, edit log: Logbook) {
-  hint.no_inline()
   beats = log.times.size
   log.turn_ticks.clear()
   log.lock_ticks.clear()

@@ -3,7 +3,6 @@
 // either disc's true angle.
 must not panic
 
-import hint
 import ./lock { Lock, Observation }
 import ./pulses { Pulses }
 import ./servo { Servo }
@@ -74,7 +73,6 @@ pub inline fn Receiver.step(edit self, signal: Pulses, sensor: Pulses) -> LockCh
     return LockChanges {}
   }
 
-  hint.cold_path()
   var replay = Replay {
     holes: @holes,
     camera_disc: camera_before,
@@ -100,7 +98,6 @@ type Replay {
   }
 
 fn Replay.run(edit self, signal: Pulses, sensor: Pulses) {
-  hint.no_inline()
   var done: Ticks = 0
   while done < ticks_per_line {
     (in_signal, in_sensor) = (signal.next_from(done), sensor.next_from(done))

@@ -1,5 +1,4 @@
 // The sensor beside a disc's timing ring, which gives a pulse as each timing hole arrives.
-import hint
 import ./pulses { Pulses }
 import ./rotor { Rotor, Speed }
 import ./standard { line_length, step_length, sync_steps, ticks_per_line }
@@ -25,7 +24,6 @@ pub inline fn Sensor.watch(edit self, rotor: Rotor, speed: Speed) -> Pulses {
     return Pulses.one(ticks_to_cover(line_length - angle, speed, last_speed))
   }
 
-  hint.cold_path()
   if starts_lit { pulses.add(0) }
   for passed in 1..end / line_length + 1 {
     line = rotor.line_after(line)
@@ -50,6 +48,5 @@ inline fn ticks_to_cover(angle: Int, speed: Speed, last_speed: Speed) -> Int {
   whole = Int(u32(angle - 1) / u32(last_speed | 1))
   if 0 < angle - whole * speed <= speed { return whole + 1 }
 
-  hint.cold_path()
   Int(u32(angle - 1) / u32(speed)) + 1
 }

@@ -1,6 +1,5 @@
 // The motor servo. An outer loop chooses how fast to gain on the camera, and an inner one finds the
 // drive that gives that speed. Times are in lines, and angles and speeds in the standard's units.
-import hint
 import ./standard { Drive, HoleCount, line_length, max_drive, rated_speed, ticks_per_line }
 
 // Each loop is a few times slower than the measurement or the loop inside it, so that none rings.
@@ -36,12 +35,11 @@ pub inline fn Servo.steer(edit self, camera_speed: Int, own_speed: Int, behind: 
 
   if 0.0 < drive < F64(max_drive) {
     @trim += @trim_gain * shortfall
-    return drive.to_int(0, max_drive) else 0
+    return drive.to_int_clamped(0, max_drive)
   }
 
   // The power supply has limits. Trimming while the motor is flat out, as it is when it starts,
   // would overshoot afterward.
-  hint.cold_path()
   is_off = drive <= 0.0
   if (shortfall > 0.0) == is_off { @trim += @trim_gain * shortfall }
   if is_off { 0 } else { max_drive }

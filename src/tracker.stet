@@ -3,7 +3,6 @@
 // for the signal's sync pulses, and one for its own sensor.
 must not panic
 
-import hint
 import ./pulses { Pulses }
 import ./standard { HoleCount, Ticks, line_length, max_holes, ticks_per_line }
 
@@ -48,10 +47,7 @@ pub type Wander = Int where 0 <= it <= wild
 // Takes ticks at which no pulse begins.
 pub inline fn Tracker.wait(edit self, ticks: Ticks) {
   @gap = min(@gap + ticks, longest_gap)
-  if @gap * @average_speed > longest_double_gap {
-    hint.cold_path()
-    @line = none
-  }
+  if @gap * @average_speed > longest_double_gap { @line = none }
 }
 
 // Takes a tick at which a pulse begins. A picture begins at the one just after the missing pulse.
@@ -110,7 +106,6 @@ pub inline fn Tracker.follow(edit self, pulses: Pulses) -> Course {
     }
   }
 
-  hint.cold_path()
   @follow_any(pulses)
 }
 
@@ -124,7 +119,6 @@ fn speeds_by_gap() -> [MeasuredSpeed; 256] {
 }
 
 fn Tracker.follow_any(edit self, pulses: Pulses) -> Course {
-  hint.no_inline()
   var course = Course {}, done: Ticks = 0
   loop {
     next = pulses.next_from(done)
