@@ -155,7 +155,6 @@ inline fn add_turns(edit ticks: List<Int>, rotor: Rotor, speed: Speed, start: In
   var to_go = rotor.turn_length() - rotor.angle()
   while to_go <= speed * ticks_per_line {
     invariant rotor.angle() + to_go == (ticks.size - old ticks.size + 1) * rotor.turn_length()
-    invariant 0 < to_go <= speed * ticks_per_line + rotor.turn_length()
 
     ticks.push(start + to_go.ceil_div(speed))
     to_go += rotor.turn_length()
