@@ -38,3 +38,17 @@ test "the indicator shows the lock" {
   expect before.has(palette.searching_shade) and not before.has(palette.locked_shade)
   expect after.has(palette.locked_shade) and not after.has(palette.searching_shade)
 }
+
+test "the indicator is whole, wherever the bands cut it" {
+  set = Television(Kit { disc: spiral_plan(24) })
+  side = each(8, 15, 50, 58, 70, 77, 120)
+  film = Film { camera: set.camera, screen: Screen(set.disc, side, side) }
+  (width, height) = (film.screen.width, film.screen.height)
+  var expected = film.screen.draw(set.afterimage())
+  for pixel in 0..expected.size {
+    (x, y) = (pixel % width - (width - 11), pixel / width - (height - 11))
+    if x * x + y * y < 25 { expected[pixel] = palette.searching_shade }
+  }
+
+  expect film.picture(set) == expected
+}

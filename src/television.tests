@@ -1,5 +1,5 @@
 import sim
-import ./kit { Dropout }
+import ./kit { Dropout, parse }
 import ./motor { Drag, Faults }
 import ./plain_television
 import ./raster { Line }
@@ -207,6 +207,14 @@ test "every frame is the plain set's" (_run: u8) {
   }
 
   expect_plain_frames(kit, sim.one_of([1, 7, 300]), [any_between(0.0, seconds), seconds])
+}
+
+const harbor: [u8] = embed "../examples/harbor.json"
+const walker: [u8] = embed "../examples/walker.json"
+
+test "the examples' frames are the plain set's, as each locks, slips and locks again" {
+  set_time_limit(120s)
+  expect_plain_frames(parse(each(harbor, walker)), usual_beats_per_log, [11.0])
 }
 
 test "a disc that makes two turns in one beat has both of them counted" {

@@ -38,6 +38,11 @@ expect_exit 0 "$PROGRAM" run "$harbor" --seconds 20 --turns --gif /dev/null
 cmp one out
 expect_exit 2 "$PROGRAM" run "$harbor" --gif /dev/zero
 
+# A run this long gives each end of the wire a core of its own.
+STET_CORES=1 "$PROGRAM" run "$harbor" --seconds 600 --turns > one
+expect_exit 0 "$PROGRAM" run "$harbor" --seconds 600 --turns
+cmp one out
+
 expect_exit 0 "$PROGRAM" watch "$examples/harbor.json" --seconds 0.2
 expect_text out searching
 

@@ -15,3 +15,8 @@ expect_faster_than_real_time "$harbor"
 sed 's/"count": 32/"count": 1000/; s/"hole_mm": 0.8/"hole_mm": 0.025/' "$harbor" > largest.json
 grep -q '"count": 1000' largest.json
 expect_faster_than_real_time largest.json
+
+# The same again, with the most pictures a second.
+sed 's/"pictures_per_second": 12.5/"pictures_per_second": 1000/' largest.json > fastest.json
+grep -q '"pictures_per_second": 1000' fastest.json
+expect_faster_than_real_time fastest.json
