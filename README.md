@@ -60,23 +60,47 @@ A kit is a JSON file, in which only `disc` is required.
 | `height` | A fraction of the picture's height | |
 | `route` | Where its center is at each time, from 0 seconds. It repeats. The picture runs from (0, 0) at the top left to (1, 1) | |
 
-An hour of the harbor takes about 4.5 seconds on one core, and filming it runs about 50 times as
-fast as real time. Past some 300,000 lines a second (the harbor has 400), a set may fall behind.
+## Speed
+
+These are for the harbor with a few more drags and dropouts, on four cores with AVX-512.
+
+| Disc | Run | Time | Memory |
+|-|-|-|-|
+| 32 holes, 12.5 pictures a second | Two hours, with `--turns` | 0.10 s | 3 MB |
+| | Five minutes, with `--gif` | 0.30 s | 11 MB |
+| 120 holes, 25 pictures a second | Ten minutes | 0.06 s | 3 MB |
+| | Two minutes, with `--gif` | 0.10 s | 10 MB |
+
+The fastest set that a kit can describe, 1,000 holes at 1,000 pictures a second, runs about 15 times
+as fast as real time. Filming uses every core, at about 2 MB each. With `STET_CORES=1` it takes half
+the memory and three times as long, and the output is the same.
+
+The motors and the receiver advance a *beat*, one line's time, at once, and log how the discs moved
+(machinery.stet). Light can't affect the steering, so it's only traced for a picture that somebody
+sees, from that log and the precomputed hole paths (exposure.stet).
 
 ## What's proved
 
-- Each completed turn of the receiver's disc has exactly one line for each hole, in order, and no
-  turn is skipped. What light is in those lines is only tested.
-- Whenever the receiver claims a lock, the angles that it has worked out from the signal and from its
-  sensor agree to a sixteenth of a line. Working them out from the pulses is only tested.
+- When a turn of the receiver's disc is drawn, it has exactly one line for each hole, in order. Each
+  beat logs exactly as many turns as the disc completed in it. Reading those back from the log, and
+  what light is in the lines, are only tested. `--turns` draws nothing, so the number of lines that
+  it prints is the number of holes.
+- Whenever the receiver ends a beat claiming a lock, the angles that it has worked out from the signal
+  and from its sensor agree to a sixteenth of a line. That they agree during the beat, and working
+  them out from the pulses, are only tested.
 - The lock is claimed exactly when five whole pictures have been reported in line, and one report
-  that they're out of line withdraws it. Spotting where each picture starts is only tested.
-- No silhouette can imitate a sync pulse.
-- No signal can crash the receiver's electronics or make them allocate memory. The compiler also
-  checks that their step has no input but the signal and the sensor.
+  that they're out of line withdraws it. Spotting where each picture starts, and which ticks need
+  reporting, are only tested.
+- No silhouette can imitate a sync pulse, or hide one. So the signal's pulses are taken from the
+  camera's timing ring alone, without tracing the stage. Their timing is only tested.
+- No train of pulses can crash the receiver's electronics or make them allocate memory. The compiler
+  also checks that their step has no input but the pulses of the signal and of the sensor.
 
 ## What's only tested
 
+- The set agrees exactly with a plain one that does all of its work at every tick, on the examples
+  and on generated kits. So do the screen and the GIF's compression, with plain versions that take a
+  pixel at a time. Most of those are in src/plain_*.tests.
 - The servo pulls the picture in from twelve starts, and with light, heavy, weak and strong motors.
 - Under generated drags and dropouts, the lock agrees with the discs' true angles.
 - The precomputed hole paths give the same signal as plain trigonometry.
