@@ -91,7 +91,7 @@ inline fn Tracker.listen(edit self, is_in_pulse: Bool) -> Bool {
   distance = gap * @average_speed
   if not pulse_began {
     @gap = gap
-    if distance > longest_double_gap { @line = none }
+    if distance > longest_double_gap or gap == longest_gap { @line = none }
     return false
   }
 

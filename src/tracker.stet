@@ -47,7 +47,9 @@ pub type Wander = Int where 0 <= it <= wild
 // Takes ticks at which no pulse begins.
 pub inline fn Tracker.wait(edit self, ticks: Ticks) {
   @gap = min(@gap + ticks, longest_gap)
-  if @gap * @average_speed > longest_double_gap { @line = none }
+
+  // At the lowest speeds, even the longest gap is too short to be overdue.
+  if @gap * @average_speed > longest_double_gap or @gap == longest_gap { @line = none }
 }
 
 // Takes a tick at which a pulse begins. A picture begins at the one just after the missing pulse.

@@ -74,3 +74,16 @@ test "the speed falls away when the disc stops" {
   for _ in 0..3200 { _ = tracker.listen(false) }
   expect tracker.speed() < rated_speed / 10
 }
+
+test "it loses count when the pulses stop, even if the disc was barely moving" {
+  var tracker = Tracker(3)
+  beats_per_line = line_length / each(2, 3) / 128
+  for line in "||_||".bytes {
+    for _ in 0..beats_per_line - 1 { tracker.wait(128) }
+    if line == '|' { _ = tracker.hear() }
+  }
+
+  expect tracker.angle() == 2 * line_length
+  for _ in 0..beats_per_line * 5 / 2 + 2 { tracker.wait(128) }
+  expect tracker.angle() is none
+}

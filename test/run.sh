@@ -43,6 +43,28 @@ STET_CORES=1 "$PROGRAM" run "$harbor" --seconds 600 --turns > one
 expect_exit 0 "$PROGRAM" run "$harbor" --seconds 600 --turns
 cmp one out
 
+# Discs that take 22 seconds over a line can lock, and still have to notice when the pulses stop.
+cat > crawl.json <<'END'
+{
+  "disc": {
+    "diameter_mm": 300, "spindle_mm": 8, "hole_mm": 2,
+    "holes": {"count": 3, "first_radius_mm": 130, "last_radius_mm": 100}
+  },
+  "pictures_per_second": 1000,
+  "camera_motor": {"lag_seconds": 0, "drags": [
+    {"from_seconds": 0, "for_seconds": 9999, "percent": 99.9985}
+  ]},
+  "receiver_motor": {"lag_seconds": 0, "drags": [
+    {"from_seconds": 0, "for_seconds": 9999, "percent": 99.9992},
+    {"from_seconds": 600, "for_seconds": 9999, "percent": 100}
+  ]},
+  "dropouts": [{"from_seconds": 600, "for_seconds": 9999}]
+}
+END
+expect_exit 0 "$PROGRAM" run crawl.json --seconds 655
+expect_text out 'lock lost'
+expect_text out searching
+
 expect_exit 0 "$PROGRAM" watch "$examples/harbor.json" --seconds 0.2
 expect_text out searching
 
