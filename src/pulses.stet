@@ -6,16 +6,53 @@ import ./standard { Tick, Ticks, ticks_per_line }
 // The ticks at which pulses begin, a byte for each from the lowest up. A byte that's used has its
 // top bit set. There's room for eight, which is as many as a disc at the highest Speed gives.
 pub type Pulses { bytes: u64 = 0 }
+  claim is_packed(@bytes)
+
+spec fn is_packed(bytes: u64) -> Bool {
+  bytes == 0 or (bytes % 256 >= ticks_per_line and is_packed(bytes / 256))
+}
 
 pub Pulses is Equal
 
-pub fn Pulses.new() -> Pulses { Pulses {} }
-pub fn Pulses.one(tick: Tick) -> Pulses { Pulses { bytes: u64(tick + ticks_per_line) } }
+// Whether a pulse begins at this tick.
+pub spec fn Pulses.has(self, tick: Int) -> Bool {
+  opaque
+  tick < ticks_per_line and first_from(@bytes, tick) == tick
+}
+
+spec fn first_from(bytes: u64, from: Int) -> Int {
+  claim result == ticks_per_line or max(from, 0) <= result < ticks_per_line
+
+  if bytes == 0 { return ticks_per_line }
+  tick = Int(bytes % ticks_per_line)
+  if tick >= from { tick } else { first_from(bytes / 256, from) }
+}
+
+pub fn Pulses.new() -> Pulses {
+  claim every tick in 0..ticks_per_line { not result.has(tick) }
+
+  Pulses {}
+}
+
+pub fn Pulses.one(tick: Tick) -> Pulses {
+  claim every other in 0..ticks_per_line { result.has(other) == (other == tick) }
+
+  Pulses { bytes: u64(tick + ticks_per_line) }
+}
 
 // Adds a pulse that's later than the others.
 pub inline fn Pulses.add(edit self, tick: Tick) {
   require not @is_full()
+  proved require every later in tick..ticks_per_line { not @has(later) }
 
+  claim every other in 0..ticks_per_line { @has(other) == (other == tick or (old self).has(other)) }
+
+  proof finds_next(self, tick)
+  prove every from in 0..ticks_per_line { is_appended(@bytes, tick, from) } by {
+    appends(@bytes, tick, from)
+  }
+
+  proof appends(@bytes, tick, 0)
   @bytes |= Pulses.one(tick).bytes <<% @bytes.bit_width()
 }
 
@@ -23,21 +60,72 @@ pub fn Pulses.is_full(self) -> Bool { @bytes.bit_width() > 56 }
 
 // The tick of the only pulse, which is what most beats have.
 pub inline fn Pulses.only(self) -> Tick? {
+  claim if result is some(tick) {
+    every other in 0..ticks_per_line { @has(other) == (other == tick) }
+  }
+
   if ticks_per_line <= @bytes < 2 * ticks_per_line { Int(@bytes) - ticks_per_line } else { none }
 }
 
 // The first tick from this one on at which a pulse begins, or else the beat's end.
 pub inline fn Pulses.next_from(self, from: Ticks) -> Ticks {
   claim result >= from
+  claim result == ticks_per_line or @has(result)
+  claim every tick in from..result { not @has(tick) }
 
+  proof finds_next(self, from)
   var rest = @bytes
   while rest != 0 {
+    invariant first_from(rest, from) == first_from(@bytes, from)
+
     tick = Int(rest % ticks_per_line)
     if tick >= from { return tick }
     rest >>= 8
   }
 
   ticks_per_line
+}
+
+proof fn finds_next(pulses: Pulses, from: Int) {
+  spec next = first_from(pulses.bytes, from)
+  claim next == ticks_per_line or pulses.has(next)
+  claim every tick in from..next { not pulses.has(tick) }
+
+  prove every tick in from..=next { first_from(pulses.bytes, tick) == next } by {
+    finds_same(pulses.bytes, from, tick)
+  }
+}
+
+proof fn finds_same(bytes: u64, from: Int, later: Int) {
+  require from <= later <= first_from(bytes, from)
+  claim first_from(bytes, later) == first_from(bytes, from)
+}
+
+spec fn appended(bytes: u64, tick: Tick) -> u64 {
+  bytes | (u64(tick + ticks_per_line) <<% bytes.bit_width())
+}
+
+spec fn is_appended(bytes: u64, tick: Tick, from: Int) -> Bool {
+  was = first_from(bytes, from)
+  first_from(appended(bytes, tick), from)
+    == if was == ticks_per_line and tick >= from { tick } else { was }
+}
+
+proof fn appends(bytes: u64, tick: Tick, from: Int) {
+  require is_packed(bytes), bytes < 1 << 56
+  decreases bytes
+  claim is_packed(appended(bytes, tick)) and is_appended(bytes, tick, from)
+
+  if bytes != 0 {
+    keeps_first_byte(bytes, tick)
+    appends(bytes / 256, tick, from)
+  }
+}
+
+proof fn keeps_first_byte(bytes: u64, tick: Tick) {
+  require bytes % 256 >= ticks_per_line, bytes < 1 << 56
+  claim appended(bytes, tick) % 256 == bytes % 256 by bits
+  claim appended(bytes, tick) / 256 == appended(bytes / 256, tick) by bits
 }
 
 test "it holds eight pulses, at any ticks" {

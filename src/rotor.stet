@@ -36,12 +36,20 @@ pub fn Rotor.line_after(self, line: Size) -> Size {
   if line + 1 < @holes { line + 1 } else { 0 }
 }
 
+// Whether the sensor will see a timing hole after some ticks at this speed.
+pub spec fn Rotor.is_lit_after(self, speed: Speed, ticks: Int) -> Bool {
+  reached = @angle_in_line + speed * ticks
+  reached % line_length < sync_steps * step_length and (@line + reached / line_length) % @holes != 0
+}
+
 // Moves on, and returns whether that finished a line.
 pub inline fn Rotor.advance(edit self, speed: Speed, ticks: Ticks = 1) -> Bool {
   // The disc moves by exactly its speed, and starts again after a whole turn.
   spec reached = old @angle_in_line + speed * ticks
   claim @angle_in_line == reached % line_length
   claim @line == (old @line + reached / line_length) % @holes
+  claim @holes == old @holes
+  claim result == (reached >= line_length)
 
   moved = @angle_in_line + speed * ticks
   line = @line + (moved >> line_bits)
