@@ -9,6 +9,29 @@ import ./strip { Strip, item_length }
 // The camera's end of the wire, as a beat starts.
 pub data CameraBeat { spin: Spin, is_wire_dead: Bool, line_began: Int }
 
+// Whether the wire is at the sync level, at one tick of this beat.
+pub spec fn CameraBeat.is_sync(self, holes: HoleCount, tick: Int) -> Bool {
+  not @is_wire_dead and @spin.line < holes and @spin.rotor(holes).is_lit_after(@spin.speed(), tick)
+}
+
+// That needs no light to be traced: whatever is on the stage, it says just when the camera's signal
+// is blacker than black.
+pub proof fn sync_is_the_signals(
+  camera: Camera,
+  now: F64,
+  reaches: Reaches,
+  beat: CameraBeat,
+  holes: HoleCount,
+  tick: Ticks,
+) {
+  require beat.spin.line < holes
+
+  spec rotor = beat.spin.rotor(holes).after(beat.spin.speed(), tick)
+  claim if camera.scan(rotor.line, now, reaches) returns signal {
+    beat.is_sync(holes, tick) == (signal[rotor.step()] < black_level and not beat.is_wire_dead)
+  }
+}
+
 pub data Beat { tick: Int, camera: CameraBeat, own: Spin }
 
 // The beats that made all the light that can be seen at `tick`, in order. It may leave out those in

@@ -70,8 +70,34 @@ simd fn time_beats(first_tick: Int, ticks_per_second: F64, edit times: [F64]) {
   }
 }
 
+// Whether there's a pulse at each tick at which the wire falls to the sync level, and at no other.
+spec fn are_pulses_of(pulses: Pulses, beat: CameraBeat, holes: HoleCount, was_sync: Bool) -> Bool {
+  opaque
+  every tick in 0..ticks_per_line {
+    was_sync_before = if tick == 0 { was_sync } else { beat.is_sync(holes, tick - 1) }
+    pulses.has(tick) == (beat.is_sync(holes, tick) and not was_sync_before)
+  }
+}
+
+// Whether the wire was at the sync level just before one of the beats that this end goes on to log.
+spec fn CameraEnd.was_sync(self, beats: [CameraBeat], beat: Int) -> Bool {
+  before = beats.get(beat - 1) else return @sensor.was_lit
+  before.is_sync(@rotor.holes, ticks_per_line - 1)
+}
+
 // Starts the log afresh, with the next beats.
 pub simd fn CameraEnd.run(edit self, beats: Size, edit log: Logbook) {
+  spec holes = old @rotor.holes
+  claim log.times.size == beats and log.signal.size == beats and log.camera.size == beats + 1
+  claim log.first_tick == old @tick and @tick == old @tick + beats * ticks_per_line
+
+  // The pulses that are sent to the receiver are exactly the signal's, even where two logs join.
+  claim every beat in 0..beats {
+    are_pulses_of(log.signal[beat], log.camera[beat], holes, (old self).was_sync(log.camera, beat))
+  }
+
+  claim @rotor.holes == holes and @sensor.was_lit == (old self).was_sync(log.camera, beats)
+
   log.first_tick = @tick
   resize(edit log.times, beats, 0.0)
   resize(edit log.own_pulls, beats, 0.0)
@@ -95,11 +121,23 @@ pub simd fn CameraEnd.run(edit self, beats: Size, edit log: Logbook) {
   edit signal = log.signal[..beats]
   var rotor = @rotor, sensor = @sensor, line_began = @line_began, tick = @tick
   for beat in 0..beats {
+    invariant tick == old @tick + beat * ticks_per_line
+    invariant rotor.holes == holes and sensor.was_lit == (old self).was_sync(camera, beat)
+    invariant every done in 0..beat {
+      are_pulses_of(signal[done], camera[done], holes, (old self).was_sync(camera, done))
+    }
+
     speed = @motor.update(rated_speed, pulls[beat], drags, () => times[beat])
     is_wire_dead =
       dropouts.any(dropout => is_during(times[beat], dropout.from_seconds, dropout.for_seconds))
     camera[beat] = CameraBeat { spin: Spin(rotor, speed), is_wire_dead, line_began }
+    spec was_sync = sensor.was_lit
     signal[beat] = if is_wire_dead { sensor.miss() } else { sensor.watch(rotor, speed) }
+    prove camera[beat].spin.rotor(holes) == rotor
+    prove are_pulses_of(signal[beat], camera[beat], holes, was_sync) by {
+      unfold are_pulses_of(signal[beat], camera[beat], holes, was_sync)
+    }
+
     tick += ticks_per_line
     if rotor.advance(speed, ticks_per_line) { line_began = tick - rotor.angle_in_line / speed }
   }

@@ -58,6 +58,12 @@ pub inline fn Rotor.advance(edit self, speed: Speed, ticks: Ticks = 1) -> Bool {
   moved >= line_length
 }
 
+pub spec fn Rotor.after(self, speed: Speed, ticks: Ticks) -> Rotor {
+  var later = self
+  _ = later.advance(speed, ticks)
+  later
+}
+
 // How many of these ticks start in the current line.
 pub inline fn Rotor.ticks_in_line(self, speed: Speed, ticks: Ticks) -> Ticks {
   left = line_length - @angle_in_line
