@@ -9,7 +9,7 @@ pub data Observation { is_lined_up: Bool, picture_began: Bool }
 type Starts = Int where 0 <= it <= pictures_needed + 1
 
 pub type Lock {
-  starts: Starts = 0,  // pictures begun since the discs were last out of line
+  pub readonly starts: Starts = 0,  // pictures begun since the discs were last out of line
   history: ProofOnly<List<Observation>> = proof_only([]),
 }
   claim @starts == min(starts_since_slip(@history), pictures_needed + 1)

@@ -86,6 +86,34 @@ pub inline fn Pulses.next_from(self, from: Ticks) -> Ticks {
   ticks_per_line
 }
 
+pub spec fn Pulses.count_before(self, tick: Int) -> Int {
+  opaque
+
+  claim 0 <= result <= 8
+
+  unfold bytes_before(@bytes, tick) 9
+  bytes_before(@bytes, tick)
+}
+
+spec fn bytes_before(bytes: u64, tick: Int) -> Int {
+  if bytes == 0 {
+    0
+  } else {
+    Int(bytes % ticks_per_line < tick) + bytes_before(bytes / 256, tick)
+  }
+}
+
+pub proof fn counts_each(pulses: Pulses, tick: Tick) {
+  claim pulses.count_before(tick + 1) >= pulses.count_before(tick) + Int(pulses.has(tick))
+
+  counts_each_byte(pulses.bytes, tick)
+}
+
+proof fn counts_each_byte(bytes: u64, tick: Tick) {
+  claim bytes_before(bytes, tick + 1)
+    >= bytes_before(bytes, tick) + Int(first_from(bytes, tick) == tick)
+}
+
 proof fn finds_next(pulses: Pulses, from: Int) {
   spec next = first_from(pulses.bytes, from)
   claim next == ticks_per_line or pulses.has(next)

@@ -4,7 +4,7 @@
 must not panic
 
 import ./pulses { Pulses }
-import ./standard { HoleCount, Ticks, line_length, max_holes, ticks_per_line }
+import ./standard { HoleCount, Tick, Ticks, line_length, max_holes, ticks_per_line }
 
 // A disc that takes this many ticks over a line is too slow to measure, and counts as stopped.
 const longest_gap = line_length
@@ -22,12 +22,15 @@ type Gap = Int where 0 <= it <= longest_gap
 type LineNumber = Int where 0 <= it < max_holes
 
 pub type Tracker {
-  holes: HoleCount,
-  was_in_pulse: Bool = true,  // A pulse that began before we were switched on can't be timed.
-  gap: Gap = longest_gap,     // ticks since the last pulse began
+  pub readonly holes: HoleCount,
+  gap: Gap = longest_gap,  // ticks since the last pulse began
   average_speed: MeasuredSpeed = 1,
-  line: LineNumber? = none,  // the line that the last pulse began, unless we've lost count
+  pub readonly line: LineNumber? = none,  // the line that the last pulse began, if we're in count
 }
+  // It's only in count while the next pulse isn't overdue.
+  claim if @line is some(line) {
+    1 <= line < @holes and @gap * @average_speed <= longest_double_gap and @gap < longest_gap
+  }
 
 pub fn Tracker.new(holes: HoleCount) -> Tracker { Tracker { holes } }
 
@@ -46,6 +49,15 @@ pub type Wander = Int where 0 <= it <= wild
 
 // Takes ticks at which no pulse begins.
 pub inline fn Tracker.wait(edit self, ticks: Ticks) {
+  // The angle runs on steadily, for no more than two and a half lines after the last pulse.
+  claim @pace() == old @pace() and @holes == old @holes
+  claim if (@line, @angle()) is (some(line), some(angle)) {
+    old @line == line
+      and old @angle() is some(was)
+      and angle == was + ticks * @pace()
+      and 2 * (angle - line * line_length) <= 5 * line_length
+  }
+
   @gap = min(@gap + ticks, longest_gap)
 
   // At the lowest speeds, even the longest gap is too short to be overdue.
@@ -54,6 +66,23 @@ pub inline fn Tracker.wait(edit self, ticks: Ticks) {
 
 // Takes a tick at which a pulse begins. A picture begins at the one just after the missing pulse.
 pub inline fn Tracker.hear(edit self) -> Course {
+  // A picture begins exactly at a gap of about two lines, unless the count says that it's too soon.
+  spec run = min(old @gap + 1, longest_gap) * old @pace()
+  claim result.picture_began
+    == (3 * line_length < 2 * run <= 5 * line_length and (old @line else @holes - 1) == @holes - 1)
+  claim result.picture_began == @is_at_start() and @holes == old @holes
+
+  // Any other pulse puts the angle at the start of the next line, or else loses the count.
+  claim if not result.picture_began {
+    if old @line is some(line)
+        and line + 1 < @holes
+        and 3 * line_length <= 4 * run <= 6 * line_length {
+      @line == line + 1 and @angle() == (line + 1) * line_length
+    } else {
+      @angle() is none
+    }
+  }
+
   gap = min(@gap + 1, longest_gap)
   distance = gap * @average_speed
   @gap = 0
@@ -94,6 +123,11 @@ inline fn wander_of(jump: Int, change: Int) -> Wander {
 
 // Takes a whole beat.
 pub inline fn Tracker.follow(edit self, pulses: Pulses) -> Course {
+  // The shortcuts give just what taking each tick would.
+  spec run = (old self).run(pulses, ticks_per_line)
+  claim self == run.tracker
+  claim result.picture_began == (run.starts > 0) and result.wander == min(run.wander, wild)
+
   // Most beats have one pulse, which comes when it should.
   if pulses.only() is some(tick) and @line is some(line) and line + 1 < @holes {
     (gap, after) = (@gap + tick + 1, ticks_per_line - 1 - tick)
@@ -101,6 +135,24 @@ pub inline fn Tracker.follow(edit self, pulses: Pulses) -> Course {
     if jump <= line_length - shortest_ordinary_gap and gap < usual_speeds.size {
       change = (usual_speeds[gap] - @average_speed) / smoothing
       if after * (@average_speed + change) <= longest_double_gap {
+        proof {
+          one_pulse(self, pulses, tick)
+          usual_speed_is_right(gap)
+          prove @after_wait(tick) == Tracker { ..self, gap: gap - 1 }
+          prove @after_wait(tick).next(true) == Tracker {
+            ..self,
+            gap: 0,
+            line: line + 1,
+            average_speed: @average_speed + change,
+          } by {
+            unfold @after_wait(tick).next(true)
+          }
+
+          prove @after_wait(tick).next_wander(true) == wander_of(jump, change) by {
+            unfold @after_wait(tick).next_wander(true)
+          }
+        }
+
         (@gap, @line) = (after, line + 1)
         @average_speed += change
         return Course { wander: wander_of(jump, change) }
@@ -121,9 +173,20 @@ fn speeds_by_gap() -> [MeasuredSpeed; 256] {
 }
 
 fn Tracker.follow_any(edit self, pulses: Pulses) -> Course {
+  spec run = (old self).run(pulses, ticks_per_line)
+  claim self == run.tracker
+  claim result.picture_began == (run.starts > 0) and result.wander == min(run.wander, wild)
+
   var course = Course {}, done: Ticks = 0
   loop {
+    spec so_far = (old self).run(pulses, done)
+
+    invariant self == so_far.tracker
+    invariant course.picture_began == (so_far.starts > 0)
+      and course.wander == min(so_far.wander, wild)
+
     next = pulses.next_from(done)
+    proof quiet_ticks(old self, pulses, done, next)
     @wait(next - done)
     if next == ticks_per_line { return course }
     heard = @hear()
@@ -140,6 +203,9 @@ pub fn Tracker.pace(self) -> MeasuredSpeed { @average_speed }
 // line, which has no pulse, it runs on past a whole turn.
 pub fn Tracker.angle(self) -> Int? { (try @line) * line_length + @gap * @average_speed }
 
+// Whether the last tick had a picture's first pulse, which is at the start of its second line.
+pub spec fn Tracker.is_at_start(self) -> Bool { @angle() == line_length }
+
 // Once a pulse is overdue, the disc has to be slower than its average says.
 pub fn Tracker.speed(self) -> MeasuredSpeed {
   if @gap * @average_speed > longest_double_gap {
@@ -147,4 +213,146 @@ pub fn Tracker.speed(self) -> MeasuredSpeed {
   } else {
     @average_speed
   }
+}
+
+// What it would be after one more tick.
+pub spec fn Tracker.next(self, has_pulse: Bool) -> Tracker {
+  opaque
+
+  claim result.holes == @holes
+
+  var later = self
+  if has_pulse { _ = later.hear() } else { later.wait(1) }
+  later
+}
+
+// While it stays in count, each pulse is one line, and the one after the last line starts a
+// picture.
+pub proof fn counts_each_pulse(tracker: Tracker, has_pulse: Bool) {
+  spec next = tracker.next(has_pulse)
+  claim if next.is_at_start() { has_pulse and next.line == 1 }
+  claim if (tracker.line, next.line) is (some(was), some(line)) {
+    if next.is_at_start() { was == tracker.holes - 1 } else { line == was + Int(has_pulse) }
+  }
+
+  unfold tracker.next(has_pulse)
+}
+
+pub spec fn Tracker.after_wait(self, ticks: Ticks) -> Tracker {
+  var later = self
+  later.wait(ticks)
+  later
+}
+
+spec fn Tracker.next_wander(self, has_pulse: Bool) -> Wander {
+  opaque
+  if not has_pulse { return 0 }
+  var later = self
+  course = later.hear()
+  course.wander
+}
+
+// Where some ticks have left a tracker, with how many pictures began and how far it wandered.
+pub spec data Run { tracker: Tracker, starts: Int = 0, wander: Int = 0 }
+
+// Takes a beat's first ticks, one at a time.
+pub spec fn Tracker.run(self, pulses: Pulses, ticks: Int) -> Run {
+  claim result.tracker.holes == @holes and result.starts >= 0 and result.wander >= 0
+
+  if ticks <= 0 { return Run { tracker: self } }
+  (run, has_pulse) = (@run(pulses, ticks - 1), pulses.has(ticks - 1))
+  tracker = run.tracker.next(has_pulse)
+  Run {
+    tracker,
+    starts: run.starts + Int(tracker.is_at_start()),
+    wander: run.wander + run.tracker.next_wander(has_pulse),
+  }
+}
+
+// The angle, without going back by a turn at the start of each picture.
+pub spec fn Run.distance(self) -> Int {
+  (@tracker.angle() else 0) + @starts * @tracker.holes * line_length
+}
+
+pub proof fn quiet_ticks(tracker: Tracker, pulses: Pulses, from: Ticks, to: Ticks) {
+  require from <= to, every tick in from..to { not pulses.has(tick) }
+  decreases to
+
+  spec before = tracker.run(pulses, from)
+  claim tracker.run(pulses, to) == Run { ..before, tracker: before.tracker.after_wait(to - from) }
+
+  if from < to {
+    quiet_ticks(tracker, pulses, from, to - 1)
+    waits_add_up(before.tracker, to - 1 - from)
+  }
+}
+
+proof fn usual_speed_is_right(gap: Int) {
+  require 0 < gap < 256
+  claim usual_speeds[gap] == line_length / gap by { cases gap }
+}
+
+proof fn one_pulse(tracker: Tracker, pulses: Pulses, tick: Tick) {
+  require every other in 0..ticks_per_line { pulses.has(other) == (other == tick) }
+
+  spec waited = tracker.after_wait(tick)
+  claim tracker.run(pulses, ticks_per_line) == Run {
+    tracker: waited.next(true).after_wait(ticks_per_line - 1 - tick),
+    starts: Int(waited.next(true).is_at_start()),
+    wander: waited.next_wander(true),
+  }
+
+  quiet_ticks(tracker, pulses, 0, tick)
+  unfold tracker.run(pulses, tick + 1)
+  quiet_ticks(tracker, pulses, tick + 1, ticks_per_line)
+}
+
+proof fn waits_add_up(tracker: Tracker, ticks: Ticks) {
+  require ticks < ticks_per_line
+
+  spec waited = tracker.after_wait(ticks)
+  claim waited.next(false) == tracker.after_wait(ticks + 1)
+  claim waited.next_wander(false) == 0 and not waited.next(false).is_at_start()
+
+  unfold waited.next(false)
+  unfold waited.next_wander(false)
+}
+
+// What a Course's `wander` promises, for any two ticks of a beat.
+pub proof fn wander_is_a_bound(tracker: Tracker, pulses: Pulses, from: Ticks, to: Ticks) {
+  require from <= to
+  decreases to
+
+  spec before = tracker.run(pulses, from)
+  spec after = tracker.run(pulses, to)
+  claim before.starts <= after.starts
+  claim if after.wander < wild and after.tracker.angle() is not none {
+    before.tracker.angle() is not none
+      and (before.distance() + (to - from) * after.tracker.pace() - after.distance()).abs()
+        <= after.wander
+  }
+
+  if from < to {
+    spec last = tracker.run(pulses, to - 1)
+    wander_is_a_bound(tracker, pulses, from, to - 1)
+    wander_of_tick(last.tracker, pulses.has(to - 1), to - from)
+    unfold tracker.run(pulses, to)
+    cases after.tracker.is_at_start()
+  }
+}
+
+proof fn wander_of_tick(tracker: Tracker, has_pulse: Bool, ticks: Ticks) {
+  spec next = tracker.next(has_pulse)
+  spec wander = tracker.next_wander(has_pulse)
+  spec turn = if next.is_at_start() { tracker.holes * line_length } else { 0 }
+  claim if wander < wild and next.angle() is some(angle) {
+    tracker.angle() is some(was)
+      and (was + tracker.pace() - angle - turn + ticks * (next.pace() - tracker.pace())).abs()
+        <= wander
+  }
+
+  unfold tracker.next(has_pulse)
+  unfold tracker.next_wander(has_pulse)
+  prove (ticks * (next.pace() - tracker.pace())).abs()
+    <= ticks_per_line * (next.pace() - tracker.pace()).abs()
 }

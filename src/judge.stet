@@ -1,0 +1,168 @@
+// What the lock has to say at each tick, worked out from the pulses with no shortcuts. It's only
+// for proofs: the receiver, the logs and the viewer are each proved to agree with it.
+import ./pulses { Pulses }
+import ./standard { HoleCount, Ticks, line_length, ticks_per_line }
+import ./tracker { Tracker }
+
+// Whether a pulse began at one tick, in the signal and from the receiver's own sensor.
+pub data Input { signal: Bool, sensor: Bool }
+
+pub spec type Judge {
+  pub readonly camera: Tracker,
+  pub readonly own: Tracker,
+  pub readonly starts: Int = 0,  // pictures begun since the discs were last out of line
+  pulses: Int = 0,               // the signal's, from the first of those starts on
+}
+  claim @camera.holes == @own.holes and @starts >= 0
+  claim if @starts > 0 { are_lined_up(@camera.angle(), @own.angle(), @camera.holes) }
+  // Each picture that it counts had a pulse for every line but the first.
+  claim if @starts == 0 {
+    @pulses == 0
+  } else {
+    @camera.line is some(line) and @pulses == (@starts - 1) * (@camera.holes - 1) + line
+  }
+
+// Whether two angles are known, and are within a sixteenth of a line either way around the disc.
+pub spec fn are_lined_up(first: Int?, second: Int?, holes: HoleCount) -> Bool {
+  opaque
+
+  claim if result { first is not none and second is not none }
+
+  (some(a), some(b)) = (first, second) else return false
+  turn = holes * line_length
+  apart = (a - b).floor_mod(turn)
+  16 * min(apart, turn - apart) <= line_length
+}
+
+pub spec fn Judge.is_lined_up(self) -> Bool {
+  are_lined_up(@camera.angle(), @own.angle(), @camera.holes)
+}
+
+// Five whole pictures take six starts.
+pub spec fn Judge.is_locked(self) -> Bool { @starts >= 6 }
+
+pub spec fn Judge.next(self, input: Input) -> Judge {
+  (camera, own) = (@camera.next(input.signal), @own.next(input.sensor))
+  starts = @starts + Int(camera.is_at_start())
+  if starts == 0 or not are_lined_up(camera.angle(), own.angle(), camera.holes) {
+    return Judge { camera, own }
+  }
+
+  tracker.counts_each_pulse(@camera, input.signal)
+  Judge { camera, own, starts, pulses: @pulses + Int(input.signal) }
+}
+
+// The judge of a receiver that has heard this since it was switched on.
+pub spec fn after(holes: HoleCount, heard: [Input]) -> Judge {
+  claim result.camera.holes == holes
+
+  last = heard.last() else return Judge { camera: Tracker(holes), own: Tracker(holes) }
+  after(holes, heard[..heard.size - 1]).next(last)
+}
+
+// A lock never comes early, and never hides a slip. Since any tick at which the discs were out of
+// line, or since the start, the signal has had all the pulses of five pictures, and one more.
+pub proof fn lock_is_earned(holes: HoleCount, heard: [Input], slip: Int) {
+  require 0 <= slip <= heard.size
+  claim if after(holes, heard).is_locked() and not after(holes, heard[..slip]).is_lined_up() {
+    heard[slip..].count(input => input.signal) > 5 * (holes - 1)
+  }
+
+  claim not after(holes, []).is_lined_up()
+
+  pulses_were_heard(holes, heard, slip)
+}
+
+proof fn pulses_were_heard(holes: HoleCount, heard: [Input], slip: Int) {
+  require 0 <= slip <= heard.size
+  decreases heard.size
+  claim if after(holes, heard[..slip]).starts == 0 {
+    after(holes, heard).pulses <= heard[slip..].count(input => input.signal)
+  }
+
+  if slip < heard.size {
+    spec earlier = heard[..heard.size - 1]
+    pulses_were_heard(holes, earlier, slip)
+    prove heard[slip..] == earlier[slip..] + [heard[heard.size - 1]]
+  }
+}
+
+pub spec fn inputs(signal: Pulses, sensor: Pulses) -> [Input] {
+  opaque
+
+  claim result.size == ticks_per_line
+  claim every tick, input in result {
+    input.signal == signal.has(tick) and input.sensor == sensor.has(tick)
+  }
+
+  range_list(0, ticks_per_line)
+    .map(tick => Input { signal: signal.has(tick), sensor: sensor.has(tick) })
+}
+
+// Goes on through a beat's first ticks.
+pub spec fn Judge.run(self, signal: Pulses, sensor: Pulses, ticks: Int) -> Judge {
+  claim result.camera == @camera.run(signal, ticks).tracker
+  claim result.own == @own.run(sensor, ticks).tracker
+
+  if ticks <= 0 { return self }
+  input = Input { signal: signal.has(ticks - 1), sensor: sensor.has(ticks - 1) }
+  @run(signal, sensor, ticks - 1).next(input)
+}
+
+pub proof fn run_goes_on(
+  holes: HoleCount,
+  heard: [Input],
+  signal: Pulses,
+  sensor: Pulses,
+  ticks: Ticks,
+) {
+  decreases ticks
+
+  spec all = heard + inputs(signal, sensor)
+  claim after(holes, all[..heard.size + ticks]) == after(holes, heard).run(signal, sensor, ticks)
+
+  if ticks > 0 {
+    run_goes_on(holes, heard, signal, sensor, ticks - 1)
+    prove all[heard.size + ticks - 1]
+      == Input { signal: signal.has(ticks - 1), sensor: sensor.has(ticks - 1) }
+  }
+}
+
+// The count only changes if the discs part, or if a picture begins before there's a lock.
+pub proof fn count_stays(judge: Judge, signal: Pulses, sensor: Pulses, from: Ticks, to: Ticks) {
+  spec before = judge.run(signal, sensor, from)
+
+  require from <= to
+  require every ticks in from + 1..=to {
+    now = judge.run(signal, sensor, ticks)
+    (now.is_lined_up() or before.starts == 0)
+      and (before.is_locked() or not now.camera.is_at_start())
+  }
+
+  decreases to
+
+  claim every ticks in from..=to {
+    min(judge.run(signal, sensor, ticks).starts, 6) == min(before.starts, 6)
+  }
+
+  if from < to {
+    count_stays(judge, signal, sensor, from, to - 1)
+    prove min(judge.run(signal, sensor, to - 1).starts, 6) == min(before.starts, 6)
+    prove min(judge.run(signal, sensor, to).starts, 6) == min(before.starts, 6)
+  }
+}
+
+// A beat has too few pulses for a lock that's lost in it to be won back.
+pub proof fn stays_lost(judge: Judge, signal: Pulses, sensor: Pulses, from: Ticks, to: Ticks) {
+  require from <= to, judge.run(signal, sensor, from).starts == 0
+  decreases to
+  claim judge.run(signal, sensor, to).pulses <= signal.count_before(to)
+  claim not judge.run(signal, sensor, to).is_locked()
+
+  if from < to {
+    stays_lost(judge, signal, sensor, from, to - 1)
+    pulses.counts_each(signal, to - 1)
+  }
+
+  prove judge.run(signal, sensor, to).pulses <= signal.count_before(to)
+}
