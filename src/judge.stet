@@ -53,22 +53,23 @@ pub spec fn Judge.next(self, input: Input) -> Judge {
 }
 
 // The judge of a receiver that has heard this since it was switched on.
-pub spec fn after(holes: HoleCount, heard: [Input]) -> Judge {
+pub spec fn judge_after(holes: HoleCount, heard: [Input]) -> Judge {
   claim result.camera.holes == holes
 
   last = heard.last() else return Judge { camera: Tracker(holes), own: Tracker(holes) }
-  after(holes, heard[..heard.size - 1]).next(last)
+  judge_after(holes, heard[..heard.size - 1]).next(last)
 }
 
 // A lock never comes early, and never hides a slip. Since any tick at which the discs were out of
 // line, or since the start, the signal has had all the pulses of five pictures, and one more.
 pub proof fn lock_is_earned(holes: HoleCount, heard: [Input], slip: Int) {
   require 0 <= slip <= heard.size
-  claim if after(holes, heard).is_locked() and not after(holes, heard[..slip]).is_lined_up() {
+  claim if judge_after(holes, heard).is_locked()
+      and not judge_after(holes, heard[..slip]).is_lined_up() {
     heard[slip..].count(input => input.signal) > 5 * (holes - 1)
   }
 
-  claim not after(holes, []).is_lined_up()
+  claim not judge_after(holes, []).is_lined_up()
 
   pulses_were_heard(holes, heard, slip)
 }
@@ -76,8 +77,8 @@ pub proof fn lock_is_earned(holes: HoleCount, heard: [Input], slip: Int) {
 proof fn pulses_were_heard(holes: HoleCount, heard: [Input], slip: Int) {
   require 0 <= slip <= heard.size
   decreases heard.size
-  claim if after(holes, heard[..slip]).starts == 0 {
-    after(holes, heard).pulses <= heard[slip..].count(input => input.signal)
+  claim if judge_after(holes, heard[..slip]).starts == 0 {
+    judge_after(holes, heard).pulses <= heard[slip..].count(input => input.signal)
   }
 
   if slip < heard.size {
@@ -119,7 +120,8 @@ pub proof fn run_goes_on(
   decreases ticks
 
   spec all = heard + inputs(signal, sensor)
-  claim after(holes, all[..heard.size + ticks]) == after(holes, heard).run(signal, sensor, ticks)
+  claim judge_after(holes, all[..heard.size + ticks])
+    == judge_after(holes, heard).run(signal, sensor, ticks)
 
   if ticks > 0 {
     run_goes_on(holes, heard, signal, sensor, ticks - 1)

@@ -3,6 +3,11 @@
 // either disc's true angle.
 must not panic
 
+part proofs/receiver
+
+import ./judge {
+  Input, Judge, are_lined_up, count_stays, inputs, judge_after, run_goes_on, stays_lost,
+}
 import ./lock { Lock, Observation }
 import ./pulses { Pulses }
 import ./servo { Servo }
@@ -15,26 +20,33 @@ const tolerance = line_length / 16
 // When the lock changed during a beat. That's too short a time to lose it and then win it back.
 pub data LockChanges { won: Tick? = none, lost: Tick? = none }
 
+// How many of them came in the beat's first ticks.
+pub spec fn LockChanges.count(self, ticks: Int) -> Int {
+  Int(@won is some(won) and won < ticks) + Int(@lost is some(lost) and lost < ticks)
+}
+
+pub spec fn LockChanges.is_in_order(self) -> Bool { (@won else -1) < (@lost else ticks_per_line) }
+
 pub type Receiver {
-  holes: HoleCount,
+  pub readonly holes: HoleCount,
   camera_disc: Tracker,
   own_disc: Tracker,
   servo: Servo,
   lock: Lock,
   camera_speed: MeasuredSpeed = rated_speed,  // It coasts at this while the signal is lost.
   pub readonly drive: Drive = 0,
+  pub readonly heard: ProofOnly<List<Input>> = proof_only([]),  // at each tick so far
 }
+  // Its lock and its angles are those that judging every tick would give.
+  claim agree(judge_after(@holes, @heard), @camera_disc, @own_disc, @lock)
   // Whenever it claims a lock, both trains of pulses are in count, and agree on the angle.
   claim if @lock.is_claimed() {
     are_lined_up(@camera_disc.angle(), @own_disc.angle(), @holes)
   }
 
-// Whether two angles are known, and are within a sixteenth of a line either way around the disc.
-spec fn are_lined_up(first: Int?, second: Int?, holes: HoleCount) -> Bool {
-  (some(a), some(b)) = (first, second) else return false
-  turn = holes * line_length
-  apart = (a - b).floor_mod(turn)
-  16 * min(apart, turn - apart) <= line_length
+// Whether these are just as they'd be if every tick had been judged.
+spec fn agree(judge: Judge, camera_disc: Tracker, own_disc: Tracker, lock: Lock) -> Bool {
+  camera_disc == judge.camera and own_disc == judge.own and lock.starts == min(judge.starts, 6)
 }
 
 pub fn Receiver.new(holes: HoleCount, motor_lag_lines: F64) -> Receiver {
@@ -47,7 +59,24 @@ pub fn Receiver.new(holes: HoleCount, motor_lag_lines: F64) -> Receiver {
   }
 }
 
-pub fn Receiver.is_locked(self) -> Bool { @lock.is_claimed() }
+pub fn Receiver.is_locked(self) -> Bool {
+  claim result == judge_after(@holes, @heard).is_locked()
+
+  @lock.is_claimed()
+}
+
+// Whether the changes give the judge's lock after each of a beat's first ticks.
+pub spec fn reports(
+  changes: LockChanges,
+  judge: Judge,
+  signal: Pulses,
+  sensor: Pulses,
+  ticks: Int,
+) -> Bool {
+  every done in 0..=ticks {
+    (changes.count(done) == 1) == (judge.run(signal, sensor, done).is_locked() != judge.is_locked())
+  }
+}
 
 // Takes one beat.
 pub inline fn Receiver.step(edit self, signal: Pulses, sensor: Pulses) -> LockChanges uses nothing {
@@ -55,6 +84,14 @@ pub inline fn Receiver.step(edit self, signal: Pulses, sensor: Pulses) -> LockCh
   claim never panics
   claim never allocates
 
+  claim @heard == old @heard + inputs(signal, sensor) and @holes == old @holes
+
+  // It reports each change of the lock, at its very tick, and no other.
+  spec judge = judge_after(old @holes, old @heard)
+  claim reports(result, judge, signal, sensor, ticks_per_line) and result.is_in_order()
+
+  proof run_goes_on(@holes, @heard, signal, sensor, ticks_per_line)
+  @heard = proof_only(@heard + inputs(signal, sensor))
   (camera_before, own_before) = (@camera_disc, @own_disc)
   camera = @camera_disc.follow(signal)
   own = @own_disc.follow(sensor)
@@ -68,6 +105,8 @@ pub inline fn Receiver.step(edit self, signal: Pulses, sensor: Pulses) -> LockCh
   drift = (@camera_disc.pace() - @own_disc.pace()).abs() * ticks_per_line
   stayed_in_line =
     behind is some(angle) and angle.abs() + drift + camera.wander + own.wander <= tolerance
+  proof if stayed_in_line { stays_in_line(judge, signal, sensor) }
+  proof quiet_beat(judge, signal, sensor)
   if stayed_in_line and @lock.is_claimed() { return LockChanges {} }
   if not camera.picture_began and (stayed_in_line or not @lock.is_counting()) {
     return LockChanges {}
@@ -80,7 +119,7 @@ pub inline fn Receiver.step(edit self, signal: Pulses, sensor: Pulses) -> LockCh
     lock: @lock,
   }
 
-  replay.run(signal, sensor)
+  replay.run(signal, sensor, proof_only(judge))
   (@camera_disc, @own_disc, @lock) = (replay.camera_disc, replay.own_disc, replay.lock)
   replay.changes
 }
@@ -97,15 +136,23 @@ type Replay {
     are_lined_up(@camera_disc.angle(), @own_disc.angle(), @holes)
   }
 
-fn Replay.run(edit self, signal: Pulses, sensor: Pulses) {
+fn Replay.run(edit self, signal: Pulses, sensor: Pulses, judge: ProofOnly<Judge>) {
+  proved require @has_reached(judge, signal, sensor, 0)
+  claim @has_reached(judge, signal, sensor, ticks_per_line)
+
   var done: Ticks = 0
   while done < ticks_per_line {
+    invariant @has_reached(judge, signal, sensor, done)
+
+    spec before = self
     (in_signal, in_sensor) = (signal.next_from(done), sensor.next_from(done))
     next = min(in_signal, in_sensor)
     if next > done and @skip(next - done) {
+      proof skips_rightly(before, self, judge, signal, sensor, done, next)
       done = next
     } else {
       @take_tick(done, in_signal == done, in_sensor == done)
+      proof takes_tick_rightly(before, self, judge, signal, sensor, done)
       done += 1
     }
   }
@@ -114,6 +161,8 @@ fn Replay.run(edit self, signal: Pulses, sensor: Pulses) {
 // Takes ticks that have no pulse all at once, unless the lock would change during them. The discs
 // drift steadily, so if they're in line before and after, they are all along.
 inline fn Replay.skip(edit self, ticks: Ticks) -> Bool {
+  claim if result { @is_skip_of(old self, ticks) } else { self == old self }
+
   var camera_disc = @camera_disc, own_disc = @own_disc
   camera_disc.wait(ticks)
   own_disc.wait(ticks)
@@ -123,6 +172,13 @@ inline fn Replay.skip(edit self, ticks: Ticks) -> Bool {
 }
 
 inline fn Replay.take_tick(edit self, tick: Tick, signal_pulses: Bool, sensor_pulses: Bool) {
+  claim @is_tick_of(old self, tick, signal_pulses, sensor_pulses)
+
+  proof {
+    unfold @camera_disc.next(signal_pulses)
+    unfold @own_disc.next(sensor_pulses)
+  }
+
   var picture_began = false
   if signal_pulses {
     picture_began = @camera_disc.hear().picture_began
@@ -143,6 +199,9 @@ inline fn Replay.take_tick(edit self, tick: Tick, signal_pulses: Bool, sensor_pu
 }
 
 inline fn is_in_line(camera_disc: Tracker, own_disc: Tracker, holes: HoleCount) -> Bool {
+  claim if result { are_lined_up(camera_disc.angle(), own_disc.angle(), holes) }
+
+  proof lined_up_means(camera_disc, own_disc, holes)
   angle_behind(camera_disc, own_disc, holes) is some(angle) and angle.abs() <= tolerance
 }
 

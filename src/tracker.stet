@@ -307,6 +307,17 @@ proof fn one_pulse(tracker: Tracker, pulses: Pulses, tick: Tick) {
   quiet_ticks(tracker, pulses, tick + 1, ticks_per_line)
 }
 
+// If a wait leaves it in count, so does a shorter one.
+pub proof fn runs_steadily(tracker: Tracker, ticks: Ticks, all: Ticks) {
+  require ticks <= all, tracker.after_wait(all).angle() is not none
+  claim 0 <= all * tracker.pace() <= longest_double_gap
+  claim tracker.angle() is some(angle)
+    and tracker.after_wait(ticks).angle() == angle + ticks * tracker.pace()
+    and tracker.after_wait(all).angle() == angle + all * tracker.pace()
+
+  mul_monotonic(ticks, all, tracker.pace())
+}
+
 proof fn waits_add_up(tracker: Tracker, ticks: Ticks) {
   require ticks < ticks_per_line
 
