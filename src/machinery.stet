@@ -1,16 +1,23 @@
 // The set's moving parts. Nothing goes back along the wire, so each end can run for many beats at a
 // time, and they leave a log of what they did.
+part proofs/machinery
+
 import ./exposure { CameraBeat }
+import ./history { History, during_beat, lists_join, past_is_kept }
+import ./judge { judge_after }
 import ./kit { Dropout, Kit }
 import ./motor { Motor, Unsteadiness, is_during, may_be_during }
 import ./pulses { Pulses }
-import ./receiver { Receiver }
+import ./receiver { LockChanges, Receiver, reports }
 import ./rotor { Rotor, Speed, Spin }
 import ./sensor { Sensor }
 import ./standard { HoleCount, line_length, rated_speed, ticks_per_line }
 
 // The receiver's end of the wire, as a beat starts.
 pub data OwnBeat { spin: Spin, drive: u32 }
+
+// The end of a turn, and how many lines the disc had finished by then since it was switched on.
+pub data Turn { tick: Int, lines: Int }
 
 // A stretch of beats. `camera` and `own` have an extra item, for where the last beat left the disc.
 // An event's tick is the number of ticks that had run once it had happened.
@@ -25,11 +32,27 @@ pub data Logbook {
 
   // These are filled in at the receiver's end.
   own: List<OwnBeat> = [],
-  turn_ticks: List<Int> = [],
+  turns: List<Turn> = [],
   lock_ticks: List<Int> = [],  // when the lock was won or lost
 }
 
 pub fn Logbook.end_tick(self) -> Int { @first_tick + @times.size * ticks_per_line }
+
+// Whether it has just the events that took the receiver's end from one history to the other.
+pub spec fn Logbook.tells(self, earlier: History, later: History) -> Bool {
+  later.extends(earlier)
+    and @first_tick == earlier.end()
+    and @first_tick + @times.size * ticks_per_line == later.end()
+    and are_turns_since(@first_tick, later, @turns)
+    and later.lists(:lock_change, @lock_ticks, @first_tick, later.end())
+}
+
+pub spec fn times_of(turns: [Turn]) -> [Int] { turns.map(turn => turn.tick) }
+
+pub spec fn are_turns_since(time: Int, history: History, turns: [Turn]) -> Bool {
+  history.lists(:turn, times_of(turns), time, history.end())
+    and every turn in turns { turn.lines == history.lines_by(turn.tick) }
+}
 
 // Everything that doesn't depend on the servo. That includes the unsteadiness of the receiver's
 // motor, which is worked out here to even out the load.
@@ -42,7 +65,7 @@ pub type CameraEnd {
   pulls: List<F64> = [],
   dropouts: List<Dropout>,
   ticks_per_second: F64,
-  tick: Int = 0,
+  pub readonly tick: Int = 0,
   line_began: Int = 0,
 }
 
@@ -146,57 +169,151 @@ pub simd fn CameraEnd.run(edit self, beats: Size, edit log: Logbook) {
   (@rotor, @sensor, @line_began, @tick) = (rotor, sensor, line_began, tick)
 }
 
-pub type ReceiverEnd { rotor: Rotor, motor: Motor, sensor: Sensor = Sensor(), receiver: Receiver }
+pub type ReceiverEnd {
+  rotor: Rotor,
+  motor: Motor,
+  sensor: Sensor = Sensor(),
+  receiver: Receiver,
+  lines: Int = 0,  // those that its disc has finished
+  pub readonly history: ProofOnly<History>,
+}
+  claim @receiver.holes == @history.holes and @receiver.heard == @history.heard
+  claim is_at_end_of(@history, @rotor, @lines)
 
 // The receiver has just been switched on.
 pub fn ReceiverEnd.new(kit: Kit, holes: HoleCount) -> ReceiverEnd {
+  claim result.history == History { holes }
+
+  proof unfold History { holes }.distance(0)
   lines_per_second = kit.pictures_per_second * F64(holes)
   ReceiverEnd {
     rotor: Rotor(holes),
     motor: Motor(kit.receiver_motor, 1.0 / lines_per_second),
     receiver: Receiver(holes, kit.receiver_motor.lag_seconds * lines_per_second),
+    history: proof_only(History { holes }),
   }
 }
 
 // Completes a log that the camera's end has started.
 pub simd fn ReceiverEnd.run(edit self, edit log: Logbook) {
+  spec first = old log.first_tick
+  proved require first == @history.end()
+
+  // It logs each turn and each change of the lock, and no others.
+  claim log.tells(old @history, @history)
+
+  // The receiver hears just the pulses that the camera's end logged.
+  claim every time in first..@history.end() {
+    (old log.signal).get((time - first) / ticks_per_line) is some(pulses)
+      and @history.heard[time].signal == pulses.has((time - first) % ticks_per_line)
+  }
+
   beats = log.times.size
-  log.turn_ticks.clear()
+  log.turns.clear()
   log.lock_ticks.clear()
   resize(edit log.own, beats + 1, OwnBeat { spin: Spin(@rotor, 0), drive: 0 })
 
   (times, pulls, signal) = (log.times[..beats], log.own_pulls[..beats], log.signal[..beats])
   drags = @motor.drags_near(times)
   edit own = log.own[..beats + 1]
-  var rotor = @rotor, sensor = @sensor
+  var rotor = @rotor, sensor = @sensor, lines = @lines
+  proof {
+    unfold @history.lists(:turn, times_of(log.turns), first, first)
+    unfold @history.lists(:lock_change, log.lock_ticks, first, first)
+  }
+
   for beat in 0..beats {
+    invariant @history.extends(old @history) and @history.end() == first + beat * ticks_per_line
+    invariant @receiver.holes == @history.holes and @receiver.heard == @history.heard
+    invariant is_at_end_of(@history, rotor, lines)
+    invariant are_turns_since(first, @history, log.turns)
+    invariant @history.lists(:lock_change, log.lock_ticks, first, @history.end())
+    invariant every time in first..@history.end() {
+      @history.heard[time].signal
+        == signal[(time - first) / ticks_per_line].has((time - first) % ticks_per_line)
+    }
+
     speed = @motor.update(@receiver.drive, pulls[beat], drags, () => times[beat])
     own[beat] = OwnBeat { spin: Spin(rotor, speed), drive: u32(@receiver.drive) }
-    changes = @receiver.step(signal[beat], sensor.watch(rotor, speed))
+    sensed = sensor.watch(rotor, speed)
+    changes = @receiver.step(signal[beat], sensed)
     start = log.first_tick + beat * ticks_per_line
+    spec earlier: History = @history
+    spec earlier_turns = log.turns
+    spec lock_ticks = log.lock_ticks + times_of_changes(changes, start)
+    @history = proof_only(earlier.with_beat(signal[beat], sensed, speed))
+    proof {
+      logs_lock_changes(earlier, signal[beat], sensed, speed, changes)
+      lists_join(
+        earlier,
+        @history,
+        :lock_change,
+        first,
+        log.lock_ticks,
+        times_of_changes(changes, start),
+      )
+      beat_moves_disc(earlier, signal[beat], sensed, speed, rotor, lines)
+    }
+
     if changes.won is some(tick) { log.lock_ticks.push(start + tick + 1) }
     if changes.lost is some(tick) { log.lock_ticks.push(start + tick + 1) }
-    add_turns(edit log.turn_ticks, rotor, speed, start)
+    prove log.lock_ticks == lock_ticks
+    add_turns(edit log.turns, rotor, lines, speed, start, @history)
+    proof turns_join(earlier, @history, first, earlier_turns, log.turns[earlier_turns.size..])
+    prove log.turns == earlier_turns + log.turns[earlier_turns.size..]
+    lines += rotor.lines_finished(speed, ticks_per_line)
     _ = rotor.advance(speed, ticks_per_line)
   }
 
   own[beats] = OwnBeat { spin: Spin(rotor, 0), drive: u32(@receiver.drive) }
-  (@rotor, @sensor) = (rotor, sensor)
+  (@rotor, @sensor, @lines) = (rotor, sensor, lines)
 }
 
-// Adds the end of each turn that the disc completes in the beat from `start`.
-inline fn add_turns(edit ticks: List<Int>, rotor: Rotor, speed: Speed, start: Int) {
+// Adds each turn that the disc completes in the beat from `start`, which is the history's last.
+inline fn add_turns(
+  edit turns: List<Turn>,
+  rotor: Rotor,
+  lines: Int,
+  speed: Speed,
+  start: Int,
+  history: ProofOnly<History>,
+) {
+  proved require ends_with_beat(history, rotor, lines, speed, start)
+
   // No turn is skipped or made up, even if a beat has several.
   spec reached = rotor.angle() + speed * ticks_per_line
-  claim ticks.size - old ticks.size == reached / rotor.turn_length()
+  claim turns.size - old turns.size == reached / rotor.turn_length()
+  claim (old turns).is_prefix_of(turns) and are_turns_since(start, history, turns[old turns.size..])
 
   var to_go = rotor.turn_length() - rotor.angle()
+  spec var last = start
+  spec var added: [Turn] = []
+  proof unfold history.lists(:turn, times_of(added), start, start)
   while to_go <= speed * ticks_per_line {
-    invariant rotor.angle() + to_go == (ticks.size - old ticks.size + 1) * rotor.turn_length()
+    invariant turns == old turns + added
+    invariant rotor.angle() + to_go == (added.size + 1) * rotor.turn_length()
+    invariant start <= last <= history.end()
+    invariant to_go - rotor.turn_length() <= speed * (last - start) < to_go
+    invariant history.lists(:turn, times_of(added), start, last)
+    invariant every turn in added { turn.lines == history.lines_by(turn.tick) }
 
-    ticks.push(start + to_go.ceil_div(speed))
+    ticks = to_go.ceil_div(speed)
+    turn = Turn { tick: start + ticks, lines: lines + rotor.lines_finished(speed, ticks) }
+    proof {
+      prove speed * (ticks - 1) < to_go <= speed * ticks
+      prove last < turn.tick
+      lists_next_turn(history, rotor, lines, speed, start, times_of(added), last, turn.tick)
+      prove times_of(added + [turn]) == times_of(added) + [turn.tick]
+    }
+
+    spec last = turn.tick
+    spec added = added + [turn]
+    turns.push(turn)
     to_go += rotor.turn_length()
   }
+
+  proof lists_next_turn(history, rotor, lines, speed, start, times_of(added), last, history.end())
+  prove turns[old turns.size..] == added
 }
 
 fn resize<T: Plain>(edit items: List<T>, size: Size, filler: T) {

@@ -64,6 +64,11 @@ pub spec fn Rotor.after(self, speed: Speed, ticks: Ticks) -> Rotor {
   later
 }
 
+// How many lines it would finish in these ticks.
+pub inline fn Rotor.lines_finished(self, speed: Speed, ticks: Ticks) -> Int {
+  (@angle_in_line + speed * ticks) / line_length
+}
+
 // How many of these ticks start in the current line.
 pub inline fn Rotor.ticks_in_line(self, speed: Speed, ticks: Ticks) -> Ticks {
   left = line_length - @angle_in_line

@@ -21,6 +21,7 @@ pub type Television {
   receiver_end: ReceiverEnd,
   beats_per_log: Size,
 }
+  claim @camera_end.tick == @receiver_end.history.end()
 
 pub fn Television.new(kit: Kit, beats_per_log: Size = usual_beats_per_log) -> Television {
   require beats_per_log > 0
@@ -74,6 +75,13 @@ pub inline fn Television.play(edit self, until: Seconds, on_frame: nonblocking f
     edit receiver_end = @receiver_end
     camera_end.run(beats, edit ahead)
     for left in reverse 0..logs {
+      invariant if left > 0 {
+        ahead.first_tick == receiver_end.history.end()
+          and camera_end.tick == ahead.first_tick + ahead.times.size * ticks_per_line
+      } else {
+        camera_end.tick == receiver_end.history.end()
+      }
+
       (started, _) = parallel.both_complete(
         () => {
           while viewer.next_frame(last_tick) is some(frame) { on_frame(frame, viewer) }

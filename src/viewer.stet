@@ -32,7 +32,7 @@ pub fn Viewer.new(holes: HoleCount, ticks_per_second: F64, take log: Logbook) ->
 // Goes on to the end of the next frame. Returns none if that needs the next log.
 pub fn Viewer.next_frame(edit self, last_tick: Int) -> Frame? {
   longest_frame = @holes * ticks_per_line * 3 / 2
-  turn_tick = @log.turn_ticks.get(@turns_read) else Int.max_value()
+  turn_tick = @log.turns.get(@turns_read)?.tick else Int.max_value()
   end = min(min(last_tick, @tick + longest_frame), turn_tick)
   while @log.lock_ticks.get(@lock_changes_read) is some(tick) and tick <= end {
     @is_locked = not @is_locked

@@ -1,0 +1,130 @@
+// All that has happened at the receiver's end since it was switched on. It's only for proofs, which
+// measure the logs and the viewer against it. A time is the number of ticks that had run.
+import ./judge { Input, inputs, judge_after, run_goes_on }
+import ./pulses { Pulses }
+import ./rotor { Speed }
+import ./standard { HoleCount, Ticks, line_length, ticks_per_line }
+
+// What the receiver heard at each tick, and how far its disc moved.
+pub spec data History { holes: HoleCount, heard: List<Input> = [], speeds: List<Speed> = [] }
+  where heard.size == speeds.size
+
+pub type Event = turn | lock_change
+
+pub spec fn History.end(self) -> Int { @heard.size }
+
+pub spec fn History.is_locked_at(self, time: Int) -> Bool {
+  opaque
+  judge_after(@holes, @heard[..min(max(time, 0), @end())]).is_locked()
+}
+
+pub spec fn History.distance(self, time: Int) -> Int {
+  opaque
+
+  claim result >= 0
+
+  @speeds[..min(max(time, 0), @end())].sum()
+}
+
+pub spec fn History.lines_by(self, time: Int) -> Int { @distance(time) / line_length }
+pub spec fn History.turns_by(self, time: Int) -> Int { @lines_by(time) / @holes }
+
+pub spec fn History.has(self, event: Event, time: Int) -> Bool {
+  opaque
+  match event {
+    :turn => @turns_by(time) != @turns_by(time - 1)
+    :lock_change => @is_locked_at(time) != @is_locked_at(time - 1)
+  }
+}
+
+// Whether these are the times of all such events after `from` and up to `to`, each once and in
+// order.
+pub spec fn History.lists(self, event: Event, times: [Int], from: Int, to: Int) -> Bool {
+  opaque
+  is_in_order = every later in 0..times.size {
+    every earlier in 0..later { times[earlier] < times[later] }
+  }
+
+  is_true = every time in times { from < time <= to and @has(event, time) }
+  is_complete = every time in from + 1..=to { times.has(time) or not @has(event, time) }
+  is_in_order and is_true and is_complete
+}
+
+pub spec fn History.extends(self, earlier: History) -> Bool {
+  @holes == earlier.holes
+    and earlier.heard.is_prefix_of(@heard)
+    and earlier.speeds.is_prefix_of(@speeds)
+}
+
+pub spec fn History.with_beat(self, signal: Pulses, sensor: Pulses, speed: Speed) -> History {
+  opaque
+
+  claim result.extends(self) and result.heard == @heard + inputs(signal, sensor)
+
+  History {
+    holes: @holes,
+    heard: @heard + inputs(signal, sensor),
+    speeds: @speeds + steady(speed, ticks_per_line),
+  }
+}
+
+spec fn steady(speed: Speed, ticks: Int) -> [Speed] {
+  claim result.size == max(ticks, 0)
+  claim every done in 0..=result.size { result[..done].sum() == speed * done }
+
+  if ticks <= 0 { [] } else { steady(speed, ticks - 1) + [speed] }
+}
+
+pub proof fn during_beat(
+  history: History,
+  signal: Pulses,
+  sensor: Pulses,
+  speed: Speed,
+  ticks: Ticks,
+) {
+  spec later = history.with_beat(signal, sensor, speed)
+  spec judge = judge_after(history.holes, history.heard)
+  claim later.distance(history.end() + ticks) == history.distance(history.end()) + speed * ticks
+  claim later.is_locked_at(history.end() + ticks) == judge.run(signal, sensor, ticks).is_locked()
+
+  unfold history.with_beat(signal, sensor, speed)
+  run_goes_on(history.holes, history.heard, signal, sensor, ticks)
+  prove later.speeds[..history.end() + ticks]
+    == history.speeds + steady(speed, ticks_per_line)[..ticks]
+}
+
+pub proof fn past_is_kept(earlier: History, later: History, time: Int) {
+  require later.extends(earlier), time <= earlier.end()
+  claim later.distance(time) == earlier.distance(time)
+  claim later.is_locked_at(time) == earlier.is_locked_at(time)
+
+  prove later.heard[..max(time, 0)] == earlier.heard[..max(time, 0)]
+  prove later.speeds[..max(time, 0)] == earlier.speeds[..max(time, 0)]
+}
+
+pub proof fn lists_join(
+  earlier: History,
+  later: History,
+  event: Event,
+  from: Int,
+  first: [Int],
+  second: [Int],
+) {
+  require later.extends(earlier), from <= earlier.end()
+  require earlier.lists(event, first, from, earlier.end())
+  require later.lists(event, second, earlier.end(), later.end())
+  claim later.lists(event, first + second, from, later.end())
+
+  prove every time in from + 1..=earlier.end() {
+    later.has(event, time) == earlier.has(event, time)
+  } by {
+    past_is_kept(earlier, later, time - 1)
+    past_is_kept(earlier, later, time)
+    unfold later.has(event, time)
+    unfold earlier.has(event, time)
+  }
+
+  unfold earlier.lists(event, first, from, earlier.end())
+  unfold later.lists(event, second, earlier.end(), later.end())
+  unfold later.lists(event, first + second, from, later.end())
+}

@@ -1,0 +1,203 @@
+// Why each beat logs just the events that happened in it.
+part of machinery
+
+// Whether a disc that has finished this many lines is where its history has taken it.
+spec fn is_at_end_of(history: History, rotor: Rotor, lines: Int) -> Bool {
+  history.holes == rotor.holes
+    and history.distance(history.end()) == lines * line_length + rotor.angle_in_line
+    and rotor.line == lines % rotor.holes
+}
+
+// The times at which a beat from `start` changed the lock.
+spec fn times_of_changes(changes: LockChanges, start: Int) -> [Int] {
+  won: [Int] = if changes.won is some(tick) { [start + tick + 1] } else { [] }
+  if changes.lost is some(tick) { won + [start + tick + 1] } else { won }
+}
+
+proof fn logs_lock_changes(
+  history: History,
+  signal: Pulses,
+  sensor: Pulses,
+  speed: Speed,
+  changes: LockChanges,
+) {
+  require reports(
+    changes,
+    judge_after(history.holes, history.heard),
+    signal,
+    sensor,
+    ticks_per_line,
+  )
+  require changes.is_in_order()
+
+  spec later = history.with_beat(signal, sensor, speed)
+  spec times = times_of_changes(changes, history.end())
+  claim later.lists(:lock_change, times, history.end(), later.end())
+
+  prove every time in history.end() + 1..=later.end() {
+    tick = time - history.end() - 1
+    later.has(:lock_change, time) == (changes.count(tick) != changes.count(tick + 1))
+  } by {
+    during_beat(history, signal, sensor, speed, time - history.end() - 1)
+    during_beat(history, signal, sensor, speed, time - history.end())
+    unfold later.has(:lock_change, time)
+  }
+
+  unfold later.lists(:lock_change, times, history.end(), later.end())
+}
+
+// Whether the history's last beat is one that the disc began at this place and speed.
+spec fn ends_with_beat(
+  history: History,
+  rotor: Rotor,
+  lines: Int,
+  speed: Speed,
+  start: Int,
+) -> Bool {
+  history.holes == rotor.holes
+    and history.end() == start + ticks_per_line
+    and lines >= 0
+    and rotor.line == lines % rotor.holes
+    and every time in start..=history.end() {
+      history.distance(time) == lines * line_length + rotor.angle_in_line + speed * (time - start)
+    }
+}
+
+// Such a beat has completed a number of turns from the first tick that takes the disc that far.
+proof fn turn_ends(
+  history: History,
+  rotor: Rotor,
+  lines: Int,
+  speed: Speed,
+  start: Int,
+  turns: Int,
+  time: Int,
+) {
+  require ends_with_beat(history, rotor, lines, speed, start), start <= time <= history.end()
+
+  spec to_go = turns * rotor.turn_length() - rotor.angle()
+  claim (history.turns_by(time) >= lines / rotor.holes + turns) == (speed * (time - start) >= to_go)
+
+  quotient_bound(history.lines_by(time), rotor.holes, lines / rotor.holes + turns)
+  prove lines == lines / rotor.holes * rotor.holes + rotor.line
+}
+
+// After one turn, there's none until the disc has gone all the way around again.
+proof fn next_turn(
+  history: History,
+  rotor: Rotor,
+  lines: Int,
+  speed: Speed,
+  start: Int,
+  turns: Int,
+  from: Int,
+  time: Int,
+) {
+  require ends_with_beat(history, rotor, lines, speed, start), start <= from < time <= history.end()
+
+  spec to_go = (turns + 1) * rotor.turn_length() - rotor.angle()
+
+  require speed * (from - start) >= to_go - rotor.turn_length(), speed * (time - 1 - start) < to_go
+
+  claim history.has(:turn, time) == (speed * (time - start) >= to_go)
+
+  mul_monotonic(from - start, time - 1 - start, speed)
+  turn_ends(history, rotor, lines, speed, start, turns, time - 1)
+  turn_ends(history, rotor, lines, speed, start, turns, time)
+  turn_ends(history, rotor, lines, speed, start, turns + 1, time - 1)
+  turn_ends(history, rotor, lines, speed, start, turns + 1, time)
+  unfold history.has(:turn, time)
+}
+
+proof fn list_goes_on(history: History, times: [Int], start: Int, from: Int, to: Int) {
+  require start <= from <= to, history.lists(:turn, times, start, from)
+  require every time in from + 1..to { not history.has(:turn, time) }
+
+  spec longer = if from < to and history.has(:turn, to) { times + [to] } else { times }
+  claim history.lists(:turn, longer, start, to)
+
+  unfold history.lists(:turn, times, start, from)
+  unfold history.lists(:turn, longer, start, to)
+}
+
+proof fn lists_next_turn(
+  history: History,
+  rotor: Rotor,
+  lines: Int,
+  speed: Speed,
+  start: Int,
+  times: [Int],
+  from: Int,
+  to: Int,
+) {
+  require ends_with_beat(history, rotor, lines, speed, start), start <= from <= to <= history.end()
+  require history.lists(:turn, times, start, from)
+
+  spec to_go = (times.size + 1) * rotor.turn_length() - rotor.angle()
+
+  require to_go - rotor.turn_length() <= speed * (from - start) < to_go,
+    speed * (to - 1 - start) < to_go
+
+  claim history.lists(
+    :turn,
+    if speed * (to - start) >= to_go { times + [to] } else { times },
+    start,
+    to,
+  )
+
+  prove every time in from + 1..to { not history.has(:turn, time) } by {
+    mul_monotonic(time - start, to - 1 - start, speed)
+    next_turn(history, rotor, lines, speed, start, times.size, from, time)
+  }
+
+  if from < to {
+    next_turn(history, rotor, lines, speed, start, times.size, from, to)
+  }
+
+  list_goes_on(history, times, start, from, to)
+}
+
+proof fn beat_moves_disc(
+  history: History,
+  signal: Pulses,
+  sensor: Pulses,
+  speed: Speed,
+  rotor: Rotor,
+  lines: Int,
+) {
+  require is_at_end_of(history, rotor, lines)
+
+  spec later = history.with_beat(signal, sensor, speed)
+  claim ends_with_beat(later, rotor, lines, speed, history.end())
+  claim is_at_end_of(
+    later,
+    rotor.after(speed, ticks_per_line),
+    lines + rotor.lines_finished(speed, ticks_per_line),
+  )
+
+  prove every time in history.end()..=later.end() {
+    later.distance(time) == history.distance(history.end()) + speed * (time - history.end())
+  } by {
+    during_beat(history, signal, sensor, speed, time - history.end())
+  }
+}
+
+pub proof fn turns_join(
+  earlier: History,
+  later: History,
+  from: Int,
+  first: [Turn],
+  second: [Turn],
+) {
+  require later.extends(earlier), from <= earlier.end()
+  require are_turns_since(from, earlier, first), are_turns_since(earlier.end(), later, second)
+  claim are_turns_since(from, later, first + second)
+
+  lists_join(earlier, later, :turn, from, times_of(first), times_of(second))
+  prove times_of(first + second) == times_of(first) + times_of(second)
+  prove every index, turn in first { turn.lines == later.lines_by(turn.tick) } by {
+    unfold earlier.lists(:turn, times_of(first), from, earlier.end())
+    prove times_of(first)[index] <= earlier.end()
+    past_is_kept(earlier, later, turn.tick)
+  }
+}
