@@ -128,3 +128,21 @@ pub proof fn lists_join(
   unfold later.lists(event, second, earlier.end(), later.end())
   unfold later.lists(event, first + second, from, later.end())
 }
+
+pub proof fn list_goes_on(
+  history: History,
+  event: Event,
+  times: [Int],
+  start: Int,
+  from: Int,
+  to: Int,
+) {
+  require start <= from <= to, history.lists(event, times, start, from)
+  require every time in from + 1..to { not history.has(event, time) }
+
+  spec longer = if from < to and history.has(event, to) { times + [to] } else { times }
+  claim history.lists(event, longer, start, to)
+
+  unfold history.lists(event, times, start, from)
+  unfold history.lists(event, longer, start, to)
+}

@@ -3,7 +3,7 @@
 part proofs/machinery
 
 import ./exposure { CameraBeat }
-import ./history { History, during_beat, lists_join, past_is_kept }
+import ./history { History, during_beat, list_goes_on, lists_join, past_is_kept }
 import ./judge { judge_after }
 import ./kit { Dropout, Kit }
 import ./motor { Motor, Unsteadiness, is_during, may_be_during }

@@ -96,7 +96,7 @@ pub fn Television.next_frame(edit self, until: Seconds) -> Frame? {
     was_locked = @is_locked()
     frame.completed_turn = @step()
     if @is_locked() != was_locked {
-      frame.lock_changes.push(LockChange { seconds: @seconds(), is_locked: @is_locked() })
+      frame.lock_changes.push(LockChange { tick: @tick, is_locked: @is_locked() })
     }
   }
 

@@ -36,7 +36,7 @@ fn add_turn(edit text: Text, viewer: Viewer) {
   behind = viewer.lines_behind()
   drive = viewer.drive_percent().round().to_int() else panic("a drive has a range")
   add_time(edit text, viewer.seconds())
-  text.add("turn {viewer.turns}: {viewer.holes} lines, ")
+  text.add("turn {viewer.turns}: {viewer.lines_in_last_turn} lines, ")
   add_hundredths(edit text, to_hundredths(behind.abs()))
   text.add(if behind < 0.0 { " lines ahead" } else { " lines behind" })
   text.add(", drive {drive}%\n")
@@ -45,7 +45,7 @@ fn add_turn(edit text: Text, viewer: Viewer) {
 // Adds the lines that a run prints for the frame that has just ended.
 pub fn add_news(edit news: Text, frame: Frame, viewer: Viewer, lists_turns: Bool) {
   for change in frame.lock_changes {
-    add_time(edit news, change.seconds)
+    add_time(edit news, viewer.seconds_at(change.tick))
     news.add(if change.is_locked { "locked\n" } else { "lock lost\n" })
   }
 

@@ -22,6 +22,8 @@ pub type Television {
   beats_per_log: Size,
 }
   claim @camera_end.tick == @receiver_end.history.end()
+  // The viewer has been given all that the receiver's end has done.
+  claim @viewer.history == @receiver_end.history
 
 pub fn Television.new(kit: Kit, beats_per_log: Size = usual_beats_per_log) -> Television {
   require beats_per_log > 0
@@ -58,7 +60,7 @@ fn Television.next_frame_by(edit self, last_tick: Int) -> Frame? {
     var log = @viewer.close()
     @camera_end.run(@beats_per_log, edit log)
     @receiver_end.run(edit log)
-    @viewer.open(log)
+    @viewer.open(log, @receiver_end.history)
   }
 }
 
@@ -75,6 +77,7 @@ pub inline fn Television.play(edit self, until: Seconds, on_frame: nonblocking f
     edit receiver_end = @receiver_end
     camera_end.run(beats, edit ahead)
     for left in reverse 0..logs {
+      invariant viewer.history == receiver_end.history
       invariant if left > 0 {
         ahead.first_tick == receiver_end.history.end()
           and camera_end.tick == ahead.first_tick + ahead.times.size * ticks_per_line
@@ -92,7 +95,7 @@ pub inline fn Television.play(edit self, until: Seconds, on_frame: nonblocking f
         () => receiver_end.run(edit ahead),
       )
 
-      viewer.open(replace(edit ahead, started))
+      viewer.open(replace(edit ahead, started), receiver_end.history)
     }
   }
 

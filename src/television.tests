@@ -65,7 +65,8 @@ test "a finger on either disc, or a dead wire, ends the lock until the servo win
   var set = Television(kit)
   changes = set.run(20.0)
   expect changes.map(change => change.is_locked) == [true, false, true]
-  expect 8.0 < changes[1].seconds < 8.1 and changes[2].seconds > 9.5
+  seconds = changes.map(change => set.viewer.seconds_at(change.tick))
+  expect 8.0 < seconds[1] < 8.1 and seconds[2] > 9.5
 }
 
 test "a locked set shows the silhouette the right way up" {
@@ -182,6 +183,7 @@ fn expect_plain_frames(kit: Kit, beats_per_log: Size, stops: [F64]) {
       expect set.next_frame(until) == frame
       expect set.seconds() == plain.seconds() and set.is_locked() == plain.is_locked()
       expect set.viewer.turns == plain.turns and set.lines_behind() == plain.lines_behind()
+      expect set.viewer.lines_in_last_turn == plain.last_turn.size
       expect set.viewer.drive_percent() == plain.drive_percent()
       expect set.afterimage() == plain.afterimage()
     }

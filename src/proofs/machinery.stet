@@ -109,17 +109,6 @@ proof fn next_turn(
   unfold history.has(:turn, time)
 }
 
-proof fn list_goes_on(history: History, times: [Int], start: Int, from: Int, to: Int) {
-  require start <= from <= to, history.lists(:turn, times, start, from)
-  require every time in from + 1..to { not history.has(:turn, time) }
-
-  spec longer = if from < to and history.has(:turn, to) { times + [to] } else { times }
-  claim history.lists(:turn, longer, start, to)
-
-  unfold history.lists(:turn, times, start, from)
-  unfold history.lists(:turn, longer, start, to)
-}
-
 proof fn lists_next_turn(
   history: History,
   rotor: Rotor,
@@ -154,7 +143,7 @@ proof fn lists_next_turn(
     next_turn(history, rotor, lines, speed, start, times.size, from, to)
   }
 
-  list_goes_on(history, times, start, from, to)
+  list_goes_on(history, :turn, times, start, from, to)
 }
 
 proof fn beat_moves_disc(
