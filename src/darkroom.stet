@@ -3,14 +3,21 @@ import cores
 import ./film { Film, Shot, Shutter }
 import ./lzw { Compressor, pictures_at_once }
 import ./motor { Seconds }
-import ./report
+import ./report { Reporter }
 import ./television { Television }
 
-pub data Filming {
+pub type Filming {
   set: Television,
   until: Seconds,
-  lists_turns: Bool,
+  reporter: Reporter,
   shutter: Shutter = Shutter(),
+}
+  // Every frame so far has been told.
+  claim @reporter.told == @set.viewer.mark()
+
+pub fn Filming.new(take set: Television, until: Seconds, lists_turns: Bool) -> Filming {
+  reporter = Reporter(set.viewer, lists_turns)
+  Filming { set, until, reporter }
 }
 
 // A few shots, and what the run had to print while they were taken.
@@ -24,7 +31,7 @@ fn Filming.next_reel(edit self) -> Reel? {
       break
     }
 
-    report.add_news(edit reel.news, frame, @set.viewer, @lists_turns)
+    @reporter.add_news(edit reel.news, frame, @set.viewer)
     if @shutter.shoot(@set) is some(shot) { reel.shots.push(shot) }
   }
 

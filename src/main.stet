@@ -11,7 +11,7 @@ import ./gif
 import ./kit
 import ./live
 import ./motor { Seconds }
-import ./report
+import ./report { Reporter }
 import ./television { Television }
 import ./template
 
@@ -54,25 +54,35 @@ fn run(kit_file: cli.File, options: RunOptions) {
   if options.gif is some(out) {
     set = save_film(set, options, out.path())
   } else {
-    var news = ""
-    set.play(options.seconds, (frame, viewer) => {
-      report.add_news(edit news, frame, viewer, options.turns)
-      if news.size >= news_per_write or not frame.lock_changes.is_empty() {
-        Stdout.write(news)
-        news.clear()
-      }
-    })
-
-    Stdout.write(news)
+    var reporter = Reporter(set.viewer, options.turns)
+    print_news(edit set, edit reporter, options.seconds)
   }
 
   Console.print(report.ending(set))
 }
 
+fn print_news(edit set: Television, edit reporter: Reporter, until: Seconds) {
+  proved require reporter.told == set.viewer.mark()
+
+  // Every frame is told, up to the last.
+  claim reporter.told == set.viewer.mark()
+
+  var news = ""
+  set.play(until, (frame, viewer) => {
+    reporter.add_news(edit news, frame, viewer)
+    if news.size >= news_per_write or not frame.lock_changes.is_empty() {
+      Stdout.write(news)
+      news.clear()
+    }
+  })
+
+  Stdout.write(news)
+}
+
 // Returns the set as it ended.
 fn save_film(take set: Television, options: RunOptions, path: Path) -> Television {
   film = Film(set)
-  filming = Filming { set, until: options.seconds, lists_turns: options.turns }
+  filming = Filming(set, options.seconds, options.turns)
   var is_open = false
   file_changes.save_by_writer(path, (edit out) => {
     is_open = true

@@ -1,7 +1,7 @@
 // The text that a run prints.
 import ./screen { Screen }
 import ./television { Television }
-import ./viewer { Frame, LockChange, Viewer }
+import ./viewer { Frame, LockChange, Mark, Viewer }
 
 const picture_columns = 72
 const picture_rows = 32
@@ -31,8 +31,17 @@ fn add_time(edit text: Text, seconds: F64) {
   text.add(" s  ")
 }
 
+fn add_lock_change(edit text: Text, change: LockChange, viewer: Viewer) {
+  add_time(edit text, viewer.seconds_at(change.tick))
+  text.add(if change.is_locked { "locked\n" } else { "lock lost\n" })
+}
+
 // Describes the turn that has just been completed.
 fn add_turn(edit text: Text, viewer: Viewer) {
+  // A turn is only listed at the tick that completes it, and has one line for each hole.
+  proved require viewer.history.has(:turn, viewer.tick)
+    and viewer.lines_in_last_turn == viewer.holes
+
   behind = viewer.lines_behind()
   drive = viewer.drive_percent().round().to_int() else panic("a drive has a range")
   add_time(edit text, viewer.seconds())
@@ -42,14 +51,24 @@ fn add_turn(edit text: Text, viewer: Viewer) {
   text.add(", drive {drive}%\n")
 }
 
-// Adds the lines that a run prints for the frame that has just ended.
-pub fn add_news(edit news: Text, frame: Frame, viewer: Viewer, lists_turns: Bool) {
-  for change in frame.lock_changes {
-    add_time(edit news, viewer.seconds_at(change.tick))
-    news.add(if change.is_locked { "locked\n" } else { "lock lost\n" })
-  }
+// Writes a run's news, a frame at a time.
+pub type Reporter { lists_turns: Bool, pub readonly told: ProofOnly<Mark> }
 
-  if lists_turns and frame.completed_turn { add_turn(edit news, viewer) }
+pub fn Reporter.new(viewer: Viewer, lists_turns: Bool) -> Reporter {
+  Reporter { lists_turns, told: proof_only(viewer.mark()) }
+}
+
+// Adds the lines that a run prints for the frame that has just ended.
+pub fn Reporter.add_news(edit self, edit news: Text, frame: Frame, viewer: Viewer) {
+  // No frame is left out or told twice, so neither is a turn or a change of the lock.
+  proved require viewer.is_frame_since(@told, frame)
+  claim @told == viewer.mark()
+  claim add_lock_change.calls.size == frame.lock_changes.size
+  claim add_turn.calls.size == Int(old @lists_turns and frame.completed_turn)
+
+  @told = proof_only(viewer.mark())
+  for change in frame.lock_changes { add_lock_change(edit news, change, viewer) }
+  if @lists_turns and frame.completed_turn { add_turn(edit news, viewer) }
 }
 
 pub fn status(set: Television) -> Text {

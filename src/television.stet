@@ -2,6 +2,7 @@
 import parallel
 import ./camera { Camera }
 import ./disc { Disc }
+import ./judge { judge_after }
 import ./kit { Kit }
 import ./machinery { CameraEnd, Logbook, ReceiverEnd }
 import ./motor { Seconds }
@@ -39,7 +40,14 @@ pub fn Television.new(kit: Kit, beats_per_log: Size = usual_beats_per_log) -> Te
 }
 
 pub fn Television.seconds(self) -> F64 { @viewer.seconds() }
-pub fn Television.is_locked(self) -> Bool { @viewer.is_locked }
+
+pub fn Television.is_locked(self) -> Bool {
+  // It's the judge's verdict on all that the receiver had heard when the last frame ended.
+  spec history = @receiver_end.history
+  claim result == judge_after(history.holes, history.heard[..@viewer.tick]).is_locked()
+
+  @viewer.is_locked
+}
 
 // The light that lingers in the viewer's eye, for each step of a turn.
 pub fn Television.afterimage(self) -> List<u8> { @viewer.exposure().afterimage(@camera.value) }
@@ -54,6 +62,11 @@ pub fn Television.next_frame(edit self, until: Seconds) -> Frame? {
 }
 
 fn Television.next_frame_by(edit self, last_tick: Int) -> Frame? {
+  claim match result {
+    some(frame) => @viewer.is_frame_since(old @viewer.mark(), frame)
+    none => @viewer.mark() == old @viewer.mark() and @viewer.tick >= last_tick
+  }
+
   if @viewer.tick >= last_tick { return none }
   loop {
     if @viewer.next_frame(last_tick) is some(frame) { return frame }

@@ -50,20 +50,27 @@ pub fn Viewer.new(holes: HoleCount, ticks_per_second: F64, take log: Logbook) ->
   Viewer { holes, ticks_per_second, log, history: proof_only(history) }
 }
 
+// How far the viewer has got.
+pub data Mark { tick: Int, turns: Int }
+
+pub spec fn Viewer.mark(self) -> Mark { Mark { tick: @tick, turns: @turns } }
+
+// Whether a frame has all that's happened since a mark. That's each change of the lock, and at most
+// one turn, which the frame's last tick completed.
+pub spec fn Viewer.is_frame_since(self, mark: Mark, frame: Frame) -> Bool {
+  are_lock_changes(frame.lock_changes, @history, mark.tick, @tick)
+    and @turns == mark.turns + Int(frame.completed_turn)
+    and (not frame.completed_turn or (@turns > 0 and @history.has(:turn, @tick)))
+}
+
 // Goes on to the end of the next frame. Returns none if that needs the next log.
 pub fn Viewer.next_frame(edit self, last_tick: Int) -> Frame? {
   require @tick <= last_tick
 
   claim @history == old @history
-
-  // Each turn has a frame of its own, which ends at the very tick that completes it.
-  claim @turns == old @turns + Int(result is some(frame) and frame.completed_turn)
-  claim if @turns > old @turns { @history.has(:turn, @tick) }
-
-  // A frame has each change of the lock since the last one, and says which way it went.
   claim match result {
-    some(frame) => are_lock_changes(frame.lock_changes, @history, old @tick, @tick)
-    none => @tick == old @tick
+    some(frame) => @is_frame_since(old @mark(), frame)
+    none => @mark() == old @mark()
   }
 
   longest_frame = @holes * ticks_per_line * 3 / 2
@@ -121,7 +128,7 @@ spec fn are_lock_changes(changes: [LockChange], history: History, from: Int, to:
 
 // Gives up a log that has no more frames, so that it can be filled again. Call `open` next.
 pub fn Viewer.close(edit self) -> Logbook {
-  claim @history == old @history and @tick == old @tick and @turns == old @turns
+  claim @history == old @history and @mark() == old @mark()
 
   @earlier = @visible_beats(@log.end_tick())
   replace(edit @log, Logbook {})
@@ -130,7 +137,7 @@ pub fn Viewer.close(edit self) -> Logbook {
 pub fn Viewer.open(edit self, take log: Logbook, history: ProofOnly<History>) {
   // It's given each log once, and in order.
   proved require log.tells(@history, history)
-  claim @history == history and @tick == old @tick and @turns == old @turns
+  claim @history == history and @mark() == old @mark()
 
   proof {
     past_is_kept(@history, history, @tick)
