@@ -88,14 +88,15 @@ pub simd fn Exposure.lines(self, camera: Camera) -> (List<Line>, List<Line>) {
   var raster = Raster(first.own.rotor(@holes)), last_turn = List<Line>(), lamps = strip.dark
   for beat in @beats {
     crept = beat.own.rotor(@holes).angle_in_line - raster.rotor.angle_in_line
-    if crept != 0 { _ = raster.sweep(crept, lamps, beat.tick, 0, 1) }
+    if crept != 0 { _ = raster.sweep(crept, lamps, 0, 1, beat.tick) }
 
     (ticks, speed) = (min(@tick - beat.tick, ticks_per_line), beat.own.speed())
     lamp.shine(camera, beat, @holes, ticks, edit lamps)
     var done = 0
     while done < ticks {
       count = raster.rotor.ticks_in_line(speed, ticks - done)
-      if raster.sweep(speed, lamps, beat.tick, done, count) is some(turn) { last_turn = turn }
+      end_tick = beat.tick + done + count
+      if raster.sweep(speed, lamps, done, count, end_tick) is some(turn) { last_turn = turn }
       done += count
     }
   }

@@ -1,7 +1,9 @@
 // The receiver's disc, which spreads the lamp's light into lines. It knows nothing of the signal,
 // so when it's out of step with the camera, the picture rolls.
+must not panic
+
 import ./rotor { Rotor, Speed }
-import ./standard { Ticks, line_length, step_length, steps_per_line, sync_steps }
+import ./standard { Ticks, line_length, step_length, steps_per_line, sync_steps, ticks_per_line }
 import ./strip { Strip, item_length }
 
 // The light that came through one hole at each step across the window.
@@ -24,18 +26,20 @@ pub fn Raster.new(rotor: Rotor) -> Raster {
 
 pub fn Raster.into_lines(take self) -> List<Line> { @lines }
 
-// Turns the disc in front of the lamp for `count` ticks of the beat that starts at `beat_tick`,
-// which must all start in one line. `lamps` has the brightness at each tick of the beat. If that
-// completes a turn, returns its lines.
+// Turns the disc in front of the lamp for `count` of a beat's ticks, up to `end_tick`. They must
+// all start in one line. `lamps` has the brightness at each tick of the beat. If that completes a
+// turn, returns its lines.
 pub inline fn Raster.sweep(
   edit self,
   speed: Speed,
   lamps: Strip,
-  beat_tick: Int,
   first: Ticks,
   count: Ticks,
+  end_tick: Int,
 ) -> List<Line>? {
   require @rotor.angle_in_line + speed * count < line_length + speed
+  proved require @rotor.angle_in_line + speed * count < line_length + speed
+  proved require first + count <= ticks_per_line
 
   // No turn is skipped or made up.
   claim (result is not none) == (old @rotor.angle() + speed * count >= @rotor.turn_length())
@@ -49,7 +53,7 @@ pub inline fn Raster.sweep(
   spread(@rotor.angle_in_line, speed, lamps, first, count, edit @light)
   if not @rotor.advance(speed, count) { return none }
 
-  var line = Line { hole, finished_tick: beat_tick + first + count, light: [0; steps_per_line] }
+  var line = Line { hole, finished_tick: end_tick, light: [0; steps_per_line] }
   line.light.copy_from(@light[..steps_per_line])
   @lines.push(line)
 
@@ -68,10 +72,18 @@ inline fn spread(
   count: Ticks,
   edit light: Strip,
 ) {
+  proved require 0 <= angle < line_length and angle + speed * count < line_length + speed
+  proved require first + count <= ticks_per_line
+  claim never panics
+
   (from, to) = (angle / step_length, (angle + speed * count) / step_length)
   if from == to { return }
   left = step_length - 1 - angle % step_length
   start = first * item_length + (left * item_length).ceil_div(speed)
   stride = (step_length * item_length).ceil_div(speed)
+  prove left + (to - from - 1) * step_length < speed * count
+  prove (to - from - 1) * (stride * speed) <= (to - from - 1) * (step_length * item_length + speed)
+  prove (start + (to - from - 1) * stride) * speed < (first + count + 1) * item_length * speed
+  prove start + (to - from - 1) * stride < (first + count + 1) * item_length
   strip.resample(lamps, start, stride, edit light, from, to - from)
 }

@@ -15,7 +15,7 @@ test "each step shows the lamp as it was when the hole left that step" (speeds: 
       expected.grow_to(angle / step_length, lamps[at])
     }
 
-    if raster.sweep(speed, lamps, tick - count - first, first, count) is some(turn) {
+    if raster.sweep(speed, lamps, first, count, tick) is some(turn) {
       expect turn.map(line => line.hole) == [0, 1, 2] and turn[2].finished_tick == tick
       for line in turn { seen.extend(line.light) }
     }

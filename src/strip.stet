@@ -29,6 +29,8 @@ pub simd fn resample(
   count: Size,
 ) {
   require at + count + block <= out.size
+  proved require count == 0
+    or (start + (count - 1) * stride) / item_length + 2 * block <= source.size
 
   simd512.enable()
   if stride > 2 * item_length {

@@ -176,6 +176,14 @@ fn any_faults(seconds: F64) -> Faults {
   }
 }
 
+// A drawn turn is traced from only so far back. Any line from before that has to have faded.
+fn expect_no_filler(set: Television, true_lines: [Line]) {
+  drawn = set.last_turn()
+  faded_by = set.viewer.tick - 3 * true_lines.size * ticks_per_line
+  expect drawn.size == true_lines.size
+  for hole, line in true_lines { expect drawn[hole] == line or line.finished_tick <= faded_by }
+}
+
 fn expect_plain_frames(kit: Kit, beats_per_log: Size, stops: [F64]) {
   var set = Television(kit, beats_per_log), plain = plain_television.Television(kit)
   for until in stops {
@@ -186,6 +194,7 @@ fn expect_plain_frames(kit: Kit, beats_per_log: Size, stops: [F64]) {
       expect set.viewer.lines_in_last_turn == plain.last_turn.size
       expect set.viewer.drive_percent() == plain.drive_percent()
       expect set.afterimage() == plain.afterimage()
+      if frame.completed_turn { expect_no_filler(set, plain.last_turn) }
     }
 
     expect set.next_frame(until) is none
