@@ -62,6 +62,42 @@ pub fn any_plan() -> Plan {
   Plan { ..spiral_plan(count), hole_mm: sim.one_of([0.001, 3.0, 6.0]), holes: :listed(holes) }
 }
 
+// A generated disc of any size that can be made. Its holes may be uneven, and in any order of
+// radius.
+pub fn any_sized_plan() -> Plan {
+  (count, outer) = (sim.one_of([3, 4, 5 + Sim.below(56)]), sim.one_of([9.0, 130.0, 30_000.0]))
+  inner = outer * any_between(0.5, 0.9)
+  pitch = (outer - inner) / F64(count - 1)
+  var radii = List.filled_by(count, index => inner + pitch * F64(index))
+  listed = List.filled_by(count, hole => {
+    degrees = (F64(hole) + any_between(-0.25, 0.25)) * 360.0 / F64(count)
+    Hole {
+      degrees: degrees.floor_mod(360.0) - sim.one_of([0.0, 360.0]),
+      radius_mm: radii.remove(Sim.below(radii.size)),
+    }
+  })
+
+  (first_radius_mm, last_radius_mm) = sim.one_of([(outer, inner), (inner, outer)])
+  spiral = Spiral { count, first_radius_mm, last_radius_mm }
+  Plan {
+    diameter_mm: outer * any_between(2.5, 3.0),
+    spindle_mm: inner * any_between(0.01, 0.85),
+    hole_mm: pitch * any_between(0.2, 1.9),
+    holes: if Sim.below(2) == 0 { :spiral(spiral) } else { :listed(listed) },
+  }
+}
+
+// Where a plan asks for its holes, worked out without the Disc.
+pub fn planned_holes(plan: Plan) -> List<Hole> {
+  match plan.holes {
+    :listed(holes) => holes
+    :spiral(Spiral { count, first_radius_mm, last_radius_mm }) => List.filled_by(count, hole => {
+      total = first_radius_mm * F64(count - 1 - hole) + last_radius_mm * F64(hole)
+      Hole { degrees: F64(360 * hole) / F64(count), radius_mm: total / F64(count - 1) }
+    })
+  }
+}
+
 fn any_pose() -> Pose {
   (columns, rows, sparseness) =
     (sim.one_of([1, 3, 12]), sim.one_of([1, 4, 11, 30, 31]), 1 + Sim.below(4))
