@@ -6,6 +6,7 @@ import ./raster { Line }
 import ./viewer { LockChange }
 import ./samples { any_between, any_plan, any_silhouettes, spiral_plan, still }
 import ./stage { Silhouette, Waypoint }
+import ./witness { Witness }
 
 // A small set whose motors disagree, wobble and jitter. It shows ten pictures a second.
 fn rough_kit(holes: Int = 8) -> Kit {
@@ -139,9 +140,84 @@ test "whatever goes wrong, the lock is honest" (mishaps: Mishaps) {
 
     if set.is_locked() and not was_locked { expect good_lines >= 5 * 8 }
 
-    // A slip can grow unseen until the next pulse, but never this far.
+    // A slip can grow unseen until the next pulse, but a heavy disc's never gets this far.
     if set.is_locked() { expect steps_apart < 32.0 }
   }
+}
+
+// That kit, with other discs, lags and starts. It still shows 80 lines a second.
+fn any_kit_with(mishaps: Mishaps, lags: [F64]) -> Kit {
+  holes = sim.one_of([3, 4, 5, 13])
+  var kit = Kit {
+    ..kit_with(mishaps),
+    disc: spiral_plan(holes),
+    pictures_per_second: 80.0 / F64(holes),
+    camera_start_degrees: any_between(-360.0, 360.0),
+  }
+
+  kit.camera_motor.lag_seconds = sim.one_of(lags)
+  kit.receiver_motor.lag_seconds = sim.one_of(lags)
+  kit
+}
+
+// Returns how far apart the discs ever were during a lock, in lines.
+fn run_with_witness(kit: Kit, until: Seconds) -> F64 {
+  var set = Television(kit), witness = Witness(), is_wire_dead = false, worst = 0.0
+  while set.seconds() < until {
+    tick = set.viewer.tick
+    if tick % ticks_per_line == 0 {
+      is_wire_dead =
+        kit.dropouts.any(gap => 0.0 <= set.seconds() - gap.from_seconds < gap.for_seconds)
+    }
+
+    witness.watch(tick, set.viewer.camera_rotor(), set.viewer.own_rotor(), is_wire_dead)
+    _ = set.step()
+    if not set.is_locked() { continue }
+    witness.expect_fair_lock(tick, set.disc.holes.size)
+    worst = max(worst, set.lines_behind().abs())
+  }
+
+  worst
+}
+
+test "a heavy disc's lock is never a quarter of a line out, from any start" (mishaps: Mishaps) {
+  expect run_with_witness(any_kit_with(mishaps, [0.5, 0.8, 2.0]), 12.0) < 0.25
+}
+
+test "a lock that's won during a slip that no pulse has shown ends at the next pulse" {
+  var kit = kit_with([
+    Mishap { part: :wire, start: 89, length: 217, strength: 0 },
+    Mishap { part: :receiver, start: 170, length: 6, strength: 127 },
+  ])
+
+  (kit.disc, kit.pictures_per_second) = (spiral_plan(4), 20.0)
+  var set = Television(kit)
+  changes = set.run(9.2)
+  expect changes.size == 4 and changes[3].tick - changes[2].tick <= 10
+  expect run_with_witness(kit, 9.2) < 11.0 / 128.0
+}
+
+test "a light disc's lock is as honest as its pulses allow" (mishaps: Mishaps) {
+  _ = run_with_witness(any_kit_with(mishaps, [0.0, 0.01, 0.1, 0.5]), 12.0)
+}
+
+test "so is the lock of any kit at all" (_run: u8) {
+  (kit, seconds) = any_kit()
+  _ = run_with_witness(kit, seconds)
+}
+
+test "a disc that stops dead can be over a line out before the lock is lost" {
+  var worst = 0.0
+  is_camera = each(true, false)
+  for line in 0..8 {
+    stall = Drag { from_seconds: 6.0 + F64(line) / 80.0, for_seconds: 1.0, percent: 100.0 }
+    var kit = Kit { disc: spiral_plan(8), pictures_per_second: 10.0, camera_start_degrees: 1.0 }
+    edit motor = if is_camera { kit.camera_motor } else { kit.receiver_motor }
+    motor = Faults { lag_seconds: 0.0, drags: [stall] }
+    worst = max(worst, run_with_witness(kit, 6.5))
+  }
+
+  expect 1.0 < worst <= 2.5 + 1.0 / 16.0
 }
 
 test "what's on the stage makes no difference to the steering" {
@@ -201,7 +277,8 @@ fn expect_plain_frames(kit: Kit, beats_per_log: Size, stops: [F64]) {
   }
 }
 
-test "every frame is the plain set's" (_run: u8) {
+// A generated kit, and the time that 700 of its lines take.
+fn any_kit() -> (Kit, F64) {
   (disc, pictures_per_second) = (any_plan(), sim.one_of([0.1, 12.5, 1000.0]))
   seconds = 700.0 / pictures_per_second / F64(Disc(disc).holes.size)
   kit = Kit {
@@ -217,6 +294,11 @@ test "every frame is the plain set's" (_run: u8) {
     silhouettes: any_silhouettes(),
   }
 
+  (kit, seconds)
+}
+
+test "every frame is the plain set's" (_run: u8) {
+  (kit, seconds) = any_kit()
   expect_plain_frames(kit, sim.one_of([1, 7, 300]), [any_between(0.0, seconds), seconds])
 }
 
