@@ -7,13 +7,24 @@
   own motor, as a builder would set a trimmer. It's never told a speed, an angle or a motor's faults.
 - **What does the disc sensor see?** A ring of timing holes, one for each line but the first. The
   same ring on the camera's disc makes the sync pulses, so one template serves for both discs.
+- **Which motors are "reasonable"?** These, which were found by trial. Many others lock too.
+  - The camera's error is within 5%, and the receiver's within 20%.
+  - Neither lag is longer than 25 pictures or 2,000 lines. A heavier disc with hundreds of holes may
+    never hold a lock, even with steady motors.
+  - The camera wobbles by up to 0.2% and jitters by up to 1%, and the receiver by up to 1% and 2%.
+  - A motor whose lag is under 50 lines doesn't wobble or jitter, since nothing would smooth that out.
+    So the harbor with a receiver lag of 0 isn't reasonable: its picture shakes, and gets no lock.
+- **Should a very short drag or dropout count?** They're looked at once in each line's time at the
+  rated speed, counting from 0 seconds, and then hold until the next look. So one that falls between
+  two looks does nothing, and one that covers a look lasts for at least a line's time.
 
 ## Rules that must always hold
 1. The receiver doesn't cheat. It steers only from the signal and its own disc sensor.
 2. It never says "locked" until five pictures in a row have lined up.
 3. It stops saying "locked" as soon as it sees the picture slip, or the pulses stop.
 4. Each completed turn has exactly one line for each hole, however fast or slowly the disc turns.
-5. With reasonable motors, the rolling picture comes to rest the right way up, from any start.
+5. With reasonable motors, the rolling picture comes to rest the right way up, from any start, and is
+   locked within 100 pictures' time.
 6. The template puts every hole where the kit says, and a disc that can't be drilled is refused.
 7. A set of any size that a toy could have runs faster than real time.
 
@@ -25,12 +36,15 @@
 - A disc is refused if two holes touch, if their paths overlap by more than half a hole, if a hole
   reaches the rim, or if the timing holes don't fit between the spindle and the window.
 - The receiver only learns from pulses, so it can take two and a half lines to notice a dead wire or
-  a sudden stall, and a sudden slip goes unseen until the next pulse.
+  a sudden stall, and a sudden slip goes unseen until the next pulse. Until then it may say "locked",
+  or even win a lock, so a light disc that stops dead can be up to two and a half lines out.
+- A disc that gives no pulse for 131,072 lines' time at the rated speed counts as stopped.
 - Without a signal, the lamp is dark and the receiver holds the camera's last known speed.
 - The servo can at most double its motor's drive, and has no brake. A set whose motor is too weak, or
   wobbles too fast for its line rate, doesn't hold a lock. That's a result, so the run exits with 0.
 - A line lingers in the viewer's eye for one and a half pictures, and has faded after three.
-- The offset that `--turns` prints is the discs' true one, which the receiver isn't told.
+- `--turns` prints the lines that the disc has finished since the turn before. Its offset is the
+  discs' true one, which the receiver isn't told.
 - Jitter has a fixed seed, so a kit always gives the same run.
 - `watch` and `--gif` show at most 50 frames a second, and drop the rest. `watch` draws in plain
   characters unless the terminal has at least 256 colors.

@@ -49,6 +49,94 @@ test "it locks with few holes or many, light discs or heavy, and weak motors or 
   expect set.is_locked() and set.run(23.0).is_empty()
 }
 
+// A motor that NOTES.md calls reasonable, and is no worse than `worst`.
+fn any_reasonable_motor(worst: Faults, holes: Int, pictures_per_second: F64) -> Faults {
+  lines_per_second = pictures_per_second * F64(holes)
+  lag_lines = any_between(0.0, sim.one_of([2.0, 50.0, min(25.0 * F64(holes), 2000.0)]))
+  roughness = if lag_lines < 50.0 { 0.0 } else { sim.one_of([1.0, any_between(0.0, 1.0)]) }
+  Faults {
+    error_percent: worst.error_percent * any_between(-1.0, 1.0),
+    wobble_percent: worst.wobble_percent * roughness,
+    wobble_hz: lines_per_second * F64.pow(10.0, any_between(-4.0, 0.0)),
+    jitter_percent: worst.jitter_percent * roughness,
+    lag_seconds: lag_lines / lines_per_second,
+  }
+}
+
+test "any reasonable motors have the picture at rest within 100 pictures" (_run: u8) {
+  holes = sim.one_of([3, 4 + Sim.below(12), 16 + Sim.below(120), sim.one_of([32, 300, 1000])])
+  rate = sim.one_of([0.1, 12.5, 1000.0])
+  worst_camera = Faults { error_percent: 5.0, wobble_percent: 0.2, jitter_percent: 1.0 }
+  worst_receiver = Faults { error_percent: 20.0, wobble_percent: 1.0, jitter_percent: 2.0 }
+  var set = Television(Kit {
+    disc: spiral_plan(holes),
+    pictures_per_second: rate,
+    camera_motor: any_reasonable_motor(worst_camera, holes, rate),
+    receiver_motor: any_reasonable_motor(worst_receiver, holes, rate),
+    camera_start_degrees: any_between(-360.0, 360.0),
+  })
+
+  _ = set.run(100.0 / rate)
+  while set.next_frame(150.0 / rate) is some(frame) {
+    expect set.is_locked() and frame.lock_changes.is_empty()
+    expect set.lines_behind().abs() < 1.0 / 16.0
+  }
+}
+
+test "a disc that's too light to smooth out its jitter really does shake, and gets no lock" {
+  var kit = parse(harbor)
+  kit.receiver_motor = Faults { ..kit.receiver_motor, lag_seconds: 0.0, drags: [] }
+  var set = Television(kit), starts_in_line = 0, most_pictures = 0
+  for beat in 1..=60 * 400 {
+    line = set.viewer.camera_rotor().line
+    expect set.run(F64(beat) / 400.0).is_empty()
+
+    // A picture's first pulse is at the start of its second line.
+    starts_in_line += Int((set.viewer.camera_rotor().line + 31) % 32 < (line + 31) % 32)
+
+    // Pulses are timed to a step, so the last of the tolerance's 8 steps may look like a slip.
+    if set.lines_behind().abs() > 7.0 / 128.0 { starts_in_line = 0 }
+    most_pictures = max(most_pictures, starts_in_line - 1)
+  }
+
+  // The servo does pull it in, but it never stays there for five whole pictures.
+  expect 0 < most_pictures < 5
+
+  kit.receiver_motor = Faults { ..kit.receiver_motor, wobble_percent: 0.0, jitter_percent: 0.0 }
+  var steady = Television(kit)
+  expect steady.run(60.0).map(change => change.is_locked) == [true]
+}
+
+test "a drag or a dropout counts for each beat that starts during it, and no other" {
+  // The harbor's beats start every 0.0025 seconds, and its second log starts at 5.12.
+  (from_seconds, for_seconds, beats) = each(
+    (5.0, 1e-6, 1),
+    (5.0001, 0.0023, 0),
+    (5.1174, 0.0002, 1),
+    (5.1199, 0.0002, 1),
+    (5.1174, 0.005, 2),
+  )
+  var kit = parse(harbor)
+  kit.dropouts = [Dropout { from_seconds, for_seconds }]
+  kit.camera_motor = Faults {
+    lag_seconds: 0.0,
+    drags: [Drag { from_seconds, for_seconds, percent: 100.0 }],
+  }
+
+  var end = CameraEnd(kit, 32), log = Logbook {}, dead_beats = 0
+  for _ in 0..2 {
+    end.run(usual_beats_per_log, edit log)
+    for index, beat in log.camera[..usual_beats_per_log] {
+      start = F64(log.first_tick / ticks_per_line + index) / 400.0
+      expect beat.is_wire_dead == (from_seconds <= start < from_seconds + for_seconds)
+      expect beat.is_wire_dead == (beat.spin.speed() == 0)
+      dead_beats += Int(beat.is_wire_dead)
+    }
+  }
+
+  expect dead_beats == beats
+}
+
 test "a motor that can't keep up never gets a lock" {
   var set = Television(Kit { ..rough_kit(), receiver_motor: Faults { error_percent: -50.0 } })
   expect set.run(15.0).is_empty()
