@@ -87,7 +87,6 @@ pub proof fn during_beat(
   claim later.distance(history.end() + ticks) == history.distance(history.end()) + speed * ticks
   claim later.is_locked_at(history.end() + ticks) == judge.run(signal, sensor, ticks).is_locked()
 
-  unfold history.with_beat(signal, sensor, speed)
   run_goes_on(history.holes, history.heard, signal, sensor, ticks)
   prove later.speeds[..history.end() + ticks]
     == history.speeds + steady(speed, ticks_per_line)[..ticks]
@@ -97,9 +96,6 @@ pub proof fn past_is_kept(earlier: History, later: History, time: Int) {
   require later.extends(earlier), time <= earlier.end()
   claim later.distance(time) == earlier.distance(time)
   claim later.is_locked_at(time) == earlier.is_locked_at(time)
-
-  prove later.heard[..max(time, 0)] == earlier.heard[..max(time, 0)]
-  prove later.speeds[..max(time, 0)] == earlier.speeds[..max(time, 0)]
 }
 
 pub proof fn lists_join(
@@ -120,13 +116,7 @@ pub proof fn lists_join(
   } by {
     past_is_kept(earlier, later, time - 1)
     past_is_kept(earlier, later, time)
-    unfold later.has(event, time)
-    unfold earlier.has(event, time)
   }
-
-  unfold earlier.lists(event, first, from, earlier.end())
-  unfold later.lists(event, second, earlier.end(), later.end())
-  unfold later.lists(event, first + second, from, later.end())
 }
 
 pub proof fn list_goes_on(
@@ -142,7 +132,4 @@ pub proof fn list_goes_on(
 
   spec longer = if from < to and history.has(event, to) { times + [to] } else { times }
   claim history.lists(event, longer, start, to)
-
-  unfold history.lists(event, times, start, from)
-  unfold history.lists(event, longer, start, to)
 }

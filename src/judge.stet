@@ -84,7 +84,6 @@ proof fn pulses_were_heard(holes: HoleCount, heard: [Input], slip: Int) {
   if slip < heard.size {
     spec earlier = heard[..heard.size - 1]
     pulses_were_heard(holes, earlier, slip)
-    prove heard[slip..] == earlier[slip..] + [heard[heard.size - 1]]
   }
 }
 
@@ -123,11 +122,7 @@ pub proof fn run_goes_on(
   claim judge_after(holes, all[..heard.size + ticks])
     == judge_after(holes, heard).run(signal, sensor, ticks)
 
-  if ticks > 0 {
-    run_goes_on(holes, heard, signal, sensor, ticks - 1)
-    prove all[heard.size + ticks - 1]
-      == Input { signal: signal.has(ticks - 1), sensor: sensor.has(ticks - 1) }
-  }
+  if ticks > 0 { run_goes_on(holes, heard, signal, sensor, ticks - 1) }
 }
 
 // The count only changes if the discs part, or if a picture begins before there's a lock.
@@ -147,11 +142,7 @@ pub proof fn count_stays(judge: Judge, signal: Pulses, sensor: Pulses, from: Tic
     min(judge.run(signal, sensor, ticks).starts, 6) == min(before.starts, 6)
   }
 
-  if from < to {
-    count_stays(judge, signal, sensor, from, to - 1)
-    prove min(judge.run(signal, sensor, to - 1).starts, 6) == min(before.starts, 6)
-    prove min(judge.run(signal, sensor, to).starts, 6) == min(before.starts, 6)
-  }
+  if from < to { count_stays(judge, signal, sensor, from, to - 1) }
 }
 
 // A beat has too few pulses for a lock that's lost in it to be won back.
@@ -165,6 +156,4 @@ pub proof fn stays_lost(judge: Judge, signal: Pulses, sensor: Pulses, from: Tick
     stays_lost(judge, signal, sensor, from, to - 1)
     pulses.counts_each(signal, to - 1)
   }
-
-  prove judge.run(signal, sensor, to).pulses <= signal.count_before(to)
 }

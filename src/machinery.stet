@@ -144,11 +144,7 @@ pub simd fn CameraEnd.run(edit self, beats: Size, edit log: Logbook) {
   edit signal = log.signal[..beats]
   var rotor = @rotor, sensor = @sensor, line_began = @line_began, tick = @tick
   for beat in 0..beats {
-    invariant tick == old @tick + beat * ticks_per_line
     invariant rotor.holes == holes and sensor.was_lit == (old self).was_sync(camera, beat)
-    invariant every done in 0..beat {
-      are_pulses_of(signal[done], camera[done], holes, (old self).was_sync(camera, done))
-    }
 
     speed = @motor.update(rated_speed, pulls[beat], drags, () => times[beat])
     is_wire_dead =
@@ -156,10 +152,7 @@ pub simd fn CameraEnd.run(edit self, beats: Size, edit log: Logbook) {
     camera[beat] = CameraBeat { spin: Spin(rotor, speed), is_wire_dead, line_began }
     spec was_sync = sensor.was_lit
     signal[beat] = if is_wire_dead { sensor.miss() } else { sensor.watch(rotor, speed) }
-    prove camera[beat].spin.rotor(holes) == rotor
-    prove are_pulses_of(signal[beat], camera[beat], holes, was_sync) by {
-      unfold are_pulses_of(signal[beat], camera[beat], holes, was_sync)
-    }
+    prove are_pulses_of(signal[beat], camera[beat], holes, was_sync)
 
     tick += ticks_per_line
     if rotor.advance(speed, ticks_per_line) { line_began = tick - rotor.angle_in_line / speed }
@@ -184,7 +177,6 @@ pub type ReceiverEnd {
 pub fn ReceiverEnd.new(kit: Kit, holes: HoleCount) -> ReceiverEnd {
   claim result.history == History { holes }
 
-  proof unfold History { holes }.distance(0)
   lines_per_second = kit.pictures_per_second * F64(holes)
   ReceiverEnd {
     rotor: Rotor(holes),
@@ -217,21 +209,9 @@ pub simd fn ReceiverEnd.run(edit self, edit log: Logbook) {
   drags = @motor.drags_near(times)
   edit own = log.own[..beats + 1]
   var rotor = @rotor, sensor = @sensor, lines = @lines
-  proof {
-    unfold @history.lists(:turn, times_of(log.turns), first, first)
-    unfold @history.lists(:lock_change, log.lock_ticks, first, first)
-  }
-
   for beat in 0..beats {
     invariant @history.extends(old @history) and @history.end() == first + beat * ticks_per_line
     invariant @receiver.holes == @history.holes and @receiver.heard == @history.heard
-    invariant is_at_end_of(@history, rotor, lines)
-    invariant are_turns_since(first, @history, log.turns)
-    invariant @history.lists(:lock_change, log.lock_ticks, first, @history.end())
-    invariant every time in first..@history.end() {
-      @history.heard[time].signal
-        == signal[(time - first) / ticks_per_line].has((time - first) % ticks_per_line)
-    }
 
     speed = @motor.update(@receiver.drive, pulls[beat], drags, () => times[beat])
     own[beat] = OwnBeat { spin: Spin(rotor, speed), drive: u32(@receiver.drive) }
@@ -240,7 +220,6 @@ pub simd fn ReceiverEnd.run(edit self, edit log: Logbook) {
     start = log.first_tick + beat * ticks_per_line
     spec earlier: History = @history
     spec earlier_turns = log.turns
-    spec lock_ticks = log.lock_ticks + times_of_changes(changes, start)
     @history = proof_only(earlier.with_beat(signal[beat], sensed, speed))
     proof {
       logs_lock_changes(earlier, signal[beat], sensed, speed, changes)
@@ -257,7 +236,6 @@ pub simd fn ReceiverEnd.run(edit self, edit log: Logbook) {
 
     if changes.won is some(tick) { log.lock_ticks.push(start + tick + 1) }
     if changes.lost is some(tick) { log.lock_ticks.push(start + tick + 1) }
-    prove log.lock_ticks == lock_ticks
     add_turns(edit log.turns, rotor, lines, speed, start, @history)
     proof turns_join(earlier, @history, first, earlier_turns, log.turns[earlier_turns.size..])
     prove log.turns == earlier_turns + log.turns[earlier_turns.size..]
@@ -288,24 +266,14 @@ inline fn add_turns(
   var to_go = rotor.turn_length() - rotor.angle()
   spec var last = start
   spec var added: [Turn] = []
-  proof unfold history.lists(:turn, times_of(added), start, start)
   while to_go <= speed * ticks_per_line {
     invariant turns == old turns + added
     invariant rotor.angle() + to_go == (added.size + 1) * rotor.turn_length()
-    invariant start <= last <= history.end()
-    invariant to_go - rotor.turn_length() <= speed * (last - start) < to_go
-    invariant history.lists(:turn, times_of(added), start, last)
     invariant every turn in added { turn.lines == history.lines_by(turn.tick) }
 
     ticks = to_go.ceil_div(speed)
     turn = Turn { tick: start + ticks, lines: lines + rotor.lines_finished(speed, ticks) }
-    proof {
-      prove speed * (ticks - 1) < to_go <= speed * ticks
-      prove last < turn.tick
-      lists_next_turn(history, rotor, lines, speed, start, times_of(added), last, turn.tick)
-      prove times_of(added + [turn]) == times_of(added) + [turn.tick]
-    }
-
+    proof lists_next_turn(history, rotor, lines, speed, start, times_of(added), last, turn.tick)
     spec last = turn.tick
     spec added = added + [turn]
     turns.push(turn)
@@ -313,7 +281,6 @@ inline fn add_turns(
   }
 
   proof lists_next_turn(history, rotor, lines, speed, start, times_of(added), last, history.end())
-  prove turns[old turns.size..] == added
 }
 
 fn resize<T: Plain>(edit items: List<T>, size: Size, filler: T) {

@@ -52,7 +52,6 @@ pub inline fn Pulses.add(edit self, tick: Tick) {
     appends(@bytes, tick, from)
   }
 
-  proof appends(@bytes, tick, 0)
   @bytes |= Pulses.one(tick).bytes <<% @bytes.bit_width()
 }
 
@@ -118,15 +117,6 @@ proof fn finds_next(pulses: Pulses, from: Int) {
   spec next = first_from(pulses.bytes, from)
   claim next == ticks_per_line or pulses.has(next)
   claim every tick in from..next { not pulses.has(tick) }
-
-  prove every tick in from..=next { first_from(pulses.bytes, tick) == next } by {
-    finds_same(pulses.bytes, from, tick)
-  }
-}
-
-proof fn finds_same(bytes: u64, from: Int, later: Int) {
-  require from <= later <= first_from(bytes, from)
-  claim first_from(bytes, later) == first_from(bytes, from)
 }
 
 spec fn appended(bytes: u64, tick: Tick) -> u64 {

@@ -84,6 +84,5 @@ inline fn spread(
   prove left + (to - from - 1) * step_length < speed * count
   prove (to - from - 1) * (stride * speed) <= (to - from - 1) * (step_length * item_length + speed)
   prove (start + (to - from - 1) * stride) * speed < (first + count + 1) * item_length * speed
-  prove start + (to - from - 1) * stride < (first + count + 1) * item_length
   strip.resample(lamps, start, stride, edit light, from, to - from)
 }

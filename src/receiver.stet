@@ -142,6 +142,7 @@ fn Replay.run(edit self, signal: Pulses, sensor: Pulses, judge: ProofOnly<Judge>
 
   var done: Ticks = 0
   while done < ticks_per_line {
+    // The lock is as if it had been shown each tick so far, and its changes have all been noted.
     invariant @has_reached(judge, signal, sensor, done)
 
     spec before = self
@@ -201,7 +202,6 @@ inline fn Replay.take_tick(edit self, tick: Tick, signal_pulses: Bool, sensor_pu
 inline fn is_in_line(camera_disc: Tracker, own_disc: Tracker, holes: HoleCount) -> Bool {
   claim if result { are_lined_up(camera_disc.angle(), own_disc.angle(), holes) }
 
-  proof lined_up_means(camera_disc, own_disc, holes)
   angle_behind(camera_disc, own_disc, holes) is some(angle) and angle.abs() <= tolerance
 }
 

@@ -31,25 +31,13 @@ pub inline fn Sensor.watch(edit self, rotor: Rotor, speed: Speed) -> Pulses {
   claim @was_lit == rotor.is_lit_after(speed, last_tick)
 
   spec was_lit = @was_lit
-  prove every tick in 1..ticks_per_line {
-    hole_arrives(rotor, speed, was_lit, tick)
-      == (lines_passed(rotor, speed, tick - 1) < lines_passed(rotor, speed, tick)
-        and (rotor.line + lines_passed(rotor, speed, tick)) % rotor.holes != 0)
-  } by {
-    arrives_with_line(rotor, speed, was_lit, tick)
-  }
 
   var pulses = Pulses(), line = rotor.line
   (angle, last_speed) = (rotor.angle_in_line, replace(edit @last_speed, speed))
   end = angle + last_tick * speed
   starts_lit = angle < hole_length and not @was_lit and line != 0
-  prove starts_lit == hole_arrives(rotor, speed, was_lit, 0) by {
-    unfold hole_arrives(rotor, speed, was_lit, 0)
-  }
 
   if line_length <= end < 2 * line_length and not starts_lit and line + 1 < rotor.holes {
-    proof line_begins(rotor, speed, 1)
-    proof line_begins(rotor, speed, 2)
     @was_lit = end < line_length + hole_length
     return Pulses.one(ticks_to_cover(line_length - angle, speed, last_speed))
   }
@@ -62,7 +50,6 @@ pub inline fn Sensor.watch(edit self, rotor: Rotor, speed: Speed) -> Pulses {
         == (hole_arrives(rotor, speed, was_lit, tick) and lines_passed(rotor, speed, tick) < passed)
     }
 
-    proof line_begins(rotor, speed, passed)
     line = rotor.line_after(line)
     if line != 0 { pulses.add((passed * line_length - angle - 1) / speed + 1) }
   }
@@ -94,27 +81,4 @@ inline fn ticks_to_cover(angle: Int, speed: Speed, last_speed: Speed) -> Int {
 
 spec fn lines_passed(rotor: Rotor, speed: Speed, ticks: Int) -> Int {
   (rotor.angle_in_line + speed * ticks) / line_length
-}
-
-// No disc is fast enough to skip a timing hole, so each is first seen as its line begins.
-proof fn arrives_with_line(rotor: Rotor, speed: Speed, was_lit: Bool, tick: Int) {
-  require tick > 0
-
-  spec passed = lines_passed(rotor, speed, tick)
-  claim hole_arrives(rotor, speed, was_lit, tick)
-    == (lines_passed(rotor, speed, tick - 1) < passed and (rotor.line + passed) % rotor.holes != 0)
-
-  unfold hole_arrives(rotor, speed, was_lit, tick)
-  mul_nonnegative(speed, tick - 1)
-  cases lines_passed(rotor, speed, tick - 1) == passed
-}
-
-proof fn line_begins(rotor: Rotor, speed: Speed, passed: Int) {
-  require speed > 0, passed > 0
-  claim every tick in 0..ticks_per_line {
-    (lines_passed(rotor, speed, tick) >= passed)
-      == (tick > (passed * line_length - rotor.angle_in_line - 1) / speed)
-  } by {
-    quotient_bound(passed * line_length - rotor.angle_in_line - 1, speed, tick)
-  }
 }

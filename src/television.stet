@@ -90,6 +90,7 @@ pub inline fn Television.play(edit self, until: Seconds, on_frame: nonblocking f
     edit receiver_end = @receiver_end
     camera_end.run(beats, edit ahead)
     for left in reverse 0..logs {
+      // The viewer has had each log that's complete, and `ahead` is the next, unless none is left.
       invariant viewer.history == receiver_end.history
       invariant if left > 0 {
         ahead.first_tick == receiver_end.history.end()

@@ -147,10 +147,6 @@ pub inline fn Tracker.follow(edit self, pulses: Pulses) -> Course {
           } by {
             unfold @after_wait(tick).next(true)
           }
-
-          prove @after_wait(tick).next_wander(true) == wander_of(jump, change) by {
-            unfold @after_wait(tick).next_wander(true)
-          }
         }
 
         (@gap, @line) = (after, line + 1)
@@ -234,8 +230,6 @@ pub proof fn counts_each_pulse(tracker: Tracker, has_pulse: Bool) {
   claim if (tracker.line, next.line) is (some(was), some(line)) {
     if next.is_at_start() { was == tracker.holes - 1 } else { line == was + Int(has_pulse) }
   }
-
-  unfold tracker.next(has_pulse)
 }
 
 pub spec fn Tracker.after_wait(self, ticks: Ticks) -> Tracker {
@@ -289,7 +283,7 @@ pub proof fn quiet_ticks(tracker: Tracker, pulses: Pulses, from: Ticks, to: Tick
 
 proof fn usual_speed_is_right(gap: Int) {
   require 0 < gap < 256
-  claim usual_speeds[gap] == line_length / gap by { cases gap }
+  claim usual_speeds[gap] == line_length / gap
 }
 
 proof fn one_pulse(tracker: Tracker, pulses: Pulses, tick: Tick) {
@@ -303,7 +297,6 @@ proof fn one_pulse(tracker: Tracker, pulses: Pulses, tick: Tick) {
   }
 
   quiet_ticks(tracker, pulses, 0, tick)
-  unfold tracker.run(pulses, tick + 1)
   quiet_ticks(tracker, pulses, tick + 1, ticks_per_line)
 }
 
@@ -314,8 +307,6 @@ pub proof fn runs_steadily(tracker: Tracker, ticks: Ticks, all: Ticks) {
   claim tracker.angle() is some(angle)
     and tracker.after_wait(ticks).angle() == angle + ticks * tracker.pace()
     and tracker.after_wait(all).angle() == angle + all * tracker.pace()
-
-  mul_monotonic(ticks, all, tracker.pace())
 }
 
 proof fn waits_add_up(tracker: Tracker, ticks: Ticks) {
@@ -324,9 +315,6 @@ proof fn waits_add_up(tracker: Tracker, ticks: Ticks) {
   spec waited = tracker.after_wait(ticks)
   claim waited.next(false) == tracker.after_wait(ticks + 1)
   claim waited.next_wander(false) == 0 and not waited.next(false).is_at_start()
-
-  unfold waited.next(false)
-  unfold waited.next_wander(false)
 }
 
 // What a Course's `wander` promises, for any two ticks of a beat.
@@ -347,8 +335,6 @@ pub proof fn wander_is_a_bound(tracker: Tracker, pulses: Pulses, from: Ticks, to
     spec last = tracker.run(pulses, to - 1)
     wander_is_a_bound(tracker, pulses, from, to - 1)
     wander_of_tick(last.tracker, pulses.has(to - 1), to - from)
-    unfold tracker.run(pulses, to)
-    cases after.tracker.is_at_start()
   }
 }
 
@@ -361,9 +347,4 @@ proof fn wander_of_tick(tracker: Tracker, has_pulse: Bool, ticks: Ticks) {
       and (was + tracker.pace() - angle - turn + ticks * (next.pace() - tracker.pace())).abs()
         <= wander
   }
-
-  unfold tracker.next(has_pulse)
-  unfold tracker.next_wander(has_pulse)
-  prove (ticks * (next.pace() - tracker.pace())).abs()
-    <= ticks_per_line * (next.pace() - tracker.pace()).abs()
 }

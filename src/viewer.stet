@@ -46,7 +46,6 @@ pub fn Viewer.new(holes: HoleCount, ticks_per_second: F64, take log: Logbook) ->
   spec history = History { holes }
   claim result.history == history and result.turns == 0
 
-  proof starts_empty(holes)
   Viewer { holes, ticks_per_second, log, history: proof_only(history) }
 }
 
@@ -105,11 +104,8 @@ fn take_lock_changes(
 
   var changes = List<LockChange>()
   spec var now = from
-  proof unfold history.lists(:lock_change, changes.map(change => change.tick), from, from)
   while ticks.first() is some(next) and next <= to {
     invariant from <= now <= to and is_locked == history.is_locked_at(now)
-    invariant are_lock_changes(changes, history, from, now)
-    invariant history.lists(:lock_change, ticks.items(), now, history.end())
 
     proof takes_lock_change(history, changes, ticks.items(), from, now, next)
     spec now = next

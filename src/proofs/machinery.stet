@@ -39,11 +39,7 @@ proof fn logs_lock_changes(
     later.has(:lock_change, time) == (changes.count(tick) != changes.count(tick + 1))
   } by {
     during_beat(history, signal, sensor, speed, time - history.end() - 1)
-    during_beat(history, signal, sensor, speed, time - history.end())
-    unfold later.has(:lock_change, time)
   }
-
-  unfold later.lists(:lock_change, times, history.end(), later.end())
 }
 
 // Whether the history's last beat is one that the disc began at this place and speed.
@@ -77,9 +73,6 @@ proof fn turn_ends(
 
   spec to_go = turns * rotor.turn_length() - rotor.angle()
   claim (history.turns_by(time) >= lines / rotor.holes + turns) == (speed * (time - start) >= to_go)
-
-  quotient_bound(history.lines_by(time), rotor.holes, lines / rotor.holes + turns)
-  prove lines == lines / rotor.holes * rotor.holes + rotor.line
 }
 
 // After one turn, there's none until the disc has gone all the way around again.
@@ -101,12 +94,8 @@ proof fn next_turn(
 
   claim history.has(:turn, time) == (speed * (time - start) >= to_go)
 
-  mul_monotonic(from - start, time - 1 - start, speed)
   turn_ends(history, rotor, lines, speed, start, turns, time - 1)
-  turn_ends(history, rotor, lines, speed, start, turns, time)
   turn_ends(history, rotor, lines, speed, start, turns + 1, time - 1)
-  turn_ends(history, rotor, lines, speed, start, turns + 1, time)
-  unfold history.has(:turn, time)
 }
 
 proof fn lists_next_turn(
@@ -135,15 +124,12 @@ proof fn lists_next_turn(
   )
 
   prove every time in from + 1..to { not history.has(:turn, time) } by {
-    mul_monotonic(time - start, to - 1 - start, speed)
     next_turn(history, rotor, lines, speed, start, times.size, from, time)
   }
 
   if from < to {
     next_turn(history, rotor, lines, speed, start, times.size, from, to)
   }
-
-  list_goes_on(history, :turn, times, start, from, to)
 }
 
 proof fn beat_moves_disc(
@@ -183,10 +169,4 @@ pub proof fn turns_join(
   claim are_turns_since(from, later, first + second)
 
   lists_join(earlier, later, :turn, from, times_of(first), times_of(second))
-  prove times_of(first + second) == times_of(first) + times_of(second)
-  prove every index, turn in first { turn.lines == later.lines_by(turn.tick) } by {
-    unfold earlier.lists(:turn, times_of(first), from, earlier.end())
-    prove times_of(first)[index] <= earlier.end()
-    past_is_kept(earlier, later, turn.tick)
-  }
 }

@@ -29,11 +29,6 @@ proof fn turns_are_ignored(a: Int, b: Int, holes: HoleCount, turns: Int) {
   claim if 2 * apart.abs() <= holes * line_length {
     are_lined_up(a, b, holes) == (apart.abs() <= tolerance)
   }
-
-  spec turn = holes * line_length
-  unfold are_lined_up(a, b, holes)
-  prove if 0 <= apart < turn { (a - b).floor_mod(turn) == apart }
-  prove if -turn <= apart < 0 { (a - b).floor_mod(turn) == apart + turn }
 }
 
 // Discs that end a beat in line, with room to spare for their drift and wander, were so all along.
@@ -69,7 +64,7 @@ proof fn was_in_line(judge: Judge, signal: Pulses, sensor: Pulses, ticks: Ticks)
   spec wrap = if apart > tolerance { -1 } else if apart < -tolerance { 1 } else { 0 }
   spec turns = wrap + camera.starts - camera_end.starts - own.starts + own_end.starts
   spec (a, b) = (camera.tracker.angle() else 0, own.tracker.angle() else 0)
-  prove (a - b + turns * holes * line_length).abs() <= tolerance by { cases wrap }
+  prove (a - b + turns * holes * line_length).abs() <= tolerance
   turns_are_ignored(a, b, holes, turns)
 }
 
@@ -144,7 +139,7 @@ proof fn drifts_steadily(camera: Tracker, own: Tracker, ticks: Ticks, all: Ticks
   tracker.runs_steadily(camera, ticks, all)
   tracker.runs_steadily(own, ticks, all)
   spec gain = camera.pace() - own.pace()
-  prove 0 <= ticks * gain <= all * gain or all * gain <= ticks * gain <= 0 by { cases gain < 0 }
+  prove 0 <= ticks * gain <= all * gain or all * gain <= ticks * gain <= 0
 }
 
 proof fn skips_rightly(
@@ -190,8 +185,5 @@ proof fn takes_tick_rightly(
 
   lined_up_means(after.camera_disc, after.own_disc, after.holes)
   prove agree(judge.run(signal, sensor, tick + 1), after.camera_disc, after.own_disc, after.lock)
-  if before.changes.lost is some(lost) {
-    stays_lost(judge, signal, sensor, lost + 1, tick)
-    stays_lost(judge, signal, sensor, lost + 1, tick + 1)
-  }
+  if before.changes.lost is some(lost) { stays_lost(judge, signal, sensor, lost + 1, tick + 1) }
 }

@@ -1,12 +1,6 @@
 // Why taking the logged events in order keeps the viewer in step with the history.
 part of viewer
 
-proof fn starts_empty(holes: HoleCount) {
-  spec history = History { holes }
-  claim history.distance(0) == 0 and not history.is_locked_at(0)
-  claim history.lists(:turn, [], 0, 0) and history.lists(:lock_change, [], 0, 0)
-}
-
 // Nothing happens before a list's first time, and what's left of the list is still complete.
 proof fn takes_first(history: History, event: Event, times: [Int], from: Int, to: Int) {
   require history.lists(event, times, from, history.end())
@@ -18,9 +12,6 @@ proof fn takes_first(history: History, event: Event, times: [Int], from: Int, to
   claim from <= to and is_first == (from < to and history.has(event, to))
   claim every time in from + 1..to { not history.has(event, time) }
   claim history.lists(event, if is_first { times[1..] } else { times }, to, history.end())
-
-  unfold history.lists(event, times, from, history.end())
-  unfold history.lists(event, if is_first { times[1..] } else { times }, to, history.end())
 }
 
 proof fn nothing_changes(history: History, event: Event, from: Int, to: Int) {
@@ -31,10 +22,7 @@ proof fn nothing_changes(history: History, event: Event, from: Int, to: Int) {
     :lock_change => history.is_locked_at(to) == history.is_locked_at(from)
   }
 
-  if from < to {
-    nothing_changes(history, event, from, to - 1)
-    unfold history.has(event, to)
-  }
+  if from < to { nothing_changes(history, event, from, to - 1) }
 }
 
 proof fn takes_lock_change(
@@ -61,8 +49,6 @@ proof fn takes_lock_change(
   takes_first(history, :lock_change, ticks, now, to)
   list_goes_on(history, :lock_change, taken, from, now, to)
   if now < to { nothing_changes(history, :lock_change, now, to - 1) }
-  unfold history.has(:lock_change, to)
-  prove (changes + [change]).map(each => each.tick) == taken + [to]
 }
 
 proof fn takes_turn(history: History, turns: [Turn], from: Int, to: Int) {
@@ -83,10 +69,7 @@ proof fn takes_turn(history: History, turns: [Turn], from: Int, to: Int) {
   if from < to {
     nothing_changes(history, :turn, from, to - 1)
     turn_ends_with_a_line(history, to)
-    unfold history.has(:turn, to)
   }
-
-  prove if is_turn { times_of(turns[1..]) == times_of(turns)[1..] }
 }
 
 // No disc is fast enough to finish two lines in a tick.
@@ -97,7 +80,4 @@ proof fn turn_ends_with_a_line(history: History, time: Int) {
   claim if turns != history.turns_by(time - 1) {
     turns == history.turns_by(time - 1) + 1 and history.lines_by(time) == turns * history.holes
   }
-
-  prove history.distance(time) == history.distance(time - 1) + history.speeds[time - 1]
-  prove 0 <= history.lines_by(time) - history.lines_by(time - 1) <= 1
 }
