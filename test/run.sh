@@ -18,6 +18,14 @@ expect_text() {
   grep -qF -- "$2" "$1" || { echo "expected '$2' in $1, but got: $(cat "$1")"; exit 1; }
 }
 
+# Checks that the file out lists each turn once, in order and with 32 lines, up to its last count.
+expect_each_turn() {
+  awk '$3 == "turn" && ($4 != ++turns ":" || $5 != 32) { bad = 1 }
+    $4 == "turns," { gsub(",", "", $3); total = $3 + 0 }
+    END { exit bad || turns == 0 || turns != total }' out \
+    || { echo "a turn was left out, repeated or short of lines"; exit 1; }
+}
+
 examples=$(dirname "$0")/../examples
 
 # Each example locks, is knocked out of step once, and locks again.
@@ -34,6 +42,7 @@ STET_CORES=1 "$PROGRAM" run "$harbor" --seconds 20 --turns --gif one.gif > one
 expect_exit 0 "$PROGRAM" run "$harbor" --seconds 20 --turns --gif all.gif
 cmp one out
 cmp one.gif all.gif
+expect_each_turn
 expect_exit 0 "$PROGRAM" run "$harbor" --seconds 20 --turns --gif /dev/null
 cmp one out
 expect_exit 2 "$PROGRAM" run "$harbor" --gif /dev/zero
@@ -42,6 +51,7 @@ expect_exit 2 "$PROGRAM" run "$harbor" --gif /dev/zero
 STET_CORES=1 "$PROGRAM" run "$harbor" --seconds 600 --turns > one
 expect_exit 0 "$PROGRAM" run "$harbor" --seconds 600 --turns
 cmp one out
+expect_each_turn
 
 # Discs that take 22 seconds over a line can lock, and still have to notice when the pulses stop.
 cat > crawl.json <<'END'
