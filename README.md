@@ -81,18 +81,37 @@ sees, from that log and the precomputed hole paths (exposure.stet).
 
 ## What's proved
 
-- When a turn of the receiver's disc is drawn, it has exactly one line for each hole, in order. Each
-  beat logs exactly as many turns as the disc completed in it. Reading those back from the log, and
-  what light is in the lines, are only tested. `--turns` draws nothing, so the number of lines that
-  it prints is the number of holes.
-- Whenever the receiver ends a beat claiming a lock, the angles that it has worked out from the signal
-  and from its sensor agree to a sixteenth of a line. That they agree during the beat, and working
-  them out from the pulses, are only tested.
-- The lock is claimed exactly when five whole pictures have been reported in line, and one report
-  that they're out of line withdraws it. Spotting where each picture starts, and which ticks need
-  reporting, are only tested.
-- No silhouette can imitate a sync pulse, or hide one. So the signal's pulses are taken from the
-  camera's timing ring alone, without tracing the stage. Their timing is only tested.
+A *tick* is 1/128 of a beat. judge.stet says what the lock should be at every tick, and history.stet
+what a run's turns are, so read those as part of the claims. The longer lemmas are in src/proofs/.
+
+**The lock**
+- At every tick, including those that the receiver skips, it claims a lock exactly when the angles
+  that it has from the signal and from its sensor have agreed to a sixteenth of a line for five whole
+  pictures. One tick out of line withdraws it.
+- Those pictures are whole: since the last slip, the signal has had all of their pulses, and one more.
+- A picture starts at a gap of about two lines, unless the count of pulses says that it's too soon.
+  Each other pulse moves the angle to the next line, or loses the count. It's also lost if none comes
+  for two and a half lines. Those lines are at the speed that the receiver has measured. That the
+  speed is right, and so that the angles are near the discs' true ones, is only tested.
+- The lock that the set gives for its status line and the film's dot is that same lock, at the tick
+  where the frame ends. Each change is reported once, with its tick and its direction.
+
+**Turns**
+- Each turn that the receiver's disc completes is counted once, at the tick that completes it, however
+  the run is cut into logs. `--turns` makes one entry for each, filmed or not.
+- The disc finishes exactly one line for each hole in every turn. `--turns` prints that count.
+- A turn that's drawn has one line for each hole, in order, and the raster can't panic. Lines from
+  before the tracing starts are dark filler. That only faded lines are left so is only tested.
+
+The proofs of both stop where a report's entry is made. Its wording, writing it out, and drawing the
+status and the dot are only tested.
+
+**The signal**
+- No silhouette can imitate a sync pulse, or hide one. The receiver hears a pulse at exactly the ticks
+  where the camera's signal falls below black, for the disc's place and the wire's state as they were
+  logged. Working those out from the kit is only tested.
+- A disc's sensor gives a pulse exactly when a timing hole arrives. That the receiver's sensor is
+  pointed at its own disc is only tested.
 - No train of pulses can crash the receiver's electronics or make them allocate memory. The compiler
   also checks that their step has no input but the pulses of the signal and of the sensor.
 
@@ -101,9 +120,14 @@ sees, from that log and the precomputed hole paths (exposure.stet).
 - The set agrees exactly with a plain one that does all of its work at every tick, on the examples
   and on generated kits. So do the screen and the GIF's compression, with plain versions that take a
   pixel at a time. Most of those are in src/plain_*.tests.
-- The servo pulls the picture in from twelve starts, and with light, heavy, weak and strong motors.
-- Under generated drags and dropouts, the lock agrees with the discs' true angles.
+- The servo pulls the picture in, on generated kits whose motors NOTES.md calls reasonable.
+- On generated kits, with any faults, a locked set's discs really have reached five pictures' timing
+  holes together, and neither's next hole is overdue (src/witness.tests). Between holes, a slip goes
+  unseen. With lags of 40 lines or more and brief drags it stays under a quarter of a line, but a disc
+  with no lag that stops dead can be up to two and a half lines out.
+- On generated discs, the template's holes, window and caption match the kit and the simulated camera.
+  A disc is refused just where a model of the rules says, to a millionth of a millimeter or a degree.
 - The precomputed hole paths give the same signal as plain trigonometry.
-- The template's positions, the refusal of bad discs, the pictures, the GIF and the speed.
+- When drags and dropouts take effect, the light in the lines, the pictures, the GIF and the speed.
 
 A kit's numbers are checked as it's read. Other arithmetic that isn't proved is checked as it runs.
