@@ -83,6 +83,17 @@ test "any reasonable motors have the picture at rest within 100 pictures" (_run:
   }
 }
 
+test "a disc with many holes and the default lag locks for good, if its motors are steady" {
+  var set = Television(Kit {
+    disc: spiral_plan(625),
+    pictures_per_second: 25.0,
+    camera_motor: Faults { error_percent: 5.0 },
+    receiver_motor: Faults { error_percent: -20.0 },
+  })
+
+  expect set.run(60.0).map(change => change.is_locked) == [true]
+}
+
 test "a disc that's too light to smooth out its jitter really does shake, and gets no lock" {
   var kit = parse(harbor)
   kit.receiver_motor = Faults { ..kit.receiver_motor, lag_seconds: 0.0, drags: [] }
