@@ -63,24 +63,49 @@ fn any_reasonable_motor(worst: Faults, holes: Int, pictures_per_second: F64) -> 
   }
 }
 
+// After some pictures' time, the set has to stay locked, and really in step, for as long again.
+fn expect_rest_after(kit: Kit, pictures: F64) {
+  var set = Television(kit)
+  seconds = pictures / kit.pictures_per_second
+  _ = set.run(seconds)
+  while set.next_frame(2.0 * seconds) is some(frame) {
+    expect set.is_locked() and frame.lock_changes.is_empty()
+    expect set.lines_behind().abs() < 1.0 / 16.0
+  }
+}
+
 test "any reasonable motors have the picture at rest within 100 pictures" (_run: u8) {
   holes = sim.one_of([3, 4 + Sim.below(12), 16 + Sim.below(120), sim.one_of([32, 300, 1000])])
   rate = sim.one_of([0.1, 12.5, 1000.0])
   worst_camera = Faults { error_percent: 5.0, wobble_percent: 0.2, jitter_percent: 1.0 }
   worst_receiver = Faults { error_percent: 20.0, wobble_percent: 1.0, jitter_percent: 2.0 }
-  var set = Television(Kit {
+  kit = Kit {
     disc: spiral_plan(holes),
     pictures_per_second: rate,
     camera_motor: any_reasonable_motor(worst_camera, holes, rate),
     receiver_motor: any_reasonable_motor(worst_receiver, holes, rate),
     camera_start_degrees: any_between(-360.0, 360.0),
-  })
-
-  _ = set.run(100.0 / rate)
-  while set.next_frame(150.0 / rate) is some(frame) {
-    expect set.is_locked() and frame.lock_changes.is_empty()
-    expect set.lines_behind().abs() < 1.0 / 16.0
   }
+
+  expect_rest_after(kit, pictures: 100.0)
+}
+
+test "steady motors bring even a very heavy disc to rest, once it's up to speed" (_run: u8) {
+  holes = sim.one_of([1000, 3 + Sim.below(998)])
+  lag_lines = F64.pow(10.0, any_between(3.3, 4.8))
+  lag_pictures = lag_lines / F64(holes)
+  kit = Kit {
+    disc: spiral_plan(holes),
+    pictures_per_second: 25.0,
+    camera_motor: Faults { error_percent: sim.one_of([5.0, any_between(-5.0, 5.0)]) },
+    receiver_motor: Faults {
+      error_percent: sim.one_of([-20.0, any_between(-20.0, 20.0)]),
+      lag_seconds: lag_pictures / 25.0,
+    },
+    camera_start_degrees: any_between(-360.0, 360.0),
+  }
+
+  expect_rest_after(kit, pictures: 100.0 + 4.0 * lag_pictures)
 }
 
 test "a disc with many holes and the default lag locks for good, if its motors are steady" {
