@@ -9,8 +9,8 @@
   same ring on the camera's disc makes the sync pulses, so one template serves for both discs.
 - **Which motors are "reasonable"?** These, which were found by trial. Many others lock too.
   - The camera's error is within 5%, and the receiver's within 20%.
-  - Neither lag is longer than 25 pictures or 2,000 lines. A heavier disc with hundreds of holes may
-    never hold a lock, even with steady motors.
+  - Neither lag is longer than 25 pictures or 2,000 lines. If the motors are steady, a heavier
+    receiver locks too, at most four lags later. It may be too slow to follow a camera that wobbles.
   - The camera wobbles by up to 0.2% and jitters by up to 1%, and the receiver by up to 1% and 2%.
   - A motor whose lag is under 50 lines doesn't wobble or jitter, since nothing would smooth that out.
     So the harbor with a receiver lag of 0 isn't reasonable: its picture shakes, and gets no lock.

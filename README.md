@@ -120,7 +120,8 @@ status and the dot are only tested.
 - The set agrees exactly with a plain one that does all of its work at every tick, on the examples
   and on generated kits. So do the screen and the GIF's compression, with plain versions that take a
   pixel at a time. Most of those are in src/plain_*.tests.
-- The servo pulls the picture in, on generated kits whose motors NOTES.md calls reasonable.
+- The servo pulls the picture in, on generated kits whose motors NOTES.md calls reasonable, and with
+  steady motors for lags of up to 60,000 lines.
 - On generated kits, with any faults, a locked set's discs really have reached five pictures' timing
   holes together, and neither's next hole is overdue (src/witness.tests). Between holes, a slip goes
   unseen. With lags of 40 lines or more and brief drags it stays under a quarter of a line, but a disc

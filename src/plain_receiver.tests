@@ -150,9 +150,11 @@ type Servo {
 fn Servo.new(holes: HoleCount, lag_lines: F64) -> Servo {
   // A very heavy disc can't brake as hard as a light one, so it has to start sooner.
   lines_to_brake = max(pull_in_pictures * pull_in_pictures * F64(holes), 4.0 * lag_lines)
+  slowness = max(lag_lines / 2000.0, 1.0)
+  (speed_lines, trim_lines) = (speed_response_lines * slowness, trim_response_lines * slowness)
   Servo {
-    speed_gain: lag_lines / speed_response_lines,
-    trim_gain: max(lag_lines / trim_response_lines, 1.0) / speed_response_lines,
+    speed_gain: lag_lines / speed_lines,
+    trim_gain: max(lag_lines / trim_lines, 1.0) / speed_lines,
     braking: 1.0 / lines_to_brake,
   }
 }

@@ -7,6 +7,10 @@ const speed_response_lines = 5.0
 const trim_response_lines = 24.0
 const angle_response_lines = 24.0
 
+// A heavier disc needs more gain to respond as quickly. But past this lag, that much would turn one
+// tick's error in a pulse's time into more drive than there is, and the trim would settle wrongly.
+const longest_quick_lag_lines = 2000.0
+
 // The roll slows down steadily, and takes this many pictures to cover half a turn.
 const pull_in_pictures = 36.0
 
@@ -21,9 +25,11 @@ pub type Servo {
 pub fn Servo.new(holes: HoleCount, lag_lines: F64) -> Servo {
   // A very heavy disc can't brake as hard as a light one, so it has to start sooner.
   lines_to_brake = max(pull_in_pictures * pull_in_pictures * F64(holes), 4.0 * lag_lines)
+  slowness = max(lag_lines / longest_quick_lag_lines, 1.0)
+  (speed_lines, trim_lines) = (speed_response_lines * slowness, trim_response_lines * slowness)
   Servo {
-    speed_gain: lag_lines / speed_response_lines,
-    trim_gain: max(lag_lines / trim_response_lines, 1.0) / speed_response_lines,
+    speed_gain: lag_lines / speed_lines,
+    trim_gain: max(lag_lines / trim_lines, 1.0) / speed_lines,
     braking: F64(rated_speed) / lines_to_brake / F64(ticks_per_line),
   }
 }
