@@ -308,6 +308,16 @@ test "a heavy disc's lock is never a quarter of a line out, from any start" (mis
   expect run_with_witness(any_kit_with(mishaps, [0.5, 0.8, 2.0]), 12.0) < 0.25
 }
 
+test "a disc that stops dead just before it would have locked never locks" {
+  var kit = Kit { disc: spiral_plan(8), receiver_motor: Faults { lag_seconds: 0.0 } }
+  var set = Television(kit)
+  won = set.run(10.0)[0].tick
+  from_seconds = set.viewer.seconds_at(won - 3 * ticks_per_line / 2)
+  kit.receiver_motor.drags = [Drag { from_seconds, for_seconds: 10.0, percent: 100.0 }]
+  var stopped = Television(kit)
+  expect stopped.run(10.0) == []
+}
+
 test "a lock that's won during a slip that no pulse has shown ends at the next pulse" {
   var kit = kit_with([
     Mishap { part: :wire, start: 89, length: 217, strength: 0 },
