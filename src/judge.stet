@@ -74,6 +74,18 @@ pub proof fn lock_is_earned(holes: HoleCount, heard: [Input], slip: Int) {
   pulses_were_heard(holes, heard, slip)
 }
 
+// A lock is never won on a guess at where a disc has got to. It's won as a pulse arrives, and only
+// if the signal's last pulse and the sensor's were for the same line.
+pub proof fn lock_is_measured(judge: Judge, input: Input) {
+  spec next = judge.next(input)
+  claim if next.is_locked() and not judge.is_locked() {
+    (input.signal or input.sensor) and next.camera.line is some(line) and next.own.line == line
+  }
+
+  tracker.counts_each_pulse(judge.camera, input.signal)
+  tracker.counts_each_pulse(judge.own, input.sensor)
+}
+
 proof fn pulses_were_heard(holes: HoleCount, heard: [Input], slip: Int) {
   require 0 <= slip <= heard.size
   decreases heard.size

@@ -77,6 +77,14 @@ test "it locks within a sixteenth of a line, and not beyond, nor a whole line ou
   expect (bench.run(12 * 1024) > 0) == (steps_behind.abs() <= 8)
 }
 
+test "no fault that comes before the last pulse of the fifth picture is followed by a lock" {
+  (fault, steps_behind) =
+    (each(Fault.no_signal, :stuck_in_sync, :no_sensor, :stalled), each(-8, 0, 8))
+  var bench = Bench(steps_behind)
+  expect bench.run(6 * 1024 + 128 - each(20, 100, 200, 300)) == 0
+  expect bench.run(1024, fault) == 0
+}
+
 test "any fault ends the lock within two and a half lines, and it has to be earned again" {
   fault = each(Fault.no_signal, :stuck_in_sync, :no_sensor, :stalled)
   var bench = Bench(steps_behind: 0)

@@ -44,7 +44,7 @@ pub fn Witness.watch(edit self, tick: Int, camera: Rotor, own: Rotor, is_wire_de
 
 // Call this if that tick ended with a lock.
 pub fn Witness.expect_fair_lock(self, tick: Int, holes: Int) {
-  expect @holes_in_step >= 5 * (holes - 1)
+  expect @holes_in_step > 5 * (holes - 1)  // It takes one more hole to end the fifth picture.
   expect 2 * (tick - @camera.arrived) <= 5 * (@camera.line_time() + 1)
   expect 2 * (tick - @own.arrived) <= 5 * (@own.line_time() + 1)
 }
