@@ -36,8 +36,8 @@
 - A disc is refused if two holes touch, if their paths overlap by more than half a hole, if a hole
   reaches the rim, or if the timing holes don't fit between the spindle and the window.
 - The receiver only learns from pulses, so it can take two and a half lines to notice a dead wire or
-  a sudden stall, and a sudden slip goes unseen until the next pulse. Until then it may say "locked",
-  or even win a lock, so a light disc that stops dead can be up to two and a half lines out.
+  a sudden stall, and a sudden slip goes unseen until that disc's next pulse. Until then it may keep
+  a lock, but can't win one: that takes both discs' pulses at the end of the fifth picture.
 - A disc that gives no pulse for 131,072 lines' time at the rated speed counts as stopped.
 - Without a signal, the lamp is dark and the receiver holds the camera's last known speed.
 - The servo can at most double its motor's drive, and has no brake. A set whose motor is too weak, or

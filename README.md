@@ -87,7 +87,7 @@ what a run's turns are, so read those as part of the claims. The longer lemmas a
 **The lock**
 - At every tick, including those that the receiver skips, it claims a lock exactly when the angles
   that it has from the signal and from its sensor have agreed to a sixteenth of a line for five whole
-  pictures. One tick out of line withdraws it.
+  pictures, and both have then given the same line's pulse. One tick out of line withdraws it.
 - Those pictures are whole: since the last slip, the signal has had all of their pulses, and one more.
 - A picture starts at a gap of about two lines, unless the count of pulses says that it's too soon.
   Each other pulse moves the angle to the next line, or loses the count. It's also lost if none comes

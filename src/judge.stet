@@ -12,7 +12,9 @@ pub spec type Judge {
   pub readonly own: Tracker,
   pub readonly starts: Int = 0,  // pictures begun since the discs were last out of line
   pulses: Int = 0,               // the signal's, from the first of those starts on
+  is_won: Bool = false,
 }
+  claim if @is_won { @starts >= 6 } else { @starts < 6 or @camera.line != @own.line }
   claim @camera.holes == @own.holes and @starts >= 0
   claim if @starts > 0 { are_lined_up(@camera.angle(), @own.angle(), @camera.holes) }
   // Each picture that it counts had a pulse for every line but the first.
@@ -38,8 +40,7 @@ pub spec fn Judge.is_lined_up(self) -> Bool {
   are_lined_up(@camera.angle(), @own.angle(), @camera.holes)
 }
 
-// Five whole pictures take six starts.
-pub spec fn Judge.is_locked(self) -> Bool { @starts >= 6 }
+pub spec fn Judge.is_locked(self) -> Bool { @is_won }
 
 pub spec fn Judge.next(self, input: Input) -> Judge {
   (camera, own) = (@camera.next(input.signal), @own.next(input.sensor))
@@ -49,7 +50,10 @@ pub spec fn Judge.next(self, input: Input) -> Judge {
   }
 
   tracker.counts_each_pulse(@camera, input.signal)
-  Judge { camera, own, starts, pulses: @pulses + Int(input.signal) }
+
+  // Five whole pictures take six starts, and the sensor has to give the last one's pulse too.
+  is_won = @is_won or (starts >= 6 and camera.line == own.line)
+  Judge { camera, own, starts, pulses: @pulses + Int(input.signal), is_won }
 }
 
 // The judge of a receiver that has heard this since it was switched on.
@@ -137,7 +141,8 @@ pub proof fn run_goes_on(
   if ticks > 0 { run_goes_on(holes, heard, signal, sensor, ticks - 1) }
 }
 
-// The count only changes if the discs part, or if a picture begins before there's a lock.
+// The count and the lock only change if the discs part, or if a picture begins or the sensor gives
+// the last pulse that's needed before there's a lock.
 pub proof fn count_stays(judge: Judge, signal: Pulses, sensor: Pulses, from: Ticks, to: Ticks) {
   spec before = judge.run(signal, sensor, from)
 
@@ -146,12 +151,14 @@ pub proof fn count_stays(judge: Judge, signal: Pulses, sensor: Pulses, from: Tic
     now = judge.run(signal, sensor, ticks)
     (now.is_lined_up() or before.starts == 0)
       and (before.is_locked() or not now.camera.is_at_start())
+      and (before.is_locked() or before.starts < 6 or now.camera.line != now.own.line)
   }
 
   decreases to
 
   claim every ticks in from..=to {
-    min(judge.run(signal, sensor, ticks).starts, 6) == min(before.starts, 6)
+    now = judge.run(signal, sensor, ticks)
+    min(now.starts, 6) == min(before.starts, 6) and now.is_locked() == before.is_locked()
   }
 
   if from < to { count_stays(judge, signal, sensor, from, to - 1) }

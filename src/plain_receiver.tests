@@ -37,7 +37,8 @@ pub inline fn Receiver.step(edit self, signal: u8, sensor_is_lit: Bool) uses not
   _ = @own_disc.listen(sensor_is_lit)
   behind = angle_behind(@camera_disc, @own_disc, @holes)
   is_lined_up = behind is some(angle) and angle.abs() <= tolerance
-  @lock.observe(Observation { is_lined_up, picture_began })
+  pulses_match = @camera_disc.line == @own_disc.line
+  @lock.observe(Observation { is_lined_up, picture_began, pulses_match })
 
   @tick_in_line = (@tick_in_line + 1) % ticks_per_line
   if @tick_in_line != 0 { return }

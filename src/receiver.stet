@@ -46,7 +46,10 @@ pub type Receiver {
 
 // Whether these are just as they'd be if every tick had been judged.
 spec fn agree(judge: Judge, camera_disc: Tracker, own_disc: Tracker, lock: Lock) -> Bool {
-  camera_disc == judge.camera and own_disc == judge.own and lock.starts == min(judge.starts, 6)
+  camera_disc == judge.camera
+    and own_disc == judge.own
+    and lock.starts == min(judge.starts, 6)
+    and lock.is_claimed() == judge.is_locked()
 }
 
 pub fn Receiver.new(holes: HoleCount, motor_lag_lines: F64) -> Receiver {
@@ -101,14 +104,16 @@ pub inline fn Receiver.step(edit self, signal: Pulses, sensor: Pulses) -> LockCh
   // With no angles, it only matches speed.
   @drive = @servo.steer(@camera_speed, @own_disc.speed(), behind else 0)
 
-  // The lock can only change if a picture begins, or if the discs part while it's counting.
+  // The lock can only change if it's pending, if a picture begins, or if the discs part while it's
+  // counting.
   drift = (@camera_disc.pace() - @own_disc.pace()).abs() * ticks_per_line
   stayed_in_line =
     behind is some(angle) and angle.abs() + drift + camera.wander + own.wander <= tolerance
   proof if stayed_in_line { stays_in_line(judge, signal, sensor) }
   proof quiet_beat(judge, signal, sensor)
   if stayed_in_line and @lock.is_claimed() { return LockChanges {} }
-  if not camera.picture_began and (stayed_in_line or not @lock.is_counting()) {
+  if not (camera.picture_began or @lock.is_pending())
+      and (stayed_in_line or not @lock.is_counting()) {
     return LockChanges {}
   }
 
@@ -193,6 +198,7 @@ inline fn Replay.take_tick(edit self, tick: Tick, signal_pulses: Bool, sensor_pu
   @lock.observe(Observation {
     is_lined_up: is_in_line(@camera_disc, @own_disc, @holes),
     picture_began,
+    pulses_match: @camera_disc.line == @own_disc.line,
   })
 
   if @lock.is_claimed() and not was_claimed { @changes.won = tick }

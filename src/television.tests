@@ -318,7 +318,7 @@ test "a disc that stops dead just before it would have locked never locks" {
   expect stopped.run(10.0) == []
 }
 
-test "a lock that's won during a slip that no pulse has shown ends at the next pulse" {
+test "no lock is won during a slip that no pulse has shown yet" {
   var kit = kit_with([
     Mishap { part: :wire, start: 89, length: 217, strength: 0 },
     Mishap { part: :receiver, start: 170, length: 6, strength: 127 },
@@ -326,8 +326,7 @@ test "a lock that's won during a slip that no pulse has shown ends at the next p
 
   (kit.disc, kit.pictures_per_second) = (spiral_plan(4), 20.0)
   var set = Television(kit)
-  changes = set.run(9.2)
-  expect changes.size == 4 and changes[3].tick - changes[2].tick <= 10
+  expect set.run(9.2).map(change => change.is_locked) == [true, false]
   expect run_with_witness(kit, 9.2) < 11.0 / 128.0
 }
 

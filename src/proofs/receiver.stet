@@ -75,7 +75,8 @@ proof fn quiet_beat(judge: Judge, signal: Pulses, sensor: Pulses) {
   }
 
   spec picture_began = judge.camera.run(signal, ticks_per_line).starts > 0
-  spec is_quiet = (stayed_in_line or judge.starts == 0) and (judge.is_locked() or not picture_began)
+  spec is_quiet = (stayed_in_line or judge.starts == 0)
+    and (judge.is_locked() or (judge.starts < 6 and not picture_began))
   claim if is_quiet {
     reports(LockChanges {}, judge, signal, sensor, ticks_per_line)
       and min(judge.run(signal, sensor, ticks_per_line).starts, 6) == min(judge.starts, 6)
@@ -107,6 +108,7 @@ spec fn Replay.is_skip_of(self, before: Replay, ticks: Ticks) -> Bool {
   @camera_disc == before.camera_disc.after_wait(ticks)
     and @own_disc == before.own_disc.after_wait(ticks)
     and (@holes, @lock.starts, @changes) == (before.holes, before.lock.starts, before.changes)
+    and @lock.is_claimed() == before.lock.is_claimed()
     and (@lock.starts == 0 or are_lined_up(@camera_disc.angle(), @own_disc.angle(), @holes))
 }
 
@@ -122,6 +124,7 @@ spec fn Replay.is_tick_of(self, before: Replay, tick: Tick, signal: Bool, sensor
       } else {
         0
       })
+    and is_claimed == (@lock.starts == 6 and (was_claimed or @camera_disc.line == @own_disc.line))
     and @changes.won == (if is_claimed and not was_claimed { tick } else { before.changes.won })
     and @changes.lost == (if was_claimed and not is_claimed { tick } else { before.changes.lost })
 }
@@ -157,7 +160,10 @@ proof fn skips_rightly(
 
   prove every ticks in from + 1..=to {
     now = judge.run(signal, sensor, ticks)
-    (now.is_lined_up() or before.lock.starts == 0) and not now.camera.is_at_start()
+    has_same_lines =
+      now.camera.line == before.camera_disc.line and now.own.line == before.own_disc.line
+    ((now.is_lined_up() and has_same_lines) or before.lock.starts == 0)
+      and not now.camera.is_at_start()
   } by {
     tracker.quiet_ticks(judge.camera, signal, from, ticks)
     tracker.quiet_ticks(judge.own, sensor, from, ticks)
