@@ -57,6 +57,13 @@ test "a run prints the lock's changes, and then the last picture" with scenarios
   })
 }
 
+test "a run prints a picture that's much wider than it's high" with scenarios {
+  with_tool(() => {
+    write_file("wide.json", wide_kit.replace("80", "240").replace(`"hole_mm": 1`, `"hole_mm": 0.3`))
+    expect run_command("run wide.json --seconds 3").stdout.contains("........")
+  })
+}
+
 test "--turns lists each completed turn" with scenarios {
   with_tool(() => {
     lines = news(run_command("run kit.json --seconds 0.5 --turns").stdout)
