@@ -1,6 +1,7 @@
 import random
 import sim
-import ./samples { listed_disc, signal_of_turn, spiral_disc, still, uneven_disc }
+import ./disc { Plan, Spiral }
+import ./samples { any_between, listed_disc, signal_of_turn, spiral_disc, still, uneven_disc }
 import ./standard { black_level }
 
 // What the lamp would show in one turn, if the receiver's disc were this far behind the camera's.
@@ -79,6 +80,34 @@ test "a screen fits its space, and uses only its own shades" (width: u8, height:
   expect screen.width <= width / 4 + 1 and screen.height <= height / 4 + 1
   shades = screen.draw(List.filled(200 * 128, lamp.saturating_sub(black_level)))
   expect shades.size == screen.width * screen.height and shades.all(shade => shade <= 29)
+}
+
+// A generated disc, whose window is anything from a thin upright arc to a long, low wedge.
+fn any_shaped_disc() -> Disc {
+  count = sim.one_of([3 + Sim.below(10), 3 + Sim.below(398)])
+  depth = F64.pow(100.0, any_between(0.0, 1.0))
+  spiral = Spiral { count, first_radius_mm: 130.0, last_radius_mm: 130.0 - depth }
+  Disc(Plan {
+    diameter_mm: 300.0,
+    spindle_mm: 8.0,
+    hole_mm: depth / F64(count),
+    holes: :spiral(spiral),
+  })
+}
+
+test "a lit window of any shape shows all the way along its longer side" (_run: u8) {
+  disc = any_shaped_disc()
+  screen = Screen(disc, 20 + Sim.below(100), 20 + Sim.below(40), sim.one_of([1.0, 2.0]))
+  frame = disc.window().bounds()
+  is_wide = frame.width > frame.height
+  var is_lit = List.filled(if is_wide { screen.width } else { screen.height }, false)
+  for pixel, shade in screen.draw(List.filled(disc.holes.size * 128, u8(192))) {
+    is_lit[if is_wide { pixel % screen.width } else { pixel / screen.width }] |= shade
+      > darkest_shade
+  }
+
+  border = is_lit.size / 20 + 1
+  expect not is_lit[border..is_lit.size - border].has(false)
 }
 
 fn plain_glow(total: Int) -> Int { (total * 28 + 255 * 192 / 2) / (255 * 192) }
