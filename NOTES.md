@@ -49,3 +49,4 @@
 - `watch` and `--gif` show at most 50 frames a second, and drop the rest. `watch` draws in plain
   characters unless the terminal has at least 256 colors.
 - An output file is saved whole or not at all, and never over the kit.
+- A window that's too thin for the screen's pixels or characters is drawn a little over one thick.

@@ -15,6 +15,10 @@ pub const brightest_shade: u8 = 29
 // The blank space around the window, as a fraction of its longer side.
 const margin = 0.05
 
+// A window that's no thicker than a pixel could fall between two, so it's drawn at least this
+// thick.
+const thinnest_window_pixels = 1.25
+
 const full_weight = 255
 
 const fewest_bands_for_threads = 8
@@ -57,12 +61,22 @@ inline fn Grid.pixel(self, disc: Disc, index: Int) -> Pixel {
   y = @frame.top
     + @frame.height / 2.0
     + from_middle(index / @width, @height) * @pixel_mm * @pixel_height
-  (radius, angle) = (x.hypot(y), (-y).atan2(x))
+  radius = toward_window(x.hypot(y), @window.inner_mm, @window.outer_mm, @pixel_mm)
+  pixel_angle = @pixel_mm * @pixel_height / radius
+  angle = toward_window((-y).atan2(x), @window.bottom_angle, @window.top_angle, pixel_angle)
   if not (@window.inner_mm <= radius <= @window.outer_mm and @window.spans(angle)) {
     return Pixel {}
   }
 
   Pixel { unlit_shade: darkest_shade, taps: taps_at(disc, @by_radius, radius, angle, @pixel_mm) }
+}
+
+// Stretches a window that's too thin, by moving a pixel's place toward its middle.
+inline fn toward_window(place: F64, low: F64, high: F64, pixel_size: F64) -> F64 {
+  thinnest = thinnest_window_pixels * pixel_size
+  if high - low >= thinnest { return place }
+  middle = (low + high) / 2.0
+  middle + (place - middle) * (high - low) / thinnest
 }
 
 const block_size = 32
