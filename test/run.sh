@@ -47,6 +47,11 @@ expect_exit 0 "$PROGRAM" run "$harbor" --seconds 20 --turns --gif /dev/null
 cmp one out
 expect_exit 2 "$PROGRAM" run "$harbor" --gif /dev/zero
 
+# A film whose news is cut off by `head` leaves nothing behind.
+mkdir films
+"$PROGRAM" run "$harbor" --seconds 1000 --turns --gif films/seen.gif | head -n 1 > out
+[ -z "$(ls -A films)" ] || { echo "a film that was cut off left $(ls -A films)"; exit 1; }
+
 # A run this long gives each end of the wire a core of its own.
 STET_CORES=1 "$PROGRAM" run "$harbor" --seconds 600 --turns > one
 expect_exit 0 "$PROGRAM" run "$harbor" --seconds 600 --turns
