@@ -52,6 +52,17 @@ mkdir films
 "$PROGRAM" run "$harbor" --seconds 1000 --turns --gif films/seen.gif | head -n 1 > out
 [ -z "$(ls -A films)" ] || { echo "a film that was cut off left $(ls -A films)"; exit 1; }
 
+# Nor does one that's stopped by a signal. It ends at once, by that signal, and keeps the old film.
+for stop in HUP:129 INT:130 TERM:143; do
+  for film in films/seen.gif /dev/null; do
+    cp one.gif films/seen.gif
+    expect_exit "${stop#*:}" timeout --foreground --preserve-status -k 4 -s "${stop%:*}" 0.3 \
+      "$PROGRAM" run "$harbor" --seconds 100000 --gif "$film"
+    cmp one.gif films/seen.gif
+    [ "$(ls -A films)" = seen.gif ] || { echo "${stop%:*} left $(ls -A films)"; exit 1; }
+  done
+done
+
 # A run this long gives each end of the wire a core of its own.
 STET_CORES=1 "$PROGRAM" run "$harbor" --seconds 600 --turns > one
 expect_exit 0 "$PROGRAM" run "$harbor" --seconds 600 --turns
