@@ -48,5 +48,6 @@
 - Jitter has a fixed seed, so a kit always gives the same run.
 - `watch` and `--gif` show at most 50 frames a second, and drop the rest. `watch` draws in plain
   characters unless the terminal has at least 256 colors.
-- An output file is saved whole or not at all, and never over the kit.
+- An output file is saved whole or not at all, and never over the kit. A film that's stopped by
+  Ctrl-C or a closed pipe is thrown away. After a kill, its hidden file stays until it's next saved.
 - A window that's too thin for the screen's pixels or characters is drawn a little over one thick.

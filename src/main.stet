@@ -3,7 +3,9 @@ import cli
 import file_changes
 import io
 import json
+import sockets
 import system
+import tasks
 import ./darkroom { Filming }
 import ./disc { Disc, Flaw }
 import ./film { Film }
@@ -79,15 +81,28 @@ fn print_news(edit set: Television, edit reporter: Reporter, until: Seconds) {
   Stdout.write(news)
 }
 
+// Ctrl-C or a closed pipe still ends the program, but only once the unfinished file is removed.
+fn save_unless_stopped(path: Path, write: fn(edit file_changes.Writer) fails io.Error) {
+  (_, received) = sockets.until_signal([:int, :term, :hup], 5s, () => {
+    file_changes.save_by_writer(path, write)
+  })
+
+  if received is some(signal) { Signals.exit_with_signal(signal) }
+}
+
 // Returns the set as it ended.
 fn save_film(take set: Television, options: RunOptions, path: Path) -> Television {
   film = Film(set)
   filming = Filming(set, options.seconds, options.turns)
   var is_open = false
-  file_changes.save_by_writer(path, (edit out) => {
+  save_unless_stopped(path, (edit out) => {
     is_open = true
     out.add(film.beginning())
-    (out, set) = filming.record(film, out.take(), (edit writer, frames) => writer.add(frames))
+    (out, set) = filming.record(film, out.take(), (edit writer, frames) => {
+      if not tasks.yield_now() { fail io.error(path, :canceled) }
+      writer.add(frames)
+    })
+
     out.add(gif.trailer)
   }) catch e {
     if is_open or e.reason is not :invalid { fail e }
@@ -131,6 +146,7 @@ fn main() -> u8 {
       json.Error(e) => report_error(1, "bad kit: {e}")
       Flaw(flaw) => report_error(1, "bad kit: {flaw}")
       OutputIsKit(_) => report_error(2, "the output would overwrite the kit")
+      io.Error(e) if e.reason is :canceled => 2  // The signal that stopped it replaces this code.
       io.Error(e) => report_error(2, "{e}")
     }
   }

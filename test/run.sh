@@ -59,6 +59,7 @@ for stop in HUP:129 INT:130 TERM:143; do
     expect_exit "${stop#*:}" timeout --foreground --preserve-status -k 4 -s "${stop%:*}" 0.3 \
       "$PROGRAM" run "$harbor" --seconds 100000 --gif "$film"
     cmp one.gif films/seen.gif
+    if grep -q turns, out || [ -s err ]; then echo "a stopped run went on: $(cat out err)"; exit 1; fi
     [ "$(ls -A films)" = seen.gif ] || { echo "${stop%:*} left $(ls -A films)"; exit 1; }
   done
 done
