@@ -128,6 +128,23 @@ test "watch redraws the picture in real time" with scenarios {
   })
 }
 
+fn expect_watch_ends_as_run_does(holes: Int, pictures_per_second: F64, seconds: F64) {
+  with_tool(() => {
+    source = wide_kit.replace("80", "{holes}")
+    write_file(
+      "kit.json",
+      source.replace(`"disc"`, "\"pictures_per_second\": {pictures_per_second}, \"disc\""),
+    )
+    watched = news(run_command("watch kit.json --seconds {seconds}").stdout)
+    ran = news(run_command("run kit.json --seconds {seconds}").stdout)
+    expect watched.last() == ran[ran.size - 1] + "\u{1b}[0m\u{1b}[K"
+  })
+}
+
+test "watch doesn't drop its last frame, if that one's time rounds down" with scenarios {
+  expect_watch_ends_as_run_does(24, 682.6, seconds: 2.5)
+}
+
 test "the template is printed or saved" with scenarios {
   with_tool(() => {
     printed = run_command("template kit.json")
