@@ -2,6 +2,7 @@
 import server/scenarios {
   CommandResult, check_all_or_nothing, read_file, read_file_bytes, run_command, write_file,
 }
+import sim
 import ./film { Shutter }
 import ./lzw { Compressor }
 
@@ -143,6 +144,11 @@ fn expect_watch_ends_as_run_does(holes: Int, pictures_per_second: F64, seconds: 
 
 test "watch doesn't drop its last frame, if that one's time rounds down" with scenarios {
   expect_watch_ends_as_run_does(24, 682.6, seconds: 2.5)
+}
+
+test "watch ends on the status that run does, at any rate and length" (_run: u8) with scenarios {
+  (holes, rate) = (3 + Sim.below(10), F64(1 + Sim.below(10_000)) / 10.0)
+  expect_watch_ends_as_run_does(holes, rate, seconds: F64(Sim.below(40)) / 4.0 / rate)
 }
 
 test "the template is printed or saved" with scenarios {
