@@ -24,13 +24,15 @@ pub fn play(edit set: Television, until: Seconds) {
   io.write_stdout(clear_screen)
 
   start = Clock.monotonic()
-  var ready = start
-  while set.next_frame(until) is not none {
+  var ready = start, is_last = false
+  while not is_last {
+    _ = set.next_frame(until)
+    is_last = set.has_run_for(until)
     ms = (set.seconds() * 1000.0).to_int() else panic("a run's length has a range")
     (now, due) = (Clock.monotonic(), start + Duration.from_ms(ms))
 
     // Dropping frames keeps a fast set on time, even on a slow terminal.
-    if max(now, due) < ready and set.seconds() < until { continue }
+    if max(now, due) < ready and not is_last { continue }
     if now < due and tasks.sleep(due - now) != :woke { return }
     io.write_stdout(display.frame(set))
     ready = Clock.monotonic() + rest_between_frames

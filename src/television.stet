@@ -56,6 +56,8 @@ fn Television.tick_at(self, seconds: Seconds) -> Int {
   (seconds * @viewer.ticks_per_second).ceil().to_int() else panic("both numbers have ranges")
 }
 
+pub fn Television.has_run_for(self, seconds: Seconds) -> Bool { @viewer.tick >= @tick_at(seconds) }
+
 // Runs to the end of the next frame. Returns none once the set has been on for `until` seconds.
 pub fn Television.next_frame(edit self, until: Seconds) -> Frame? {
   @next_frame_by(@tick_at(until))
