@@ -22,6 +22,12 @@ test "a disc that can't be made or can't scan is refused" {
   )
 }
 
+test "a disc whose timing holes would be 0 mm on its template is refused" {
+  tiny = Spiral { count: 100, first_radius_mm: 0.1, last_radius_mm: 90.0 }
+  plan = Plan { diameter_mm: 200.0, spindle_mm: 0.1, hole_mm: 0.01, holes: :spiral(tiny) }
+  expect refusal(plan) is not none
+}
+
 test "a disc that's exactly at the limits is accepted" {
   expect listed_disc([(-30.0, 90.0), (150.0, 89.0), (240.0, 88.0)]) succeeds
   expect Disc(Plan { ..spiral_plan(32), hole_mm: 60.0 / 31.0 }) succeeds
