@@ -6,7 +6,9 @@ import json { Json }
 import math { tau }
 import ./standard { HoleCount, max_holes, min_holes, steps_per_line, sync_steps }
 
-pub type Length = F64 where 0.001 <= it <= 100_000.0
+const shortest_mm = 0.001
+
+pub type Length = F64 where shortest_mm <= it <= 100_000.0
 pub type Degrees = F64 where -360.0 <= it <= 360.0
 
 // The angle runs clockwise, which is the order in which the holes reach the window.
@@ -28,6 +30,7 @@ pub type Flaw =
   | same_line(Int, Int)
   | touching(Int, Int)
   | no_room_for_timing_ring
+  | timing_holes_too_small
 
 pub Flaw is Shown {
   fn text(self) -> Text {
@@ -37,6 +40,7 @@ pub Flaw is Shown {
       :same_line(a, b) => "holes {a} and {b} scan the same line: their paths overlap by over half"
       :touching(a, b) => "holes {a} and {b} run into each other"
       :no_room_for_timing_ring => "there's no room for timing holes around the spindle"
+      :timing_holes_too_small => "the timing holes would be under {shortest_mm} mm across"
     }
   }
 }

@@ -61,6 +61,7 @@ fn plain_flaws(plan: Plan, margin: F64) -> List<Flaw> {
   ring = (plan.spindle_mm / 2.0 + window_edge) / 2.0
   reach = ring * tau / F64(holes.size) / 32.0
   if ring - reach + margin < plan.spindle_mm / 2.0 { flaws.push(:no_room_for_timing_ring) }
+  if 2.0 * reach + margin < 0.001 { flaws.push(:timing_holes_too_small) }
   flaws
 }
 
