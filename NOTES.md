@@ -34,7 +34,8 @@
 - A hole may be up to a quarter of a line from its evenly spaced angle. The window shrinks to suit,
   so that two holes are never in it together.
 - A disc is refused if two holes touch, if their paths overlap by more than half a hole, if a hole
-  reaches the rim, or if the timing holes don't fit between the spindle and the window.
+  reaches the rim, or if the timing holes don't fit between the spindle and the window, or would be
+  under 0.001 mm across.
 - The receiver only learns from pulses, so it can take two and a half lines to notice a dead wire or
   a sudden stall, and a sudden slip goes unseen until that disc's next pulse. Until then it may keep
   a lock, but can't win one: that takes both discs' pulses at the end of the fifth picture.

@@ -109,6 +109,7 @@ fn Disc.first_flaw(self) -> Flaw? {
   }
 
   if @timing_hole_mm() >= @window().inner_mm - @spindle_mm / 2.0 { return :no_room_for_timing_ring }
+  if @timing_hole_mm() < shortest_mm { return :timing_holes_too_small }
   none
 }
 
