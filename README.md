@@ -90,15 +90,17 @@ what a run's turns are, so read those as part of the claims. The longer lemmas a
   pictures, and both have then given the same line's pulse. One tick out of line withdraws it.
 - Those pictures are whole: since the last slip, the signal has had all of their pulses, and one more.
 - A picture starts at a gap of about two lines, unless the count of pulses says that it's too soon.
-  Each other pulse moves the angle to the next line, or loses the count. It's also lost if none comes
-  for two and a half lines. Those lines are at the speed that the receiver has measured. That the
-  speed is right, and so that the angles are near the discs' true ones, is only tested.
+  Each other pulse moves the angle to the next line, or loses the count. Between pulses, it's lost
+  after two and a half lines, and no sooner unless the disc counts as stopped. Those lines are at the
+  speed that the receiver has measured. That the speed is right, and so that the angles are near the
+  discs' true ones, is only tested.
 - The lock that the set gives for its status line and the film's dot is that same lock, at the tick
   where the frame ends. Each change is reported once, with its tick and its direction.
 
 **Turns**
 - Each turn that the receiver's disc completes is counted once, at the tick that completes it, however
   the run is cut into logs. `--turns` makes one entry for each, filmed or not.
+- A run that isn't filmed goes on for all of its time. That a film does is only tested.
 - The disc finishes exactly one line for each hole in every turn. `--turns` prints that count.
 - A turn that's drawn has one line for each hole, in order, and the raster can't panic. Lines from
   before the tracing starts are dark filler. That only faded lines are left so is only tested.
@@ -110,8 +112,7 @@ status and the dot are only tested.
 - No silhouette can imitate a sync pulse, or hide one. The receiver hears a pulse at exactly the ticks
   where the camera's signal falls below black, for the disc's place and the wire's state as they were
   logged. Working those out from the kit is only tested.
-- A disc's sensor gives a pulse exactly when a timing hole arrives. That the receiver's sensor is
-  pointed at its own disc is only tested.
+- The receiver gets a pulse from its sensor exactly when one of its own disc's timing holes arrives.
 - No train of pulses can crash the receiver's electronics or make them allocate memory. The compiler
   also checks that their step has no input but the pulses of the signal and of the sensor.
 

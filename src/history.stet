@@ -29,6 +29,23 @@ pub spec fn History.distance(self, time: Int) -> Int {
 pub spec fn History.lines_by(self, time: Int) -> Int { @distance(time) / line_length }
 pub spec fn History.turns_by(self, time: Int) -> Int { @lines_by(time) / @holes }
 
+// Whether a timing hole is at the sensor. There's one at the start of every line but the first.
+pub spec fn History.is_lit_at(self, time: Int) -> Bool {
+  opaque
+  16 * (@distance(time) % line_length) < line_length and @lines_by(time) % @holes != 0
+}
+
+// A hole that's there as the set is switched on can't be timed.
+pub spec fn History.was_lit_before(self, time: Int) -> Bool { time == 0 or @is_lit_at(time - 1) }
+
+// Whether the sensor gave a pulse as each of the disc's timing holes arrived, and at no other tick.
+pub spec fn History.has_true_sensor(self) -> Bool {
+  opaque
+  every time, input in @heard {
+    input.sensor == (@is_lit_at(time) and not @was_lit_before(time))
+  }
+}
+
 pub spec fn History.has(self, event: Event, time: Int) -> Bool {
   opaque
   match event {

@@ -10,8 +10,8 @@ import ./motor { Motor, Unsteadiness, is_during, may_be_during }
 import ./pulses { Pulses }
 import ./receiver { LockChanges, Receiver, reports }
 import ./rotor { Rotor, Speed, Spin }
-import ./sensor { Sensor }
-import ./standard { HoleCount, line_length, rated_speed, ticks_per_line }
+import ./sensor { Sensor, hole_arrives }
+import ./standard { HoleCount, Ticks, line_length, rated_speed, ticks_per_line }
 
 // The receiver's end of the wire, as a beat starts.
 pub data OwnBeat { spin: Spin, drive: u32 }
@@ -172,6 +172,8 @@ pub type ReceiverEnd {
 }
   claim @receiver.holes == @history.holes and @receiver.heard == @history.heard
   claim is_at_end_of(@history, @rotor, @lines)
+  // The receiver's sensor watches its own disc, and nothing else.
+  claim @history.has_true_sensor() and @sensor.was_lit == @history.was_lit_before(@history.end())
 
 // The receiver has just been switched on.
 pub fn ReceiverEnd.new(kit: Kit, holes: HoleCount) -> ReceiverEnd {
@@ -212,6 +214,8 @@ pub simd fn ReceiverEnd.run(edit self, edit log: Logbook) {
   for beat in 0..beats {
     invariant @history.extends(old @history) and @history.end() == first + beat * ticks_per_line
     invariant @receiver.holes == @history.holes and @receiver.heard == @history.heard
+    invariant @history.has_true_sensor()
+      and sensor.was_lit == @history.was_lit_before(@history.end())
 
     speed = @motor.update(@receiver.drive, pulls[beat], drags, () => times[beat])
     own[beat] = OwnBeat { spin: Spin(rotor, speed), drive: u32(@receiver.drive) }
@@ -232,6 +236,7 @@ pub simd fn ReceiverEnd.run(edit self, edit log: Logbook) {
         times_of_changes(changes, start),
       )
       beat_moves_disc(earlier, signal[beat], sensed, speed, rotor, lines)
+      sensor_stays_true(earlier, signal[beat], sensed, speed, rotor, lines)
     }
 
     if changes.won is some(tick) { log.lock_ticks.push(start + tick + 1) }

@@ -67,7 +67,7 @@ fn print_news(edit set: Television, edit reporter: Reporter, until: Seconds) {
   proved require reporter.told == set.viewer.mark()
 
   // Every frame is told, up to the last.
-  claim reporter.told == set.viewer.mark()
+  claim reporter.told == set.viewer.mark() and set.has_run_for(until)
 
   var news = ""
   set.play(until, (frame, viewer) => {

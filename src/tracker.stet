@@ -60,6 +60,12 @@ pub inline fn Tracker.wait(edit self, ticks: Ticks) {
       and 2 * (angle - line * line_length) <= 5 * line_length
   }
 
+  // It doesn't lose count any sooner, unless the disc counts as stopped.
+  claim if (old @line, old @angle()) is (some(line), some(was)) and @line is none {
+    2 * (was + ticks * @pace() - line * line_length) > 5 * line_length
+      or old @gap + ticks >= longest_gap
+  }
+
   @gap = min(@gap + ticks, longest_gap)
 
   // At the lowest speeds, even the longest gap is too short to be overdue.

@@ -170,3 +170,61 @@ pub proof fn turns_join(
 
   lists_join(earlier, later, :turn, from, times_of(first), times_of(second))
 }
+
+proof fn lit_during_beat(
+  history: History,
+  rotor: Rotor,
+  lines: Int,
+  speed: Speed,
+  start: Int,
+  ticks: Ticks,
+) {
+  require ends_with_beat(history, rotor, lines, speed, start)
+  claim history.is_lit_at(start + ticks) == rotor.is_lit_after(speed, ticks)
+
+  prove history.lines_by(start + ticks) == lines + rotor.lines_finished(speed, ticks)
+}
+
+proof fn lit_is_kept(earlier: History, later: History, time: Int) {
+  require later.extends(earlier), time <= earlier.end()
+  claim later.is_lit_at(time) == earlier.is_lit_at(time)
+
+  past_is_kept(earlier, later, time)
+}
+
+proof fn sensor_stays_true(
+  history: History,
+  signal: Pulses,
+  sensed: Pulses,
+  speed: Speed,
+  rotor: Rotor,
+  lines: Int,
+) {
+  require is_at_end_of(history, rotor, lines), history.has_true_sensor()
+  require every tick in 0..ticks_per_line {
+    sensed.has(tick) == hole_arrives(rotor, speed, history.was_lit_before(history.end()), tick)
+  }
+
+  spec later = history.with_beat(signal, sensed, speed)
+  claim later.has_true_sensor()
+  claim later.was_lit_before(later.end()) == rotor.is_lit_after(speed, ticks_per_line - 1)
+
+  beat_moves_disc(history, signal, sensed, speed, rotor, lines)
+  lit_during_beat(later, rotor, lines, speed, history.end(), ticks_per_line - 1)
+  prove every time in 0..later.end() {
+    later.heard[time].sensor == (later.is_lit_at(time) and not later.was_lit_before(time))
+  } by {
+    spec tick = time - history.end()
+    if tick < 0 {
+      lit_is_kept(history, later, time)
+    } else {
+      lit_during_beat(later, rotor, lines, speed, history.end(), tick)
+    }
+
+    if tick <= 0 {
+      lit_is_kept(history, later, time - 1)
+    } else {
+      lit_during_beat(later, rotor, lines, speed, history.end(), tick - 1)
+    }
+  }
+}
