@@ -85,9 +85,6 @@ pub proof fn lock_is_measured(judge: Judge, input: Input) {
   claim if next.is_locked() and not judge.is_locked() {
     (input.signal or input.sensor) and next.camera.line is some(line) and next.own.line == line
   }
-
-  tracker.counts_each_pulse(judge.camera, input.signal)
-  tracker.counts_each_pulse(judge.own, input.sensor)
 }
 
 proof fn pulses_were_heard(holes: HoleCount, heard: [Input], slip: Int) {

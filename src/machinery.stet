@@ -274,7 +274,6 @@ inline fn add_turns(
   while to_go <= speed * ticks_per_line {
     invariant turns == old turns + added
     invariant rotor.angle() + to_go == (added.size + 1) * rotor.turn_length()
-    invariant every turn in added { turn.lines == history.lines_by(turn.tick) }
 
     ticks = to_go.ceil_div(speed)
     turn = Turn { tick: start + ticks, lines: lines + rotor.lines_finished(speed, ticks) }

@@ -180,11 +180,6 @@ inline fn Replay.skip(edit self, ticks: Ticks) -> Bool {
 inline fn Replay.take_tick(edit self, tick: Tick, signal_pulses: Bool, sensor_pulses: Bool) {
   claim @is_tick_of(old self, tick, signal_pulses, sensor_pulses)
 
-  proof {
-    unfold @camera_disc.next(signal_pulses)
-    unfold @own_disc.next(sensor_pulses)
-  }
-
   var picture_began = false
   if signal_pulses {
     picture_began = @camera_disc.hear().picture_began

@@ -147,14 +147,8 @@ pub inline fn Tracker.follow(edit self, pulses: Pulses) -> Course {
           one_pulse(self, pulses, tick)
           usual_speed_is_right(gap)
           prove @after_wait(tick) == Tracker { ..self, gap: gap - 1 }
-          prove @after_wait(tick).next(true) == Tracker {
-            ..self,
-            gap: 0,
-            line: line + 1,
-            average_speed: @average_speed + change,
-          } by {
-            unfold @after_wait(tick).next(true)
-          }
+          prove @after_wait(tick).next(true)
+            == Tracker { ..self, gap: 0, line: line + 1, average_speed: @average_speed + change }
         }
 
         (@gap, @line) = (after, line + 1)

@@ -95,7 +95,6 @@ proof fn next_turn(
   claim history.has(:turn, time) == (speed * (time - start) >= to_go)
 
   turn_ends(history, rotor, lines, speed, start, turns, time - 1)
-  turn_ends(history, rotor, lines, speed, start, turns + 1, time - 1)
 }
 
 proof fn lists_next_turn(
@@ -188,8 +187,6 @@ proof fn lit_during_beat(
 proof fn lit_is_kept(earlier: History, later: History, time: Int) {
   require later.extends(earlier), time <= earlier.end()
   claim later.is_lit_at(time) == earlier.is_lit_at(time)
-
-  past_is_kept(earlier, later, time)
 }
 
 proof fn sensor_stays_true(
@@ -210,7 +207,6 @@ proof fn sensor_stays_true(
   claim later.was_lit_before(later.end()) == rotor.is_lit_after(speed, ticks_per_line - 1)
 
   beat_moves_disc(history, signal, sensed, speed, rotor, lines)
-  lit_during_beat(later, rotor, lines, speed, history.end(), ticks_per_line - 1)
   prove every time in 0..later.end() {
     later.heard[time].sensor == (later.is_lit_at(time) and not later.was_lit_before(time))
   } by {
