@@ -14,6 +14,15 @@
   - The camera wobbles by up to 0.2% and jitters by up to 1%, and the receiver by up to 1% and 2%.
   - A motor whose lag is under 50 lines doesn't wobble or jitter, since nothing would smooth that out.
     So the harbor with a receiver lag of 0 isn't reasonable: its picture shakes, and gets no lock.
+- **Should the servo follow a very slow camera?** It's tuned for the rated speed. With a camera 30% or
+  more slow and a much stronger receiver, it may hunt for ever. Scaling its gains to the measured
+  speed might cure that, but they'd no longer be set once.
+- **How soon must a lock be withdrawn?** Within two and a half lines, which is under one picture.
+  Treating a pulse that the other disc doesn't answer as a slip would cut that to just over one line,
+  or two across the missing pulse.
+- **Should the receiver check how long a pulse lasts?** It only times their starts. So dropouts that
+  remove exactly every other pulse, with an odd number of holes, pass for a camera at half speed, and
+  it locks onto that.
 - **Should a very short drag or dropout count?** They're looked at once in each line's time at the
   rated speed, counting from 0 seconds, and then hold until the next look. So one that falls between
   two looks does nothing, and one that covers a look lasts for at least a line's time.
@@ -49,6 +58,9 @@
 - Jitter has a fixed seed, so a kit always gives the same run.
 - `watch` and `--gif` show at most 50 frames a second, and drop the rest. `watch` draws in plain
   characters unless the terminal has at least 256 colors.
+- `watch` redraws, status and all, when a turn ends, or after one and a half pictures if none does.
+  A film shows each frame during the time that led up to it.
+- `--gif` takes a file or /dev/null, and refuses a pipe.
 - An output file is saved whole or not at all, and never over the kit. A film that's stopped by
   Ctrl-C or a closed pipe is thrown away. After a kill, its hidden file stays until it's next saved.
 - A window that's too thin for the screen's pixels or characters is drawn a little over one thick.

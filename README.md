@@ -21,6 +21,7 @@ The set is on for 15 seconds, or for `--seconds N`. In the harbor, someone touch
       10.48 s  locked
 
 It exits with 1 for a bad kit, and 2 for a bad command line or a file that can't be read or saved.
+A `run` that can't write its text, as on a full disk, exits with 101.
 
 ## A kit
 
@@ -111,10 +112,11 @@ status and the dot are only tested.
 **The signal**
 - No silhouette can imitate a sync pulse, or hide one. The receiver hears a pulse at exactly the ticks
   where the camera's signal falls below black, for the disc's place and the wire's state as they were
-  logged. Working those out from the kit is only tested.
+  logged. Working those out from the kit, and passing the log on unchanged, are only tested.
 - The receiver gets a pulse from its sensor exactly when one of its own disc's timing holes arrives.
 - No train of pulses can crash the receiver's electronics or make them allocate memory. The compiler
-  also checks that their step has no input but the pulses of the signal and of the sensor.
+  also checks that their step has no input but the pulses of the signal and of the sensor. That the
+  motor is driven by their output alone is only tested.
 
 ## What's only tested
 
@@ -123,7 +125,7 @@ status and the dot are only tested.
   pixel at a time. Most of those are in src/plain_*.tests.
 - The servo pulls the picture in, on generated kits whose motors NOTES.md calls reasonable, and with
   steady motors for lags of up to 60,000 lines.
-- On generated kits, with any faults, a locked set's discs really have reached five pictures' timing
+- On generated kits, with a few faults, a locked set's discs really have reached five pictures' timing
   holes together, and neither's next hole is overdue (src/witness.tests). Between holes, a slip goes
   unseen. With lags of 40 lines or more and brief drags it stays under a quarter of a line, but a disc
   with no lag that stops dead can be up to two and a half lines out.
