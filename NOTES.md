@@ -1,31 +1,15 @@
 # Notes
 
 ## Open questions
-- **How many pictures are "several", and how close is "lined up"?** Five whole pictures, with the two
-  discs within a sixteenth of a line of each other all the way through.
-- **May the servo be tuned for its motor?** It is. Its gain is set once, from the lag of the receiver's
-  own motor, as a builder would set a trimmer. It's never told a speed, an angle or a motor's faults.
-- **What does the disc sensor see?** A ring of timing holes, one for each line but the first. The
-  same ring on the camera's disc makes the sync pulses, so one template serves for both discs.
-- **Which motors are "reasonable"?** These, which were found by trial. Many others lock too.
-  - The camera's error is within 5%, and the receiver's within 20%.
-  - Neither lag is longer than 25 pictures or 2,000 lines. If the motors are steady, a heavier
-    receiver locks too, at most four lags later. It may be too slow to follow a camera that wobbles.
-  - The camera wobbles by up to 0.2% and jitters by up to 1%, and the receiver by up to 1% and 2%.
-  - A motor whose lag is under 50 lines doesn't wobble or jitter, since nothing would smooth that out.
-    So the harbor with a receiver lag of 0 isn't reasonable: its picture shakes, and gets no lock.
-- **Should the servo follow a very slow camera?** It's tuned for the rated speed. With a camera 30% or
-  more slow and a much stronger receiver, it may hunt for ever. Scaling its gains to the measured
-  speed might cure that, but they'd no longer be set once.
-- **How soon must a lock be withdrawn?** Within two and a half lines, which is under one picture.
-  Treating a pulse that the other disc doesn't answer as a slip would cut that to just over one line,
-  or two across the missing pulse.
 - **Should the receiver check how long a pulse lasts?** It only times their starts. So dropouts that
   remove exactly every other pulse, with an odd number of holes, pass for a camera at half speed, and
   it locks onto that.
-- **Should a very short drag or dropout count?** They're looked at once in each line's time at the
-  rated speed, counting from 0 seconds, and then hold until the next look. So one that falls between
-  two looks does nothing, and one that covers a look lasts for at least a line's time.
+- **Should the overlaps that a plan asks for add up on perfect discs too?** They're blended there, so
+  that such a kit's output stays as it was. Once any hole of either disc misses, all overlaps add.
+- **Is a line's "light" its brightness, or the total across its width?** Its brightness. So a line
+  that `inspect` gives 100% is as bright in its middle as a perfect one, however wide it is.
+- **Does the stripe count a line whose camera hole is behind the mask as dark?** No, only one with a
+  plugged hole. Like `light`, it ignores what the camera's mask hides.
 
 ## Rules that must always hold
 1. The receiver doesn't cheat. It steers only from the signal and its own disc sensor.
@@ -35,13 +19,32 @@
 5. With reasonable motors, the rolling picture comes to rest the right way up, from any start, and is
    locked within 100 pictures' time.
 6. The template puts every hole where the kit says, and a disc that can't be drilled is refused.
-7. A set of any size that a toy could have runs faster than real time.
+7. A set of any size that a toy could have runs faster than real time, however it's drilled.
+8. Drilling changes only the picture, never the lock or the turns.
+9. Each line is drawn where `inspect` says, so equal misses on both discs never displace the scene.
+10. A kit without drilling has the output and the speed that it had before kits could have any.
 
 ## Other rules
+- A picture has lined up if the two discs were within a sixteenth of a line all the way through it.
+- The servo's gain is set once, for the rated speed and the lag of the receiver's own motor. It's
+  never told a speed, an angle or a motor's faults. With a camera 30% or more slow and a much stronger
+  receiver, it may hunt for ever.
+- The disc sensor sees a ring of timing holes, one for each line but the first. The same ring on the
+  camera's disc makes the sync pulses, so one template serves for both discs.
+- These motors are "reasonable". Many others lock too.
+  - The camera's error is within 5%, and the receiver's within 20%.
+  - Neither lag is longer than 25 pictures or 2,000 lines. If the motors are steady, a heavier
+    receiver locks too, at most four lags later. It may be too slow to follow a camera that wobbles.
+  - The camera wobbles by up to 0.2% and jitters by up to 1%, and the receiver by up to 1% and 2%.
+  - A motor whose lag is under 50 lines doesn't wobble or jitter, since nothing would smooth that out.
+    So the harbor with a receiver lag of 0 isn't reasonable: its picture shakes, and gets no lock.
+- Drags and dropouts are looked at once in each line's time at the rated speed, counting from 0
+  seconds, and then hold until the next look. So one that falls between two looks does nothing, and
+  one that covers a look lasts for at least a line's time.
 - The camera is already at speed when the receiver is switched on, at rest and at its zero mark.
 - Lines run from bottom to top. The first hole's is on the right, if the spiral runs inward.
 - A hole may be up to a quarter of a line from its evenly spaced angle. The window shrinks to suit,
-  so that two holes are never in it together.
+  so that two holes are never in it together, if they're drilled as planned.
 - A disc is refused if two holes touch, if their paths overlap by more than half a hole, if a hole
   reaches the rim, or if the timing holes don't fit between the spindle and the window, or would be
   under 0.001 mm across.
@@ -64,3 +67,22 @@
 - An output file is saved whole or not at all, and never over the kit. A film that's stopped by
   Ctrl-C or a closed pipe is thrown away. After a kill, its hidden file stays until it's next saved.
 - A window that's too thin for the screen's pixels or characters is drawn a little over one thick.
+
+### Drilling
+- A drilling is refused for a hole that's listed twice, isn't on the disc or has a diameter out of
+  range, or is early or late by over a sixteenth of a line at its planned radius, even if it's plugged.
+- It's also refused for an open hole that reaches the rim, touches another open one, or reaches in as
+  far as the timing holes' outer edges. Just touching counts, but paths may overlap by any amount.
+- The plan is checked first, then the camera's drilling, then the receiver's. The first flaw is named.
+- A listed hole isn't scattered. The others' draws depend only on the seed and the hole's number.
+- A drilling in which no hole misses is the same as none.
+- The timing holes, the mask, the silhouettes and the template stay as planned.
+- A wider camera hole blurs more. What it sees outside the mask's window is dark.
+- What an early or late camera hole sees during a sync pulse, or the missing one, isn't sent. The
+  receiver's hole shows whatever the lamp does as it crosses the window, even in the next line's time.
+- While the picture rolls, a camera hole's area goes with the line that's sent, and a receiver hole's
+  with the line that's drawn.
+- Light is only limited on the screen, so a large hole on one disc makes up for a small one on the
+  other. A line over 100% is no brighter than the screen's brightest.
+- If any hole misses, a pixel or a character that's wider than a line averages all the lines in it.
+  With perfect discs it shows the two that are nearest its middle.
