@@ -1,4 +1,4 @@
-// The shape of a scanning disc. The camera's and the receiver's are drilled alike.
+// The shape of a scanning disc. The camera's and the receiver's are planned alike.
 //
 // Seen from the viewer's side, the disc turns counterclockwise behind a window at three o'clock, so
 // each hole draws its line from bottom to top. Lengths are in millimeters.
@@ -64,7 +64,7 @@ pub type Disc {
 const middle_step = F64(sync_steps + steps_per_line) / 2.0
 
 // Keeps rounding from refusing a length or an angle that's exactly at its limit.
-const rounding_slack = 1e-9
+pub const rounding_slack = 1e-9
 
 pub fn polar(radius: F64, angle: F64) -> Point {
   Point { x: radius * angle.cos(), y: -radius * angle.sin() }

@@ -1,7 +1,8 @@
 // The kit file, which is everything that the kit maker supplies. The types of its parts have the
 // ranges of their numbers, so each is checked as it's read.
 import json { Json }
-import ./disc { Degrees, Plan }
+import ./disc { Degrees, Disc, Plan }
+import ./drilling { Discs, Drilling }
 import ./motor { Faults, Seconds }
 import ./stage { Silhouette }
 
@@ -12,6 +13,8 @@ pub data Dropout { from_seconds: Seconds, for_seconds: Seconds }
 
 pub data Kit {
   disc: Plan,
+  camera_drilling: Drilling = Drilling {},
+  receiver_drilling: Drilling = Drilling {},
   pictures_per_second: PictureRate = 12.5,
   camera_motor: Faults = Faults {},
   receiver_motor: Faults = Faults {},
@@ -23,3 +26,5 @@ pub data Kit {
 Kit is Json
 
 pub fn parse(source: [u8]) -> Kit { json.decode_strict<Kit>(source, accepts_non_finite: false) }
+
+pub fn Kit.discs(self) -> Discs { Discs(Disc(@disc), @camera_drilling, @receiver_drilling) }

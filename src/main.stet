@@ -7,7 +7,8 @@ import sockets
 import system
 import tasks
 import ./darkroom { Filming }
-import ./disc { Disc, Flaw }
+import ./disc { Flaw }
+import ./drilling { BadDrilling }
 import ./film { Film }
 import ./gif
 import ./kit
@@ -122,7 +123,7 @@ fn watch(kit_file: cli.File, options: WatchOptions) {
 }
 
 fn write_template(kit_file: cli.File, options: TemplateOptions) {
-  svg = template.draw(Disc(read_kit(kit_file).disc))
+  svg = template.draw(read_kit(kit_file).discs().plan())
   check_output(kit_file, options.out)
   io.save_or_print(options.out?.path(), add => add(svg))
 }
@@ -145,6 +146,7 @@ fn main() -> u8 {
     return match failure {
       json.Error(e) => report_error(1, "bad kit: {e}")
       Flaw(flaw) => report_error(1, "bad kit: {flaw}")
+      BadDrilling(bad) => report_error(1, "bad kit: {bad}")
       OutputIsKit(_) => report_error(2, "the output would overwrite the kit")
       io.Error(e) if e.reason is :canceled => 2  // The signal that stopped it replaces this code.
       io.Error(e) => report_error(2, "{e}")

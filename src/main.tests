@@ -183,3 +183,51 @@ test "a missing kit is reported, and a kit is never overwritten" with scenarios 
     expect read_file("kit.json") == small_kit
   })
 }
+
+const four_holes = `
+  "disc": {
+    "diameter_mm": 120, "spindle_mm": 8, "hole_mm": 4,
+    "holes": {"count": 4, "first_radius_mm": 52, "last_radius_mm": 40}
+  }
+  `
+
+// Runs a command on a kit that has these fields.
+fn run_on(command: Str, fields: [Str]) -> CommandResult {
+  write_file("drilled.json", "\{{fields.join(", ")}}")
+  run_command("{command} drilled.json")
+}
+
+test "every command refuses a bad drilling, and names its field and the hole" with scenarios {
+  command = each("run", "watch", "template")
+  (drilling, reason) = each(
+    (
+      `"receiver_drilling": {"misses": [{"hole": 4, "late_mm": -3.93}]}`,
+      "receiver_drilling: hole 4 is early or late by over a sixteenth of a line",
+    ),
+    (
+      `"camera_drilling": {"misses": [{"hole": 1, "out_mm": 5, "hole_mm": 6}]}`,
+      "camera_drilling: hole 1 reaches the disc's rim",
+    ),
+    (
+      `"camera_drilling": {"misses": [{"hole": 2, "out_mm": 0.1}, {"hole": 2, "late_mm": 0.1}]}`,
+      "camera_drilling: hole 2 is listed twice",
+    ),
+    (
+      `"receiver_drilling": {"misses": [{"hole": 3, "hole_mm": -1}]}`,
+      "receiver_drilling: hole 3 must have a hole_mm from 0 to twice the planned one",
+    ),
+    (`"camera_drilling": {"misses": [{"hole": 0}]}`, "camera_drilling: hole 0 isn't on the disc"),
+  )
+
+  with_tool(() => {
+    expect run_on(command, [four_holes, drilling])
+      == CommandResult { exit_code: 1, stderr: "televisor: bad kit: {reason}\n" }
+  })
+}
+
+test "the template stays as planned" with scenarios {
+  drilling = `"camera_drilling": {"misses": [{"hole": 1, "out_mm": 3, "late_mm": 1, "hole_mm": 5}]}`
+  with_tool(() => {
+    expect run_on("template", [four_holes, drilling]) == run_on("template", [four_holes])
+  })
+}

@@ -17,6 +17,12 @@ pub fn spiral_plan(count: HoleCount) -> Plan {
 
 pub fn spiral_disc(count: HoleCount) -> Disc { Disc(spiral_plan(count)) }
 
+// Its holes are 4 mm across, at 52, 48, 44 and 40 mm, and its rim is at 60.
+pub fn four_hole_disc() -> Disc {
+  spiral = Spiral { count: 4, first_radius_mm: 52.0, last_radius_mm: 40.0 }
+  Disc(Plan { diameter_mm: 120.0, spindle_mm: 8.0, hole_mm: 4.0, holes: :spiral(spiral) })
+}
+
 // A disc with a 2 mm hole at each (degrees, radius).
 pub fn listed_disc(places: [(F64, F64)]) -> Disc {
   holes = places.map(((degrees, radius_mm)) => Hole { degrees, radius_mm })

@@ -29,7 +29,7 @@ pub type Television {
 pub fn Television.new(kit: Kit, beats_per_log: Size = usual_beats_per_log) -> Television {
   require beats_per_log > 0
 
-  disc = Disc(kit.disc)
+  disc = kit.discs().plan()
   holes = disc.holes.size
   var camera_end = CameraEnd(kit, holes), receiver_end = ReceiverEnd(kit, holes), log = Logbook {}
   camera_end.run(0, edit log)
