@@ -1,21 +1,25 @@
 // The discs as they were really drilled. Only their picture holes can miss the plan.
 import json { Json }
 import math { tau }
+import random
 import ./disc { Disc, Point, polar, rounding_slack }
 import ./standard { steps_per_line, sync_steps }
 
 // Holes are numbered from 1 here. A Drilled checks the ranges, so that a refusal can name the hole.
 pub data Miss { hole: Int, out_mm: F64 = 0.0, late_mm: F64 = 0.0, hole_mm: F64? = none }
 
+pub type Scatter = F64 where it >= 0.0
+pub type Seed = Int where 0 <= it <= 1_000_000
+
 // One disc's drilling as the kit maker describes it, which may be impossible.
-pub data Drilling { misses: List<Miss> = [] }
+pub data Drilling { misses: List<Miss> = [], scatter_mm: Scatter = 0.0, seed: Seed? = none }
 
 pub Miss is Json { null_is_none = false }
-pub Drilling is Json
+pub Drilling is Json { null_is_none = false }
 
-pub table Side | field: Str {
-  camera       | "camera_drilling"
-  receiver     | "receiver_drilling"
+pub table Side | field: Str          | default_seed: Seed {
+  camera       | "camera_drilling"   | 1
+  receiver     | "receiver_drilling" | 2
 }
 
 // Holes are numbered from 1 here too.
@@ -64,7 +68,15 @@ pub fn Discs.new(plan: Disc, camera: Drilling, receiver: Drilling) -> Discs {
 pub fn Discs.plan(self) -> read Disc { @camera.plan }
 
 pub fn Drilled.new(plan: Disc, drilling: Drilling, side: Side) -> Drilled {
-  var holes = List.filled(plan.holes.size, RealHole { hole_mm: plan.hole_mm }), listed = Set<Int>()
+  var holes = List.filled_by(plan.holes.size, hole => {
+    // Each hole has its own draws, which no other hole can affect.
+    var draws = random.stream(drilling.seed else side.default_seed, hole)
+    out_mm = drilling.scatter_mm * (2.0 * draws.float() - 1.0)
+    late_mm = drilling.scatter_mm * (2.0 * draws.float() - 1.0)
+    RealHole { out_mm, late_mm, hole_mm: plan.hole_mm }
+  })
+
+  var listed = Set<Int>()
   for Miss { hole, out_mm, late_mm, hole_mm } in drilling.misses {
     if not 1 <= hole <= holes.size { fail BadDrilling { side, flaw: :not_on_disc(hole) } }
     if listed.has(hole) { fail BadDrilling { side, flaw: :listed_twice(hole) } }

@@ -1,6 +1,6 @@
 import sim
 import ./disc { Plan, Spiral }
-import ./samples { any_between, any_sized_plan, four_hole_disc, planned_holes }
+import ./samples { any_between, any_sized_plan, four_hole_disc, planned_holes, spiral_disc }
 
 fn refusal(disc: Disc, misses: [Miss]) -> Flaw? {
   _ = Drilled(disc, Drilling { misses: copy misses }, :camera) catch bad { return bad.flaw }
@@ -55,6 +55,51 @@ test "an open hole mustn't even touch the rim or the timing ring, but a plugged 
     == :at_timing_ring(4)
   expect four_hole_refusal([Miss { hole: 4, out_mm: each(-1e308, -40.0, 1e308), hole_mm: 0.0 }])
     is none
+}
+
+fn scattered(count: Int, drilling: Drilling) -> List<RealHole> {
+  Drilled(spiral_disc(count), drilling, :camera).holes
+}
+
+fn places(holes: [RealHole]) -> List<(F64, F64)> { holes.map(hole => (hole.out_mm, hole.late_mm)) }
+
+test "scatter is even, and separate for the two directions" {
+  holes = scattered(1000, Drilling { scatter_mm: 0.02, seed: each(0, 1, 2, 1_000_000) })
+  var squares = [0; 16]
+  for hole in holes {
+    expect hole.out_mm.abs() <= 0.02 and hole.late_mm.abs() <= 0.02 and hole.hole_mm == 30.0 / 999.0
+    [row, column] = [hole.out_mm, hole.late_mm].map(mm => (mm * 100.0 + 2.0).to_int_clamped(0, 3))
+      else panic("there are two")
+    squares[4 * row + column] += 1
+  }
+
+  expect squares.all(count => 35 < count < 90)
+}
+
+test "a hole's draws depend only on the seed and its number, and scale" (seed: Seed) {
+  drilling = Drilling { scatter_mm: 0.25, seed }
+  drawn = places(scattered(12, drilling))
+  expect places(scattered(5, drilling)) == drawn[..5]
+  expect places(scattered(12, Drilling { scatter_mm: 0.5, seed }))
+    == drawn.map(((out, late)) => (2.0 * out, 2.0 * late))
+  expect places(scattered(12, Drilling { ..drilling, misses: [Miss { hole: 3 }] }))
+    == drawn[..2] + [(0.0, 0.0)] + drawn[3..]
+}
+
+test "the discs' seeds are 1 and 2 by default, and equal seeds drill them in one stack" {
+  (disc, drilling) = (four_hole_disc(), Drilling { scatter_mm: 0.5 })
+  apart = Discs(disc, drilling, drilling)
+  expect apart.camera != apart.receiver
+  expect Discs(disc, drilling, Drilling { ..drilling, seed: 1 }).receiver == apart.camera
+  expect Discs(disc, Drilling { ..drilling, seed: 2 }, drilling).camera == apart.receiver
+}
+
+test "a scattered hole has the same limits as a listed one" {
+  drilling = Drilling { scatter_mm: each(100.0, 1e308), misses: [Miss { hole: 1 }] }
+  expect Drilled(four_hole_disc(), drilling, :receiver) fails BadDrilling {
+    side: :receiver,
+    flaw: :out_of_turn(2),
+  }
 }
 
 // Its holes are 2 mm across, and about 3.5 mm apart.

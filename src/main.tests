@@ -225,6 +225,15 @@ test "every command refuses a bad drilling, and names its field and the hole" wi
   })
 }
 
+test "a drilling's scatter and seed have ranges" with scenarios {
+  (field, value) =
+    each(("scatter_mm", "-0.1"), ("seed", "-1"), ("seed", "1000001"), ("seed", "null"))
+  with_tool(() => {
+    outcome = run_on("run", [four_holes, "\"camera_drilling\": \{\"{field}\": {value}}"])
+    expect outcome.exit_code == 1 and outcome.stderr.contains("camera_drilling.{field}")
+  })
+}
+
 test "the template stays as planned" with scenarios {
   drilling = `"camera_drilling": {"misses": [{"hole": 1, "out_mm": 3, "late_mm": 1, "hole_mm": 5}]}`
   with_tool(() => {
