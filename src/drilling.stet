@@ -67,6 +67,15 @@ pub fn Discs.new(plan: Disc, camera: Drilling, receiver: Drilling) -> Discs {
 
 pub fn Discs.plan(self) -> read Disc { @camera.plan }
 
+// The distance between a line's two holes, with one disc laid on the other.
+pub fn Discs.shift_mm(self, line: Int) -> F64 {
+  // Measuring along and across the radius that's halfway between them keeps equal misses exact.
+  half_angle = (@camera.late_angle(line) - @receiver.late_angle(line)) / 2.0
+  along = (@camera.holes[line].out_mm - @receiver.holes[line].out_mm) * half_angle.cos()
+  sine = half_angle.sin()
+  along.hypot(@camera.radius_mm(line) * sine + @receiver.radius_mm(line) * sine)
+}
+
 pub fn Drilled.new(plan: Disc, drilling: Drilling, side: Side) -> Drilled {
   var holes = List.filled_by(plan.holes.size, hole => {
     // Each hole has its own draws, which no other hole can affect.
@@ -133,6 +142,9 @@ fn Drilled.is_as_planned(self, hole: Int) -> Bool {
 pub fn Drilled.radius_mm(self, hole: Int) -> F64 {
   @plan.holes[hole].radius_mm + @holes[hole].out_mm
 }
+
+// A hole's area over the planned one, from 0 to 4.
+pub fn Drilled.area(self, hole: Int) -> F64 { (@holes[hole].hole_mm / @plan.hole_mm).powi(2) }
 
 // How far clockwise a hole is from its planned place, in radians.
 fn Drilled.late_angle(self, hole: Int) -> F64 { @holes[hole].late_mm / @plan.holes[hole].radius_mm }

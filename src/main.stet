@@ -11,6 +11,7 @@ import ./disc { Flaw }
 import ./drilling { BadDrilling }
 import ./film { Film }
 import ./gif
+import ./inspection
 import ./kit
 import ./live
 import ./motor { Seconds }
@@ -20,9 +21,10 @@ import ./template
 
 // Simulates a spinning disc television set, from a kit file.
 type Command =
-  | run(kit: cli.File, RunOptions)            // run at full speed, and print the last picture
-  | watch(kit: cli.File, WatchOptions)        // play in the terminal, in real time
+  | run(kit: cli.File, RunOptions)  // run at full speed, and print the last picture
+  | watch(kit: cli.File, WatchOptions)  // play in the terminal, in real time
   | template(kit: cli.File, TemplateOptions)  // draw the discs' drilling template, as SVG
+  | inspect(kit: cli.File)  // list how far each line's holes miss, and the poor lines
 
 data WatchOptions {
   seconds: Seconds = 15.0,  // how long the set is on for
@@ -128,11 +130,16 @@ fn write_template(kit_file: cli.File, options: TemplateOptions) {
   io.save_or_print(options.out?.path(), add => add(svg))
 }
 
+fn inspect(kit_file: cli.File) {
+  io.write_stdout(inspection.describe(read_kit(kit_file).discs()))
+}
+
 fn perform(command: Command) {
   match command {
     :run(kit_file, options) => run(kit_file, options)
     :watch(kit_file, options) => watch(kit_file, options)
     :template(kit_file, options) => write_template(kit_file, options)
+    :inspect(kit_file) => inspect(kit_file)
   }
 }
 

@@ -198,7 +198,7 @@ fn run_on(command: Str, fields: [Str]) -> CommandResult {
 }
 
 test "every command refuses a bad drilling, and names its field and the hole" with scenarios {
-  command = each("run", "watch", "template")
+  command = each("run", "watch", "template", "inspect")
   (drilling, reason) = each(
     (
       `"receiver_drilling": {"misses": [{"hole": 4, "late_mm": -3.93}]}`,
@@ -239,4 +239,116 @@ test "the template stays as planned" with scenarios {
   with_tool(() => {
     expect run_on("template", [four_holes, drilling]) == run_on("template", [four_holes])
   })
+}
+
+const six_holes = `
+  "disc": {
+    "diameter_mm": 120, "spindle_mm": 8, "hole_mm": 2,
+    "holes": [
+      {"degrees": 0, "radius_mm": 50}, {"degrees": 60, "radius_mm": 45},
+      {"degrees": 120, "radius_mm": 40}, {"degrees": 180, "radius_mm": 47.5},
+      {"degrees": 240, "radius_mm": 42.5}, {"degrees": 300, "radius_mm": 37.5}
+    ]
+  }
+  `
+
+fn expect_inspection(fields: [Str], rows: [Str]) {
+  with_tool(() => {
+    expect run_on("inspect", fields) == CommandResult { stdout: rows.join("\n") + "\n" }
+  })
+}
+
+test "inspect finds the stripes that the plan itself leaves" with scenarios {
+  expect_inspection(
+    [six_holes],
+    [
+      "1: camera 0.000 out 0.000 late, receiver 0.000 out 0.000 late, shift 0.000, light 100%",
+      "2: camera 0.000 out 0.000 late, receiver 0.000 out 0.000 late, shift 0.000, light 100%",
+      "3: camera 0.000 out 0.000 late, receiver 0.000 out 0.000 late, shift 0.000, light 100%",
+      "4: camera 0.000 out 0.000 late, receiver 0.000 out 0.000 late, shift 0.000, light 100%",
+      "5: camera 0.000 out 0.000 late, receiver 0.000 out 0.000 late, shift 0.000, light 100%",
+      "6: camera 0.000 out 0.000 late, receiver 0.000 out 0.000 late, shift 0.000, light 100%",
+      "widest dark stripe: 0.500 mm",
+      "poor lines: none",
+    ],
+  )
+}
+
+test "inspect rounds what it prints, and never prints -0.000" with scenarios {
+  drillings = `
+    "camera_drilling": {"misses": [
+      {"hole": 4, "out_mm": -0.6},
+      {"hole": 3, "hole_mm": 3.6},
+      {"hole": 1, "out_mm": -0.0002}
+    ]},
+    "receiver_drilling": {"misses": [
+      {"hole": 1, "out_mm": 0.9998},
+      {"hole": 2, "out_mm": 0.3, "late_mm": -0.4},
+      {"hole": 4, "out_mm": 0.5, "hole_mm": 4.2}
+    ]}
+    `
+
+  expect_inspection(
+    [four_holes, drillings],
+    [
+      "1: camera 0.000 out 0.000 late, receiver 1.000 out 0.000 late, shift 1.000, light 100%",
+      "2: camera 0.000 out 0.000 late, receiver 0.300 out -0.400 late, shift 0.501, light 100%",
+      "3: camera 0.000 out 0.000 late, receiver 0.000 out 0.000 late, shift 0.000, light 81%",
+      "4: camera -0.600 out 0.000 late, receiver 0.500 out 0.000 late, shift 1.100, light 110%",
+      "widest dark stripe: 0.700 mm",
+      "poor lines: 4",
+    ],
+  )
+}
+
+test "inspect finds no poor line where both discs miss alike" with scenarios {
+  drillings = `
+    "camera_drilling": {"misses": [
+      {"hole": 2, "out_mm": 3.5, "late_mm": 4.5},
+      {"hole": 3, "out_mm": 7, "late_mm": -1}
+    ]},
+    "receiver_drilling": {"misses": [
+      {"hole": 2, "out_mm": 3.5, "late_mm": 4.5},
+      {"hole": 3, "out_mm": 7, "late_mm": -1}
+    ]}
+    `
+
+  expect_inspection(
+    [four_holes, drillings],
+    [
+      "1: camera 0.000 out 0.000 late, receiver 0.000 out 0.000 late, shift 0.000, light 100%",
+      "2: camera 3.500 out 4.500 late, receiver 3.500 out 4.500 late, shift 0.000, light 100%",
+      "3: camera 7.000 out -1.000 late, receiver 7.000 out -1.000 late, shift 0.000, light 100%",
+      "4: camera 0.000 out 0.000 late, receiver 0.000 out 0.000 late, shift 0.000, light 100%",
+      "widest dark stripe: 7.000 mm",
+      "poor lines: none",
+    ],
+  )
+}
+
+test "inspect counts shifted, bright and plugged lines as poor" with scenarios {
+  drillings = `
+    "camera_drilling": {"misses": [
+      {"hole": 5, "hole_mm": 0}
+    ]},
+    "receiver_drilling": {"misses": [
+      {"hole": 1, "out_mm": 4},
+      {"hole": 3, "hole_mm": 3},
+      {"hole": 6, "late_mm": 0.25}
+    ]}
+    `
+
+  expect_inspection(
+    [six_holes, drillings],
+    [
+      "1: camera 0.000 out 0.000 late, receiver 4.000 out 0.000 late, shift 4.000, light 100%",
+      "2: camera 0.000 out 0.000 late, receiver 0.000 out 0.000 late, shift 0.000, light 100%",
+      "3: camera 0.000 out 0.000 late, receiver 0.000 out 0.000 late, shift 0.000, light 225%",
+      "4: camera 0.000 out 0.000 late, receiver 0.000 out 0.000 late, shift 0.000, light 100%",
+      "5: camera 0.000 out 0.000 late, receiver 0.000 out 0.000 late, shift 0.000, light 0%",
+      "6: camera 0.000 out 0.000 late, receiver 0.000 out 0.250 late, shift 0.250, light 100%",
+      "widest dark stripe: 2.500 mm",
+      "poor lines: 1, 3, 5",
+    ],
+  )
 }

@@ -1,7 +1,9 @@
 // Parts that several modules' tests build on.
+import math { tau }
 import sim
 import ./camera { Camera }
 import ./disc { Disc, Hole, Plan, Spiral }
+import ./drilling { Discs, Drilled, Drilling, Miss }
 import ./stage { Pose, Silhouette, Waypoint }
 import ./standard { HoleCount }
 
@@ -92,6 +94,34 @@ pub fn any_sized_plan() -> Plan {
     holes: if Sim.below(2) == 0 { :spiral(spiral) } else { :listed(listed) },
   }
 }
+
+// A generated drilling. Its holes may be plugged or twice as wide, as early or as late as they can
+// be, on other holes' paths, or behind the mask.
+pub fn any_drilling(disc: Disc) -> Drilling {
+  var drilling = Drilling { seed: Sim.below(1000) }
+  for index, hole in disc.holes {
+    if Sim.below(3) == 0 { continue }
+    to_other_path = disc.holes[Sim.below(disc.holes.size)].radius_mm - hole.radius_mm
+    drilling.misses.push(Miss {
+      hole: index + 1,
+      out_mm: sim.one_of([0.0, to_other_path]) + disc.hole_mm * any_between(-1.0, 1.0),
+      late_mm: tau * hole.radius_mm / F64(16 * disc.holes.size) * any_between(-1.0, 1.0),
+      hole_mm: disc.hole_mm * sim.one_of([1.0, any_between(0.0, 2.0)]),
+    })
+
+    if not is_possible(disc, drilling) { _ = drilling.misses.pop() }
+  }
+
+  scattered = Drilling { ..drilling, scatter_mm: disc.hole_mm * any_between(0.0, 0.2) }
+  if is_possible(disc, scattered) { scattered } else { drilling }
+}
+
+fn is_possible(disc: Disc, drilling: Drilling) -> Bool {
+  _ = Drilled(disc, drilling, :camera) catch _ { return false }
+  true
+}
+
+pub fn any_discs(disc: Disc) -> Discs { Discs(disc, any_drilling(disc), any_drilling(disc)) }
 
 // Where a plan asks for its holes, worked out without the Disc.
 pub fn planned_holes(plan: Plan) -> List<Hole> {
