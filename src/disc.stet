@@ -126,9 +126,14 @@ pub fn Disc.angle_at(self, hole: Int, step: Int) -> F64 {
   (F64(step) + 0.5 - middle_step - @steps_late(hole)) * @step_angle()
 }
 
+// How many steps after its own line begins a hole passes an angle.
+pub fn Disc.steps_to(self, hole: Int, angle: F64) -> F64 {
+  angle / @step_angle() + middle_step + @steps_late(hole)
+}
+
 // The step of its own line at which a hole passes an angle in the window.
 pub fn Disc.step_at(self, hole: Int, angle: F64) -> Int {
-  (angle / @step_angle() + middle_step + @steps_late(hole)).to_int_clamped(0, steps_per_line - 1)
+  @steps_to(hole, angle).to_int_clamped(0, steps_per_line - 1)
 }
 
 // The widest window that every hole crosses between its own sync pulse and the next, so that there

@@ -67,6 +67,11 @@ pub fn Discs.new(plan: Disc, camera: Drilling, receiver: Drilling) -> Discs {
 
 pub fn Discs.plan(self) -> read Disc { @camera.plan }
 
+pub fn Discs.are_perfect(self) -> Bool {
+  perfect = Drilled.perfect(@plan())
+  @camera == perfect and @receiver == perfect
+}
+
 // The distance between a line's two holes, with one disc laid on the other.
 pub fn Discs.shift_mm(self, line: Int) -> F64 {
   // Measuring along and across the radius that's halfway between them keeps equal misses exact.
@@ -74,6 +79,10 @@ pub fn Discs.shift_mm(self, line: Int) -> F64 {
   along = (@camera.holes[line].out_mm - @receiver.holes[line].out_mm) * half_angle.cos()
   sine = half_angle.sin()
   along.hypot(@camera.radius_mm(line) * sine + @receiver.radius_mm(line) * sine)
+}
+
+pub fn Drilled.perfect(plan: Disc) -> Drilled {
+  Drilled { plan, holes: List.filled(plan.holes.size, RealHole { hole_mm: plan.hole_mm }) }
 }
 
 pub fn Drilled.new(plan: Disc, drilling: Drilling, side: Side) -> Drilled {
@@ -135,7 +144,7 @@ fn Drilled.first_flaw(self) -> Flaw? {
   none
 }
 
-fn Drilled.is_as_planned(self, hole: Int) -> Bool {
+pub fn Drilled.is_as_planned(self, hole: Int) -> Bool {
   @holes[hole] == RealHole { hole_mm: @plan.hole_mm }
 }
 
@@ -148,6 +157,14 @@ pub fn Drilled.area(self, hole: Int) -> F64 { (@holes[hole].hole_mm / @plan.hole
 
 // How far clockwise a hole is from its planned place, in radians.
 fn Drilled.late_angle(self, hole: Int) -> F64 { @holes[hole].late_mm / @plan.holes[hole].radius_mm }
+
+// The step of the turn at which a hole passes an angle in the window. A late hole leaves the window
+// during the next line.
+pub fn Drilled.turn_step_at(self, hole: Int, angle: F64) -> Int {
+  step = @plan.steps_to(hole, angle + @late_angle(hole)).to_int()
+    else panic("a hole's lateness has a limit")
+  (hole * steps_per_line + step).floor_mod(@holes.size * steps_per_line)
+}
 
 fn Drilled.hole_center(self, hole: Int) -> Point {
   polar(@radius_mm(hole), -@plan.holes[hole].degrees.to_radians() - @late_angle(hole))

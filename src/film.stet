@@ -48,8 +48,8 @@ pub fn Shutter.last_shot(edit self, set: Television) -> Shot? {
 pub type Film { camera: Frozen<Camera>, screen: Screen }
 
 pub fn Film.new(set: Television) -> Film {
-  side = max(usual_side, fewest_pixels_per_line * set.disc.holes.size)
-  Film { camera: set.camera, screen: Screen(set.disc, side, side) }
+  side = max(usual_side, fewest_pixels_per_line * set.viewer.holes)
+  Film { camera: set.camera, screen: Screen(set.discs, side, side) }
 }
 
 pub fn Film.beginning(self) -> List<u8> {

@@ -11,7 +11,7 @@ fn Film.picture(self, set: Television) -> List<u8> {
 
 test "a film lasts as long as the run, and has no frame that's too short to play" {
   var set = Television(Kit { disc: spiral_plan(8), pictures_per_second: each(0.1, 7.0, 300.0) })
-  film = Film { camera: set.camera, screen: Screen(set.disc, 8, 8) }
+  film = Film { camera: set.camera, screen: Screen(set.discs, 8, 8) }
   var shutter = Shutter(), compressor = Compressor(), delays = List<u16>()
   while set.next_frame(2.0) is not none {
     shot = shutter.shoot(set) else continue
@@ -42,7 +42,7 @@ test "the indicator shows the lock" {
 test "the indicator is whole, wherever the bands cut it" {
   set = Television(Kit { disc: spiral_plan(24) })
   side = each(8, 15, 50, 58, 70, 77, 120)
-  film = Film { camera: set.camera, screen: Screen(set.disc, side, side) }
+  film = Film { camera: set.camera, screen: Screen(set.discs, side, side) }
   (width, height) = (film.screen.width, film.screen.height)
   var expected = film.screen.draw(set.afterimage())
   for pixel in 0..expected.size {

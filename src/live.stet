@@ -50,13 +50,13 @@ fn Display.new(set: Television, columns: Int, rows: Int, support: ColorSupport) 
     :ansi256 => palette.colors.map(color => "5;{nearest_of_256(color)}")
     :plain | :no_color | :ansi16 => {
       return Display {
-        screen: Screen(set.disc, width, height, pixel_height: 2.0),
+        screen: Screen(set.discs, width, height, pixel_height: 2.0),
         color_codes: none,
       }
     }
   }
 
-  Display { screen: Screen(set.disc, width, 2 * height), color_codes }
+  Display { screen: Screen(set.discs, width, 2 * height), color_codes }
 }
 
 // Colors 16 to 231 are a cube, whose levels are 0, 95, 135, 175, 215 and 255.

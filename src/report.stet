@@ -79,6 +79,6 @@ pub fn status(set: Television) -> Text {
 }
 
 pub fn ending(set: Television) -> Text {
-  screen = Screen(set.disc, picture_columns, picture_rows, pixel_height: 2.0)
+  screen = Screen(set.discs, picture_columns, picture_rows, pixel_height: 2.0)
   screen.draw_text(set.afterimage()) + status(set)
 }

@@ -121,6 +121,8 @@ fn is_possible(disc: Disc, drilling: Drilling) -> Bool {
   true
 }
 
+pub fn perfect(disc: Disc) -> Discs { Discs(disc, Drilling {}, Drilling {}) }
+
 pub fn any_discs(disc: Disc) -> Discs { Discs(disc, any_drilling(disc), any_drilling(disc)) }
 
 // Where a plan asks for its holes, worked out without the Disc.

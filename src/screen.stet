@@ -1,11 +1,14 @@
 // The viewer's side of the window, as pixels. Which holes pass each pixel, and at which step, is
 // worked out once, and laid out so that vectors can draw 32 pixels together.
+part drilled_screen
+
 import parallel
 import cpu/simd
 import cpu/simd512
 import ./disc { Bounds, Disc, Window }
+import ./drilling { Discs, Drilled }
 import ./lzw { Band, BandSize, band_size, color_count, pictures_at_once }
-import ./standard { steps_per_line }
+import ./standard { black_level, steps_per_line, white_level }
 
 // Shade 0 is the mask around the window. Inside it, shades run from an unlit lamp to a full one.
 pub const mask_shade: u8 = 0
@@ -26,7 +29,7 @@ const fewest_bands_for_threads = 8
 // One step of one hole's path, and how much of its light falls on a pixel.
 type Tap { step: u32 = 0, weight: u8 = 0 }
 
-// A Disc's paths overlap by half at most, so no point is on more than two.
+// A perfect disc's paths overlap by half at most, so no point is on more than two.
 type Pixel { unlit_shade: u8 = mask_shade, taps: [Tap; 2] = [Tap {}; 2] }
 
 // Where the pixels are on the disc's plane.
@@ -56,7 +59,8 @@ fn Grid.new(disc: Disc, max_width: Int, max_height: Int, pixel_height: F64) -> G
   Grid { width, height, pixel_mm, pixel_height, window, frame, by_radius }
 }
 
-inline fn Grid.pixel(self, disc: Disc, index: Int) -> Pixel {
+// A pixel's radius and angle, unless the mask hides it.
+inline fn Grid.in_window(self, index: Int) -> (F64, F64)? {
   x = @frame.left + @frame.width / 2.0 + from_middle(index % @width, @width) * @pixel_mm
   y = @frame.top
     + @frame.height / 2.0
@@ -64,10 +68,12 @@ inline fn Grid.pixel(self, disc: Disc, index: Int) -> Pixel {
   radius = toward_window(x.hypot(y), @window.inner_mm, @window.outer_mm, @pixel_mm)
   pixel_angle = @pixel_mm * @pixel_height / radius
   angle = toward_window((-y).atan2(x), @window.bottom_angle, @window.top_angle, pixel_angle)
-  if not (@window.inner_mm <= radius <= @window.outer_mm and @window.spans(angle)) {
-    return Pixel {}
-  }
+  if not (@window.inner_mm <= radius <= @window.outer_mm and @window.spans(angle)) { return none }
+  (radius, angle)
+}
 
+inline fn Grid.pixel(self, disc: Disc, index: Int) -> Pixel {
+  (radius, angle) = @in_window(index) else return Pixel {}
   Pixel { unlit_shade: darkest_shade, taps: taps_at(disc, @by_radius, radius, angle, @pixel_mm) }
 }
 
@@ -90,7 +96,7 @@ type Taps { first_step: u16, offsets: [u8; block_size], weights: [u8; block_size
 type Block { first_pixel: u16, sides: [Taps; 2] }
 
 // How to draw one band of pixels.
-type BandPlan { size: BandSize, turn_steps: Int, steps: List<u32>, blocks: List<Block> }
+type BandPlan { turn_steps: Int, steps: List<u32>, blocks: List<Block> }
   where every step in steps { step < turn_steps }
 
 fn BandPlan.new(grid: Grid, disc: Disc, first_pixel: Int) -> BandPlan {
@@ -115,7 +121,7 @@ fn BandPlan.new(grid: Grid, disc: Disc, first_pixel: Int) -> BandPlan {
   steps.grow_to(steps.size.round_up(block_size), 0)
   steps.shrink_to_fit()
   blocks.shrink_to_fit()
-  BandPlan { size, turn_steps: disc.holes.size * steps_per_line, steps, blocks }
+  BandPlan { turn_steps: disc.holes.size * steps_per_line, steps, blocks }
 }
 
 fn Taps.new(pixels: [Pixel; block_size], side: Int, edit steps: List<u32>) -> Taps {
@@ -131,24 +137,47 @@ fn Taps.new(pixels: [Pixel; block_size], side: Int, edit steps: List<u32>) -> Ta
   Taps { first_step: u16(first_step else 0), offsets, weights }
 }
 
-pub type Screen { pub readonly width: Int, pub readonly height: Int, bands: List<BandPlan> }
+type Bands = perfect(List<BandPlan>) | drilled(List<DrilledBand>)
+
+pub type Screen { pub readonly width: Int, pub readonly height: Int, bands: Bands }
 
 // The largest screen that fits. `pixel_height` is 1 for square pixels, and 2 for characters.
-pub fn Screen.new(disc: Disc, max_width: Int, max_height: Int, pixel_height: F64 = 1.0) -> Screen {
+pub fn Screen.new(
+  discs: Discs,
+  max_width: Int,
+  max_height: Int,
+  pixel_height: F64 = 1.0,
+) -> Screen {
   require max_width >= 1, max_height >= 1
 
+  disc = discs.plan()
   grid = Grid(disc, max_width, max_height, pixel_height)
-  count = (grid.width * grid.height).ceil_div(band_size)
-  bands = if count < fewest_bands_for_threads {
-    List.filled_by(count, band => BandPlan(grid, disc, band * band_size))
+  bands: Bands = if discs.are_perfect() {
+    :perfect(grid.plan_bands(first_pixel => BandPlan(grid, disc, first_pixel)))
   } else {
-    parallel.filled_by(count, band => BandPlan(grid, disc, band * band_size))
+    sweep = Sweep(discs.receiver)
+    :drilled(grid.plan_bands(first_pixel => DrilledBand(grid, sweep, first_pixel)))
   }
 
   Screen { width: grid.width, height: grid.height, bands }
 }
 
+inline fn Grid.plan_bands<T: Owned>(self, plan_from: pure fn(Int) -> T) -> List<T> {
+  count = (@width * @height).ceil_div(band_size)
+  if count < fewest_bands_for_threads {
+    List.filled_by(count, band => plan_from(band * band_size))
+  } else {
+    parallel.filled_by(count, band => plan_from(band * band_size))
+  }
+}
+
 fn from_middle(pixel: Int, count: Int) -> F64 { F64(2 * pixel + 1 - count) / 2.0 }
+
+// A round hole gives less light toward its path's edges, which is what makes the lines show.
+inline fn round_hole_share(distance: F64, half_width: F64) -> F64 {
+  off_center = distance / half_width
+  if off_center < 1.0 { (1.0 - off_center * off_center).sqrt() } else { 0.0 }
+}
 
 // Finds the paths on each side of a pixel in the window.
 fn taps_at(disc: Disc, by_radius: [Int], radius: F64, angle: F64, pixel_mm: F64) -> [Tap; 2] {
@@ -158,11 +187,9 @@ fn taps_at(disc: Disc, by_radius: [Int], radius: F64, angle: F64, pixel_mm: F64)
     hole = by_radius.get(first_outside - side) else continue
     taps[side].step = u32(hole * steps_per_line + disc.step_at(hole, angle))
 
-    // A round hole gives less light toward its path's edges, which is what makes the lines show.
-    // Measuring from the pixel's nearest side keeps that from speckling a coarse screen.
+    // Measuring from the pixel's nearest side keeps the lines from speckling a coarse screen.
     distance = max((radius - disc.holes[hole].radius_mm).abs() - pixel_mm / 2.0, 0.0)
-    off_center = distance / (disc.hole_mm / 2.0)
-    if off_center < 1.0 { shares[side] = (1.0 - off_center * off_center).sqrt() }
+    shares[side] = round_hole_share(distance, disc.hole_mm / 2.0)
   }
 
   scale = F64(full_weight) / max(shares[0] + shares[1], 1.0)
@@ -235,14 +262,29 @@ simd fn BandPlan.draw(self, lit: Lit, edit band: Band) {
 pub fn Screen.draw_bands(self, lights: [List<u8>], on_band: fn(edit Band, Int, BandSize)) {
   require 1 <= lights.size <= pictures_at_once
 
-  merged = merge(lights)
-  var lit: Lit = [[0; 2 * band_size + 4 * block_size]; pictures_at_once]
   var band: Band = [[mask_shade; band_size]; pictures_at_once]
-  for index, plan in @bands {
-    plan.look_up(merged, edit lit)
-    plan.draw(lit, edit band)
-    on_band(edit band, index * band_size, plan.size)
+  match @bands {
+    :perfect(plans) => {
+      merged = merge(lights)
+      var lit: Lit = [[0; 2 * band_size + 4 * block_size]; pictures_at_once]
+      for index, plan in plans {
+        plan.look_up(merged, edit lit)
+        plan.draw(lit, edit band)
+        on_band(edit band, index * band_size, @size_of_band(index))
+      }
+    }
+    :drilled(plans) => {
+      levels = interleave(lights)
+      for index, plan in plans {
+        plan.draw(levels, edit band)
+        on_band(edit band, index * band_size, @size_of_band(index))
+      }
+    }
   }
+}
+
+fn Screen.size_of_band(self, index: Int) -> BandSize {
+  min(band_size, @width * @height - index * band_size)
 }
 
 // Gives each picture a byte of each number, so that one lookup serves them all.

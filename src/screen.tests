@@ -1,7 +1,11 @@
 import random
 import sim
 import ./disc { Plan, Spiral }
-import ./samples { any_between, listed_disc, signal_of_turn, spiral_disc, still, uneven_disc }
+import ./drilling { Drilling, Miss }
+import ./samples {
+  any_between, any_discs, any_plan, four_hole_disc, listed_disc, perfect, signal_of_turn,
+  spiral_disc, still, uneven_disc,
+}
 import ./standard { black_level }
 
 // What the lamp would show in one turn, if the receiver's disc were this far behind the camera's.
@@ -9,7 +13,7 @@ fn picture_of_f(disc: Disc, steps_behind: Int) -> List<Text> {
   signal = signal_of_turn(disc, [still([".....", ".###.", ".#...", ".##..", ".#...", "....."])])
   delayed = signal[steps_behind..] + signal[..steps_behind]
   light = delayed.map(level => level.saturating_sub(black_level))
-  text = Screen(disc, 32, 32, pixel_height: 2.0).draw_text(light)
+  text = Screen(perfect(disc), 32, 32, pixel_height: 2.0).draw_text(light)
   text.lines().map(row => "{row}")
 }
 
@@ -76,7 +80,7 @@ fn shuffled_disc() -> Disc {
 }
 
 test "a screen fits its space, and uses only its own shades" (width: u8, height: u8, lamp: u8) {
-  screen = Screen(spiral_disc(each(3, 200)), Int(width) / 4 + 1, Int(height) / 4 + 1)
+  screen = Screen(perfect(spiral_disc(each(3, 200))), Int(width) / 4 + 1, Int(height) / 4 + 1)
   expect screen.width <= width / 4 + 1 and screen.height <= height / 4 + 1
   shades = screen.draw(List.filled(200 * 128, lamp.saturating_sub(black_level)))
   expect shades.size == screen.width * screen.height and shades.all(shade => shade <= 29)
@@ -97,7 +101,7 @@ fn any_shaped_disc() -> Disc {
 
 test "a lit window of any shape shows all the way along its longer side" (_run: u8) {
   disc = any_shaped_disc()
-  screen = Screen(disc, 20 + Sim.below(100), 20 + Sim.below(40), sim.one_of([1.0, 2.0]))
+  screen = Screen(perfect(disc), 20 + Sim.below(100), 20 + Sim.below(40), sim.one_of([1.0, 2.0]))
   frame = disc.window().bounds()
   is_wide = frame.width > frame.height
   var is_lit = List.filled(if is_wide { screen.width } else { screen.height }, false)
@@ -134,14 +138,157 @@ test "bands have the plain version's pixels" (width: u8, height: u8, seed: u32) 
   })
 
   var drawn = lights.map(_ => List<u8>())
-  Screen(disc, Int(width) + 1, Int(height) + 1).draw_bands(lights, (edit band, start, size) => {
-    expect start == drawn[0].size
-    for picture in 0..lights.size {
-      for shade in band[picture][..size] { drawn[picture].push(shade) }
-    }
-  })
+  Screen(perfect(disc), Int(width) + 1, Int(height) + 1)
+    .draw_bands(lights, (edit band, start, size) => {
+      expect start == drawn[0].size
+      for picture in 0..lights.size {
+        for shade in band[picture][..size] { drawn[picture].push(shade) }
+      }
+    })
 
   grid = Grid(disc, Int(width) + 1, Int(height) + 1, 1.0)
   pixels = List.filled_by(grid.width * grid.height, index => grid.pixel(disc, index))
   expect drawn == lights.map(light => plain_draw(pixels, light))
+}
+
+fn with_receiver_misses(disc: Disc, take misses: List<Miss>) -> Discs {
+  Discs(disc, Drilling {}, Drilling { misses })
+}
+
+// The glow, from 0 to 28, at each radius along the middle of the window, if each line is evenly
+// lit.
+fn glows_at(discs: Discs, lamps: [u8], radii: [F64]) -> List<Int> {
+  shades = Screen(discs, 400, 400).draw(lamps.flat_map(lamp => List.filled(128, lamp)))
+  grid = Grid(discs.plan(), 400, 400, 1.0)
+  radii.map(radius => {
+    across = (radius - grid.frame.left - grid.frame.width / 2.0) / grid.pixel_mm
+    column = (across + F64(grid.width) / 2.0).to_int() else panic("it's on the screen")
+    Int(shades[grid.height / 2 * grid.width + column]) - 1
+  })
+}
+
+test "a line is drawn at its hole's real radius and width, as bright as its area" {
+  discs = with_receiver_misses(four_hole_disc(), [
+    Miss { hole: 1, out_mm: -1.0, hole_mm: 2.0 },
+    Miss { hole: 2, hole_mm: 0.0 },
+    Miss { hole: 4, out_mm: 3.0, hole_mm: 8.0 },
+  ])
+
+  expect glows_at(discs, [192, 192, 0, 0], [52.3, 51.0, 49.7, 48.0]) == [0, 7, 0, 0]
+  expect glows_at(discs, [0, 0, 0, 24], [47.3, 46.2, 43.0, 39.8, 38.7]) == [0, 9, 14, 9, 0]
+}
+
+test "light adds where any number of paths overlap, up to the brightest" {
+  // The first lines are all moved onto the one at 115 mm.
+  count = each(1, 2, 3, 7, 14, 15)
+  misses = List.filled_by(count, hole => Miss { hole: hole + 1, out_mm: F64(hole - 15) })
+  lamps = List.filled_by(31, hole => if hole < count { u8(14) } else { 0 })
+  expect glows_at(with_receiver_misses(spiral_disc(31), misses), lamps, [115.0])
+    == [min(plain_glow(count * 14 * 255), 28)]
+}
+
+test "once a hole misses, paths that were planned to overlap add too" {
+  disc = listed_disc([(0.0, 90.0), (120.0, 89.0), (240.0, 70.0)])
+  discs = Discs(disc, Drilling { misses: [Miss { hole: 3, out_mm: 1.0 }] }, Drilling {})
+  expect glows_at(perfect(disc), [48, 48, 0], [89.5]) == [7]
+  expect glows_at(discs, [48, 48, 0], [89.5]) == [12]
+}
+
+test "a hole that's behind the mask shows nothing, however coarse the screen" {
+  // It's only just outside the window, which ends at 54 mm.
+  discs = with_receiver_misses(four_hole_disc(), [Miss { hole: 1, out_mm: 4.01 }])
+  light = List.filled_by(4 * 128, step => if step < 128 { u8(192) } else { 0 })
+  side = each(1, 5, 12, 33, 200)
+  expect Screen(discs, side, side).draw(light).all(shade => shade <= darkest_shade)
+}
+
+test "a late hole ends its path in the next line's time, and an early one begins in its sync" {
+  (late_mm, step) = each((3.9, 0), (3.9, 7), (-3.9, 3 * 128), (-3.9, 3 * 128 + 7))
+  light = List.filled_by(4 * 128, at => if at == step { u8(192) } else { 0 })
+  discs = with_receiver_misses(four_hole_disc(), [Miss { hole: 4, late_mm }])
+  expect Screen(discs, 200, 200).draw(light).has(brightest_shade)
+  expect not Screen(perfect(four_hole_disc()), 200, 200).draw(light).has(brightest_shade)
+}
+
+test "a coarse screen averages the lines that are side by side in a pixel" {
+  discs = with_receiver_misses(spiral_disc(1000), [Miss { hole: 1, late_mm: 0.001 }])
+  light = List.filled_by(1000 * 128, step => if step / 128 % 4 == 0 { u8(192) } else { 0 })
+  expect Screen(discs, each(4, 20), 20).draw(light).all(shade => shade is 0 | 8)
+}
+
+test "a miss changes no pixel that's clear of its two paths" (seed: u32) {
+  disc = sim.one_of([spiral_disc(8), spiral_disc(32), shuffled_disc(), uneven_disc()])
+  (hole, out_mm) = (Sim.below(disc.holes.size), any_between(-5.0, 5.0))
+  miss = Miss {
+    hole: hole + 1,
+    out_mm,
+    late_mm: 1.0,
+    hole_mm: disc.hole_mm * any_between(0.0, 2.0),
+  }
+
+  var rng = random.new(seed)
+  light = List.filled_by(disc.holes.size * 128, _ => u8(rng.below(193)))
+  (before, grid) = (Screen(perfect(disc), 90, 90).draw(light), Grid(disc, 90, 90, 1.0))
+  for pixel, shade in Screen(with_receiver_misses(disc, [miss]), 90, 90).draw(light) {
+    off_path = (grid.in_window(pixel)?.0 else 0.0) - disc.holes[hole].radius_mm
+    is_near = min(off_path.abs(), (off_path - out_mm).abs()) < disc.hole_mm + grid.pixel_mm
+    expect is_near or shade == before[pixel]
+  }
+}
+
+// The plain version tries every hole at a pixel, and turns the disc until that hole is there. It
+// gives the least and the most shade before rounding, which differ if that's just between two
+// steps.
+fn plain_drilled_shades(disc: Drilled, grid: Grid, pixel: Int, light: [u8]) -> [F64; 2] {
+  (radius, angle) = grid.in_window(pixel) else return [0.0, 0.0]
+  low = max(radius - grid.pixel_mm / 2.0, grid.window.inner_mm)
+  high = min(radius + grid.pixel_mm / 2.0, grid.window.outer_mm)
+  var least = 0.0, most = 0.0, planned_in_pixel = 0.0, planned_at_center = 0.0
+  for index, planned in disc.plan.holes {
+    real = disc.holes[index]
+    planned_in_pixel += chord(planned.radius_mm, disc.plan.hole_mm, low, high)
+    planned_at_center += chord(planned.radius_mm, disc.plan.hole_mm, radius, radius)
+    degrees = planned.degrees + (angle + real.late_mm / planned.radius_mm).to_degrees()
+    step = degrees / 360.0 * F64(light.size) + 68.0
+    before = light[(step - 1e-9).floor().to_int_clamped().floor_mod(light.size)]
+    after = light[(step + 1e-9).floor().to_int_clamped().floor_mod(light.size)]
+    area = real.hole_mm * real.hole_mm / (disc.plan.hole_mm * disc.plan.hole_mm)
+    weight = area * chord(planned.radius_mm + real.out_mm, real.hole_mm, low, high)
+    least += weight * F64(min(before, after))
+    most += weight * F64(max(before, after))
+  }
+
+  full = 192.0 * max(planned_in_pixel / max(planned_at_center, 1.0), 1.0)
+  [1.0 + 28.0 * min(least / full, 1.0), 1.0 + 28.0 * min(most / full, 1.0)]
+}
+
+// A hole's longest chord between two radii, over its diameter.
+fn chord(center: F64, width: F64, low: F64, high: F64) -> F64 {
+  off = 2.0 * (center.clamp(low, high) - center).abs()
+  if off < width { (width * width - off * off).sqrt() / width } else { 0.0 }
+}
+
+test "drilled bands have the plain version's pixels" (width: u8, height: u8, seed: u32) {
+  discs = any_discs(Disc(any_plan()))
+  if discs.are_perfect() { return }
+  var rng = random.new(seed)
+  lights = List.filled_by(1 + Sim.below(4), _ => {
+    List.filled_by(discs.plan().holes.size * 128, _ => u8(rng.below(193)))
+  })
+
+  (wide, high) = (Int(width) / 2 + 1, Int(height) / 2 + 1)
+  grid = Grid(discs.plan(), wide, high, 1.0)
+  var drawn = 0
+  Screen(discs, wide, high).draw_bands(lights, (edit band, start, size) => {
+    expect start == drawn
+    drawn += size
+    for picture, light in lights {
+      for at, shade in band[picture][..size] {
+        [least, most] = plain_drilled_shades(discs.receiver, grid, start + at, light)
+        expect least - 1.0 < F64(shade) < most + 1.0
+      }
+    }
+  })
+
+  expect drawn == grid.width * grid.height
 }

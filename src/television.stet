@@ -1,7 +1,7 @@
 // The whole set. Its machinery runs a little ahead of the viewer, who then reads what it did.
 import parallel
 import ./camera { Camera }
-import ./disc { Disc }
+import ./drilling { Discs }
 import ./judge { judge_after }
 import ./kit { Kit }
 import ./machinery { CameraEnd, Logbook, ReceiverEnd }
@@ -15,7 +15,7 @@ const usual_beats_per_log = 2048
 const fewest_logs_for_threads = 8
 
 pub type Television {
-  pub readonly disc: Disc,
+  pub readonly discs: Discs,
   pub readonly camera: Frozen<Camera>,
   pub readonly viewer: Viewer,
   camera_end: CameraEnd,
@@ -29,14 +29,14 @@ pub type Television {
 pub fn Television.new(kit: Kit, beats_per_log: Size = usual_beats_per_log) -> Television {
   require beats_per_log > 0
 
-  disc = kit.discs().plan()
-  holes = disc.holes.size
+  discs = kit.discs()
+  holes = discs.plan().holes.size
   var camera_end = CameraEnd(kit, holes), receiver_end = ReceiverEnd(kit, holes), log = Logbook {}
   camera_end.run(0, edit log)
   receiver_end.run(edit log)
-  camera = Frozen.of(Camera(disc, kit.silhouettes))
+  camera = Frozen.of(Camera(discs.plan(), kit.silhouettes))
   viewer = Viewer(holes, kit.pictures_per_second * F64(holes) * F64(ticks_per_line), log)
-  Television { disc, camera, viewer, camera_end, receiver_end, beats_per_log }
+  Television { discs, camera, viewer, camera_end, receiver_end, beats_per_log }
 }
 
 pub fn Television.seconds(self) -> F64 { @viewer.seconds() }

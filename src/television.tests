@@ -1,4 +1,5 @@
 import sim
+import ./disc { Disc }
 import ./kit { Dropout, parse }
 import ./motor { Drag, Faults }
 import ./plain_television
@@ -297,7 +298,7 @@ fn run_with_witness(kit: Kit, until: Seconds) -> F64 {
     witness.watch(tick, set.viewer.camera_rotor(), set.viewer.own_rotor(), is_wire_dead)
     _ = set.step()
     if not set.is_locked() { continue }
-    witness.expect_fair_lock(tick, set.disc.holes.size)
+    witness.expect_fair_lock(tick, set.viewer.holes)
     worst = max(worst, set.lines_behind().abs())
   }
 

@@ -1,0 +1,120 @@
+// The pixels of a set whose holes miss. Any number of paths can cross one, and a line can be
+// brighter than the screen, so these are drawn a pixel at a time, in all the pictures together.
+part of screen
+
+// The ring that one of the receiver's open holes sweeps.
+type Track { hole: Int, radius_mm: F64, half_width: F64 }
+
+// How bright it is at its brightest between two radii.
+fn Track.share(self, low: F64, high: F64) -> F64 {
+  round_hole_share(max(max(low - @radius_mm, @radius_mm - high), 0.0), @half_width)
+}
+
+// A disc's tracks, from the spindle outward.
+type Tracks { tracks: List<Track>, widest_half: F64 }
+
+fn Tracks.new(disc: Drilled) -> Tracks {
+  var tracks = List<Track>(), widest_half = 0.0
+  for hole, real in disc.holes {
+    if not real.is_open() { continue }
+    tracks.push(Track { hole, radius_mm: disc.radius_mm(hole), half_width: real.hole_mm / 2.0 })
+    widest_half = max(widest_half, real.hole_mm / 2.0)
+  }
+
+  Tracks { tracks: tracks.sorted_by(track => track.radius_mm), widest_half }
+}
+
+// Has each track that has a share between two radii, and perhaps a few more.
+fn Tracks.near(self, low: F64, high: F64) -> [Track] {
+  first = @tracks.partition_point(track => track.radius_mm < low - @widest_half)
+  @tracks[first..@tracks.partition_point(track => track.radius_mm <= high + @widest_half)]
+}
+
+fn Tracks.total_share(self, low: F64, high: F64) -> F64 {
+  @near(low, high).sum(track => track.share(low, high))
+}
+
+// The receiver's disc, and its tracks as they were planned and as they are.
+type Sweep { disc: Drilled, planned: Tracks, real: Tracks }
+
+fn Sweep.new(disc: Drilled) -> Sweep {
+  Sweep { disc, planned: Tracks(Drilled.perfect(disc.plan)), real: Tracks(disc) }
+}
+
+// A Tap whose weight may be over the full one.
+type DrilledTap { step: u32, weight: F32 }
+
+// Adds the taps of a pixel in the window.
+fn Sweep.add_taps(self, grid: Grid, radius: F64, angle: F64, edit taps: List<DrilledTap>) {
+  low = max(radius - grid.pixel_mm / 2.0, grid.window.inner_mm)
+  high = min(radius + grid.pixel_mm / 2.0, grid.window.outer_mm)
+
+  // Lines that are side by side in a pixel are averaged, and those that overlap are added. Counting
+  // the first kind on the plan keeps a miss from changing any other line's brightness.
+  overlapping = max(@planned.total_share(radius, radius), 1.0)
+  side_by_side = max(@planned.total_share(low, high) / overlapping, 1.0)
+
+  scale = F64(full_weight) / side_by_side
+  for track in @real.near(low, high) {
+    var weight = track.share(low, high) * scale * @disc.area(track.hole)
+
+    // Rounding as a perfect disc's taps do gives a true hole just the pixels that it has there.
+    if @disc.is_as_planned(track.hole) and side_by_side <= 2.0 { weight = weight.floor() }
+    if weight == 0.0 { continue }
+    taps.push(DrilledTap { step: u32(@disc.turn_step_at(track.hole, angle)), weight: F32(weight) })
+  }
+}
+
+// A pixel in the window, and how many of its band's taps are its own.
+type DrilledPixel { place: u16, tap_count: u16 }
+
+type DrilledBand { pixels: List<DrilledPixel>, taps: List<DrilledTap> }
+
+fn DrilledBand.new(grid: Grid, sweep: Sweep, first_pixel: Int) -> DrilledBand {
+  var pixels = List<DrilledPixel>(), taps = List<DrilledTap>()
+  for place in 0..min(band_size, grid.width * grid.height - first_pixel) {
+    (radius, angle) = grid.in_window(first_pixel + place) else continue
+    earlier = taps.size
+    sweep.add_taps(grid, radius, angle, edit taps)
+    pixels.push(DrilledPixel { place: u16(place), tap_count: u16(taps.size - earlier) })
+  }
+
+  pixels.shrink_to_fit()
+  taps.shrink_to_fit()
+  DrilledBand { pixels, taps }
+}
+
+// The light at one step of a turn, in each picture.
+type Levels = [F32; pictures_at_once]
+
+simd fn interleave(lights: [List<u8>]) -> List<Levels> {
+  require 1 <= lights.size <= pictures_at_once
+
+  var levels = List<Levels>.filled(lights[0].size, [0.0; pictures_at_once])
+  for picture, light in lights {
+    for step, level in light { levels[step][picture] = F32(level) }
+  }
+
+  levels
+}
+
+// The weighted light that gives the brightest shade.
+const brightest_total = full_weight * Int(white_level - black_level)
+
+simd fn DrilledBand.draw(self, levels: [Levels], edit band: Band) {
+  for edit pixels in band { pixels.fill(mask_shade) }
+  var done = 0
+  for pixel in @pixels {
+    var totals: Levels = [0.0; pictures_at_once]
+    for tap in @taps[done..done + pixel.tap_count] {
+      level = levels[tap.step]
+      for picture in 0..pictures_at_once { totals[picture] += level[picture] * tap.weight }
+    }
+
+    done += pixel.tap_count
+    for picture in 0..pictures_at_once {
+      total = u16(totals[picture].to_int_clamped(0, brightest_total))
+      band[picture][pixel.place] = darkest_shade + u8(glow(total))
+    }
+  }
+}
