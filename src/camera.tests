@@ -1,9 +1,12 @@
 import sim
+import ./disc { Disc }
+import ./drilling { Drilling, Miss }
 import ./plain_camera
 import ./rotor { Rotor }
 import ./standard { step_length }
 import ./samples {
-  any_between, any_plan, any_silhouettes, signal_of_turn, spiral_disc, still, uneven_disc,
+  any_between, any_drilling, any_plan, any_silhouettes, four_hole_disc, signal_of_turn, spiral_disc,
+  still, uneven_disc,
 }
 import ./rays { ray_x, ray_y }
 import ./stage { Waypoint }
@@ -20,6 +23,33 @@ test "lines go up the picture, starting from the right" {
   expect [signal[30], signal[100], signal[31 * 128 + 100]] == [255, 63, 255]
 }
 
+// What the first of four holes sends, if it misses.
+fn first_line(miss: Miss, silhouettes: [Silhouette] = []) -> List<u8> {
+  copy signal_of_turn(four_hole_disc(), silhouettes, Drilling { misses: [miss] })[..128]
+}
+
+test "a hole that misses inward sees what's there" {
+  stage = [still([".#"])]
+  expect first_line(Miss { hole: 1 }, stage)[30] == 63
+  expect first_line(Miss { hole: 1, out_mm: -12.0 }, stage)[30] == 255
+}
+
+test "an early hole doesn't fill the missing pulse, and a late one starts late" {
+  (black, white) = (List.filled(8, u8(63)), List.filled(112, u8(255)))
+  expect first_line(Miss { hole: 1, late_mm: -5.1 }) == black + white + black
+  expect first_line(Miss { hole: 1, late_mm: 5.1 }) == black + black + white
+}
+
+test "the mask hides the part of a hole that strays outside it" {
+  expect first_line(Miss { hole: 1, out_mm: 2.0 })[68] == 63 + 4 * 24
+  expect first_line(Miss { hole: 1, out_mm: each(4.0, -16.0) }) == List.filled(128, u8(63))
+}
+
+test "a plugged hole's line is black, wherever it is" {
+  plugged = Miss { hole: 1, out_mm: each(0.0, -60.0, 1e308), hole_mm: 0.0 }
+  expect first_line(plugged, [still(["#.", ".#"])]) == List.filled(128, u8(63))
+}
+
 // Whether a silhouette that stands still covers a point, given in millimeters.
 fn covers(silhouette: Silhouette, disc: Disc, x: F64, y: F64) -> Bool {
   (frame, pose, center) = (disc.window().bounds(), silhouette.poses[0], silhouette.route[0])
@@ -30,16 +60,23 @@ fn covers(silhouette: Silhouette, disc: Disc, x: F64, y: F64) -> Bool {
 }
 
 // The plain version turns the drilled disc by trigonometry at every step, with no tables.
-fn plain_signal(disc: Disc, silhouettes: [Silhouette], step: Int) -> u8 {
-  if step >= 128 and step % 128 < 8 { return 0 }
+fn plain_signal(drilled: Drilled, silhouettes: [Silhouette], step: Int) -> u8 {
+  if step % 128 < 8 {
+    return if step < 128 { 63 } else { 0 }
+  }
+
+  (disc, window) = (drilled.plan, drilled.plan.window())
   turned = (F64(step) + 0.5 - 68.0) / F64(128 * disc.holes.size) * 360.0
   var level: u8 = 63
-  for hole in disc.holes {
-    angle = ((turned - hole.degrees + 180.0).floor_mod(360.0) - 180.0).to_radians()
-    if not disc.window().spans(angle) { continue }
+  for index, hole in disc.holes {
+    real = drilled.holes[index]
+    degrees = hole.degrees + (real.late_mm / hole.radius_mm).to_degrees()
+    angle = ((turned - degrees + 180.0).floor_mod(360.0) - 180.0).to_radians()
+    if real.hole_mm == 0.0 or not window.spans(angle) { continue }
     for ray in 0..8 {
-      x = hole.radius_mm * angle.cos() + ray_x[ray] * disc.hole_mm
-      y = -hole.radius_mm * angle.sin() + ray_y[ray] * disc.hole_mm
+      x = (hole.radius_mm + real.out_mm) * angle.cos() + ray_x[ray] * real.hole_mm
+      y = -(hole.radius_mm + real.out_mm) * angle.sin() + ray_y[ray] * real.hole_mm
+      if not window.inner_mm <= x.hypot(y) <= window.outer_mm { continue }
       if not silhouettes.any(silhouette => covers(silhouette, disc, x, y)) { level += 24 }
     }
   }
@@ -61,12 +98,16 @@ fn Cutout.silhouette(self) -> Silhouette {
 test "the precomputed paths give the plain version's signal" (cutouts: Cutouts, is_even: Bool) {
   disc = if is_even { spiral_disc(12) } else { uneven_disc() }
   silhouettes = cutouts.map(cutout => cutout.silhouette())
-  expect signal_of_turn(disc, silhouettes)
-    == List.filled_by(disc.holes.size * 128, step => plain_signal(disc, silhouettes, step))
+  for drilling in [Drilling {}, any_drilling(disc)] {
+    drilled = Drilled(disc, drilling, :camera)
+    expect signal_of_turn(disc, silhouettes, drilling)
+      == List.filled_by(disc.holes.size * 128, step => plain_signal(drilled, silhouettes, step))
+  }
 }
 
 test "skipping what's out of reach leaves the plain camera's signal" (_run: u8) {
-  (disc, silhouettes) = (Disc(any_plan()), any_silhouettes())
+  (plan, silhouettes) = (Disc(any_plan()), any_silhouettes())
+  disc = Drilled(plan, sim.one_of([Drilling {}, any_drilling(plan)]), :camera)
   first = any_between(0.0, sim.one_of([4.0, 1e9]))
   last = first + sim.one_of([0.0, 0.08, 0.5, 3.4])
   camera = Camera(disc, silhouettes)

@@ -158,6 +158,11 @@ pub fn Drilled.area(self, hole: Int) -> F64 { (@holes[hole].hole_mm / @plan.hole
 // How far clockwise a hole is from its planned place, in radians.
 fn Drilled.late_angle(self, hole: Int) -> F64 { @holes[hole].late_mm / @plan.holes[hole].radius_mm }
 
+// A hole's angle in the middle of one step of its own line.
+pub fn Drilled.angle_at(self, hole: Int, step: Int) -> F64 {
+  @plan.angle_at(hole, step) - @late_angle(hole)
+}
+
 // The step of the turn at which a hole passes an angle in the window. A late hole leaves the window
 // during the next line.
 pub fn Drilled.turn_step_at(self, hole: Int, angle: F64) -> Int {

@@ -99,13 +99,13 @@ pub fn Stage.move_to(edit self, now: F64) {
   for edit figure in @figures { figure.move_to(now, @frame) }
 }
 
-// How many rays get through the hole at each step of a run.
+// A bit for each ray that gets past the silhouettes, at each step of a run.
 pub simd fn Stage.clear_rays(self, run: Run, hole_mm: F64) -> [u8; run_steps] {
   var blocked = [u32(0); run_steps], clear = [u8(0); run_steps]
   for figure in @figures {
     if not figure.misses(run) { figure.block(run, hole_mm, edit blocked) }
   }
 
-  for step in 0..run_steps { clear[step] = u8(ray_count - blocked[step].count_ones()) }
+  for step in 0..run_steps { clear[step] = ~u8(blocked[step]) }
   clear
 }

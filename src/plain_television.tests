@@ -2,6 +2,7 @@
 import math { tau }
 import random
 import ./disc { Disc }
+import ./drilling { Drilled }
 import ./kit { Dropout, Kit }
 import ./motor { Faults, Seconds }
 import ./plain_camera { Camera }
@@ -38,7 +39,7 @@ pub fn Television.new(kit: Kit) -> Television {
     else panic("the start is within a turn")
 
   camera_rotor = Rotor(holes, camera_start)
-  var camera = Camera(disc, kit.silhouettes)
+  var camera = Camera(Drilled(disc, kit.camera_drilling, :camera), kit.silhouettes)
   camera.begin_line(camera_rotor.line, now: 0.0)
   var camera_motor = Motor(kit.camera_motor, 1.0 / lines_per_second, seed: 1)
   camera_motor.warm_up()

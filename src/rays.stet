@@ -40,6 +40,22 @@ pub inline fn HolePath.enters(self, span: Span) -> Bool {
 // For each step of a line, a bit for each ray that's stopped.
 pub type Shadow = [u8; steps_per_line]
 
+// Adds the shadow of a mask that's only open between two radii.
+pub fn HolePath.block_outside(
+  self,
+  inner_mm: F64,
+  outer_mm: F64,
+  hole_mm: F64,
+  edit shadow: Shadow,
+) {
+  for step in 0..steps_per_line {
+    for ray in 0..ray_count {
+      radius = (@x[step] + ray_x[ray] * hole_mm).hypot(@y[step] + ray_y[ray] * hole_mm)
+      if not inner_mm <= radius <= outer_mm { shadow[step] |= u8(1) << ray }
+    }
+  }
+}
+
 // The rows from a column's first dark cell to just past its last.
 type DarkRows { top: Int = Int.max_value(), bottom: Int = 0 }
 

@@ -42,8 +42,12 @@ pub fn still(pose: Pose) -> Silhouette {
 }
 
 // What a camera sends at each step of one turn.
-pub fn signal_of_turn(disc: Disc, silhouettes: [Silhouette]) -> List<u8> {
-  camera = Camera(disc, silhouettes)
+pub fn signal_of_turn(
+  disc: Disc,
+  silhouettes: [Silhouette],
+  drilling: Drilling = Drilling {},
+) -> List<u8> {
+  camera = Camera(Drilled(disc, drilling, :camera), silhouettes)
   var signal = List<u8>()
   for hole in 0..disc.holes.size {
     signal.extend(camera.scan(hole, 0.0, camera.reaches(0.0, 0.0)))

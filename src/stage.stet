@@ -66,11 +66,16 @@ pub fn Silhouette.pose_at(self, now: F64) -> Int {
 }
 
 // A silhouette on the disc's plane.
-pub type Figure { silhouette: Silhouette, bitmaps: List<Bitmap>, frame: Bounds, hole_mm: F64 }
+pub type Figure {
+  silhouette: Silhouette,
+  bitmaps: List<Bitmap>,
+  frame: Bounds,
+  widest_hole_mm: F64,
+}
 
-pub fn Figure.new(silhouette: Silhouette, frame: Bounds, hole_mm: F64) -> Figure {
+pub fn Figure.new(silhouette: Silhouette, frame: Bounds, widest_hole_mm: F64) -> Figure {
   bitmaps = silhouette.poses.map(pose => Bitmap(pose, silhouette.height * frame.height))
-  Figure { silhouette, bitmaps, frame, hole_mm }
+  Figure { silhouette, bitmaps, frame, widest_hole_mm }
 }
 
 pub fn Figure.is_still(self) -> Bool { @silhouette.route.size == 1 and @bitmaps.size == 1 }
@@ -81,9 +86,9 @@ fn Figure.center_at(self, now: F64) -> Point {
 }
 
 // Adds the shadow that it casts on a path at this time.
-pub fn Figure.block(self, now: F64, path: HolePath, edit shadow: Shadow) {
+pub fn Figure.block(self, now: F64, path: HolePath, hole_mm: F64, edit shadow: Shadow) {
   pose = if @bitmaps.size == 1 { 0 } else { @silhouette.pose_at(now) }
-  @bitmaps[pose].block(@center_at(now), path, @hole_mm, edit shadow)
+  @bitmaps[pose].block(@center_at(now), path, hole_mm, edit shadow)
 }
 
 // Between these times, it casts no shadow on a hole whose center is outside the result.
@@ -95,5 +100,8 @@ pub fn Figure.reach(self, first: F64, last: F64) -> Span {
   (start, end) = (@center_at(first).x, @center_at(last).x)
   var margin = 0.0
   for bitmap in @bitmaps { margin = max(margin, bitmap.half_size.x) }
-  Span { left: min(start, end) - margin - @hole_mm, right: max(start, end) + margin + @hole_mm }
+  Span {
+    left: min(start, end) - margin - @widest_hole_mm,
+    right: max(start, end) + margin + @widest_hole_mm,
+  }
 }

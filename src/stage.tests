@@ -28,12 +28,12 @@ test "the time into a lap is exact, even at its very end" (laps: u32, part: u8) 
 type Stage { figures: List<Figure> }
 
 fn Stage.new(silhouettes: [Silhouette], bounds: Bounds) -> Stage {
-  Stage { figures: silhouettes.map(silhouette => Figure(silhouette, bounds, hole_mm: 1.0)) }
+  Stage { figures: silhouettes.map(silhouette => Figure(silhouette, bounds, widest_hole_mm: 1.0)) }
 }
 
 fn Stage.rays_at(self, center: Point) -> Int {
   var shadow: Shadow = [0; steps_per_line]
-  for figure in @figures { figure.block(0.0, HolePath(_ => center), edit shadow) }
+  for figure in @figures { figure.block(0.0, HolePath(_ => center), 1.0, edit shadow) }
   ray_count - shadow[0].count_ones()
 }
 

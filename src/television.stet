@@ -34,7 +34,7 @@ pub fn Television.new(kit: Kit, beats_per_log: Size = usual_beats_per_log) -> Te
   var camera_end = CameraEnd(kit, holes), receiver_end = ReceiverEnd(kit, holes), log = Logbook {}
   camera_end.run(0, edit log)
   receiver_end.run(edit log)
-  camera = Frozen.of(Camera(discs.plan(), kit.silhouettes))
+  camera = Frozen.of(Camera(discs.camera, kit.silhouettes))
   viewer = Viewer(holes, kit.pictures_per_second * F64(holes) * F64(ticks_per_line), log)
   Television { discs, camera, viewer, camera_end, receiver_end, beats_per_log }
 }

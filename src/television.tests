@@ -1,11 +1,12 @@
 import sim
 import ./disc { Disc }
+import ./drilling { Drilling }
 import ./kit { Dropout, parse }
 import ./motor { Drag, Faults }
 import ./plain_television
 import ./raster { Line }
 import ./viewer { LockChange }
-import ./samples { any_between, any_plan, any_silhouettes, spiral_plan, still }
+import ./samples { any_between, any_drilling, any_plan, any_silhouettes, spiral_plan, still }
 import ./stage { Silhouette, Waypoint }
 import ./witness { Witness }
 
@@ -417,6 +418,8 @@ fn any_kit() -> (Kit, F64) {
   seconds = 700.0 / pictures_per_second / F64(Disc(disc).holes.size)
   kit = Kit {
     disc,
+    camera_drilling: sim.one_of([Drilling {}, any_drilling(Disc(disc))]),
+    receiver_drilling: sim.one_of([Drilling {}, any_drilling(Disc(disc))]),
     pictures_per_second,
     camera_motor: any_faults(seconds),
     receiver_motor: any_faults(seconds),
