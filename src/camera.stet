@@ -39,7 +39,9 @@ fn Scan.new(disc: Drilled, window: Window, hole: Int) -> Scan {
   Scan { path, hole_mm, fixed_shadow }
 }
 
-pub type Camera { scans: List<Scan>, moving: List<Figure> }
+// The signal's levels are those of a hole with the planned area. `gains` has what to multiply each
+// hole's light by, unless that's 1 for them all.
+pub type Camera { scans: List<Scan>, moving: List<Figure>, pub readonly gains: List<F32>? }
 
 pub fn Camera.new(disc: Drilled, silhouettes: [Silhouette]) -> Camera {
   window = disc.plan.window()
@@ -57,7 +59,12 @@ pub fn Camera.new(disc: Drilled, silhouettes: [Silhouette]) -> Camera {
   })
 
   figures.retain(figure => not figure.is_still())
-  Camera { scans, moving: figures }
+  gains = List.filled_by(disc.holes.size, hole => F32(disc.area(hole)))
+  Camera {
+    scans,
+    moving: figures,
+    gains: if gains.all(gain => gain == 1.0) { none } else { gains },
+  }
 }
 
 // Where each moving silhouette can be between two times. Most lines are far from most of them.

@@ -87,12 +87,14 @@ fn DrilledBand.new(grid: Grid, sweep: Sweep, first_pixel: Int) -> DrilledBand {
 // The light at one step of a turn, in each picture.
 type Levels = [F32; pictures_at_once]
 
-simd fn interleave(lights: [List<u8>]) -> List<Levels> {
-  require 1 <= lights.size <= pictures_at_once
+fn interleave(images: [Afterimage]) -> List<Levels> {
+  require 1 <= images.size <= pictures_at_once
 
-  var levels = List<Levels>.filled(lights[0].size, [0.0; pictures_at_once])
-  for picture, light in lights {
-    for step, level in light { levels[step][picture] = F32(level) }
+  var levels = List<Levels>.filled(images[0].light.size, [0.0; pictures_at_once])
+  for picture, image in images {
+    for step, level in image.light { levels[step][picture] = F32(level) }
+    gains = image.gains else continue
+    for step, gain in gains { levels[step][picture] *= gain }
   }
 
   levels

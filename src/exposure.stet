@@ -104,9 +104,36 @@ pub simd fn Exposure.lines(self, camera: Camera) -> (List<Line>, List<Line>) {
   (raster.into_lines(), last_turn)
 }
 
-// The light that lingers in the viewer's eye, for each step of a turn. It lasts a little over one
+// For each step of those lines, the gain of the camera's hole whose line was being sent. That's
+// another hole's while the picture rolls.
+fn Exposure.gains_by_step(self, hole_gains: [F32]) -> List<F32> {
+  var gains = List.filled(@holes * steps_per_line, F32(0.0)), line = [F32(0.0); steps_per_line]
+  for beat in @beats {
+    var sender = beat.camera.spin.rotor(@holes), own = beat.own.rotor(@holes)
+    for _ in 0..min(@tick - beat.tick, ticks_per_line) {
+      (hole, gain) = (own.line, hole_gains[sender.line])
+      var from = own.step()
+      if own.advance(beat.own.speed()) {
+        line[from..].fill(gain)
+        gains.chunk(hole, steps_per_line).copy_from(line)
+        from = 0
+      }
+
+      for step in from..own.step() { line[step] = gain }
+      _ = sender.advance(beat.camera.spin.speed())
+    }
+  }
+
+  gains
+}
+
+// The light at each step of a turn, and what to multiply it by if the camera has gains. They're
+// kept apart so that neither a wide hole's light nor a narrow one's has to fit in a byte.
+pub data Afterimage { light: List<u8>, gains: List<F32>? = none }
+
+// The light that lingers in the viewer's eye. It lasts a little over one
 // picture's time and then fades, so a slow disc shows only a band of lines.
-pub simd fn Exposure.afterimage(self, camera: Camera) -> List<u8> {
+pub simd fn Exposure.afterimage(self, camera: Camera) -> Afterimage {
   picture_ticks = @holes * ticks_per_line
   (gone_after, fade_ticks) = (picture_ticks * 3, picture_ticks * 3 / 2)
   (this_turn, last_turn) = @lines(camera)
@@ -119,5 +146,5 @@ pub simd fn Exposure.afterimage(self, camera: Camera) -> List<u8> {
     for step in 0..steps_per_line { seen[step] = u8(u16(line.light[step]) * strength / 256) }
   }
 
-  light
+  Afterimage { light, gains: camera.gains.map(gains => @gains_by_step(gains)) }
 }

@@ -69,10 +69,10 @@ fn cube_level(channel: Int) -> Int {
 }
 
 fn Display.frame(self, set: Television) -> Text {
-  light = set.afterimage()
+  image = set.afterimage()
   picture = match @color_codes {
-    some(codes) => half_blocks(@screen.draw(light), @screen.width, codes)
-    none => @screen.draw_text(light)
+    some(codes) => half_blocks(@screen.draw(image), @screen.width, codes)
+    none => @screen.draw_text(image)
   }
 
   go_to_top + picture + report.status(set) + end_row

@@ -17,6 +17,7 @@ import ./viewer { Frame, LockChange }
 pub type Television {
   pub readonly disc: Disc,
   camera: Camera,
+  camera_areas: List<F32>,
   camera_rotor: Rotor,
   camera_motor: Motor,
   dropouts: List<Dropout>,
@@ -39,13 +40,15 @@ pub fn Television.new(kit: Kit) -> Television {
     else panic("the start is within a turn")
 
   camera_rotor = Rotor(holes, camera_start)
-  var camera = Camera(Drilled(disc, kit.camera_drilling, :camera), kit.silhouettes)
+  drilled = Drilled(disc, kit.camera_drilling, :camera)
+  var camera = Camera(drilled, kit.silhouettes)
   camera.begin_line(camera_rotor.line, now: 0.0)
   var camera_motor = Motor(kit.camera_motor, 1.0 / lines_per_second, seed: 1)
   camera_motor.warm_up()
   Television {
     disc,
     camera,
+    camera_areas: drilled.holes.map(hole => F32((hole.hole_mm / disc.hole_mm).powi(2))),
     camera_rotor,
     camera_motor,
     dropouts: kit.dropouts,
@@ -69,16 +72,17 @@ pub fn Television.lines_behind(self) -> F64 {
 
 // The light that lingers in the viewer's eye, for each step of a turn. It lasts a little over one
 // picture's time and then fades, so a slow disc shows only a band of lines.
-pub fn Television.afterimage(self) -> List<u8> {
+pub fn Television.afterimage(self) -> List<F32> {
   picture_ticks = @disc.holes.size * ticks_per_line
   (gone_after, fade_ticks) = (picture_ticks * 3, picture_ticks * 3 / 2)
-  var light = List.filled(@disc.holes.size * steps_per_line, u8(0))
+  var light = List.filled(@disc.holes.size * steps_per_line, F32(0.0))
   for hole in 0..@disc.holes.size {
     line = @raster.lines.get(hole) else @last_turn.get(hole) else continue
     ticks_left = line.finished_tick + gone_after - @tick
     strength = (ticks_left * 256 / fade_ticks).clamp(0, 256)
     for step, lamp in line.light {
-      light[hole * steps_per_line + step] = u8(Int(lamp) * strength / 256)
+      light[hole * steps_per_line + step] =
+        F32(Int(lamp) * strength / 256) * @raster.line_areas[hole][step]
     }
   }
 
@@ -111,13 +115,14 @@ inline fn Television.step(edit self) -> Bool {
   signal = if @is_wire_dead { black_level } else { @camera.signal(@camera_rotor) }
   @receiver.step(signal, @raster.rotor.is_at_timing_hole())
   lamp = signal.saturating_sub(black_level)  // A sync pulse leaves it dark.
+  area = @camera_areas[@camera_rotor.line]
 
   @tick += 1
   if @camera_rotor.advance(@camera_motor.speed) {
     @camera.begin_line(@camera_rotor.line, @seconds())
   }
 
-  @last_turn = @raster.sweep(@receiver_motor.speed, lamp, @tick) else return false
+  @last_turn = @raster.sweep(@receiver_motor.speed, lamp, area, @tick) else return false
   @turns += 1
   true
 }
@@ -171,20 +176,28 @@ type Raster {
   rotor: Rotor,
   lines: List<Line> = [],  // those of this turn that are finished
   light: [u8; steps_per_line] = [0; steps_per_line],
+  // of the camera's hole that gave that light
+  areas: [F32; steps_per_line] = [0.0; steps_per_line],
+  line_areas: List<[F32; steps_per_line]>,  // the same, for each hole's last finished line
 }
 
-fn Raster.new(holes: HoleCount) -> Raster { Raster { rotor: Rotor(holes) } }
+fn Raster.new(holes: HoleCount) -> Raster {
+  Raster { rotor: Rotor(holes), line_areas: List.filled(holes, [F32(0.0); steps_per_line]) }
+}
 
 // Turns the disc for one tick in front of the lamp. If that completes a turn, returns its lines.
-inline fn Raster.sweep(edit self, speed: Speed, lamp: u8, tick: Int) -> List<Line>? {
+inline fn Raster.sweep(edit self, speed: Speed, lamp: u8, area: F32, tick: Int) -> List<Line>? {
   (hole, from) = (@rotor.line, @rotor.step())
   if not @rotor.advance(speed) {
-    for step in from..@rotor.step() { @light[step] = lamp }
+    for step in from..@rotor.step() { (@light[step], @areas[step]) = (lamp, area) }
     return none
   }
 
   @light[from..].fill(lamp)
+  @areas[from..].fill(area)
+  @line_areas[hole] = @areas
   @lines.push(Line { hole, finished_tick: tick, light: @light })
   @light[..@rotor.step()].fill(lamp)
+  @areas[..@rotor.step()].fill(area)
   if @rotor.line == 0 { replace(edit @lines, []) } else { none }
 }

@@ -7,6 +7,7 @@ import cpu/simd
 import cpu/simd512
 import ./disc { Bounds, Disc, Window }
 import ./drilling { Discs, Drilled }
+import ./exposure { Afterimage }
 import ./lzw { Band, BandSize, band_size, color_count, pictures_at_once }
 import ./standard { black_level, steps_per_line, white_level }
 
@@ -259,13 +260,13 @@ simd fn BandPlan.draw(self, lit: Lit, edit band: Band) {
 
 // Takes the light at each step of a turn, for each of a few pictures. Passes on their shades row by
 // row, in bands, each with the number of its first pixel and its size.
-pub fn Screen.draw_bands(self, lights: [List<u8>], on_band: fn(edit Band, Int, BandSize)) {
-  require 1 <= lights.size <= pictures_at_once
+pub fn Screen.draw_bands(self, images: [Afterimage], on_band: fn(edit Band, Int, BandSize)) {
+  require 1 <= images.size <= pictures_at_once
 
   var band: Band = [[mask_shade; band_size]; pictures_at_once]
   match @bands {
     :perfect(plans) => {
-      merged = merge(lights)
+      merged = merge(images)
       var lit: Lit = [[0; 2 * band_size + 4 * block_size]; pictures_at_once]
       for index, plan in plans {
         plan.look_up(merged, edit lit)
@@ -274,7 +275,7 @@ pub fn Screen.draw_bands(self, lights: [List<u8>], on_band: fn(edit Band, Int, B
       }
     }
     :drilled(plans) => {
-      levels = interleave(lights)
+      levels = interleave(images)
       for index, plan in plans {
         plan.draw(levels, edit band)
         on_band(edit band, index * band_size, @size_of_band(index))
@@ -288,13 +289,13 @@ fn Screen.size_of_band(self, index: Int) -> BandSize {
 }
 
 // Gives each picture a byte of each number, so that one lookup serves them all.
-simd fn merge(lights: [List<u8>]) -> List<u32> {
-  require 1 <= lights.size <= pictures_at_once
+simd fn merge(images: [Afterimage]) -> List<u32> {
+  require 1 <= images.size <= pictures_at_once
 
   simd512.enable()
-  var merged = List.filled(lights[0].size, u32(0))
-  for picture, whole in lights {
-    light = whole[..merged.size]
+  var merged = List.filled(images[0].light.size, u32(0))
+  for picture, image in images {
+    light = image.light[..merged.size]
     for step in 0..light.size { merged[step] |= u32(light[step]) << (8 * picture) }
   }
 
@@ -302,18 +303,18 @@ simd fn merge(lights: [List<u8>]) -> List<u32> {
 }
 
 // Takes the light at each step of a turn, and returns each pixel's shade, row by row.
-pub fn Screen.draw(self, light: [u8]) -> List<u8> {
+pub fn Screen.draw(self, image: Afterimage) -> List<u8> {
   var shades = List<u8>()
-  @draw_bands([copy light], (edit band, _, size) => {
+  @draw_bands([image], (edit band, _, size) => {
     for shade in band[0][..size] { shades.push(shade) }
   })
 
   shades
 }
 
-pub fn Screen.draw_text(self, light: [u8]) -> Text {
+pub fn Screen.draw_text(self, image: Afterimage) -> Text {
   var text = ""
-  for row in @draw(light).chunks(@width) {
+  for row in @draw(image).chunks(@width) {
     var line = ""
     for shade in row { line.push_char(ink(shade)) }
     if not line.is_blank() { text.add("{line.trim_end()}\n") }

@@ -13,7 +13,7 @@ fn picture_of_f(disc: Disc, steps_behind: Int) -> List<Text> {
   signal = signal_of_turn(disc, [still([".....", ".###.", ".#...", ".##..", ".#...", "....."])])
   delayed = signal[steps_behind..] + signal[..steps_behind]
   light = delayed.map(level => level.saturating_sub(black_level))
-  text = Screen(perfect(disc), 32, 32, pixel_height: 2.0).draw_text(light)
+  text = Screen(perfect(disc), 32, 32, pixel_height: 2.0).draw_text(Afterimage { light })
   text.lines().map(row => "{row}")
 }
 
@@ -82,7 +82,8 @@ fn shuffled_disc() -> Disc {
 test "a screen fits its space, and uses only its own shades" (width: u8, height: u8, lamp: u8) {
   screen = Screen(perfect(spiral_disc(each(3, 200))), Int(width) / 4 + 1, Int(height) / 4 + 1)
   expect screen.width <= width / 4 + 1 and screen.height <= height / 4 + 1
-  shades = screen.draw(List.filled(200 * 128, lamp.saturating_sub(black_level)))
+  shades =
+    screen.draw(Afterimage { light: List.filled(200 * 128, lamp.saturating_sub(black_level)) })
   expect shades.size == screen.width * screen.height and shades.all(shade => shade <= 29)
 }
 
@@ -105,7 +106,9 @@ test "a lit window of any shape shows all the way along its longer side" (_run: 
   frame = disc.window().bounds()
   is_wide = frame.width > frame.height
   var is_lit = List.filled(if is_wide { screen.width } else { screen.height }, false)
-  for pixel, shade in screen.draw(List.filled(disc.holes.size * 128, u8(192))) {
+  for pixel, shade in screen.draw(Afterimage {
+    light: List.filled(disc.holes.size * 128, u8(192)),
+  }) {
     is_lit[if is_wide { pixel % screen.width } else { pixel / screen.width }] |= shade
       > darkest_shade
   }
@@ -139,7 +142,7 @@ test "bands have the plain version's pixels" (width: u8, height: u8, seed: u32) 
 
   var drawn = lights.map(_ => List<u8>())
   Screen(perfect(disc), Int(width) + 1, Int(height) + 1)
-    .draw_bands(lights, (edit band, start, size) => {
+    .draw_bands(lights.map(light => Afterimage { light }), (edit band, start, size) => {
       expect start == drawn[0].size
       for picture in 0..lights.size {
         for shade in band[picture][..size] { drawn[picture].push(shade) }
@@ -158,7 +161,8 @@ fn with_receiver_misses(disc: Disc, take misses: List<Miss>) -> Discs {
 // The glow, from 0 to 28, at each radius along the middle of the window, if each line is evenly
 // lit.
 fn glows_at(discs: Discs, lamps: [u8], radii: [F64]) -> List<Int> {
-  shades = Screen(discs, 400, 400).draw(lamps.flat_map(lamp => List.filled(128, lamp)))
+  shades = Screen(discs, 400, 400)
+    .draw(Afterimage { light: lamps.flat_map(lamp => List.filled(128, lamp)) })
   grid = Grid(discs.plan(), 400, 400, 1.0)
   radii.map(radius => {
     across = (radius - grid.frame.left - grid.frame.width / 2.0) / grid.pixel_mm
@@ -199,21 +203,23 @@ test "a hole that's behind the mask shows nothing, however coarse the screen" {
   discs = with_receiver_misses(four_hole_disc(), [Miss { hole: 1, out_mm: 4.01 }])
   light = List.filled_by(4 * 128, step => if step < 128 { u8(192) } else { 0 })
   side = each(1, 5, 12, 33, 200)
-  expect Screen(discs, side, side).draw(light).all(shade => shade <= darkest_shade)
+  expect Screen(discs, side, side).draw(Afterimage { light }).all(shade => shade <= darkest_shade)
 }
 
 test "a late hole ends its path in the next line's time, and an early one begins in its sync" {
   (late_mm, step) = each((3.9, 0), (3.9, 7), (-3.9, 3 * 128), (-3.9, 3 * 128 + 7))
   light = List.filled_by(4 * 128, at => if at == step { u8(192) } else { 0 })
   discs = with_receiver_misses(four_hole_disc(), [Miss { hole: 4, late_mm }])
-  expect Screen(discs, 200, 200).draw(light).has(brightest_shade)
-  expect not Screen(perfect(four_hole_disc()), 200, 200).draw(light).has(brightest_shade)
+  expect Screen(discs, 200, 200).draw(Afterimage { light }).has(brightest_shade)
+  expect not Screen(perfect(four_hole_disc()), 200, 200)
+    .draw(Afterimage { light })
+    .has(brightest_shade)
 }
 
 test "a coarse screen averages the lines that are side by side in a pixel" {
   discs = with_receiver_misses(spiral_disc(1000), [Miss { hole: 1, late_mm: 0.001 }])
   light = List.filled_by(1000 * 128, step => if step / 128 % 4 == 0 { u8(192) } else { 0 })
-  expect Screen(discs, each(4, 20), 20).draw(light).all(shade => shade is 0 | 8)
+  expect Screen(discs, each(4, 20), 20).draw(Afterimage { light }).all(shade => shade is 0 | 8)
 }
 
 test "a miss changes no pixel that's clear of its two paths" (seed: u32) {
@@ -228,8 +234,10 @@ test "a miss changes no pixel that's clear of its two paths" (seed: u32) {
 
   var rng = random.new(seed)
   light = List.filled_by(disc.holes.size * 128, _ => u8(rng.below(193)))
-  (before, grid) = (Screen(perfect(disc), 90, 90).draw(light), Grid(disc, 90, 90, 1.0))
-  for pixel, shade in Screen(with_receiver_misses(disc, [miss]), 90, 90).draw(light) {
+  (before, grid) =
+    (Screen(perfect(disc), 90, 90).draw(Afterimage { light }), Grid(disc, 90, 90, 1.0))
+  for pixel, shade in Screen(with_receiver_misses(disc, [miss]), 90, 90)
+      .draw(Afterimage { light }) {
     off_path = (grid.in_window(pixel)?.0 else 0.0) - disc.holes[hole].radius_mm
     is_near = min(off_path.abs(), (off_path - out_mm).abs()) < disc.hole_mm + grid.pixel_mm
     expect is_near or shade == before[pixel]
@@ -279,16 +287,17 @@ test "drilled bands have the plain version's pixels" (width: u8, height: u8, see
   (wide, high) = (Int(width) / 2 + 1, Int(height) / 2 + 1)
   grid = Grid(discs.plan(), wide, high, 1.0)
   var drawn = 0
-  Screen(discs, wide, high).draw_bands(lights, (edit band, start, size) => {
-    expect start == drawn
-    drawn += size
-    for picture, light in lights {
-      for at, shade in band[picture][..size] {
-        [least, most] = plain_drilled_shades(discs.receiver, grid, start + at, light)
-        expect least - 1.0 < F64(shade) < most + 1.0
+  Screen(discs, wide, high)
+    .draw_bands(lights.map(light => Afterimage { light }), (edit band, start, size) => {
+      expect start == drawn
+      drawn += size
+      for picture, light in lights {
+        for at, shade in band[picture][..size] {
+          [least, most] = plain_drilled_shades(discs.receiver, grid, start + at, light)
+          expect least - 1.0 < F64(shade) < most + 1.0
+        }
       }
-    }
-  })
+    })
 
   expect drawn == grid.width * grid.height
 }

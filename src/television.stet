@@ -2,6 +2,7 @@
 import parallel
 import ./camera { Camera }
 import ./drilling { Discs }
+import ./exposure { Afterimage }
 import ./judge { judge_after }
 import ./kit { Kit }
 import ./machinery { CameraEnd, Logbook, ReceiverEnd }
@@ -50,7 +51,7 @@ pub fn Television.is_locked(self) -> Bool {
 }
 
 // The light that lingers in the viewer's eye, for each step of a turn.
-pub fn Television.afterimage(self) -> List<u8> { @viewer.exposure().afterimage(@camera.value) }
+pub fn Television.afterimage(self) -> Afterimage { @viewer.exposure().afterimage(@camera.value) }
 
 fn Television.tick_at(self, seconds: Seconds) -> Int {
   (seconds * @viewer.ticks_per_second).ceil().to_int() else panic("both numbers have ranges")

@@ -31,6 +31,12 @@ fn Television.lines_behind(self) -> F64 { @viewer.lines_behind() }
 // Runs one tick, and returns whether the receiver's disc completed a turn.
 fn Television.step(edit self) -> Bool { @next_frame_by(@viewer.tick + 1)?.completed_turn == true }
 
+// The afterimage's light, with the camera's gains.
+fn Television.light_seen(self) -> List<F32> {
+  Afterimage { light, gains } = @afterimage()
+  List.filled_by(light.size, step => F32(light[step]) * (gains?.get(step) else 1.0))
+}
+
 // The last line that each hole finished.
 fn Television.last_turn(self) -> List<Line> {
   (this_turn, last_turn) = @viewer.exposure().lines(@camera.value)
@@ -223,9 +229,9 @@ test "the viewer sees a completed turn whole, and nothing once the disc has stop
   var set = Television(kit)
   _ = set.run(5.0)
   expect set.next_frame(6.0)?.completed_turn == true
-  expect set.afterimage() == set.last_turn().flat_map(line => copy line.light[..])
+  expect set.afterimage().light == set.last_turn().flat_map(line => copy line.light[..])
   _ = set.run(8.0)
-  expect set.afterimage() == List.filled(8 * 128, u8(0))
+  expect set.afterimage().light == List.filled(8 * 128, u8(0))
 }
 
 type Part = camera | receiver | wire
@@ -404,7 +410,7 @@ fn expect_plain_frames(kit: Kit, beats_per_log: Size, stops: [F64]) {
       expect set.viewer.turns == plain.turns and set.lines_behind() == plain.lines_behind()
       expect set.viewer.lines_in_last_turn == plain.last_turn.size
       expect set.viewer.drive_percent() == plain.drive_percent()
-      expect set.afterimage() == plain.afterimage()
+      expect set.light_seen() == plain.afterimage()
       if frame.completed_turn { expect_no_filler(set, plain.last_turn) }
     }
 
