@@ -34,6 +34,12 @@ fn Tracks.total_share(self, low: F64, high: F64) -> F64 {
   @near(low, high).sum(track => track.share(low, high))
 }
 
+// How many lines a pixel averages. Those that overlap at its center are added, and count as one.
+fn Tracks.side_by_side(self, low: F64, center: F64, high: F64) -> F64 {
+  in_pixel = @total_share(low, high)
+  if in_pixel <= 1.0 { 1.0 } else { in_pixel / max(@total_share(center, center), 1.0) }
+}
+
 // The receiver's disc, and its tracks as they were planned and as they are.
 type Sweep { disc: Drilled, planned: Tracks, real: Tracks }
 
@@ -49,19 +55,27 @@ fn Sweep.add_taps(self, grid: Grid, radius: F64, angle: F64, edit taps: List<Dri
   low = max(radius - grid.pixel_mm / 2.0, grid.window.inner_mm)
   high = min(radius + grid.pixel_mm / 2.0, grid.window.outer_mm)
 
-  // Lines that are side by side in a pixel are averaged, and those that overlap are added. Counting
-  // the first kind on the plan keeps a miss from changing any other line's brightness.
-  overlapping = max(@planned.total_share(radius, radius), 1.0)
-  side_by_side = max(@planned.total_share(low, high) / overlapping, 1.0)
-
-  scale = F64(full_weight) / side_by_side
+  // Counting lines on the plan keeps a miss from changing any other line's brightness.
+  lines_here = @planned.side_by_side(low, radius, high)
   for track in @real.near(low, high) {
-    var weight = track.share(low, high) * scale * @disc.area(track.hole)
+    share = track.share(low, high)
+    if share == 0.0 { continue }
+    step = @disc.step_at(track.hole, angle) else continue
+    weight = if lines_here > 2.0 {
+      share * F64(full_weight) / lines_here
+    } else if @disc.is_as_planned(track.hole) {
+      // Rounding as a perfect disc's taps do gives this line just the pixels that it has there.
+      (share * (F64(full_weight) / lines_here)).floor()
+    } else {
+      // A line looks as it would in its planned place, so the seams that it crosses don't dim it.
+      out = @disc.holes[track.hole].out_mm
+      share * F64(full_weight) / @planned.side_by_side(low - out, radius - out, high - out)
+    }
 
-    // Rounding as a perfect disc's taps do gives a true hole just the pixels that it has there.
-    if @disc.is_as_planned(track.hole) and side_by_side <= 2.0 { weight = weight.floor() }
-    if weight == 0.0 { continue }
-    taps.push(DrilledTap { step: u32(@disc.turn_step_at(track.hole, angle)), weight: F32(weight) })
+    taps.push(DrilledTap {
+      step: u32(track.hole * steps_per_line + step),
+      weight: F32(weight * @disc.area(track.hole)),
+    })
   }
 }
 

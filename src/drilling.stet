@@ -163,12 +163,10 @@ pub fn Drilled.angle_at(self, hole: Int, step: Int) -> F64 {
   @plan.angle_at(hole, step) - @late_angle(hole)
 }
 
-// The step of the turn at which a hole passes an angle in the window. A late hole leaves the window
-// during the next line.
-pub fn Drilled.turn_step_at(self, hole: Int, angle: F64) -> Int {
-  step = @plan.steps_to(hole, angle + @late_angle(hole)).to_int()
-    else panic("a hole's lateness has a limit")
-  (hole * steps_per_line + step).floor_mod(@holes.size * steps_per_line)
+// The step of its own line at which a hole passes an angle in the window. There's none in the time
+// of a sync pulse, when even a locked set's lamp may be showing the line before or after.
+pub fn Drilled.step_at(self, hole: Int, angle: F64) -> Int? {
+  @plan.steps_to(hole, angle + @late_angle(hole)).to_int(sync_steps, steps_per_line - 1)
 }
 
 fn Drilled.hole_center(self, hole: Int) -> Point {

@@ -2,6 +2,7 @@
 // time, and they leave a log of what they did.
 part proofs/machinery
 
+import ./drilling { Drilling }
 import ./exposure { CameraBeat }
 import ./history { History, during_beat, list_goes_on, lists_join, past_is_kept }
 import ./judge { judge_after }
@@ -186,6 +187,19 @@ pub fn ReceiverEnd.new(kit: Kit, holes: HoleCount) -> ReceiverEnd {
     receiver: Receiver(holes, kit.receiver_motor.lag_seconds * lines_per_second),
     history: proof_only(History { holes }),
   }
+}
+
+// Drilling changes only the picture. These two ends make all of the lock's changes and the turns,
+// and they're the same whatever the drilling is.
+pub proof fn drilling_cannot_steer(
+  kit: Kit,
+  camera: Drilling,
+  receiver: Drilling,
+  holes: HoleCount,
+) {
+  spec drilled = Kit { ..kit, camera_drilling: camera, receiver_drilling: receiver }
+  claim identical(CameraEnd(drilled, holes), CameraEnd(kit, holes))
+  claim identical(ReceiverEnd(drilled, holes), ReceiverEnd(kit, holes))
 }
 
 // Completes a log that the camera's end has started.

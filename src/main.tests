@@ -352,3 +352,70 @@ test "inspect counts shifted, bright and plugged lines as poor" with scenarios {
     ],
   )
 }
+
+test "a set whose lines are all plugged is dark, and locks all the same" with scenarios {
+  drillings = `
+    "camera_drilling": {"misses": [
+      {"hole": 1, "hole_mm": 0}, {"hole": 2, "hole_mm": 0}, {"hole": 3, "late_mm": 4}
+    ]},
+    "receiver_drilling": {"misses": [
+      {"hole": 1, "late_mm": -5}, {"hole": 3, "hole_mm": 0}, {"hole": 4, "hole_mm": 0}
+    ]}
+    `
+
+  rows = [
+    "   2.42 s  locked",
+    "          ####",
+    "        ########",
+    "      ###########",
+    "    ##############",
+    "    ###############",
+    "      ##############",
+    "       ##############",
+    "        ##############",
+    "         #############",
+    "          #############",
+    "          #############",
+    "           #############",
+    "           #############",
+    "           #############",
+    "           #############",
+    "           #############",
+    "           #############",
+    "          #############",
+    "          #############",
+    "         #############",
+    "        ##############",
+    "       ##############",
+    "      ##############",
+    "    ###############",
+    "    ##############",
+    "      ###########",
+    "        ########",
+    "          ####",
+    "   3.00 s  35 turns, locked",
+  ]
+
+  with_tool(() => {
+    expect run_on("run --seconds 3", [four_holes, drillings])
+      == CommandResult { stdout: rows.join("\n") + "\n" }
+  })
+}
+
+test "run, its film and watch all show a miss, and none shows a drilling without one"
+    with scenarios {
+  command = each("run --seconds 0.5 --gif seen.gif", "watch --seconds 0.5")
+  with_tool(() => {
+    shown = [
+      `"dropouts": []`,
+      `"camera_drilling": {"seed": 7}, "receiver_drilling": {"misses": [{"hole": 2, "hole_mm": 4}]}`,
+      `"camera_drilling": {"misses": [{"hole": 2, "hole_mm": 2}]}`,
+      `"receiver_drilling": {"misses": [{"hole": 2, "out_mm": 3}]}`,
+    ].map(field => (run_on(command, [four_holes, field]).stdout, read_file_bytes("seen.gif")))
+
+    expect shown[1] == shown[0]
+    for (text, film) in shown[2..] {
+      expect text != shown[0].0 and (film is none or film != shown[0].1)
+    }
+  })
+}

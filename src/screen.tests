@@ -1,7 +1,8 @@
+import arrays
 import random
 import sim
 import ./disc { Plan, Spiral }
-import ./drilling { Drilling, Miss }
+import ./drilling { Drilling, Miss, RealHole }
 import ./samples {
   any_between, any_discs, any_plan, four_hole_disc, listed_disc, perfect, signal_of_turn,
   spiral_disc, still, uneven_disc,
@@ -206,14 +207,16 @@ test "a hole that's behind the mask shows nothing, however coarse the screen" {
   expect Screen(discs, side, side).draw(Afterimage { light }).all(shade => shade <= darkest_shade)
 }
 
-test "a late hole ends its path in the next line's time, and an early one begins in its sync" {
-  (late_mm, step) = each((3.9, 0), (3.9, 7), (-3.9, 3 * 128), (-3.9, 3 * 128 + 7))
-  light = List.filled_by(4 * 128, at => if at == step { u8(192) } else { 0 })
-  discs = with_receiver_misses(four_hole_disc(), [Miss { hole: 4, late_mm }])
-  expect Screen(discs, 200, 200).draw(Afterimage { light }).has(brightest_shade)
-  expect not Screen(perfect(four_hole_disc()), 200, 200)
-    .draw(Afterimage { light })
-    .has(brightest_shade)
+test "an early or late hole shows only its own line's picture" {
+  discs = with_receiver_misses(four_hole_disc(), [Miss { hole: 4, late_mm: each(-3.9, 3.9) }])
+  light = List.filled_by(4 * 128, step => if step % 128 < 8 { u8(192) } else { 0 })
+  expect Screen(discs, 200, 200).draw(Afterimage { light }).max() == darkest_shade
+}
+
+test "a line that's moved onto the seam between two others keeps its brightness" {
+  discs = with_receiver_misses(spiral_disc(121), [Miss { hole: 1, out_mm: -10.125 }])
+  lamps = List.filled_by(121, hole => if hole == 0 { u8(192) } else { 0 })
+  expect glows_at(discs, lamps, [119.875]) == [28]
 }
 
 test "a coarse screen averages the lines that are side by side in a pixel" {
@@ -251,23 +254,33 @@ fn plain_drilled_shades(disc: Drilled, grid: Grid, pixel: Int, light: [u8]) -> [
   (radius, angle) = grid.in_window(pixel) else return [0.0, 0.0]
   low = max(radius - grid.pixel_mm / 2.0, grid.window.inner_mm)
   high = min(radius + grid.pixel_mm / 2.0, grid.window.outer_mm)
-  var least = 0.0, most = 0.0, planned_in_pixel = 0.0, planned_at_center = 0.0
+  var least = 0.0, most = 0.0
+  lines_here = plain_lines_averaged(disc.plan, low, radius, high)
   for index, planned in disc.plan.holes {
-    real = disc.holes[index]
-    planned_in_pixel += chord(planned.radius_mm, disc.plan.hole_mm, low, high)
-    planned_at_center += chord(planned.radius_mm, disc.plan.hole_mm, radius, radius)
-    degrees = planned.degrees + (angle + real.late_mm / planned.radius_mm).to_degrees()
-    step = degrees / 360.0 * F64(light.size) + 68.0
-    before = light[(step - 1e-9).floor().to_int_clamped().floor_mod(light.size)]
-    after = light[(step + 1e-9).floor().to_int_clamped().floor_mod(light.size)]
-    area = real.hole_mm * real.hole_mm / (disc.plan.hole_mm * disc.plan.hole_mm)
-    weight = area * chord(planned.radius_mm + real.out_mm, real.hole_mm, low, high)
-    least += weight * F64(min(before, after))
-    most += weight * F64(max(before, after))
+    RealHole { out_mm, late_mm, hole_mm } = disc.holes[index]
+    degrees = planned.degrees + (angle + late_mm / planned.radius_mm).to_degrees()
+    [before, after] = arrays.map([-1e-9, 1e-9], hair => {
+      step = (degrees / 360.0 * F64(light.size) + 68.0 + hair).floor()
+        .to_int_clamped()
+        .floor_mod(light.size)
+      if step / 128 == index and step % 128 >= 8 { F64(light[step]) / 192.0 } else { 0.0 }
+    })
+
+    moved = if lines_here > 2.0 { 0.0 } else { out_mm }
+    lines = plain_lines_averaged(disc.plan, low - moved, radius - moved, high - moved)
+    area = hole_mm * hole_mm / (disc.plan.hole_mm * disc.plan.hole_mm)
+    weight = area * chord(planned.radius_mm + out_mm, hole_mm, low, high) / lines
+    least += weight * min(before, after)
+    most += weight * max(before, after)
   }
 
-  full = 192.0 * max(planned_in_pixel / max(planned_at_center, 1.0), 1.0)
-  [1.0 + 28.0 * min(least / full, 1.0), 1.0 + 28.0 * min(most / full, 1.0)]
+  [1.0 + 28.0 * min(least, 1.0), 1.0 + 28.0 * min(most, 1.0)]
+}
+
+fn plain_lines_averaged(plan: Disc, low: F64, center: F64, high: F64) -> F64 {
+  in_pixel = plan.holes.sum(hole => chord(hole.radius_mm, plan.hole_mm, low, high))
+  at_center = plan.holes.sum(hole => chord(hole.radius_mm, plan.hole_mm, center, center))
+  max(in_pixel / max(at_center, 1.0), 1.0)
 }
 
 // A hole's longest chord between two radii, over its diameter.

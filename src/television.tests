@@ -367,6 +367,18 @@ test "what's on the stage makes no difference to the steering" {
   expect bright.run(7.0) == dark.run(7.0) and bright.lines_behind() == dark.lines_behind()
 }
 
+test "nor does the drilling, to the lock or the turns" (_run: u8) {
+  (kit, seconds) = any_kit()
+  var drilled = Television(kit)
+  var perfect =
+    Television(Kit { ..kit, camera_drilling: Drilling {}, receiver_drilling: Drilling {} })
+  while perfect.next_frame(seconds) is some(frame) {
+    expect drilled.next_frame(seconds) == frame and drilled.seconds() == perfect.seconds()
+    expect drilled.viewer.lines_in_last_turn == perfect.viewer.lines_in_last_turn
+    expect drilled.lines_behind() == perfect.lines_behind()
+  }
+}
+
 test "with the wire cut, nothing about the camera reaches the receiver" {
   kit = Kit { ..rough_kit(), dropouts: [Dropout { from_seconds: 0.0, for_seconds: 9.0 }] }
   other = Kit { ..kit, camera_motor: Faults { error_percent: -9.0 }, camera_start_degrees: 77.0 }
