@@ -48,7 +48,7 @@ fn Sweep.new(disc: Drilled) -> Sweep {
 }
 
 // A Tap whose weight may be over the full one.
-type DrilledTap { step: u32, weight: F32 }
+type DrilledTap { slot: u32, weight: F32 }
 
 // Adds the taps of a pixel in the window.
 fn Sweep.add_taps(self, grid: Grid, radius: F64, angle: F64, edit taps: List<DrilledTap>) {
@@ -73,7 +73,7 @@ fn Sweep.add_taps(self, grid: Grid, radius: F64, angle: F64, edit taps: List<Dri
     }
 
     taps.push(DrilledTap {
-      step: u32(track.hole * steps_per_line + step),
+      slot: u32(slot_of(track.hole, step, @disc.holes.size)),
       weight: F32(weight * @disc.area(track.hole)),
     })
   }
@@ -101,14 +101,21 @@ fn DrilledBand.new(grid: Grid, sweep: Sweep, first_pixel: Int) -> DrilledBand {
 // The light at one step of a turn, in each picture.
 type Levels = [F32; pictures_at_once]
 
+// A row of pixels crosses the lines at about the same step, so keeping those together suits the
+// cache.
+inline fn slot_of(hole: Int, step: Int, holes: Int) -> Int { step * holes + hole }
+
 fn interleave(images: [Afterimage]) -> List<Levels> {
   require 1 <= images.size <= pictures_at_once
 
-  var levels = List<Levels>.filled(images[0].light.size, [0.0; pictures_at_once])
+  holes = images[0].light.size / steps_per_line
+  var levels = List<Levels>.filled(holes * steps_per_line, [0.0; pictures_at_once])
   for picture, image in images {
-    for step, level in image.light { levels[step][picture] = F32(level) }
-    gains = image.gains else continue
-    for step, gain in gains { levels[step][picture] *= gain }
+    for step, level in image.light {
+      gain = if image.gains is some(gains) { gains[step] } else { 1.0 }
+      slot = slot_of(step / steps_per_line, step % steps_per_line, holes)
+      levels[slot][picture] = F32(level) * gain
+    }
   }
 
   levels
@@ -118,19 +125,25 @@ fn interleave(images: [Afterimage]) -> List<Levels> {
 const brightest_total = full_weight * Int(white_level - black_level)
 
 simd fn DrilledBand.draw(self, levels: [Levels], edit band: Band) {
-  for edit pixels in band { pixels.fill(mask_shade) }
-  var done = 0
-  for pixel in @pixels {
+  var sums = [[F32(0.0); band_size]; pictures_at_once], done = 0
+  for index, pixel in @pixels {
     var totals: Levels = [0.0; pictures_at_once]
     for tap in @taps[done..done + pixel.tap_count] {
-      level = levels[tap.step]
+      level = levels[tap.slot]
       for picture in 0..pictures_at_once { totals[picture] += level[picture] * tap.weight }
     }
 
     done += pixel.tap_count
-    for picture in 0..pictures_at_once {
-      total = u16(totals[picture].to_int_clamped(0, brightest_total))
-      band[picture][pixel.place] = darkest_shade + u8(glow(total))
+    for picture in 0..pictures_at_once { sums[picture][index] = totals[picture] }
+  }
+
+  for picture, edit shades in band {
+    var glows = [u8(0); band_size]
+    for index in 0..@pixels.size {
+      glows[index] = u8(glow(u16(sums[picture][index].to_int_clamped(0, brightest_total))))
     }
+
+    shades.fill(mask_shade)
+    for index, pixel in @pixels { shades[pixel.place] = darkest_shade + glows[index] }
   }
 }
