@@ -30,7 +30,7 @@ examples=$(dirname "$0")/../examples
 
 # Each example locks, is knocked out of step once, and locks again.
 printf 'locked\nlock lost\nlocked\n' > expected
-for kit in harbor walker; do
+for kit in harbor walker hand_drilled; do
   expect_exit 0 "$PROGRAM" run "$examples/$kit.json" --gif "$kit.gif"
   sed -n 's/.* s  lock/lock/p' out | diff expected -
   expect_text "$kit.gif" GIF89a
@@ -46,6 +46,17 @@ expect_each_turn
 expect_exit 0 "$PROGRAM" run "$harbor" --seconds 20 --turns --gif /dev/null
 cmp one out
 expect_exit 2 "$PROGRAM" run "$harbor" --gif /dev/zero
+
+# Hand-drilled discs change the picture, but no turn and no change of the lock.
+drilled=$examples/hand_drilled.json
+STET_CORES=1 "$PROGRAM" run "$drilled" --seconds 20 --gif drilled.gif > out
+expect_exit 0 "$PROGRAM" run "$drilled" --seconds 20 --turns --gif all.gif
+cmp drilled.gif all.gif
+if cmp -s one out || cmp -s one.gif all.gif; then echo "the drilling doesn't show"; exit 1; fi
+grep ' s  ' one > expected
+grep ' s  ' out | diff expected -
+expect_exit 0 "$PROGRAM" inspect "$drilled"
+expect_text out 'poor lines: 6, 12, 19, 27'
 
 # A film whose news is cut off by `head` leaves nothing behind.
 mkdir films

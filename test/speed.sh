@@ -20,3 +20,16 @@ expect_faster_than_real_time largest.json
 sed 's/"pictures_per_second": 12.5/"pictures_per_second": 1000/' largest.json > fastest.json
 grep -q '"pictures_per_second": 1000' fastest.json
 expect_faster_than_real_time fastest.json
+
+# The same again, with every hole of both discs moved, and all of the receiver's on one wide path.
+awk 'NR == 1 {
+  print "{\"camera_drilling\": {\"scatter_mm\": 0.04, \"misses\": [{\"hole\": 1, \"hole_mm\": 0.01}]},"
+  print "\"receiver_drilling\": {\"misses\": ["
+  for (hole = 1; hole <= 1000; hole++) {
+    printf "{\"hole\": %d, \"out_mm\": %f, \"hole_mm\": 0.05}%s\n", hole, (hole - 500) * 25 / 999,
+      hole < 1000 ? "," : "]},"
+  }
+  next
+} 1' fastest.json > drilled.json
+"$PROGRAM" inspect drilled.json | grep -q '^1000: .* light 400%$'
+expect_faster_than_real_time drilled.json
