@@ -79,7 +79,7 @@
 - The timing holes, the mask, the silhouettes and the template stay as planned.
 - A wider camera hole blurs more. What it sees outside the mask's window is dark.
 - What an early or late camera hole sees during a sync pulse, or the missing one, isn't sent. A
-  receiver hole is dark at those times of its own disc, so a locked set never shows one line in another.
+  receiver hole is dark at those times of its own disc, so a locked set doesn't mix up two lines.
 - While the picture rolls, a camera hole's area goes with the line that's sent, and a receiver hole's
   with the line that's drawn.
 - Light is only limited on the screen, so a large hole on one disc makes up for a small one on the

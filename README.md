@@ -8,11 +8,13 @@ receiver's servo finds the missing sync pulse and pulls it into place.
     tmp/televisor watch examples/harbor.json
     tmp/televisor run examples/harbor.json --gif tmp/harbor.gif
     tmp/televisor template examples/harbor.json -o tmp/disc.svg
+    tmp/televisor inspect examples/hand_drilled.json
 
 - `watch` plays the set in the terminal, in real time.
 - `run` goes at full speed, and prints each change of the lock and then the last picture. `--gif`
   films what the viewer sees, with a dot that's green during a lock. `--turns` lists every turn.
 - `template` draws the discs at full size, with their timing holes and the mask's window.
+- `inspect` says how far each line's holes miss, and which are worth plugging and drilling again.
 
 The set is on for 15 seconds, or for `--seconds N`. In the harbor, someone touches the disc at 7:
 
@@ -49,6 +51,11 @@ A kit is a JSON file, in which only `disc` is required.
 | `pictures_per_second` | The motors' rated speed, from 0.1 to 1,000 | 12.5 |
 | `camera_start_degrees` | How far the camera's disc has turned when the receiver is switched on | 0 |
 | `dropouts` | When the wire is dead, each as `{"from_seconds", "for_seconds"}` | none |
+| `camera_drilling`, `receiver_drilling` | How each disc's picture holes miss the plan, as in examples/hand_drilled.json | perfect |
+| **In a drilling** | | |
+| `misses` | Holes, each as `{"hole", "out_mm", "late_mm", "hole_mm"}`. `hole` counts from 1, as on the template. It's moved outward and clockwise, by 0 unless given. `hole_mm` is from 0 (plugged) to twice the planned diameter, and is the planned one unless given | none |
+| `scatter_mm` | Each other hole's `out_mm` and `late_mm` are drawn evenly between minus and plus this | 0 |
+| `seed` | For those draws, from 0 to 1,000,000. Equal seeds act as discs drilled in one stack | 1 for the camera, 2 for the receiver |
 | **In a motor** | | |
 | `error_percent` | How much too fast it runs, from -90 to 90 | 0 |
 | `wobble_percent`, `wobble_hz` | A regular swing in its pull, of up to 50% | 0, 1 |
@@ -60,6 +67,27 @@ A kit is a JSON file, in which only `disc` is required.
 | `poses_per_second` | How fast they change | 4 |
 | `height` | A fraction of the picture's height | |
 | `route` | Where its center is at each time, from 0 seconds. It repeats. The picture runs from (0, 0) at the top left to (1, 1) | |
+
+## Hand-drilled discs
+
+The camera looks where its holes really are, and the receiver draws where its own are, at their real
+widths. A line's light is in proportion to both holes' areas, and adds where paths overlap. The mask
+hides what strays outside it. A hole can be up to a sixteenth of a line early or late, and an open one
+has to stay clear of the rim, the timing holes and the other open holes.
+
+`inspect` prints a row for each line, and then two more. Lengths are in millimeters.
+
+    27: camera 0.000 out 0.000 late, receiver -0.047 out 0.049 late, shift 0.068, light 56%
+    ...
+    widest dark stripe: 0.701 mm
+    poor lines: 6, 12, 19, 27
+
+- `shift` is the distance between the two holes' centers, with one disc laid on the other.
+- `light` is the product of their areas, each over the planned one.
+- The stripe is the widest range of radii in the window that no receiver hole covers. A line with a
+  plugged hole covers nothing.
+- A line is poor if its shift is over a quarter of the planned diameter, or its light is under 75% or
+  over 125%, as they're printed.
 
 ## Speed
 
@@ -75,6 +103,10 @@ These are for the harbor with a few more drags and dropouts, on four cores with 
 The fastest set that a kit can describe, 1,000 holes at 1,000 pictures a second, runs about 15 times
 as fast as real time. Filming uses every core, at about 2 MB each. With `STET_CORES=1` it takes half
 the memory and three times as long, and the output is the same.
+
+Drilled discs take a slower way to the screen. The hand-drilled example films five minutes in 0.57 s.
+The slowest that was found, 1,000 double-width holes in a film of 2,000 by 2,000 pixels, takes 240 MB
+and runs 2.5 times as fast as real time. That one needs at least two cores to keep up.
 
 The motors and the receiver advance a *beat*, one line's time, at once, and log how the discs moved
 (machinery.stet). Light can't affect the steering, so it's only traced for a picture that somebody
@@ -118,6 +150,10 @@ status and the dot are only tested.
   also checks that their step has no input but the pulses of the signal and of the sensor. That the
   motor is driven by their output alone is only tested.
 
+**Drilling**
+- Whatever the drilling is, it gives the same two ends of the wire, which make all of the turns and
+  the lock's changes. That `run` and `watch` then report the same ones is only tested.
+
 ## What's only tested
 
 - The set agrees exactly with a plain one that does all of its work at every tick, on the examples
@@ -132,6 +168,8 @@ status and the dot are only tested.
 - On generated discs, the template's holes, window and caption match the kit and the simulated camera.
   A disc is refused just where a model of the rules says, to a millionth of a millimeter or a degree.
 - The precomputed hole paths give the same signal as plain trigonometry.
+- On generated drillings, refusals, shifts and stripes match models of their rules, and the signal and
+  the pixels match plain versions. Equal misses on both discs leave a checkerboard in its place.
 - When drags and dropouts take effect, the light in the lines, the pictures, the GIF and the speed.
 
 A kit's numbers are checked as it's read. Other arithmetic that isn't proved is checked as it runs.

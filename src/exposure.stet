@@ -131,8 +131,8 @@ fn Exposure.gains_by_step(self, hole_gains: [F32]) -> List<F32> {
 // kept apart so that neither a wide hole's light nor a narrow one's has to fit in a byte.
 pub data Afterimage { light: List<u8>, gains: List<F32>? = none }
 
-// The light that lingers in the viewer's eye. It lasts a little over one
-// picture's time and then fades, so a slow disc shows only a band of lines.
+// The light that lingers in the viewer's eye. It lasts a little over one picture's time and then
+// fades, so a slow disc shows only a band of lines.
 pub simd fn Exposure.afterimage(self, camera: Camera) -> Afterimage {
   picture_ticks = @holes * ticks_per_line
   (gone_after, fade_ticks) = (picture_ticks * 3, picture_ticks * 3 / 2)
