@@ -1,4 +1,3 @@
-import arrays
 import random
 import sim
 import ./disc { Plan, Spiral }
@@ -259,7 +258,7 @@ fn plain_drilled_shades(disc: Drilled, grid: Grid, pixel: Int, light: [u8]) -> [
   for index, planned in disc.plan.holes {
     RealHole { out_mm, late_mm, hole_mm } = disc.holes[index]
     degrees = planned.degrees + (angle + late_mm / planned.radius_mm).to_degrees()
-    [before, after] = arrays.map([-1e-9, 1e-9], hair => {
+    sides = [-1e-9, 1e-9].map(hair => {
       step = (degrees / 360.0 * F64(light.size) + 68.0 + hair).floor()
         .to_int_clamped()
         .floor_mod(light.size)
@@ -270,8 +269,8 @@ fn plain_drilled_shades(disc: Drilled, grid: Grid, pixel: Int, light: [u8]) -> [
     lines = plain_lines_averaged(disc.plan, low - moved, radius - moved, high - moved)
     area = hole_mm * hole_mm / (disc.plan.hole_mm * disc.plan.hole_mm)
     weight = area * chord(planned.radius_mm + out_mm, hole_mm, low, high) / lines
-    least += weight * min(before, after)
-    most += weight * max(before, after)
+    least += weight * min(sides[0], sides[1])
+    most += weight * max(sides[0], sides[1])
   }
 
   [1.0 + 28.0 * min(least, 1.0), 1.0 + 28.0 * min(most, 1.0)]
