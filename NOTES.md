@@ -4,25 +4,24 @@
 - **Should the receiver check how long a pulse lasts?** It only times their starts. So dropouts that
   remove exactly every other pulse, with an odd number of holes, pass for a camera at half speed, and
   it locks onto that.
-- **Should the overlaps that a plan asks for add up on perfect discs too?** They're blended there, so
-  that such a kit's output stays as it was. Once any hole of either disc misses, all overlaps add.
-- **Is a line's "light" its brightness, or the total across its width?** Its brightness. So a line
-  that `inspect` gives 100% is as bright in its middle as a perfect one, however wide it is.
-- **Does the stripe count a line whose camera hole is behind the mask as dark?** No, only one with a
-  plugged hole. Like `light`, it ignores what the camera's mask hides.
+- **Should the part of a turn before the zero mark first comes round count as a turn?** It doesn't,
+  since it would break rule 4: from 90 degrees, 8 holes draw only 6 lines. Its lines are shown, but
+  turn 1 is the first from mark to mark, even if the disc starts only just past the mark.
 
 ## Rules that must always hold
 1. The receiver doesn't cheat. It steers only from the signal and its own disc sensor.
 2. It never says "locked" until five pictures in a row have lined up.
 3. It stops saying "locked" as soon as it sees the picture slip, or the pulses stop.
-4. Each completed turn has exactly one line for each hole, however fast or slowly the disc turns.
-5. With reasonable motors, the rolling picture comes to rest the right way up, from any start, and is
-   locked within 100 pictures' time.
+4. Each completed turn has exactly one line for each hole, wherever the disc starts and however fast
+   or slowly it turns.
+5. With reasonable motors, the rolling picture comes to rest the right way up, wherever the two discs
+   start, and is locked within 100 pictures' time.
 6. The template puts every hole where the kit says, and a disc that can't be drilled is refused.
 7. A set of any size that a toy could have runs faster than real time, however it's drilled.
 8. Drilling changes only the picture, never the lock or the turns.
 9. Each line is drawn where `inspect` says, so equal misses on both discs never displace the scene.
-10. A kit without drilling has the output and the speed that it had before kits could have any.
+10. A kit without drilling has the output and the speed that it had before kits could have any. So
+    does a kit without `receiver_start_degrees`.
 
 ## Other rules
 - A picture has lined up if the two discs were within a sixteenth of a line all the way through it.
@@ -41,7 +40,8 @@
 - Drags and dropouts are looked at once in each line's time at the rated speed, counting from 0
   seconds, and then hold until the next look. So one that falls between two looks does nothing, and
   one that covers a look lasts for at least a line's time.
-- The camera is already at speed when the receiver is switched on, at rest and at its zero mark.
+- The camera is already at speed when the receiver is switched on, at rest and with nothing drawn.
+  If the receiver's disc starts partway through a line, only the rest of that line is drawn.
 - Lines run from bottom to top. The first hole's is on the right, if the spiral runs inward.
 - A hole may be up to a quarter of a line from its evenly spaced angle. The window shrinks to suit,
   so that two holes are never in it together, if they're drilled as planned.
@@ -56,8 +56,8 @@
 - The servo can at most double its motor's drive, and has no brake. A set whose motor is too weak, or
   wobbles too fast for its line rate, doesn't hold a lock. That's a result, so the run exits with 0.
 - A line lingers in the viewer's eye for one and a half pictures, and has faded after three.
-- `--turns` prints the lines that the disc has finished since the turn before. Its offset is the
-  discs' true one, which the receiver isn't told.
+- `--turns` prints the lines that the disc has finished since it was last at its zero mark. Its offset
+  is the discs' true one, which the receiver isn't told.
 - Jitter has a fixed seed, so a kit always gives the same run.
 - `watch` and `--gif` show at most 50 frames a second, and drop the rest. `watch` draws in plain
   characters unless the terminal has at least 256 colors.
@@ -77,6 +77,9 @@
 - A listed hole isn't scattered. The others' draws depend only on the seed and the hole's number.
 - A drilling in which no hole misses is the same as none.
 - The timing holes, the mask, the silhouettes and the template stay as planned.
+- A line's "light" is its brightness, and not the total across its width. So a line that `inspect`
+  gives 100% is as bright in its middle as a perfect one, however wide it is.
+- Like `light`, the stripe ignores what the camera's mask hides. Only a plugged hole makes a line dark.
 - A wider camera hole blurs more. What it sees outside the mask's window is dark.
 - What an early or late camera hole sees during a sync pulse, or the missing one, isn't sent. A
   receiver hole is dark at those times of its own disc, so a locked set doesn't mix up two lines.
