@@ -75,6 +75,10 @@ widths. A line's light is in proportion to both holes' areas, and adds where pat
 hides what strays outside it. A hole can be up to a sixteenth of a line early or late, and an open one
 has to stay clear of the rim, the timing holes and the other open holes.
 
+If the plan itself has paths that overlap, they're blended on perfect discs, and add once any hole of
+either disc misses. So a drilled picture can differ even far from a miss. For a fair comparison, give
+the perfect kit a tiny scatter, such as `"receiver_drilling": {"scatter_mm": 0.0001}`.
+
 `inspect` prints a row for each line, and then two more. Lengths are in millimeters.
 
     27: camera 0.000 out 0.000 late, receiver -0.047 out 0.049 late, shift 0.068, light 56%
