@@ -6,8 +6,12 @@ import ./rotor { Speed }
 import ./standard { HoleCount, Ticks, line_length, ticks_per_line }
 
 // What the receiver heard at each tick, and how far its disc moved.
-pub spec data History { holes: HoleCount, heard: List<Input> = [], speeds: List<Speed> = [] }
-  where heard.size == speeds.size
+pub spec data History {
+  holes: HoleCount,
+  lead_in: Size,  // how far the disc started short of its zero mark
+  heard: List<Input> = [],
+  speeds: List<Speed> = [],
+} where heard.size == speeds.size and lead_in < holes * line_length
 
 pub type Event = turn | lock_change
 
@@ -26,13 +30,17 @@ pub spec fn History.distance(self, time: Int) -> Int {
   @speeds[..min(max(time, 0), @end())].sum()
 }
 
-pub spec fn History.lines_by(self, time: Int) -> Int { @distance(time) / line_length }
-pub spec fn History.turns_by(self, time: Int) -> Int { @lines_by(time) / @holes }
+// How far the disc has gone since it was first at its zero mark. Before that, it's negative.
+pub spec fn History.position(self, time: Int) -> Int { @distance(time) - @lead_in }
+
+pub spec fn History.lines_by(self, time: Int) -> Int { @position(time).floor_div(line_length) }
+pub spec fn History.turns_by(self, time: Int) -> Int { max(@lines_by(time), 0) / @holes }
 
 // Whether a timing hole is at the sensor. There's one at the start of every line but the first.
 pub spec fn History.is_lit_at(self, time: Int) -> Bool {
   opaque
-  16 * (@distance(time) % line_length) < line_length and @lines_by(time) % @holes != 0
+  16 * @position(time).floor_mod(line_length) < line_length
+    and @lines_by(time).floor_mod(@holes) != 0
 }
 
 // A hole that's there as the set is switched on can't be timed.
@@ -69,6 +77,7 @@ pub spec fn History.lists(self, event: Event, times: [Int], from: Int, to: Int) 
 
 pub spec fn History.extends(self, earlier: History) -> Bool {
   @holes == earlier.holes
+    and @lead_in == earlier.lead_in
     and earlier.heard.is_prefix_of(@heard)
     and earlier.speeds.is_prefix_of(@speeds)
 }
@@ -80,6 +89,7 @@ pub spec fn History.with_beat(self, signal: Pulses, sensor: Pulses, speed: Speed
 
   History {
     holes: @holes,
+    lead_in: @lead_in,
     heard: @heard + inputs(signal, sensor),
     speeds: @speeds + steady(speed, ticks_per_line),
   }

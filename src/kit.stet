@@ -19,6 +19,7 @@ pub data Kit {
   camera_motor: Faults = Faults {},
   receiver_motor: Faults = Faults {},
   camera_start_degrees: Degrees = 0.0,
+  receiver_start_degrees: Degrees = 0.0,
   dropouts: List<Dropout> = [],
   silhouettes: List<Silhouette> = [],
 }

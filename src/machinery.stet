@@ -17,7 +17,7 @@ import ./standard { HoleCount, Ticks, line_length, rated_speed, ticks_per_line }
 // The receiver's end of the wire, as a beat starts.
 pub data OwnBeat { spin: Spin, drive: u32 }
 
-// The end of a turn, and how many lines the disc had finished by then since it was switched on.
+// The end of a turn, and how many lines the disc had finished by then since its first turn began.
 pub data Turn { tick: Int, lines: Int }
 
 // A stretch of beats. `camera` and `own` have an extra item, for where the last beat left the disc.
@@ -168,7 +168,7 @@ pub type ReceiverEnd {
   motor: Motor,
   sensor: Sensor = Sensor(),
   receiver: Receiver,
-  lines: Int = 0,  // those that its disc has finished
+  lines: Int,  // those that its disc has finished since its first turn began, and negative before
   pub readonly history: ProofOnly<History>,
 }
   claim @receiver.holes == @history.holes and @receiver.heard == @history.heard
@@ -176,16 +176,28 @@ pub type ReceiverEnd {
   // The receiver's sensor watches its own disc, and nothing else.
   claim @history.has_true_sensor() and @sensor.was_lit == @history.was_lit_before(@history.end())
 
-// The receiver has just been switched on.
+// The receiver has just been switched on. Its first turn begins once its disc is at the zero mark,
+// since the part of a turn before that doesn't have a whole line for each hole.
 pub fn ReceiverEnd.new(kit: Kit, holes: HoleCount) -> ReceiverEnd {
-  claim result.history == History { holes }
+  claim result.history.holes == holes and result.history.end() == 0
 
   lines_per_second = kit.pictures_per_second * F64(holes)
+
+  // Rounding gives the same place for -350.1 degrees as for 9.9, though their floats disagree.
+  turned = kit.receiver_start_degrees.floor_mod(360.0) / 360.0
+  start =
+    (turned * F64(holes * line_length)).round().to_int() else panic("the start is within a turn")
+
+  rotor = Rotor(holes, start)
+  is_at_mark = rotor.angle() == 0
   ReceiverEnd {
-    rotor: Rotor(holes),
+    rotor,
     motor: Motor(kit.receiver_motor, 1.0 / lines_per_second),
     receiver: Receiver(holes, kit.receiver_motor.lag_seconds * lines_per_second),
-    history: proof_only(History { holes }),
+    lines: if is_at_mark { 0 } else { rotor.line - holes },
+    history: proof_only(
+      History { holes, lead_in: if is_at_mark { 0 } else { rotor.turn_length() - rotor.angle() } }
+    ),
   }
 }
 
@@ -277,17 +289,18 @@ inline fn add_turns(
 ) {
   proved require ends_with_beat(history, rotor, lines, speed, start)
 
-  // No turn is skipped or made up, even if a beat has several.
+  // No turn is skipped or made up, even if a beat has several. The lead-in isn't one.
   spec reached = rotor.angle() + speed * ticks_per_line
-  claim turns.size - old turns.size == reached / rotor.turn_length()
+  claim turns.size - old turns.size == max(reached / rotor.turn_length() - Int(lines < 0), 0)
   claim (old turns).is_prefix_of(turns) and are_turns_since(start, history, turns[old turns.size..])
 
   var to_go = rotor.turn_length() - rotor.angle()
+  if lines < 0 { to_go += rotor.turn_length() }
   spec var last = start
   spec var added: [Turn] = []
   while to_go <= speed * ticks_per_line {
     invariant turns == old turns + added
-    invariant rotor.angle() + to_go == (added.size + 1) * rotor.turn_length()
+    invariant rotor.angle() + to_go == (added.size + 1 + Int(lines < 0)) * rotor.turn_length()
 
     ticks = to_go.ceil_div(speed)
     turn = Turn { tick: start + ticks, lines: lines + rotor.lines_finished(speed, ticks) }

@@ -252,11 +252,7 @@ const six_holes = `
   }
   `
 
-fn expect_inspection(fields: [Str], rows: [Str]) {
-  with_tool(() => {
-    expect run_on("inspect", fields) == CommandResult { stdout: rows.join("\n") + "\n" }
-  })
-}
+fn expect_inspection(fields: [Str], rows: [Str]) { expect_rows("inspect", fields, rows) }
 
 test "inspect finds the stripes that the plan itself leaves" with scenarios {
   expect_inspection(
@@ -416,6 +412,240 @@ test "run, its film and watch all show a miss, and none shows a drilling without
     expect shown[1] == shown[0]
     for (text, film) in shown[2..] {
       expect text != shown[0].0 and (film is none or film != shown[0].1)
+    }
+  })
+}
+
+const eight_holes = `
+  "disc": {
+    "diameter_mm": 120, "spindle_mm": 8, "hole_mm": 2,
+    "holes": {"count": 8, "first_radius_mm": 52, "last_radius_mm": 38}
+  }
+  `
+
+fn starting_at(degrees: Str) -> Text { "\"receiver_start_degrees\": {degrees}" }
+
+fn expect_rows(command: Str, fields: [Str], rows: [Str]) {
+  with_tool(() => {
+    expect run_on(command, fields) == CommandResult { stdout: rows.join("\n") + "\n" }
+  })
+}
+
+test "a disc that starts a quarter of a turn on draws with hole 3 first" with scenarios {
+  rows = [
+    "                         #",
+    "                    ######",
+    "               .....+######",
+    "          #*.........*######",
+    "     #######+........-######",
+    "   ##########-##+.....*######",
+    "    #########*.........%#####",
+    "     #########-........*######",
+    "     #########*........+######",
+    "      ########%.........*#####",
+    "      #########+..*##+..*######",
+    "      #########*........+######",
+    "      #########*........+######",
+    "       ########*.....+#########",
+    "       ########%........-######",
+    "       ########%........-######",
+    "       ########*........-######",
+    "      #########*........+######",
+    "      #########*........+######",
+    "      #########+..*##+..*######",
+    "      ########%.........*#####",
+    "     #########*........+######",
+    "     #########-........*######",
+    "    #########*........#######",
+    "   ##########-........*######",
+    "     #######+........-######",
+    "          ##......%#.*######",
+    "               ##+..+######",
+    "                    ######",
+    "                         #",
+    "   0.14 s  0 turns, searching",
+  ]
+
+  expect_rows("run --seconds 0.14 --turns", [eight_holes, starting_at(each("90", "-270"))], rows)
+}
+
+test "a hole keeps its drilling, wherever the disc starts" with scenarios {
+  drilling = `"receiver_drilling": {"misses": [{"hole": 6, "hole_mm": 0}]}`
+  rows = [
+    "                         #",
+    "                    ######",
+    "               ############",
+    "          #*..-#############",
+    "     #######+..+############",
+    "   ##########-..*############",
+    "    #########*..+############",
+    "     #########-###############",
+    "     #########*..+############",
+    "      ########%...############",
+    "      #########+..*############",
+    "      #########*..*############",
+    "      #########*..+############",
+    "       ########*..+############",
+    "       ########%..-############",
+    "       ########%..-############",
+    "       ########*..+############",
+    "      #########*..+############",
+    "      ###########.*############",
+    "      #########+..*############",
+    "      ########%...############",
+    "     #########*..+############",
+    "     ##########..*############",
+    "    #########*..+############",
+    "   ##########-..*############",
+    "     #######+#.+############",
+    "          #*..-#############",
+    "               ############",
+    "                    ######",
+    "                         #",
+    "   0.12 s  0 turns, searching",
+  ]
+
+  expect_rows("run --seconds 0.12", [eight_holes, starting_at("180"), drilling], rows)
+}
+
+test "a start of 360 degrees is the zero mark" with scenarios {
+  fields: List<Text> = [eight_holes, `"camera_start_degrees": 100`, starting_at("360")]
+  rows = [
+    "   0.22 s  turn 1: 8 lines, 0.16 lines behind, drive 200%",
+    "   0.32 s  turn 2: 8 lines, 1.95 lines behind, drive 200%",
+    "   0.40 s  turn 3: 8 lines, 1.92 lines behind, drive 134%",
+    "   0.47 s  turn 4: 8 lines, 1.54 lines behind, drive 78%",
+    "                         -",
+    "                    ......",
+    "               ............",
+    "          .................-",
+    "     .......................",
+    "   -.........................",
+    "    .........................",
+    "     ........................-",
+    "     .........................",
+    "      ........................",
+    "      ........................-",
+    "      -.......................-",
+    "      -........................",
+    "       ........................",
+    "       .................-###-..",
+    "       .................-######",
+    "       ##*.................-###",
+    "      -..*##*..................",
+    "      -.....*##*..............-",
+    "      ........####+...........-",
+    "      ........-###............",
+    "     ............+##*.........",
+    "     ............*##+........-",
+    "    ...............-###-.....",
+    "   -.................#*......",
+    "     .......................",
+    "          .................-",
+    "               ............",
+    "                    ......",
+    "                         -",
+    "   0.50 s  4 turns, searching",
+  ]
+
+  expect_rows("run --seconds 0.5 --turns", fields, rows)
+}
+
+test "so is a start of -360" with scenarios {
+  scene = `
+    "camera_start_degrees": 100,
+    "silhouettes": [{"poses": [["#.", "##"]], "height": 0.4, "route": [{"x": 0.5, "y": 0.5}]}]
+    `
+
+  rows = [
+    "   2.39 s  locked",
+    "                         -",
+    "                    ......",
+    "               ............",
+    "          .................-",
+    "     .......................",
+    "   -.........................",
+    "    .........................",
+    "     ........................-",
+    "     ..-..-...................",
+    "      *%%%%%**%*++............",
+    "      #########%**-...........-",
+    "      #########%**-...........-",
+    "      #########%**-............",
+    "       ########%++-............",
+    "       ########%**+-.--.--.-...",
+    "       #####################-.-",
+    "       #####################---",
+    "      #####################%--+",
+    "      #####################%--+",
+    "      #####################%++*",
+    "      *%%%%%**%*%%*%%%%%%%%*++",
+    "     ..-..-...................",
+    "     ........................-",
+    "    .........................",
+    "   -.........................",
+    "     .......................",
+    "          .................-",
+    "               ............",
+    "                    ......",
+    "                         -",
+    "   6.00 s  73 turns, locked",
+  ]
+
+  expect_rows("run --seconds 6", [eight_holes, scene, starting_at("-360")], rows)
+}
+
+test "the part of a turn before the zero mark isn't listed or counted" with scenarios {
+  with_tool(() => {
+    lines = news(run_on("run --seconds 0.4 --turns", [eight_holes, starting_at("90")]).stdout)
+    expect lines.map(line => line.cut(',').0) == ["turn 1: 8 lines", "turn 2: 8 lines", "2 turns"]
+  })
+}
+
+test "run, its film and watch all show the start" with scenarios {
+  command = each("run --seconds 0.14 --gif seen.gif", "watch --seconds 0.14")
+  with_tool(() => {
+    shown = [`"dropouts": []`, starting_at("0"), starting_at("90"), starting_at("-270")].map(
+      field => (run_on(command, [eight_holes, field]).stdout, read_file_bytes("seen.gif"))
+    )
+
+    expect shown[1] == shown[0] and shown[3] == shown[2]
+    (text, film) = shown[2]
+    expect text != shown[0].0 and (film is none or film != shown[0].1)
+  })
+}
+
+test "the start changes neither the template nor what inspect prints" with scenarios {
+  drilling = `"receiver_drilling": {"misses": [{"hole": 3, "out_mm": 0.6}]}`
+  fields: List<Text> = [eight_holes, starting_at("123.4"), drilling]
+  rows = [
+    "1: camera 0.000 out 0.000 late, receiver 0.000 out 0.000 late, shift 0.000, light 100%",
+    "2: camera 0.000 out 0.000 late, receiver 0.000 out 0.000 late, shift 0.000, light 100%",
+    "3: camera 0.000 out 0.000 late, receiver 0.600 out 0.000 late, shift 0.600, light 100%",
+    "4: camera 0.000 out 0.000 late, receiver 0.000 out 0.000 late, shift 0.000, light 100%",
+    "5: camera 0.000 out 0.000 late, receiver 0.000 out 0.000 late, shift 0.000, light 100%",
+    "6: camera 0.000 out 0.000 late, receiver 0.000 out 0.000 late, shift 0.000, light 100%",
+    "7: camera 0.000 out 0.000 late, receiver 0.000 out 0.000 late, shift 0.000, light 100%",
+    "8: camera 0.000 out 0.000 late, receiver 0.000 out 0.000 late, shift 0.000, light 100%",
+    "widest dark stripe: 0.600 mm",
+    "poor lines: 3",
+  ]
+
+  match each("inspect", "template") {
+    "inspect" => expect_inspection(fields, rows)
+    else => with_tool(() => {
+      expect run_on("template", fields) == run_on("template", [eight_holes])
+    })
+  }
+}
+
+test "every command refuses a bad start, and names the field" with scenarios {
+  command = each("run", "watch", "template", "inspect")
+  with_tool(() => {
+    for degrees in ["360.5", "-360.5", "1e999", `"90"`, `"NaN"`, "null", "true", "[90]"] {
+      outcome = run_on(command, [eight_holes, starting_at(degrees)])
+      expect outcome.exit_code == 1 and outcome.stdout == ""
+      expect outcome.stderr.starts_with(`televisor: bad kit: "receiver_start_degrees"`)
     }
   })
 }

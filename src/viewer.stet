@@ -41,12 +41,17 @@ pub type Viewer {
   claim @history.lists(:lock_change, @coming_lock_ticks.items(), @tick, @history.end())
 
 // Takes a log with no beats, which says where the discs start.
-pub fn Viewer.new(holes: HoleCount, ticks_per_second: F64, take log: Logbook) -> Viewer {
+pub fn Viewer.new(
+  holes: HoleCount,
+  ticks_per_second: F64,
+  take log: Logbook,
+  history: ProofOnly<History>,
+) -> Viewer {
   proved require log.first_tick == 0 and log.times.is_empty()
-  spec history = History { holes }
+  proved require history.holes == holes and history.end() == 0
   claim result.history == history and result.turns == 0
 
-  Viewer { holes, ticks_per_second, log, history: proof_only(history) }
+  Viewer { holes, ticks_per_second, log, history }
 }
 
 // How far the viewer has got.

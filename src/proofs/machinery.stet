@@ -4,8 +4,8 @@ part of machinery
 // Whether a disc that has finished this many lines is where its history has taken it.
 spec fn is_at_end_of(history: History, rotor: Rotor, lines: Int) -> Bool {
   history.holes == rotor.holes
-    and history.distance(history.end()) == lines * line_length + rotor.angle_in_line
-    and rotor.line == lines % rotor.holes
+    and history.position(history.end()) == lines * line_length + rotor.angle_in_line
+    and rotor.line == lines.floor_mod(rotor.holes)
 }
 
 // The times at which a beat from `start` changed the lock.
@@ -52,10 +52,10 @@ spec fn ends_with_beat(
 ) -> Bool {
   history.holes == rotor.holes
     and history.end() == start + ticks_per_line
-    and lines >= 0
-    and rotor.line == lines % rotor.holes
+    and lines >= -rotor.holes
+    and rotor.line == lines.floor_mod(rotor.holes)
     and every time in start..=history.end() {
-      history.distance(time) == lines * line_length + rotor.angle_in_line + speed * (time - start)
+      history.position(time) == lines * line_length + rotor.angle_in_line + speed * (time - start)
     }
 }
 
@@ -71,8 +71,11 @@ proof fn turn_ends(
 ) {
   require ends_with_beat(history, rotor, lines, speed, start), start <= time <= history.end()
 
-  spec to_go = turns * rotor.turn_length() - rotor.angle()
-  claim (history.turns_by(time) >= lines / rotor.holes + turns) == (speed * (time - start) >= to_go)
+  require turns > 0
+
+  spec to_go = (turns + Int(lines < 0)) * rotor.turn_length() - rotor.angle()
+  claim (history.turns_by(time) >= max(lines, 0) / rotor.holes + turns)
+    == (speed * (time - start) >= to_go)
 }
 
 // After one turn, there's none until the disc has gone all the way around again.
@@ -88,13 +91,19 @@ proof fn next_turn(
 ) {
   require ends_with_beat(history, rotor, lines, speed, start), start <= from < time <= history.end()
 
-  spec to_go = (turns + 1) * rotor.turn_length() - rotor.angle()
+  spec to_go = (turns + 1 + Int(lines < 0)) * rotor.turn_length() - rotor.angle()
 
-  require speed * (from - start) >= to_go - rotor.turn_length(), speed * (time - 1 - start) < to_go
+  require turns == 0 or (turns > 0 and speed * (from - start) >= to_go - rotor.turn_length())
+  require speed * (time - 1 - start) < to_go
 
   claim history.has(:turn, time) == (speed * (time - start) >= to_go)
 
-  turn_ends(history, rotor, lines, speed, start, turns, time - 1)
+  if turns > 0 {
+    turn_ends(history, rotor, lines, speed, start, turns, time - 1)
+  }
+
+  turn_ends(history, rotor, lines, speed, start, turns + 1, time - 1)
+  turn_ends(history, rotor, lines, speed, start, turns + 1, time)
 }
 
 proof fn lists_next_turn(
@@ -110,10 +119,10 @@ proof fn lists_next_turn(
   require ends_with_beat(history, rotor, lines, speed, start), start <= from <= to <= history.end()
   require history.lists(:turn, times, start, from)
 
-  spec to_go = (times.size + 1) * rotor.turn_length() - rotor.angle()
+  spec to_go = (times.size + 1 + Int(lines < 0)) * rotor.turn_length() - rotor.angle()
 
-  require to_go - rotor.turn_length() <= speed * (from - start) < to_go,
-    speed * (to - 1 - start) < to_go
+  require times.is_empty() or to_go - rotor.turn_length() <= speed * (from - start)
+  require speed * (from - start) < to_go, speed * (to - 1 - start) < to_go
 
   claim history.lists(
     :turn,
