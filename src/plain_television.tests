@@ -39,6 +39,9 @@ pub fn Television.new(kit: Kit) -> Television {
   camera_start = (kit.camera_start_degrees / 360.0 * F64(holes * line_length)).to_int()
     else panic("the start is within a turn")
 
+  own_start = (kit.receiver_start_degrees * F64(holes * line_length) / 360.0).round().to_int()
+    else panic("the start is within a turn")
+
   camera_rotor = Rotor(holes, camera_start)
   drilled = Drilled(disc, kit.camera_drilling, :camera)
   var camera = Camera(drilled, kit.silhouettes)
@@ -54,7 +57,7 @@ pub fn Television.new(kit: Kit) -> Television {
     dropouts: kit.dropouts,
     receiver: Receiver(holes, kit.receiver_motor.lag_seconds * lines_per_second),
     receiver_motor: Motor(kit.receiver_motor, 1.0 / lines_per_second, seed: 2),
-    raster: Raster(holes),
+    raster: Raster(Rotor(holes, own_start)),
     ticks_per_second: lines_per_second * F64(ticks_per_line),
   }
 }
@@ -77,7 +80,7 @@ pub fn Television.afterimage(self) -> List<F32> {
   (gone_after, fade_ticks) = (picture_ticks * 3, picture_ticks * 3 / 2)
   var light = List.filled(@disc.holes.size * steps_per_line, F32(0.0))
   for hole in 0..@disc.holes.size {
-    line = @raster.lines.get(hole) else @last_turn.get(hole) else continue
+    line = @raster.last_lines.get(hole) else continue
     ticks_left = line.finished_tick + gone_after - @tick
     strength = (ticks_left * 256 / fade_ticks).clamp(0, 256)
     for step, lamp in line.light {
@@ -174,15 +177,21 @@ fn Motor.set_speed(edit self, speed: F64) {
 
 type Raster {
   rotor: Rotor,
-  lines: List<Line> = [],  // those of this turn that are finished
+  has_been_at_mark: Bool,
+  lines: List<Line> = [],  // those that are finished since it started, or was last at its mark
+  last_lines: Map<Int, Line> = Map(),  // for each hole that has finished one
   light: [u8; steps_per_line] = [0; steps_per_line],
   // of the camera's hole that gave that light
   areas: [F32; steps_per_line] = [0.0; steps_per_line],
   line_areas: List<[F32; steps_per_line]>,  // the same, for each hole's last finished line
 }
 
-fn Raster.new(holes: HoleCount) -> Raster {
-  Raster { rotor: Rotor(holes), line_areas: List.filled(holes, [F32(0.0); steps_per_line]) }
+fn Raster.new(rotor: Rotor) -> Raster {
+  Raster {
+    rotor,
+    has_been_at_mark: rotor.angle() == 0,
+    line_areas: List.filled(rotor.holes, [F32(0.0); steps_per_line]),
+  }
 }
 
 // Turns the disc for one tick in front of the lamp. If that completes a turn, returns its lines.
@@ -196,8 +205,14 @@ inline fn Raster.sweep(edit self, speed: Speed, lamp: u8, area: F32, tick: Int) 
   @light[from..].fill(lamp)
   @areas[from..].fill(area)
   @line_areas[hole] = @areas
-  @lines.push(Line { hole, finished_tick: tick, light: @light })
+  line = Line { hole, finished_tick: tick, light: @light }
+  @lines.push(line)
+  @last_lines[hole] = line
   @light[..@rotor.step()].fill(lamp)
   @areas[..@rotor.step()].fill(area)
-  if @rotor.line == 0 { replace(edit @lines, []) } else { none }
+  if @rotor.line != 0 { return none }
+
+  // A turn runs from the zero mark to the zero mark.
+  lines = replace(edit @lines, [])
+  if replace(edit @has_been_at_mark, true) { lines } else { none }
 }

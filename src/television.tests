@@ -7,6 +7,7 @@ import ./plain_television
 import ./raster { Line }
 import ./viewer { LockChange }
 import ./samples { any_between, any_drilling, any_plan, any_silhouettes, spiral_plan, still }
+import ./standard { line_length }
 import ./stage { Silhouette, Waypoint }
 import ./witness { Witness }
 
@@ -43,8 +44,20 @@ fn Television.last_turn(self) -> List<Line> {
   this_turn + last_turn[this_turn.size..]
 }
 
+// A generated start. It's often the zero mark, or at the edge of a line or of a timing hole.
+fn any_start(holes: Int) -> F64 {
+  line = F64(sim.one_of([0, 1, holes - 1, Sim.below(holes)]))
+  near_line = line + sim.one_of([0.0, -1e-6, 1e-6, 1.0 / 32.0, 1.0 / 16.0])
+  sim.one_of([0.0, near_line * 360.0 / F64(holes), any_between(-360.0, 360.0)])
+}
+
 test "it locks once and for all, from any start" {
-  var set = Television(Kit { ..rough_kit(), camera_start_degrees: 30.0 * F64(each(0..12)) })
+  var set = Television(Kit {
+    ..rough_kit(),
+    camera_start_degrees: 30.0 * F64(each(0..12)),
+    receiver_start_degrees: each(0.0, 1.0, 90.0, 200.0, -1.0),
+  })
+
   expect set.run(10.0).map(change => change.is_locked) == [true]
   expect set.lines_behind().abs() < 1.0 / 16.0
 }
@@ -93,6 +106,7 @@ test "any reasonable motors have the picture at rest within 100 pictures" (_run:
     camera_motor: any_reasonable_motor(worst_camera, holes, rate),
     receiver_motor: any_reasonable_motor(worst_receiver, holes, rate),
     camera_start_degrees: any_between(-360.0, 360.0),
+    receiver_start_degrees: any_start(holes),
   }
 
   expect_rest_after(kit, pictures: 100.0)
@@ -111,6 +125,7 @@ test "steady motors bring even a very heavy disc to rest, once it's up to speed"
       lag_seconds: lag_pictures / 25.0,
     },
     camera_start_degrees: any_between(-360.0, 360.0),
+    receiver_start_degrees: any_start(holes),
   }
 
   expect_rest_after(kit, pictures: 100.0 + 4.0 * lag_pictures)
@@ -203,7 +218,12 @@ test "a finger on either disc, or a dead wire, ends the lock until the servo win
 }
 
 test "a locked set shows the silhouette the right way up" {
-  var set = Television(Kit { ..rough_kit(), silhouettes: [still(["..##", "...."])] })
+  var set = Television(Kit {
+    ..rough_kit(),
+    receiver_start_degrees: each(0.0, 100.0, 180.0, -20.0),
+    silhouettes: [still(["..##", "...."])],
+  })
+
   _ = set.run(8.0)
   (right, left) = (set.last_turn()[0].light, set.last_turn()[7].light)
   expect [left[100], right[100], left[30], right[30]] == [192, 0, 192, 192]
@@ -285,6 +305,7 @@ fn any_kit_with(mishaps: Mishaps, lags: [F64]) -> Kit {
     disc: spiral_plan(holes),
     pictures_per_second: 80.0 / F64(holes),
     camera_start_degrees: any_between(-360.0, 360.0),
+    receiver_start_degrees: any_start(holes),
   }
 
   kit.camera_motor.lag_seconds = sim.one_of(lags)
@@ -433,7 +454,8 @@ fn expect_plain_frames(kit: Kit, beats_per_log: Size, stops: [F64]) {
 // A generated kit, and the time that 700 of its lines take.
 fn any_kit() -> (Kit, F64) {
   (disc, pictures_per_second) = (any_plan(), sim.one_of([0.1, 12.5, 1000.0]))
-  seconds = 700.0 / pictures_per_second / F64(Disc(disc).holes.size)
+  holes = Disc(disc).holes.size
+  seconds = 700.0 / pictures_per_second / F64(holes)
   kit = Kit {
     disc,
     camera_drilling: sim.one_of([Drilling {}, any_drilling(Disc(disc))]),
@@ -442,6 +464,7 @@ fn any_kit() -> (Kit, F64) {
     camera_motor: any_faults(seconds),
     receiver_motor: any_faults(seconds),
     camera_start_degrees: any_between(-360.0, 360.0),
+    receiver_start_degrees: any_start(holes),
     dropouts: List.filled_by(Sim.below(3), _ => Dropout {
       from_seconds: any_between(0.0, seconds),
       for_seconds: any_between(0.0, seconds / 40.0),
@@ -465,6 +488,45 @@ test "the examples' frames are the plain set's, as each locks, slips and locks a
   expect_plain_frames(parse(each(harbor, walker)), usual_beats_per_log, [11.0])
 }
 
+test "the disc starts at rest where the kit says, with nothing drawn" {
+  (degrees, lines) = each((90.0, 2.0), (-270.0, 2.0), (22.5, 0.5), (-45.0, 7.0), (360.0, 0.0))
+  var kit = Kit { ..rough_kit(), receiver_start_degrees: degrees, camera_start_degrees: degrees }
+  kit.receiver_motor.drags = [Drag { from_seconds: 0.0, for_seconds: 9.0, percent: 100.0 }]
+  var set = Television(kit)
+  expect set.lines_behind() == 0.0
+  for until in [0.0, 0.05, 1.0] {
+    expect set.run(until).is_empty() and set.viewer.turns == 0
+    expect F64(set.viewer.own_rotor().angle()) == lines * F64(line_length)
+    expect set.afterimage().light == List.filled(8 * 128, u8(0))
+  }
+}
+
+test "starts that are a whole turn apart are the same" {
+  (kit, holes) = (rough_kit(), each(3, 7, 9, 1000))
+  for tenths in 0..=3600 {
+    rotors = [tenths, tenths - 3600].map(start => {
+      var end = ReceiverEnd(Kit { ..kit, receiver_start_degrees: F64(start) / 10.0 }, holes)
+      var log = Logbook {}
+      end.run(edit log)
+      log.own[0].spin.rotor(holes)
+    })
+
+    expect rotors[0] == rotors[1]
+  }
+}
+
+test "the first turn is the first from the zero mark to the zero mark" {
+  (degrees, lines) = each((0.0, 8), (0.001, 16), (44.0, 16), (90.0, 14), (-0.001, 9))
+  var set = Television(Kit { ..rough_kit(), receiver_start_degrees: degrees }), finished = 0
+  while set.viewer.turns == 0 {
+    line = set.viewer.own_rotor().line
+    _ = set.step()
+    finished += Int(set.viewer.own_rotor().line != line)
+  }
+
+  expect finished == lines and set.viewer.lines_in_last_turn == 8
+}
+
 test "a disc that makes two turns in one beat has both of them counted" {
   drag = Drag { from_seconds: 0.0, for_seconds: 1.0, percent: 99.0 }
   racing = Faults { error_percent: 90.0, jitter_percent: 50.0, lag_seconds: 0.0, drags: [drag] }
@@ -475,6 +537,23 @@ test "a disc that makes two turns in one beat has both of them counted" {
   }
 
   expect_plain_frames(kit, 300, [5.0])
+}
+
+test "a disc that ends its lead-in and its first turn in one beat has just the turn counted" {
+  drag = Drag { from_seconds: 0.0, for_seconds: 1.0, percent: 100.0 }
+  kit = Kit {
+    disc: spiral_plan(3),
+    camera_motor: Faults { error_percent: 90.0 },
+    receiver_motor: Faults { error_percent: 90.0, lag_seconds: 0.0, drags: [drag] },
+    receiver_start_degrees: 359.0,
+  }
+
+  var set = Television(kit)
+  _ = set.run(38.0 / 37.5)
+  expect set.viewer.turns == 0
+  _ = set.run(39.0 / 37.5)
+  expect set.viewer.turns == 1
+  expect_plain_frames(kit, each(1, 300), [2.0])
 }
 
 test "playing on several cores gives the same frames, and leaves the set able to go on" {
