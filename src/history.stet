@@ -119,6 +119,14 @@ pub proof fn during_beat(
     == history.speeds + steady(speed, ticks_per_line)[..ticks]
 }
 
+// Wherever the disc starts, it has really gone all the way around for each turn that's counted.
+// What's left over is less than a turn, and the lead-in.
+pub proof fn turns_are_whole(history: History, time: Int) {
+  spec turn = history.holes * line_length
+  spec left_over = history.distance(time) - history.turns_by(time) * turn
+  claim 0 <= left_over < turn + history.lead_in
+}
+
 pub proof fn past_is_kept(earlier: History, later: History, time: Int) {
   require later.extends(earlier), time <= earlier.end()
   claim later.distance(time) == earlier.distance(time)
