@@ -58,6 +58,15 @@ grep ' s  ' out | diff expected -
 expect_exit 0 "$PROGRAM" inspect "$drilled"
 expect_text out 'poor lines: 6, 12, 19, 27'
 
+# From another start it still locks twice, and lists only whole turns, with or without a film.
+sed '1s/{/{"receiver_start_degrees": 100,/' "$harbor" > turned.json
+STET_CORES=1 "$PROGRAM" run turned.json --seconds 60 --turns --gif /dev/null > turned
+expect_exit 0 "$PROGRAM" run turned.json --seconds 60 --turns
+cmp turned out
+expect_each_turn
+printf 'locked\nlock lost\nlocked\n' > expected
+sed -n 's/.* s  lock/lock/p' out | diff expected -
+
 # A film whose news is cut off by `head` leaves nothing behind.
 mkdir films
 "$PROGRAM" run "$harbor" --seconds 1000 --turns --gif films/seen.gif | head -n 1 > out

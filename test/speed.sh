@@ -33,3 +33,8 @@ awk 'NR == 1 {
 } 1' fastest.json > drilled.json
 "$PROGRAM" inspect drilled.json | grep -q '^1000: .* light 400%$'
 expect_faster_than_real_time drilled.json
+
+# The fastest set again, with the receiver's disc starting off its mark.
+sed '1s/{/{"receiver_start_degrees": -123.4,/' fastest.json > turned.json
+grep -q receiver_start_degrees turned.json
+expect_faster_than_real_time turned.json
