@@ -13,6 +13,8 @@ receiver's servo finds the missing sync pulse and pulls it into place.
 - `watch` plays the set in the terminal, in real time.
 - `run` goes at full speed, and prints each change of the lock and then the last picture. `--gif`
   films what the viewer sees, with a dot that's green during a lock. `--turns` lists every turn.
+  A turn runs from the zero mark to the zero mark. If the disc starts elsewhere, what it draws on its
+  way to the mark is shown, but doesn't count as a turn.
 - `template` draws the discs at full size, with their timing holes and the mask's window.
 - `inspect` says how far each line's holes miss, and which are worth plugging and drilling again.
 
@@ -49,7 +51,8 @@ A kit is a JSON file, in which only `disc` is required.
 |-|-|-|
 | `disc.holes` | A spiral, as above, or a list of `{"degrees", "radius_mm"}` in clockwise order, as in examples/walker.json. 3 to 1,000 holes | |
 | `pictures_per_second` | The motors' rated speed, from 0.1 to 1,000 | 12.5 |
-| `camera_start_degrees` | How far the camera's disc has turned when the receiver is switched on | 0 |
+| `camera_start_degrees` | How far the camera's disc has turned when the receiver is switched on, from -360 to 360 | 0 |
+| `receiver_start_degrees` | The same for the receiver's disc, which starts at rest. With 8 holes and 90, or -270, hole 3 draws first | 0 |
 | `dropouts` | When the wire is dead, each as `{"from_seconds", "for_seconds"}` | none |
 | `camera_drilling`, `receiver_drilling` | How each disc's picture holes miss the plan, as in examples/hand_drilled.json | perfect |
 | **In a drilling** | | |
@@ -139,8 +142,11 @@ what a run's turns are, so read those as part of the claims. The longer lemmas a
   the run is cut into logs. `--turns` makes one entry for each, filmed or not.
 - A run that isn't filmed goes on for all of its time. That a film does is only tested.
 - The disc finishes exactly one line for each hole in every turn. `--turns` prints that count.
+- Wherever the disc starts, it has really gone all the way around for each turn that's counted, and
+  only its way to the first zero mark is left out. That it starts where the kit says is only tested.
 - A turn that's drawn has one line for each hole, in order, and the raster can't panic. Lines from
-  before the tracing starts are dark filler. That only faded lines are left so is only tested.
+  before the tracing starts are dark filler. That only lines which have faded, or have yet to be
+  drawn, are left so is only tested.
 
 The proofs of both stop where a report's entry is made. Its wording, writing it out, and drawing the
 status and the dot are only tested.
@@ -164,7 +170,7 @@ status and the dot are only tested.
   and on generated kits. So do the screen and the GIF's compression, with plain versions that take a
   pixel at a time. Most of those are in src/plain_*.tests.
 - The servo pulls the picture in, on generated kits whose motors NOTES.md calls reasonable, and with
-  steady motors for lags of up to 60,000 lines.
+  steady motors for lags of up to 60,000 lines. Both discs' starts are generated too.
 - On generated kits, with a few faults, a locked set's discs really have reached five pictures' timing
   holes together, and neither's next hole is overdue (src/witness.tests). Between holes, a slip goes
   unseen. With lags of 40 lines or more and brief drags it stays under a quarter of a line, but a disc
