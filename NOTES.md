@@ -20,8 +20,8 @@
 7. A set of any size that a toy could have runs faster than real time, however it's drilled.
 8. Drilling changes only the picture, never the lock or the turns.
 9. Each line is drawn where `inspect` says, so equal misses on both discs never displace the scene.
-10. A kit without drilling has the output and the speed that it had before kits could have any. So
-    does a kit without `receiver_start_degrees`.
+10. A kit without drilling has the output and the speed that it had before kits could have any. One
+    without `receiver_start_degrees` has those that it had before that field.
 
 ## Other rules
 - A picture has lined up if the two discs were within a sixteenth of a line all the way through it.
