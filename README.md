@@ -121,48 +121,56 @@ sees, from that log and the precomputed hole paths (exposure.stet).
 
 ## What's proved
 
-A *tick* is 1/128 of a beat. judge.stet says what the lock should be at every tick, and history.stet
-what a run's turns are, so read those as part of the claims. The longer lemmas are in src/proofs/.
+A *tick* is 1/128 of a line's time at the rated speed. judge.stet says what the lock should be at
+every tick, and history.stet what a run's turns are, so read those as part of the claims. The longer
+lemmas are in src/proofs/.
 
 **The lock**
-- At every tick, including those that the receiver skips, it claims a lock exactly when the angles
-  that it has from the signal and from its sensor have agreed to a sixteenth of a line for five whole
-  pictures, and both have then given the same line's pulse. One tick out of line withdraws it.
-- Those pictures are whole: since the last slip, the signal has had all of their pulses, and one more.
+
+The receiver works out each disc's angle from pulses: the camera's from the signal, and its own from
+its sensor. The proofs are about those angles. That they're near the discs' true ones, and that a set
+ever locks at all, are only tested. The receiver can be fooled: with an odd number of holes, dropouts
+that remove every other pulse make it lock at half speed.
+
+- It says "locked" exactly when the two angles have agreed to a sixteenth of a line for five whole
+  pictures, and both discs have then given the same line's pulse. One tick out of line withdraws it.
+- Those pictures are whole: since the last slip, the signal has had five pictures' pulses, and one more.
 - A picture starts at a gap of about two lines, unless the count of pulses says that it's too soon.
-  Each other pulse moves the angle to the next line, or loses the count. Between pulses, it's lost
-  after two and a half lines, and no sooner unless the disc counts as stopped. Those lines are at the
-  speed that the receiver has measured. That the speed is right, and so that the angles are near the
-  discs' true ones, is only tested.
-- The lock that the set gives for its status line and the film's dot is that same lock, at the tick
-  where the frame ends. Each change is reported once, with its tick and its direction.
+  Any other pulse moves the angle to the next line, or makes the receiver lose count.
+- With no pulse, it loses count after two and a half lines at the speed that it has measured, and no
+  sooner unless the disc counts as stopped.
+- The status line and the film's dot are given that same lock, as it is when their frame ends. `run`
+  reports each change once, with its tick and whether the lock was won or lost.
 
 **Turns**
-- Each turn that the receiver's disc completes is counted once, at the tick that completes it, however
-  the run is cut into logs. `--turns` makes one entry for each, filmed or not.
-- A run that isn't filmed goes on for all of its time. That a film does is only tested.
-- The disc finishes exactly one line for each hole in every turn. `--turns` prints that count.
-- Wherever the disc starts, it has really gone all the way around for each turn that's counted, and
-  only its way to the first zero mark is left out. That it starts where the kit says is only tested.
-- A turn that's drawn has one line for each hole, in order, and the raster can't panic. Lines from
-  before the tracing starts are dark filler. That only lines which have faded, or have yet to be
-  drawn, are left so is only tested.
-
-The proofs of both stop where a report's entry is made. Its wording, writing it out, and drawing the
-status and the dot are only tested.
+- Each turn of the receiver's disc, from zero mark to zero mark, is counted once, at the tick that
+  completes it. `--turns` makes one entry for each, filmed or not.
+- Wherever the disc starts, it has really gone all the way around for each turn that's counted. Only
+  its way to the first zero mark is left out.
+- The disc finishes exactly one line for each hole in every turn. `--turns` prints that count. The
+  offset and the drive that it prints beside it are only tested.
+- A turn that's drawn has one line for each hole, in order. Lines that can't be seen may be left dark,
+  and it's only tested that the others have the right light.
+- `run` without `--gif` never stops early. That a film and `watch` don't is only tested.
 
 **The signal**
-- No silhouette can imitate a sync pulse, or hide one. The receiver hears a pulse at exactly the ticks
-  where the camera's signal falls below black, for the disc's place and the wire's state as they were
-  logged. Working those out from the kit, and passing the log on unchanged, are only tested.
+- No silhouette can imitate a sync pulse, or hide one. The receiver hears a pulse exactly when the
+  camera's signal falls below black on a live wire. Handing the pulses unchanged from the camera's end
+  to the receiver's is only tested.
 - The receiver gets a pulse from its sensor exactly when one of its own disc's timing holes arrives.
 - No train of pulses can crash the receiver's electronics or make them allocate memory. The compiler
-  also checks that their step has no input but the pulses of the signal and of the sensor. That the
-  motor is driven by their output alone is only tested.
+  also checks that, once they're on, they have no input but the pulses of the signal and of the sensor.
+  That the motor is driven by their output alone is only tested.
 
 **Drilling**
-- Whatever the drilling is, it gives the same two ends of the wire, which make all of the turns and
-  the lock's changes. That `run` and `watch` then report the same ones is only tested.
+- The simulated motors, sensors and receiver, which make all of the turns and the lock's changes, are
+  the same whatever the drilling is. That `run` and `watch` then report the same ones is only tested.
+
+**Where these proofs stop**
+
+Following the kit and the options is only tested: where the discs start, how fast the motors turn
+them, when the wire is dead, and how seconds become ticks. So are the wording of a report, writing it
+out, and drawing the status and the dot.
 
 ## What's only tested
 
