@@ -337,7 +337,7 @@ test "inspect counts shifted, bright and plugged lines as poor" with scenarios {
   expect_inspection(
     [six_holes, drillings],
     [
-      "1: camera 0.000 out 0.000 late, receiver 4.000 out 0.000 late, shift 4.000, light 100%",
+      "1: camera 0.000 out 0.000 late, receiver 4.000 out 0.000 late, shift 4.000, light 100%, masked",
       "2: camera 0.000 out 0.000 late, receiver 0.000 out 0.000 late, shift 0.000, light 100%",
       "3: camera 0.000 out 0.000 late, receiver 0.000 out 0.000 late, shift 0.000, light 225%",
       "4: camera 0.000 out 0.000 late, receiver 0.000 out 0.000 late, shift 0.000, light 100%",
@@ -347,6 +347,85 @@ test "inspect counts shifted, bright and plugged lines as poor" with scenarios {
       "poor lines: 1, 3, 5",
     ],
   )
+}
+
+test "inspect calls a line poor if the mask hides it, though both discs miss alike" with scenarios {
+  fields = `
+    "disc": {
+      "diameter_mm": 300, "spindle_mm": 8, "hole_mm": 1,
+      "holes": {"count": 8, "first_radius_mm": 130, "last_radius_mm": 100}
+    },
+    "camera_drilling": {"misses": [{"hole": 1, "out_mm": 2}]},
+    "receiver_drilling": {"misses": [{"hole": 1, "out_mm": 2}]}
+    `
+
+  rows = [
+    "1: camera 2.000 out 0.000 late, receiver 2.000 out 0.000 late, shift 0.000, light 100%, masked",
+    "2: camera 0.000 out 0.000 late, receiver 0.000 out 0.000 late, shift 0.000, light 100%",
+    "3: camera 0.000 out 0.000 late, receiver 0.000 out 0.000 late, shift 0.000, light 100%",
+    "4: camera 0.000 out 0.000 late, receiver 0.000 out 0.000 late, shift 0.000, light 100%",
+    "5: camera 0.000 out 0.000 late, receiver 0.000 out 0.000 late, shift 0.000, light 100%",
+    "6: camera 0.000 out 0.000 late, receiver 0.000 out 0.000 late, shift 0.000, light 100%",
+    "7: camera 0.000 out 0.000 late, receiver 0.000 out 0.000 late, shift 0.000, light 100%",
+    "8: camera 0.000 out 0.000 late, receiver 0.000 out 0.000 late, shift 0.000, light 100%",
+    "widest dark stripe: 4.286 mm",
+    "poor lines: 1",
+  ]
+
+  expect_inspection([fields], rows)
+}
+
+test "a line is masked by either disc, and only past a quarter of a hole" with scenarios {
+  drillings = `
+    "camera_drilling": {"misses": [
+      {"hole": 1, "out_mm": 1.0004}, {"hole": 3, "out_mm": -5.5}, {"hole": 4, "out_mm": -0.5}
+    ]},
+    "receiver_drilling": {"misses": [
+      {"hole": 1, "out_mm": 1}, {"hole": 3, "out_mm": -4.75}, {"hole": 4, "out_mm": -1.001}
+    ]}
+    `
+
+  rows = [
+    "1: camera 1.000 out 0.000 late, receiver 1.000 out 0.000 late, shift 0.000, light 100%",
+    "2: camera 0.000 out 0.000 late, receiver 0.000 out 0.000 late, shift 0.000, light 100%",
+    "3: camera -5.500 out 0.000 late, receiver -4.750 out 0.000 late, shift 0.750, light 100%, masked",
+    "4: camera -0.500 out 0.000 late, receiver -1.001 out 0.000 late, shift 0.501, light 100%, masked",
+    "widest dark stripe: 4.750 mm",
+    "poor lines: 3, 4",
+  ]
+
+  expect_inspection([four_holes, drillings], rows)
+}
+
+test "a line is masked by its radius and not its number, and never by a plug" with scenarios {
+  disc = `
+    "disc": {
+      "diameter_mm": 120, "spindle_mm": 8, "hole_mm": 4,
+      "holes": [
+        {"degrees": 0, "radius_mm": 44}, {"degrees": 90, "radius_mm": 52},
+        {"degrees": 180, "radius_mm": 40}, {"degrees": 270, "radius_mm": 48}
+      ]
+    }
+    `
+
+  drilling = `
+    {"misses": [
+      {"hole": 1, "out_mm": 2}, {"hole": 2, "out_mm": 2},
+      {"hole": 3, "out_mm": -2, "hole_mm": 0}, {"hole": 4, "out_mm": -2}
+    ]}
+    `
+
+  rows = [
+    "1: camera 2.000 out 0.000 late, receiver 2.000 out 0.000 late, shift 0.000, light 100%",
+    "2: camera 2.000 out 0.000 late, receiver 2.000 out 0.000 late, shift 0.000, light 100%, masked",
+    "3: camera -2.000 out 0.000 late, receiver -2.000 out 0.000 late, shift 0.000, light 0%",
+    "4: camera -2.000 out 0.000 late, receiver -2.000 out 0.000 late, shift 0.000, light 100%",
+    "widest dark stripe: 6.000 mm",
+    "poor lines: 2, 3",
+  ]
+
+  drillings = "\"camera_drilling\": {drilling}, \"receiver_drilling\": {drilling}"
+  expect_inspection([disc, drillings], rows)
 }
 
 test "a set whose lines are all plugged is dark, and locks all the same" with scenarios {
