@@ -1,6 +1,10 @@
-import ./disc { Disc }
+import sim
+import ./disc { Disc, Plan }
 import ./drilling { Drilling, Miss }
-import ./samples { any_discs, any_drilling, any_sized_plan, four_hole_disc }
+import ./samples {
+  any_discs, any_drilling, any_plan, any_sized_plan, four_hole_disc, signal_of_turn, spiral_plan,
+}
+import ./standard { black_level, steps_per_line }
 
 fn rows(camera: List<Miss>, receiver: List<Miss>) -> List<Text> {
   discs = Discs(four_hole_disc(), Drilling { misses: camera }, Drilling { misses: receiver })
@@ -77,4 +81,33 @@ test "the stripe is the longest run of unlit radii, among a thousand" (_run: u8)
   }
 
   expect -1e-6 < widest_stripe_mm(discs) / spacing - F64(longest) < 2.0 + 1e-6
+}
+
+fn is_poor(report: Str, line: Int) -> Bool {
+  listed = report.cut_text("poor lines: ").1 else panic("the report has no verdict")
+  listed.trim().split_text(", ").has("{line + 1}")
+}
+
+test "a line is poor if its hole on either disc sees nothing through the mask" (_run: u8) {
+  disc = Disc(sim.one_of([any_plan(), any_sized_plan()]))
+  camera = any_drilling(disc)
+  receiver = sim.one_of([camera, any_drilling(disc)])
+  report = describe(Discs(disc, camera, receiver))
+  for drilling in [camera, receiver] {
+    signal = signal_of_turn(disc, [], drilling)
+    for line in 0..disc.holes.size {
+      is_seen = signal.chunk(line, steps_per_line).any(level => level > black_level)
+      expect is_seen or is_poor(report, line)
+    }
+  }
+}
+
+test "a line is masked from the first micron past a quarter of a hole, whatever its size" {
+  (hole_microns, past) = (each(1, 2, 3, 4, 30, 700, 1100, 1996, 4000), each(0, 1))
+  (line, sign) = each((0, 1.0), (3, -1.0))
+  disc = Disc(Plan { ..spiral_plan(4), hole_mm: F64(hole_microns) / 1000.0 })
+  out_mm = sign * (F64(hole_microns / 4 + past) + each(-0.4, 0.0, 0.4)) / 1000.0
+  drilling = Drilling { misses: [Miss { hole: line + 1, out_mm }] }
+  report = describe(Discs(disc, drilling, drilling))
+  expect report.count(", masked\n") == past and is_poor(report, line) == (past == 1)
 }
