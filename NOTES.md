@@ -22,6 +22,7 @@
 9. Each line is drawn where `inspect` says, so equal misses on both discs never displace the scene.
 10. A kit without drilling has the output and the speed that it had before kits could have any. One
     without `receiver_start_degrees` has those that it had before that field.
+11. `inspect` calls a line poor whenever the mask hides its whole path.
 
 ## Other rules
 - A picture has lined up if the two discs were within a sixteenth of a line all the way through it.

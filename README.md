@@ -93,8 +93,11 @@ the perfect kit a tiny scatter, such as `"receiver_drilling": {"scatter_mm": 0.0
 - `light` is the product of their areas, each over the planned one.
 - The stripe is the widest range of radii in the window that no receiver hole covers. A line with a
   plugged hole covers nothing.
-- A line is poor if its shift is over a quarter of the planned diameter, or its light is under 75% or
-  over 125%, as they're printed.
+- A row ends with `, masked` if the line's hole on either disc is open, and its center is over a
+  quarter of the planned diameter beyond the largest planned radius, or short of the smallest. That
+  distance is rounded to 0.001 mm first.
+- A line is poor if it's masked, if its shift is over a quarter of the planned diameter, or if its
+  light is under 75% or over 125%, as they're printed.
 
 ## Speed
 

@@ -1,5 +1,5 @@
 // The report on how well the discs were drilled, with a row for each line.
-import ./drilling { Discs, RealHole }
+import ./drilling { Discs, Drilled, RealHole }
 
 const dimmest_good_percent = 75.0
 const brightest_good_percent = 125.0
@@ -12,8 +12,11 @@ pub fn describe(discs: Discs) -> Text {
     // A line is judged by what's printed.
     shift_mm = discs.shift_mm(line).round_to(3)
     percent = (100.0 * discs.camera.area(line) * discs.receiver.area(line)).round()
-    text.add("{line + 1}: {holes}, shift {mm(shift_mm)}, light {percent}%\n")
-    if shift_mm > discs.plan().hole_mm / 4.0
+    is_masked = is_behind_mask(discs.camera, line) or is_behind_mask(discs.receiver, line)
+    text.add("{line + 1}: {holes}, shift {mm(shift_mm)}, light {percent}%")
+    text.add(if is_masked { ", masked\n" } else { "\n" })
+    if is_masked
+        or shift_mm > discs.plan().hole_mm / 4.0
         or not dimmest_good_percent <= percent <= brightest_good_percent {
       poor_lines.push("{line + 1}")
     }
@@ -21,6 +24,19 @@ pub fn describe(discs: Discs) -> Text {
 
   poor = if poor_lines.is_empty() { "none" } else { poor_lines.join(", ") }
   text + "widest dark stripe: {mm(widest_stripe_mm(discs))} mm\npoor lines: {poor}\n"
+}
+
+// Whether an open hole's center is over a quarter of a planned hole outside all the planned radii.
+fn is_behind_mask(disc: Drilled, line: Int) -> Bool {
+  (hole, planned_mm) = (disc.holes[line], disc.plan.holes[line].radius_mm)
+  var past_largest = F64.infinity(), short_of_smallest = F64.infinity()
+  for other in disc.plan.holes {
+    // Adding the miss last makes an outermost hole's distance round just as its `out` is printed.
+    past = (planned_mm - other.radius_mm) + hole.out_mm
+    (past_largest, short_of_smallest) = (min(past_largest, past), min(short_of_smallest, -past))
+  }
+
+  hole.is_open() and max(past_largest, short_of_smallest).round_to(3) > disc.plan.hole_mm / 4.0
 }
 
 // Adding zero turns -0 into 0.
