@@ -1,6 +1,8 @@
 // These tests run the real main on a simulated machine.
+import extra/tui
 import server/scenarios {
-  CommandResult, check_all_or_nothing, read_file, read_file_bytes, run_command, write_file,
+  CommandResult, check_all_or_nothing, read_file, read_file_bytes, run_command, start_command,
+  write_file,
 }
 import sim
 import ./film { Shutter }
@@ -149,6 +151,42 @@ test "watch doesn't drop its last frame, if that one's time rounds down" with sc
 test "watch ends on the status that run does, at any rate and length" (_run: u8) with scenarios {
   (holes, rate) = (3 + Sim.below(10), F64(1 + Sim.below(10_000)) / 10.0)
   expect_watch_ends_as_run_does(holes, rate, seconds: F64(Sim.below(40)) / 4.0 / rate)
+}
+
+type TerminalSize = (tui.Dimension, tui.Dimension)
+
+// Watches in a terminal that has each size for a while, and keeps the last. Returns what it shows
+// after each frame at that size.
+fn screens_of_watch(setting: Str, sizes: [(TerminalSize, Duration)]) -> List<tui.Frame> {
+  app = start_command("{setting} watch kit.json --seconds 1", has_terminal: true)
+  var pane = tui.Pane.new(80, 24, 100), screens = List<tui.Frame>(), done = 0
+  for index, ((columns, rows), time) in sizes {
+    app.resize(columns, rows)
+    pane.resize(columns, rows)
+    _ = tasks.sleep(time)
+    is_last = index == sizes.size - 1
+    if is_last { expect app.wait_for_exit(2s) == 0 }
+
+    output = app.terminal_output()
+    pieces = output[done..].split_text("\u{1b}[H").list()
+    done = output.size
+    _ = pane.push(pieces[0])
+    for frame in pieces[1..] {
+      _ = pane.push("\u{1b}[H" + frame.replace("\n", "\r\n"))
+      if is_last { screens.push(pane.frame(0)) }
+    }
+  }
+
+  screens
+}
+
+test "watch has one status line after its terminal shrinks and grows again" with scenarios {
+  with_tool(() => {
+    sizes: List<(TerminalSize, Duration)> = [((120, 50), 400ms), ((80, 24), 300ms), ((120, 50), 0s)]
+    for screen in screens_of_watch("NO_COLOR=1", sizes) {
+      expect news(screen.text()).size == 1 and screen.text().trim_end().ends_with("searching")
+    }
+  })
 }
 
 test "the template is printed or saved" with scenarios {
