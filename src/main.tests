@@ -189,6 +189,38 @@ test "watch has one status line after its terminal shrinks and grows again" with
   })
 }
 
+fn any_terminal_size() -> TerminalSize {
+  (sim.one_of([80, 1 + Sim.below(40), 1 + Sim.below(140)]), sim.one_of([24, 1 + Sim.below(60)]))
+}
+
+test "after any resizes, watch shows just what one that began at that size does" (_run: u8)
+    with scenarios {
+  setting = sim.one_of(["NO_COLOR=1", "TERM=xterm-256color", "COLORTERM=truecolor"])
+  last = any_terminal_size()
+
+  // A size may come and go between two frames, and the one before it may be the last.
+  sizes = List.filled_by(1 + Sim.below(3), _ => {
+    (sim.one_of([any_terminal_size(), last]), sim.one_of([300ms, 1ms]))
+  })
+
+  with_tool(() => {
+    resized = screens_of_watch(setting, sizes + [(last, 0s)])
+    fresh = screens_of_watch(setting, [(last, 0s)])
+    expect resized.size > 0
+    expect resized.map(screen => screen.runs())
+      == fresh.last_items(resized.size).map(screen => screen.runs())
+
+    // If there's room for it, the status is one row, below the picture.
+    if last.0 > "searching".size and last.1 >= 3 {
+      for screen in fresh {
+        text = screen.text()
+        (picture, status) = text.trim_end().cut_last('\n')
+        expect status?.ends_with("searching") == true and not picture.has('s')
+      }
+    }
+  })
+}
+
 test "the template is printed or saved" with scenarios {
   with_tool(() => {
     printed = run_command("template kit.json")
