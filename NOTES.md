@@ -64,6 +64,8 @@
   characters unless the terminal has at least 256 colors.
 - `watch` redraws, status and all, when a turn ends, or after one and a half pictures if none does.
   A film shows each frame during the time that led up to it.
+- `watch` fits each frame to the terminal as it is then. A status that's too wide loses its start.
+  Into a pipe or a file, it draws for 80 by 24.
 - `--gif` takes a file or /dev/null, and refuses a pipe.
 - An output file is saved whole or not at all, and never over the kit. A film that's stopped by
   Ctrl-C or a closed pipe is thrown away. After a kill, its hidden file stays until it's next saved.

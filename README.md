@@ -10,7 +10,7 @@ receiver's servo finds the missing sync pulse and pulls it into place.
     tmp/televisor template examples/harbor.json -o tmp/disc.svg
     tmp/televisor inspect examples/hand_drilled.json
 
-- `watch` plays the set in the terminal, in real time.
+- `watch` plays the set in the terminal, in real time. You can resize the terminal as it plays.
 - `run` goes at full speed, and prints each change of the lock and then the last picture. `--gif`
   films what the viewer sees, with a dot that's green during a lock. `--turns` lists every turn.
   A turn runs from the zero mark to the zero mark. If the disc starts elsewhere, what it draws on its

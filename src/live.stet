@@ -15,12 +15,13 @@ const rest_between_frames = 20ms
 const most_rows = 48
 
 const clear_screen = "\u{1b}[2J"
+const clear_below = "\u{1b}[J"
 const go_to_top = "\u{1b}[H"
 const end_row = "\u{1b}[0m\u{1b}[K\n"
 
 pub fn play(edit set: Television, until: Seconds) {
-  (columns, rows) = if Terminal.size(:output) is :ok(wide, high) { (wide, high) } else { (80, 24) }
-  display = Display(set, columns, rows, terminal.palette(:output))
+  support = terminal.palette(:output)
+  var display = Display(set, terminal_size(), support)
   io.write_stdout(clear_screen)
 
   start = Clock.monotonic()
@@ -34,15 +35,25 @@ pub fn play(edit set: Television, until: Seconds) {
     // Dropping frames keeps a fast set on time, even on a slow terminal.
     if max(now, due) < ready and not is_last { continue }
     if now < due and tasks.sleep(due - now) != :woke { return }
+
+    size = terminal_size()
+    if size != display.size { display = Display(set, size, support) }
     io.write_stdout(display.frame(set))
     ready = Clock.monotonic() + rest_between_frames
   }
 }
 
-// `color_codes` has the escape code's parameters for each shade, if the terminal has enough colors.
-type Display { screen: Screen, color_codes: List<Text>? }
+// Its columns and rows. A pipe or a file has none.
+fn terminal_size() -> (Int, Int)? {
+  if Terminal.size(:output) is :ok(columns, rows) { (columns, rows) } else { none }
+}
 
-fn Display.new(set: Television, columns: Int, rows: Int, support: ColorSupport) -> Display {
+// `color_codes` has the escape code's parameters for each shade, if the terminal has enough colors.
+type Display { size: (Int, Int)?, screen: Screen, color_codes: List<Text>? }
+
+fn Display.new(set: Television, size: (Int, Int)?, support: ColorSupport) -> Display {
+  (columns, rows) = size else (80, 24)
+
   // Two rows are left for the status and the cursor.
   (width, height) = (max(columns - 1, 1), (rows - 2).clamp(1, most_rows))
   color_codes = match support {
@@ -50,13 +61,14 @@ fn Display.new(set: Television, columns: Int, rows: Int, support: ColorSupport) 
     :ansi256 => palette.colors.map(color => "5;{nearest_of_256(color)}")
     :plain | :no_color | :ansi16 => {
       return Display {
+        size,
         screen: Screen(set.discs, width, height, pixel_height: 2.0),
         color_codes: none,
       }
     }
   }
 
-  Display { screen: Screen(set.discs, width, 2 * height), color_codes }
+  Display { size, screen: Screen(set.discs, width, 2 * height), color_codes }
 }
 
 // Colors 16 to 231 are a cube, whose levels are 0, 95, 135, 175, 215 and 255.
@@ -75,7 +87,13 @@ fn Display.frame(self, set: Television) -> Text {
     none => @screen.draw_text(image)
   }
 
-  go_to_top + picture + report.status(set) + end_row
+  status = report.status(set)
+  (columns, _) = @size else return go_to_top + picture + status + end_row
+
+  // A resize can leave anything on the screen, even if it's undone before the next frame. So each
+  // frame erases all that it doesn't cover, and no row may wrap.
+  rows = if @color_codes is none { picture.replace("\n", end_row) } else { picture }
+  go_to_top + rows + status.last_bytes(max(columns - 1, 1)) + end_row + clear_below
 }
 
 // Each character shows two pixels, as the ink and the background of a half block.
