@@ -112,6 +112,34 @@ test "any reasonable motors have the picture at rest within 100 pictures" (_run:
   expect_rest_after(kit, pictures: 100.0)
 }
 
+// The roughest and lightest motors that are reasonable, at 10,000 lines a second.
+fn shakiest_kit(holes: Int) -> Kit {
+  Kit {
+    disc: spiral_plan(holes),
+    pictures_per_second: 10_000.0 / F64(holes),
+    camera_motor: Faults {
+      error_percent: 5.0,
+      wobble_percent: 0.2,
+      wobble_hz: 10.0,
+      jitter_percent: 1.0,
+      lag_seconds: 0.005,
+    },
+    receiver_motor: Faults {
+      error_percent: -20.0,
+      wobble_percent: 1.0,
+      wobble_hz: 40.0,
+      jitter_percent: 2.0,
+      lag_seconds: 0.005,
+    },
+  }
+}
+
+test "a thousand holes keep their lock, with motors that are only just reasonable" {
+  var set = Television(shakiest_kit(1000))
+  expect set.run(10.0).map(change => change.is_locked) == [true]
+  expect set.run(120.0) == []
+}
+
 test "steady motors bring even a very heavy disc to rest, once it's up to speed" (_run: u8) {
   holes = sim.one_of([1000, 3 + Sim.below(998)])
   lag_lines = F64.pow(10.0, any_between(3.3, 4.8))
