@@ -140,6 +140,26 @@ test "a thousand holes keep their lock, with motors that are only just reasonabl
   expect set.run(120.0) == []
 }
 
+// A slip may be too rare for a test to meet, so this asks for a quarter of the tolerance to spare.
+test "over 120 holes, the worst reasonable motors never come close to a slip" (_run: u8) {
+  set_time_limit(120s)
+  holes = sim.one_of([1000, 121, 121 + Sim.below(880)])
+  var kit = Kit { ..shakiest_kit(holes), camera_start_degrees: any_between(-360.0, 360.0) }
+  for is_camera in [true, false] {
+    edit motor = if is_camera { kit.camera_motor } else { kit.receiver_motor }
+    motor.error_percent *= sim.one_of([1.0, any_between(-1.0, 1.0)])
+    motor.wobble_hz *= sim.one_of([1.0, F64.pow(10.0, any_between(-1.0, 1.0))])
+    motor.lag_seconds *= sim.one_of([1.0, any_between(1.0, 40.0)])
+  }
+
+  var set = Television(kit)
+  _ = set.run(100.0 / kit.pictures_per_second)
+  for _ in 0..10_000 {
+    expect set.next_frame_by(set.viewer.tick + 8 * ticks_per_line) is not none
+    expect set.is_locked() and set.lines_behind().abs() < 0.75 / 16.0
+  }
+}
+
 test "steady motors bring even a very heavy disc to rest, once it's up to speed" (_run: u8) {
   holes = sim.one_of([1000, 3 + Sim.below(998)])
   lag_lines = F64.pow(10.0, any_between(3.3, 4.8))
