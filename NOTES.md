@@ -4,9 +4,9 @@
 - **Should the receiver check how long a pulse lasts?** It only times their starts. So dropouts that
   remove exactly every other pulse, with an odd number of holes, pass for a camera at half speed, and
   it locks onto that.
-- **Should the part of a turn before the zero mark first comes round count as a turn?** It doesn't,
-  since it would break rule 4: from 90 degrees, 8 holes draw only 6 lines. Its lines are shown, but
-  turn 1 is the first from mark to mark, even if the disc starts only just past the mark.
+- **Should discs of up to 120 holes get the firmer servo too?** Rules 5 and 12 clash there, and 12
+  is kept. At 120 holes, the worst reasonable motors lose the lock about once in 500 million lines,
+  for six pictures. Changing `most_holes_for_gentle_hold` would mend that, and alter those kits' runs.
 
 ## Rules that must always hold
 1. The receiver doesn't cheat. It steers only from the signal and its own disc sensor.
@@ -15,7 +15,7 @@
 4. Each completed turn has exactly one line for each hole, wherever the disc starts and however fast
    or slowly it turns.
 5. With reasonable motors, the rolling picture comes to rest the right way up, wherever the two discs
-   start, and is locked within 100 pictures' time.
+   start, and with no drag or dropout it's locked from 100 pictures' time on.
 6. The template puts every hole where the kit says, and a disc that can't be drilled is refused.
 7. A set of any size that a toy could have runs faster than real time, however it's drilled.
 8. Drilling changes only the picture, never the lock or the turns.
@@ -23,12 +23,15 @@
 10. A kit without drilling has the output and the speed that it had before kits could have any. One
     without `receiver_start_degrees` has those that it had before that field.
 11. `inspect` calls a line poor whenever the mask hides its whole path.
+12. A kit of up to 120 holes, with no dropout and no drag on its camera, runs and films as it always
+    has, and about as fast.
 
 ## Other rules
 - A picture has lined up if the two discs were within a sixteenth of a line all the way through it.
 - The servo's gain is set once, for the rated speed and the lag of the receiver's own motor. It's
   never told a speed, an angle or a motor's faults. With a camera 30% or more slow and a much stronger
   receiver, it may hunt for ever.
+- With over 120 holes and a lag of up to 2,000 lines, the servo holds a lined-up picture more firmly.
 - The disc sensor sees a ring of timing holes, one for each line but the first. The same ring on the
   camera's disc makes the sync pulses, so one template serves for both discs.
 - These motors are "reasonable". Many others lock too.

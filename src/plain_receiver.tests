@@ -143,7 +143,8 @@ const full_drive = F64(max_drive) / F64(rated_speed)
 type Servo {
   speed_gain: F64,
   trim_gain: F64,
-  braking: F64,     // how much the roll slows down in each line
+  braking: F64,  // how much the roll slows down in each line
+  holds_firmly: Bool,
   trim: F64 = 0.0,  // the extra drive that this motor has turned out to need
 }
 
@@ -157,6 +158,7 @@ fn Servo.new(holes: HoleCount, lag_lines: F64) -> Servo {
     speed_gain: lag_lines / speed_lines,
     trim_gain: max(lag_lines / trim_lines, 1.0) / speed_lines,
     braking: 1.0 / lines_to_brake,
+    holds_firmly: holes > 120 and lag_lines.round() <= 2000.0,
   }
 }
 
@@ -174,5 +176,7 @@ fn Servo.steer(edit self, camera_speed: F64, own_speed: F64, lines_behind: F64) 
 
 fn Servo.closing_speed(self, lines_behind: F64) -> F64 {
   distance = lines_behind.abs()
-  min(distance / angle_response_lines, (2.0 * @braking * distance).sqrt()).copysign(lines_behind)
+  gentle = min(distance / angle_response_lines, (2.0 * @braking * distance).sqrt())
+  firm = min(distance, 1.0 / 16.0) / angle_response_lines
+  (if @holds_firmly { max(gentle, firm) } else { gentle }).copysign(lines_behind)
 }

@@ -14,11 +14,18 @@ const longest_quick_lag_lines = 2000.0
 // The roll slows down steadily, and takes this many pictures to cover half a turn.
 const pull_in_pictures = 36.0
 
+// With more holes than this, so gentle a roll can't hold a picture against a rough motor.
+const most_holes_for_gentle_hold = 120
+
+// So their roll is never held below this speed, at which easing closes a sixteenth of a line.
+const holding_speed = F64(rated_speed) / 16.0 / angle_response_lines
+
 pub type Servo {
   speed_gain: F64,
   trim_gain: F64,
-  braking: F64,     // how much the roll slows down in each tick
-  trim: F64 = 0.0,  // the extra drive that this motor has turned out to need
+  braking: F64,      // how much the roll slows down in each tick
+  least_limit: F64,  // on the roll's speed, however near the picture is to its place
+  trim: F64 = 0.0,   // the extra drive that this motor has turned out to need
 }
 
 // A servo that's tuned for a motor with this lag.
@@ -27,10 +34,15 @@ pub fn Servo.new(holes: HoleCount, lag_lines: F64) -> Servo {
   lines_to_brake = max(pull_in_pictures * pull_in_pictures * F64(holes), 4.0 * lag_lines)
   slowness = max(lag_lines / longest_quick_lag_lines, 1.0)
   (speed_lines, trim_lines) = (speed_response_lines * slowness, trim_response_lines * slowness)
+
+  // A slowed inner loop would ring under a firmer hold. Rounding keeps in a lag that's just at the
+  // limit, whatever its float is.
+  holds_firmly = holes > most_holes_for_gentle_hold and lag_lines.round() <= longest_quick_lag_lines
   Servo {
     speed_gain: lag_lines / speed_lines,
     trim_gain: max(lag_lines / trim_lines, 1.0) / speed_lines,
     braking: F64(rated_speed) / lines_to_brake / F64(ticks_per_line),
+    least_limit: if holds_firmly { holding_speed } else { 0.0 },
   }
 }
 
@@ -55,7 +67,8 @@ inline fn Servo.closing_speed(self, behind: Int) -> F64 {
   distance = F64(behind).abs()
   easing = distance / (angle_response_lines * F64(ticks_per_line))
   stoppable = (2.0 * @braking * distance).sqrt()
-  (if easing < stoppable { easing } else { stoppable }) * F64(1 - 2 * Int(behind < 0))
+  limit = if stoppable < @least_limit { @least_limit } else { stoppable }
+  (if easing < limit { easing } else { limit }) * F64(1 - 2 * Int(behind < 0))
 }
 
 test "it drives harder when it's slow or behind, and eases off when it's fast or ahead" {
