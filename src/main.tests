@@ -798,3 +798,64 @@ test "every command refuses a bad start, and names the field" with scenarios {
     }
   })
 }
+
+const five_dark_lines = `
+  "disc": {
+    "diameter_mm": 200, "spindle_mm": 8, "hole_mm": 1,
+    "holes": {"count": 5, "first_radius_mm": 90, "last_radius_mm": 67}
+  },
+  "pictures_per_second": 10,
+  "camera_start_degrees": 36,
+  "silhouettes": [{"poses": [["####"]], "height": 2, "route": [{"x": 0.5, "y": 0.5}]}]
+  `
+
+const five_dark_lines_picture: List<Text> = [
+  "           #####",
+  "        #########",
+  "     #############",
+  "   ################",
+  "    ################",
+  "     ###############",
+  "      ###############",
+  "       ###############",
+  "        ##############",
+  "        ##############",
+  "         ##############",
+  "         ##############",
+  "         ##############",
+  "         ##############",
+  "         ##############",
+  "         ##############",
+  "         ##############",
+  "         ##############",
+  "        ##############",
+  "        ##############",
+  "       ###############",
+  "      ###############",
+  "     ###############",
+  "    ################",
+  "   ################",
+  "     #############",
+  "        #########",
+  "           #####",
+]
+
+test "dropouts over every other pulse give no lock at half speed" with scenarios {
+  motor = `"receiver_motor": {"error_percent": -75, "lag_seconds": 0.1}`
+  dropouts = List.filled_by(104, index => {
+    "\{\"from_seconds\": {F64(max(40 * index - 5, 0)) / 1000.0}, \"for_seconds\": 0.01}"
+  })
+
+  fields: List<Text> = [five_dark_lines, motor, "\"dropouts\": [{dropouts.join(", ")}]"]
+  expect_rows(
+    "run --seconds 4.1",
+    fields,
+    five_dark_lines_picture + ["   4.10 s  19 turns, searching"],
+  )
+}
+
+test "a camera that really is at half speed gives one" with scenarios {
+  var rows = five_dark_lines_picture + ["  20.00 s  100 turns, locked"]
+  rows.insert(0, "   2.82 s  locked")
+  expect_rows("run --seconds 20", [five_dark_lines, `"camera_motor": {"error_percent": -50}`], rows)
+}

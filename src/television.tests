@@ -430,6 +430,19 @@ test "a disc that stops dead can be over a line out before the lock is lost" {
   expect 1.0 < worst <= 2.5 + 1.0 / 16.0
 }
 
+test "dropouts that leave every third pulse give no lock" {
+  var set = Television(Kit {
+    disc: spiral_plan(32),
+    receiver_motor: Faults { lag_seconds: 0.1 },
+    dropouts: List.filled_by(8000, index => Dropout {
+      from_seconds: 0.00125 + 0.0075 * F64(index),
+      for_seconds: 0.005,
+    }),
+  })
+
+  expect set.run(60.0) == []
+}
+
 test "what's on the stage makes no difference to the steering" {
   var bright = Television(rough_kit())
   var dark = Television(Kit { ..rough_kit(), silhouettes: [still(["####"])] })
