@@ -1,0 +1,98 @@
+// Whole sets on a wire that crackles, judged only by where their discs really are.
+import random
+import sim
+import ./kit { Dropout, Kit }
+import ./motor { Drag, Faults }
+import ./samples { any_between, spiral_plan }
+import ./television { Television }
+
+const beats_per_second = 128.0
+
+fn steady_kit(holes: Int) -> Kit {
+  Kit { disc: spiral_plan(holes), pictures_per_second: beats_per_second / F64(holes) }
+}
+
+fn seconds_at(beat: Int) -> F64 { F64(beat) / beats_per_second }
+
+fn dropout(from_beat: Int, beats: Int) -> Dropout {
+  from_seconds = max(seconds_at(from_beat) - 0.001, 0.0)
+  Dropout { from_seconds, for_seconds: seconds_at(beats) - 0.001 }
+}
+
+fn dropouts_between(is_live: [Bool]) -> List<Dropout> {
+  var dropouts = List<Dropout>(), beat = 0
+  for run in is_live.chunks_by(live => live) {
+    if not run[0] { dropouts.push(dropout(beat, run.size)) }
+    beat += run.size
+  }
+
+  dropouts
+}
+
+// The wire lets through every pulse, or every second, third or fourth, and may cut their starts or
+// their ends. The receiver's motor suits the speed that those pulses suggest.
+test "whatever the dropouts, a lock follows five pictures that really lined up" (seed: u32) {
+  (holes, stride) = (sim.one_of([3, 4, 5, 8, 15]), sim.one_of([1, 1, 2, 3, 4]))
+  speed = sim.one_of([1.0, 0.5, 0.25, 0.125, any_between(0.95, 1.05), any_between(0.11, 1.89)])
+  start = F64(Sim.below(holes)) + sim.one_of([any_between(0.0, 1.0 / 16.0), any_between(0.0, 1.0)])
+  (first, loss, rarity) = (Sim.below(stride), sim.one_of(["start", "end", ""]), sim.one_of([1, 5]))
+
+  var rng = random.new(seed), is_live = List.filled(3000, false)
+  for line in first..6000 by stride {
+    beats = [0.0, 1.0 / 16.0].map(
+      part => ((F64(line) + part - start) / speed).floor().to_int() else panic("it's small")
+    )
+    cut = if rng.below(rarity) == 0 { loss } else { "" }
+    for beat in beats[Int(cut == "start")]..=beats[Int(cut != "end")] {
+      if 0 <= beat < is_live.size { is_live[beat] = true }
+    }
+  }
+
+  var set = Television(Kit {
+    ..steady_kit(holes),
+    camera_motor: Faults { error_percent: 100.0 * (speed - 1.0) },
+    receiver_motor: Faults {
+      error_percent: max(100.0 * (speed / F64(stride) - 1.0), -90.0),
+      lag_seconds: seconds_at(sim.one_of([0, 5, 40])),
+    },
+    camera_start_degrees: 360.0 * start / F64(holes),
+    dropouts: dropouts_between(is_live),
+  })
+
+  // The tolerance is 8 steps. A pulse's length may be half a step off, and each edge a tick late.
+  most_steps = 8.5 + 2.0 * speed
+  var lines_in_step = 0.0
+  for beat in 1..=is_live.size {
+    var has_won = false
+    while set.next_frame(seconds_at(beat)) is some(frame) {
+      has_won |= frame.lock_changes.any(change => change.is_locked)
+    }
+
+    if has_won { expect lines_in_step + speed >= F64(5 * holes) }
+    steps_apart = set.viewer.lines_behind().abs() * 128.0
+    lines_in_step = if steps_apart > most_steps { 0.0 } else { lines_in_step + speed }
+
+    // A slip can grow unseen until the next pulse.
+    if set.is_locked() { expect steps_apart < 16.0 }
+  }
+}
+
+// With 16 beats from one to the next, this would be the very signal of a slow camera in the dark.
+test "dropouts can't chop a stopped camera's timing hole into a lock" {
+  period = each(2, 3, 5, 8, 14, 18, 24)
+  stop = Drag { from_seconds: 0.0, for_seconds: 1e9, percent: 100.0 }
+  var set = Television(Kit {
+    ..steady_kit(3),
+    camera_motor: Faults { lag_seconds: 0.0, drags: [stop] },
+    receiver_motor: Faults {
+      error_percent: max(100.0 / F64(period) - 100.0, -90.0),
+      lag_seconds: 0.0,
+    },
+    camera_start_degrees: 121.0,
+    dropouts: dropouts_between(
+      List.filled_by(4000, beat => beat % period == 0 and beat / period % 3 != 0)
+    ),
+  })
+
+  while set.next_frame(seconds_at(4000)) is some(frame) { expect frame.lock_changes == [] }
+}
