@@ -12,7 +12,7 @@ import ./pulses { Pulses }
 import ./receiver { LockChanges, Receiver, reports }
 import ./rotor { Rotor, Speed, Spin }
 import ./sensor { Sensor, hole_arrives }
-import ./standard { HoleCount, Ticks, line_length, rated_speed, ticks_per_line }
+import ./standard { HoleCount, Tick, Ticks, line_length, rated_speed, ticks_per_line }
 
 // The receiver's end of the wire, as a beat starts.
 pub data OwnBeat { spin: Spin, drive: u32 }
@@ -29,6 +29,7 @@ pub data Logbook {
   times: List<F64> = [],
   camera: List<CameraBeat> = [],
   signal: List<Pulses> = [],
+  pulse_ends: List<Tick?> = [],  // when the signal first left the sync level
   own_pulls: List<F64> = [],
 
   // These are filled in at the receiver's end.
@@ -126,6 +127,7 @@ pub simd fn CameraEnd.run(edit self, beats: Size, edit log: Logbook) {
   resize(edit log.times, beats, 0.0)
   resize(edit log.own_pulls, beats, 0.0)
   resize(edit log.signal, beats, Pulses())
+  resize(edit log.pulse_ends, beats, none)
   resize(edit log.camera, beats + 1, CameraBeat {
     spin: Spin(@rotor, 0),
     is_wire_dead: false,
@@ -143,6 +145,7 @@ pub simd fn CameraEnd.run(edit self, beats: Size, edit log: Logbook) {
     @dropouts.filter(dropout => may_be_during(times, dropout.from_seconds, dropout.for_seconds))
   edit camera = log.camera[..beats + 1]
   edit signal = log.signal[..beats]
+  edit pulse_ends = log.pulse_ends[..beats]
   var rotor = @rotor, sensor = @sensor, line_began = @line_began, tick = @tick
   for beat in 0..beats {
     invariant rotor.holes == holes and sensor.was_lit == (old self).was_sync(camera, beat)
@@ -151,6 +154,16 @@ pub simd fn CameraEnd.run(edit self, beats: Size, edit log: Logbook) {
     is_wire_dead =
       dropouts.any(dropout => is_during(times[beat], dropout.from_seconds, dropout.for_seconds))
     camera[beat] = CameraBeat { spin: Spin(rotor, speed), is_wire_dead, line_began }
+
+    // A dead wire is black, so a pulse that it cuts off seems to end like any other.
+    pulse_ends[beat] = if not is_wire_dead {
+      sensor.first_end(rotor, speed)
+    } else if sensor.was_lit {
+      0
+    } else {
+      none
+    }
+
     spec was_sync = sensor.was_lit
     signal[beat] = if is_wire_dead { sensor.miss() } else { sensor.watch(rotor, speed) }
     prove are_pulses_of(signal[beat], camera[beat], holes, was_sync)

@@ -1,7 +1,7 @@
 // The sensor beside a disc's timing ring, which gives a pulse as each timing hole arrives.
 import ./pulses { Pulses }
 import ./rotor { Rotor, Speed }
-import ./standard { line_length, step_length, sync_steps, ticks_per_line }
+import ./standard { Tick, line_length, step_length, sync_steps, ticks_per_line }
 
 const hole_length = sync_steps * step_length
 const last_tick = ticks_per_line - 1
@@ -56,6 +56,18 @@ pub inline fn Sensor.watch(edit self, rotor: Rotor, speed: Speed) -> Pulses {
 
   @was_lit = end % line_length < hole_length and line != 0
   pulses
+}
+
+// The first tick at which a pulse ends, in the beat that it's about to watch.
+pub inline fn Sensor.first_end(self, rotor: Rotor, speed: Speed) -> Tick? {
+  var to_go = hole_length - rotor.angle_in_line
+  if not rotor.is_at_timing_hole() {
+    if @was_lit { return 0 }
+    to_go += if rotor.line + 1 < rotor.holes { line_length } else { 2 * line_length }
+  }
+
+  if to_go > last_tick * speed { return none }
+  Int(u32(to_go - 1) / u32(speed)) + 1
 }
 
 // A beat in which nothing gets through.
