@@ -1,16 +1,20 @@
 # Notes
 
 ## Open questions
-- **Should the receiver check how long a pulse lasts?** It only times their starts. So dropouts that
-  remove exactly every other pulse, with an odd number of holes, pass for a camera at half speed, and
-  it locks onto that.
+- **Should a dead wire have a level of its own?** It's black, so a few kits with dropouts send the
+  same pulses as one that has to lock, and no receiver can keep rules 2 and 12 for both.
+  - A camera that's stopped on a timing hole can be chopped into the exact signal of a very slow one.
+    That locks.
+  - So may a camera whose speed swings by over 10% within a line, if the pulses that get through are
+    its slow ones. Its clipped pulses can also hide up to a 32nd of a line. And a swing of about 50% or
+    more can make a misfit on a live wire, which costs a lock that was earned.
 - **Should discs of up to 120 holes get the firmer servo too?** Rules 5 and 12 clash there, and 12
   is kept. At 120 holes, the worst reasonable motors lose the lock about once in 500 million lines,
   for six pictures. Changing `most_holes_for_gentle_hold` would mend that, and alter those kits' runs.
 
 ## Rules that must always hold
 1. The receiver doesn't cheat. It steers only from the signal and its own disc sensor.
-2. It never says "locked" until five pictures in a row have lined up.
+2. It never says "locked" until five pictures in a row have really lined up, whatever the dropouts.
 3. It stops saying "locked" as soon as it sees the picture slip, or the pulses stop.
 4. Each completed turn has exactly one line for each hole, wherever the disc starts and however fast
    or slowly it turns.
@@ -55,6 +59,9 @@
 - The receiver only learns from pulses, so it can take two and a half lines to notice a dead wire or
   a sudden stall, and a sudden slip goes unseen until that disc's next pulse. Until then it may keep
   a lock, but can't win one: that takes both discs' pulses at the end of the fifth picture.
+- A sync pulse should last a sixteenth of a line, at the speed that the pulses' starts give. One with
+  under 60% of that is a misfit. It ends the lock, and the five pictures start again. So does one that
+  has lost its start and ends before the sensor's begins, or that's cut at both ends to a wrong length.
 - A disc that gives no pulse for 131,072 lines' time at the rated speed counts as stopped.
 - Without a signal, the lamp is dark and the receiver holds the camera's last known speed.
 - The servo can at most double its motor's drive, and has no brake. A set whose motor is too weak, or

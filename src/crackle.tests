@@ -96,3 +96,35 @@ test "dropouts can't chop a stopped camera's timing hole into a lock" {
 
   while set.next_frame(seconds_at(4000)) is some(frame) { expect frame.lock_changes == [] }
 }
+
+// Such a camera's pulses vary in length, and mustn't be taken for a crackle's. These are the number
+// of the lock's changes, and the last one's time, from a receiver that never timed a pulse's end.
+test "on a live wire, a camera whose speed swings within a line has all of its locks" {
+  (error_percent, wobble_percent, wobble_hz, jitter_percent, start, expected) = each(
+    (-75.0, 50.0, 32.0, 0.0, 90.0, "1, to 1.88"),
+    (-75.0, 50.0, 32.0, 0.0, 70.0, "1, to 2.26"),
+    (-80.0, 50.0, 57.0, 10.0, 0.0, "2, to 88.70"),
+    (-75.0, 0.0, 1.0, 20.0, 0.0, "2, to 184.87"),
+    (-50.0, 20.0, 63.5, 0.0, 0.0, "1, to 1.09"),
+    (0.0, 0.0, 1.0, 5.0, 0.0, "274, to 299.83"),
+  )
+  var set = Television(Kit {
+    ..steady_kit(3),
+    camera_motor: Faults {
+      error_percent,
+      wobble_percent,
+      wobble_hz,
+      jitter_percent,
+      lag_seconds: 0.0,
+    },
+    receiver_motor: Faults { error_percent, lag_seconds: 0.04 },
+    camera_start_degrees: start,
+  })
+
+  var ticks = List<Int>()
+  while set.next_frame(300.0) is some(frame) {
+    ticks += frame.lock_changes.map(change => change.tick)
+  }
+
+  expect "{ticks.size}, to {set.viewer.seconds_at(ticks[ticks.size - 1]).to_fixed(2)}" == expected
+}

@@ -1,7 +1,7 @@
 // All that has happened at the receiver's end since it was switched on. It's only for proofs, which
 // measure the logs and the viewer against it. A time is the number of ticks that had run.
 import ./judge { Input, inputs, judge_after, run_goes_on }
-import ./pulses { Pulses }
+import ./receiver { HeardBeat }
 import ./rotor { Speed }
 import ./standard { HoleCount, Ticks, line_length, ticks_per_line }
 
@@ -82,15 +82,15 @@ pub spec fn History.extends(self, earlier: History) -> Bool {
     and earlier.speeds.is_prefix_of(@speeds)
 }
 
-pub spec fn History.with_beat(self, signal: Pulses, sensor: Pulses, speed: Speed) -> History {
+pub spec fn History.with_beat(self, beat: HeardBeat, speed: Speed) -> History {
   opaque
 
-  claim result.extends(self) and result.heard == @heard + inputs(signal, sensor)
+  claim result.extends(self) and result.heard == @heard + inputs(beat)
 
   History {
     holes: @holes,
     lead_in: @lead_in,
-    heard: @heard + inputs(signal, sensor),
+    heard: @heard + inputs(beat),
     speeds: @speeds + steady(speed, ticks_per_line),
   }
 }
@@ -102,19 +102,13 @@ spec fn steady(speed: Speed, ticks: Int) -> [Speed] {
   if ticks <= 0 { [] } else { steady(speed, ticks - 1) + [speed] }
 }
 
-pub proof fn during_beat(
-  history: History,
-  signal: Pulses,
-  sensor: Pulses,
-  speed: Speed,
-  ticks: Ticks,
-) {
-  spec later = history.with_beat(signal, sensor, speed)
+pub proof fn during_beat(history: History, beat: HeardBeat, speed: Speed, ticks: Ticks) {
+  spec later = history.with_beat(beat, speed)
   spec judge = judge_after(history.holes, history.heard)
   claim later.distance(history.end() + ticks) == history.distance(history.end()) + speed * ticks
-  claim later.is_locked_at(history.end() + ticks) == judge.run(signal, sensor, ticks).is_locked()
+  claim later.is_locked_at(history.end() + ticks) == judge.run(beat, ticks).is_locked()
 
-  run_goes_on(history.holes, history.heard, signal, sensor, ticks)
+  run_goes_on(history.holes, history.heard, beat, ticks)
   prove later.speeds[..history.end() + ticks]
     == history.speeds + steady(speed, ticks_per_line)[..ticks]
 }

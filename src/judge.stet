@@ -1,11 +1,20 @@
 // What the lock has to say at each tick, worked out from the pulses with no shortcuts. It's only
 // for proofs: the receiver, the logs and the viewer are each proved to agree with it.
-import ./pulses { Pulses }
+import ./gauge { Verdict }
+import ./pulses
+import ./receiver { HeardBeat }
 import ./standard { HoleCount, Ticks, line_length, ticks_per_line }
 import ./tracker { Tracker }
 
-// Whether a pulse began at one tick, in the signal and from the receiver's own sensor.
-pub data Input { signal: Bool, sensor: Bool }
+// Whether a pulse began at one tick, in the signal and from the receiver's own sensor, and the
+// gauge's verdict on one that ended.
+pub data Input { signal: Bool, sensor: Bool, verdict: Verdict }
+
+// Whether the end of a pulse shows that the discs are out of line, whatever their angles say. A
+// pulse lasts for just the tolerance, so the sensor's has to begin before a clipped one ends.
+pub spec fn refutes(verdict: Verdict, camera: Tracker, own: Tracker) -> Bool {
+  verdict == :misfit or (verdict == :clipped and camera.line != own.line)
+}
 
 pub spec type Judge {
   pub readonly camera: Tracker,
@@ -45,7 +54,9 @@ pub spec fn Judge.is_locked(self) -> Bool { @is_won }
 pub spec fn Judge.next(self, input: Input) -> Judge {
   (camera, own) = (@camera.next(input.signal), @own.next(input.sensor))
   starts = @starts + Int(camera.is_at_start())
-  if starts == 0 or not are_lined_up(camera.angle(), own.angle(), camera.holes) {
+  if starts == 0
+      or not are_lined_up(camera.angle(), own.angle(), camera.holes)
+      or refutes(input.verdict, camera, own) {
     return Judge { camera, own }
   }
 
@@ -100,53 +111,56 @@ proof fn pulses_were_heard(holes: HoleCount, heard: [Input], slip: Int) {
   }
 }
 
-pub spec fn inputs(signal: Pulses, sensor: Pulses) -> [Input] {
+pub spec fn inputs(beat: HeardBeat) -> [Input] {
   opaque
 
   claim result.size == ticks_per_line
   claim every tick, input in result {
-    input.signal == signal.has(tick) and input.sensor == sensor.has(tick)
+    input.signal == beat.signal.has(tick)
+      and input.sensor == beat.sensor.has(tick)
+      and input.verdict == beat.verdict_at(tick)
   }
 
-  range_list(0, ticks_per_line)
-    .map(tick => Input { signal: signal.has(tick), sensor: sensor.has(tick) })
+  range_list(0, ticks_per_line).map(tick => Input {
+    signal: beat.signal.has(tick),
+    sensor: beat.sensor.has(tick),
+    verdict: beat.verdict_at(tick),
+  })
 }
 
 // Goes on through a beat's first ticks.
-pub spec fn Judge.run(self, signal: Pulses, sensor: Pulses, ticks: Int) -> Judge {
-  claim result.camera == @camera.run(signal, ticks).tracker
-  claim result.own == @own.run(sensor, ticks).tracker
+pub spec fn Judge.run(self, beat: HeardBeat, ticks: Int) -> Judge {
+  claim result.camera == @camera.run(beat.signal, ticks).tracker
+  claim result.own == @own.run(beat.sensor, ticks).tracker
 
   if ticks <= 0 { return self }
-  input = Input { signal: signal.has(ticks - 1), sensor: sensor.has(ticks - 1) }
-  @run(signal, sensor, ticks - 1).next(input)
+  input = Input {
+    signal: beat.signal.has(ticks - 1),
+    sensor: beat.sensor.has(ticks - 1),
+    verdict: beat.verdict_at(ticks - 1),
+  }
+
+  @run(beat, ticks - 1).next(input)
 }
 
-pub proof fn run_goes_on(
-  holes: HoleCount,
-  heard: [Input],
-  signal: Pulses,
-  sensor: Pulses,
-  ticks: Ticks,
-) {
+pub proof fn run_goes_on(holes: HoleCount, heard: [Input], beat: HeardBeat, ticks: Ticks) {
   decreases ticks
 
-  spec all = heard + inputs(signal, sensor)
-  claim judge_after(holes, all[..heard.size + ticks])
-    == judge_after(holes, heard).run(signal, sensor, ticks)
+  spec all = heard + inputs(beat)
+  claim judge_after(holes, all[..heard.size + ticks]) == judge_after(holes, heard).run(beat, ticks)
 
-  if ticks > 0 { run_goes_on(holes, heard, signal, sensor, ticks - 1) }
+  if ticks > 0 { run_goes_on(holes, heard, beat, ticks - 1) }
 }
 
-// The count and the lock only change if the discs part, or if a picture begins or the sensor gives
-// the last pulse that's needed before there's a lock.
-pub proof fn count_stays(judge: Judge, signal: Pulses, sensor: Pulses, from: Ticks, to: Ticks) {
-  spec before = judge.run(signal, sensor, from)
+// The count and the lock only change if the discs part or a pulse isn't sound, or if a picture
+// begins or the sensor gives the last pulse that's needed before there's a lock.
+pub proof fn count_stays(judge: Judge, beat: HeardBeat, from: Ticks, to: Ticks) {
+  spec before = judge.run(beat, from)
 
   require from <= to
   require every ticks in from + 1..=to {
-    now = judge.run(signal, sensor, ticks)
-    (now.is_lined_up() or before.starts == 0)
+    now = judge.run(beat, ticks)
+    ((now.is_lined_up() and beat.verdict_at(ticks - 1) == :sound) or before.starts == 0)
       and (before.is_locked() or not now.camera.is_at_start())
       and (before.is_locked() or before.starts < 6 or now.camera.line != now.own.line)
   }
@@ -154,22 +168,22 @@ pub proof fn count_stays(judge: Judge, signal: Pulses, sensor: Pulses, from: Tic
   decreases to
 
   claim every ticks in from..=to {
-    now = judge.run(signal, sensor, ticks)
+    now = judge.run(beat, ticks)
     min(now.starts, 6) == min(before.starts, 6) and now.is_locked() == before.is_locked()
   }
 
-  if from < to { count_stays(judge, signal, sensor, from, to - 1) }
+  if from < to { count_stays(judge, beat, from, to - 1) }
 }
 
 // A beat has too few pulses for a lock that's lost in it to be won back.
-pub proof fn stays_lost(judge: Judge, signal: Pulses, sensor: Pulses, from: Ticks, to: Ticks) {
-  require from <= to, judge.run(signal, sensor, from).starts == 0
+pub proof fn stays_lost(judge: Judge, beat: HeardBeat, from: Ticks, to: Ticks) {
+  require from <= to, judge.run(beat, from).starts == 0
   decreases to
-  claim judge.run(signal, sensor, to).pulses <= signal.count_before(to)
-  claim not judge.run(signal, sensor, to).is_locked()
+  claim judge.run(beat, to).pulses <= beat.signal.count_before(to)
+  claim not judge.run(beat, to).is_locked()
 
   if from < to {
-    stays_lost(judge, signal, sensor, from, to - 1)
-    pulses.counts_each(signal, to - 1)
+    stays_lost(judge, beat, from, to - 1)
+    pulses.counts_each(beat.signal, to - 1)
   }
 }

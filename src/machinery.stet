@@ -9,7 +9,7 @@ import ./judge { judge_after }
 import ./kit { Dropout, Kit }
 import ./motor { Motor, Unsteadiness, is_during, may_be_during }
 import ./pulses { Pulses }
-import ./receiver { LockChanges, Receiver, reports }
+import ./receiver { HeardBeat, LockChanges, Receiver, reports }
 import ./rotor { Rotor, Speed, Spin }
 import ./sensor { Sensor, hole_arrives }
 import ./standard { HoleCount, Tick, Ticks, line_length, rated_speed, ticks_per_line }
@@ -247,6 +247,7 @@ pub simd fn ReceiverEnd.run(edit self, edit log: Logbook) {
   resize(edit log.own, beats + 1, OwnBeat { spin: Spin(@rotor, 0), drive: 0 })
 
   (times, pulls, signal) = (log.times[..beats], log.own_pulls[..beats], log.signal[..beats])
+  pulse_ends = log.pulse_ends[..beats]
   drags = @motor.drags_near(times)
   edit own = log.own[..beats + 1]
   var rotor = @rotor, sensor = @sensor, lines = @lines
@@ -259,13 +260,14 @@ pub simd fn ReceiverEnd.run(edit self, edit log: Logbook) {
     speed = @motor.update(@receiver.drive, pulls[beat], drags, () => times[beat])
     own[beat] = OwnBeat { spin: Spin(rotor, speed), drive: u32(@receiver.drive) }
     sensed = sensor.watch(rotor, speed)
-    changes = @receiver.step(signal[beat], sensed)
+    spec heard = @receiver.next_beat(signal[beat], pulse_ends[beat], sensed)
+    changes = @receiver.step(signal[beat], pulse_ends[beat], sensed)
     start = log.first_tick + beat * ticks_per_line
     spec earlier: History = @history
     spec earlier_turns = log.turns
-    @history = proof_only(earlier.with_beat(signal[beat], sensed, speed))
+    @history = proof_only(earlier.with_beat(heard, speed))
     proof {
-      logs_lock_changes(earlier, signal[beat], sensed, speed, changes)
+      logs_lock_changes(earlier, heard, speed, changes)
       lists_join(
         earlier,
         @history,
@@ -274,8 +276,8 @@ pub simd fn ReceiverEnd.run(edit self, edit log: Logbook) {
         log.lock_ticks,
         times_of_changes(changes, start),
       )
-      beat_moves_disc(earlier, signal[beat], sensed, speed, rotor, lines)
-      sensor_stays_true(earlier, signal[beat], sensed, speed, rotor, lines)
+      beat_moves_disc(earlier, heard, speed, rotor, lines)
+      sensor_stays_true(earlier, heard, speed, rotor, lines)
     }
 
     if changes.won is some(tick) { log.lock_ticks.push(start + tick + 1) }

@@ -15,6 +15,7 @@ pub type Receiver {
   holes: HoleCount,
   camera_disc: Tracker,
   own_disc: Tracker,
+  gauge: Gauge = Gauge {},
   servo: Servo,
   lock: Lock,
   camera_speed: MeasuredSpeed = rated_speed,  // It coasts at this while the signal is lost.
@@ -33,11 +34,14 @@ pub fn Receiver.new(holes: HoleCount, motor_lag_lines: F64) -> Receiver {
 }
 
 pub inline fn Receiver.step(edit self, signal: u8, sensor_is_lit: Bool) uses nothing {
+  if @tick_in_line == 0 { @gauge.begin_beat(@camera_disc) }
+  verdict = @gauge.listen(signal < sync_threshold, @tick_in_line)
   picture_began = @camera_disc.listen(signal < sync_threshold)
   _ = @own_disc.listen(sensor_is_lit)
   behind = angle_behind(@camera_disc, @own_disc, @holes)
-  is_lined_up = behind is some(angle) and angle.abs() <= tolerance
   pulses_match = @camera_disc.line == @own_disc.line
+  is_refuted = verdict == :misfit or (verdict == :clipped and not pulses_match)
+  is_lined_up = behind is some(angle) and angle.abs() <= tolerance and not is_refuted
   @lock.observe(Observation { is_lined_up, picture_began, pulses_match })
 
   @tick_in_line = (@tick_in_line + 1) % ticks_per_line
@@ -57,6 +61,53 @@ inline fn angle_behind(camera_disc: Tracker, own_disc: Tracker, holes: HoleCount
   turn = holes * line_length
   apart = (try camera_disc.angle()) - (try own_disc.angle())
   if apart > turn / 2 { apart - turn } else if apart < -turn / 2 { apart + turn } else { apart }
+}
+
+type Verdict = sound | clipped | misfit
+
+// It times each pulse itself, and works in fractions of a timing hole.
+type Gauge {
+  lit_ticks: Int = longest_gap + 1,  // The first pulse is taken to have begun long ago.
+  began_on_beat: Bool = false,
+  has_judged: Bool = false,  // in this beat
+  holes_per_tick: F64 = 0.0,
+  good_pulses: Int = 0,
+  roughness: F64 = 0.0,
+}
+
+fn Gauge.begin_beat(edit self, camera_disc: Tracker) {
+  @has_judged = false
+  @holes_per_tick = 16.0 * F64(camera_disc.average_speed) / F64(line_length)
+  if camera_disc.line is none { (@good_pulses, @roughness) = (0, 0.0) }
+}
+
+inline fn Gauge.listen(edit self, is_in_pulse: Bool, tick: TickInLine) -> Verdict {
+  if is_in_pulse {
+    if @lit_ticks == 0 { @began_on_beat = tick == 0 }
+    @lit_ticks += 1
+    return :sound
+  }
+
+  ticks = replace(edit @lit_ticks, 0)
+  if ticks == 0 or replace(edit @has_judged, true) { return :sound }
+  @judge(F64(ticks) * @holes_per_tick, ended_on_beat: tick == 0)
+}
+
+fn Gauge.judge(edit self, length: F64, ended_on_beat: Bool) -> Verdict {
+  error = (length - 1.0).abs() - @holes_per_tick
+  is_wrong = error > 1.0 / 16.0 + 2.0 * @roughness
+  if (length < 0.6 and (is_wrong or length - @holes_per_tick < 0.5))
+      or (is_wrong and @began_on_beat and ended_on_beat) {
+    (@good_pulses, @roughness) = (0, 0.0)
+    return :misfit
+  }
+
+  if @good_pulses >= 12 and length < 1.0 and not @began_on_beat and not ended_on_beat {
+    @roughness = max(@roughness, error)
+  }
+
+  @good_pulses += 1
+  if is_wrong and length < 1.0 and @began_on_beat { :clipped } else { :sound }
 }
 
 // A disc that takes this many ticks over a line is too slow to measure, and counts as stopped.

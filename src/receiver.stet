@@ -5,8 +5,9 @@ must not panic
 
 part proofs/receiver
 
+import ./gauge { Gauge, Doubt, Verdict }
 import ./judge {
-  Input, Judge, are_lined_up, count_stays, inputs, judge_after, run_goes_on, stays_lost,
+  Input, Judge, are_lined_up, count_stays, inputs, judge_after, refutes, run_goes_on, stays_lost,
 }
 import ./lock { Lock, Observation }
 import ./pulses { Pulses }
@@ -27,10 +28,18 @@ pub spec fn LockChanges.count(self, ticks: Int) -> Int {
 
 pub spec fn LockChanges.is_in_order(self) -> Bool { (@won else -1) < (@lost else ticks_per_line) }
 
+// A beat's pulses, and what the gauge made of the signal's.
+pub data HeardBeat { signal: Pulses, sensor: Pulses, doubt: Doubt? }
+
+pub fn HeardBeat.verdict_at(self, tick: Int) -> Verdict {
+  if @doubt is some(doubt) and doubt.tick == tick { doubt.verdict } else { :sound }
+}
+
 pub type Receiver {
   pub readonly holes: HoleCount,
   camera_disc: Tracker,
   own_disc: Tracker,
+  gauge: Gauge = Gauge(),
   servo: Servo,
   lock: Lock,
   camera_speed: MeasuredSpeed = rated_speed,  // It coasts at this while the signal is lost.
@@ -69,32 +78,50 @@ pub fn Receiver.is_locked(self) -> Bool {
 }
 
 // Whether the changes give the judge's lock after each of a beat's first ticks.
-pub spec fn reports(
-  changes: LockChanges,
-  judge: Judge,
-  signal: Pulses,
-  sensor: Pulses,
-  ticks: Int,
-) -> Bool {
+pub spec fn reports(changes: LockChanges, judge: Judge, beat: HeardBeat, ticks: Int) -> Bool {
   every done in 0..=ticks {
-    (changes.count(done) == 1) == (judge.run(signal, sensor, done).is_locked() != judge.is_locked())
+    (changes.count(done) == 1) == (judge.run(beat, done).is_locked() != judge.is_locked())
   }
 }
 
-// Takes one beat.
-pub inline fn Receiver.step(edit self, signal: Pulses, sensor: Pulses) -> LockChanges uses nothing {
+// What it would make of these pulses, if they came next.
+pub spec fn Receiver.next_beat(
+  self,
+  signal: Pulses,
+  pulse_end: Tick?,
+  sensor: Pulses,
+) -> HeardBeat {
+  opaque
+
+  claim result.signal == signal and result.sensor == sensor
+
+  var gauge = @gauge
+  doubt = gauge.read(@camera_disc, signal, pulse_end)
+  HeardBeat { signal, sensor, doubt }
+}
+
+// Takes one beat. `pulse_end` is the first tick at which one of the signal's pulses ends.
+pub inline fn Receiver.step(
+  edit self,
+  signal: Pulses,
+  pulse_end: Tick?,
+  sensor: Pulses,
+) -> LockChanges uses nothing {
   // No signal, however garbled, can crash it, and it needs no heap.
   claim never panics
   claim never allocates
 
-  claim @heard == old @heard + inputs(signal, sensor) and @holes == old @holes
+  spec next = (old self).next_beat(signal, pulse_end, sensor)
+  claim @heard == old @heard + inputs(next) and @holes == old @holes
 
   // It reports each change of the lock, at its very tick, and no other.
   spec judge = judge_after(old @holes, old @heard)
-  claim reports(result, judge, signal, sensor, ticks_per_line) and result.is_in_order()
+  claim reports(result, judge, next, ticks_per_line) and result.is_in_order()
 
-  proof run_goes_on(@holes, @heard, signal, sensor, ticks_per_line)
-  @heard = proof_only(@heard + inputs(signal, sensor))
+  beat = HeardBeat { signal, sensor, doubt: @gauge.read(@camera_disc, signal, pulse_end) }
+  prove beat == next
+  proof run_goes_on(@holes, @heard, beat, ticks_per_line)
+  @heard = proof_only(@heard + inputs(beat))
   (camera_before, own_before) = (@camera_disc, @own_disc)
   camera = @camera_disc.follow(signal)
   own = @own_disc.follow(sensor)
@@ -104,13 +131,14 @@ pub inline fn Receiver.step(edit self, signal: Pulses, sensor: Pulses) -> LockCh
   // With no angles, it only matches speed.
   @drive = @servo.steer(@camera_speed, @own_disc.speed(), behind else 0)
 
-  // The lock can only change if it's pending, if a picture begins, or if the discs part while it's
-  // counting.
+  // The lock can only change if it's pending, if a picture begins, or if the discs part or a pulse
+  // is in doubt while it's counting.
   drift = (@camera_disc.pace() - @own_disc.pace()).abs() * ticks_per_line
-  stayed_in_line =
-    behind is some(angle) and angle.abs() + drift + camera.wander + own.wander <= tolerance
-  proof if stayed_in_line { stays_in_line(judge, signal, sensor) }
-  proof quiet_beat(judge, signal, sensor)
+  stayed_in_line = beat.doubt is none
+    and behind is some(angle)
+    and angle.abs() + drift + camera.wander + own.wander <= tolerance
+  proof if stayed_in_line { stays_in_line(judge, beat) }
+  proof quiet_beat(judge, beat)
   if stayed_in_line and @lock.is_claimed() { return LockChanges {} }
   if not (camera.picture_began or @lock.is_pending())
       and (stayed_in_line or not @lock.is_counting()) {
@@ -124,7 +152,7 @@ pub inline fn Receiver.step(edit self, signal: Pulses, sensor: Pulses) -> LockCh
     lock: @lock,
   }
 
-  replay.run(signal, sensor, proof_only(judge))
+  replay.run(beat, proof_only(judge))
   (@camera_disc, @own_disc, @lock) = (replay.camera_disc, replay.own_disc, replay.lock)
   replay.changes
 }
@@ -141,24 +169,30 @@ type Replay {
     are_lined_up(@camera_disc.angle(), @own_disc.angle(), @holes)
   }
 
-fn Replay.run(edit self, signal: Pulses, sensor: Pulses, judge: ProofOnly<Judge>) {
-  proved require @has_reached(judge, signal, sensor, 0)
-  claim @has_reached(judge, signal, sensor, ticks_per_line)
+fn Replay.run(edit self, beat: HeardBeat, judge: ProofOnly<Judge>) {
+  proved require @has_reached(judge, beat, 0)
+  claim @has_reached(judge, beat, ticks_per_line)
 
   var done: Ticks = 0
   while done < ticks_per_line {
     // The lock is as if it had been shown each tick so far, and its changes have all been noted.
-    invariant @has_reached(judge, signal, sensor, done)
+    invariant @has_reached(judge, beat, done)
 
     spec before = self
-    (in_signal, in_sensor) = (signal.next_from(done), sensor.next_from(done))
-    next = min(in_signal, in_sensor)
+    (in_signal, in_sensor) = (beat.signal.next_from(done), beat.sensor.next_from(done))
+    in_doubt = if beat.doubt is some(doubt) and doubt.tick >= done {
+      doubt.tick
+    } else {
+      ticks_per_line
+    }
+
+    next = min(min(in_signal, in_sensor), in_doubt)
     if next > done and @skip(next - done) {
-      proof skips_rightly(before, self, judge, signal, sensor, done, next)
+      proof skips_rightly(before, self, judge, beat, done, next)
       done = next
     } else {
-      @take_tick(done, in_signal == done, in_sensor == done)
-      proof takes_tick_rightly(before, self, judge, signal, sensor, done)
+      @take_tick(done, in_signal == done, in_sensor == done, beat.verdict_at(done))
+      proof takes_tick_rightly(before, self, judge, beat, done)
       done += 1
     }
   }
@@ -177,8 +211,14 @@ inline fn Replay.skip(edit self, ticks: Ticks) -> Bool {
   true
 }
 
-inline fn Replay.take_tick(edit self, tick: Tick, signal_pulses: Bool, sensor_pulses: Bool) {
-  claim @is_tick_of(old self, tick, signal_pulses, sensor_pulses)
+inline fn Replay.take_tick(
+  edit self,
+  tick: Tick,
+  signal_pulses: Bool,
+  sensor_pulses: Bool,
+  verdict: Verdict,
+) {
+  claim @is_tick_of(old self, tick, signal_pulses, sensor_pulses, verdict)
 
   var picture_began = false
   if signal_pulses {
@@ -189,11 +229,19 @@ inline fn Replay.take_tick(edit self, tick: Tick, signal_pulses: Bool, sensor_pu
 
   if sensor_pulses { _ = @own_disc.hear() } else { @own_disc.wait(1) }
 
+  // A pulse lasts for just the tolerance, so a clipped one still shows whether ours came in time.
+  pulses_match = @camera_disc.line == @own_disc.line
+  is_believed = match verdict {
+    :sound => true
+    :clipped => pulses_match
+    :misfit => false
+  }
+
   was_claimed = @lock.is_claimed()
   @lock.observe(Observation {
-    is_lined_up: is_in_line(@camera_disc, @own_disc, @holes),
+    is_lined_up: is_believed and is_in_line(@camera_disc, @own_disc, @holes),
     picture_began,
-    pulses_match: @camera_disc.line == @own_disc.line,
+    pulses_match,
   })
 
   if @lock.is_claimed() and not was_claimed { @changes.won = tick }

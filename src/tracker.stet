@@ -25,7 +25,7 @@ type LineNumber = Int where 0 <= it < max_holes
 
 pub type Tracker {
   pub readonly holes: HoleCount,
-  gap: Gap = longest_gap,  // ticks since the last pulse began
+  pub readonly gap: Gap = longest_gap,  // ticks since the last pulse began
   average_speed: MeasuredSpeed = 1,
   pub readonly line: LineNumber? = none,  // the line that the last pulse began, if we're in count
 }

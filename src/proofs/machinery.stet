@@ -14,23 +14,11 @@ spec fn times_of_changes(changes: LockChanges, start: Int) -> [Int] {
   if changes.lost is some(tick) { won + [start + tick + 1] } else { won }
 }
 
-proof fn logs_lock_changes(
-  history: History,
-  signal: Pulses,
-  sensor: Pulses,
-  speed: Speed,
-  changes: LockChanges,
-) {
-  require reports(
-    changes,
-    judge_after(history.holes, history.heard),
-    signal,
-    sensor,
-    ticks_per_line,
-  )
+proof fn logs_lock_changes(history: History, beat: HeardBeat, speed: Speed, changes: LockChanges) {
+  require reports(changes, judge_after(history.holes, history.heard), beat, ticks_per_line)
   require changes.is_in_order()
 
-  spec later = history.with_beat(signal, sensor, speed)
+  spec later = history.with_beat(beat, speed)
   spec times = times_of_changes(changes, history.end())
   claim later.lists(:lock_change, times, history.end(), later.end())
 
@@ -38,7 +26,7 @@ proof fn logs_lock_changes(
     tick = time - history.end() - 1
     later.has(:lock_change, time) == (changes.count(tick) != changes.count(tick + 1))
   } by {
-    during_beat(history, signal, sensor, speed, time - history.end() - 1)
+    during_beat(history, beat, speed, time - history.end() - 1)
   }
 }
 
@@ -142,15 +130,14 @@ proof fn lists_next_turn(
 
 proof fn beat_moves_disc(
   history: History,
-  signal: Pulses,
-  sensor: Pulses,
+  beat: HeardBeat,
   speed: Speed,
   rotor: Rotor,
   lines: Int,
 ) {
   require is_at_end_of(history, rotor, lines)
 
-  spec later = history.with_beat(signal, sensor, speed)
+  spec later = history.with_beat(beat, speed)
   claim ends_with_beat(later, rotor, lines, speed, history.end())
   claim is_at_end_of(
     later,
@@ -161,7 +148,7 @@ proof fn beat_moves_disc(
   prove every time in history.end()..=later.end() {
     later.distance(time) == history.distance(history.end()) + speed * (time - history.end())
   } by {
-    during_beat(history, signal, sensor, speed, time - history.end())
+    during_beat(history, beat, speed, time - history.end())
   }
 }
 
@@ -200,22 +187,21 @@ proof fn lit_is_kept(earlier: History, later: History, time: Int) {
 
 proof fn sensor_stays_true(
   history: History,
-  signal: Pulses,
-  sensed: Pulses,
+  beat: HeardBeat,
   speed: Speed,
   rotor: Rotor,
   lines: Int,
 ) {
   require is_at_end_of(history, rotor, lines), history.has_true_sensor()
   require every tick in 0..ticks_per_line {
-    sensed.has(tick) == hole_arrives(rotor, speed, history.was_lit_before(history.end()), tick)
+    beat.sensor.has(tick) == hole_arrives(rotor, speed, history.was_lit_before(history.end()), tick)
   }
 
-  spec later = history.with_beat(signal, sensed, speed)
+  spec later = history.with_beat(beat, speed)
   claim later.has_true_sensor()
   claim later.was_lit_before(later.end()) == rotor.is_lit_after(speed, ticks_per_line - 1)
 
-  beat_moves_disc(history, signal, sensed, speed, rotor, lines)
+  beat_moves_disc(history, beat, speed, rotor, lines)
   prove every time in 0..later.end() {
     later.heard[time].sensor == (later.is_lit_at(time) and not later.was_lit_before(time))
   } by {

@@ -32,30 +32,31 @@ proof fn turns_are_ignored(a: Int, b: Int, holes: HoleCount, turns: Int) {
 }
 
 // Discs that end a beat in line, with room to spare for their drift and wander, were so all along.
-proof fn stays_in_line(judge: Judge, signal: Pulses, sensor: Pulses) {
-  require ends_well_in_line(judge, signal, sensor)
-  claim every ticks in 0..=ticks_per_line { judge.run(signal, sensor, ticks).is_lined_up() } by {
-    was_in_line(judge, signal, sensor, ticks)
+proof fn stays_in_line(judge: Judge, beat: HeardBeat) {
+  require ends_well_in_line(judge, beat)
+  claim every ticks in 0..=ticks_per_line { judge.run(beat, ticks).is_lined_up() } by {
+    was_in_line(judge, beat, ticks)
   }
 }
 
-spec fn ends_well_in_line(judge: Judge, signal: Pulses, sensor: Pulses) -> Bool {
-  (camera, own) = (judge.camera.run(signal, ticks_per_line), judge.own.run(sensor, ticks_per_line))
+spec fn ends_well_in_line(judge: Judge, beat: HeardBeat) -> Bool {
+  (camera, own) =
+    (judge.camera.run(beat.signal, ticks_per_line), judge.own.run(beat.sensor, ticks_per_line))
   drift = (camera.tracker.pace() - own.tracker.pace()).abs() * ticks_per_line
   spare = tolerance - drift - camera.wander - own.wander
   are_within(camera.tracker.angle(), own.tracker.angle(), judge.camera.holes, spare)
 }
 
-proof fn was_in_line(judge: Judge, signal: Pulses, sensor: Pulses, ticks: Ticks) {
-  require ends_well_in_line(judge, signal, sensor)
-  claim judge.run(signal, sensor, ticks).is_lined_up()
+proof fn was_in_line(judge: Judge, beat: HeardBeat, ticks: Ticks) {
+  require ends_well_in_line(judge, beat)
+  claim judge.run(beat, ticks).is_lined_up()
 
   spec holes = judge.camera.holes
-  spec (camera, own) = (judge.camera.run(signal, ticks), judge.own.run(sensor, ticks))
-  spec camera_end = judge.camera.run(signal, ticks_per_line)
-  spec own_end = judge.own.run(sensor, ticks_per_line)
-  tracker.wander_is_a_bound(judge.camera, signal, ticks, ticks_per_line)
-  tracker.wander_is_a_bound(judge.own, sensor, ticks, ticks_per_line)
+  spec (camera, own) = (judge.camera.run(beat.signal, ticks), judge.own.run(beat.sensor, ticks))
+  spec camera_end = judge.camera.run(beat.signal, ticks_per_line)
+  spec own_end = judge.own.run(beat.sensor, ticks_per_line)
+  tracker.wander_is_a_bound(judge.camera, beat.signal, ticks, ticks_per_line)
+  tracker.wander_is_a_bound(judge.own, beat.sensor, ticks, ticks_per_line)
 
   spec gain = camera_end.tracker.pace() - own_end.tracker.pace()
   prove ((ticks_per_line - ticks) * gain).abs() <= ticks_per_line * gain.abs()
@@ -69,39 +70,35 @@ proof fn was_in_line(judge: Judge, signal: Pulses, sensor: Pulses, ticks: Ticks)
 }
 
 // The two kinds of beat that `Receiver.step` doesn't replay.
-proof fn quiet_beat(judge: Judge, signal: Pulses, sensor: Pulses) {
-  spec stayed_in_line = every ticks in 0..=ticks_per_line {
-    judge.run(signal, sensor, ticks).is_lined_up()
-  }
+proof fn quiet_beat(judge: Judge, beat: HeardBeat) {
+  spec stayed_in_line = every ticks in 0..=ticks_per_line { judge.run(beat, ticks).is_lined_up() }
 
-  spec picture_began = judge.camera.run(signal, ticks_per_line).starts > 0
-  spec is_quiet = (stayed_in_line or judge.starts == 0)
+  spec picture_began = judge.camera.run(beat.signal, ticks_per_line).starts > 0
+  spec is_quiet = ((stayed_in_line and beat.doubt is none) or judge.starts == 0)
     and (judge.is_locked() or (judge.starts < 6 and not picture_began))
   claim if is_quiet {
-    reports(LockChanges {}, judge, signal, sensor, ticks_per_line)
-      and min(judge.run(signal, sensor, ticks_per_line).starts, 6) == min(judge.starts, 6)
+    reports(LockChanges {}, judge, beat, ticks_per_line)
+      and min(judge.run(beat, ticks_per_line).starts, 6) == min(judge.starts, 6)
   }
 
   if is_quiet {
     prove every ticks in 1..=ticks_per_line {
-      picture_began or not judge.run(signal, sensor, ticks).camera.is_at_start()
+      picture_began or not judge.run(beat, ticks).camera.is_at_start()
     } by {
-      tracker.wander_is_a_bound(judge.camera, signal, ticks, ticks_per_line)
+      tracker.wander_is_a_bound(judge.camera, beat.signal, ticks, ticks_per_line)
     }
 
-    count_stays(judge, signal, sensor, 0, ticks_per_line)
+    count_stays(judge, beat, 0, ticks_per_line)
   }
 }
 
-spec fn Replay.has_reached(self, judge: Judge, signal: Pulses, sensor: Pulses, ticks: Int) -> Bool {
+spec fn Replay.has_reached(self, judge: Judge, beat: HeardBeat, ticks: Int) -> Bool {
   @holes == judge.camera.holes
-    and agree(judge.run(signal, sensor, ticks), @camera_disc, @own_disc, @lock)
-    and reports(@changes, judge, signal, sensor, ticks)
+    and agree(judge.run(beat, ticks), @camera_disc, @own_disc, @lock)
+    and reports(@changes, judge, beat, ticks)
     and @changes.is_in_order()
     and (if @changes.won is some(won) { won < ticks and not judge.is_locked() })
-    and (if @changes.lost is some(lost) {
-      lost < ticks and judge.run(signal, sensor, lost + 1).starts == 0
-    })
+    and (if @changes.lost is some(lost) { lost < ticks and judge.run(beat, lost + 1).starts == 0 })
 }
 
 spec fn Replay.is_skip_of(self, before: Replay, ticks: Ticks) -> Bool {
@@ -112,18 +109,26 @@ spec fn Replay.is_skip_of(self, before: Replay, ticks: Ticks) -> Bool {
     and (@lock.starts == 0 or are_lined_up(@camera_disc.angle(), @own_disc.angle(), @holes))
 }
 
-spec fn Replay.is_tick_of(self, before: Replay, tick: Tick, signal: Bool, sensor: Bool) -> Bool {
+spec fn Replay.is_tick_of(
+  self,
+  before: Replay,
+  tick: Tick,
+  signal: Bool,
+  sensor: Bool,
+  verdict: Verdict,
+) -> Bool {
   (was_claimed, is_claimed) = (before.lock.is_claimed(), @lock.is_claimed())
   starts = min(before.lock.starts + Int(@camera_disc.is_at_start()), 6)
   @holes == before.holes
     and @camera_disc == before.camera_disc.next(signal)
     and @own_disc == before.own_disc.next(sensor)
     and @lock.starts
-      == (if are_within(@camera_disc.angle(), @own_disc.angle(), @holes, tolerance) {
-        starts
-      } else {
-        0
-      })
+      == (if are_within(@camera_disc.angle(), @own_disc.angle(), @holes, tolerance)
+          and not refutes(verdict, @camera_disc, @own_disc) {
+            starts
+          } else {
+            0
+          })
     and is_claimed == (@lock.starts == 6 and (was_claimed or @camera_disc.line == @own_disc.line))
     and @changes.won == (if is_claimed and not was_claimed { tick } else { before.changes.won })
     and @changes.lost == (if was_claimed and not is_claimed { tick } else { before.changes.lost })
@@ -149,47 +154,53 @@ proof fn skips_rightly(
   before: Replay,
   after: Replay,
   judge: Judge,
-  signal: Pulses,
-  sensor: Pulses,
+  beat: HeardBeat,
   from: Ticks,
   to: Ticks,
 ) {
-  require from < to, every tick in from..to { not signal.has(tick) and not sensor.has(tick) }
-  require before.has_reached(judge, signal, sensor, from), after.is_skip_of(before, to - from)
-  claim after.has_reached(judge, signal, sensor, to)
+  require from < to,
+    every tick in from..to { not beat.signal.has(tick) and not beat.sensor.has(tick) }
+  require every tick in from..to { beat.verdict_at(tick) == :sound }
+  require before.has_reached(judge, beat, from), after.is_skip_of(before, to - from)
+  claim after.has_reached(judge, beat, to)
 
   prove every ticks in from + 1..=to {
-    now = judge.run(signal, sensor, ticks)
+    now = judge.run(beat, ticks)
     has_same_lines =
       now.camera.line == before.camera_disc.line and now.own.line == before.own_disc.line
     ((now.is_lined_up() and has_same_lines) or before.lock.starts == 0)
       and not now.camera.is_at_start()
   } by {
-    tracker.quiet_ticks(judge.camera, signal, from, ticks)
-    tracker.quiet_ticks(judge.own, sensor, from, ticks)
+    tracker.quiet_ticks(judge.camera, beat.signal, from, ticks)
+    tracker.quiet_ticks(judge.own, beat.sensor, from, ticks)
     if before.lock.starts > 0 {
       drifts_steadily(before.camera_disc, before.own_disc, ticks - from, to - from)
     }
   }
 
-  tracker.quiet_ticks(judge.camera, signal, from, to)
-  tracker.quiet_ticks(judge.own, sensor, from, to)
-  count_stays(judge, signal, sensor, from, to)
+  tracker.quiet_ticks(judge.camera, beat.signal, from, to)
+  tracker.quiet_ticks(judge.own, beat.sensor, from, to)
+  count_stays(judge, beat, from, to)
 }
 
 proof fn takes_tick_rightly(
   before: Replay,
   after: Replay,
   judge: Judge,
-  signal: Pulses,
-  sensor: Pulses,
+  beat: HeardBeat,
   tick: Tick,
 ) {
-  require before.has_reached(judge, signal, sensor, tick)
-  require after.is_tick_of(before, tick, signal.has(tick), sensor.has(tick))
-  claim after.has_reached(judge, signal, sensor, tick + 1)
+  require before.has_reached(judge, beat, tick)
+  require after.is_tick_of(
+    before,
+    tick,
+    beat.signal.has(tick),
+    beat.sensor.has(tick),
+    beat.verdict_at(tick),
+  )
+  claim after.has_reached(judge, beat, tick + 1)
 
   lined_up_means(after.camera_disc, after.own_disc, after.holes)
-  prove agree(judge.run(signal, sensor, tick + 1), after.camera_disc, after.own_disc, after.lock)
-  if before.changes.lost is some(lost) { stays_lost(judge, signal, sensor, lost + 1, tick + 1) }
+  prove agree(judge.run(beat, tick + 1), after.camera_disc, after.own_disc, after.lock)
+  if before.changes.lost is some(lost) { stays_lost(judge, beat, lost + 1, tick + 1) }
 }
