@@ -859,3 +859,49 @@ test "a camera that really is at half speed gives one" with scenarios {
   rows.insert(0, "   2.82 s  locked")
   expect_rows("run --seconds 20", [five_dark_lines, `"camera_motor": {"error_percent": -50}`], rows)
 }
+
+test "the receiver keeps its speed after the wire crackles and dies" with scenarios {
+  fields = `
+    "disc": {
+      "diameter_mm": 300, "spindle_mm": 8, "hole_mm": 1,
+      "holes": {"count": 32, "first_radius_mm": 130, "last_radius_mm": 100}
+    },
+    "dropouts": [
+      {"from_seconds": 10.001, "for_seconds": 0.098},
+      {"from_seconds": 10.101, "for_seconds": 0.198},
+      {"from_seconds": 10.301, "for_seconds": 100}
+    ]
+    `
+
+  rows = [
+    "   1.68 s  locked",
+    "  10.00 s  lock lost",
+    "                                              ######################",
+    "                        ############################################",
+    "   #################################################################",
+    "   #################################################################",
+    "    ################################################################",
+    "    ################################################################",
+    "    #################################################################",
+    "    #################################################################",
+    "    #################################################################",
+    "    #################################################################",
+    "    #################################################################",
+    "    #################################################################",
+    "    #################################################################",
+    "    #################################################################",
+    "    #################################################################",
+    "    #################################################################",
+    "    #################################################################",
+    "    #################################################################",
+    "    ################################################################",
+    "    ################################################################",
+    "   #################################################################",
+    "   #################################################################",
+    "                        ############################################",
+    "                                              ######################",
+    "  11.08 s  136 turns, searching",
+  ]
+
+  expect_rows("run --seconds 11.08", [fields], rows)
+}
