@@ -97,6 +97,56 @@ test "dropouts can't chop a stopped camera's timing hole into a lock" {
   while set.next_frame(seconds_at(4000)) is some(frame) { expect frame.lock_changes == [] }
 }
 
+// The wire is dead and live by turns, for times that are drawn afresh or repeat.
+fn any_crackle(edit rng: random.Rng) -> List<Bool> {
+  longest = [sim.one_of([1, 2, 3, 10, 80]), sim.one_of([1, 2, 5, 16, 50])]
+  is_regular = Sim.below(3) == 0
+  var is_live = List<Bool>()
+  for spell in 0..2 * Sim.below(sim.one_of([4, 60])) {
+    most = longest[spell % 2]
+    is_live.grow_by(if is_regular { most } else { 1 + rng.below(most) }, spell % 2 == 1)
+  }
+
+  is_live
+}
+
+test "a set that was locked holds the camera's speed on a dead wire, however it crackled" (
+  seed: u32,
+) {
+  holes = sim.one_of([3, 4, 5, 8, 32, 3 + Sim.below(150)])
+  speed = sim.one_of([1.0, any_between(0.95, 1.05)])
+  start = sim.one_of([any_between(0.0, 1.0 / 16.0), any_between(0.0, F64(holes))])
+  var rng = random.new(seed)
+  crackle = List.filled(100 * holes + Sim.below(holes), true) + any_crackle(edit rng)
+  (dies, revives) = (crackle.size, crackle.size + 300 + 5 * holes)
+  var set = Television(Kit {
+    ..steady_kit(holes),
+    camera_motor: Faults { error_percent: 100.0 * (speed - 1.0) },
+    receiver_motor: Faults {
+      error_percent: any_between(-20.0, 20.0),
+      lag_seconds: any_between(0.0, seconds_at(min(25 * holes, 2000))),
+    },
+    camera_start_degrees: 360.0 * start / F64(holes),
+    dropouts: dropouts_between(crackle) + [dropout(dies, revives - dies)],
+  })
+
+  // It may have been pulling the picture in as the wire died, and takes a little while to stop.
+  while set.next_frame(seconds_at(dies + 50)) is not none {}
+  var turn_times = List<F64>()
+  while set.next_frame(seconds_at(revives)) is some(frame) {
+    if frame.completed_turn { turn_times.push(set.seconds()) }
+  }
+
+  expect turn_times.size > 3
+  for turn in 1..turn_times.size {
+    held = seconds_at(holes) / (turn_times[turn] - turn_times[turn - 1])
+    expect (held / speed - 1.0).abs() < 0.02
+  }
+
+  while set.next_frame(seconds_at(revives + 100 * holes)) is not none {}
+  expect set.is_locked()
+}
+
 // Such a camera's pulses vary in length, and mustn't be taken for a crackle's. These are the number
 // of the lock's changes, and the last one's time, from a receiver that never timed a pulse's end.
 test "on a live wire, a camera whose speed swings within a line has all of its locks" {
