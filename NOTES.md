@@ -29,6 +29,8 @@
 11. `inspect` calls a line poor whenever the mask hides its whole path.
 12. A kit of up to 120 holes, with no dropout and no drag on its camera, runs and films as it always
     has, and about as fast.
+13. With steady, reasonable motors and no drag, a set that was locked holds the camera's speed to
+    within 2% on a dead wire, however that crackled first.
 
 ## Other rules
 - A picture has lined up if the two discs were within a sixteenth of a line all the way through it.
@@ -64,6 +66,9 @@
   has lost its start and ends before the sensor's begins, or that's cut at both ends to a wrong length.
 - A disc that gives no pulse for 131,072 lines' time at the rated speed counts as stopped.
 - Without a signal, the lamp is dark and the receiver holds the camera's last known speed.
+- After a lock, a lost pulse makes it hold that speed, and stop pulling the picture in, until twelve
+  good pulses have come in a row. If the wire then dies in mid-pull, the pull dies away within 50 lines.
+  Before any lock, or once the camera has lurched since the last, it believes every pulse.
 - The servo can at most double its motor's drive, and has no brake. A set whose motor is too weak, or
   wobbles too fast for its line rate, doesn't hold a lock. That's a result, so the run exits with 0.
 - A line lingers in the viewer's eye for one and a half pictures, and has faded after three.

@@ -147,6 +147,22 @@ test "a set that was locked holds the camera's speed on a dead wire, however it 
   expect set.is_locked()
 }
 
+test "a camera that has really slowed down is followed, with or without a dropout" {
+  drag = Drag { from_seconds: 8.0, for_seconds: 99.0, percent: each(10.0, 50.0) }
+  var set = Television(Kit {
+    ..steady_kit(each(3, 5, 8)),
+    camera_motor: Faults { lag_seconds: 0.0, drags: [drag] },
+    dropouts: List.filled(each(0, 1), Dropout { from_seconds: 7.9, for_seconds: 0.5 }),
+  })
+
+  var changes = List<Bool>()
+  while set.next_frame(30.0) is some(frame) {
+    changes += frame.lock_changes.map(change => change.is_locked)
+  }
+
+  expect changes == [true, false, true]
+}
+
 // Such a camera's pulses vary in length, and mustn't be taken for a crackle's. These are the number
 // of the lock's changes, and the last one's time, from a receiver that never timed a pulse's end.
 test "on a live wire, a camera whose speed swings within a line has all of its locks" {

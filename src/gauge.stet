@@ -40,7 +40,7 @@ pub type Gauge {
 
 pub fn Gauge.new() -> Gauge { Gauge {} }
 
-fn Gauge.is_settled(self) -> Bool { @good_pulses == pulses_to_settle }
+pub fn Gauge.is_settled(self) -> Bool { @good_pulses == pulses_to_settle }
 
 // Takes a beat, with the signal's tracker as that starts. It judges the first pulse to end in it.
 pub inline fn Gauge.read(edit self, camera_disc: Tracker, starts: Pulses, end: Tick?) -> Doubt? {

@@ -11,6 +11,13 @@ const sync_threshold = black_level / 2
 
 type TickInLine = Int where 0 <= it < ticks_per_line
 
+data BeatSoFar {
+  had_pulse: Bool = false,
+  lost_pulse: Bool = false,
+  won_lock: Bool = false,
+  wander: Int = 0,
+}
+
 pub type Receiver {
   holes: HoleCount,
   camera_disc: Tracker,
@@ -19,6 +26,10 @@ pub type Receiver {
   servo: Servo,
   lock: Lock,
   camera_speed: MeasuredSpeed = rated_speed,  // It coasts at this while the signal is lost.
+  speed_to_hold: MeasuredSpeed = rated_speed,
+  is_camera_steady: Bool = false,  // ever since a lock
+  is_holding: Bool = false,
+  this_beat: BeatSoFar = BeatSoFar {},
   tick_in_line: TickInLine = 0,
   pub readonly drive: Drive = 0,
 }
@@ -36,22 +47,67 @@ pub fn Receiver.new(holes: HoleCount, motor_lag_lines: F64) -> Receiver {
 pub inline fn Receiver.step(edit self, signal: u8, sensor_is_lit: Bool) uses nothing {
   if @tick_in_line == 0 { @gauge.begin_beat(@camera_disc) }
   verdict = @gauge.listen(signal < sync_threshold, @tick_in_line)
+  before = @camera_disc
   picture_began = @camera_disc.listen(signal < sync_threshold)
+  @this_beat.note(before, @camera_disc)
   _ = @own_disc.listen(sensor_is_lit)
   behind = angle_behind(@camera_disc, @own_disc, @holes)
   pulses_match = @camera_disc.line == @own_disc.line
   is_refuted = verdict == :misfit or (verdict == :clipped and not pulses_match)
   is_lined_up = behind is some(angle) and angle.abs() <= tolerance and not is_refuted
+  was_locked = @is_locked()
   @lock.observe(Observation { is_lined_up, picture_began, pulses_match })
+  @this_beat.won_lock |= @is_locked() and not was_locked
 
   @tick_in_line = (@tick_in_line + 1) % ticks_per_line
   if @tick_in_line != 0 { return }
-  if @camera_disc.angle() is not none { @camera_speed = @camera_disc.speed() }
+
+  beat = replace(edit @this_beat, BeatSoFar {})
+  @choose_speed(beat)
+
+  // With no angles, or none that it can trust, it only matches speed.
   @drive = @servo.steer(
     camera_speed: F64(@camera_speed) / F64(rated_speed),
     own_speed: F64(@own_disc.speed()) / F64(rated_speed),
-    lines_behind: F64(behind else 0) / F64(line_length),  // With no angles, it only matches speed.
+    lines_behind: if @is_holding { 0.0 } else { F64(behind else 0) / F64(line_length) },
   )
+
+  if beat.won_lock {
+    (@is_camera_steady, @is_holding, @speed_to_hold) = (true, false, @camera_speed)
+  }
+}
+
+// Takes the signal's tracker, before and after a tick.
+inline fn BeatSoFar.note(edit self, before: Tracker, after: Tracker) {
+  lines_to_pulse = if (before.line else before.holes) < before.holes - 1 { 1 } else { 2 }
+  late = (before.gap + 1) * before.average_speed - lines_to_pulse * line_length
+  @had_pulse |= after.gap == 0
+  if after.gap > 0 {
+    // The wire can't die partway through a beat.
+    @lost_pulse |= not @had_pulse and 16 * late > 13 * line_length
+  } else if before.line is none or after.line is none {
+    @wander += line_length
+  } else {
+    @wander += late.abs() + (after.average_speed - before.average_speed).abs() * ticks_per_line
+  }
+}
+
+fn Receiver.choose_speed(edit self, beat: BeatSoFar) {
+  is_in_count = @camera_disc.angle() is not none
+  if beat.lost_pulse and @is_camera_steady {
+    @is_holding = true
+  } else if @is_holding {
+    @is_holding = not (is_in_count and @gauge.good_pulses >= 12)
+  } else if 4 * beat.wander > line_length {
+    @is_camera_steady = false
+  }
+
+  if @is_holding {
+    @camera_speed = @speed_to_hold
+  } else if is_in_count {
+    @camera_speed = @camera_disc.speed()
+    @speed_to_hold += (@camera_speed - @speed_to_hold) / 16
+  }
 }
 
 pub fn Receiver.is_locked(self) -> Bool { @lock.is_claimed() }

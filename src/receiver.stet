@@ -5,6 +5,7 @@ must not panic
 
 part proofs/receiver
 
+import ./flywheel { Flywheel, Sighting }
 import ./gauge { Gauge, Doubt, Verdict }
 import ./judge {
   Input, Judge, are_lined_up, count_stays, inputs, judge_after, refutes, run_goes_on, stays_lost,
@@ -12,8 +13,8 @@ import ./judge {
 import ./lock { Lock, Observation }
 import ./pulses { Pulses }
 import ./servo { Servo }
-import ./standard { Drive, HoleCount, Tick, Ticks, line_length, rated_speed, ticks_per_line }
-import ./tracker { MeasuredSpeed, Tracker }
+import ./standard { Drive, HoleCount, Tick, Ticks, line_length, ticks_per_line }
+import ./tracker { Tracker }
 
 // The discs line up while they're no further apart than this.
 const tolerance = line_length / 16
@@ -42,7 +43,7 @@ pub type Receiver {
   gauge: Gauge = Gauge(),
   servo: Servo,
   lock: Lock,
-  camera_speed: MeasuredSpeed = rated_speed,  // It coasts at this while the signal is lost.
+  flywheel: Flywheel = Flywheel(),
   pub readonly drive: Drive = 0,
   pub readonly heard: ProofOnly<List<Input>> = proof_only([]),  // at each tick so far
 }
@@ -126,10 +127,17 @@ pub inline fn Receiver.step(
   camera = @camera_disc.follow(signal)
   own = @own_disc.follow(sensor)
   behind = angle_behind(@camera_disc, @own_disc, @holes)
-  if @camera_disc.angle() is not none { @camera_speed = @camera_disc.speed() }
+  is_in_count = @camera_disc.line is not none
+  @flywheel.update(Sighting {
+    speed: if is_in_count { @camera_disc.pace() } else { none },
+    wander: camera.wander,
+    lost_pulse: camera_before.lacks_pulse(signal),
+    is_settled: is_in_count and @gauge.is_settled(),
+  })
 
-  // With no angles, it only matches speed.
-  @drive = @servo.steer(@camera_speed, @own_disc.speed(), behind else 0)
+  // With no angles, or none that it can trust, it only matches speed.
+  to_close = if @flywheel.is_holding() { 0 } else { behind else 0 }
+  @drive = @servo.steer(@flywheel.speed, @own_disc.speed(), to_close)
 
   // The lock can only change if it's pending, if a picture begins, or if the discs part or a pulse
   // is in doubt while it's counting.
@@ -154,6 +162,7 @@ pub inline fn Receiver.step(
 
   replay.run(beat, proof_only(judge))
   (@camera_disc, @own_disc, @lock) = (replay.camera_disc, replay.own_disc, replay.lock)
+  if replay.changes.won is not none { @flywheel.trust() }
   replay.changes
 }
 

@@ -2,7 +2,7 @@ import random
 import sim
 import ./plain_receiver
 import ./rotor { Rotor }
-import ./standard { step_length }
+import ./standard { rated_speed, step_length }
 
 // Collects a beat's pulses, a tick at a time.
 data Wire { pulses: Pulses = Pulses(), first_end: Tick? = none, was_on: Bool = true }

@@ -396,15 +396,17 @@ test "a disc that stops dead just before it would have locked never locks" {
 }
 
 test "no lock is won during a slip that no pulse has shown yet" {
-  var kit = kit_with([
-    Mishap { part: :wire, start: 89, length: 217, strength: 0 },
-    Mishap { part: :receiver, start: 170, length: 6, strength: 127 },
-  ])
-
+  var kit = kit_with([Mishap { part: :wire, start: 89, length: 217, strength: 0 }])
   (kit.disc, kit.pictures_per_second) = (spiral_plan(4), 20.0)
+
+  // The drag starts three beats before the one in which the lock would be won back.
+  var undragged = Television(kit)
+  won = undragged.run(10.0)[2].tick
+  from_seconds = F64(won / ticks_per_line - 3) / 80.0 - 0.002
+  kit.receiver_motor.drags = [Drag { from_seconds, for_seconds: 0.015, percent: 49.8 }]
   var set = Television(kit)
-  expect set.run(9.2).map(change => change.is_locked) == [true, false]
-  expect run_with_witness(kit, 9.2) < 11.0 / 128.0
+  expect set.run(from_seconds + 0.16).map(change => change.is_locked) == [true, false]
+  expect run_with_witness(kit, from_seconds + 0.16) < 11.0 / 128.0
 }
 
 test "a light disc's lock is as honest as its pulses allow" (mishaps: Mishaps) {

@@ -19,6 +19,9 @@ const shortest_ordinary_gap = line_length * 3 / 4
 const longest_ordinary_gap = line_length * 3 / 2
 const longest_double_gap = line_length * 5 / 2
 
+// When a pulse is lost, the next is a line late, less what a clipped one can do to the timing.
+const lost_pulse_lateness = line_length * 13 / 16
+
 pub type MeasuredSpeed = Int where 1 <= it <= line_length
 type Gap = Int where 0 <= it <= longest_gap
 type LineNumber = Int where 0 <= it < max_holes
@@ -211,6 +214,12 @@ pub fn Tracker.speed(self) -> MeasuredSpeed {
   } else {
     @average_speed
   }
+}
+
+// Whether a pulse must have been lost, if the disc is steady and these are the next beat's.
+pub inline fn Tracker.lacks_pulse(self, pulses: Pulses) -> Bool {
+  due = if @line is some(line) and line + 1 < @holes { line_length } else { 2 * line_length }
+  (@gap + pulses.next_from(0)) * @average_speed > due + lost_pulse_lateness
 }
 
 // What it would be after one more tick.
