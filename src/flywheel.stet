@@ -51,9 +51,14 @@ pub inline fn Flywheel.update(edit self, seen: Sighting) {
   if @mode == :holding {
     @speed = @speed_to_hold
   } else if seen.speed is some(speed) {
-    @speed = speed
-    @speed_to_hold += (speed - @speed_to_hold) / smoothing
+    @follow(speed)
   }
+}
+
+// Takes a speed that can be believed.
+pub inline fn Flywheel.follow(edit self, speed: MeasuredSpeed) {
+  @speed = speed
+  @speed_to_hold += (speed - @speed_to_hold) / smoothing
 }
 
 pub fn Flywheel.is_holding(self) -> Bool { @mode == :holding }

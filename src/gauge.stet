@@ -46,21 +46,26 @@ pub fn Gauge.is_settled(self) -> Bool { @good_pulses == pulses_to_settle }
 pub inline fn Gauge.read(edit self, camera_disc: Tracker, starts: Pulses, end: Tick?) -> Doubt? {
   if camera_disc.line is none { self = Gauge() }
 
-  (tick, start) = (try end, starts.next_from(0))
+  (tick, start) = (try end, starts.first())
   began = if start < tick { start } else { -1 - camera_disc.gap }
+
+  // Nearly every pulse is right to within a tick, and changes nothing.
+  pace = camera_disc.pace()
+  if @is_settled() and ((tick - began) * pace - hole_length).abs() <= pace { return none }
+
   pulse = Pulse {
     ticks: tick - began,
     began_on_beat: began % ticks_per_line == 0,
     ended_on_beat: tick == 0,
   }
 
-  verdict = @judge(pulse, camera_disc.pace())
+  verdict = @judge(pulse, pace)
   if verdict == :misfit {
     self = Gauge()
   } else if not @is_settled() {
     @good_pulses += 1
   } else if not (pulse.began_on_beat or pulse.ended_on_beat) {
-    @roughness = max(@roughness, hole_length - (pulse.ticks + 1) * camera_disc.pace())
+    @roughness = max(@roughness, hole_length - (pulse.ticks + 1) * pace)
   }
 
   if verdict == :sound { none } else { Doubt { tick, verdict } }

@@ -68,6 +68,15 @@ pub inline fn Pulses.only(self) -> Tick? {
   if ticks_per_line <= @bytes < 2 * ticks_per_line { Int(@bytes) - ticks_per_line } else { none }
 }
 
+// The tick of the first pulse, or else the beat's end.
+pub inline fn Pulses.first(self) -> Ticks {
+  claim result == ticks_per_line or @has(result)
+  claim every tick in 0..result { not @has(tick) }
+
+  proof finds_next(self, 0)
+  if @bytes == 0 { ticks_per_line } else { Int(@bytes % ticks_per_line) }
+}
+
 // The first tick from this one on at which a pulse begins, or else the beat's end.
 pub inline fn Pulses.next_from(self, from: Ticks) -> Ticks {
   claim result >= from

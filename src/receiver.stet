@@ -127,17 +127,27 @@ pub inline fn Receiver.step(
   camera = @camera_disc.follow(signal)
   own = @own_disc.follow(sensor)
   behind = angle_behind(@camera_disc, @own_disc, @holes)
-  is_in_count = @camera_disc.line is not none
-  @flywheel.update(Sighting {
-    speed: if is_in_count { @camera_disc.pace() } else { none },
-    wander: camera.wander,
-    lost_pulse: camera_before.lacks_pulse(signal),
-    is_settled: is_in_count and @gauge.is_settled(),
-  })
 
-  // With no angles, or none that it can trust, it only matches speed.
-  to_close = if @flywheel.is_holding() { 0 } else { behind else 0 }
-  @drive = @servo.steer(@flywheel.speed, @own_disc.speed(), to_close)
+  // Most beats have a pulse that comes when it should, which can't change the flywheel's mode.
+  if signal != Pulses()
+      and camera.wander <= tolerance
+      and not @flywheel.is_holding()
+      and behind is some(angle) {
+    @flywheel.follow(@camera_disc.pace())
+    @drive = @servo.steer(@camera_disc.pace(), @own_disc.pace(), angle)
+  } else {
+    is_in_count = @camera_disc.line is not none
+    @flywheel.update(Sighting {
+      speed: if is_in_count { @camera_disc.pace() } else { none },
+      wander: camera.wander,
+      lost_pulse: camera_before.lacks_pulse(signal),
+      is_settled: is_in_count and @gauge.is_settled(),
+    })
+
+    // With no angles, or none that it can trust, it only matches speed.
+    to_close = if @flywheel.is_holding() { 0 } else { behind else 0 }
+    @drive = @servo.steer(@flywheel.speed, @own_disc.speed(), to_close)
+  }
 
   // The lock can only change if it's pending, if a picture begins, or if the discs part or a pulse
   // is in doubt while it's counting.

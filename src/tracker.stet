@@ -219,7 +219,7 @@ pub fn Tracker.speed(self) -> MeasuredSpeed {
 // Whether a pulse must have been lost, if the disc is steady and these are the next beat's.
 pub inline fn Tracker.lacks_pulse(self, pulses: Pulses) -> Bool {
   due = if @line is some(line) and line + 1 < @holes { line_length } else { 2 * line_length }
-  (@gap + pulses.next_from(0)) * @average_speed > due + lost_pulse_lateness
+  (@gap + pulses.first()) * @average_speed > due + lost_pulse_lateness
 }
 
 // What it would be after one more tick.
