@@ -84,6 +84,13 @@ pub proof fn lock_is_earned(holes: HoleCount, heard: [Input], slip: Int) {
     heard[slip..].count(input => input.signal) > 5 * (holes - 1)
   }
 
+  // The same goes for any tick at which a pulse turned out to be the wrong length.
+  claim if judge_after(holes, heard).is_locked()
+      and slip > 0
+      and heard[slip - 1].verdict == :misfit {
+    heard[slip..].count(input => input.signal) > 5 * (holes - 1)
+  }
+
   claim not judge_after(holes, []).is_lined_up()
 
   pulses_were_heard(holes, heard, slip)

@@ -32,7 +32,7 @@ pub spec fn LockChanges.is_in_order(self) -> Bool { (@won else -1) < (@lost else
 // A beat's pulses, and what the gauge made of the signal's.
 pub data HeardBeat { signal: Pulses, sensor: Pulses, doubt: Doubt? }
 
-pub fn HeardBeat.verdict_at(self, tick: Int) -> Verdict {
+pub spec fn HeardBeat.verdict_at(self, tick: Int) -> Verdict {
   if @doubt is some(doubt) and doubt.tick == tick { doubt.verdict } else { :sound }
 }
 
@@ -199,10 +199,9 @@ fn Replay.run(edit self, beat: HeardBeat, judge: ProofOnly<Judge>) {
 
     spec before = self
     (in_signal, in_sensor) = (beat.signal.next_from(done), beat.sensor.next_from(done))
-    in_doubt = if beat.doubt is some(doubt) and doubt.tick >= done {
-      doubt.tick
-    } else {
-      ticks_per_line
+    (in_doubt, verdict) = match beat.doubt {
+      some(doubt) if doubt.tick >= done => (doubt.tick, doubt.verdict)
+      else => (ticks_per_line, Verdict.sound)
     }
 
     next = min(min(in_signal, in_sensor), in_doubt)
@@ -210,7 +209,12 @@ fn Replay.run(edit self, beat: HeardBeat, judge: ProofOnly<Judge>) {
       proof skips_rightly(before, self, judge, beat, done, next)
       done = next
     } else {
-      @take_tick(done, in_signal == done, in_sensor == done, beat.verdict_at(done))
+      @take_tick(
+        done,
+        in_signal == done,
+        in_sensor == done,
+        if in_doubt == done { verdict } else { :sound },
+      )
       proof takes_tick_rightly(before, self, judge, beat, done)
       done += 1
     }

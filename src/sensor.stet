@@ -58,8 +58,19 @@ pub inline fn Sensor.watch(edit self, rotor: Rotor, speed: Speed) -> Pulses {
   pulses
 }
 
+// Whether a timing hole was seen at the tick before this one, and isn't now.
+spec fn hole_leaves(rotor: Rotor, speed: Speed, was_lit: Bool, tick: Int) -> Bool {
+  not rotor.is_lit_after(speed, tick)
+    and (if tick == 0 { was_lit } else { rotor.is_lit_after(speed, tick - 1) })
+}
+
 // The first tick at which a pulse ends, in the beat that it's about to watch.
 pub inline fn Sensor.first_end(self, rotor: Rotor, speed: Speed) -> Tick? {
+  claim if result is some(tick) { hole_leaves(rotor, speed, @was_lit, tick) }
+  claim every tick in 0..(result else ticks_per_line) {
+    not hole_leaves(rotor, speed, @was_lit, tick)
+  }
+
   var to_go = hole_length - rotor.angle_in_line
   if not rotor.is_at_timing_hole() {
     if @was_lit { return 0 }

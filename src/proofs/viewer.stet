@@ -39,6 +39,7 @@ proof fn takes_lock_change(
   spec is_change = ticks.first() == to
 
   require to <= (ticks.first() else to), to <= history.end(), is_change or now <= to
+  require Int.min_value() <= to <= Int.max_value()
 
   spec change = LockChange { tick: to, is_locked: history.is_locked_at(to) }
   claim now <= to and is_change == (change.is_locked != history.is_locked_at(now))
