@@ -73,7 +73,6 @@ pub inline fn Pulses.first(self) -> Ticks {
   claim result == ticks_per_line or @has(result)
   claim every tick in 0..result { not @has(tick) }
 
-  proof finds_next(self, 0)
   if @bytes == 0 { ticks_per_line } else { Int(@bytes % ticks_per_line) }
 }
 

@@ -120,7 +120,6 @@ pub inline fn Receiver.step(
   claim reports(result, judge, next, ticks_per_line) and result.is_in_order()
 
   beat = HeardBeat { signal, sensor, doubt: @gauge.read(@camera_disc, signal, pulse_end) }
-  prove beat == next
   proof run_goes_on(@holes, @heard, beat, ticks_per_line)
   @heard = proof_only(@heard + inputs(beat))
   (camera_before, own_before) = (@camera_disc, @own_disc)
