@@ -6,8 +6,9 @@
   - A camera that's stopped on a timing hole can be chopped into the exact signal of a very slow one.
     That locks.
   - So may a camera whose speed swings by over 10% within a line, if the pulses that get through are
-    its slow ones. Its clipped pulses can also hide up to a 32nd of a line. And a swing of about 50% or
-    more can make a misfit on a live wire, which costs a lock that was earned.
+    its slow ones. Its clipped pulses can also hide up to a 32nd of a line.
+  - Wobble and jitter that add up to about 60% or more can make a misfit on a live wire. Rule 2 is
+    kept, so that can cost a lock that such a kit used to win by luck.
 - **Should discs of up to 120 holes get the firmer servo too?** Rules 5 and 12 clash there, and 12
   is kept. At 120 holes, the worst reasonable motors lose the lock about once in 500 million lines,
   for six pictures. Changing `most_holes_for_gentle_hold` would mend that, and alter those kits' runs.

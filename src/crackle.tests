@@ -172,6 +172,7 @@ test "on a live wire, a camera whose speed swings within a line has all of its l
     (-80.0, 50.0, 57.0, 10.0, 0.0, "2, to 88.70"),
     (-75.0, 0.0, 1.0, 20.0, 0.0, "2, to 184.87"),
     (-50.0, 20.0, 63.5, 0.0, 0.0, "1, to 1.09"),
+    (50.05, 50.0, 192.01, 0.0, 36.0, "61, to 298.03"),
     (0.0, 0.0, 1.0, 5.0, 0.0, "274, to 299.83"),
   )
   var set = Television(Kit {

@@ -12,6 +12,9 @@ const hole_length = sync_steps * step_length
 // How far a steady camera's pulse may seem from that length, beside one tick for its timing.
 const slack = hole_length / 16
 
+// No camera can keep up more than this, with its error and its wobble together.
+const fastest_camera = rated_speed * 285 / 100
+
 // After this many pulses in count, the tracker has the speed to about half a percent.
 const pulses_to_settle = 12
 
@@ -90,7 +93,8 @@ inline fn Gauge.judge(self, pulse: Pulse, pace: MeasuredSpeed) -> Verdict {
   is_short = most < hole_length - allowance
 
   // If pulses are hidden, the span is half a hole at most. A wobble alone leaves two thirds.
-  if 5 * span < 3 * hole_length and (is_short or 2 * least < hole_length) { return :misfit }
+  is_half = 5 * span < 3 * hole_length and (is_short or 2 * least < hole_length)
+  if is_half and 2 * pace <= fastest_camera { return :misfit }
   if not pulse.began_on_beat { return :sound }
 
   // With no true edge, it may be just a piece of a much longer pulse.

@@ -152,7 +152,8 @@ inline fn Gauge.listen(edit self, is_in_pulse: Bool, tick: TickInLine) -> Verdic
 fn Gauge.judge(edit self, length: F64, ended_on_beat: Bool) -> Verdict {
   error = (length - 1.0).abs() - @holes_per_tick
   is_wrong = error > 1.0 / 16.0 + 2.0 * @roughness
-  if (length < 0.6 and (is_wrong or length - @holes_per_tick < 0.5))
+  could_be_double = 2.0 * 8.0 * @holes_per_tick <= 2.85
+  if (could_be_double and length < 0.6 and (is_wrong or length - @holes_per_tick < 0.5))
       or (is_wrong and @began_on_beat and ended_on_beat) {
     (@good_pulses, @roughness) = (0, 0.0)
     return :misfit
