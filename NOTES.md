@@ -25,8 +25,8 @@
 7. A set of any size that a toy could have runs faster than real time, however it's drilled.
 8. Drilling changes only the picture, never the lock or the turns.
 9. Each line is drawn where `inspect` says, so equal misses on both discs never displace the scene.
-10. A kit without drilling has the output and the speed that it had before kits could have any. One
-    without `receiver_start_degrees` has those that it had before that field.
+10. A kit without drilling has the output and the speed that it would if no kit could have any. The
+    same goes for one without `receiver_start_degrees`.
 11. `inspect` calls a line poor whenever the mask hides its whole path.
 12. A kit of up to 120 holes, with no dropout and no drag on its camera, runs and films as it always
     has, and about as fast.

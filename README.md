@@ -105,12 +105,12 @@ These are for the harbor with a few more drags and dropouts, on four cores with 
 
 | Disc | Run | Time | Memory |
 |-|-|-|-|
-| 32 holes, 12.5 pictures a second | Two hours, with `--turns` | 0.10 s | 3 MB |
+| 32 holes, 12.5 pictures a second | Two hours, with `--turns` | 0.12 s | 3 MB |
 | | Five minutes, with `--gif` | 0.30 s | 11 MB |
-| 120 holes, 25 pictures a second | Ten minutes | 0.06 s | 3 MB |
+| 120 holes, 25 pictures a second | Ten minutes | 0.07 s | 3 MB |
 | | Two minutes, with `--gif` | 0.10 s | 10 MB |
 
-The fastest set that a kit can describe, 1,000 holes at 1,000 pictures a second, runs about 15 times
+The fastest set that a kit can describe, 1,000 holes at 1,000 pictures a second, runs about 13 times
 as fast as real time. Filming uses every core, at about 2 MB each. With `STET_CORES=1` it takes half
 the memory and three times as long, and the output is the same.
 
@@ -132,12 +132,17 @@ lemmas are in src/proofs/.
 
 The receiver works out each disc's angle from pulses: the camera's from the signal, and its own from
 its sensor. The proofs are about those angles. That they're near the discs' true ones, and that a set
-ever locks at all, are only tested. The receiver can be fooled: with an odd number of holes, dropouts
-that remove every other pulse make it lock at half speed.
+ever locks at all, are only tested. It also times how long the signal's pulses last (gauge.stet).
+NOTES.md has the few contrived signals that can still fool it.
 
 - It says "locked" exactly when the two angles have agreed to a sixteenth of a line for five whole
-  pictures, and both discs have then given the same line's pulse. One tick out of line withdraws it.
-- Those pictures are whole: since the last slip, the signal has had five pictures' pulses, and one more.
+  pictures, no pulse's length has told against that, and both discs have then given the same line's
+  pulse. One tick out of line withdraws it.
+- Those pictures are whole: since the last slip, or the last pulse that was refused for its length, the
+  signal has had five pictures' pulses, and one more.
+- A pulse is refused, however it's cut, if it came from a steady camera at twice the measured speed or
+  more. A whole pulse at the measured speed never is, up to twice the rated one. Working out a pulse's
+  length from its start and its end, and spotting one that has lost its start, are only tested.
 - A picture starts at a gap of about two lines, unless the count of pulses says that it's too soon.
   Any other pulse moves the angle to the next line, or makes the receiver lose count.
 - With no pulse, it loses count after two and a half lines at the speed that it has measured, and no
@@ -160,6 +165,8 @@ that remove every other pulse make it lock at half speed.
 - No silhouette can imitate a sync pulse, or hide one. The receiver hears a pulse exactly when the
   camera's signal falls below black on a live wire. Handing the pulses unchanged from the camera's end
   to the receiver's is only tested.
+- On a live wire, each beat's first pulse to end is found at its very tick. Handing that on, and ending
+  a pulse when the wire dies, are only tested.
 - The receiver gets a pulse from its sensor exactly when one of its own disc's timing holes arrives.
 - No train of pulses can crash the receiver's electronics or make them allocate memory. The compiler
   also checks that, once they're on, they have no input but the pulses of the signal and of the sensor.
@@ -181,7 +188,12 @@ out, and drawing the status and the dot.
   and on generated kits. So do the screen and the GIF's compression, with plain versions that take a
   pixel at a time. Most of those are in src/plain_*.tests.
 - The servo pulls the picture in, on generated kits whose motors NOTES.md calls reasonable, and with
-  steady motors for lags of up to 60,000 lines. Both discs' starts are generated too.
+  steady motors for lags of up to 60,000 lines. Both discs' starts are generated too. With over 120
+  holes, the worst of those motors leave a quarter of the tolerance to spare.
+- Under generated crackle, a steady camera's lock follows five pictures that really lined up, give or
+  take half a step and two ticks. A set that was locked holds the camera's speed to 2%, from 50 lines
+  after the wire dies, and locks again when it's back (src/crackle.tests).
+- After generated resizes, a simulated terminal shows just what a fresh `watch` would.
 - On generated kits, with a few faults, a locked set's discs really have reached five pictures' timing
   holes together, and neither's next hole is overdue (src/witness.tests). Between holes, a slip goes
   unseen. With lags of 40 lines or more and brief drags it stays under a quarter of a line, but a disc
@@ -191,6 +203,7 @@ out, and drawing the status and the dot.
 - The precomputed hole paths give the same signal as plain trigonometry.
 - On generated drillings, refusals, shifts and stripes match models of their rules, and the signal and
   the pixels match plain versions. Equal misses on both discs leave a checkerboard in its place.
+  A line is poor if its hole on either disc sees nothing through the mask.
 - When drags and dropouts take effect, the light in the lines, the pictures, the GIF and the speed.
 
 A kit's numbers are checked as it's read. Other arithmetic that isn't proved is checked as it runs.
