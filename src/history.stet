@@ -1,7 +1,7 @@
 // All that has happened at the receiver's end since it was switched on. It's only for proofs, which
 // measure the logs and the viewer against it. A time is the number of ticks that had run.
+import ./heard_beat { HeardBeat }
 import ./judge { Input, inputs, judge_after, run_goes_on }
-import ./receiver { HeardBeat }
 import ./rotor { Speed }
 import ./standard { HoleCount, Ticks, line_length, ticks_per_line }
 

@@ -1,8 +1,8 @@
 // What the lock has to say at each tick, worked out from the pulses with no shortcuts. It's only
 // for proofs: the receiver, the logs and the viewer are each proved to agree with it.
 import ./gauge { Verdict }
+import ./heard_beat { HeardBeat }
 import ./pulses
-import ./receiver { HeardBeat }
 import ./standard { HoleCount, Ticks, line_length, ticks_per_line }
 import ./tracker { Tracker }
 

@@ -4,12 +4,13 @@ part proofs/machinery
 
 import ./drilling { Drilling }
 import ./exposure { CameraBeat }
+import ./heard_beat { HeardBeat }
 import ./history { History, during_beat, list_goes_on, lists_join, past_is_kept }
 import ./judge { judge_after }
 import ./kit { Dropout, Kit }
 import ./motor { Motor, Unsteadiness, is_during, may_be_during }
 import ./pulses { Pulses }
-import ./receiver { HeardBeat, LockChanges, Receiver, reports }
+import ./receiver { LockChanges, Receiver, reports }
 import ./rotor { Rotor, Speed, Spin }
 import ./sensor { Sensor, hole_arrives }
 import ./standard { HoleCount, Tick, Ticks, line_length, rated_speed, ticks_per_line }

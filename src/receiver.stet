@@ -6,7 +6,8 @@ must not panic
 part proofs/receiver
 
 import ./flywheel { Flywheel, Sighting }
-import ./gauge { Gauge, Doubt, Verdict }
+import ./gauge { Gauge, Verdict }
+import ./heard_beat { HeardBeat }
 import ./judge {
   Input, Judge, are_lined_up, count_stays, inputs, judge_after, refutes, run_goes_on, stays_lost,
 }
@@ -28,13 +29,6 @@ pub spec fn LockChanges.count(self, ticks: Int) -> Int {
 }
 
 pub spec fn LockChanges.is_in_order(self) -> Bool { (@won else -1) < (@lost else ticks_per_line) }
-
-// A beat's pulses, and what the gauge made of the signal's.
-pub data HeardBeat { signal: Pulses, sensor: Pulses, doubt: Doubt? }
-
-pub spec fn HeardBeat.verdict_at(self, tick: Int) -> Verdict {
-  if @doubt is some(doubt) and doubt.tick == tick { doubt.verdict } else { :sound }
-}
 
 pub type Receiver {
   pub readonly holes: HoleCount,
