@@ -4,13 +4,15 @@
 must not panic
 
 import ./pulses { Pulses }
-import ./standard { Tick, rated_speed, step_length, sync_steps, ticks_per_line }
+import ./standard { Tick, rated_speed, sync_length, ticks_per_line }
 import ./tracker { MeasuredSpeed, Tracker }
 
-const hole_length = sync_steps * step_length
+// How far a steady camera's pulse may seem from its length, beside one tick for its timing.
+const slack = sync_length / 16
 
-// How far a steady camera's pulse may seem from that length, beside one tick for its timing.
-const slack = hole_length / 16
+// A pulse is far too short if it has under this much of its length. If pulses are hidden, those
+// that are left seem to have half of it at most. A wobble alone leaves them two thirds.
+const shortest_fit_percent = 60
 
 // No camera can keep up more than this, with its error and its wobble together.
 const fastest_camera = rated_speed * 285 / 100
@@ -31,7 +33,7 @@ data Pulse { ticks: PulseTicks, began_on_beat: Bool, ended_on_beat: Bool }
 
 type PulseTicks = Int where 1 <= it <= 1 << 25
 type Settling = Int where 0 <= it <= pulses_to_settle
-type Roughness = Int where 0 <= it <= hole_length
+type Roughness = Int where 0 <= it <= sync_length
 
 pub type Gauge {
   good_pulses: Settling = 0,  // those in a row that were in count, and weren't misfits
@@ -45,7 +47,7 @@ pub fn Gauge.new() -> Gauge { Gauge {} }
 
 pub fn Gauge.is_settled(self) -> Bool { @good_pulses == pulses_to_settle }
 
-// Takes a beat, with the signal's tracker as that starts. It judges the first pulse to end in it.
+// Takes a beat, with the signal's tracker as that starts. It times the first pulse to end in it.
 pub inline fn Gauge.read(edit self, camera_disc: Tracker, starts: Pulses, end: Tick?) -> Doubt? {
   if camera_disc.line is none { self = Gauge() }
 
@@ -54,7 +56,7 @@ pub inline fn Gauge.read(edit self, camera_disc: Tracker, starts: Pulses, end: T
 
   // Nearly every pulse is right to within a tick, and changes nothing.
   pace = camera_disc.pace()
-  if @is_settled() and ((tick - began) * pace - hole_length).abs() <= pace { return none }
+  if @is_settled() and ((tick - began) * pace - sync_length).abs() <= pace { return none }
 
   pulse = Pulse {
     ticks: tick - began,
@@ -62,27 +64,27 @@ pub inline fn Gauge.read(edit self, camera_disc: Tracker, starts: Pulses, end: T
     ended_on_beat: tick == 0,
   }
 
-  verdict = @judge(pulse, pace)
+  verdict = @verdict_on(pulse, pace)
   if verdict == :misfit {
     self = Gauge()
   } else if not @is_settled() {
     @good_pulses += 1
   } else if not (pulse.began_on_beat or pulse.ended_on_beat) {
-    @roughness = max(@roughness, hole_length - (pulse.ticks + 1) * pace)
+    @roughness = max(@roughness, sync_length - (pulse.ticks + 1) * pace)
   }
 
   if verdict == :sound { none } else { Doubt { tick, verdict } }
 }
 
-inline fn Gauge.judge(self, pulse: Pulse, pace: MeasuredSpeed) -> Verdict {
+inline fn Gauge.verdict_on(self, pulse: Pulse, pace: MeasuredSpeed) -> Verdict {
   // However it's cut, no pulse passes for that of a camera with half of the real one's speed, or
   // less. No steady camera is over 90% fast.
   claim every speed in 2 * pace..=rated_speed * 19 / 10 {
-    if (pulse.ticks - 1) * speed < hole_length { result == :misfit }
+    if (pulse.ticks - 1) * speed < sync_length { result == :misfit }
   }
 
   // If the pace is the real one, a whole pulse is sound, however slow that is.
-  claim if pace <= 2 * rated_speed and (pulse.ticks * pace - hole_length).abs() < pace {
+  claim if pace <= 2 * rated_speed and (pulse.ticks * pace - sync_length).abs() < pace {
     result == :sound
   }
 
@@ -90,14 +92,16 @@ inline fn Gauge.judge(self, pulse: Pulse, pace: MeasuredSpeed) -> Verdict {
   span = pulse.ticks * pace
   (least, most) = (span - pace, span + pace)
   allowance = slack + 2 * @roughness
-  is_short = most < hole_length - allowance
+  is_short = most < sync_length - allowance
 
-  // If pulses are hidden, the span is half a hole at most. A wobble alone leaves two thirds.
-  is_half = 5 * span < 3 * hole_length and (is_short or 2 * least < hole_length)
-  if is_half and 2 * pace <= fastest_camera { return :misfit }
+  // A rough camera's allowance may excuse a span that's under the limit, but not one that could be
+  // just half of a pulse.
+  is_far_too_short =
+    100 * span < shortest_fit_percent * sync_length and (is_short or 2 * least < sync_length)
+  if is_far_too_short and 2 * pace <= fastest_camera { return :misfit }
   if not pulse.began_on_beat { return :sound }
 
   // With no true edge, it may be just a piece of a much longer pulse.
-  if pulse.ended_on_beat and (is_short or least > hole_length + allowance) { return :misfit }
+  if pulse.ended_on_beat and (is_short or least > sync_length + allowance) { return :misfit }
   if is_short { :clipped } else { :sound }
 }

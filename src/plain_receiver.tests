@@ -125,14 +125,14 @@ type Verdict = sound | clipped | misfit
 type Gauge {
   lit_ticks: Int = longest_gap + 1,  // The first pulse is taken to have begun long ago.
   began_on_beat: Bool = false,
-  has_judged: Bool = false,  // in this beat
+  has_verdict: Bool = false,  // in this beat
   holes_per_tick: F64 = 0.0,
   good_pulses: Int = 0,
   roughness: F64 = 0.0,
 }
 
 fn Gauge.begin_beat(edit self, camera_disc: Tracker) {
-  @has_judged = false
+  @has_verdict = false
   @holes_per_tick = 16.0 * F64(camera_disc.average_speed) / F64(line_length)
   if camera_disc.line is none { (@good_pulses, @roughness) = (0, 0.0) }
 }
@@ -145,11 +145,11 @@ inline fn Gauge.listen(edit self, is_in_pulse: Bool, tick: TickInLine) -> Verdic
   }
 
   ticks = replace(edit @lit_ticks, 0)
-  if ticks == 0 or replace(edit @has_judged, true) { return :sound }
-  @judge(F64(ticks) * @holes_per_tick, ended_on_beat: tick == 0)
+  if ticks == 0 or replace(edit @has_verdict, true) { return :sound }
+  @verdict_on(F64(ticks) * @holes_per_tick, ended_on_beat: tick == 0)
 }
 
-fn Gauge.judge(edit self, length: F64, ended_on_beat: Bool) -> Verdict {
+fn Gauge.verdict_on(edit self, length: F64, ended_on_beat: Bool) -> Verdict {
   error = (length - 1.0).abs() - @holes_per_tick
   is_wrong = error > 1.0 / 16.0 + 2.0 * @roughness
   could_be_double = 2.0 * 8.0 * @holes_per_tick <= 2.85

@@ -1,9 +1,8 @@
 // The sensor beside a disc's timing ring, which gives a pulse as each timing hole arrives.
 import ./pulses { Pulses }
 import ./rotor { Rotor, Speed }
-import ./standard { Tick, line_length, step_length, sync_steps, ticks_per_line }
+import ./standard { Tick, line_length, sync_length, ticks_per_line }
 
-const hole_length = sync_steps * step_length
 const last_tick = ticks_per_line - 1
 
 pub type Sensor {
@@ -35,10 +34,10 @@ pub inline fn Sensor.watch(edit self, rotor: Rotor, speed: Speed) -> Pulses {
   var pulses = Pulses(), line = rotor.line
   (angle, last_speed) = (rotor.angle_in_line, replace(edit @last_speed, speed))
   end = angle + last_tick * speed
-  starts_lit = angle < hole_length and not @was_lit and line != 0
+  starts_lit = angle < sync_length and not @was_lit and line != 0
 
   if line_length <= end < 2 * line_length and not starts_lit and line + 1 < rotor.holes {
-    @was_lit = end < line_length + hole_length
+    @was_lit = end < line_length + sync_length
     return Pulses.one(ticks_to_cover(line_length - angle, speed, last_speed))
   }
 
@@ -54,7 +53,7 @@ pub inline fn Sensor.watch(edit self, rotor: Rotor, speed: Speed) -> Pulses {
     if line != 0 { pulses.add((passed * line_length - angle - 1) / speed + 1) }
   }
 
-  @was_lit = end % line_length < hole_length and line != 0
+  @was_lit = end % line_length < sync_length and line != 0
   pulses
 }
 
@@ -71,7 +70,7 @@ pub inline fn Sensor.first_end(self, rotor: Rotor, speed: Speed) -> Tick? {
     not hole_leaves(rotor, speed, @was_lit, tick)
   }
 
-  var to_go = hole_length - rotor.angle_in_line
+  var to_go = sync_length - rotor.angle_in_line
   if not rotor.is_at_timing_hole() {
     if @was_lit { return 0 }
     to_go += if rotor.line + 1 < rotor.holes { line_length } else { 2 * line_length }

@@ -31,6 +31,9 @@ pub const line_length = 1 << line_bits
 pub const step_length = line_length / steps_per_line
 pub const rated_speed = step_length
 
+// The angle that a sync pulse lasts for, which is the width of a timing hole.
+pub const sync_length = sync_steps * step_length
+
 // The power sent to a motor, given as the speed that a perfect motor would reach with it.
 pub const max_drive = 2 * rated_speed
 
