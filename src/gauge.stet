@@ -55,7 +55,7 @@ pub inline fn Gauge.read(edit self, camera_disc: Tracker, starts: Pulses, end: T
   began = if start < tick { start } else { -1 - camera_disc.gap }
 
   // Nearly every pulse is right to within a tick, and changes nothing.
-  pace = camera_disc.pace()
+  pace = camera_disc.average_speed
   if @is_settled() and ((tick - began) * pace - sync_length).abs() <= pace { return none }
 
   pulse = Pulse {

@@ -68,7 +68,7 @@ pub inline fn Receiver.step(edit self, signal: u8, sensor_is_lit: Bool) uses not
   // With no angles, or none that it can trust, it only matches speed.
   @drive = @servo.steer(
     camera_speed: F64(@camera_speed) / F64(rated_speed),
-    own_speed: F64(@own_disc.speed()) / F64(rated_speed),
+    own_speed: F64(@own_disc.current_speed()) / F64(rated_speed),
     lines_behind: if @is_holding { 0.0 } else { F64(behind else 0) / F64(line_length) },
   )
 
@@ -105,7 +105,7 @@ fn Receiver.choose_speed(edit self, beat: BeatSoFar) {
   if @is_holding {
     @camera_speed = @speed_to_hold
   } else if is_in_count {
-    @camera_speed = @camera_disc.speed()
+    @camera_speed = @camera_disc.current_speed()
     @speed_to_hold += (@camera_speed - @speed_to_hold) / 16
   }
 }
@@ -230,7 +230,7 @@ inline fn Tracker.listen(edit self, is_in_pulse: Bool) -> Bool {
 fn Tracker.angle(self) -> Int? { (try @line) * line_length + @gap * @average_speed }
 
 // Once a pulse is overdue, the disc has to be slower than its average says.
-fn Tracker.speed(self) -> MeasuredSpeed {
+fn Tracker.current_speed(self) -> MeasuredSpeed {
   if @gap * @average_speed > longest_double_gap {
     longest_double_gap / @gap
   } else {

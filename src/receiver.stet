@@ -126,12 +126,12 @@ pub inline fn Receiver.step(
       and camera.wander <= tolerance
       and not @flywheel.is_holding()
       and behind is some(angle) {
-    @flywheel.follow(@camera_disc.pace())
-    @drive = @servo.steer(@camera_disc.pace(), @own_disc.pace(), angle)
+    @flywheel.follow(@camera_disc.average_speed)
+    @drive = @servo.steer(@camera_disc.average_speed, @own_disc.average_speed, angle)
   } else {
     is_in_count = @camera_disc.line is not none
     @flywheel.update(Sighting {
-      speed: if is_in_count { @camera_disc.pace() } else { none },
+      speed: if is_in_count { @camera_disc.average_speed } else { none },
       wander: camera.wander,
       lost_pulse: camera_before.lacks_pulse(signal),
       is_settled: is_in_count and @gauge.is_settled(),
@@ -139,12 +139,12 @@ pub inline fn Receiver.step(
 
     // With no angles, or none that it can trust, it only matches speed.
     to_close = if @flywheel.is_holding() { 0 } else { behind else 0 }
-    @drive = @servo.steer(@flywheel.speed, @own_disc.speed(), to_close)
+    @drive = @servo.steer(@flywheel.speed, @own_disc.current_speed(), to_close)
   }
 
   // The lock can only change if it's pending, if a picture begins, or if the discs part or a pulse
   // is in doubt while it's counting.
-  drift = (@camera_disc.pace() - @own_disc.pace()).abs() * ticks_per_line
+  drift = (@camera_disc.average_speed - @own_disc.average_speed).abs() * ticks_per_line
   stayed_in_line = beat.doubt is none
     and behind is some(angle)
     and angle.abs() + drift + camera.wander + own.wander <= tolerance

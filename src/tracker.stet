@@ -29,7 +29,7 @@ type LineNumber = Int where 0 <= it < max_holes
 pub type Tracker {
   pub readonly holes: HoleCount,
   pub readonly gap: Gap = longest_gap,  // ticks since the last pulse began
-  average_speed: MeasuredSpeed = 1,
+  pub readonly average_speed: MeasuredSpeed = 1,  // how far `angle` moves in a tick with no pulse
   pub readonly line: LineNumber? = none,  // the line that the last pulse began, if we're in count
 }
   // It's only in count while the next pulse isn't overdue.
@@ -43,7 +43,8 @@ pub fn Tracker.new(holes: HoleCount) -> Tracker { Tracker { holes } }
 pub data Course {
   picture_began: Bool = false,
 
-  // At no tick was the angle farther than this from a steady run, at `pace`, to where it ended.
+  // At no tick was the angle farther than this from a steady run, at the average speed, to where it
+  // ended.
   wander: Wander = 0,
 }
 
@@ -55,17 +56,17 @@ pub type Wander = Int where 0 <= it <= wild
 // Takes ticks at which no pulse begins.
 pub inline fn Tracker.wait(edit self, ticks: Ticks) {
   // The angle runs on steadily, for no more than two and a half lines after the last pulse.
-  claim @pace() == old @pace() and @holes == old @holes
+  claim @average_speed == old @average_speed and @holes == old @holes
   claim if (@line, @angle()) is (some(line), some(angle)) {
     old @line == line
       and old @angle() is some(was)
-      and angle == was + ticks * @pace()
+      and angle == was + ticks * @average_speed
       and 2 * (angle - line * line_length) <= 5 * line_length
   }
 
   // It doesn't lose count any sooner, unless the disc counts as stopped.
   claim if (old @line, old @angle()) is (some(line), some(was)) and @line is none {
-    2 * (was + ticks * @pace() - line * line_length) > 5 * line_length
+    2 * (was + ticks * @average_speed - line * line_length) > 5 * line_length
       or old @gap + ticks >= longest_gap
   }
 
@@ -78,7 +79,7 @@ pub inline fn Tracker.wait(edit self, ticks: Ticks) {
 // Takes a tick at which a pulse begins. A picture begins at the one just after the missing pulse.
 pub inline fn Tracker.hear(edit self) -> Course {
   // A picture begins exactly at a gap of about two lines, unless the count says that it's too soon.
-  spec run = min(old @gap + 1, longest_gap) * old @pace()
+  spec run = min(old @gap + 1, longest_gap) * old @average_speed
   claim result.picture_began
     == (3 * line_length < 2 * run <= 5 * line_length and (old @line else @holes - 1) == @holes - 1)
   claim result.picture_began == @is_at_start() and @holes == old @holes
@@ -197,9 +198,6 @@ fn Tracker.follow_any(edit self, pulses: Pulses) -> Course {
   }
 }
 
-// How far `angle` moves in a tick without a pulse.
-pub fn Tracker.pace(self) -> MeasuredSpeed { @average_speed }
-
 // How far the disc is past the start of a picture, or none if we've lost count. During the first
 // line, which has no pulse, it runs on past a whole turn.
 pub fn Tracker.angle(self) -> Int? { (try @line) * line_length + @gap * @average_speed }
@@ -207,8 +205,8 @@ pub fn Tracker.angle(self) -> Int? { (try @line) * line_length + @gap * @average
 // Whether the last tick had a picture's first pulse, which is at the start of its second line.
 pub spec fn Tracker.is_at_start(self) -> Bool { @angle() == line_length }
 
-// Once a pulse is overdue, the disc has to be slower than its average says.
-pub fn Tracker.speed(self) -> MeasuredSpeed {
+// This is the average, until a pulse is overdue. Then the disc has to be slower than that.
+pub fn Tracker.current_speed(self) -> MeasuredSpeed {
   if @gap * @average_speed > longest_double_gap {
     longest_double_gap / @gap
   } else {

@@ -6,7 +6,7 @@ data Listener { tracker: Tracker, was_in_pulse: Bool = true }
 
 fn Listener.new(holes: HoleCount) -> Listener { Listener { tracker: Tracker(holes) } }
 fn Listener.angle(self) -> Int? { @tracker.angle() }
-fn Listener.speed(self) -> Int { @tracker.speed() }
+fn Listener.speed(self) -> Int { @tracker.current_speed() }
 
 fn Listener.listen(edit self, is_in_pulse: Bool) -> Bool {
   was_in_pulse = replace(edit @was_in_pulse, is_in_pulse)

@@ -42,7 +42,7 @@ proof fn stays_in_line(judge: Judge, beat: HeardBeat) {
 spec fn ends_well_in_line(judge: Judge, beat: HeardBeat) -> Bool {
   (camera, own) =
     (judge.camera.run(beat.signal, ticks_per_line), judge.own.run(beat.sensor, ticks_per_line))
-  drift = (camera.tracker.pace() - own.tracker.pace()).abs() * ticks_per_line
+  drift = (camera.tracker.average_speed - own.tracker.average_speed).abs() * ticks_per_line
   spare = tolerance - drift - camera.wander - own.wander
   are_within(camera.tracker.angle(), own.tracker.angle(), judge.camera.holes, spare)
 }
@@ -58,7 +58,7 @@ proof fn was_in_line(judge: Judge, beat: HeardBeat, ticks: Ticks) {
   tracker.wander_is_a_bound(judge.camera, beat.signal, ticks, ticks_per_line)
   tracker.wander_is_a_bound(judge.own, beat.sensor, ticks, ticks_per_line)
 
-  spec gain = camera_end.tracker.pace() - own_end.tracker.pace()
+  spec gain = camera_end.tracker.average_speed - own_end.tracker.average_speed
   prove ((ticks_per_line - ticks) * gain).abs() <= ticks_per_line * gain.abs()
 
   spec apart = (camera_end.tracker.angle() else 0) - (own_end.tracker.angle() else 0)
@@ -146,7 +146,7 @@ proof fn drifts_steadily(camera: Tracker, own: Tracker, ticks: Ticks, all: Ticks
   lined_up_means(camera.after_wait(all), own.after_wait(all), camera.holes)
   tracker.runs_steadily(camera, ticks, all)
   tracker.runs_steadily(own, ticks, all)
-  spec gain = camera.pace() - own.pace()
+  spec gain = camera.average_speed - own.average_speed
   prove 0 <= ticks * gain <= all * gain or all * gain <= ticks * gain <= 0
 }
 

@@ -46,10 +46,10 @@ proof fn one_pulse(tracker: Tracker, pulses: Pulses, tick: Tick) {
 // If a wait leaves it in count, so does a shorter one.
 pub proof fn runs_steadily(tracker: Tracker, ticks: Ticks, all: Ticks) {
   require ticks <= all, tracker.after_wait(all).angle() is not none
-  claim 0 <= all * tracker.pace() <= longest_double_gap
+  claim 0 <= all * tracker.average_speed <= longest_double_gap
   claim tracker.angle() is some(angle)
-    and tracker.after_wait(ticks).angle() == angle + ticks * tracker.pace()
-    and tracker.after_wait(all).angle() == angle + all * tracker.pace()
+    and tracker.after_wait(ticks).angle() == angle + ticks * tracker.average_speed
+    and tracker.after_wait(all).angle() == angle + all * tracker.average_speed
 }
 
 proof fn waits_add_up(tracker: Tracker, ticks: Ticks) {
@@ -70,7 +70,7 @@ pub proof fn wander_is_a_bound(tracker: Tracker, pulses: Pulses, from: Ticks, to
   claim before.starts <= after.starts
   claim if after.wander < wild and after.tracker.angle() is not none {
     before.tracker.angle() is not none
-      and (before.distance() + (to - from) * after.tracker.pace() - after.distance()).abs()
+      and (before.distance() + (to - from) * after.tracker.average_speed - after.distance()).abs()
         <= after.wander
   }
 
@@ -87,7 +87,12 @@ proof fn wander_of_tick(tracker: Tracker, has_pulse: Bool, ticks: Ticks) {
   spec turn = if next.is_at_start() { tracker.holes * line_length } else { 0 }
   claim if wander < wild and next.angle() is some(angle) {
     tracker.angle() is some(was)
-      and (was + tracker.pace() - angle - turn + ticks * (next.pace() - tracker.pace())).abs()
-        <= wander
+      and (
+        was
+          + tracker.average_speed
+          - angle
+          - turn
+          + ticks * (next.average_speed - tracker.average_speed)
+      ).abs() <= wander
   }
 }
