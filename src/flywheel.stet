@@ -6,7 +6,7 @@ import ./standard { line_length, rated_speed }
 import ./tracker { MeasuredSpeed, Wander }
 
 // Clipped pulses can't make a steady camera's angle wander by this much in a beat.
-const most_steady_wander = line_length / 4
+pub const most_steady_wander = line_length / 4
 
 // The speed to hold is averaged over about this many beats, so a clipped pulse hardly moves it.
 const smoothing = 16

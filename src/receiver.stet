@@ -5,7 +5,6 @@ must not panic
 
 part proofs/receiver
 
-import ./flywheel { Flywheel, Sighting }
 import ./gauge { Gauge, Verdict }
 import ./heard_beat { HeardBeat }
 import ./judge {
@@ -13,8 +12,8 @@ import ./judge {
 }
 import ./lock { Lock, Observation }
 import ./pulses { Pulses }
-import ./servo { Servo }
 import ./standard { Drive, HoleCount, Tick, Ticks, line_length, ticks_per_line }
+import ./steering { Steering }
 import ./tracker { Tracker }
 
 // The discs line up while they're no further apart than this.
@@ -35,9 +34,8 @@ pub type Receiver {
   camera_disc: Tracker,
   own_disc: Tracker,
   gauge: Gauge = Gauge(),
-  servo: Servo,
+  steering: Steering,
   lock: Lock,
-  flywheel: Flywheel = Flywheel(),
   pub readonly drive: Drive = 0,
   pub readonly heard: ProofOnly<List<Input>> = proof_only([]),  // at each tick so far
 }
@@ -61,7 +59,7 @@ pub fn Receiver.new(holes: HoleCount, motor_lag_lines: F64) -> Receiver {
     holes,
     camera_disc: Tracker(holes),
     own_disc: Tracker(holes),
-    servo: Servo(holes, motor_lag_lines),
+    steering: Steering(holes, motor_lag_lines),
     lock: Lock(),
   }
 }
@@ -116,56 +114,35 @@ pub inline fn Receiver.step(
   beat = HeardBeat { signal, sensor, doubt: @gauge.read(@camera_disc, signal, pulse_end) }
   proof run_goes_on(@holes, @heard, beat, ticks_per_line)
   @heard = proof_only(@heard + inputs(beat))
-  (camera_before, own_before) = (@camera_disc, @own_disc)
-  camera = @camera_disc.follow(signal)
-  own = @own_disc.follow(sensor)
+  camera = @camera_disc.track(signal)
+  own = @own_disc.track(sensor)
   behind = angle_behind(@camera_disc, @own_disc, @holes)
-
-  // Most beats have a pulse that comes when it should, which can't change the flywheel's mode.
-  if signal != Pulses()
-      and camera.wander <= tolerance
-      and not @flywheel.is_holding()
-      and behind is some(angle) {
-    @flywheel.follow(@camera_disc.average_speed)
-    @drive = @servo.steer(@camera_disc.average_speed, @own_disc.average_speed, angle)
-  } else {
-    is_in_count = @camera_disc.line is not none
-    @flywheel.update(Sighting {
-      speed: if is_in_count { @camera_disc.average_speed } else { none },
-      wander: camera.wander,
-      lost_pulse: camera_before.lacks_pulse(signal),
-      is_settled: is_in_count and @gauge.is_settled(),
-    })
-
-    // With no angles, or none that it can trust, it only matches speed.
-    to_close = if @flywheel.is_holding() { 0 } else { behind else 0 }
-    @drive = @servo.steer(@flywheel.speed, @own_disc.current_speed(), to_close)
-  }
+  @drive = @steering.steer(camera, own, behind, @gauge)
 
   // The lock can only change if it's pending, if a picture begins, or if the discs part or a pulse
   // is in doubt while it's counting.
   drift = (@camera_disc.average_speed - @own_disc.average_speed).abs() * ticks_per_line
   stayed_in_line = beat.doubt is none
     and behind is some(angle)
-    and angle.abs() + drift + camera.wander + own.wander <= tolerance
+    and angle.abs() + drift + camera.course.wander + own.course.wander <= tolerance
   proof if stayed_in_line { stays_in_line(judge, beat) }
   proof quiet_beat(judge, beat)
   if stayed_in_line and @lock.is_claimed() { return LockChanges {} }
-  if not (camera.picture_began or @lock.is_pending())
+  if not (camera.course.picture_began or @lock.is_pending())
       and (stayed_in_line or not @lock.is_counting()) {
     return LockChanges {}
   }
 
   var replay = Replay {
     holes: @holes,
-    camera_disc: camera_before,
-    own_disc: own_before,
+    camera_disc: camera.before,
+    own_disc: own.before,
     lock: @lock,
   }
 
   replay.run(beat, proof_only(judge))
   (@camera_disc, @own_disc, @lock) = (replay.camera_disc, replay.own_disc, replay.lock)
-  if replay.changes.won is not none { @flywheel.trust() }
+  if replay.changes.won is not none { @steering.trust_camera() }
   replay.changes
 }
 

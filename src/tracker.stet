@@ -165,6 +165,16 @@ pub inline fn Tracker.follow(edit self, pulses: Pulses) -> Course {
   @follow_any(pulses)
 }
 
+// One beat of a tracker, from start to end.
+pub data Track { before: Tracker, pulses: Pulses, course: Course, after: Tracker }
+
+// Takes a whole beat, as `follow` does, and returns all that there is to know of it.
+pub inline fn Tracker.track(edit self, pulses: Pulses) -> Track {
+  before = self
+  course = @follow(pulses)
+  Track { before, pulses, course, after: self }
+}
+
 // The speed that each of the usual gaps stands for, to save a division.
 const usual_speeds: [MeasuredSpeed; 256] = speeds_by_gap()
 
@@ -207,7 +217,7 @@ pub spec fn Tracker.is_at_start(self) -> Bool { @angle() == line_length }
 
 // This is the average, until a pulse is overdue. Then the disc has to be slower than that.
 pub fn Tracker.current_speed(self) -> MeasuredSpeed {
-  if @gap * @average_speed > longest_double_gap {
+  if @line is none and @gap * @average_speed > longest_double_gap {
     longest_double_gap / @gap
   } else {
     @average_speed
