@@ -52,8 +52,15 @@ pub fn Lock.is_claimed(self) -> Bool {
   @is_won
 }
 
+// Whether a beat could change it. That's only if it's pending, if a picture begins before it's won,
+// or if the discs may have parted while it's counting.
+pub inline fn Lock.could_change(self, stayed_in_line: Bool, picture_began: Bool) -> Bool {
+  if stayed_in_line and @is_won { return false }
+  picture_began or @is_pending() or (@is_counting() and not stayed_in_line)
+}
+
 // Whether it has counted enough pictures, and only lacks the sensor's pulse.
-pub fn Lock.is_pending(self) -> Bool { @starts > pictures_needed and not @is_won }
+fn Lock.is_pending(self) -> Bool { @starts > pictures_needed and not @is_won }
 
 // If this is false, nothing but the start of a picture can change it.
 pub fn Lock.is_counting(self) -> Bool { @starts > 0 }

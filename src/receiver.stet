@@ -14,7 +14,7 @@ import ./lock { Lock, Observation }
 import ./pulses { Pulses }
 import ./standard { Drive, HoleCount, Tick, Ticks, line_length, ticks_per_line }
 import ./steering { Steering }
-import ./tracker { Tracker }
+import ./tracker { Track, Tracker }
 
 // The discs line up while they're no further apart than this.
 const tolerance = line_length / 16
@@ -114,24 +114,17 @@ pub inline fn Receiver.step(
   beat = HeardBeat { signal, sensor, doubt: @gauge.read(@camera_disc, signal, pulse_end) }
   proof run_goes_on(@holes, @heard, beat, ticks_per_line)
   @heard = proof_only(@heard + inputs(beat))
+
   camera = @camera_disc.track(signal)
   own = @own_disc.track(sensor)
   behind = angle_behind(@camera_disc, @own_disc, @holes)
   @drive = @steering.steer(camera, own, behind, @gauge)
 
-  // The lock can only change if it's pending, if a picture begins, or if the discs part or a pulse
-  // is in doubt while it's counting.
-  drift = (@camera_disc.average_speed - @own_disc.average_speed).abs() * ticks_per_line
-  stayed_in_line = beat.doubt is none
-    and behind is some(angle)
-    and angle.abs() + drift + camera.course.wander + own.course.wander <= tolerance
+  // Few beats can matter to the lock, and only those are gone through again for it.
+  stayed_in_line = beat.doubt is none and was_in_line_throughout(camera, own, behind)
   proof if stayed_in_line { stays_in_line(judge, beat) }
   proof quiet_beat(judge, beat)
-  if stayed_in_line and @lock.is_claimed() { return LockChanges {} }
-  if not (camera.course.picture_began or @lock.is_pending())
-      and (stayed_in_line or not @lock.is_counting()) {
-    return LockChanges {}
-  }
+  if not @lock.could_change(stayed_in_line, camera.course.picture_began) { return LockChanges {} }
 
   var replay = Replay {
     holes: @holes,
@@ -144,6 +137,13 @@ pub inline fn Receiver.step(
   (@camera_disc, @own_disc, @lock) = (replay.camera_disc, replay.own_disc, replay.lock)
   if replay.changes.won is not none { @steering.trust_camera() }
   replay.changes
+}
+
+// Whether the discs ended a beat in line, with so much to spare that they can't have parted in it.
+inline fn was_in_line_throughout(camera: Track, own: Track, behind: Int?) -> Bool {
+  drift = (camera.after.average_speed - own.after.average_speed).abs() * ticks_per_line
+  behind is some(angle)
+    and angle.abs() + drift + camera.course.wander + own.course.wander <= tolerance
 }
 
 // Goes through a beat again, to show the lock each tick that could matter to it.
