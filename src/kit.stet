@@ -5,6 +5,7 @@ import ./disc { Degrees, Disc, Plan }
 import ./drilling { Discs, Drilling }
 import ./motor { Faults, Seconds }
 import ./stage { Silhouette }
+import ./standard { HoleCount, ticks_per_line }
 
 pub type PictureRate = F64 where 0.1 <= it <= 1000.0
 
@@ -27,5 +28,11 @@ pub data Kit {
 Kit is Json
 
 pub fn parse(source: [u8]) -> Kit { json.decode_strict<Kit>(source, accepts_non_finite: false) }
+
+pub fn Kit.lines_per_second(self, holes: HoleCount) -> F64 { @pictures_per_second * F64(holes) }
+
+pub fn Kit.ticks_per_second(self, holes: HoleCount) -> F64 {
+  @lines_per_second(holes) * F64(ticks_per_line)
+}
 
 pub fn Kit.discs(self) -> Discs { Discs(Disc(@disc), @camera_drilling, @receiver_drilling) }

@@ -57,6 +57,19 @@ pub spec fn are_turns_since(time: Int, history: History, turns: [Turn]) -> Bool 
     and every turn in turns { turn.lines == history.lines_by(turn.tick) }
 }
 
+// The camera's start is truncated, and the receiver's is rounded. The difference is meant: making
+// them alike would move one disc by a hair, which is enough to change a kit's run.
+fn camera_start(kit: Kit, holes: HoleCount) -> Rotor {
+  angle = kit.camera_start_degrees / 360.0 * F64(holes * line_length)
+  Rotor(holes, angle.to_int() else panic("the start is within a turn"))
+}
+
+// Rounding gives the same place for -350.1 degrees as for 9.9, though their floats disagree.
+fn receiver_start(kit: Kit, holes: HoleCount) -> Rotor {
+  angle = kit.receiver_start_degrees.floor_mod(360.0) / 360.0 * F64(holes * line_length)
+  Rotor(holes, angle.round().to_int() else panic("the start is within a turn"))
+}
+
 // Everything that doesn't depend on the servo. That includes the unsteadiness of the receiver's
 // motor, which is worked out here to even out the load.
 pub type CameraEnd {
@@ -74,19 +87,15 @@ pub type CameraEnd {
 
 // The camera is already on the air.
 pub fn CameraEnd.new(kit: Kit, holes: HoleCount) -> CameraEnd {
-  lines_per_second = kit.pictures_per_second * F64(holes)
-  start = (kit.camera_start_degrees / 360.0 * F64(holes * line_length)).to_int()
-    else panic("the start is within a turn")
-
-  var motor = Motor(kit.camera_motor, 1.0 / lines_per_second)
+  var motor = Motor(kit.camera_motor, 1.0 / kit.lines_per_second(holes))
   motor.warm_up()
   CameraEnd {
-    rotor: Rotor(holes, start),
+    rotor: camera_start(kit, holes),
     motor,
     unsteadiness: Unsteadiness(kit.camera_motor, seed: 1),
     own_unsteadiness: Unsteadiness(kit.receiver_motor, seed: 2),
     dropouts: kit.dropouts,
-    ticks_per_second: lines_per_second * F64(ticks_per_line),
+    ticks_per_second: kit.ticks_per_second(holes),
   }
 }
 
@@ -195,14 +204,7 @@ pub type ReceiverEnd {
 pub fn ReceiverEnd.new(kit: Kit, holes: HoleCount) -> ReceiverEnd {
   claim result.history.holes == holes and result.history.end() == 0
 
-  lines_per_second = kit.pictures_per_second * F64(holes)
-
-  // Rounding gives the same place for -350.1 degrees as for 9.9, though their floats disagree.
-  turned = kit.receiver_start_degrees.floor_mod(360.0) / 360.0
-  start =
-    (turned * F64(holes * line_length)).round().to_int() else panic("the start is within a turn")
-
-  rotor = Rotor(holes, start)
+  (rotor, lines_per_second) = (receiver_start(kit, holes), kit.lines_per_second(holes))
   is_at_mark = rotor.angle() == 0
   ReceiverEnd {
     rotor,

@@ -36,8 +36,7 @@ pub fn Television.new(kit: Kit, beats_per_log: Size = usual_beats_per_log) -> Te
   camera_end.run(0, edit log)
   receiver_end.run(edit log)
   camera = Frozen.of(Camera(discs.camera, kit.silhouettes))
-  ticks_per_second = kit.pictures_per_second * F64(holes) * F64(ticks_per_line)
-  viewer = Viewer(holes, ticks_per_second, log, receiver_end.history)
+  viewer = Viewer(holes, kit.ticks_per_second(holes), log, receiver_end.history)
   Television { discs, camera, viewer, camera_end, receiver_end, beats_per_log }
 }
 
