@@ -3,7 +3,7 @@
 // line.
 must not panic
 
-import ./pulses { Pulses }
+import ./pulses { Signal }
 import ./standard { Tick, rated_speed, sync_length, ticks_per_line }
 import ./tracker { MeasuredSpeed, Tracker }
 
@@ -48,10 +48,10 @@ pub fn Gauge.new() -> Gauge { Gauge {} }
 pub fn Gauge.is_settled(self) -> Bool { @good_pulses == pulses_to_settle }
 
 // Takes a beat, with the signal's tracker as that starts. It times the first pulse to end in it.
-pub inline fn Gauge.read(edit self, camera_disc: Tracker, starts: Pulses, end: Tick?) -> Doubt? {
+pub inline fn Gauge.read(edit self, camera_disc: Tracker, signal: Signal) -> Doubt? {
   if camera_disc.line is none { self = Gauge() }
 
-  (tick, start) = (try end, starts.first())
+  (tick, start) = (try signal.first_end, signal.starts.first())
   began = if start < tick { start } else { -1 - camera_disc.gap }
 
   // Nearly every pulse is right to within a tick, and changes nothing.

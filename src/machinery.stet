@@ -9,11 +9,11 @@ import ./history { History, during_beat, list_goes_on, lists_join, past_is_kept 
 import ./judge { judge_after }
 import ./kit { Dropout, Kit }
 import ./motor { Motor, Unsteadiness, is_during, may_be_during }
-import ./pulses { Pulses }
+import ./pulses { Pulses, Signal }
 import ./receiver { LockChanges, Receiver, reports }
 import ./rotor { Rotor, Speed, Spin }
 import ./sensor { Sensor, hole_arrives }
-import ./standard { HoleCount, Tick, Ticks, line_length, rated_speed, ticks_per_line }
+import ./standard { HoleCount, Ticks, line_length, rated_speed, ticks_per_line }
 
 // The receiver's end of the wire, as a beat starts.
 pub data OwnBeat { spin: Spin, drive: u32 }
@@ -29,8 +29,7 @@ pub data Logbook {
   // These are filled in at the camera's end.
   times: List<F64> = [],
   camera: List<CameraBeat> = [],
-  signal: List<Pulses> = [],
-  pulse_ends: List<Tick?> = [],  // when the signal first left the sync level
+  signal: List<Signal> = [],
   own_pulls: List<F64> = [],
 
   // These are filled in at the receiver's end.
@@ -128,7 +127,12 @@ pub simd fn CameraEnd.run(edit self, beats: Size, edit log: Logbook) {
 
   // The pulses that are sent to the receiver are exactly the signal's, even where two logs join.
   claim every beat in 0..beats {
-    are_pulses_of(log.signal[beat], log.camera[beat], holes, (old self).was_sync(log.camera, beat))
+    are_pulses_of(
+      log.signal[beat].starts,
+      log.camera[beat],
+      holes,
+      (old self).was_sync(log.camera, beat),
+    )
   }
 
   claim @rotor.holes == holes and @sensor.was_lit == (old self).was_sync(log.camera, beats)
@@ -136,8 +140,7 @@ pub simd fn CameraEnd.run(edit self, beats: Size, edit log: Logbook) {
   log.first_tick = @tick
   resize(edit log.times, beats, 0.0)
   resize(edit log.own_pulls, beats, 0.0)
-  resize(edit log.signal, beats, Pulses())
-  resize(edit log.pulse_ends, beats, none)
+  resize(edit log.signal, beats, Signal {})
   resize(edit log.camera, beats + 1, CameraBeat {
     spin: Spin(@rotor, 0),
     is_wire_dead: false,
@@ -155,7 +158,6 @@ pub simd fn CameraEnd.run(edit self, beats: Size, edit log: Logbook) {
     @dropouts.filter(dropout => may_be_during(times, dropout.from_seconds, dropout.for_seconds))
   edit camera = log.camera[..beats + 1]
   edit signal = log.signal[..beats]
-  edit pulse_ends = log.pulse_ends[..beats]
   var rotor = @rotor, sensor = @sensor, line_began = @line_began, tick = @tick
   for beat in 0..beats {
     invariant rotor.holes == holes and sensor.was_lit == (old self).was_sync(camera, beat)
@@ -165,18 +167,9 @@ pub simd fn CameraEnd.run(edit self, beats: Size, edit log: Logbook) {
       dropouts.any(dropout => is_during(times[beat], dropout.from_seconds, dropout.for_seconds))
     camera[beat] = CameraBeat { spin: Spin(rotor, speed), is_wire_dead, line_began }
 
-    // A dead wire is black, so a pulse that it cuts off seems to end like any other.
-    pulse_ends[beat] = if not is_wire_dead {
-      sensor.first_end(rotor, speed)
-    } else if sensor.was_lit {
-      0
-    } else {
-      none
-    }
-
     spec was_sync = sensor.was_lit
-    signal[beat] = if is_wire_dead { sensor.miss() } else { sensor.watch(rotor, speed) }
-    prove are_pulses_of(signal[beat], camera[beat], holes, was_sync)
+    signal[beat] = if is_wire_dead { sensor.miss() } else { sensor.send(rotor, speed) }
+    prove are_pulses_of(signal[beat].starts, camera[beat], holes, was_sync)
 
     tick += ticks_per_line
     if rotor.advance(speed, ticks_per_line) { line_began = tick - rotor.angle_in_line / speed }
@@ -240,8 +233,8 @@ pub simd fn ReceiverEnd.run(edit self, edit log: Logbook) {
 
   // The receiver hears just the pulses that the camera's end logged.
   claim every time in first..@history.end() {
-    (old log.signal).get((time - first) / ticks_per_line) is some(pulses)
-      and @history.heard[time].signal == pulses.has((time - first) % ticks_per_line)
+    (old log.signal).get((time - first) / ticks_per_line) is some(sent)
+      and @history.heard[time].signal == sent.starts.has((time - first) % ticks_per_line)
   }
 
   beats = log.times.size
@@ -250,7 +243,6 @@ pub simd fn ReceiverEnd.run(edit self, edit log: Logbook) {
   resize(edit log.own, beats + 1, OwnBeat { spin: Spin(@rotor, 0), drive: 0 })
 
   (times, pulls, signal) = (log.times[..beats], log.own_pulls[..beats], log.signal[..beats])
-  pulse_ends = log.pulse_ends[..beats]
   drags = @motor.drags_near(times)
   edit own = log.own[..beats + 1]
   var rotor = @rotor, sensor = @sensor, lines = @lines
@@ -263,8 +255,8 @@ pub simd fn ReceiverEnd.run(edit self, edit log: Logbook) {
     speed = @motor.update(@receiver.drive, pulls[beat], drags, () => times[beat])
     own[beat] = OwnBeat { spin: Spin(rotor, speed), drive: u32(@receiver.drive) }
     sensed = sensor.watch(rotor, speed)
-    spec heard = @receiver.next_beat(signal[beat], pulse_ends[beat], sensed)
-    changes = @receiver.step(signal[beat], pulse_ends[beat], sensed)
+    spec heard = @receiver.next_beat(signal[beat], sensed)
+    changes = @receiver.step(signal[beat], sensed)
     start = log.first_tick + beat * ticks_per_line
     spec earlier: History = @history
     spec earlier_turns = log.turns

@@ -16,6 +16,9 @@ spec fn is_packed(bytes: u64) -> Bool {
 
 pub Pulses is Equal
 
+// One beat of the signal's sync pulses: when they begin, and the first tick at which one ends.
+pub data Signal { starts: Pulses = Pulses(), first_end: Tick? = none }
+
 // Whether a pulse begins at this tick.
 pub spec fn Pulses.has(self, tick: Int) -> Bool {
   opaque

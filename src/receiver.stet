@@ -11,7 +11,7 @@ import ./judge {
   Input, Judge, are_lined_up, count_stays, inputs, judge_after, refutes, run_goes_on, stays_lost,
 }
 import ./lock { Lock, Observation }
-import ./pulses { Pulses }
+import ./pulses { Pulses, Signal }
 import ./standard { Drive, HoleCount, Tick, Ticks, line_length, ticks_per_line }
 import ./steering { Steering }
 import ./tracker { Track, Tracker }
@@ -78,44 +78,34 @@ pub spec fn reports(changes: LockChanges, judge: Judge, beat: HeardBeat, ticks: 
 }
 
 // What it would make of these pulses, if they came next.
-pub spec fn Receiver.next_beat(
-  self,
-  signal: Pulses,
-  pulse_end: Tick?,
-  sensor: Pulses,
-) -> HeardBeat {
+pub spec fn Receiver.next_beat(self, signal: Signal, sensor: Pulses) -> HeardBeat {
   opaque
 
-  claim result.signal == signal and result.sensor == sensor
+  claim result.signal == signal.starts and result.sensor == sensor
 
   var gauge = @gauge
-  doubt = gauge.read(@camera_disc, signal, pulse_end)
-  HeardBeat { signal, sensor, doubt }
+  doubt = gauge.read(@camera_disc, signal)
+  HeardBeat { signal: signal.starts, sensor, doubt }
 }
 
-// Takes one beat. `pulse_end` is the first tick at which one of the signal's pulses ends.
-pub inline fn Receiver.step(
-  edit self,
-  signal: Pulses,
-  pulse_end: Tick?,
-  sensor: Pulses,
-) -> LockChanges uses nothing {
+// Takes one beat.
+pub inline fn Receiver.step(edit self, signal: Signal, sensor: Pulses) -> LockChanges uses nothing {
   // No signal, however garbled, can crash it, and it needs no heap.
   claim never panics
   claim never allocates
 
-  spec next = (old self).next_beat(signal, pulse_end, sensor)
+  spec next = (old self).next_beat(signal, sensor)
   claim @heard == old @heard + inputs(next) and @holes == old @holes
 
   // It reports each change of the lock, at its very tick, and no other.
   spec judge = judge_after(old @holes, old @heard)
   claim reports(result, judge, next, ticks_per_line) and result.is_in_order()
 
-  beat = HeardBeat { signal, sensor, doubt: @gauge.read(@camera_disc, signal, pulse_end) }
+  beat = HeardBeat { signal: signal.starts, sensor, doubt: @gauge.read(@camera_disc, signal) }
   proof run_goes_on(@holes, @heard, beat, ticks_per_line)
   @heard = proof_only(@heard + inputs(beat))
 
-  camera = @camera_disc.track(signal)
+  camera = @camera_disc.track(signal.starts)
   own = @own_disc.track(sensor)
   behind = angle_behind(@camera_disc, @own_disc, @holes)
   @drive = @steering.steer(camera, own, behind, @gauge)

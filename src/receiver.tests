@@ -5,11 +5,11 @@ import ./rotor { Rotor }
 import ./standard { rated_speed, step_length }
 
 // Collects a beat's pulses, a tick at a time.
-data Wire { pulses: Pulses = Pulses(), first_end: Tick? = none, was_on: Bool = true }
+data Wire { beat: Signal = Signal {}, was_on: Bool = true }
 
 fn Wire.carry(edit self, tick: Tick, is_on: Bool) {
-  if is_on and not @was_on { @pulses.add(tick) }
-  if @was_on and not is_on and @first_end is none { @first_end = tick }
+  if is_on and not @was_on { @beat.starts.add(tick) }
+  if @was_on and not is_on and @beat.first_end is none { @beat.first_end = tick }
   @was_on = is_on
 }
 
@@ -40,12 +40,11 @@ fn Bench.take_tick(edit self, is_sync: Bool, sensor_is_lit: Bool) -> Bool {
   @signal.carry(@tick, is_sync)
   @sensor.carry(@tick, sensor_is_lit)
   var trial = @receiver
-  changes = trial.step(@signal.pulses, @signal.first_end, @sensor.pulses)
+  changes = trial.step(@signal.beat, @sensor.beat.starts)
   is_locked = changes.is_locked_after(@tick, @receiver.is_locked())
   @tick = (@tick + 1) % 128
   if @tick == 0 {
-    (@receiver, @signal.pulses, @sensor.pulses) = (trial, Pulses(), Pulses())
-    @signal.first_end = none
+    (@receiver, @signal.beat, @sensor.beat) = (trial, Signal {}, Signal {})
   }
 
   is_locked
@@ -145,7 +144,7 @@ test "at the edge of the tolerance, each tick's lock is the plain receiver's" (s
     }
 
     was_locked = receiver.is_locked()
-    changes = receiver.step(wires[0].pulses, wires[0].first_end, wires[1].pulses)
+    changes = receiver.step(wires[0].beat, wires[1].beat.starts)
     expect List.filled_by(128, tick => changes.is_locked_after(tick, was_locked)) == expected
     expect receiver.drive == plain.drive and receiver.is_locked() == plain.is_locked()
   }

@@ -1,5 +1,5 @@
 // The sensor beside a disc's timing ring, which gives a pulse as each timing hole arrives.
-import ./pulses { Pulses }
+import ./pulses { Pulses, Signal }
 import ./rotor { Rotor, Speed }
 import ./standard { Tick, line_length, sync_length, ticks_per_line }
 
@@ -64,7 +64,7 @@ spec fn hole_leaves(rotor: Rotor, speed: Speed, was_lit: Bool, tick: Int) -> Boo
 }
 
 // The first tick at which a pulse ends, in the beat that it's about to watch.
-pub inline fn Sensor.first_end(self, rotor: Rotor, speed: Speed) -> Tick? {
+inline fn Sensor.first_end(self, rotor: Rotor, speed: Speed) -> Tick? {
   claim if result is some(tick) { hole_leaves(rotor, speed, @was_lit, tick) }
   claim every tick in 0..(result else ticks_per_line) {
     not hole_leaves(rotor, speed, @was_lit, tick)
@@ -80,12 +80,24 @@ pub inline fn Sensor.first_end(self, rotor: Rotor, speed: Speed) -> Tick? {
   Int(u32(to_go - 1) / u32(speed)) + 1
 }
 
-// A beat in which nothing gets through.
-pub fn Sensor.miss(edit self) -> Pulses {
-  claim not @was_lit and every tick in 0..ticks_per_line { not result.has(tick) }
+// The signal that the camera's sensor sends down a live wire in a beat.
+pub inline fn Sensor.send(edit self, rotor: Rotor, speed: Speed) -> Signal {
+  claim every tick in 0..ticks_per_line {
+    result.starts.has(tick) == hole_arrives(rotor, speed, old @was_lit, tick)
+  }
 
-  @was_lit = false
-  Pulses()
+  claim @was_lit == rotor.is_lit_after(speed, last_tick)
+
+  first_end = @first_end(rotor, speed)
+  Signal { starts: @watch(rotor, speed), first_end }
+}
+
+// A beat on a dead wire. That's black, so a pulse that it cuts off seems to end like any other.
+pub fn Sensor.miss(edit self) -> Signal {
+  claim not @was_lit and every tick in 0..ticks_per_line { not result.starts.has(tick) }
+
+  was_lit = replace(edit @was_lit, false)
+  Signal { starts: Pulses(), first_end: if was_lit { 0 } else { none } }
 }
 
 // Each beat's speed comes from the last beat's pulse, by way of the servo and the motor. Guessing

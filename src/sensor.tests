@@ -10,8 +10,7 @@ test "a beat's pulses, and the first end of one, are those seen by looking at ev
   for _ in 0..40 {
     speed = sim.one_of([any_speed, 0, rated_speed, rated_speed + Sim.below(999), 8 * rated_speed])
     is_dead = Sim.below(8) == 0
-    first_end = sensor.first_end(rotor, speed)
-    pulses = if is_dead { sensor.miss() } else { sensor.watch(rotor, speed) }
+    signal = if is_dead { sensor.miss() } else { sensor.send(rotor, speed) }
     var expected = Pulses(), ends = List<Tick>()
     for tick in 0..128 {
       is_lit = rotor.is_at_timing_hole() and not is_dead
@@ -21,7 +20,6 @@ test "a beat's pulses, and the first end of one, are those seen by looking at ev
       _ = rotor.advance(speed)
     }
 
-    expect pulses == expected
-    expect is_dead or first_end == ends.first()
+    expect signal == Signal { starts: expected, first_end: ends.first() }
   }
 }
