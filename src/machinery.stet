@@ -179,33 +179,48 @@ pub simd fn CameraEnd.run(edit self, beats: Size, edit log: Logbook) {
   (@rotor, @sensor, @line_began, @tick) = (rotor, sensor, line_began, tick)
 }
 
+// Counts the lines that the receiver's disc finishes. Its way to its first zero mark is the
+// lead-in, which doesn't have a whole line for each hole, and so is no part of a turn.
+type Odometer {
+  lead_in_lines: Int,
+  lines: Int = 0,  // since it was switched on
+  turn_end: Int,   // what `lines` will be when the next turn is complete
+}
+
+fn Odometer.new(rotor: Rotor) -> Odometer {
+  lead_in_lines = if rotor.angle() == 0 { 0 } else { rotor.holes - rotor.line }
+  Odometer { lead_in_lines, turn_end: lead_in_lines + rotor.holes }
+}
+
 pub type ReceiverEnd {
   rotor: Rotor,
   motor: Motor,
   sensor: Sensor = Sensor(),
   receiver: Receiver,
-  lines: Int,  // those that its disc has finished since its first turn began, and negative before
+  odometer: Odometer,
   pub readonly history: ProofOnly<History>,
 }
   claim @receiver.holes == @history.holes and @receiver.heard == @history.heard
-  claim is_at_end_of(@history, @rotor, @lines)
+  claim is_disc_at(@history, @rotor, @history.end())
+    and @odometer.is_true_at(@history, @history.end())
   // The receiver's sensor watches its own disc, and nothing else.
   claim @history.has_true_sensor() and @sensor.was_lit == @history.was_lit_before(@history.end())
 
-// The receiver has just been switched on. Its first turn begins once its disc is at the zero mark,
-// since the part of a turn before that doesn't have a whole line for each hole.
+// The receiver has just been switched on.
 pub fn ReceiverEnd.new(kit: Kit, holes: HoleCount) -> ReceiverEnd {
   claim result.history.holes == holes and result.history.end() == 0
 
   (rotor, lines_per_second) = (receiver_start(kit, holes), kit.lines_per_second(holes))
-  is_at_mark = rotor.angle() == 0
   ReceiverEnd {
     rotor,
     motor: Motor(kit.receiver_motor, 1.0 / lines_per_second),
     receiver: Receiver(holes, kit.receiver_motor.lag_seconds * lines_per_second),
-    lines: if is_at_mark { 0 } else { rotor.line - holes },
+    odometer: Odometer(rotor),
     history: proof_only(
-      History { holes, lead_in: if is_at_mark { 0 } else { rotor.turn_length() - rotor.angle() } }
+      History {
+        holes,
+        lead_in: if rotor.angle() == 0 { 0 } else { rotor.turn_length() - rotor.angle() },
+      }
     ),
   }
 }
@@ -245,7 +260,7 @@ pub simd fn ReceiverEnd.run(edit self, edit log: Logbook) {
   (times, pulls, signal) = (log.times[..beats], log.own_pulls[..beats], log.signal[..beats])
   drags = @motor.drags_near(times)
   edit own = log.own[..beats + 1]
-  var rotor = @rotor, sensor = @sensor, lines = @lines
+  var rotor = @rotor, sensor = @sensor, odometer = @odometer
   for beat in 0..beats {
     invariant @history.extends(old @history) and @history.end() == first + beat * ticks_per_line
     invariant @receiver.holes == @history.holes and @receiver.heard == @history.heard
@@ -271,57 +286,62 @@ pub simd fn ReceiverEnd.run(edit self, edit log: Logbook) {
         log.lock_ticks,
         times_of_changes(changes, start),
       )
-      beat_moves_disc(earlier, heard, speed, rotor, lines)
-      sensor_stays_true(earlier, heard, speed, rotor, lines)
+      beat_moves_disc(earlier, heard, speed, rotor)
+      sensor_stays_true(earlier, heard, speed, rotor)
     }
 
     if changes.won is some(tick) { log.lock_ticks.push(start + tick + 1) }
     if changes.lost is some(tick) { log.lock_ticks.push(start + tick + 1) }
-    add_turns(edit log.turns, rotor, lines, speed, start, @history)
+    add_turns(edit log.turns, edit odometer, rotor, speed, start, @history)
     proof turns_join(earlier, @history, first, earlier_turns, log.turns[earlier_turns.size..])
     prove log.turns == earlier_turns + log.turns[earlier_turns.size..]
-    lines += rotor.lines_finished(speed, ticks_per_line)
     _ = rotor.advance(speed, ticks_per_line)
   }
 
   own[beats] = OwnBeat { spin: Spin(rotor, 0), drive: u32(@receiver.drive) }
-  (@rotor, @sensor, @lines) = (rotor, sensor, lines)
+  (@rotor, @sensor, @odometer) = (rotor, sensor, odometer)
 }
 
-// Adds each turn that the disc completes in the beat from `start`, which is the history's last.
+// Counts the beat from `start`, which is the history's last, and adds each turn that it completes.
 inline fn add_turns(
   edit turns: List<Turn>,
+  edit odometer: Odometer,
   rotor: Rotor,
-  lines: Int,
   speed: Speed,
   start: Int,
   history: ProofOnly<History>,
 ) {
-  proved require ends_with_beat(history, rotor, lines, speed, start)
+  proved require ends_with_beat(history, rotor, speed, start), odometer.is_true_at(history, start)
 
   // No turn is skipped or made up, even if a beat has several. The lead-in isn't one.
-  spec reached = rotor.angle() + speed * ticks_per_line
-  claim turns.size - old turns.size == max(reached / rotor.turn_length() - Int(lines < 0), 0)
+  claim turns.size - old turns.size == history.turns_by(history.end()) - history.turns_by(start)
   claim (old turns).is_prefix_of(turns) and are_turns_since(start, history, turns[old turns.size..])
+  claim odometer.is_true_at(history, history.end())
 
-  var to_go = rotor.turn_length() - rotor.angle()
-  if lines < 0 { to_go += rotor.turn_length() }
+  var to_go = (odometer.turn_end - odometer.lines) * line_length - rotor.angle_in_line
   spec var last = start
   spec var added: [Turn] = []
+  proof turn_ends(history, history.turns_by(start) + 1, start)
   while to_go <= speed * ticks_per_line {
     invariant turns == old turns + added
-    invariant rotor.angle() + to_go == (added.size + 1 + Int(lines < 0)) * rotor.turn_length()
+    invariant history.turns_by(last) == history.turns_by(start) + added.size
+    invariant odometer.turn_end - odometer.lead_in_lines
+      == (history.turns_by(last) + 1) * history.holes
+    invariant history.position(start) + to_go == next_turn_end(history, last)
 
     ticks = to_go.ceil_div(speed)
-    turn = Turn { tick: start + ticks, lines: lines + rotor.lines_finished(speed, ticks) }
-    proof lists_next_turn(history, rotor, lines, speed, start, times_of(added), last, turn.tick)
+    lines = odometer.lines + rotor.lines_finished(speed, ticks)
+    turn = Turn { tick: start + ticks, lines: lines - odometer.lead_in_lines }
+    proof lists_next_turn(history, rotor, speed, start, times_of(added), last, turn.tick)
     spec last = turn.tick
     spec added = added + [turn]
     turns.push(turn)
+    odometer.turn_end += rotor.holes
     to_go += rotor.turn_length()
   }
 
-  proof lists_next_turn(history, rotor, lines, speed, start, times_of(added), last, history.end())
+  proof lists_next_turn(history, rotor, speed, start, times_of(added), last, history.end())
+  odometer.lines += rotor.lines_finished(speed, ticks_per_line)
 }
 
 fn resize<T: Plain>(edit items: List<T>, size: Size, filler: T) {

@@ -1,11 +1,17 @@
 // Why each beat logs just the events that happened in it.
 part of machinery
 
-// Whether a disc that has finished this many lines is where its history has taken it.
-spec fn is_at_end_of(history: History, rotor: Rotor, lines: Int) -> Bool {
+// Whether the disc is where its history had taken it by this time.
+spec fn is_disc_at(history: History, rotor: Rotor, time: Int) -> Bool {
   history.holes == rotor.holes
-    and history.position(history.end()) == lines * line_length + rotor.angle_in_line
-    and rotor.line == lines.floor_mod(rotor.holes)
+    and history.position(time) == history.lines_by(time) * line_length + rotor.angle_in_line
+    and rotor.line == history.lines_by(time).floor_mod(rotor.holes)
+}
+
+// Whether it has counted just the lines and the turns that the history had by this time.
+spec fn Odometer.is_true_at(self, history: History, time: Int) -> Bool {
+  @lines - @lead_in_lines == history.lines_by(time)
+    and @turn_end - @lead_in_lines == (history.turns_by(time) + 1) * history.holes
 }
 
 // The times at which a beat from `start` changed the lock.
@@ -31,125 +37,91 @@ proof fn logs_lock_changes(history: History, beat: HeardBeat, speed: Speed, chan
 }
 
 // Whether the history's last beat is one that the disc began at this place and speed.
-spec fn ends_with_beat(
-  history: History,
-  rotor: Rotor,
-  lines: Int,
-  speed: Speed,
-  start: Int,
-) -> Bool {
-  history.holes == rotor.holes
+spec fn ends_with_beat(history: History, rotor: Rotor, speed: Speed, start: Int) -> Bool {
+  is_disc_at(history, rotor, start)
     and history.end() == start + ticks_per_line
-    and lines >= -rotor.holes
-    and rotor.line == lines.floor_mod(rotor.holes)
     and every time in start..=history.end() {
-      history.position(time) == lines * line_length + rotor.angle_in_line + speed * (time - start)
+      history.position(time) == history.position(start) + speed * (time - start)
     }
 }
 
-// Such a beat has completed a number of turns from the first tick that takes the disc that far.
-proof fn turn_ends(
-  history: History,
-  rotor: Rotor,
-  lines: Int,
-  speed: Speed,
-  start: Int,
-  turns: Int,
-  time: Int,
-) {
-  require ends_with_beat(history, rotor, lines, speed, start), start <= time <= history.end()
+// The position at which the disc will complete its next turn after this time.
+spec fn next_turn_end(history: History, time: Int) -> Int {
+  (history.turns_by(time) + 1) * history.holes * line_length
+}
 
+// The disc has completed a number of turns from the first tick that takes it that far.
+proof fn turn_ends(history: History, turns: Int, time: Int) {
   require turns > 0
-
-  spec to_go = (turns + Int(lines < 0)) * rotor.turn_length() - rotor.angle()
-  claim (history.turns_by(time) >= max(lines, 0) / rotor.holes + turns)
-    == (speed * (time - start) >= to_go)
+  claim (history.turns_by(time) >= turns)
+    == (history.position(time) >= turns * history.holes * line_length)
 }
 
 // After one turn, there's none until the disc has gone all the way around again.
-proof fn next_turn(
-  history: History,
-  rotor: Rotor,
-  lines: Int,
-  speed: Speed,
-  start: Int,
-  turns: Int,
-  from: Int,
-  time: Int,
-) {
-  require ends_with_beat(history, rotor, lines, speed, start), start <= from < time <= history.end()
+proof fn next_turn(history: History, rotor: Rotor, speed: Speed, start: Int, from: Int, time: Int) {
+  require ends_with_beat(history, rotor, speed, start), start <= from <= time <= history.end()
+  require time == from or history.position(time - 1) < next_turn_end(history, from)
 
-  spec to_go = (turns + 1 + Int(lines < 0)) * rotor.turn_length() - rotor.angle()
+  claim history.turns_by(time)
+    == history.turns_by(from) + Int(history.position(time) >= next_turn_end(history, from))
 
-  require turns == 0 or (turns > 0 and speed * (from - start) >= to_go - rotor.turn_length())
-  require speed * (time - 1 - start) < to_go
-
-  claim history.has(:turn, time) == (speed * (time - start) >= to_go)
-
+  spec turns = history.turns_by(from)
+  prove speed * (from - start) <= speed * (time - start)
   if turns > 0 {
-    turn_ends(history, rotor, lines, speed, start, turns, time - 1)
+    turn_ends(history, turns, from)
+    turn_ends(history, turns, time)
   }
 
-  turn_ends(history, rotor, lines, speed, start, turns + 1, time - 1)
-  turn_ends(history, rotor, lines, speed, start, turns + 1, time)
+  turn_ends(history, turns + 1, from)
+  turn_ends(history, turns + 1, time)
+  turn_ends(history, turns + 2, time)
 }
 
 proof fn lists_next_turn(
   history: History,
   rotor: Rotor,
-  lines: Int,
   speed: Speed,
   start: Int,
   times: [Int],
   from: Int,
   to: Int,
 ) {
-  require ends_with_beat(history, rotor, lines, speed, start), start <= from <= to <= history.end()
+  require ends_with_beat(history, rotor, speed, start), start <= from <= to <= history.end()
   require history.lists(:turn, times, start, from)
 
-  spec to_go = (times.size + 1 + Int(lines < 0)) * rotor.turn_length() - rotor.angle()
+  spec to_go = next_turn_end(history, from) - history.position(start)
 
-  require times.is_empty() or to_go - rotor.turn_length() <= speed * (from - start)
-  require speed * (from - start) < to_go, speed * (to - 1 - start) < to_go
+  require speed * (to - 1 - start) < to_go
 
-  claim history.lists(
-    :turn,
-    if speed * (to - start) >= to_go { times + [to] } else { times },
-    start,
-    to,
-  )
+  spec is_complete = speed * (to - start) >= to_go
+  claim history.lists(:turn, if is_complete { times + [to] } else { times }, start, to)
+  claim history.turns_by(to) == history.turns_by(from) + Int(is_complete)
 
-  prove every time in from + 1..to { not history.has(:turn, time) } by {
-    next_turn(history, rotor, lines, speed, start, times.size, from, time)
+  prove every time in from..to { history.turns_by(time) == history.turns_by(from) } by {
+    prove speed * (time - start) <= speed * (to - 1 - start)
+    next_turn(history, rotor, speed, start, from, time)
   }
 
-  if from < to {
-    next_turn(history, rotor, lines, speed, start, times.size, from, to)
-  }
+  next_turn(history, rotor, speed, start, from, to)
+  list_goes_on(history, :turn, times, start, from, to)
 }
 
-proof fn beat_moves_disc(
-  history: History,
-  beat: HeardBeat,
-  speed: Speed,
-  rotor: Rotor,
-  lines: Int,
-) {
-  require is_at_end_of(history, rotor, lines)
+proof fn beat_moves_disc(history: History, beat: HeardBeat, speed: Speed, rotor: Rotor) {
+  require is_disc_at(history, rotor, history.end())
 
   spec later = history.with_beat(beat, speed)
-  claim ends_with_beat(later, rotor, lines, speed, history.end())
-  claim is_at_end_of(
-    later,
-    rotor.after(speed, ticks_per_line),
-    lines + rotor.lines_finished(speed, ticks_per_line),
-  )
+  claim later.position(history.end()) == history.position(history.end())
+  claim ends_with_beat(later, rotor, speed, history.end())
+  claim is_disc_at(later, rotor.after(speed, ticks_per_line), later.end())
 
   prove every time in history.end()..=later.end() {
     later.distance(time) == history.distance(history.end()) + speed * (time - history.end())
   } by {
     during_beat(history, beat, speed, time - history.end())
   }
+
+  prove later.lines_by(later.end())
+    == history.lines_by(history.end()) + rotor.lines_finished(speed, ticks_per_line)
 }
 
 pub proof fn turns_join(
@@ -166,18 +138,12 @@ pub proof fn turns_join(
   lists_join(earlier, later, :turn, from, times_of(first), times_of(second))
 }
 
-proof fn lit_during_beat(
-  history: History,
-  rotor: Rotor,
-  lines: Int,
-  speed: Speed,
-  start: Int,
-  ticks: Ticks,
-) {
-  require ends_with_beat(history, rotor, lines, speed, start)
+proof fn lit_during_beat(history: History, rotor: Rotor, speed: Speed, start: Int, ticks: Ticks) {
+  require ends_with_beat(history, rotor, speed, start)
   claim history.is_lit_at(start + ticks) == rotor.is_lit_after(speed, ticks)
 
-  prove history.lines_by(start + ticks) == lines + rotor.lines_finished(speed, ticks)
+  prove history.lines_by(start + ticks)
+    == history.lines_by(start) + rotor.lines_finished(speed, ticks)
 }
 
 proof fn lit_is_kept(earlier: History, later: History, time: Int) {
@@ -185,14 +151,8 @@ proof fn lit_is_kept(earlier: History, later: History, time: Int) {
   claim later.is_lit_at(time) == earlier.is_lit_at(time)
 }
 
-proof fn sensor_stays_true(
-  history: History,
-  beat: HeardBeat,
-  speed: Speed,
-  rotor: Rotor,
-  lines: Int,
-) {
-  require is_at_end_of(history, rotor, lines), history.has_true_sensor()
+proof fn sensor_stays_true(history: History, beat: HeardBeat, speed: Speed, rotor: Rotor) {
+  require is_disc_at(history, rotor, history.end()), history.has_true_sensor()
   require every tick in 0..ticks_per_line {
     beat.sensor.has(tick) == hole_arrives(rotor, speed, history.was_lit_before(history.end()), tick)
   }
@@ -201,7 +161,7 @@ proof fn sensor_stays_true(
   claim later.has_true_sensor()
   claim later.was_lit_before(later.end()) == rotor.is_lit_after(speed, ticks_per_line - 1)
 
-  beat_moves_disc(history, beat, speed, rotor, lines)
+  beat_moves_disc(history, beat, speed, rotor)
   prove every time in 0..later.end() {
     later.heard[time].sensor == (later.is_lit_at(time) and not later.was_lit_before(time))
   } by {
@@ -209,13 +169,13 @@ proof fn sensor_stays_true(
     if tick < 0 {
       lit_is_kept(history, later, time)
     } else {
-      lit_during_beat(later, rotor, lines, speed, history.end(), tick)
+      lit_during_beat(later, rotor, speed, history.end(), tick)
     }
 
     if tick <= 0 {
       lit_is_kept(history, later, time - 1)
     } else {
-      lit_during_beat(later, rotor, lines, speed, history.end(), tick - 1)
+      lit_during_beat(later, rotor, speed, history.end(), tick - 1)
     }
   }
 }
