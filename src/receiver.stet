@@ -105,8 +105,8 @@ pub inline fn Receiver.step(edit self, signal: Signal, sensor: Pulses) -> LockCh
   proof run_goes_on(@holes, @heard, beat, ticks_per_line)
   @heard = proof_only(@heard + inputs(beat))
 
-  camera = @camera_disc.track(signal.starts)
   own = @own_disc.track(sensor)
+  camera = @camera_disc.track(signal.starts)
   behind = angle_behind(@camera_disc, @own_disc, @holes)
   @drive = @steering.steer(camera, own, behind, @gauge)
 
@@ -239,7 +239,8 @@ inline fn is_in_line(camera_disc: Tracker, own_disc: Tracker, holes: HoleCount) 
 
 // How far our disc is behind the camera's, by the shorter way around.
 inline fn angle_behind(camera_disc: Tracker, own_disc: Tracker, holes: HoleCount) -> Int? {
-  turn = holes * line_length
+  (turn, half_turn) = (holes * line_length, holes * (line_length / 2))
   apart = (try camera_disc.angle()) - (try own_disc.angle())
-  if apart > turn / 2 { apart - turn } else if apart < -turn / 2 { apart + turn } else { apart }
+  if -half_turn <= apart <= half_turn { return apart }
+  if apart > 0 { apart - turn } else { apart + turn }
 }

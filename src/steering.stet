@@ -25,14 +25,16 @@ pub inline fn Steering.steer(
   // Most beats have a pulse that comes when it should. That can't change the flywheel's mode, so
   // this saves working out a whole sighting.
   is_on_time = camera.pulses != Pulses() and camera.course.wander <= most_steady_wander
-  if is_on_time and not @flywheel.is_holding() and behind is not none {
+  to_close = if is_on_time and not @flywheel.is_holding() and behind is some(angle) {
     @flywheel.follow(camera.after.average_speed)
+    angle
   } else {
     @flywheel.update(sighting(camera, gauge))
+
+    // With no angles, or none that it can trust, it only matches speed.
+    if @flywheel.is_holding() { 0 } else { behind else 0 }
   }
 
-  // With no angles, or none that it can trust, it only matches speed.
-  to_close = if @flywheel.is_holding() { 0 } else { behind else 0 }
   @servo.steer(@flywheel.speed, own.after.current_speed(), to_close)
 }
 
