@@ -5,40 +5,12 @@ import server/scenarios {
   write_file,
 }
 import sim
+import ./commands {
+  eight_holes, expect_rows, four_holes, kit_of, listed, news, run_on, small_kit, spiral,
+  starting_at, wide_disc, with_tool,
+}
 import ./film { Shutter }
 import ./lzw { Compressor }
-
-const small_kit = `
-  {
-    "disc": {
-      "diameter_mm": 200, "spindle_mm": 8, "hole_mm": 6,
-      "holes": {"count": 8, "first_radius_mm": 90, "last_radius_mm": 48}
-    },
-    "camera_motor": {"error_percent": 1},
-    "receiver_motor": {"drags": [{"from_seconds": 4, "for_seconds": 0.1, "percent": 50}]},
-    "dropouts": [{"from_seconds": 4, "for_seconds": 0.5}],
-    "silhouettes": [{"poses": [["#.", "##"]], "height": 0.5, "route": [{"x": 0.5, "y": 0.5}]}]
-  }
-  `
-
-// Its film is only a few rows high, so it's quick to make.
-const wide_kit = `
-  {
-    "disc": {
-      "diameter_mm": 200, "spindle_mm": 8, "hole_mm": 1,
-      "holes": {"count": 80, "first_radius_mm": 95, "last_radius_mm": 16}
-    }
-  }
-  `
-
-fn with_tool(scene: fn()) {
-  scenarios.run(main, autostart: false, files: [("kit.json", small_kit)], scene)
-}
-
-// What each timed line says, without its time.
-fn news(output: Str) -> List<Text> {
-  output.lines().filter_map(line => line.cut_text(" s  ").1).map(line => "{line}")
-}
 
 // Returns what the tool says about the small kit, with one part of it spoiled.
 fn complaint(good: Str, bad: Str) -> Text {
@@ -62,8 +34,7 @@ test "a run prints the lock's changes, and then the last picture" with scenarios
 
 test "a run prints a picture that's much wider than it's high" with scenarios {
   with_tool(() => {
-    write_file("wide.json", wide_kit.replace("80", "240").replace(`"hole_mm": 1`, `"hole_mm": 0.3`))
-    expect run_command("run wide.json --seconds 3").stdout.contains("........")
+    expect run_on("run --seconds 3", [wide_disc(240, hole_mm: 0.3)]).stdout.contains("........")
   })
 }
 
@@ -104,6 +75,7 @@ test "--gif saves a film, and changes nothing that's printed" with scenarios {
 }
 
 test "a film that several cores make has its frames and its news in order" with scenarios {
+  wide_kit = kit_of([wide_disc(80)])
   var set = Television(kit.parse(wide_kit)), shutter = Shutter(), compressor = Compressor()
   film = Film(set)
   var expected = film.beginning()
@@ -133,11 +105,8 @@ test "watch redraws the picture in real time" with scenarios {
 
 fn expect_watch_ends_as_run_does(holes: Int, pictures_per_second: F64, seconds: F64) {
   with_tool(() => {
-    source = wide_kit.replace("80", "{holes}")
-    write_file(
-      "kit.json",
-      source.replace(`"disc"`, "\"pictures_per_second\": {pictures_per_second}, \"disc\""),
-    )
+    rate = "\"pictures_per_second\": {pictures_per_second}"
+    write_file("kit.json", kit_of([rate, wide_disc(holes)]))
     watched = news(run_command("watch kit.json --seconds {seconds}").stdout)
     ran = news(run_command("run kit.json --seconds {seconds}").stdout)
     expect watched.last() == ran[ran.size - 1] + "\u{1b}[0m\u{1b}[K"
@@ -254,19 +223,6 @@ test "a missing kit is reported, and a kit is never overwritten" with scenarios 
   })
 }
 
-const four_holes = `
-  "disc": {
-    "diameter_mm": 120, "spindle_mm": 8, "hole_mm": 4,
-    "holes": {"count": 4, "first_radius_mm": 52, "last_radius_mm": 40}
-  }
-  `
-
-// Runs a command on a kit that has these fields.
-fn run_on(command: Str, fields: [Str]) -> CommandResult {
-  write_file("drilled.json", "\{{fields.join(", ")}}")
-  run_command("{command} drilled.json")
-}
-
 test "every command refuses a bad drilling, and names its field and the hole" with scenarios {
   command = each("run", "watch", "template", "inspect")
   (drilling, reason) = each(
@@ -311,21 +267,12 @@ test "the template stays as planned" with scenarios {
   })
 }
 
-const six_holes = `
-  "disc": {
-    "diameter_mm": 120, "spindle_mm": 8, "hole_mm": 2,
-    "holes": [
-      {"degrees": 0, "radius_mm": 50}, {"degrees": 60, "radius_mm": 45},
-      {"degrees": 120, "radius_mm": 40}, {"degrees": 180, "radius_mm": 47.5},
-      {"degrees": 240, "radius_mm": 42.5}, {"degrees": 300, "radius_mm": 37.5}
-    ]
-  }
-  `
-
-fn expect_inspection(fields: [Str], rows: [Str]) { expect_rows("inspect", fields, rows) }
+const six_holes =
+  listed(2.0, [(0, 50.0), (60, 45.0), (120, 40.0), (180, 47.5), (240, 42.5), (300, 37.5)])
 
 test "inspect finds the stripes that the plan itself leaves" with scenarios {
-  expect_inspection(
+  expect_rows(
+    "inspect",
     [six_holes],
     [
       "1: camera 0.000 out 0.000 late, receiver 0.000 out 0.000 late, shift 0.000, light 100%",
@@ -354,7 +301,8 @@ test "inspect rounds what it prints, and never prints -0.000" with scenarios {
     ]}
     `
 
-  expect_inspection(
+  expect_rows(
+    "inspect",
     [four_holes, drillings],
     [
       "1: camera 0.000 out 0.000 late, receiver 1.000 out 0.000 late, shift 1.000, light 100%",
@@ -379,7 +327,8 @@ test "inspect finds no poor line where both discs miss alike" with scenarios {
     ]}
     `
 
-  expect_inspection(
+  expect_rows(
+    "inspect",
     [four_holes, drillings],
     [
       "1: camera 0.000 out 0.000 late, receiver 0.000 out 0.000 late, shift 0.000, light 100%",
@@ -404,7 +353,8 @@ test "inspect counts shifted, bright and plugged lines as poor" with scenarios {
     ]}
     `
 
-  expect_inspection(
+  expect_rows(
+    "inspect",
     [six_holes, drillings],
     [
       "1: camera 0.000 out 0.000 late, receiver 4.000 out 0.000 late, shift 4.000, light 100%, masked",
@@ -420,11 +370,8 @@ test "inspect counts shifted, bright and plugged lines as poor" with scenarios {
 }
 
 test "inspect calls a line poor if the mask hides it, though both discs miss alike" with scenarios {
-  fields = `
-    "disc": {
-      "diameter_mm": 300, "spindle_mm": 8, "hole_mm": 1,
-      "holes": {"count": 8, "first_radius_mm": 130, "last_radius_mm": 100}
-    },
+  disc = spiral(8, hole_mm: 1.0, radii_mm: (130.0, 100.0), diameter_mm: 300.0)
+  drillings = `
     "camera_drilling": {"misses": [{"hole": 1, "out_mm": 2}]},
     "receiver_drilling": {"misses": [{"hole": 1, "out_mm": 2}]}
     `
@@ -442,7 +389,7 @@ test "inspect calls a line poor if the mask hides it, though both discs miss ali
     "poor lines: 1",
   ]
 
-  expect_inspection([fields], rows)
+  expect_rows("inspect", [disc, drillings], rows)
 }
 
 test "a line is masked by either disc, and only past a quarter of a hole" with scenarios {
@@ -464,20 +411,11 @@ test "a line is masked by either disc, and only past a quarter of a hole" with s
     "poor lines: 3, 4",
   ]
 
-  expect_inspection([four_holes, drillings], rows)
+  expect_rows("inspect", [four_holes, drillings], rows)
 }
 
 test "a line is masked by its radius and not its number, and never by a plug" with scenarios {
-  disc = `
-    "disc": {
-      "diameter_mm": 120, "spindle_mm": 8, "hole_mm": 4,
-      "holes": [
-        {"degrees": 0, "radius_mm": 44}, {"degrees": 90, "radius_mm": 52},
-        {"degrees": 180, "radius_mm": 40}, {"degrees": 270, "radius_mm": 48}
-      ]
-    }
-    `
-
+  disc = listed(4.0, [(0, 44.0), (90, 52.0), (180, 40.0), (270, 48.0)])
   drilling = `
     {"misses": [
       {"hole": 1, "out_mm": 2}, {"hole": 2, "out_mm": 2},
@@ -495,7 +433,7 @@ test "a line is masked by its radius and not its number, and never by a plug" wi
   ]
 
   drillings = "\"camera_drilling\": {drilling}, \"receiver_drilling\": {drilling}"
-  expect_inspection([disc, drillings], rows)
+  expect_rows("inspect", [disc, drillings], rows)
 }
 
 test "a set whose lines are all plugged is dark, and locks all the same" with scenarios {
@@ -541,10 +479,7 @@ test "a set whose lines are all plugged is dark, and locks all the same" with sc
     "   3.00 s  35 turns, locked",
   ]
 
-  with_tool(() => {
-    expect run_on("run --seconds 3", [four_holes, drillings])
-      == CommandResult { stdout: rows.join("\n") + "\n" }
-  })
+  expect_rows("run --seconds 3", [four_holes, drillings], rows)
 }
 
 test "run, its film and watch all show a miss, and none shows a drilling without one"
@@ -562,21 +497,6 @@ test "run, its film and watch all show a miss, and none shows a drilling without
     for (text, film) in shown[2..] {
       expect text != shown[0].0 and (film is none or film != shown[0].1)
     }
-  })
-}
-
-const eight_holes = `
-  "disc": {
-    "diameter_mm": 120, "spindle_mm": 8, "hole_mm": 2,
-    "holes": {"count": 8, "first_radius_mm": 52, "last_radius_mm": 38}
-  }
-  `
-
-fn starting_at(degrees: Str) -> Text { "\"receiver_start_degrees\": {degrees}" }
-
-fn expect_rows(command: Str, fields: [Str], rows: [Str]) {
-  with_tool(() => {
-    expect run_on(command, fields) == CommandResult { stdout: rows.join("\n") + "\n" }
   })
 }
 
@@ -781,7 +701,7 @@ test "the start changes neither the template nor what inspect prints" with scena
   ]
 
   match each("inspect", "template") {
-    "inspect" => expect_inspection(fields, rows)
+    "inspect" => expect_rows("inspect", fields, rows)
     else => with_tool(() => {
       expect run_on("template", fields) == run_on("template", [eight_holes])
     })
@@ -799,17 +719,15 @@ test "every command refuses a bad start, and names the field" with scenarios {
   })
 }
 
-const five_dark_lines = `
-  "disc": {
-    "diameter_mm": 200, "spindle_mm": 8, "hole_mm": 1,
-    "holes": {"count": 5, "first_radius_mm": 90, "last_radius_mm": 67}
-  },
+const five_holes = spiral(5, hole_mm: 1.0, radii_mm: (90.0, 67.0), diameter_mm: 200.0)
+
+const dark_scene = `
   "pictures_per_second": 10,
   "camera_start_degrees": 36,
   "silhouettes": [{"poses": [["####"]], "height": 2, "route": [{"x": 0.5, "y": 0.5}]}]
   `
 
-const five_dark_lines_picture: List<Text> = [
+const five_dark_lines: List<Text> = [
   "           #####",
   "        #########",
   "     #############",
@@ -846,26 +764,23 @@ test "dropouts over every other pulse give no lock at half speed" with scenarios
     "\{\"from_seconds\": {F64(max(40 * index - 5, 0)) / 1000.0}, \"for_seconds\": 0.01}"
   })
 
-  fields: List<Text> = [five_dark_lines, motor, "\"dropouts\": [{dropouts.join(", ")}]"]
-  expect_rows(
-    "run --seconds 4.1",
-    fields,
-    five_dark_lines_picture + ["   4.10 s  19 turns, searching"],
-  )
+  fields: List<Text> = [five_holes, dark_scene, motor, "\"dropouts\": [{dropouts.join(", ")}]"]
+  expect_rows("run --seconds 4.1", fields, five_dark_lines + ["   4.10 s  19 turns, searching"])
 }
 
 test "a camera that really is at half speed gives one" with scenarios {
-  var rows = five_dark_lines_picture + ["  20.00 s  100 turns, locked"]
+  var rows = five_dark_lines + ["  20.00 s  100 turns, locked"]
   rows.insert(0, "   2.82 s  locked")
-  expect_rows("run --seconds 20", [five_dark_lines, `"camera_motor": {"error_percent": -50}`], rows)
+  expect_rows(
+    "run --seconds 20",
+    [five_holes, dark_scene, `"camera_motor": {"error_percent": -50}`],
+    rows,
+  )
 }
 
 test "the receiver keeps its speed after the wire crackles and dies" with scenarios {
-  fields = `
-    "disc": {
-      "diameter_mm": 300, "spindle_mm": 8, "hole_mm": 1,
-      "holes": {"count": 32, "first_radius_mm": 130, "last_radius_mm": 100}
-    },
+  disc = spiral(32, hole_mm: 1.0, radii_mm: (130.0, 100.0), diameter_mm: 300.0)
+  dropouts = `
     "dropouts": [
       {"from_seconds": 10.001, "for_seconds": 0.098},
       {"from_seconds": 10.101, "for_seconds": 0.198},
@@ -903,5 +818,5 @@ test "the receiver keeps its speed after the wire crackles and dies" with scenar
     "  11.08 s  136 turns, searching",
   ]
 
-  expect_rows("run --seconds 11.08", [fields], rows)
+  expect_rows("run --seconds 11.08", [disc, dropouts], rows)
 }
