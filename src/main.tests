@@ -1,4 +1,5 @@
-// These tests run the real main on a simulated machine.
+// The commands' options, files and refusals. What they show is tested in watch_command.tests,
+// inspect_command.tests and printed_pictures.tests.
 import server/scenarios {
   CommandResult, check_all_or_nothing, read_file, read_file_bytes, run_command, write_file,
 }
@@ -9,13 +10,7 @@ import ./commands {
 import ./film { Shutter }
 import ./lzw { Compressor }
 
-// Returns what the tool says about the small kit, with one part of it spoiled.
-fn complaint(good: Str, bad: Str) -> Text {
-  write_file("bad.json", small_kit.replace(good, bad))
-  outcome = run_command("template bad.json")
-  expect outcome.exit_code == 1 and outcome.stdout == ""
-  outcome.stderr.trim_prefix("televisor: bad kit: ").trim()
-}
+// What `run` prints and films.
 
 test "a run prints the lock's changes, and then the last picture" with scenarios {
   with_tool(() => {
@@ -42,6 +37,13 @@ test "--turns lists each completed turn" with scenarios {
       == ["turn 1: 8 lines", "turn 2: 8 lines", "turn 3: 8 lines", "turn 4: 8 lines", "4 turns"]
     expect news(run_command("run kit.json --seconds 0 --turns").stdout) == ["0 turns, searching"]
     expect run_command("run kit.json --seconds {each("-1", "nan", "inf")}").exit_code == 2
+  })
+}
+
+test "the part of a turn before the zero mark isn't listed or counted" with scenarios {
+  with_tool(() => {
+    lines = news(run_on("run --seconds 0.4 --turns", [eight_holes, starting_at("90")]).stdout)
+    expect lines.map(line => line.cut(',').0) == ["turn 1: 8 lines", "turn 2: 8 lines", "2 turns"]
   })
 }
 
@@ -88,6 +90,8 @@ test "a film that several cores make has its frames and its news in order" with 
   })
 }
 
+// The template.
+
 test "the template is printed or saved" with scenarios {
   with_tool(() => {
     printed = run_command("template kit.json")
@@ -99,6 +103,64 @@ test "the template is printed or saved" with scenarios {
 
 test "a saved template is whole or absent, whatever fails" with scenarios {
   with_tool(() => check_all_or_nothing("template kit.json -o disc.svg"))
+}
+
+test "a drilling doesn't change the template" with scenarios {
+  drilling = `"camera_drilling": {"misses": [{"hole": 1, "out_mm": 3, "late_mm": 1, "hole_mm": 5}]}`
+  with_tool(() => {
+    expect run_on("template", [four_holes, drilling]) == run_on("template", [four_holes])
+  })
+}
+
+test "the receiver's start doesn't change the template" with scenarios {
+  drilling = `"receiver_drilling": {"misses": [{"hole": 3, "out_mm": 0.6}]}`
+  with_tool(() => {
+    expect run_on("template", [eight_holes, starting_at("123.4"), drilling])
+      == run_on("template", [eight_holes])
+  })
+}
+
+// What every way of seeing the picture has to show.
+
+test "run, its film and watch all show a miss, and none shows a drilling without one"
+    with scenarios {
+  command = each("run --seconds 0.5 --gif seen.gif", "watch --seconds 0.5")
+  with_tool(() => {
+    shown = [
+      `"dropouts": []`,
+      `"camera_drilling": {"seed": 7}, "receiver_drilling": {"misses": [{"hole": 2, "hole_mm": 4}]}`,
+      `"camera_drilling": {"misses": [{"hole": 2, "hole_mm": 2}]}`,
+      `"receiver_drilling": {"misses": [{"hole": 2, "out_mm": 3}]}`,
+    ].map(field => (run_on(command, [four_holes, field]).stdout, read_file_bytes("seen.gif")))
+
+    expect shown[1] == shown[0]
+    for (text, film) in shown[2..] {
+      expect text != shown[0].0 and (film is none or film != shown[0].1)
+    }
+  })
+}
+
+test "run, its film and watch all show where the receiver's disc starts" with scenarios {
+  command = each("run --seconds 0.14 --gif seen.gif", "watch --seconds 0.14")
+  with_tool(() => {
+    shown = [`"dropouts": []`, starting_at("0"), starting_at("90"), starting_at("-270")].map(
+      field => (run_on(command, [eight_holes, field]).stdout, read_file_bytes("seen.gif"))
+    )
+
+    expect shown[1] == shown[0] and shown[3] == shown[2]
+    (text, film) = shown[2]
+    expect text != shown[0].0 and (film is none or film != shown[0].1)
+  })
+}
+
+// Refusals.
+
+// Returns what the tool says about the small kit, with one part of it spoiled.
+fn complaint(good: Str, bad: Str) -> Text {
+  write_file("bad.json", small_kit.replace(good, bad))
+  outcome = run_command("template bad.json")
+  expect outcome.exit_code == 1 and outcome.stdout == ""
+  outcome.stderr.trim_prefix("televisor: bad kit: ").trim()
 }
 
 test "a bad kit is refused, with the reason" with scenarios {
@@ -155,269 +217,6 @@ test "a drilling's scatter and seed have ranges" with scenarios {
   with_tool(() => {
     outcome = run_on("run", [four_holes, "\"camera_drilling\": \{\"{field}\": {value}}"])
     expect outcome.exit_code == 1 and outcome.stderr.contains("camera_drilling.{field}")
-  })
-}
-
-test "the receiver's start doesn't change the template" with scenarios {
-  drilling = `"receiver_drilling": {"misses": [{"hole": 3, "out_mm": 0.6}]}`
-  with_tool(() => {
-    expect run_on("template", [eight_holes, starting_at("123.4"), drilling])
-      == run_on("template", [eight_holes])
-  })
-}
-
-test "a drilling doesn't change the template" with scenarios {
-  drilling = `"camera_drilling": {"misses": [{"hole": 1, "out_mm": 3, "late_mm": 1, "hole_mm": 5}]}`
-  with_tool(() => {
-    expect run_on("template", [four_holes, drilling]) == run_on("template", [four_holes])
-  })
-}
-
-test "a set whose lines are all plugged is dark, and locks all the same" with scenarios {
-  drillings = `
-    "camera_drilling": {"misses": [
-      {"hole": 1, "hole_mm": 0}, {"hole": 2, "hole_mm": 0}, {"hole": 3, "late_mm": 4}
-    ]},
-    "receiver_drilling": {"misses": [
-      {"hole": 1, "late_mm": -5}, {"hole": 3, "hole_mm": 0}, {"hole": 4, "hole_mm": 0}
-    ]}
-    `
-
-  rows = [
-    "   2.42 s  locked",
-    "          ####",
-    "        ########",
-    "      ###########",
-    "    ##############",
-    "    ###############",
-    "      ##############",
-    "       ##############",
-    "        ##############",
-    "         #############",
-    "          #############",
-    "          #############",
-    "           #############",
-    "           #############",
-    "           #############",
-    "           #############",
-    "           #############",
-    "           #############",
-    "          #############",
-    "          #############",
-    "         #############",
-    "        ##############",
-    "       ##############",
-    "      ##############",
-    "    ###############",
-    "    ##############",
-    "      ###########",
-    "        ########",
-    "          ####",
-    "   3.00 s  35 turns, locked",
-  ]
-
-  expect_rows("run --seconds 3", [four_holes, drillings], rows)
-}
-
-test "run, its film and watch all show a miss, and none shows a drilling without one"
-    with scenarios {
-  command = each("run --seconds 0.5 --gif seen.gif", "watch --seconds 0.5")
-  with_tool(() => {
-    shown = [
-      `"dropouts": []`,
-      `"camera_drilling": {"seed": 7}, "receiver_drilling": {"misses": [{"hole": 2, "hole_mm": 4}]}`,
-      `"camera_drilling": {"misses": [{"hole": 2, "hole_mm": 2}]}`,
-      `"receiver_drilling": {"misses": [{"hole": 2, "out_mm": 3}]}`,
-    ].map(field => (run_on(command, [four_holes, field]).stdout, read_file_bytes("seen.gif")))
-
-    expect shown[1] == shown[0]
-    for (text, film) in shown[2..] {
-      expect text != shown[0].0 and (film is none or film != shown[0].1)
-    }
-  })
-}
-
-test "a disc that starts a quarter of a turn on draws with hole 3 first" with scenarios {
-  rows = [
-    "                         #",
-    "                    ######",
-    "               .....+######",
-    "          #*.........*######",
-    "     #######+........-######",
-    "   ##########-##+.....*######",
-    "    #########*.........%#####",
-    "     #########-........*######",
-    "     #########*........+######",
-    "      ########%.........*#####",
-    "      #########+..*##+..*######",
-    "      #########*........+######",
-    "      #########*........+######",
-    "       ########*.....+#########",
-    "       ########%........-######",
-    "       ########%........-######",
-    "       ########*........-######",
-    "      #########*........+######",
-    "      #########*........+######",
-    "      #########+..*##+..*######",
-    "      ########%.........*#####",
-    "     #########*........+######",
-    "     #########-........*######",
-    "    #########*........#######",
-    "   ##########-........*######",
-    "     #######+........-######",
-    "          ##......%#.*######",
-    "               ##+..+######",
-    "                    ######",
-    "                         #",
-    "   0.14 s  0 turns, searching",
-  ]
-
-  expect_rows("run --seconds 0.14 --turns", [eight_holes, starting_at(each("90", "-270"))], rows)
-}
-
-test "a hole keeps its drilling, wherever the disc starts" with scenarios {
-  drilling = `"receiver_drilling": {"misses": [{"hole": 6, "hole_mm": 0}]}`
-  rows = [
-    "                         #",
-    "                    ######",
-    "               ############",
-    "          #*..-#############",
-    "     #######+..+############",
-    "   ##########-..*############",
-    "    #########*..+############",
-    "     #########-###############",
-    "     #########*..+############",
-    "      ########%...############",
-    "      #########+..*############",
-    "      #########*..*############",
-    "      #########*..+############",
-    "       ########*..+############",
-    "       ########%..-############",
-    "       ########%..-############",
-    "       ########*..+############",
-    "      #########*..+############",
-    "      ###########.*############",
-    "      #########+..*############",
-    "      ########%...############",
-    "     #########*..+############",
-    "     ##########..*############",
-    "    #########*..+############",
-    "   ##########-..*############",
-    "     #######+#.+############",
-    "          #*..-#############",
-    "               ############",
-    "                    ######",
-    "                         #",
-    "   0.12 s  0 turns, searching",
-  ]
-
-  expect_rows("run --seconds 0.12", [eight_holes, starting_at("180"), drilling], rows)
-}
-
-test "a start of 360 degrees is the zero mark" with scenarios {
-  fields: List<Text> = [eight_holes, `"camera_start_degrees": 100`, starting_at("360")]
-  rows = [
-    "   0.22 s  turn 1: 8 lines, 0.16 lines behind, drive 200%",
-    "   0.32 s  turn 2: 8 lines, 1.95 lines behind, drive 200%",
-    "   0.40 s  turn 3: 8 lines, 1.92 lines behind, drive 134%",
-    "   0.47 s  turn 4: 8 lines, 1.54 lines behind, drive 78%",
-    "                         -",
-    "                    ......",
-    "               ............",
-    "          .................-",
-    "     .......................",
-    "   -.........................",
-    "    .........................",
-    "     ........................-",
-    "     .........................",
-    "      ........................",
-    "      ........................-",
-    "      -.......................-",
-    "      -........................",
-    "       ........................",
-    "       .................-###-..",
-    "       .................-######",
-    "       ##*.................-###",
-    "      -..*##*..................",
-    "      -.....*##*..............-",
-    "      ........####+...........-",
-    "      ........-###............",
-    "     ............+##*.........",
-    "     ............*##+........-",
-    "    ...............-###-.....",
-    "   -.................#*......",
-    "     .......................",
-    "          .................-",
-    "               ............",
-    "                    ......",
-    "                         -",
-    "   0.50 s  4 turns, searching",
-  ]
-
-  expect_rows("run --seconds 0.5 --turns", fields, rows)
-}
-
-test "so is a start of -360" with scenarios {
-  scene = `
-    "camera_start_degrees": 100,
-    "silhouettes": [{"poses": [["#.", "##"]], "height": 0.4, "route": [{"x": 0.5, "y": 0.5}]}]
-    `
-
-  rows = [
-    "   2.39 s  locked",
-    "                         -",
-    "                    ......",
-    "               ............",
-    "          .................-",
-    "     .......................",
-    "   -.........................",
-    "    .........................",
-    "     ........................-",
-    "     ..-..-...................",
-    "      *%%%%%**%*++............",
-    "      #########%**-...........-",
-    "      #########%**-...........-",
-    "      #########%**-............",
-    "       ########%++-............",
-    "       ########%**+-.--.--.-...",
-    "       #####################-.-",
-    "       #####################---",
-    "      #####################%--+",
-    "      #####################%--+",
-    "      #####################%++*",
-    "      *%%%%%**%*%%*%%%%%%%%*++",
-    "     ..-..-...................",
-    "     ........................-",
-    "    .........................",
-    "   -.........................",
-    "     .......................",
-    "          .................-",
-    "               ............",
-    "                    ......",
-    "                         -",
-    "   6.00 s  73 turns, locked",
-  ]
-
-  expect_rows("run --seconds 6", [eight_holes, scene, starting_at("-360")], rows)
-}
-
-test "the part of a turn before the zero mark isn't listed or counted" with scenarios {
-  with_tool(() => {
-    lines = news(run_on("run --seconds 0.4 --turns", [eight_holes, starting_at("90")]).stdout)
-    expect lines.map(line => line.cut(',').0) == ["turn 1: 8 lines", "turn 2: 8 lines", "2 turns"]
-  })
-}
-
-test "run, its film and watch all show the start" with scenarios {
-  command = each("run --seconds 0.14 --gif seen.gif", "watch --seconds 0.14")
-  with_tool(() => {
-    shown = [`"dropouts": []`, starting_at("0"), starting_at("90"), starting_at("-270")].map(
-      field => (run_on(command, [eight_holes, field]).stdout, read_file_bytes("seen.gif"))
-    )
-
-    expect shown[1] == shown[0] and shown[3] == shown[2]
-    (text, film) = shown[2]
-    expect text != shown[0].0 and (film is none or film != shown[0].1)
   })
 }
 
@@ -481,7 +280,7 @@ test "dropouts over every other pulse give no lock at half speed" with scenarios
   expect_rows("run --seconds 4.1", fields, five_dark_lines + ["   4.10 s  19 turns, searching"])
 }
 
-test "a camera that really is at half speed gives one" with scenarios {
+test "a camera that really is at half speed gets a lock" with scenarios {
   var rows = five_dark_lines + ["  20.00 s  100 turns, locked"]
   rows.insert(0, "   2.82 s  locked")
   expect_rows(
