@@ -4,7 +4,7 @@ import sim
 import ./kit { Dropout, Kit }
 import ./motor { Drag, Faults }
 import ./samples { any_between, spiral_plan }
-import ./television { Television }
+import ./television { Television, locks_until, run_until }
 
 const beats_per_second = 128.0
 
@@ -63,11 +63,7 @@ test "whatever the dropouts, a lock follows five pictures that really lined up" 
   most_steps = 8.5 + 2.0 * speed
   var lines_in_step = 0.0
   for beat in 1..=is_live.size {
-    var has_won = false
-    while set.next_frame(seconds_at(beat)) is some(frame) {
-      has_won |= frame.lock_changes.any(change => change.is_locked)
-    }
-
+    has_won = locks_until(edit set, seconds_at(beat)).has(true)
     if has_won { expect lines_in_step + speed >= F64(5 * holes) }
     steps_apart = set.viewer.lines_behind().abs() * 128.0
     lines_in_step = if steps_apart > most_steps { 0.0 } else { lines_in_step + speed }
@@ -94,7 +90,7 @@ test "dropouts can't chop a stopped camera's timing hole into a lock" {
     ),
   })
 
-  while set.next_frame(seconds_at(4000)) is some(frame) { expect frame.lock_changes == [] }
+  expect run_until(edit set, seconds_at(4000)) == []
 }
 
 // The wire is dead and live by turns, for times that are drawn afresh or repeat.
@@ -131,7 +127,7 @@ test "a set that was locked holds the camera's speed on a dead wire, however it 
   })
 
   // It may have been pulling the picture in as the wire died, and takes a little while to stop.
-  while set.next_frame(seconds_at(dies + 50)) is not none {}
+  _ = run_until(edit set, seconds_at(dies + 50))
   var turn_times = List<F64>()
   while set.next_frame(seconds_at(revives)) is some(frame) {
     if frame.completed_turn { turn_times.push(set.seconds()) }
@@ -143,7 +139,7 @@ test "a set that was locked holds the camera's speed on a dead wire, however it 
     expect (held / speed - 1.0).abs() < 0.02
   }
 
-  while set.next_frame(seconds_at(revives + 100 * holes)) is not none {}
+  _ = run_until(edit set, seconds_at(revives + 100 * holes))
   expect set.is_locked()
 }
 
@@ -155,12 +151,7 @@ test "a camera that has really slowed down is followed, with or without a dropou
     dropouts: List.filled(each(0, 1), Dropout { from_seconds: 7.9, for_seconds: 0.5 }),
   })
 
-  var changes = List<Bool>()
-  while set.next_frame(30.0) is some(frame) {
-    changes += frame.lock_changes.map(change => change.is_locked)
-  }
-
-  expect changes == [true, false, true]
+  expect locks_until(edit set, 30.0) == [true, false, true]
 }
 
 // Such a camera's pulses vary in length, and mustn't be taken for a crackle's. These are the number
@@ -188,10 +179,6 @@ test "on a live wire, a camera whose speed swings within a line has all of its l
     camera_start_degrees: start,
   })
 
-  var ticks = List<Int>()
-  while set.next_frame(300.0) is some(frame) {
-    ticks += frame.lock_changes.map(change => change.tick)
-  }
-
+  ticks = run_until(edit set, 300.0).map(change => change.tick)
   expect "{ticks.size}, to {set.viewer.seconds_at(ticks[ticks.size - 1]).to_fixed(2)}" == expected
 }

@@ -6,7 +6,7 @@ import ./kit { Kit }
 import ./samples { any_between, perfect, spiral_plan, still }
 import ./screen { Screen, brightest_shade, darkest_shade }
 import ./stage { Pose }
-import ./television { Television }
+import ./television { Television, run_until }
 
 // A set with 31 holes of 1 mm, from 130 mm in to 100 mm.
 fn drilled_kit(take camera: List<Miss>, take receiver: List<Miss>) -> Kit {
@@ -20,7 +20,7 @@ fn drilled_kit(take camera: List<Miss>, take receiver: List<Miss>) -> Kit {
 // The shades that it shows once it has locked.
 fn locked_picture(kit: Kit) -> List<u8> {
   var set = Television(kit)
-  while set.next_frame(8.0) is not none {}
+  _ = run_until(edit set, 8.0)
   expect set.is_locked()
   Screen(set.discs, 200, 200).draw(set.afterimage())
 }

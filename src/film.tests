@@ -1,6 +1,7 @@
 import ./kit { Kit }
 import ./plain_lzw
 import ./samples { spiral_plan }
+import ./television { run_until }
 
 // Films the set as it is now, and reads the frame's pixels back.
 fn Film.picture(self, set: Television) -> List<u8> {
@@ -33,7 +34,7 @@ test "the indicator shows the lock" {
   var set = Television(Kit { disc: spiral_plan(8) })
   film = Film(set)
   before = film.picture(set)
-  while set.next_frame(6.0) is not none {}
+  _ = run_until(edit set, 6.0)
   after = film.picture(set)
   expect before.has(palette.searching_shade) and not before.has(palette.locked_shade)
   expect after.has(palette.locked_shade) and not after.has(palette.searching_shade)

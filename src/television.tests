@@ -21,16 +21,27 @@ fn rough_kit(holes: Int = 8) -> Kit {
   }
 }
 
-fn Television.run(edit self, until: Seconds) -> List<LockChange> {
+// Runs until the set has been on for this long, and returns the lock's changes on the way.
+pub fn run_until(edit set: Television, until: Seconds) -> List<LockChange> {
   var changes = List<LockChange>()
-  while @next_frame(until) is some(frame) { changes.extend(frame.lock_changes) }
+  while set.next_frame(until) is some(frame) { changes.extend(frame.lock_changes) }
   changes
 }
 
-fn Television.lines_behind(self) -> F64 { @viewer.lines_behind() }
+// The same, with just whether each change left it locked.
+pub fn locks_until(edit set: Television, until: Seconds) -> List<Bool> {
+  run_until(edit set, until).map(change => change.is_locked)
+}
+
+// Runs to the end of the next frame, but for no more than these ticks.
+pub fn next_frame_within(edit set: Television, ticks: Int) -> Frame? {
+  set.next_frame_by(set.viewer.tick + ticks)
+}
 
 // Runs one tick, and returns whether the receiver's disc completed a turn.
-fn Television.step(edit self) -> Bool { @next_frame_by(@viewer.tick + 1)?.completed_turn == true }
+pub fn run_tick(edit set: Television) -> Bool {
+  next_frame_within(edit set, 1)?.completed_turn == true
+}
 
 // The afterimage's light, with the camera's gains.
 fn Television.light_seen(self) -> List<F32> {
@@ -39,9 +50,9 @@ fn Television.light_seen(self) -> List<F32> {
 }
 
 // The last line that each hole finished.
-fn Television.last_turn(self) -> List<Line> {
-  (this_turn, last_turn) = @viewer.exposure().lines(@camera.value)
-  this_turn + last_turn[this_turn.size..]
+pub fn last_turn(set: Television) -> List<Line> {
+  (this_turn, turn_before) = set.viewer.exposure().lines(set.camera.value)
+  this_turn + turn_before[this_turn.size..]
 }
 
 // A generated start. It's often the zero mark, or at the edge of a line or of a timing hole.
@@ -58,16 +69,16 @@ test "it locks once and for all, from any start" {
     receiver_start_degrees: each(0.0, 1.0, 90.0, 200.0, -1.0),
   })
 
-  expect set.run(10.0).map(change => change.is_locked) == [true]
-  expect set.lines_behind().abs() < 1.0 / 16.0
+  expect locks_until(edit set, 10.0) == [true]
+  expect set.viewer.lines_behind().abs() < 1.0 / 16.0
 }
 
 test "it locks with few holes or many, light discs or heavy, and weak motors or strong" {
   var kit = rough_kit(each(3, 24))
   kit.receiver_motor = Faults { error_percent: each(-30.0, 30.0), lag_seconds: each(0.0, 0.1, 2.0) }
   var set = Television(kit)
-  _ = set.run(20.0)
-  expect set.is_locked() and set.run(23.0).is_empty()
+  _ = run_until(edit set, 20.0)
+  expect set.is_locked() and run_until(edit set, 23.0).is_empty()
 }
 
 // A motor that NOTES.md calls reasonable, and is no worse than `worst`.
@@ -88,10 +99,10 @@ fn any_reasonable_motor(worst: Faults, holes: Int, pictures_per_second: F64) -> 
 fn expect_rest_after(kit: Kit, pictures: F64) {
   var set = Television(kit)
   seconds = pictures / kit.pictures_per_second
-  _ = set.run(seconds)
+  _ = run_until(edit set, seconds)
   while set.next_frame(2.0 * seconds) is some(frame) {
     expect set.is_locked() and frame.lock_changes.is_empty()
-    expect set.lines_behind().abs() < 1.0 / 16.0
+    expect set.viewer.lines_behind().abs() < 1.0 / 16.0
   }
 }
 
@@ -136,8 +147,8 @@ fn shakiest_kit(holes: Int) -> Kit {
 
 test "a thousand holes keep their lock, with motors that are only just reasonable" {
   var set = Television(shakiest_kit(1000))
-  expect set.run(10.0).map(change => change.is_locked) == [true]
-  expect set.run(120.0) == []
+  expect locks_until(edit set, 10.0) == [true]
+  expect run_until(edit set, 120.0) == []
 }
 
 // A slip may be too rare for a test to meet, so this asks for a quarter of the tolerance to spare.
@@ -153,10 +164,10 @@ test "over 120 holes, the worst reasonable motors never come close to a slip" (_
   }
 
   var set = Television(kit)
-  _ = set.run(100.0 / kit.pictures_per_second)
+  _ = run_until(edit set, 100.0 / kit.pictures_per_second)
   for _ in 0..10_000 {
-    expect set.next_frame_by(set.viewer.tick + 8 * ticks_per_line) is not none
-    expect set.is_locked() and set.lines_behind().abs() < 0.75 / 16.0
+    expect next_frame_within(edit set, 8 * ticks_per_line) is not none
+    expect set.is_locked() and set.viewer.lines_behind().abs() < 0.75 / 16.0
   }
 }
 
@@ -187,7 +198,7 @@ test "a disc with many holes and the default lag locks for good, if its motors a
     receiver_motor: Faults { error_percent: -20.0 },
   })
 
-  expect set.run(60.0).map(change => change.is_locked) == [true]
+  expect locks_until(edit set, 60.0) == [true]
 }
 
 test "a disc that's too light to smooth out its jitter really does shake, and gets no lock" {
@@ -196,13 +207,13 @@ test "a disc that's too light to smooth out its jitter really does shake, and ge
   var set = Television(kit), starts_in_line = 0, most_pictures = 0
   for beat in 1..=60 * 400 {
     line = set.viewer.camera_rotor().line
-    expect set.run(F64(beat) / 400.0).is_empty()
+    expect run_until(edit set, F64(beat) / 400.0).is_empty()
 
     // A picture's first pulse is at the start of its second line.
     starts_in_line += Int((set.viewer.camera_rotor().line + 31) % 32 < (line + 31) % 32)
 
     // Pulses are timed to a step, so the last of the tolerance's 8 steps may look like a slip.
-    if set.lines_behind().abs() > 7.0 / 128.0 { starts_in_line = 0 }
+    if set.viewer.lines_behind().abs() > 7.0 / 128.0 { starts_in_line = 0 }
     most_pictures = max(most_pictures, starts_in_line - 1)
   }
 
@@ -211,7 +222,7 @@ test "a disc that's too light to smooth out its jitter really does shake, and ge
 
   kit.receiver_motor = Faults { ..kit.receiver_motor, wobble_percent: 0.0, jitter_percent: 0.0 }
   var steady = Television(kit)
-  expect steady.run(60.0).map(change => change.is_locked) == [true]
+  expect locks_until(edit steady, 60.0) == [true]
 }
 
 test "a drag or a dropout counts for each beat that starts during it, and no other" {
@@ -246,7 +257,7 @@ test "a drag or a dropout counts for each beat that starts during it, and no oth
 
 test "a motor that can't keep up never gets a lock" {
   var set = Television(Kit { ..rough_kit(), receiver_motor: Faults { error_percent: -50.0 } })
-  expect set.run(15.0).is_empty()
+  expect run_until(edit set, 15.0).is_empty()
 }
 
 test "a finger on either disc, or a dead wire, ends the lock until the servo wins it back" {
@@ -259,7 +270,7 @@ test "a finger on either disc, or a dead wire, ends the lock until the servo win
   }
 
   var set = Television(kit)
-  changes = set.run(20.0)
+  changes = run_until(edit set, 20.0)
   expect changes.map(change => change.is_locked) == [true, false, true]
   seconds = changes.map(change => set.viewer.seconds_at(change.tick))
   expect 8.0 < seconds[1] < 8.1 and seconds[2] > 9.5
@@ -272,8 +283,8 @@ test "a locked set shows the silhouette the right way up" {
     silhouettes: [still(["..##", "...."])],
   })
 
-  _ = set.run(8.0)
-  (right, left) = (set.last_turn()[0].light, set.last_turn()[7].light)
+  _ = run_until(edit set, 8.0)
+  (right, left) = (last_turn(set)[0].light, last_turn(set)[7].light)
   expect [left[100], right[100], left[30], right[30]] == [192, 0, 192, 192]
 }
 
@@ -282,8 +293,8 @@ test "a moving silhouette moves on the screen" {
   bar = Silhouette { poses: [["#", "#", "#", "#", "#"]], height: 0.6, route }
   var set = Television(Kit { ..rough_kit(), silhouettes: [bar] })
   dark_lines = [6.75, 9.5].map(seconds => {
-    _ = set.run(seconds)
-    set.last_turn().filter(line => line.light[68] == 0).map(line => line.hole)
+    _ = run_until(edit set, seconds)
+    last_turn(set).filter(line => line.light[68] == 0).map(line => line.hole)
   })
 
   // The bar is 11.4 mm wide. Its center is 105.6 mm from the spindle, and later 128.1 mm.
@@ -295,10 +306,10 @@ test "the viewer sees a completed turn whole, and nothing once the disc has stop
   kit.receiver_motor.lag_seconds = 0.05
   kit.receiver_motor.drags = [Drag { from_seconds: 6.0, for_seconds: 9.0, percent: 100.0 }]
   var set = Television(kit)
-  _ = set.run(5.0)
+  _ = run_until(edit set, 5.0)
   expect set.next_frame(6.0)?.completed_turn == true
-  expect set.afterimage().light == set.last_turn().flat_map(line => copy line.light[..])
-  _ = set.run(8.0)
+  expect set.afterimage().light == last_turn(set).flat_map(line => copy line.light[..])
+  _ = run_until(edit set, 8.0)
   expect set.afterimage().light == List.filled(8 * 128, u8(0))
 }
 
@@ -326,12 +337,12 @@ test "whatever goes wrong, the lock is honest" (mishaps: Mishaps) {
   var set = Television(kit_with(mishaps)), good_lines = 0
   while set.seconds() < 12.0 {
     (was_locked, line) = (set.is_locked(), set.viewer.camera_rotor().line)
-    if set.step() {
-      expect set.last_turn().map(seen => seen.hole) == [0, 1, 2, 3, 4, 5, 6, 7]
+    if run_tick(edit set) {
+      expect last_turn(set).map(seen => seen.hole) == [0, 1, 2, 3, 4, 5, 6, 7]
     }
 
     // The tolerance is 8 steps, and each disc's pulses can be timed about a step late.
-    steps_apart = set.lines_behind().abs() * 128.0
+    steps_apart = set.viewer.lines_behind().abs() * 128.0
     good_lines = if steps_apart > 10.0 {
       0
     } else {
@@ -372,10 +383,10 @@ fn run_with_witness(kit: Kit, until: Seconds) -> F64 {
     }
 
     witness.watch(tick, set.viewer.camera_rotor(), set.viewer.own_rotor(), is_wire_dead)
-    _ = set.step()
+    _ = run_tick(edit set)
     if not set.is_locked() { continue }
     witness.expect_fair_lock(tick, set.viewer.holes)
-    worst = max(worst, set.lines_behind().abs())
+    worst = max(worst, set.viewer.lines_behind().abs())
   }
 
   worst
@@ -388,11 +399,11 @@ test "a heavy disc's lock is never a quarter of a line out, from any start" (mis
 test "a disc that stops dead just before it would have locked never locks" {
   var kit = Kit { disc: spiral_plan(8), receiver_motor: Faults { lag_seconds: 0.0 } }
   var set = Television(kit)
-  won = set.run(10.0)[0].tick
+  won = run_until(edit set, 10.0)[0].tick
   from_seconds = set.viewer.seconds_at(won - 3 * ticks_per_line / 2)
   kit.receiver_motor.drags = [Drag { from_seconds, for_seconds: 10.0, percent: 100.0 }]
   var stopped = Television(kit)
-  expect stopped.run(10.0) == []
+  expect run_until(edit stopped, 10.0) == []
 }
 
 test "no lock is won during a slip that no pulse has shown yet" {
@@ -401,11 +412,11 @@ test "no lock is won during a slip that no pulse has shown yet" {
 
   // The drag starts three beats before the one in which the lock would be won back.
   var undragged = Television(kit)
-  won = undragged.run(10.0)[2].tick
+  won = run_until(edit undragged, 10.0)[2].tick
   from_seconds = F64(won / ticks_per_line - 3) / 80.0 - 0.002
   kit.receiver_motor.drags = [Drag { from_seconds, for_seconds: 0.015, percent: 49.8 }]
   var set = Television(kit)
-  expect set.run(from_seconds + 0.16).map(change => change.is_locked) == [true, false]
+  expect locks_until(edit set, from_seconds + 0.16) == [true, false]
   expect run_with_witness(kit, from_seconds + 0.16) < 11.0 / 128.0
 }
 
@@ -442,13 +453,14 @@ test "dropouts that leave every third pulse give no lock" {
     }),
   })
 
-  expect set.run(60.0) == []
+  expect run_until(edit set, 60.0) == []
 }
 
 test "what's on the stage makes no difference to the steering" {
   var bright = Television(rough_kit())
   var dark = Television(Kit { ..rough_kit(), silhouettes: [still(["####"])] })
-  expect bright.run(7.0) == dark.run(7.0) and bright.lines_behind() == dark.lines_behind()
+  expect run_until(edit bright, 7.0) == run_until(edit dark, 7.0)
+    and bright.viewer.lines_behind() == dark.viewer.lines_behind()
 }
 
 test "nor does the drilling, to the lock or the turns" (_run: u8) {
@@ -459,7 +471,7 @@ test "nor does the drilling, to the lock or the turns" (_run: u8) {
   while perfect.next_frame(seconds) is some(frame) {
     expect drilled.next_frame(seconds) == frame and drilled.seconds() == perfect.seconds()
     expect drilled.viewer.lines_in_last_turn == perfect.viewer.lines_in_last_turn
-    expect drilled.lines_behind() == perfect.lines_behind()
+    expect drilled.viewer.lines_behind() == perfect.viewer.lines_behind()
   }
 }
 
@@ -467,7 +479,7 @@ test "with the wire cut, nothing about the camera reaches the receiver" {
   kit = Kit { ..rough_kit(), dropouts: [Dropout { from_seconds: 0.0, for_seconds: 9.0 }] }
   other = Kit { ..kit, camera_motor: Faults { error_percent: -9.0 }, camera_start_degrees: 77.0 }
   var first = Television(kit), second = Television(other)
-  expect first.run(5.0).is_empty() and second.run(5.0).is_empty()
+  expect run_until(edit first, 5.0).is_empty() and run_until(edit second, 5.0).is_empty()
   expect first.viewer.turns == second.viewer.turns
   expect first.viewer.own_rotor() == second.viewer.own_rotor()
 }
@@ -491,7 +503,7 @@ fn any_faults(seconds: F64) -> Faults {
 
 // A drawn turn is traced from only so far back. Any line from before that has to have faded.
 fn expect_no_filler(set: Television, true_lines: [Line]) {
-  drawn = set.last_turn()
+  drawn = last_turn(set)
   faded_by = set.viewer.tick - 3 * true_lines.size * ticks_per_line
   expect drawn.size == true_lines.size
   for hole, line in true_lines { expect drawn[hole] == line or line.finished_tick <= faded_by }
@@ -503,7 +515,7 @@ fn expect_plain_frames(kit: Kit, beats_per_log: Size, stops: [F64]) {
     while plain.next_frame(until) is some(frame) {
       expect set.next_frame(until) == frame
       expect set.seconds() == plain.seconds() and set.is_locked() == plain.is_locked()
-      expect set.viewer.turns == plain.turns and set.lines_behind() == plain.lines_behind()
+      expect set.viewer.turns == plain.turns and set.viewer.lines_behind() == plain.lines_behind()
       expect set.viewer.lines_in_last_turn == plain.last_turn.size
       expect set.viewer.drive_percent() == plain.drive_percent()
       expect set.light_seen() == plain.afterimage()
@@ -556,9 +568,9 @@ test "the disc starts at rest where the kit says, with nothing drawn" {
   var kit = Kit { ..rough_kit(), receiver_start_degrees: degrees, camera_start_degrees: degrees }
   kit.receiver_motor.drags = [Drag { from_seconds: 0.0, for_seconds: 9.0, percent: 100.0 }]
   var set = Television(kit)
-  expect set.lines_behind() == 0.0
+  expect set.viewer.lines_behind() == 0.0
   for until in [0.0, 0.05, 1.0] {
-    expect set.run(until).is_empty() and set.viewer.turns == 0
+    expect run_until(edit set, until).is_empty() and set.viewer.turns == 0
     expect F64(set.viewer.own_rotor().angle()) == lines * F64(line_length)
     expect set.afterimage().light == List.filled(8 * 128, u8(0))
   }
@@ -583,7 +595,7 @@ test "the first turn is the first from the zero mark to the zero mark" {
   var set = Television(Kit { ..rough_kit(), receiver_start_degrees: degrees }), finished = 0
   while set.viewer.turns == 0 {
     line = set.viewer.own_rotor().line
-    _ = set.step()
+    _ = run_tick(edit set)
     finished += Int(set.viewer.own_rotor().line != line)
   }
 
@@ -612,9 +624,9 @@ test "a disc that ends its lead-in and its first turn in one beat has just the t
   }
 
   var set = Television(kit)
-  _ = set.run(38.0 / 37.5)
+  _ = run_until(edit set, 38.0 / 37.5)
   expect set.viewer.turns == 0
-  _ = set.run(39.0 / 37.5)
+  _ = run_until(edit set, 39.0 / 37.5)
   expect set.viewer.turns == 1
   expect_plain_frames(kit, each(1, 300), [2.0])
 }
@@ -625,9 +637,10 @@ test "playing on several cores gives the same frames, and leaves the set able to
   var set = Television(kit, beats), stepped = Television(kit), played = List<(Frame, F64)>()
   set.play(until, (frame, viewer) => played.push((frame, viewer.lines_behind())))
   for (frame, behind) in played {
-    expect stepped.next_frame(until) == frame and stepped.lines_behind() == behind
+    expect stepped.next_frame(until) == frame and stepped.viewer.lines_behind() == behind
   }
 
   expect stepped.next_frame(until) is none and set.afterimage() == stepped.afterimage()
-  expect set.run(13.0) == stepped.run(13.0) and set.lines_behind() == stepped.lines_behind()
+  expect run_until(edit set, 13.0) == run_until(edit stepped, 13.0)
+    and set.viewer.lines_behind() == stepped.viewer.lines_behind()
 }
