@@ -3,31 +3,9 @@ import random
 import sim
 import ./kit { Dropout, Kit }
 import ./motor { Drag, Faults }
-import ./samples { any_between, spiral_plan }
+import ./sample_kits { dropout, dropouts_between, seconds_at, steady_kit }
+import ./samples { any_between }
 import ./television { Television, locks_until, run_until }
-
-const beats_per_second = 128.0
-
-fn steady_kit(holes: Int) -> Kit {
-  Kit { disc: spiral_plan(holes), pictures_per_second: beats_per_second / F64(holes) }
-}
-
-fn seconds_at(beat: Int) -> F64 { F64(beat) / beats_per_second }
-
-fn dropout(from_beat: Int, beats: Int) -> Dropout {
-  from_seconds = max(seconds_at(from_beat) - 0.001, 0.0)
-  Dropout { from_seconds, for_seconds: seconds_at(beats) - 0.001 }
-}
-
-fn dropouts_between(is_live: [Bool]) -> List<Dropout> {
-  var dropouts = List<Dropout>(), beat = 0
-  for run in is_live.chunks_by(live => live) {
-    if not run[0] { dropouts.push(dropout(beat, run.size)) }
-    beat += run.size
-  }
-
-  dropouts
-}
 
 // The wire lets through every pulse, or every second, third or fourth, and may cut their starts or
 // their ends. The receiver's motor suits the speed that those pulses suggest.

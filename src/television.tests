@@ -1,25 +1,15 @@
 import sim
-import ./disc { Disc }
 import ./drilling { Drilling }
 import ./kit { Dropout, parse }
 import ./motor { Drag, Faults }
 import ./plain_television
 import ./raster { Line }
 import ./viewer { LockChange }
-import ./samples { any_between, any_drilling, any_plan, any_silhouettes, spiral_plan, still }
+import ./sample_kits { Mishap, Mishaps, any_kit, any_start, harbor, kit_with, rough_kit, walker }
+import ./samples { any_between, spiral_plan, still }
 import ./standard { line_length }
 import ./stage { Silhouette, Waypoint }
 import ./witness { Witness }
-
-// A small set whose motors disagree, wobble and jitter. It shows ten pictures a second.
-fn rough_kit(holes: Int = 8) -> Kit {
-  Kit {
-    disc: spiral_plan(holes),
-    pictures_per_second: 10.0,
-    camera_motor: Faults { error_percent: 3.0, wobble_percent: 0.2, jitter_percent: 1.0 },
-    receiver_motor: Faults { error_percent: -8.0, wobble_percent: 1.0, jitter_percent: 1.0 },
-  }
-}
 
 // Runs until the set has been on for this long, and returns the lock's changes on the way.
 pub fn run_until(edit set: Television, until: Seconds) -> List<LockChange> {
@@ -53,13 +43,6 @@ fn Television.light_seen(self) -> List<F32> {
 pub fn last_turn(set: Television) -> List<Line> {
   (this_turn, turn_before) = set.viewer.exposure().lines(set.camera.value)
   this_turn + turn_before[this_turn.size..]
-}
-
-// A generated start. It's often the zero mark, or at the edge of a line or of a timing hole.
-fn any_start(holes: Int) -> F64 {
-  line = F64(sim.one_of([0, 1, holes - 1, Sim.below(holes)]))
-  near_line = line + sim.one_of([0.0, -1e-6, 1e-6, 1.0 / 32.0, 1.0 / 16.0])
-  sim.one_of([0.0, near_line * 360.0 / F64(holes), any_between(-360.0, 360.0)])
 }
 
 test "it locks once and for all, from any start" {
@@ -313,25 +296,6 @@ test "the viewer sees a completed turn whole, and nothing once the disc has stop
   expect set.afterimage().light == List.filled(8 * 128, u8(0))
 }
 
-type Part = camera | receiver | wire
-data Mishap { part: Part, start: u8, length: u8, strength: u8 }
-type Mishaps = List<Mishap> where it.size <= 4
-
-fn kit_with(mishaps: Mishaps) -> Kit {
-  var kit = rough_kit()
-  for mishap in mishaps {
-    (from_seconds, for_seconds) = (7.0 + F64(mishap.start) / 83.0, F64(mishap.length) / 400.0)
-    drag = Drag { from_seconds, for_seconds, percent: F64(mishap.strength) * 100.0 / 255.0 }
-    match mishap.part {
-      :camera => kit.camera_motor.drags.push(drag)
-      :receiver => kit.receiver_motor.drags.push(drag)
-      :wire => kit.dropouts.push(Dropout { from_seconds, for_seconds })
-    }
-  }
-
-  kit
-}
-
 // This judges the receiver by the discs' true angles, which it can't see.
 test "whatever goes wrong, the lock is honest" (mishaps: Mishaps) {
   var set = Television(kit_with(mishaps)), good_lines = 0
@@ -484,23 +448,6 @@ test "with the wire cut, nothing about the camera reaches the receiver" {
   expect first.viewer.own_rotor() == second.viewer.own_rotor()
 }
 
-// Faults that are mild enough to lock, or else as bad as a kit may have.
-fn any_faults(seconds: F64) -> Faults {
-  worst = sim.one_of([0.0, 0.02, 0.1, 1.0])
-  Faults {
-    error_percent: worst * any_between(-90.0, 90.0),
-    wobble_percent: worst * any_between(0.0, 50.0),
-    wobble_hz: any_between(0.0, sim.one_of([20.0 / seconds, 1e9])),
-    jitter_percent: worst * any_between(0.0, 50.0),
-    lag_seconds: seconds * sim.one_of([0.0, 0.003, 0.03]),
-    drags: List.filled_by(Sim.below(3), _ => Drag {
-      from_seconds: any_between(0.0, seconds),
-      for_seconds: any_between(0.0, seconds / 3.0),
-      percent: sim.one_of([5.0, 60.0, 99.5, 100.0]),
-    }),
-  }
-}
-
 // A drawn turn is traced from only so far back. Any line from before that has to have faded.
 fn expect_no_filler(set: Television, true_lines: [Line]) {
   drawn = last_turn(set)
@@ -526,37 +473,10 @@ fn expect_plain_frames(kit: Kit, beats_per_log: Size, stops: [F64]) {
   }
 }
 
-// A generated kit, and the time that 700 of its lines take.
-fn any_kit() -> (Kit, F64) {
-  (disc, pictures_per_second) = (any_plan(), sim.one_of([0.1, 12.5, 1000.0]))
-  holes = Disc(disc).holes.size
-  seconds = 700.0 / pictures_per_second / F64(holes)
-  kit = Kit {
-    disc,
-    camera_drilling: sim.one_of([Drilling {}, any_drilling(Disc(disc))]),
-    receiver_drilling: sim.one_of([Drilling {}, any_drilling(Disc(disc))]),
-    pictures_per_second,
-    camera_motor: any_faults(seconds),
-    receiver_motor: any_faults(seconds),
-    camera_start_degrees: any_between(-360.0, 360.0),
-    receiver_start_degrees: any_start(holes),
-    dropouts: List.filled_by(Sim.below(3), _ => Dropout {
-      from_seconds: any_between(0.0, seconds),
-      for_seconds: any_between(0.0, seconds / 40.0),
-    }),
-    silhouettes: any_silhouettes(),
-  }
-
-  (kit, seconds)
-}
-
 test "every frame is the plain set's" (_run: u8) {
   (kit, seconds) = any_kit()
   expect_plain_frames(kit, sim.one_of([1, 7, 300]), [any_between(0.0, seconds), seconds])
 }
-
-const harbor: [u8] = embed "../examples/harbor.json"
-const walker: [u8] = embed "../examples/walker.json"
 
 test "the examples' frames are the plain set's, as each locks, slips and locks again" {
   set_time_limit(120s)
