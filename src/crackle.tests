@@ -1,75 +1,14 @@
-// Whole sets on a wire that crackles, judged only by where their discs really are.
+// The speed that a set holds once its wire crackles, and the cameras that mustn't be taken for a
+// crackle. Whether its lock is honest then is tested in honest_lock.tests.
 import random
 import sim
+import server/scenarios
+import ./commands { expect_rows, spiral }
 import ./kit { Dropout, Kit }
 import ./motor { Drag, Faults }
 import ./sample_kits { dropout, dropouts_between, seconds_at, steady_kit }
 import ./samples { any_between }
 import ./television { Television, locks_until, run_until }
-
-// The wire lets through every pulse, or every second, third or fourth, and may cut their starts or
-// their ends. The receiver's motor suits the speed that those pulses suggest.
-test "whatever the dropouts, a lock follows five pictures that really lined up" (seed: u32) {
-  (holes, stride) = (sim.one_of([3, 4, 5, 8, 15]), sim.one_of([1, 1, 2, 3, 4]))
-  speed = sim.one_of([1.0, 0.5, 0.25, 0.125, any_between(0.95, 1.05), any_between(0.11, 1.89)])
-  start = F64(Sim.below(holes)) + sim.one_of([any_between(0.0, 1.0 / 16.0), any_between(0.0, 1.0)])
-  (first, loss, rarity) = (Sim.below(stride), sim.one_of(["start", "end", ""]), sim.one_of([1, 5]))
-
-  var rng = random.new(seed), is_live = List.filled(3000, false)
-  for line in first..6000 by stride {
-    beats = [0.0, 1.0 / 16.0].map(
-      part => ((F64(line) + part - start) / speed).floor().to_int() else panic("it's small")
-    )
-    cut = if rng.below(rarity) == 0 { loss } else { "" }
-    for beat in beats[Int(cut == "start")]..=beats[Int(cut != "end")] {
-      if 0 <= beat < is_live.size { is_live[beat] = true }
-    }
-  }
-
-  var set = Television(Kit {
-    ..steady_kit(holes),
-    camera_motor: Faults { error_percent: 100.0 * (speed - 1.0) },
-    receiver_motor: Faults {
-      error_percent: max(100.0 * (speed / F64(stride) - 1.0), -90.0),
-      lag_seconds: seconds_at(sim.one_of([0, 5, 40])),
-    },
-    camera_start_degrees: 360.0 * start / F64(holes),
-    dropouts: dropouts_between(is_live),
-  })
-
-  // The tolerance is 8 steps. A pulse's length may be half a step off, and each edge a tick late.
-  most_steps = 8.5 + 2.0 * speed
-  var lines_in_step = 0.0
-  for beat in 1..=is_live.size {
-    has_won = locks_until(edit set, seconds_at(beat)).has(true)
-    if has_won { expect lines_in_step + speed >= F64(5 * holes) }
-    steps_apart = set.viewer.lines_behind().abs() * 128.0
-    lines_in_step = if steps_apart > most_steps { 0.0 } else { lines_in_step + speed }
-
-    // A slip can grow unseen until the next pulse.
-    if set.is_locked() { expect steps_apart < 16.0 }
-  }
-}
-
-// With 16 beats from one to the next, this would be the very signal of a slow camera in the dark.
-test "dropouts can't chop a stopped camera's timing hole into a lock" {
-  period = each(2, 3, 5, 8, 14, 18, 24)
-  stop = Drag { from_seconds: 0.0, for_seconds: 1e9, percent: 100.0 }
-  var set = Television(Kit {
-    ..steady_kit(3),
-    camera_motor: Faults { lag_seconds: 0.0, drags: [stop] },
-    receiver_motor: Faults {
-      error_percent: max(100.0 / F64(period) - 100.0, -90.0),
-      lag_seconds: 0.0,
-    },
-    camera_start_degrees: 121.0,
-    dropouts: dropouts_between(
-      List.filled_by(4000, beat => beat % period == 0 and beat / period % 3 != 0)
-    ),
-  })
-
-  expect run_until(edit set, seconds_at(4000)) == []
-}
 
 // The wire is dead and live by turns, for times that are drawn afresh or repeat.
 fn any_crackle(edit rng: random.Rng) -> List<Bool> {
@@ -159,4 +98,47 @@ test "on a live wire, a camera whose speed swings within a line has all of its l
 
   ticks = run_until(edit set, 300.0).map(change => change.tick)
   expect "{ticks.size}, to {set.viewer.seconds_at(ticks[ticks.size - 1]).to_fixed(2)}" == expected
+}
+
+test "the receiver keeps its speed after the wire crackles and dies" with scenarios {
+  disc = spiral(32, hole_mm: 1.0, radii_mm: (130.0, 100.0), diameter_mm: 300.0)
+  dropouts = `
+    "dropouts": [
+      {"from_seconds": 10.001, "for_seconds": 0.098},
+      {"from_seconds": 10.101, "for_seconds": 0.198},
+      {"from_seconds": 10.301, "for_seconds": 100}
+    ]
+    `
+
+  rows = [
+    "   1.68 s  locked",
+    "  10.00 s  lock lost",
+    "                                              ######################",
+    "                        ############################################",
+    "   #################################################################",
+    "   #################################################################",
+    "    ################################################################",
+    "    ################################################################",
+    "    #################################################################",
+    "    #################################################################",
+    "    #################################################################",
+    "    #################################################################",
+    "    #################################################################",
+    "    #################################################################",
+    "    #################################################################",
+    "    #################################################################",
+    "    #################################################################",
+    "    #################################################################",
+    "    #################################################################",
+    "    #################################################################",
+    "    ################################################################",
+    "    ################################################################",
+    "   #################################################################",
+    "   #################################################################",
+    "                        ############################################",
+    "                                              ######################",
+    "  11.08 s  136 turns, searching",
+  ]
+
+  expect_rows("run --seconds 11.08", [disc, dropouts], rows)
 }

@@ -4,8 +4,7 @@ import server/scenarios {
   CommandResult, check_all_or_nothing, read_file, read_file_bytes, run_command, write_file,
 }
 import ./commands {
-  eight_holes, expect_rows, four_holes, kit_of, news, run_on, small_kit, spiral, starting_at,
-  wide_disc, with_tool,
+  eight_holes, four_holes, kit_of, news, run_on, small_kit, starting_at, wide_disc, with_tool,
 }
 import ./film { Shutter }
 import ./lzw { Compressor }
@@ -229,106 +228,4 @@ test "every command refuses a bad start, and names the field" with scenarios {
       expect outcome.stderr.starts_with(`televisor: bad kit: "receiver_start_degrees"`)
     }
   })
-}
-
-const five_holes = spiral(5, hole_mm: 1.0, radii_mm: (90.0, 67.0), diameter_mm: 200.0)
-
-const dark_scene = `
-  "pictures_per_second": 10,
-  "camera_start_degrees": 36,
-  "silhouettes": [{"poses": [["####"]], "height": 2, "route": [{"x": 0.5, "y": 0.5}]}]
-  `
-
-const five_dark_lines: List<Text> = [
-  "           #####",
-  "        #########",
-  "     #############",
-  "   ################",
-  "    ################",
-  "     ###############",
-  "      ###############",
-  "       ###############",
-  "        ##############",
-  "        ##############",
-  "         ##############",
-  "         ##############",
-  "         ##############",
-  "         ##############",
-  "         ##############",
-  "         ##############",
-  "         ##############",
-  "         ##############",
-  "        ##############",
-  "        ##############",
-  "       ###############",
-  "      ###############",
-  "     ###############",
-  "    ################",
-  "   ################",
-  "     #############",
-  "        #########",
-  "           #####",
-]
-
-test "dropouts over every other pulse give no lock at half speed" with scenarios {
-  motor = `"receiver_motor": {"error_percent": -75, "lag_seconds": 0.1}`
-  dropouts = List.filled_by(104, index => {
-    "\{\"from_seconds\": {F64(max(40 * index - 5, 0)) / 1000.0}, \"for_seconds\": 0.01}"
-  })
-
-  fields: List<Text> = [five_holes, dark_scene, motor, "\"dropouts\": [{dropouts.join(", ")}]"]
-  expect_rows("run --seconds 4.1", fields, five_dark_lines + ["   4.10 s  19 turns, searching"])
-}
-
-test "a camera that really is at half speed gets a lock" with scenarios {
-  var rows = five_dark_lines + ["  20.00 s  100 turns, locked"]
-  rows.insert(0, "   2.82 s  locked")
-  expect_rows(
-    "run --seconds 20",
-    [five_holes, dark_scene, `"camera_motor": {"error_percent": -50}`],
-    rows,
-  )
-}
-
-test "the receiver keeps its speed after the wire crackles and dies" with scenarios {
-  disc = spiral(32, hole_mm: 1.0, radii_mm: (130.0, 100.0), diameter_mm: 300.0)
-  dropouts = `
-    "dropouts": [
-      {"from_seconds": 10.001, "for_seconds": 0.098},
-      {"from_seconds": 10.101, "for_seconds": 0.198},
-      {"from_seconds": 10.301, "for_seconds": 100}
-    ]
-    `
-
-  rows = [
-    "   1.68 s  locked",
-    "  10.00 s  lock lost",
-    "                                              ######################",
-    "                        ############################################",
-    "   #################################################################",
-    "   #################################################################",
-    "    ################################################################",
-    "    ################################################################",
-    "    #################################################################",
-    "    #################################################################",
-    "    #################################################################",
-    "    #################################################################",
-    "    #################################################################",
-    "    #################################################################",
-    "    #################################################################",
-    "    #################################################################",
-    "    #################################################################",
-    "    #################################################################",
-    "    #################################################################",
-    "    #################################################################",
-    "    ################################################################",
-    "    ################################################################",
-    "   #################################################################",
-    "   #################################################################",
-    "                        ############################################",
-    "                                              ######################",
-    "  11.08 s  136 turns, searching",
-  ]
-
-  expect_rows("run --seconds 11.08", [disc, dropouts], rows)
 }

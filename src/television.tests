@@ -5,11 +5,10 @@ import ./motor { Drag, Faults }
 import ./plain_television
 import ./raster { Line }
 import ./viewer { LockChange }
-import ./sample_kits { Mishap, Mishaps, any_kit, any_start, harbor, kit_with, rough_kit, walker }
+import ./sample_kits { Mishap, any_kit, any_start, harbor, kit_with, rough_kit, walker }
 import ./samples { any_between, spiral_plan, still }
 import ./standard { line_length }
 import ./stage { Silhouette, Waypoint }
-import ./witness { Witness }
 
 // Runs until the set has been on for this long, and returns the lock's changes on the way.
 pub fn run_until(edit set: Television, until: Seconds) -> List<LockChange> {
@@ -294,130 +293,6 @@ test "the viewer sees a completed turn whole, and nothing once the disc has stop
   expect set.afterimage().light == last_turn(set).flat_map(line => copy line.light[..])
   _ = run_until(edit set, 8.0)
   expect set.afterimage().light == List.filled(8 * 128, u8(0))
-}
-
-// This judges the receiver by the discs' true angles, which it can't see.
-test "whatever goes wrong, the lock is honest" (mishaps: Mishaps) {
-  var set = Television(kit_with(mishaps)), good_lines = 0
-  while set.seconds() < 12.0 {
-    (was_locked, line) = (set.is_locked(), set.viewer.camera_rotor().line)
-    if run_tick(edit set) {
-      expect last_turn(set).map(seen => seen.hole) == [0, 1, 2, 3, 4, 5, 6, 7]
-    }
-
-    // The tolerance is 8 steps, and each disc's pulses can be timed about a step late.
-    steps_apart = set.viewer.lines_behind().abs() * 128.0
-    good_lines = if steps_apart > 10.0 {
-      0
-    } else {
-      good_lines + Int(set.viewer.camera_rotor().line != line)
-    }
-
-    if set.is_locked() and not was_locked { expect good_lines >= 5 * 8 }
-
-    // A slip can grow unseen until the next pulse, but a heavy disc's never gets this far.
-    if set.is_locked() { expect steps_apart < 32.0 }
-  }
-}
-
-// That kit, with other discs, lags and starts. It still shows 80 lines a second.
-fn any_kit_with(mishaps: Mishaps, lags: [F64]) -> Kit {
-  holes = sim.one_of([3, 4, 5, 13])
-  var kit = Kit {
-    ..kit_with(mishaps),
-    disc: spiral_plan(holes),
-    pictures_per_second: 80.0 / F64(holes),
-    camera_start_degrees: any_between(-360.0, 360.0),
-    receiver_start_degrees: any_start(holes),
-  }
-
-  kit.camera_motor.lag_seconds = sim.one_of(lags)
-  kit.receiver_motor.lag_seconds = sim.one_of(lags)
-  kit
-}
-
-// Returns how far apart the discs ever were during a lock, in lines.
-fn run_with_witness(kit: Kit, until: Seconds) -> F64 {
-  var set = Television(kit), witness = Witness(), is_wire_dead = false, worst = 0.0
-  while set.seconds() < until {
-    tick = set.viewer.tick
-    if tick % ticks_per_line == 0 {
-      is_wire_dead =
-        kit.dropouts.any(gap => 0.0 <= set.seconds() - gap.from_seconds < gap.for_seconds)
-    }
-
-    witness.watch(tick, set.viewer.camera_rotor(), set.viewer.own_rotor(), is_wire_dead)
-    _ = run_tick(edit set)
-    if not set.is_locked() { continue }
-    witness.expect_fair_lock(tick, set.viewer.holes)
-    worst = max(worst, set.viewer.lines_behind().abs())
-  }
-
-  worst
-}
-
-test "a heavy disc's lock is never a quarter of a line out, from any start" (mishaps: Mishaps) {
-  expect run_with_witness(any_kit_with(mishaps, [0.5, 0.8, 2.0]), 12.0) < 0.25
-}
-
-test "a disc that stops dead just before it would have locked never locks" {
-  var kit = Kit { disc: spiral_plan(8), receiver_motor: Faults { lag_seconds: 0.0 } }
-  var set = Television(kit)
-  won = run_until(edit set, 10.0)[0].tick
-  from_seconds = set.viewer.seconds_at(won - 3 * ticks_per_line / 2)
-  kit.receiver_motor.drags = [Drag { from_seconds, for_seconds: 10.0, percent: 100.0 }]
-  var stopped = Television(kit)
-  expect run_until(edit stopped, 10.0) == []
-}
-
-test "no lock is won during a slip that no pulse has shown yet" {
-  var kit = kit_with([Mishap { part: :wire, start: 89, length: 217, strength: 0 }])
-  (kit.disc, kit.pictures_per_second) = (spiral_plan(4), 20.0)
-
-  // The drag starts three beats before the one in which the lock would be won back.
-  var undragged = Television(kit)
-  won = run_until(edit undragged, 10.0)[2].tick
-  from_seconds = F64(won / ticks_per_line - 3) / 80.0 - 0.002
-  kit.receiver_motor.drags = [Drag { from_seconds, for_seconds: 0.015, percent: 49.8 }]
-  var set = Television(kit)
-  expect locks_until(edit set, from_seconds + 0.16) == [true, false]
-  expect run_with_witness(kit, from_seconds + 0.16) < 11.0 / 128.0
-}
-
-test "a light disc's lock is as honest as its pulses allow" (mishaps: Mishaps) {
-  _ = run_with_witness(any_kit_with(mishaps, [0.0, 0.01, 0.1, 0.5]), 12.0)
-}
-
-test "so is the lock of any kit at all" (_run: u8) {
-  (kit, seconds) = any_kit()
-  _ = run_with_witness(kit, seconds)
-}
-
-test "a disc that stops dead can be over a line out before the lock is lost" {
-  var worst = 0.0
-  is_camera = each(true, false)
-  for line in 0..8 {
-    stall = Drag { from_seconds: 6.0 + F64(line) / 80.0, for_seconds: 1.0, percent: 100.0 }
-    var kit = Kit { disc: spiral_plan(8), pictures_per_second: 10.0, camera_start_degrees: 1.0 }
-    edit motor = if is_camera { kit.camera_motor } else { kit.receiver_motor }
-    motor = Faults { lag_seconds: 0.0, drags: [stall] }
-    worst = max(worst, run_with_witness(kit, 6.5))
-  }
-
-  expect 1.0 < worst <= 2.5 + 1.0 / 16.0
-}
-
-test "dropouts that leave every third pulse give no lock" {
-  var set = Television(Kit {
-    disc: spiral_plan(32),
-    receiver_motor: Faults { lag_seconds: 0.1 },
-    dropouts: List.filled_by(8000, index => Dropout {
-      from_seconds: 0.00125 + 0.0075 * F64(index),
-      for_seconds: 0.005,
-    }),
-  })
-
-  expect run_until(edit set, 60.0) == []
 }
 
 test "what's on the stage makes no difference to the steering" {
