@@ -10,7 +10,7 @@ import ./motor { Seconds }
 import ./standard { ticks_per_line }
 import ./viewer { Frame, Viewer }
 
-const usual_beats_per_log = 2048
+pub const usual_beats_per_log = 2048
 
 // A shorter run would be over by the time that threads had started.
 const fewest_logs_for_threads = 8

@@ -1,14 +1,14 @@
-import sim
+// The helpers that run a set in any test, and the tests of what reaches its picture and its
+// steering. The others on whole sets are in honest_lock, pull_in, crackle, turns, drilled_set and
+// plain_comparison.tests.
 import ./drilling { Drilling }
 import ./kit { Dropout, parse }
 import ./motor { Drag, Faults }
-import ./plain_television
 import ./raster { Line }
-import ./viewer { LockChange }
-import ./sample_kits { Mishap, any_kit, any_start, harbor, kit_with, rough_kit, walker }
-import ./samples { any_between, spiral_plan, still }
-import ./standard { line_length }
+import ./sample_kits { Mishap, any_kit, harbor, kit_with, rough_kit }
+import ./samples { still }
 import ./stage { Silhouette, Waypoint }
+import ./viewer { LockChange }
 
 // Runs until the set has been on for this long, and returns the lock's changes on the way.
 pub fn run_until(edit set: Television, until: Seconds) -> List<LockChange> {
@@ -30,12 +30,6 @@ pub fn next_frame_within(edit set: Television, ticks: Int) -> Frame? {
 // Runs one tick, and returns whether the receiver's disc completed a turn.
 pub fn run_tick(edit set: Television) -> Bool {
   next_frame_within(edit set, 1)?.completed_turn == true
-}
-
-// The afterimage's light, with the camera's gains.
-fn Television.light_seen(self) -> List<F32> {
-  Afterimage { light, gains } = @afterimage()
-  List.filled_by(light.size, step => F32(light[step]) * (gains?.get(step) else 1.0))
 }
 
 // The last line that each hole finished.
@@ -118,7 +112,7 @@ test "what's on the stage makes no difference to the steering" {
     and bright.viewer.lines_behind() == dark.viewer.lines_behind()
 }
 
-test "nor does the drilling, to the lock or the turns" (_run: u8) {
+test "the drilling makes no difference to the lock or the turns" (_run: u8) {
   (kit, seconds) = any_kit()
   var drilled = Television(kit)
   var perfect =
@@ -137,109 +131,6 @@ test "with the wire cut, nothing about the camera reaches the receiver" {
   expect run_until(edit first, 5.0).is_empty() and run_until(edit second, 5.0).is_empty()
   expect first.viewer.turns == second.viewer.turns
   expect first.viewer.own_rotor() == second.viewer.own_rotor()
-}
-
-// A drawn turn is traced from only so far back. Any line from before that has to have faded.
-fn expect_no_filler(set: Television, true_lines: [Line]) {
-  drawn = last_turn(set)
-  faded_by = set.viewer.tick - 3 * true_lines.size * ticks_per_line
-  expect drawn.size == true_lines.size
-  for hole, line in true_lines { expect drawn[hole] == line or line.finished_tick <= faded_by }
-}
-
-fn expect_plain_frames(kit: Kit, beats_per_log: Size, stops: [F64]) {
-  var set = Television(kit, beats_per_log), plain = plain_television.Television(kit)
-  for until in stops {
-    while plain.next_frame(until) is some(frame) {
-      expect set.next_frame(until) == frame
-      expect set.seconds() == plain.seconds() and set.is_locked() == plain.is_locked()
-      expect set.viewer.turns == plain.turns and set.viewer.lines_behind() == plain.lines_behind()
-      expect set.viewer.lines_in_last_turn == plain.last_turn.size
-      expect set.viewer.drive_percent() == plain.drive_percent()
-      expect set.light_seen() == plain.afterimage()
-      if frame.completed_turn { expect_no_filler(set, plain.last_turn) }
-    }
-
-    expect set.next_frame(until) is none
-  }
-}
-
-test "every frame is the plain set's" (_run: u8) {
-  (kit, seconds) = any_kit()
-  expect_plain_frames(kit, sim.one_of([1, 7, 300]), [any_between(0.0, seconds), seconds])
-}
-
-test "the examples' frames are the plain set's, as each locks, slips and locks again" {
-  set_time_limit(120s)
-  expect_plain_frames(parse(each(harbor, walker)), usual_beats_per_log, [11.0])
-}
-
-test "the disc starts at rest where the kit says, with nothing drawn" {
-  (degrees, lines) = each((90.0, 2.0), (-270.0, 2.0), (22.5, 0.5), (-45.0, 7.0), (360.0, 0.0))
-  var kit = Kit { ..rough_kit(), receiver_start_degrees: degrees, camera_start_degrees: degrees }
-  kit.receiver_motor.drags = [Drag { from_seconds: 0.0, for_seconds: 9.0, percent: 100.0 }]
-  var set = Television(kit)
-  expect set.viewer.lines_behind() == 0.0
-  for until in [0.0, 0.05, 1.0] {
-    expect run_until(edit set, until).is_empty() and set.viewer.turns == 0
-    expect F64(set.viewer.own_rotor().angle()) == lines * F64(line_length)
-    expect set.afterimage().light == List.filled(8 * 128, u8(0))
-  }
-}
-
-test "starts that are a whole turn apart are the same" {
-  (kit, holes) = (rough_kit(), each(3, 7, 9, 1000))
-  for tenths in 0..=3600 {
-    rotors = [tenths, tenths - 3600].map(start => {
-      var end = ReceiverEnd(Kit { ..kit, receiver_start_degrees: F64(start) / 10.0 }, holes)
-      var log = Logbook {}
-      end.run(edit log)
-      log.own[0].spin.rotor(holes)
-    })
-
-    expect rotors[0] == rotors[1]
-  }
-}
-
-test "the first turn is the first from the zero mark to the zero mark" {
-  (degrees, lines) = each((0.0, 8), (0.001, 16), (44.0, 16), (90.0, 14), (-0.001, 9))
-  var set = Television(Kit { ..rough_kit(), receiver_start_degrees: degrees }), finished = 0
-  while set.viewer.turns == 0 {
-    line = set.viewer.own_rotor().line
-    _ = run_tick(edit set)
-    finished += Int(set.viewer.own_rotor().line != line)
-  }
-
-  expect finished == lines and set.viewer.lines_in_last_turn == 8
-}
-
-test "a disc that makes two turns in one beat has both of them counted" {
-  drag = Drag { from_seconds: 0.0, for_seconds: 1.0, percent: 99.0 }
-  racing = Faults { error_percent: 90.0, jitter_percent: 50.0, lag_seconds: 0.0, drags: [drag] }
-  kit = Kit {
-    disc: spiral_plan(3),
-    camera_motor: Faults { error_percent: 90.0 },
-    receiver_motor: racing,
-  }
-
-  expect_plain_frames(kit, 300, [5.0])
-}
-
-test "a disc that ends its lead-in and its first turn in one beat has just the turn counted" {
-  drag = Drag { from_seconds: 0.0, for_seconds: 1.0, percent: 100.0 }
-  kit = Kit {
-    disc: spiral_plan(3),
-    camera_motor: Faults { error_percent: 90.0 },
-    receiver_motor: Faults { error_percent: 90.0, lag_seconds: 0.0, drags: [drag] },
-    receiver_start_degrees: 359.0,
-  }
-
-  var set = Television(kit)
-  _ = run_until(edit set, 38.0 / 37.5)
-  expect set.viewer.turns == 0
-  _ = run_until(edit set, 39.0 / 37.5)
-  expect set.viewer.turns == 1
-  expect_plain_frames(kit, each(1, 300), [2.0])
 }
 
 test "playing on several cores gives the same frames, and leaves the set able to go on" {
