@@ -3,7 +3,7 @@
 import random
 import sim
 import server/scenarios
-import ./commands { expect_rows, spiral }
+import ./commands { eight_holes, expect_rows, spiral }
 import ./kit { Dropout, Kit }
 import ./motor { Drag, Faults }
 import ./sample_kits { dropout, dropouts_between, seconds_at, steady_kit }
@@ -141,4 +141,52 @@ test "the receiver keeps its speed after the wire crackles and dies" with scenar
   ]
 
   expect_rows("run --seconds 11.08", [disc, dropouts], rows)
+}
+
+test "a set locks again soon after a wire that crackled and died comes back" with scenarios {
+  fields = `
+    "camera_motor": {"error_percent": 4},
+    "dropouts": [
+      {"from_seconds": 5.005, "for_seconds": 0.02}, {"from_seconds": 5.035, "for_seconds": 1}
+    ]
+    `
+
+  rows = [
+    "   1.93 s  locked",
+    "   5.01 s  lock lost",
+    "   6.47 s  locked",
+    "                         -",
+    "                    ......",
+    "               ............",
+    "          #................-",
+    "     -......................",
+    "   -.........................",
+    "    .........................",
+    "     ........................-",
+    "     .........................",
+    "      ........................",
+    "      ........................-",
+    "      -.......................-",
+    "      -........................",
+    "       ........................",
+    "       ........................",
+    "       ........................",
+    "       ........................",
+    "      -........................",
+    "      -.......................-",
+    "      ........................-",
+    "      ........................",
+    "     .........................",
+    "     ........................-",
+    "    .........................",
+    "   -.........................",
+    "     .......................",
+    "          .................-",
+    "               ............",
+    "                    ......",
+    "                         -",
+    "   9.00 s  114 turns, locked",
+  ]
+
+  expect_rows("run --seconds 9", [eight_holes, fields], rows)
 }

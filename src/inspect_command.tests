@@ -189,3 +189,25 @@ test "the receiver's start doesn't change what inspect prints" with scenarios {
 
   expect_rows("inspect", fields, rows)
 }
+
+test "equal seeds scatter both discs alike, but for a hole that's listed" with scenarios {
+  drillings = `
+    "camera_drilling": {"scatter_mm": 0.4, "seed": 7},
+    "receiver_drilling": {"scatter_mm": 0.4, "seed": 7, "misses": [{"hole": 3, "out_mm": 0.6}]}
+    `
+
+  rows = [
+    "1: camera 0.160 out -0.177 late, receiver 0.160 out -0.177 late, shift 0.000, light 100%",
+    "2: camera 0.180 out 0.059 late, receiver 0.180 out 0.059 late, shift 0.000, light 100%",
+    "3: camera 0.156 out -0.184 late, receiver 0.600 out 0.000 late, shift 0.481, light 100%",
+    "4: camera 0.297 out 0.085 late, receiver 0.297 out 0.085 late, shift 0.000, light 100%",
+    "5: camera 0.273 out -0.094 late, receiver 0.273 out -0.094 late, shift 0.000, light 100%",
+    "6: camera 0.047 out 0.036 late, receiver 0.047 out 0.036 late, shift 0.000, light 100%",
+    "7: camera -0.004 out 0.274 late, receiver -0.004 out 0.274 late, shift 0.000, light 100%",
+    "8: camera 0.065 out 0.352 late, receiver 0.065 out 0.352 late, shift 0.000, light 100%",
+    "widest dark stripe: 0.303 mm",
+    "poor lines: none",
+  ]
+
+  expect_rows("inspect", [eight_holes, drillings], rows)
+}

@@ -4,7 +4,8 @@ import server/scenarios {
   CommandResult, check_all_or_nothing, read_file, read_file_bytes, run_command, write_file,
 }
 import ./commands {
-  eight_holes, four_holes, kit_of, news, run_on, small_kit, starting_at, wide_disc, with_tool,
+  eight_holes, expect_rows, four_holes, kit_of, listed, news, run_on, small_kit, starting_at,
+  wide_disc, with_tool,
 }
 import ./film { Shutter }
 import ./lzw { Compressor }
@@ -100,6 +101,50 @@ test "the template is printed or saved" with scenarios {
   })
 }
 
+test "the template of an uneven disc has its holes, its narrower window and its caption"
+    with scenarios {
+  disc = listed(4.0, [(0, 52.0), (100, 44.0), (180, 48.0), (265, 40.0)])
+  rows = [
+    `<svg xmlns="http://www.w3.org/2000/svg" width="160mm" height="154mm"`,
+    `  viewBox="-80 -65 160 154"`,
+    `  font-family="sans-serif" font-size="3" stroke-width="0.1">`,
+    `<path id="window" d="M43.02 32.639A54 54 0 0 0 45.701 -28.765L32.16 -20.242A38 38 0 0 1 30.273 22.968Z" fill="moccasin"/>`,
+    `<g fill="none" stroke="black">`,
+    `<circle id="rim" r="60" stroke-width="0.3"/>`,
+    `<g id="spindle">`,
+    `<circle cx="0" cy="0" r="4"/><path d="M-5.5 0H5.5M0 -5.5V5.5"/></g>`,
+    `<g id="picture-holes">`,
+    `<circle cx="52" cy="0" r="2"/><path d="M48.5 0H55.5M52 -3.5V3.5"/>`,
+    `<circle cx="-7.641" cy="43.332" r="2"/><path d="M-11.141 43.332H-4.141M-7.641 39.832V46.832"/>`,
+    `<circle cx="-48" cy="0" r="2"/><path d="M-51.5 0H-44.5M-48 -3.5V3.5"/>`,
+    `<circle cx="-3.486" cy="-39.848" r="2"/><path d="M-6.986 -39.848H0.014M-3.486 -43.348V-36.348"/></g>`,
+    `<g id="timing-holes" stroke="blue">`,
+    `<circle cx="14.849" cy="14.849" r="1.031"/><path d="M12.318 14.849H17.38M14.849 12.318V17.38"/>`,
+    `<circle cx="-14.849" cy="14.849" r="1.031"/><path d="M-17.38 14.849H-12.318M-14.849 12.318V17.38"/>`,
+    `<circle cx="-14.849" cy="-14.849" r="1.031"/><path d="M-17.38 -14.849H-12.318M-14.849 -17.38V-12.318"/></g>`,
+    "</g>",
+    `<g text-anchor="middle">`,
+    `<text x="45.5" y="1">1</text>`,
+    `<text x="-6.512" y="37.93">2</text>`,
+    `<text x="-41.5" y="1">3</text>`,
+    `<text x="-2.92" y="-32.373">4</text>`,
+    `<text x="14.849" y="-13.849">no hole</text></g>`,
+    `<g transform="translate(-75 65)">`,
+    `<text y="0">Make two. Seen from this side, they turn counterclockwise.</text>`,
+    `<text y="4">Drill 4 picture holes of 4 mm,`,
+    "  3 blue timing holes of 2.062 mm",
+    "  and a spindle hole of 8 mm.</text>",
+    `<text y="8">Cut the shaded window in the mask, not in the disc.</text>`,
+    `<text y="12">Fix the sensor 21 mm to the right of the spindle's center.</text>`,
+    `<path d="M0 15v2h50v-2" fill="none" stroke="black" stroke-width="0.3"/>`,
+    `<text x="52" y="17">50 mm when printed at full size</text>`,
+    "</g>",
+    "</svg>",
+  ]
+
+  expect_rows("template", [disc], rows)
+}
+
 test "a saved template is whole or absent, whatever fails" with scenarios {
   with_tool(() => check_all_or_nothing("template kit.json -o disc.svg"))
 }
@@ -171,13 +216,23 @@ test "a bad kit is refused, with the reason" with scenarios {
   })
 }
 
+test "an evenly spaced disc is refused if its first hole isn't near 0 degrees" with scenarios {
+  disc = listed(4.0, [(90, 52.0), (180, 48.0), (270, 44.0), (360, 40.0)])
+  reason = "hole 1 is over a quarter of a line from its evenly spaced angle"
+  with_tool(() => {
+    expect run_on("template", [disc])
+      == CommandResult { exit_code: 1, stderr: "televisor: bad kit: {reason}\n" }
+  })
+}
+
 test "a missing kit is reported, and a kit is never overwritten" with scenarios {
   with_tool(() => {
     expect run_command("template x")
       == CommandResult { exit_code: 2, stderr: "televisor: \"x\": no such file or folder\n" }
     expect run_command("template kit.json -o ./kit.json")
       == CommandResult { exit_code: 2, stderr: "televisor: the output would overwrite the kit\n" }
-    expect run_command("run kit.json --gif kit.json").exit_code == 2
+    expect run_command("run kit.json --gif kit.json")
+      == CommandResult { exit_code: 2, stderr: "televisor: the output would overwrite the kit\n" }
     expect read_file("kit.json") == small_kit
   })
 }

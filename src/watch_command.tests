@@ -1,7 +1,7 @@
 // What `watch` shows, and when.
 import sim
 import server/scenarios { run_command, write_file }
-import ./commands { kit_of, news, wide_disc, with_tool }
+import ./commands { eight_holes, expect_rows, kit_of, news, wide_disc, with_tool }
 import ./simulated_terminal { TerminalSize, any_terminal_size, screens_of_watch }
 
 test "watch redraws the picture in real time" with scenarios {
@@ -14,6 +14,36 @@ test "watch redraws the picture in real time" with scenarios {
     expect frames.size > 20 and frames[1].contains("searching")
     expect frames[frames.size - 1].contains("2.00 s  23 turns, locked")
   })
+}
+
+test "into a pipe, watch draws plain rows for 80 by 24, and erases only after its status"
+    with scenarios {
+  rows = [
+    "\u{1b}[2J\u{1b}[H               ...",
+    "          ........-",
+    "     ..............",
+    "  ##+...............",
+    "   ##-..............",
+    "   ##*..........*#+.",
+    "    #%...............",
+    "    ##+..............",
+    "    ##+..............",
+    "    ##*.......+##..%#",
+    "    ##*..............",
+    "    ####*............",
+    "    ##+.###.*#*......",
+    "    #%...###+........",
+    "   ##*..............",
+    "   ##-..............",
+    "  ##+...............",
+    "     ..............",
+    "          ....%...-",
+    "               ...",
+    "   0.11 s  0 turns, searching\u{1b}[0m\u{1b}[K",
+  ]
+
+  motor = `"receiver_motor": {"lag_seconds": 0.1}`
+  expect_rows("watch --seconds 0.11", [eight_holes, motor], rows)
 }
 
 fn expect_watch_ends_as_run_does(holes: Int, pictures_per_second: F64, seconds: F64) {
