@@ -21,7 +21,7 @@ const end_row = "\u{1b}[0m\u{1b}[K\n"
 
 pub fn play(edit set: Television, until: Seconds) {
   support = terminal.palette(:output)
-  var display = Display(set, terminal_size(), support)
+  var display = Display(set, current_output(), support)
   io.write_stdout(clear_screen)
 
   start = Clock.monotonic()
@@ -36,23 +36,28 @@ pub fn play(edit set: Television, until: Seconds) {
     if max(now, due) < ready and not is_last { continue }
     if now < due and tasks.sleep(due - now) != :woke { return }
 
-    size = terminal_size()
-    if size != display.size { display = Display(set, size, support) }
+    output = current_output()
+    if output != display.output { display = Display(set, output, support) }
     io.write_stdout(display.frame(set))
     ready = Clock.monotonic() + rest_between_frames
   }
 }
 
-// Its columns and rows. A pipe or a file has none.
-fn terminal_size() -> (Int, Int)? {
-  if Terminal.size(:output) is :ok(columns, rows) { (columns, rows) } else { none }
+// Where the frames go. A stream is a pipe or a file.
+type Output = terminal(columns: Int, rows: Int) | stream
+
+fn current_output() -> Output {
+  if Terminal.size(:output) is :ok(columns, rows) { :terminal(columns, rows) } else { :stream }
 }
 
 // `color_codes` has the escape code's parameters for each shade, if the terminal has enough colors.
-type Display { size: (Int, Int)?, screen: Screen, color_codes: List<Text>? }
+type Display { output: Output, screen: Screen, color_codes: List<Text>? }
 
-fn Display.new(set: Television, size: (Int, Int)?, support: ColorSupport) -> Display {
-  (columns, rows) = size else (80, 24)
+fn Display.new(set: Television, output: Output, support: ColorSupport) -> Display {
+  (columns, rows) = match output {
+    :terminal(across, down) => (across, down)
+    :stream => (80, 24)
+  }
 
   // Two rows are left for the status and the cursor.
   (width, height) = (max(columns - 1, 1), (rows - 2).clamp(1, most_rows))
@@ -61,14 +66,14 @@ fn Display.new(set: Television, size: (Int, Int)?, support: ColorSupport) -> Dis
     :ansi256 => palette.colors.map(color => "5;{nearest_of_256(color)}")
     :plain | :no_color | :ansi16 => {
       return Display {
-        size,
+        output,
         screen: Screen(set.discs, width, height, pixel_height: 2.0),
         color_codes: none,
       }
     }
   }
 
-  Display { size, screen: Screen(set.discs, width, 2 * height), color_codes }
+  Display { output, screen: Screen(set.discs, width, 2 * height), color_codes }
 }
 
 // Colors 16 to 231 are a cube, whose levels are 0, 95, 135, 175, 215 and 255.
@@ -82,42 +87,55 @@ fn cube_level(channel: Int) -> Int {
 
 fn Display.frame(self, set: Television) -> Text {
   image = set.afterimage()
-  picture = match @color_codes {
+  rows = match @color_codes {
     some(codes) => half_blocks(@screen.draw(image), @screen.width, codes)
-    none => @screen.draw_text(image)
+    none => @screen.draw_rows(image)
   }
 
-  status = report.status(set)
-  (columns, _) = @size else return go_to_top + picture + status + end_row
+  @layout(rows, report.status(set))
+}
 
-  // A resize can leave anything on the screen, even if it's undone before the next frame. So each
-  // frame erases all that it doesn't cover, and no row may wrap.
-  rows = if @color_codes is none { picture.replace("\n", end_row) } else { picture }
-  go_to_top + rows + status.last_bytes(max(columns - 1, 1)) + end_row + clear_below
+fn Display.layout(self, rows: [Text], status: Str) -> Text {
+  (row_end, last_row) = match @output {
+    // A resize can leave anything on the screen, even if it's undone before the next frame. So each
+    // frame erases all that it doesn't cover, and no row may wrap.
+    :terminal(columns, _) =>
+      (end_row, "{status.last_bytes(max(columns - 1, 1))}{end_row}{clear_below}")
+
+    // There's nothing to erase here, but a row's colors still have to be ended.
+    :stream => (if @color_codes is none { "\n" } else { end_row }, "{status}{end_row}")
+  }
+
+  var text: Text = go_to_top
+  for row in rows {
+    text.add(row)
+    text.add(row_end)
+  }
+
+  text + last_row
 }
 
 // Each character shows two pixels, as the ink and the background of a half block.
-fn half_blocks(shades: [u8], width: Int, color_codes: [Text]) -> Text {
-  var text = ""
+fn half_blocks(shades: [u8], width: Int, color_codes: [Text]) -> List<Text> {
+  var rows = List<Text>()
   for row_start in 0..shades.size - width by 2 * width {
-    var current: (u8, u8)? = none
+    var row = "", current: (u8, u8)? = none
     for at in row_start..row_start + width {
       (upper, lower) = (shades[at], shades[at + width])
       if current != (upper, lower) {
-        text.add("\u{1b}[38;{color_codes[upper]};48;{color_codes[lower]}m")
+        row.add("\u{1b}[38;{color_codes[upper]};48;{color_codes[lower]}m")
         current = (upper, lower)
       }
 
-      text.add("▀")
+      row.add("▀")
     }
 
-    text.add(end_row)
+    rows.push(row)
   }
 
-  text
+  rows
 }
 
 expect nearest_of_256(Color { red: 255, green: 135, blue: 0 }) == 208
 
-expect half_blocks([0, 0, 1, 1, 1, 1], 3, ["a", "b"])
-  == "\u{1b}[38;a;48;bm▀▀\u{1b}[38;b;48;bm▀\u{1b}[0m\u{1b}[K\n"
+expect half_blocks([0, 0, 1, 1, 1, 1], 3, ["a", "b"]) == ["\u{1b}[38;a;48;bm▀▀\u{1b}[38;b;48;bm▀"]

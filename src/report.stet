@@ -80,5 +80,5 @@ pub fn status(set: Television) -> Text {
 
 pub fn ending(set: Television) -> Text {
   screen = Screen(set.discs, picture_columns, picture_rows, pixel_height: 2.0)
-  screen.draw_text(set.afterimage()) + status(set)
+  (screen.draw_rows(set.afterimage()) + [status(set)]).join("\n")
 }

@@ -312,15 +312,16 @@ pub fn Screen.draw(self, image: Afterimage) -> List<u8> {
   shades
 }
 
-pub fn Screen.draw_text(self, image: Afterimage) -> Text {
-  var text = ""
-  for row in @draw(image).chunks(@width) {
-    var line = ""
-    for shade in row { line.push_char(ink(shade)) }
-    if not line.is_blank() { text.add("{line.trim_end()}\n") }
+// The picture in plain characters, without its blank rows.
+pub fn Screen.draw_rows(self, image: Afterimage) -> List<Text> {
+  var rows = List<Text>()
+  for shades in @draw(image).chunks(@width) {
+    var row = ""
+    for shade in shades { row.push_char(ink(shade)) }
+    if not row.is_blank() { rows.push(row.trim_end()) }
   }
 
-  text
+  rows
 }
 
 // A darker shadow gets a heavier character.

@@ -13,8 +13,7 @@ fn picture_of_f(disc: Disc, steps_behind: Int) -> List<Text> {
   signal = signal_of_turn(disc, [still([".....", ".###.", ".#...", ".##..", ".#...", "....."])])
   delayed = signal[steps_behind..] + signal[..steps_behind]
   light = delayed.map(level => level.saturating_sub(black_level))
-  text = Screen(perfect(disc), 32, 32, pixel_height: 2.0).draw_text(Afterimage { light })
-  text.lines().map(row => "{row}")
+  Screen(perfect(disc), 32, 32, pixel_height: 2.0).draw_rows(Afterimage { light })
 }
 
 test "discs in step show the silhouette as it was drawn" {
