@@ -1,42 +1,71 @@
 // The report on how well the discs were drilled, with a row for each line.
+import ./disc { Disc }
 import ./drilling { Discs, Drilled, RealHole }
 
 const dimmest_good_percent = 75.0
 const brightest_good_percent = 125.0
 
 pub fn describe(discs: Discs) -> Text {
-  var text = "", poor_lines = List<Text>()
-  for line, camera in discs.camera.holes {
-    holes = "camera {place(camera)}, receiver {place(discs.receiver.holes[line])}"
+  lines = measure(discs)
+  var text = ""
+  for line in lines { text.add("{line.row()}\n") }
 
-    // A line is judged by what's printed.
-    shift_mm = discs.shift_mm(line).round_to(3)
-    percent = (100.0 * discs.camera.area(line) * discs.receiver.area(line)).round()
-    is_masked = is_behind_mask(discs.camera, line) or is_behind_mask(discs.receiver, line)
-    text.add("{line + 1}: {holes}, shift {mm(shift_mm)}, light {percent}%")
-    text.add(if is_masked { ", masked\n" } else { "\n" })
-    if is_masked
-        or shift_mm > discs.plan().hole_mm / 4.0
-        or not dimmest_good_percent <= percent <= brightest_good_percent {
-      poor_lines.push("{line + 1}")
-    }
-  }
+  poor = lines.filter(line => line.is_poor(discs.plan().hole_mm)).map(line => "{line.number}")
+  listed = if poor.is_empty() { "none" } else { poor.join(", ") }
+  text + "widest dark stripe: {mm(widest_stripe_mm(discs))} mm\npoor lines: {listed}\n"
+}
 
-  poor = if poor_lines.is_empty() { "none" } else { poor_lines.join(", ") }
-  text + "widest dark stripe: {mm(widest_stripe_mm(discs))} mm\npoor lines: {poor}\n"
+// One line's measurements. They're rounded, since a line is judged by what's printed.
+data MeasuredLine {
+  number: Int,
+  camera: RealHole,
+  receiver: RealHole,
+  shift_mm: F64,
+  light_percent: F64,
+  is_masked: Bool,
+}
+
+fn measure(discs: Discs) -> List<MeasuredLine> {
+  radii = planned_radii(discs.plan())
+  List.filled_by(discs.plan().holes.size, line => MeasuredLine {
+    number: line + 1,
+    camera: discs.camera.holes[line],
+    receiver: discs.receiver.holes[line],
+    shift_mm: discs.shift_mm(line).round_to(3),
+    light_percent: (100.0 * discs.camera.area(line) * discs.receiver.area(line)).round(),
+    is_masked: is_behind_mask(discs.camera, line, radii)
+      or is_behind_mask(discs.receiver, line, radii),
+  })
+}
+
+data Radii { smallest_mm: F64, largest_mm: F64 }
+
+fn planned_radii(plan: Disc) -> Radii {
+  radii = plan.holes.map(hole => hole.radius_mm)
+  (some(smallest_mm), some(largest_mm)) = (radii.min(), radii.max()) else panic("a disc has holes")
+  Radii { smallest_mm, largest_mm }
 }
 
 // Whether an open hole's center is over a quarter of a planned hole outside all the planned radii.
-fn is_behind_mask(disc: Drilled, line: Int) -> Bool {
+fn is_behind_mask(disc: Drilled, line: Int, radii: Radii) -> Bool {
   (hole, planned_mm) = (disc.holes[line], disc.plan.holes[line].radius_mm)
-  var past_largest = F64.infinity(), short_of_smallest = F64.infinity()
-  for other in disc.plan.holes {
-    // Adding the miss last makes an outermost hole's distance round just as its `out` is printed.
-    past = (planned_mm - other.radius_mm) + hole.out_mm
-    (past_largest, short_of_smallest) = (min(past_largest, past), min(short_of_smallest, -past))
-  }
 
+  // Adding the miss last makes an outermost hole's distance round just as its `out` is printed.
+  past_largest = (planned_mm - radii.largest_mm) + hole.out_mm
+  short_of_smallest = (radii.smallest_mm - planned_mm) - hole.out_mm
   hole.is_open() and max(past_largest, short_of_smallest).round_to(3) > disc.plan.hole_mm / 4.0
+}
+
+fn MeasuredLine.is_poor(self, planned_hole_mm: F64) -> Bool {
+  @is_masked
+    or @shift_mm > planned_hole_mm / 4.0
+    or not dimmest_good_percent <= @light_percent <= brightest_good_percent
+}
+
+fn MeasuredLine.row(self) -> Text {
+  holes = "camera {place(@camera)}, receiver {place(@receiver)}"
+  masked = if @is_masked { ", masked" } else { "" }
+  "{@number}: {holes}, shift {mm(@shift_mm)}, light {@light_percent}%{masked}"
 }
 
 // Adding zero turns -0 into 0.
