@@ -136,8 +136,9 @@ pub fn Disc.step_at(self, hole: Int, angle: F64) -> Int {
   @steps_to(hole, angle).to_int_clamped(0, steps_per_line - 1)
 }
 
-// The widest window that every hole crosses between its own sync pulse and the next, so that there
-// are never two holes in it. Unevenly spaced holes make it shorter.
+// The widest window that every hole crosses between its own sync pulse and the next, so that two
+// holes' centers are never in it together, though their edges may be. Unevenly spaced holes make it
+// shorter.
 pub fn Disc.window(self) -> Window {
   var inner = F64.infinity(), outer = 0.0, earliest = F64.infinity(), latest = -F64.infinity()
   for index, hole in @holes {

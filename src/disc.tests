@@ -116,7 +116,7 @@ test "a disc is refused just where one of its measurements passes a limit" (_run
   }
 }
 
-test "only the hole whose line it is can be in the window, and never during sync" {
+test "a hole's center is only in the window during its own line, and never during sync" {
   disc = if each(true, false) { spiral_disc(5) } else { uneven_disc() }
   window = disc.window()
   for hole in 0..disc.holes.size {

@@ -107,7 +107,7 @@ test "equal misses on both discs leave the scene in its place" (_run: u8) {
   expect misplaced_pixels(ninth_line(miss, miss), 122.0 + miss.out_mm).0 == 0
 }
 
-test "unequal ones move it" {
+test "unequal misses on the two discs move the scene" {
   (exact, miss) =
     (Miss { hole: 9 }, each(Miss { hole: 9, out_mm: -8.0 }, Miss { hole: 9, late_mm: 1.5 }))
   expect misplaced_pixels(ninth_line(exact, exact), 122.0) is (0, judged) and judged > 50

@@ -117,8 +117,8 @@ test "open holes mustn't touch, though their paths may be the same" {
   expect four_hole_refusal([Miss { hole: 2, out_mm: 4.0 }, Miss { hole: 3, out_mm: 8.0 }]) is none
 }
 
-// All of a drilling's flaws, by the ticket's rules and with none of the discs' helpers. It has one
-// miss for each hole, in order. A flaw counts if it's more than `margin` past its limit.
+// All of a drilling's flaws, by the rules in NOTES.md and with none of the discs' helpers. It has
+// one miss for each hole, in order. A flaw counts if it's more than `margin` past its limit.
 fn plain_flaws(plan: Plan, misses: [Miss], margin: F64) -> List<Flaw> {
   planned = planned_holes(plan)
   nearest = planned.map(hole => hole.radius_mm).min() else panic("a disc has holes")

@@ -37,6 +37,8 @@ pub inline fn Raster.sweep(
   count: Ticks,
   end_tick: Int,
 ) -> List<Line>? {
+  // The plain `require` takes the guards out of the body, which a proved one doesn't. The proved
+  // one makes each caller show that it can't fail.
   require @rotor.angle_in_line + speed * count < line_length + speed
   proved require @rotor.angle_in_line + speed * count < line_length + speed
   proved require first + count <= ticks_per_line

@@ -14,10 +14,13 @@ const longest_quick_lag_lines = 2000.0
 // The roll slows down steadily, and takes this many pictures to cover half a turn.
 const pull_in_pictures = 36.0
 
-// With more holes than this, so gentle a roll can't hold a picture against a rough motor.
+// The more holes, the less a gentle roll can hold a picture against a rough motor. Discs of up to
+// this many keep it all the same, though at the limit the worst reasonable motors do slip, about
+// once in 500 million lines.
 const most_holes_for_gentle_hold = 120
 
-// So their roll is never held below this speed, at which easing closes a sixteenth of a line.
+// A larger disc's roll is never held below this speed, at which easing closes a sixteenth of a
+// line.
 const holding_speed = F64(rated_speed) / 16.0 / angle_response_lines
 
 pub type Servo {

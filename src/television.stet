@@ -84,7 +84,7 @@ fn Television.next_frame_by(edit self, last_tick: Int) -> Frame? {
 // of their own, with the camera's one log ahead.
 pub inline fn Television.play(edit self, until: Seconds, on_frame: nonblocking fn(Frame, Viewer)) {
   last_tick = @tick_at(until)
-  logs = (last_tick - @viewer.logged_ticks() - 1) / (@beats_per_log * ticks_per_line)
+  logs = (last_tick - @viewer.log_end_tick() - 1) / (@beats_per_log * ticks_per_line)
   if logs >= fewest_logs_for_threads {
     var ahead = Logbook {}
     beats = @beats_per_log

@@ -165,4 +165,6 @@ test "a disc that's built from its template is the one that the set simulates" (
   expect_true_template(any_sized_plan())
 }
 
-test "so is the disc with the most holes" { expect_true_template(spiral_plan(1000)) }
+test "the template of the disc with the most holes is true too" {
+  expect_true_template(spiral_plan(1000))
+}

@@ -6,7 +6,7 @@ data Listener { tracker: Tracker, was_in_pulse: Bool = true }
 
 fn Listener.new(holes: HoleCount) -> Listener { Listener { tracker: Tracker(holes) } }
 fn Listener.angle(self) -> Int? { @tracker.angle() }
-fn Listener.speed(self) -> Int { @tracker.current_speed() }
+fn Listener.current_speed(self) -> Int { @tracker.current_speed() }
 
 fn Listener.listen(edit self, is_in_pulse: Bool) -> Bool {
   was_in_pulse = replace(edit @was_in_pulse, is_in_pulse)
@@ -60,7 +60,8 @@ test "it knows a steady disc's angle to within three steps" (speed: CruisingSpee
     if tick * speed > 3 * turn {
       angle = tracker.angle() else panic("it has lost count")
       error = (angle - rotor.angle() + turn / 2).floor_mod(turn) - turn / 2
-      expect error.abs() <= 3 * step_length and (tracker.speed() - speed).abs() <= speed / 200
+      expect error.abs() <= 3 * step_length
+        and (tracker.current_speed() - speed).abs() <= speed / 200
     }
 
     _ = rotor.advance(speed)
@@ -70,9 +71,9 @@ test "it knows a steady disc's angle to within three steps" (speed: CruisingSpee
 test "the speed falls away when the disc stops" {
   var tracker = Listener(4)
   for tick in 0..1000 { _ = tracker.listen(tick % 128 < 8) }
-  expect tracker.speed() == rated_speed
+  expect tracker.current_speed() == rated_speed
   for _ in 0..3200 { _ = tracker.listen(false) }
-  expect tracker.speed() < rated_speed / 10
+  expect tracker.current_speed() < rated_speed / 10
 }
 
 test "it loses count when the pulses stop, even if the disc was barely moving" {

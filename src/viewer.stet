@@ -157,7 +157,8 @@ fn push_all<T: Plain>(edit queue: Deque<T>, items: [T]) {
   for item in items { queue.push_back(item) }
 }
 
-pub fn Viewer.logged_ticks(self) -> Int { @log.end_tick() }
+// The tick at which its log ends.
+pub fn Viewer.log_end_tick(self) -> Int { @log.end_tick() }
 
 fn Viewer.beat(self) -> Int { (@tick - @log.first_tick) / ticks_per_line }
 
