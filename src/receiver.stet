@@ -105,6 +105,7 @@ pub inline fn Receiver.step(edit self, signal: Signal, sensor: Pulses) -> LockCh
   proof run_goes_on(@holes, @heard, beat, ticks_per_line)
   @heard = proof_only(@heard + inputs(beat))
 
+  // Taking our own disc first is a little faster.
   own = @own_disc.track(sensor)
   camera = @camera_disc.track(signal.starts)
   behind = angle_behind(@camera_disc, @own_disc, @holes)
