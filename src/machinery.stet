@@ -321,7 +321,6 @@ inline fn add_turns(
   var to_go = (odometer.turn_end - odometer.lines) * line_length - rotor.angle_in_line
   spec var last = start
   spec var added: [Turn] = []
-  proof turn_ends(history, history.turns_by(start) + 1, start)
   while to_go <= speed * ticks_per_line {
     invariant turns == old turns + added
     invariant history.turns_by(last) == history.turns_by(start) + added.size

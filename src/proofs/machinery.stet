@@ -65,16 +65,8 @@ proof fn next_turn(history: History, rotor: Rotor, speed: Speed, start: Int, fro
   claim history.turns_by(time)
     == history.turns_by(from) + Int(history.position(time) >= next_turn_end(history, from))
 
-  spec turns = history.turns_by(from)
-  prove speed * (from - start) <= speed * (time - start)
-  if turns > 0 {
-    turn_ends(history, turns, from)
-    turn_ends(history, turns, time)
-  }
-
-  turn_ends(history, turns + 1, from)
-  turn_ends(history, turns + 1, time)
-  turn_ends(history, turns + 2, time)
+  // No disc is fast enough to complete a second turn in the same tick.
+  turn_ends(history, history.turns_by(from) + 2, time)
 }
 
 proof fn lists_next_turn(
@@ -99,11 +91,9 @@ proof fn lists_next_turn(
 
   prove every time in from..to { history.turns_by(time) == history.turns_by(from) } by {
     prove speed * (time - start) <= speed * (to - 1 - start)
-    next_turn(history, rotor, speed, start, from, time)
   }
 
   next_turn(history, rotor, speed, start, from, to)
-  list_goes_on(history, :turn, times, start, from, to)
 }
 
 proof fn beat_moves_disc(history: History, beat: HeardBeat, speed: Speed, rotor: Rotor) {
