@@ -101,26 +101,18 @@ the perfect kit a tiny scatter, such as `"receiver_drilling": {"scatter_mm": 0.0
 
 ## Speed
 
-These are for the harbor with a few more drags and dropouts, on four cores with AVX-512.
+Each time is the median of seven runs of `tmp/televisor run`, on a Xeon with four cores.
 
-| Disc | Run | Time | Memory |
+| Arguments | The set | Time | Memory |
 |-|-|-|-|
-| 32 holes, 12.5 pictures a second | Two hours, with `--turns` | 0.12 s | 3 MB |
-| | Five minutes, with `--gif` | 0.30 s | 11 MB |
-| 120 holes, 25 pictures a second | Ten minutes | 0.07 s | 3 MB |
-| | Two minutes, with `--gif` | 0.10 s | 10 MB |
+| `examples/harbor.json --seconds 7200 --turns` | 32 holes, 12.5 pictures a second | 0.25 s | 3 MB |
+| `examples/harbor.json --seconds 300 --gif tmp/film.gif` | The same, filmed | 0.52 s | 11 MB |
+| `examples/hand_drilled.json --seconds 300 --gif tmp/film.gif` | The same, drilled by hand | 0.94 s | 13 MB |
+| `examples/fastest.json --seconds 30` | 1,000 holes, 1,000 pictures a second | 2.1 s | 7 MB |
+| `examples/finest.json --seconds 5 --gif tmp/film.gif` | 1,000 holes drilled by hand, in a film 2,000 pixels wide | 2.1 s | 133 MB |
 
-The fastest set that a kit can describe, 1,000 holes at 1,000 pictures a second, runs about 13 times
-as fast as real time. Filming uses every core, at about 2 MB each. With `STET_CORES=1` it takes half
-the memory and three times as long, and the output is the same.
-
-Drilled discs take a slower way to the screen. The hand-drilled example films five minutes in 0.57 s.
-The slowest that was found, 1,000 double-width holes in a film of 2,000 by 2,000 pixels, takes 240 MB
-and runs 2.5 times as fast as real time. That one needs at least two cores to keep up.
-
-The motors and the receiver advance a *beat*, one line's time, at once, and log how the discs moved
-(machinery.stet). Light can't affect the steering, so it's only traced for a picture that somebody
-sees, from that log and the precomputed hole paths (exposure.stet).
+Filming uses every core. With `STET_CORES=1` it takes about three times as long, and the output is
+the same.
 
 ## What's proved
 

@@ -112,6 +112,12 @@ expect_exit 0 "$PROGRAM" run crawl.json --seconds 655
 expect_text out 'lock lost'
 expect_text out searching
 
+# The kits that README.md times are good ones.
+for kit in fastest finest; do
+  expect_exit 0 "$PROGRAM" run "$examples/$kit.json" --seconds 5
+  expect_text out 'turns, locked'
+done
+
 expect_exit 0 "$PROGRAM" watch "$examples/harbor.json" --seconds 0.2
 expect_text out searching
 
