@@ -31,9 +31,8 @@
 
 ### The discs
 - Lines run from bottom to top. The first hole's is on the right, if the spiral runs inward.
-- The disc sensor sees a ring of timing holes, one for each line but the first. The same ring on the
-  camera's disc makes the sync pulses, so one template serves for both discs.
-- A hole may be up to a quarter of a line from its evenly spaced angle.
+- The receiver's sensor sees the same ring of timing holes that makes the camera's sync pulses, so one
+  template serves for both discs.
 - The window shrinks to suit unevenly spaced holes, so that two holes' centers are never in it
   together, if they're drilled as planned. The edges of two wide holes can be.
 - A disc is refused if two holes touch, if their paths overlap by more than half a hole, if a hole
@@ -88,10 +87,10 @@
   Ctrl-C or a closed pipe is thrown away. After a kill, its hidden file stays until it's next saved.
 
 ### Drilling
-- A drilling is refused for a hole that's listed twice, isn't on the disc or has a diameter out of
-  range, or is early or late by over a sixteenth of a line at its planned radius, even if it's plugged.
-  It's also refused for an open hole that reaches the rim, touches another open one, or reaches in as
-  far as the timing holes' outer edges. Just touching counts, but paths may overlap by any amount.
+- A drilling is refused for a hole that's listed twice or isn't on the disc. How early or late a hole
+  may be is measured at its planned radius, and holds even if it's plugged.
+- An open hole that just touches the rim or another open one isn't clear of it, nor is one that reaches
+  in as far as the timing holes' outer edges. Paths may overlap by any amount.
 - The plan is checked first, then the camera's drilling, then the receiver's. The first flaw is named.
 - A scattered hole's draws depend only on the seed and the hole's number.
 - A drilling in which no hole misses is the same as none.

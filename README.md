@@ -1,31 +1,77 @@
 # televisor
 
-A toy mechanical television. A camera scans moving silhouettes through a spinning disc of holes, and
-a lamp behind a second disc draws them again. The motors disagree, so the picture rolls until the
-receiver's servo finds the missing sync pulse and pulls it into place.
+This program simulates a toy mechanical television, so that a kit maker can try a design before
+building it. A camera scans moving silhouettes through a spinning disc of holes, and sends the light
+down a wire. At the other end, a lamp behind a second disc draws the picture again, with one line for
+each hole. You describe the discs, the motors and the scene in a *kit*. The program shows what a viewer
+would see, and draws a template for drilling the discs.
+
+The two motors disagree, so at first the picture rolls. The camera sends a *sync pulse* before every
+line but the first, and the receiver's servo uses that missing pulse to pull the picture into place.
+Once five pictures in a row have lined up, the set says that it's *locked*.
+
+## Running it
+
+Build the program, and then run one of the example kits.
 
     stet build -o tmp/televisor
-    tmp/televisor watch examples/harbor.json
-    tmp/televisor run examples/harbor.json --gif tmp/harbor.gif
-    tmp/televisor template examples/harbor.json -o tmp/disc.svg
-    tmp/televisor inspect examples/hand_drilled.json
+    tmp/televisor run examples/harbor.json
 
-- `watch` plays the set in the terminal, in real time. You can resize the terminal as it plays.
-- `run` goes at full speed, and prints each change of the lock and then the last picture. `--gif`
-  films what the viewer sees, with a dot that's green during a lock. `--turns` lists every turn.
-  A turn runs from the zero mark to the zero mark. If the disc starts elsewhere, what it draws on its
-  way to the mark is shown, but doesn't count as a turn.
-- `template` draws the discs at full size, with their timing holes and the mask's window.
-- `inspect` says how far each line's holes miss, and which are worth plugging and drilling again.
-
-The set is on for 15 seconds, or for `--seconds N`. In the harbor, someone touches the disc at 7:
+It prints each change of the lock, and then the last picture, which is a lighthouse and a boat. In this
+kit, someone touches the receiver's disc after 7 seconds.
 
        3.07 s  locked
        7.02 s  lock lost
       10.48 s  locked
+                                               .....................
+                         ............--++-........+*-...............
+       ..............................-*%#*++-..+*###*...............
+       ..........-*#*..................-*%##%%*%#%%.................
+        .......--%###%*--................+*%###%*-..................
+        .....-+*%######**+-................-++*-....................
+        .....*####%%*%%#%+-.........................................
+        .....*#*.......%#+-.........................................
+        .....+#*.......*#+-....................-.....................
+        ..+*####*****%%####*+................-*%%*...................
+        ....---*#######*----..................*%###*.................
+        .......+#######+..................*#+.*%###*.................
+        .......+#######+..................*#+.*%####%+...............
+        .......+#######+..............--+*%#+.+%#####%*+.............
+        .......+#######+..............-+%###+.+%#######*-............
+        .....-*%#########+............-+%###+.*%#######%*-...........
+        ....-+####***%###*.........-*%######+.*%#########%*-.........
+        ....-*###%+++%###*-.......+%########+.*%############%-.......
+        ....-*###%***%###*-.......+%########+-*%##############%......
+        .....+###########+-..................-**%+...-------.........
+        .....*###########+-.....-**%%%%#%**%%%%%#%***%%%%*******+...
+        .....*##########%+-.....-*%############################*+...
+        ...-+%###########%*+-.....-+%#########################*.....
+        .-+%################%.......-+#######################%*-....
+       ++%####################+........+####################*.......
+       **#####################%*.....-*%###+.....*%###*.....+*%###..
+                         #########%%########%##########%%####%####%*
+                                               #####################
+      15.00 s  187 turns, locked
 
-It exits with 1 for a bad kit, and 2 for a bad command line or a file that can't be read or saved.
-A `run` that can't write its text, as on a full disk, exits with 101.
+There are four commands.
+
+    tmp/televisor run examples/harbor.json --gif tmp/harbor.gif
+    tmp/televisor watch examples/harbor.json
+    tmp/televisor template examples/harbor.json -o tmp/disc.svg
+    tmp/televisor inspect examples/hand_drilled.json
+
+- `run` goes at full speed. `--gif` films what the viewer sees, with a dot that's green during a lock.
+  `--turns` lists every turn of the receiver's disc, from its zero mark to its zero mark. If the disc
+  starts elsewhere, what it draws on its way to the mark is shown, but doesn't count as a turn.
+- `watch` plays the set in the terminal, in real time. You can resize the terminal as it plays.
+- `template` draws the discs at full size, with the window to cut in the mask, and the ring of timing
+  holes that makes the pulses.
+- `inspect` says how far each line's holes miss, and which are worth plugging and drilling again.
+
+For `run` and `watch`, the set is on for 15 seconds, unless you give `--seconds N`.
+
+The program exits with 1 for a bad kit, and 2 for a bad command line or a file that can't be read or
+saved. A `run` that can't write its text, as on a full disk, exits with 101.
 
 ## A kit
 
@@ -71,6 +117,10 @@ A kit is a JSON file, in which only `disc` is required.
 | `height` | A fraction of the picture's height | |
 | `route` | Where its center is at each time, from 0 seconds. It repeats. The picture runs from (0, 0) at the top left to (1, 1) | |
 
+A listed disc's first hole belongs near 0 degrees. Each hole may be up to a quarter of a line from its
+evenly spaced angle, and those angles start at 0. So four holes go within 22.5 degrees of 0, 90, 180
+and 270, and a list that starts at 90 is refused.
+
 ## Hand-drilled discs
 
 The camera looks where its holes really are, and the receiver draws where its own are, at their real
@@ -114,88 +164,59 @@ Each time is the median of seven runs of `tmp/televisor run`, on a Xeon with fou
 Filming uses every core. With `STET_CORES=1` it takes about three times as long, and the output is
 the same.
 
+## Limits
+
+- A dead wire looks just like a black picture. So carefully timed dropouts can win a false lock, if
+  the camera is stopped on a timing hole or its speed swings by over 10% within a line.
+- Discs of up to 120 holes have a gentle servo. At 120 holes, the worst motors that NOTES.md calls
+  reasonable lose the lock for six pictures, about once in 500 million lines.
+- The receiver only learns from pulses. If a disc stops dead, the set can still say "locked" until the
+  picture is two and a half lines out.
+- The largest films, such as that of examples/finest.json, need two cores to keep up with real time.
+
 ## What's proved
 
-A *tick* is 1/128 of a line's time at the rated speed. judge.stet says what the lock should be at
-every tick, and history.stet what a run's turns are, so read those as part of the claims. The longer
-lemmas are in src/proofs/.
+The compiler proves these for every kit.
 
-**The lock**
-
-The receiver works out each disc's angle from pulses: the camera's from the signal, and its own from
-its sensor. The proofs are about those angles. That they're near the discs' true ones, and that a set
-ever locks at all, are only tested. It also times how long the signal's pulses last (gauge.stet).
-NOTES.md has the few contrived signals that can still fool it.
-
-- It says "locked" exactly when the two angles have agreed to a sixteenth of a line for five whole
-  pictures, no pulse's length has told against that, and both discs have then given the same line's
-  pulse. One tick out of line withdraws it.
-- Those pictures are whole: since the last slip, or the last pulse that was refused for its length, the
-  signal has had five pictures' pulses, and one more.
-- A pulse is refused, however it's cut, if it came from a steady camera at twice the measured speed or
-  more. A whole pulse at the measured speed never is, up to twice the rated one. Working out a pulse's
-  length from its start and its end, and spotting one that has lost its start, are only tested.
-- A picture starts at a gap of about two lines, unless the count of pulses says that it's too soon.
-  Any other pulse moves the angle to the next line, or makes the receiver lose count.
-- With no pulse, it loses count after two and a half lines at the speed that it has measured, and no
-  sooner unless the disc counts as stopped.
-- The status line and the film's dot are given that same lock, as it is when their frame ends. `run`
-  reports each change once, with its tick and whether the lock was won or lost.
-
-**Turns**
-- Each turn of the receiver's disc, from zero mark to zero mark, is counted once, at the tick that
-  completes it. `--turns` makes one entry for each, filmed or not.
-- Wherever the disc starts, it has really gone all the way around for each turn that's counted. Only
-  its way to the first zero mark is left out.
-- The disc finishes exactly one line for each hole in every turn. `--turns` prints that count. The
-  offset and the drive that it prints beside it are only tested.
-- A turn that's drawn has one line for each hole, in order. Lines that can't be seen may be left dark,
-  and it's only tested that the others have the right light.
-- `run` without `--gif` never stops early. That a film and `watch` don't is only tested.
-
-**The signal**
-- No silhouette can imitate a sync pulse, or hide one. The receiver hears a pulse exactly when the
-  camera's signal falls below black on a live wire. Handing the pulses unchanged from the camera's end
-  to the receiver's is only tested.
-- On a live wire, each beat's first pulse to end is found at its very tick. Handing that on, and ending
-  a pulse when the wire dies, are only tested.
-- The receiver gets a pulse from its sensor exactly when one of its own disc's timing holes arrives.
-- No train of pulses can crash the receiver's electronics or make them allocate memory. The compiler
-  also checks that, once they're on, they have no input but the pulses of the signal and of the sensor.
-  That the motor is driven by their output alone is only tested.
-
-**Drilling**
-- The simulated motors, sensors and receiver, which make all of the turns and the lock's changes, are
-  the same whatever the drilling is. That `run` and `watch` then report the same ones is only tested.
-
-**Where these proofs stop**
-
-Following the kit and the options is only tested: where the discs start, how fast the motors turn
-them, when the wire is dead, and how seconds become ticks. So are the wording of a report, writing it
-out, and drawing the status and the dot.
+- **The lock is earned.** The set says "locked" only after the discs have been within a sixteenth of a
+  line for five whole pictures, and stops the moment that they aren't, or that a pulse is too long
+  overdue. This is proved of where the receiver reckons the discs to be, from their pulses.
+- **A camera can't pass for a much slower one.** If dropouts make a steady camera seem to run at half
+  its speed or less, its pulses are too short for that speed, and such a pulse ends the lock.
+- **You see the receiver's own lock.** `run` reports each change once, and the status line and the
+  film's dot are given the lock as it was at the end of their frame.
+- **Every turn is whole.** Each is counted once and has one line for each hole, wherever the disc
+  starts. A `run` with no film never stops early.
+- **The scene can't upset the receiver.** No silhouette can imitate a sync pulse or hide one.
+- **The receiver doesn't cheat.** Its electronics get nothing but the pulses from the wire and from its
+  own disc's sensor, and no pulses can crash them.
+- **Drilling can't affect the steering.** The motors and the receiver run alike however the discs are
+  drilled.
 
 ## What's only tested
 
-- The set agrees exactly with a plain one that does all of its work at every tick, on the examples
-  and on generated kits. So do the screen and the GIF's compression, with plain versions that take a
-  pixel at a time. Most of those are in src/plain_*.tests.
-- The servo pulls the picture in, on generated kits whose motors NOTES.md calls reasonable, and with
-  steady motors for lags of up to 60,000 lines. Both discs' starts are generated too. With over 120
-  holes, the worst of those motors leave a quarter of the tolerance to spare.
-- Under generated crackle, a steady camera's lock follows five pictures that really lined up, give or
-  take half a step and two ticks. A set that was locked holds the camera's speed to 2%, from 50 lines
-  after the wire dies, and locks again when it's back (src/crackle.tests).
-- After generated resizes, a simulated terminal shows just what a fresh `watch` would.
-- On generated kits, with a few faults, a locked set's discs really have reached five pictures' timing
-  holes together, and neither's next hole is overdue (src/witness.tests). Between holes, a slip goes
-  unseen. With lags of 40 lines or more and brief drags it stays under a quarter of a line, but a disc
-  with no lag that stops dead can be up to two and a half lines out.
-- On generated discs, the template's holes, window and caption match the kit and the simulated camera.
-  A disc is refused just where a model of the rules says, to a millionth of a millimeter or a degree.
-- The precomputed hole paths give the same signal as plain trigonometry.
-- On generated drillings, refusals, shifts and stripes match models of their rules, and the signal and
-  the pixels match plain versions. Equal misses on both discs leave a checkerboard in its place.
-  A line is poor if its hole on either disc sees nothing through the mask.
-- When drags and dropouts take effect, the light in the lines, the pictures, the GIF and the speed.
+These are tested on examples and on generated kits.
+
+- The receiver's reckoning is close to where the discs really are, and it measures a pulse's length
+  correctly. The pulses reach it unchanged, and only its electronics drive its motor.
+- Reasonable motors do lock. A set that was locked holds its speed on a dead wire, and locks again.
+- The set follows the kit and the options, such as where the discs start and when the wire is dead.
+- The pictures, the films, the template, `inspect`'s report and the refusal of a bad kit are right.
+- What's printed has the right words, times, offsets and drives, and drilling changes none of its
+  locks or turns. A film and `watch` run to the end, and `watch` survives a resize.
+- The whole set agrees exactly with a slow, plain version, and runs faster than real time.
 
 A kit's numbers are checked as it's read. Other arithmetic that isn't proved is checked as it runs.
+
+## Changing it
+
+NOTES.md has the rules that the program must keep. To check a change, run `stet prove --thorough`, and
+then `stet test --thorough --scripts`.
+
+Time passes in *ticks*, and 128 of them make a *beat*, which is one line's time at the rated speed. The
+motors and the receiver advance a beat at once, and log how the discs moved (src/machinery.stet). Light
+can't affect the steering, so it's only traced for a picture that somebody sees (src/exposure.stet).
+
+src/judge.stet says what the lock should be at every tick, and src/history.stet what a run's turns are,
+so read those as part of the claims. The longer lemmas are in src/proofs/, and most of the plain
+versions are in src/plain_*.tests. src/honest_lock.tests holds the lock against the discs' true angles.
