@@ -181,8 +181,9 @@ The compiler proves these for every kit.
 - **The lock is earned.** The set says "locked" only after the discs have been within a sixteenth of a
   line for five whole pictures, and stops the moment that they aren't, or that a pulse is too long
   overdue. This is proved of where the receiver reckons the discs to be, from their pulses.
-- **A camera can't pass for a much slower one.** If dropouts make a steady camera seem to run at half
-  its speed or less, its pulses are too short for that speed, and such a pulse ends the lock.
+- **Hidden pulses give themselves away.** If dropouts make a steady camera seem to run at half its
+  speed or less, each pulse that's left is too short for that speed, and such a pulse ends the lock.
+  Measuring how long a pulse lasts is only tested.
 - **You see the receiver's own lock.** `run` reports each change once, and the status line and the
   film's dot are given the lock as it was at the end of their frame.
 - **Every turn is whole.** Each is counted once and has one line for each hole, wherever the disc
@@ -197,8 +198,8 @@ The compiler proves these for every kit.
 
 These are tested on examples and on generated kits.
 
-- The receiver's reckoning is close to where the discs really are, and it measures a pulse's length
-  correctly. The pulses reach it unchanged, and only its electronics drive its motor.
+- The receiver's reckoning is close to where the discs really are. The pulses reach it unchanged, and
+  only its electronics drive its motor.
 - Reasonable motors do lock. A set that was locked holds its speed on a dead wire, and locks again.
 - The set follows the kit and the options, such as where the discs start and when the wire is dead.
 - The pictures, the films, the template, `inspect`'s report and the refusal of a bad kit are right.
